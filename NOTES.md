@@ -1,0 +1,37 @@
+# Notes
+
+## Open questions
+- **What is beneath a job that spans several floors?** The safe reading is used: every floor below the job's *highest* one, in the same shaft and half day. Working level with its highest floor is allowed.
+- **May anyone work with the person who is overhead?** Otherwise a welder's overhead job could never have a mechanic beside it. So a mechanic and someone they accompany count as doing one job, and not as beneath each other, if they have exactly the same floors. That's the only exception.
+- **Does a pencilled place count toward the headcount?** It does here, so that finding a mechanic never costs someone their place. To leave room for one, the last place in a shaft with no mechanic is kept for a mechanic.
+- **Can a job be marked overhead above someone who's only pencilled in?** It can. They keep their place, are told, and can't be confirmed until one of the two moves.
+
+## Rules that always hold
+Who may see and do what:
+- A visitor, or someone who has joined and not been let in, sees nothing of the roster or the crew.
+- Everyone on the crew sees the whole roster, and can claim, change and withdraw their own places.
+- A mechanic can also accompany someone, and stop accompanying them.
+- Only the foreman can make, change or remove someone else's booking.
+- Only the foreman marks overhead work, sets headcounts and the site's clock, lets people in, and says what their trade is. Nobody else can make themselves a mechanic.
+- Only the foreman sees email addresses. A notice is only seen by the person it's for.
+
+The roster, which binds the foreman too:
+- Nobody is ever confirmed beneath overhead work, whichever booking came first.
+- A refusal names the job in the way, and leaves every existing place alone.
+- A shaft never takes more people than its headcount, so two people can't both get the last place.
+- Nobody has two places in the same half day.
+- Apprentices and visiting trades are only confirmed while a mechanic accompanies them. That mechanic is in the same shaft, on floors that include all of theirs.
+- A mechanic accompanies at most two people at once.
+- When a mechanic withdraws, those relying on them keep their places, go back to pencil, and see why.
+- A half day that has ended can't be changed.
+
+## Other rules
+- A morning is 07:00 to 12:00 and an afternoon is 12:30 to 17:00, on any day of the week, by the site's clock. That's UTC until the foreman sets it.
+- A half day can be claimed from four weeks ahead until it ends.
+- A headcount is from 0, which shuts the shaft, to 6. It can't be lowered below what a coming half day already has.
+- Overhead work closes the floors beneath it even while it's only pencilled in, and stays marked if it's moved.
+- Closed floors can't be claimed even in pencil, except to join a mechanic's overhead job on exactly its floors.
+- A mechanic who has no place yet gets one beside the person they accompany, if there's room.
+- If a move takes someone outside their mechanic's floors, they go back to pencil.
+- The mechanic beside an overhead job can't stop accompanying it and stay beneath it. They can always withdraw.
+- Someone who is taken off the site, or stops being a mechanic, loses their coming places. Someone who becomes a mechanic keeps theirs as they were, pencil included, until they claim them again.
