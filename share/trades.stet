@@ -1,0 +1,10 @@
+// The crews on site. Everyone but a mechanic needs a mechanic with them in a shaft.
+
+pub table Trade | label: Str         | firm: Str {
+  mechanic      | "Mechanic"         | "Northline Elevator"
+  apprentice    | "Apprentice"       | "Northline Elevator"
+  electrician   | "Electrician"      | "Brightwire Electric"
+  welder        | "Welder"           | "Anvil & Arc"
+  drywaller     | "Drywaller"        | "Plumb Line Interiors"
+  fitter        | "Sprinkler fitter" | "Redpipe Fire"
+}
