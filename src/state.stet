@@ -1,9 +1,13 @@
 // What the server saves, and the rules that every change has to follow.
+import tzdata
 import server/members
 import server/saved_state { Tx }
 import server/store
+import ../share/shifts { Shift }
+import ../share/tower { Headcount, Shaft }
 import ../share/trades { Trade }
 import ./roles { Role }
+import ./sheet { Sheet }
 
 // A form shows the message that follows each `where`.
 pub type UserName = Text
@@ -14,6 +18,9 @@ pub data Worker { name: UserName, trade: Trade? = none, has_left: Bool = false }
 
 pub type State {
   pub crew: store.Table<Text, Worker> = store.Table(),  // by account id
+  pub sheets: store.Table<Int, Sheet> = store.Table(),  // by their shift's number
+  pub headcounts: Map<Shaft, Headcount> = Map(),        // those that the foreman has set
+  pub time_zone: Text = "UTC",
 }
 
 pub State is store.Tables
@@ -37,6 +44,20 @@ pub fn State.trade_of(self, id: Str) -> Trade? {
   if worker.has_left { none } else { worker.trade }
 }
 
+pub fn State.sheet(self, shift: Shift) -> Sheet { @sheets.get(shift.number()) else Sheet {} }
+
+pub fn State.headcount(self, shaft: Shaft) -> Headcount {
+  @headcounts.get(shaft) else shaft.usual_headcount
+}
+
+pub fn State.current_shift(self, now: Moment) -> Shift { shift_at(@time_zone, now) }
+
+fn shift_at(time_zone: Str, now: Moment) -> Shift {
+  clock = tzdata.load(time_zone) else panic("only a known zone is saved")
+  local = clock.to_local(now)
+  Shift.current(local.date, local.time.hour)
+}
+
 pub State is saved_state.Stored {
   keeps_members = true
   keeps_jobs = true
@@ -45,7 +66,7 @@ pub State is saved_state.Stored {
   // This runs after every change, whichever mutation made it. If a rule is broken, nothing is
   // saved. Each `proved require` also shows that no mutation can break its rule.
   fn rules(before: State, after: State, edit tx: Tx) {
-    State { crew } = after
+    State { crew, sheets, headcounts: _, time_zone: _ } = after
     is_foreman = roles.is_foreman(tx.role)
 
     only_own_name = crew.all_changes(before.crew, (id, was, now) => {
@@ -54,5 +75,22 @@ pub State is saved_state.Stored {
 
     kept_trades = tx.keeps_rule("only the foreman gives out trades", is_foreman or only_own_name)
     proved require kept_trades
+
+    within_headcount = sheets.all_changes(before.sheets, (_, was, now) => {
+      Shaft.all.all(shaft => {
+        count = now?.count_in(shaft) else 0
+        count <= after.headcount(shaft) or count <= (was?.count_in(shaft) else 0)
+      })
+    })
+
+    kept_headcounts = tx.keeps_rule("a shaft takes nobody beyond its headcount", within_headcount)
+    proved require kept_headcounts
+
+    none_ended = sheets.all_changes(before.sheets, (number, _, _) => {
+      number >= before.current_shift(tx.now).number()
+    })
+
+    kept_history = tx.keeps_rule("a half day that has ended can't be changed", none_ended)
+    proved require kept_history
   }
 }

@@ -1,6 +1,9 @@
 // These tests break each rule on purpose. The mutations never do, so nothing else would notice if
 // a rule were weakened or removed.
 
+import ./sheet { Booking, Standing }
+import ./site_crew { job }
+
 // Mia and Max are mechanics, and Eli is an electrician.
 fn sample_state() -> State {
   var sample = State {}
@@ -31,4 +34,31 @@ test "only the foreman gives out trades" {
   expect broken_by("eli", db => db.crew.put("eli", promoted)) == rule
   expect broken_by("new", db => db.crew.put("new", promoted)) == rule
   expect broken_by("mia", db => db.crew.put("eli", renamed)) == rule
+}
+
+// Saves a booking in Shaft D with none of a mutation's checks. Shift 0 is the one under way.
+fn force(edit db: State, id: Str, standing: Standing, shift: Int = 0) {
+  var forced = db.sheets.get(shift) else Sheet {}
+  forced.bookings[id] = Booking { job: job("Rails", :d, 2, 5), standing }
+  db.sheets.put(shift, forced)
+}
+
+test "a shaft takes nobody beyond its headcount" {
+  count = each(3, 4)
+  broken = broken_by("foreman", db => {
+    for number in 0..count {
+      force(edit db, "visitor {number}", :pencilled(:no_escort_yet), shift: 1)
+    }
+  })
+
+  expect if count == 3 {
+    broken is none
+  } else {
+    broken == "a shaft takes nobody beyond its headcount"
+  }
+}
+
+test "a half day that has ended can't be changed" {
+  expect broken_by("foreman", db => force(edit db, "mia", :mechanic, shift: -1))
+    == "a half day that has ended can't be changed"
 }

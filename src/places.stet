@@ -1,0 +1,61 @@
+// Claiming a place in a shaft, and giving it up.
+import calls { Seen }
+import server/backend { Tx }
+import ../share/shifts { Shift }
+import ../share/tower { Job, Shaft }
+import ./access
+import ./saving
+import ./sheet { Booking, Sheet, Standing }
+import ./state { State }
+
+// A booking as someone saw it. Their screen may be out of date, so the page passes this back in
+// place of an id, and the mutation refuses if any of it has changed since.
+pub data Place { shift: Shift, person_id: Text, job: Job, is_overhead: Bool }
+
+pub fn Place.new(shift: Shift, person_id: Str, booking: Booking) -> Place {
+  Place { shift, person_id, job: booking.job, is_overhead: booking.is_overhead }
+}
+
+export mutation book(edit db: State, edit tx: Tx, shift: Shift, person_id: Text, job: Job) {
+  access.check_may_change(db, tx, person_id)
+  var proposed = saving.open_sheet(db, tx.now, shift)
+  if proposed.bookings.get(person_id) is some(held) {
+    fail calls.invalid(
+      "{db.name_of(person_id)} already has “{held.job.title}” that half day, in {held.job.place_text()}."
+    )
+  }
+
+  trade = db.trade_of(person_id) else fail calls.invalid("That person isn't on site.")
+  standing: Standing = if trade is :mechanic { :mechanic } else { :pencilled(:no_escort_yet) }
+  proposed.bookings[person_id] = Booking { job, standing }
+  check_room_for_mechanic(db, proposed, job.shaft)
+  saving.save(edit db, shift, proposed)
+}
+
+// Otherwise a shaft could fill with people in pencil, and none of them could ever be confirmed.
+fn check_room_for_mechanic(db: State, proposed: Sheet, shaft: Shaft) {
+  if proposed.count_in(shaft) == db.headcount(shaft) and not proposed.has_mechanic_in(shaft) {
+    fail calls.invalid("The last place in {shaft.label} is kept for a mechanic, since it has none.")
+  }
+}
+
+export mutation withdraw(edit db: State, edit tx: Tx, seen: Seen<Place>) {
+  Place { shift, person_id, .. } = seen.value
+  access.check_may_change(db, tx, person_id)
+  var proposed = saving.open_sheet(db, tx.now, shift)
+  _ = as_seen(proposed, seen)
+  _ = proposed.bookings.swap_remove(person_id)
+  saving.save(edit db, shift, proposed)
+}
+
+// Returns the booking that someone was looking at, if it's still as they saw it.
+pub fn as_seen(saved: Sheet, seen: Seen<Place>) -> Booking {
+  Place { shift, person_id, .. } = seen.value
+  booking = find_booking(saved, person_id)
+  seen.check_unchanged(Place(shift, person_id, booking))
+  booking
+}
+
+fn find_booking(saved: Sheet, person_id: Str) -> Booking {
+  saved.bookings.get(person_id) else fail calls.invalid("That place has been withdrawn.")
+}

@@ -1,0 +1,26 @@
+// One half day's bookings.
+import ../share/tower { Job, Shaft }
+
+// Why someone has no mechanic with them. The ids are of the mechanic that they had.
+pub type PencilReason =
+  | no_escort_yet
+  | escort_withdrew(id: Text)
+  | escort_stopped(id: Text)
+  | moved_apart(id: Text)
+
+pub type Standing = mechanic | accompanied(by: Text) | pencilled(PencilReason)
+
+pub data Booking { job: Job, standing: Standing, is_overhead: Bool = false }
+
+pub fn Booking.is_confirmed(self) -> Bool { @standing is not :pencilled(_) }
+
+// The bookings are kept by their holder's id, so nobody can be in two places at once.
+pub data Sheet { bookings: Map<Text, Booking> = Map() }
+
+pub fn Sheet.count_in(self, shaft: Shaft) -> Int {
+  @bookings.values().count(booking => booking.job.shaft == shaft)
+}
+
+pub fn Sheet.has_mechanic_in(self, shaft: Shaft) -> Bool {
+  @bookings.any((_, booking) => booking.job.shaft == shaft and booking.standing is :mechanic)
+}

@@ -1,0 +1,58 @@
+// A crew for scenes, and the calls that they make.
+import calls { ExportCall, Seen }
+import server/scenarios { TestClient }
+import ../share/shifts { Shift, march }
+import ../share/tower { Floor, Job, JobTitle, Shaft }
+import ../share/trades { Trade }
+import ./account { signed_in }
+import ./people { id_of, invited }
+import ./places { Place }
+import ./roster { Entry }
+
+pub data Hand { client: TestClient, id: Text }
+
+pub fn hire(name: Str, trade: Trade) -> Hand {
+  (client, id) = invited(name, trade)
+  Hand { client, id }
+}
+
+pub fn the_foreman() -> Hand {
+  client = signed_in("foreman")
+  Hand { id: id_of(client), client }
+}
+
+pub fn job(title: JobTitle, shaft: Shaft, lowest: Floor, highest: Floor) -> Job {
+  Job { title, shaft, lowest, highest }
+}
+
+pub fn Hand.booking(self, wanted: Job, shift: Shift = march(1)) -> ExportCall<()> {
+  Server.places.book(shift, @id, wanted)
+}
+
+pub fn Hand.book(self, wanted: Job, shift: Shift = march(1)) {
+  @client.send(@booking(wanted, shift))
+}
+
+pub fn Hand.withdraw(self) { @client.send(Server.places.withdraw(@place())) }
+
+// Everyone on the roster, shaft by shaft and from the top down.
+pub fn Hand.entries(self, shift: Shift = march(1)) -> List<Entry> {
+  @client.send(Server.roster.half_day(shift)).shafts.flat_map(it => it.entries)
+}
+
+pub fn Hand.entry(self, shift: Shift = march(1)) -> Entry {
+  @entries(shift).first_where(it => it.is_mine) else panic("they have no place")
+}
+
+pub fn Hand.place(self) -> Seen<Place> { Seen.of(@entry().place) }
+
+// Returns why the server refuses this call, and checks that it left the roster alone.
+pub fn Hand.refusal(self, call: ExportCall<()>) -> Text {
+  before = @entries()
+  @client.send(call) catch refused {
+    expect @entries() == before
+    return refused.message
+  }
+
+  "It wasn't refused."
+}
