@@ -21,13 +21,13 @@ test "each route keeps users apart" with scenarios {
 // This is called for each of two users, on one server.
 fn set_up_users(name: Str) -> Customer {
   (user, signed_out, foreman) = (hire(name, :mechanic), joined("old-{name}"), signed_in("foreman"))
-  use_the_roster(user)
   expect signed_out.post("/_calls/sign_out", "").status() == 204
   (leaver, leaver_id) = invited("left-{name}")
+  use_the_roster(user)
   Customer {
     people: [copy user.client],
     staff: [copy foreman],
-    staff_only: ["/_calls/people/*"],
+    staff_only: ["/_calls/people/*", "/_calls/places/set_overhead"],
     refused: [(signed_out, "/_calls/account/me")],
     leavers: [(leaver, foreman.new_call(Server.people.set_left(leaver_id, true)))],
   }
@@ -36,6 +36,7 @@ fn set_up_users(name: Str) -> Customer {
 // Makes the calls that only work with a place that's been seen, which no test could guess.
 fn use_the_roster(mechanic: Hand) {
   mechanic.book(job("Rails", :a, 2, 6))
+  signed_in("foreman").send(mechanic.marking())
   mechanic.withdraw()
 }
 

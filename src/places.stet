@@ -1,12 +1,14 @@
 // Claiming a place in a shaft, and giving it up.
 import calls { Seen }
-import server/backend { Tx }
+import server/backend { Staff, Tx }
 import ../share/shifts { Shift }
 import ../share/tower { Job, Shaft }
 import ./access
+import ./hazards
 import ./saving
 import ./sheet { Booking, Sheet, Standing }
 import ./state { State }
+import ./wording
 
 // A booking as someone saw it. Their screen may be out of date, so the page passes this back in
 // place of an id, and the mutation refuses if any of it has changed since.
@@ -28,8 +30,17 @@ export mutation book(edit db: State, edit tx: Tx, shift: Shift, person_id: Text,
   trade = db.trade_of(person_id) else fail calls.invalid("That person isn't on site.")
   standing: Standing = if trade is :mechanic { :mechanic } else { :pencilled(:no_escort_yet) }
   proposed.bookings[person_id] = Booking { job, standing }
+  check_floors_open(db, proposed, person_id)
   check_room_for_mechanic(db, proposed, job.shaft)
   saving.save(edit db, shift, proposed)
+}
+
+fn check_floors_open(db: State, proposed: Sheet, person_id: Str) {
+  if hazards.work_closing(proposed, person_id, find_booking(proposed, person_id)) is some(above) {
+    fail calls.invalid(
+      "Those floors are closed by overhead work: {wording.job_of(db, proposed, above)}."
+    )
+  }
 }
 
 // Otherwise a shaft could fill with people in pencil, and none of them could ever be confirmed.
@@ -45,6 +56,20 @@ export mutation withdraw(edit db: State, edit tx: Tx, seen: Seen<Place>) {
   var proposed = saving.open_sheet(db, tx.now, shift)
   _ = as_seen(proposed, seen)
   _ = proposed.bookings.swap_remove(person_id)
+  saving.save(edit db, shift, proposed)
+}
+
+// Marks a job as one that could drop something, or clears that mark.
+export mutation set_overhead(
+  _: Staff,
+  edit db: State,
+  edit tx: Tx,
+  seen: Seen<Place>,
+  is_overhead: Bool,
+) {
+  Place { shift, person_id, .. } = seen.value
+  var proposed = saving.open_sheet(db, tx.now, shift)
+  proposed.bookings[person_id] = Booking { ..as_seen(proposed, seen), is_overhead }
   saving.save(edit db, shift, proposed)
 }
 

@@ -3,8 +3,10 @@
 import calls
 import ../share/shifts { Shift }
 import ../share/tower { Shaft }
+import ./hazards
 import ./sheet { Sheet }
 import ./state { State }
+import ./wording
 
 // Returns the sheet to edit, unless it's too late or too early for that.
 pub fn open_sheet(db: State, now: Moment, shift: Shift) -> Sheet {
@@ -16,23 +18,18 @@ pub fn open_sheet(db: State, now: Moment, shift: Shift) -> Sheet {
 }
 
 pub fn save(edit db: State, shift: Shift, take proposed: Sheet) {
+  if hazards.find(proposed) is some(hazard) {
+    beneath = wording.job_of(db, proposed, hazard.beneath)
+    above = wording.job_of(db, proposed, hazard.above)
+    fail calls.invalid("{beneath} would be beneath overhead work: {above}.")
+  }
+
   saved = db.sheet(shift)
   for shaft in Shaft.all {
     if proposed.count_in(shaft) > max(saved.count_in(shaft), db.headcount(shaft)) {
-      fail calls.invalid(full_text(db, saved, shaft))
+      fail calls.invalid(wording.full_shaft(db, saved, shaft))
     }
   }
 
   db.sheets.put(shift.number(), proposed)
-}
-
-fn full_text(db: State, saved: Sheet, shaft: Shaft) -> Text {
-  headcount = db.headcount(shaft)
-  if headcount == 0 { return "The foreman has shut {shaft.label}." }
-  var holders = List<Text>()
-  for id, booking in saved.bookings {
-    if booking.job.shaft == shaft { holders.push("{db.name_of(id)} (“{booking.job.title}”)") }
-  }
-
-  "{shaft.label} is full. It takes {headcount}, and has {holders.join(", ")}."
 }

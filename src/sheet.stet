@@ -14,6 +14,10 @@ pub data Booking { job: Job, standing: Standing, is_overhead: Bool = false }
 
 pub fn Booking.is_confirmed(self) -> Bool { @standing is not :pencilled(_) }
 
+pub fn Booking.relies_on(self, mechanic_id: Str) -> Bool {
+  @standing is :accompanied(escort_id) and escort_id == mechanic_id
+}
+
 // The bookings are kept by their holder's id, so nobody can be in two places at once.
 pub data Sheet { bookings: Map<Text, Booking> = Map() }
 

@@ -35,6 +35,9 @@ pub fn Hand.book(self, wanted: Job, shift: Shift = march(1)) {
 
 pub fn Hand.withdraw(self) { @client.send(Server.places.withdraw(@place())) }
 
+// The call that marks their job as overhead work.
+pub fn Hand.marking(self) -> ExportCall<()> { Server.places.set_overhead(@place(), true) }
+
 // Everyone on the roster, shaft by shaft and from the top down.
 pub fn Hand.entries(self, shift: Shift = march(1)) -> List<Entry> {
   @client.send(Server.roster.half_day(shift)).shafts.flat_map(it => it.entries)

@@ -7,6 +7,7 @@ import ../share/shifts { Shift }
 import ../share/tower { Headcount, Shaft }
 import ../share/trades { Trade }
 import ./roles { Role }
+import ./safety
 import ./sheet { Sheet }
 
 // A form shows the message that follows each `where`.
@@ -92,5 +93,15 @@ pub State is saved_state.Stored {
 
     kept_history = tx.keeps_rule("a half day that has ended can't be changed", none_ended)
     proved require kept_history
+  }
+
+  // These are proved too, and a release tests them on the rows that it starts with.
+  fn invariants(before: State, after: State, edit checks: saved_state.Checks) {
+    nobody_beneath = after.sheets.all_changes(before.sheets, (_, _, now) => {
+      safety.has_nobody_beneath(now else Sheet {})
+    })
+
+    kept_clear = checks.keeps_rule("nobody is confirmed beneath overhead work", nobody_beneath)
+    proved require kept_clear
   }
 }

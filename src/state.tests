@@ -37,9 +37,9 @@ test "only the foreman gives out trades" {
 }
 
 // Saves a booking in Shaft D with none of a mutation's checks. Shift 0 is the one under way.
-fn force(edit db: State, id: Str, standing: Standing, shift: Int = 0) {
+fn force(edit db: State, id: Str, standing: Standing, shift: Int = 0, is_overhead: Bool = false) {
   var forced = db.sheets.get(shift) else Sheet {}
-  forced.bookings[id] = Booking { job: job("Rails", :d, 2, 5), standing }
+  forced.bookings[id] = Booking { job: job("Rails", :d, 2, 5), standing, is_overhead }
   db.sheets.put(shift, forced)
 }
 
@@ -61,4 +61,13 @@ test "a shaft takes nobody beyond its headcount" {
 test "a half day that has ended can't be changed" {
   expect broken_by("foreman", db => force(edit db, "mia", :mechanic, shift: -1))
     == "a half day that has ended can't be changed"
+}
+
+test "nobody is confirmed beneath overhead work" {
+  broken = broken_by("foreman", db => {
+    force(edit db, "mia", :mechanic, is_overhead: true)
+    force(edit db, "max", :mechanic)
+  })
+
+  expect broken == "nobody is confirmed beneath overhead work"
 }

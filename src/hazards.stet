@@ -1,0 +1,63 @@
+// Finds who would be working above whom.
+import ./safety
+import ./sheet { Booking, Sheet }
+
+// A confirmed place, and the overhead work that's above it, by their holders' ids.
+pub data Hazard { above: Text, beneath: Text }
+
+pub fn find(proposed: Sheet) -> Hazard? {
+  // A sheet is refused exactly when someone on it would be confirmed beneath overhead work.
+  claim (result is none) == safety.has_nobody_beneath(proposed)
+
+  // The two jobs that a refusal names really are in each other's way.
+  claim if result is some(found) {
+    proposed.bookings.get(found.beneath) is some(low)
+      and proposed.bookings.get(found.above) is some(high)
+      and low.is_confirmed()
+      and safety.is_exposed(found.beneath, low, found.above, high)
+  }
+
+  for id, booking in proposed.bookings {
+    invariant every low_id, low in proposed.bookings {
+      every high_id, high in proposed.bookings {
+        _rest.has(low_id)
+          or not low.is_confirmed()
+          or not safety.is_exposed(low_id, low, high_id, high)
+      }
+    }
+
+    if booking.is_confirmed() and work_above(proposed, id, booking) is some(above) {
+      return Hazard { above, beneath: id }
+    }
+  }
+
+  none
+}
+
+// Returns the holder of some overhead work that closes any of this booking's floors.
+pub fn work_above(among: Sheet, id: Str, booking: Booking) -> Text? {
+  claim match result {
+    some(high_id) =>
+      among.bookings.get(high_id) is some(high) and safety.is_exposed(id, booking, high_id, high)
+    none => every high_id, high in among.bookings {
+      not safety.is_exposed(id, booking, high_id, high)
+    }
+  }
+
+  for other_id, other in among.bookings {
+    if other_id == id or not other.is_overhead { continue }
+    is_pair = booking.relies_on(other_id) or other.relies_on(id)
+    if is_pair and booking.job.has_same_floors(other.job) { continue }
+    if booking.job.reaches_beneath(other.job) { return other_id }
+  }
+
+  none
+}
+
+// Closed floors can't be claimed even in pencil. But someone can ask to join a mechanic's overhead
+// job, on exactly its floors, since that mechanic could confirm them.
+pub fn work_closing(among: Sheet, id: Str, booking: Booking) -> Text? {
+  above = try work_above(among, id, booking)
+  if booking.is_confirmed() or among.bookings.get(above)?.standing != :mechanic { return above }
+  work_above(among, id, Booking { ..booking, standing: :accompanied(above) })
+}

@@ -1,0 +1,67 @@
+import tasks
+import server/scenarios
+import ../share/shifts { march }
+import ./main { play }
+import ./places
+import ./site_crew { Hand, hire, job, the_foreman }
+
+with scenarios
+
+// Returns Mia, who has overhead work in Shaft A on floors 8 to 10.
+fn mia_overhead() -> Hand {
+  mia = hire("Mia", :mechanic)
+  mia.book(job("Hoisting", :a, 8, 10))
+  the_foreman().client.send(mia.marking())
+  mia
+}
+
+test "overhead work closes every floor below its highest, and the refusal names it" {
+  play(() => {
+    (_, late) = (mia_overhead(), hire("Lee", each(:mechanic, :welder)))
+    (lowest, highest) = each((0, 0), (9, 9), (9, 14))
+    expect late.refusal(late.booking(job("Doors", :a, lowest, highest)))
+      == "Those floors are closed by overhead work: Mia's “Hoisting” (Shaft A, floors 8–10)."
+  })
+}
+
+test "it leaves open its highest floor and those above, other shafts, and other half days" {
+  play(() => {
+    (_, max) = (mia_overhead(), hire("Max", :mechanic))
+    max.book(job("Doors", :a, 0, 3), march(1, :afternoon))
+    max.book(each(job("Doors", :a, 10, 14), job("Doors", :b, 0, 3)))
+    expect max.entry().is_confirmed
+  })
+}
+
+test "a job can't be marked overhead above a confirmed place that came first" {
+  play(() => {
+    (max, mia) = (hire("Max", :mechanic), hire("Mia", :mechanic))
+    max.book(job("Buffers", :a, 0, 0))
+    mia.book(job("Hoisting", :a, 8, 10))
+    expect the_foreman().refusal(mia.marking())
+      == "Max's “Buffers” (Shaft A, the pit) would be beneath overhead work: Mia's “Hoisting” (Shaft A, floors 8–10)."
+  })
+}
+
+test "if a mark and a claim beneath it arrive together, just one is saved" {
+  play(() => {
+    (foreman, max, mia) = (the_foreman(), hire("Max", :mechanic), hire("Mia", :mechanic))
+    mia.book(job("Hoisting", :a, 8, 10))
+    attempts = [(copy foreman, mia.marking()), (copy max, max.booking(job("Buffers", :a, 0, 0)))]
+    simulate(only: [], () => {
+      replies = tasks.map_index(2, i => attempts[i].0.client.post_call(attempts[i].1))
+      expect replies.count(reply => reply.status() == 200) == 1
+    })
+  })
+}
+
+test "only the foreman sets or clears the mark, and clearing it opens the floors" {
+  play(() => {
+    (mia, max) = (mia_overhead(), hire("Max", :mechanic))
+    clearing = Server.places.set_overhead(mia.place(), false)
+    expect mia.client.send(clearing) fails e and e.kind is :forbidden
+    the_foreman().client.send(clearing)
+    max.book(job("Buffers", :a, 0, 0))
+    expect max.client.send(max.marking()) fails e and e.kind is :forbidden
+  })
+}

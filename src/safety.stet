@@ -1,0 +1,23 @@
+// What has to be true of every sheet. These are written from the brief, field by field, and share
+// no helpers with the code that they judge, so one slip can't change both.
+import ./sheet { Booking, Sheet }
+
+pub fn has_nobody_beneath(judged: Sheet) -> Bool {
+  every low_id, low in judged.bookings {
+    every high_id, high in judged.bookings {
+      low.standing is :pencilled(_) or not is_exposed(low_id, low, high_id, high)
+    }
+  }
+}
+
+// Whether something that's dropped from `high` could hit someone who isn't doing that job.
+pub fn is_exposed(low_id: Str, low: Booking, high_id: Str, high: Booking) -> Bool {
+  are_paired = (low.standing is :accompanied(low_escort) and low_escort == high_id)
+    or (high.standing is :accompanied(high_escort) and high_escort == low_id)
+  is_one_job = low_id == high_id
+    or (are_paired and low.job.lowest == high.job.lowest and low.job.highest == high.job.highest)
+  high.is_overhead
+    and high.job.shaft == low.job.shaft
+    and high.job.highest > low.job.lowest
+    and not is_one_job
+}
