@@ -8,3 +8,6 @@ pub table Trade | label: Str         | firm: Str {
   drywaller     | "Drywaller"        | "Plumb Line Interiors"
   fitter        | "Sprinkler fitter" | "Redpipe Fire"
 }
+
+// How many people one mechanic can accompany at once.
+pub const escort_limit = 2

@@ -33,3 +33,9 @@ pub fn check_may_change(db: State, tx: Tx, holder_id: Str) {
     fail calls.forbidden("Only the foreman can change someone else's booking.")
   }
 }
+
+pub fn check_is_mechanic(db: State, tx: Tx) {
+  if db.trade_of(tx.user_id) != :mechanic {
+    fail calls.forbidden("Only an elevator mechanic can accompany someone.")
+  }
+}

@@ -55,7 +55,7 @@ export mutation withdraw(edit db: State, edit tx: Tx, seen: Seen<Place>) {
   access.check_may_change(db, tx, person_id)
   var proposed = saving.open_sheet(db, tx.now, shift)
   _ = as_seen(proposed, seen)
-  _ = proposed.bookings.swap_remove(person_id)
+  proposed.withdraw(person_id)
   saving.save(edit db, shift, proposed)
 }
 

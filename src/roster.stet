@@ -4,11 +4,23 @@ import ../share/shifts { Shift, Timing }
 import ../share/tower { Shaft }
 import ../share/trades { Trade }
 import ./access
+import ./hazards
 import ./places { Place }
 import ./state { State }
+import ./wording
 
 // A place, with the rest of what's shown for it.
-pub data Entry { place: Place, name: Text, trade: Trade, is_confirmed: Bool, is_mine: Bool }
+pub data Entry {
+  place: Place,
+  name: Text,
+  trade: Trade,
+  is_confirmed: Bool,
+  is_mine: Bool,
+  status: Text,
+  escort_id: Text?,
+  guests: List<Text>,  // the names of those whom they're accompanying
+  work_above: Text?,   // the overhead job that keeps them from being confirmed
+}
 
 // The entries go from the top of the shaft down.
 pub data ShaftRoster { shaft: Shaft, headcount: Int, entries: List<Entry> }
@@ -40,6 +52,11 @@ fn entries_of(db: State, pass: access.Pass, shift: Shift) -> List<Entry> {
       trade: db.crew.get(id)?.trade else panic("nobody is booked without a trade, or loses theirs"),
       is_confirmed: booking.is_confirmed(),
       is_mine: id == pass.id,
+      status: wording.status(db, booking.standing),
+      escort_id: if booking.standing is :accompanied(by) { by } else { none },
+      guests: saved.guests_of(id).map(guest => db.name_of(guest)),
+      work_above: hazards.work_closing(saved, id, booking)
+        .map(above => wording.job_of(db, saved, above)),
     })
   }
 

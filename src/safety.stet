@@ -21,3 +21,23 @@ pub fn is_exposed(low_id: Str, low: Booking, high_id: Str, high: Booking) -> Boo
     and high.job.highest > low.job.lowest
     and not is_one_job
 }
+
+pub fn has_escorts_present(judged: Sheet) -> Bool {
+  every _, guest in judged.bookings {
+    if guest.standing is :accompanied(escort_id) {
+      judged.bookings.get(escort_id) is some(escort)
+        and escort.standing is :mechanic
+        and escort.job.shaft == guest.job.shaft
+        and escort.job.lowest <= guest.job.lowest
+        and escort.job.highest >= guest.job.highest
+    } else {
+      true
+    }
+  }
+}
+
+pub fn has_escorts_within_limit(judged: Sheet) -> Bool {
+  every id, _ in judged.bookings {
+    judged.bookings.values().count(guest => guest.standing is :accompanied(by) and by == id) <= 2
+  }
+}

@@ -28,3 +28,33 @@ pub fn Sheet.count_in(self, shaft: Shaft) -> Int {
 pub fn Sheet.has_mechanic_in(self, shaft: Shaft) -> Bool {
   @bookings.any((_, booking) => booking.job.shaft == shaft and booking.standing is :mechanic)
 }
+
+pub fn Sheet.escort_count(self, mechanic_id: Str) -> Int {
+  @bookings.values().count(booking => booking.relies_on(mechanic_id))
+}
+
+// The ids of those whom this mechanic is accompanying.
+pub fn Sheet.guests_of(self, mechanic_id: Str) -> List<Text> {
+  @bookings.filter((_, booking) => booking.relies_on(mechanic_id)).keys()
+}
+
+pub fn Sheet.withdraw(edit self, leaver_id: Str) {
+  // Those who relied on the leaver go back to pencil, with the reason, and nothing else changes.
+  claim every id: Text {
+    if id != leaver_id and (old @bookings).get(id) is some(was) {
+      @bookings.get(id)
+        == if was.standing == :accompanied(leaver_id) {
+          Booking { ..was, standing: :pencilled(:escort_withdrew(leaver_id)) }
+        } else {
+          was
+        }
+    } else {
+      not @bookings.has(id)
+    }
+  }
+
+  _ = @bookings.swap_remove(leaver_id)
+  for _, edit booking in @bookings {
+    if booking.relies_on(leaver_id) { booking.standing = :pencilled(:escort_withdrew(leaver_id)) }
+  }
+}

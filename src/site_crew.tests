@@ -8,6 +8,7 @@ import ./account { signed_in }
 import ./people { id_of, invited }
 import ./places { Place }
 import ./roster { Entry }
+import ./escorts
 
 pub data Hand { client: TestClient, id: Text }
 
@@ -37,6 +38,9 @@ pub fn Hand.withdraw(self) { @client.send(Server.places.withdraw(@place())) }
 
 // The call that marks their job as overhead work.
 pub fn Hand.marking(self) -> ExportCall<()> { Server.places.set_overhead(@place(), true) }
+
+// The call that a mechanic makes to accompany them.
+pub fn Hand.escorting(self) -> ExportCall<()> { Server.escorts.accompany(@place()) }
 
 // Everyone on the roster, shaft by shaft and from the top down.
 pub fn Hand.entries(self, shift: Shift = march(1)) -> List<Entry> {

@@ -71,3 +71,18 @@ test "nobody is confirmed beneath overhead work" {
 
   expect broken == "nobody is confirmed beneath overhead work"
 }
+
+test "whoever is accompanied has their mechanic with them" {
+  expect broken_by("foreman", db => force(edit db, "eli", :accompanied("max")))
+    == "whoever is accompanied has their mechanic with them"
+}
+
+test "a mechanic accompanies two people at most" {
+  broken = broken_by("foreman", db => {
+    db.headcounts[:d] = 6
+    force(edit db, "mia", :mechanic)
+    for id in ["eli", "wes", "abe"] { force(edit db, id, :accompanied("mia")) }
+  })
+
+  expect broken == "a mechanic accompanies two people at most"
+}

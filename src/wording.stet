@@ -1,6 +1,7 @@
 // How refusals and notices refer to what's on the roster.
 import ../share/tower { Shaft }
-import ./sheet { Sheet }
+import ../share/trades { escort_limit }
+import ./sheet { Sheet, Standing }
 import ./state { State }
 
 // As in: Mia's “Rails” (Shaft A, floors 2–6).
@@ -18,4 +19,22 @@ pub fn full_shaft(db: State, saved: Sheet, shaft: Shaft) -> Text {
   }
 
   "{shaft.label} is full. It takes {headcount}, and has {holders.join(", ")}."
+}
+
+pub fn full_hands(db: State, among: Sheet, mechanic_id: Str) -> Text {
+  guests = among.guests_of(mechanic_id).map(id => db.name_of(id)).join(" and ")
+  "You're already accompanying {guests}, and {escort_limit} is the limit."
+}
+
+pub fn status(db: State, standing: Standing) -> Text {
+  match standing {
+    :mechanic => "Confirmed."
+    :accompanied(id) => "Confirmed, with {db.name_of(id)} accompanying."
+    :pencilled(:no_escort_yet) => "Pencilled in until a mechanic signs up."
+    :pencilled(:escort_withdrew(id)) => "Back in pencil, because {db.name_of(id)} withdrew."
+    :pencilled(:escort_stopped(id)) =>
+      "Back in pencil, because {db.name_of(id)} stopped accompanying."
+    :pencilled(:moved_apart(id)) =>
+      "Back in pencil, because {db.name_of(id)}'s floors no longer include these."
+  }
 }

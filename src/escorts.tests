@@ -1,0 +1,136 @@
+import tasks
+import server/scenarios
+import ./main { play }
+import ./site_crew { Hand, hire, job, the_foreman }
+
+with scenarios
+
+// Mia is a mechanic with no place yet, and Wes is pencilled in for Shaft A, floors 4 to 6.
+fn mia_and_wes() -> (Hand, Hand) {
+  wes = hire("Wes", :welder)
+  wes.book(job("Brackets", :a, 4, 6))
+  (hire("Mia", :mechanic), wes)
+}
+
+test "a mechanic who signs up gets a place beside the person, who is then confirmed" {
+  play(() => {
+    (mia, wes) = mia_and_wes()
+    mia.client.send(wes.escorting())
+    expect wes.entry().is_confirmed
+    expect mia.entry().place.job == job("Escort duty", :a, 4, 6)
+  })
+}
+
+test "a mechanic on the same floors confirms nobody until they sign up" {
+  play(() => {
+    (mia, wes) = mia_and_wes()
+    mia.book(job("Rails", :a, 2, 8))
+    expect not wes.entry().is_confirmed
+    mia.client.send(wes.escorting())
+    expect wes.entry().is_confirmed and mia.entry().place.job == job("Rails", :a, 2, 8)
+  })
+}
+
+test "a mechanic's floors have to include all of the other person's" {
+  play(() => {
+    (mia, wes) = mia_and_wes()
+    mia.book(each(job("Rails", :a, 5, 8), job("Rails", :a, 2, 5), job("Rails", :b, 2, 8)))
+    expect mia.refusal(wes.escorting()).starts_with("Your own “Rails” (Shaft")
+  })
+}
+
+test "only a mechanic can accompany someone, and only their own can stop" {
+  play(() => {
+    (mia, wes) = mia_and_wes()
+    for other in [copy wes, hire("Abe", :apprentice)] {
+      expect other.refusal(wes.escorting()) == "Only an elevator mechanic can accompany someone."
+    }
+
+    mia.client.send(wes.escorting())
+    expect hire("Max", :mechanic).refusal(Server.escorts.stop(wes.place()))
+      == "You aren't accompanying Wes."
+  })
+}
+
+test "a mechanic accompanies two people at most" {
+  play(() => {
+    ((mia, wes), abe, eli) = (mia_and_wes(), hire("Abe", :apprentice), hire("Eli", :electrician))
+    abe.book(job("Helping", :a, 4, 5))
+    eli.book(job("Lights", :a, 6, 6))
+    mia.client.send(wes.escorting())
+    mia.client.send(abe.escorting())
+    expect mia.refusal(eli.escorting())
+      == "You're already accompanying Wes and Abe, and 2 is the limit."
+  })
+}
+
+test "a mechanic needs a free place to sign up" {
+  play(() => {
+    (mia, wes) = mia_and_wes()
+    for name in ["Max", "Mo", "Meg"] { hire(name, :mechanic).book(job("Doors", :a, 9, 9)) }
+    expect mia.refusal(wes.escorting()).starts_with("Shaft A is full.")
+  })
+}
+
+test "of two mechanics who sign up at once, one is told about the other" {
+  play(() => {
+    (mia, wes) = mia_and_wes()
+    (mechanics, call) = ([mia, hire("Max", :mechanic)], wes.escorting())
+    simulate(only: [], () => {
+      replies = tasks.map_index(2, i => mechanics[i].client.post_call(call))
+      expect replies.count(reply => reply.contains("is already accompanying Wes.")) == 1
+    })
+
+    expect wes.entries().size == 2
+  })
+}
+
+test "when a mechanic withdraws or stops, the other person is back in pencil, and sees why" {
+  play(() => {
+    (mia, wes) = mia_and_wes()
+    mia.client.send(wes.escorting())
+    mia.withdraw()
+    expect not wes.entry().is_confirmed
+    expect wes.entry().status == "Back in pencil, because Mia withdrew."
+
+    mia.client.send(wes.escorting())
+    mia.client.send(Server.escorts.stop(wes.place()))
+    expect wes.entry().status == "Back in pencil, because Mia stopped accompanying."
+    expect mia.entry().is_confirmed
+  })
+}
+
+test "a pencilled place stays beneath new overhead work, but can't be confirmed there" {
+  play(() => {
+    ((mia, wes), max) = (mia_and_wes(), hire("Max", :mechanic))
+    max.book(job("Hoisting", :a, 0, 10))
+    the_foreman().client.send(max.marking())
+    hoisting = "Max's “Hoisting” (Shaft A, pit to floor 10)"
+    expect wes.entry().work_above == hoisting
+    for mechanic in [mia, max] { expect mechanic.refusal(wes.escorting()).contains(hoisting) }
+  })
+}
+
+test "an overhead job can have its own mechanic beside it, who can leave only by withdrawing" {
+  play(() => {
+    (mia, wes) = mia_and_wes()
+    the_foreman().client.send(wes.marking())
+    expect mia.refusal(mia.booking(job("Rails", :a, 4, 6))).contains("Wes's “Brackets”")
+    mia.client.send(wes.escorting())
+    expect mia.refusal(Server.escorts.stop(wes.place())).ends_with("Withdraw instead.")
+    mia.withdraw()
+  })
+}
+
+test "an apprentice can join a mechanic's overhead job, on exactly its floors" {
+  play(() => {
+    (mia, abe) = (hire("Mia", :mechanic), hire("Abe", :apprentice))
+    mia.book(job("Hoisting", :a, 8, 10))
+    the_foreman().client.send(mia.marking())
+    expect abe.refusal(abe.booking(job("Helping", :a, 8, 9))).contains("Mia's “Hoisting”")
+    abe.book(job("Helping", :a, 8, 10))
+    expect hire("Max", :mechanic).refusal(abe.escorting()).contains("Mia's “Hoisting”")
+    mia.client.send(abe.escorting())
+    expect abe.entry().is_confirmed
+  })
+}
