@@ -16,6 +16,8 @@ pub type Timing = ended | open | too_far
 pub fn Shift.number(self) -> Int { @day.day_number() * 2 + Int(@half) }
 
 pub fn Shift.from_number(number: Int) -> Shift? {
+  claim if result is some(shift) { shift.number() == number }
+
   day_number = try time.DayNumber.of(number.floor_div(2))
   half: Half = if number.floor_mod(2) == 0 { :morning } else { :afternoon }
   Shift { day: Date.from_day_number(day_number), half }

@@ -1,6 +1,8 @@
 import tasks
 import server/scenarios
+import ../share/trades { Trade }
 import ./main { play }
+import ./people
 import ./site_crew { Hand, hire, job, the_foreman }
 
 with scenarios
@@ -132,5 +134,33 @@ test "an apprentice can join a mechanic's overhead job, on exactly its floors" {
     expect hire("Max", :mechanic).refusal(abe.escorting()).contains("Mia's “Hoisting”")
     mia.client.send(abe.escorting())
     expect abe.entry().is_confirmed
+  })
+}
+
+test "moving keeps someone confirmed only while their mechanic's floors include theirs" {
+  play(() => {
+    (mia, wes) = mia_and_wes()
+    mia.client.send(wes.escorting())
+    _ = mia.client.send(mia.moving(job("Rails", :a, 3, 7)))
+    _ = wes.client.send(wes.moving(job("Brackets", :a, 3, 7)))
+    expect wes.entry().is_confirmed
+
+    parting = each(mia.moving(job("Rails", :a, 4, 7)), wes.moving(job("Brackets", :b, 3, 7)))
+    _ = the_foreman().client.send(parting)
+    expect wes.entry().status == "Back in pencil, because Mia's floors no longer include these."
+  })
+}
+
+test "nobody goes on relying on someone who has left, or is no longer a mechanic" {
+  play(() => {
+    (mia, wes) = mia_and_wes()
+    mia.client.send(wes.escorting())
+    the_foreman().client.send(
+      each(
+        Server.people.set_left(mia.id, true),
+        Server.people.set_trade(mia.id, Seen.of(some(Trade.mechanic)), :apprentice),
+      )
+    )
+    expect wes.entries().size == 1 and not wes.entry().is_confirmed
   })
 }

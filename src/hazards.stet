@@ -61,3 +61,12 @@ pub fn work_closing(among: Sheet, id: Str, booking: Booking) -> Text? {
   if booking.is_confirmed() or among.bookings.get(above)?.standing != :mechanic { return above }
   work_above(among, id, Booking { ..booking, standing: :accompanied(above) })
 }
+
+// Nobody is kept in a shaft by this rule, since leaving never puts anyone beneath overhead work.
+pub fn withdrawing_is_safe(edit saved: Sheet, leaver_id: Str) -> Bool {
+  claim result
+
+  if find(saved) is not none { return true }
+  saved.withdraw(leaver_id)
+  find(saved) is none
+}

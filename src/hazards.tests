@@ -65,3 +65,12 @@ test "only the foreman sets or clears the mark, and clearing it opens the floors
     expect max.client.send(max.marking()) fails e and e.kind is :forbidden
   })
 }
+
+test "overhead work can't be moved above someone, nor someone beneath it" {
+  play(() => {
+    (mia, max) = (mia_overhead(), hire("Max", :mechanic))
+    max.book(job("Doors", :a, 10, 11))
+    expect mia.refusal(mia.moving(job("Hoisting", :a, 8, 11))).starts_with("Max's “Doors”")
+    expect max.refusal(max.moving(job("Doors", :a, 9, 11))).contains("Mia's “Hoisting”")
+  })
+}

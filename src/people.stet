@@ -11,6 +11,7 @@ import ../share/trades { Trade }
 import ./account { UserName }
 import ./account_mail
 import ./roles { Role }
+import ./saving
 import ./state { database, State, Worker }
 
 // If the role went to whoever joined first, a stranger could take over a new server. If no foreman
@@ -82,10 +83,20 @@ Invitation is backend.Change {
 }
 
 // Giving a newcomer a trade is what lets them in.
-export mutation set_trade(_: Staff, edit db: State, id: Text, seen: Seen<Trade?>, trade: Trade) {
+export mutation set_trade(
+  _: Staff,
+  edit db: State,
+  edit tx: Tx,
+  id: Text,
+  seen: Seen<Trade?>,
+  trade: Trade,
+) {
   worker = find_worker(db, id)
   seen.check_unchanged(worker.trade)
   db.crew.put(id, Worker { ..worker, trade })
+  if worker.trade == :mechanic and trade != :mechanic {
+    saving.withdraw_coming_places(edit db, tx.now, id)
+  }
 }
 
 export mutation set_role(staff: Staff, edit db: State, edit tx: Tx, id: Text, role: Role) {
@@ -98,6 +109,7 @@ export mutation set_left(staff: Staff, edit db: State, edit tx: Tx, id: Text, ha
   db.crew.put(id, Worker { ..find_worker(db, id), has_left })
   if has_left {
     members.disable(edit tx, id, members.as_staff(staff), database)
+    saving.withdraw_coming_places(edit db, tx.now, id)
   } else {
     members.enable(edit tx, id, members.as_staff(staff), database)
   }

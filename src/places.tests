@@ -56,18 +56,22 @@ test "a pencilled place counts, the last is kept for a mechanic, and withdrawing
     hire("Mia", :mechanic).book(job("Rails", :d, 1, 8))
     expect dee.refusal(boarding)
       == "Shaft D is full. It takes 3, and has Eli (“Lights”), Wes (“Brackets”), Mia (“Rails”)."
+    dee.book(job("Boards", :a, 5, 6))
+    moving = dee.moving(job("Boards", :d, 5, 6))
+    expect dee.refusal(moving).starts_with("Shaft D is full.")
     eli.withdraw()
-    dee.client.send(boarding)
+    _ = dee.client.send(moving)
   })
 }
 
-test "only the foreman can make or remove someone else's booking" {
+test "only the foreman can make, change or remove someone else's booking" {
   play(() => {
     (foreman, mia, eli) = (the_foreman(), hire("Mia", :mechanic), hire("Eli", :electrician))
     refusal = "Only the foreman can change someone else's booking."
     expect mia.refusal(eli.booking(job("Lights", :a, 1, 2))) == refusal
     foreman.client.send(eli.booking(job("Lights", :a, 1, 2)))
     expect mia.refusal(Server.places.withdraw(eli.place())) == refusal
+    expect mia.refusal(eli.moving(job("Lights", :b, 1, 2))) == refusal
     foreman.client.send(Server.places.withdraw(eli.place()))
     expect eli.entries().is_empty()
   })

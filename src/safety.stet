@@ -1,5 +1,6 @@
-// What has to be true of every sheet. These are written from the brief, field by field, and share
-// no helpers with the code that they judge, so one slip can't change both.
+// What has to be true of every sheet, and of every change to one. These are written from the
+// brief, field by field. They share no helpers with the code that they judge, so one slip can't
+// change both.
 import ./sheet { Booking, Sheet }
 
 pub fn has_nobody_beneath(judged: Sheet) -> Bool {
@@ -39,5 +40,26 @@ pub fn has_escorts_present(judged: Sheet) -> Bool {
 pub fn has_escorts_within_limit(judged: Sheet) -> Bool {
   every id, _ in judged.bookings {
     judged.bookings.values().count(guest => guest.standing is :accompanied(by) and by == id) <= 2
+  }
+}
+
+// All that one person can do to another's booking is to start or stop accompanying it.
+pub fn leaves_others_alone(was: Sheet, now: Sheet, actor_id: Str) -> Bool {
+  adds_nobody = every id, _ in now.bookings { id == actor_id or was.bookings.has(id) }
+  adds_nobody and every id, held in was.bookings {
+    id == actor_id or (now.bookings.get(id) is some(kept) and is_left_alone(held, kept, actor_id))
+  }
+}
+
+fn is_left_alone(was: Booking, now: Booking, actor_id: Str) -> Bool {
+  was.job == now.job and was.is_overhead == now.is_overhead and match (was.standing, now.standing) {
+    (:pencilled(_), :accompanied(by)) | (:accompanied(by), :pencilled(_)) => by == actor_id
+    else => was.standing == now.standing
+  }
+}
+
+pub fn leaves_marks_alone(was: Sheet, now: Sheet) -> Bool {
+  every id, booking in now.bookings {
+    booking.is_overhead == (was.bookings.get(id)?.is_overhead else false)
   }
 }

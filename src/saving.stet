@@ -4,12 +4,15 @@ import calls
 import ../share/shifts { Shift }
 import ../share/tower { Shaft }
 import ./hazards
+import ./safety
 import ./sheet { Sheet }
 import ./state { State }
 import ./wording
 
 // Returns the sheet to edit, unless it's too late or too early for that.
 pub fn open_sheet(db: State, now: Moment, shift: Shift) -> Sheet {
+  claim if succeeds { shift.number() >= db.current_shift(now).number() }
+
   match shift.timing(db.current_shift(now)) {
     :open => db.sheet(shift)
     :ended => fail calls.invalid("That half day has ended, so it can't be changed.")
@@ -32,4 +35,26 @@ pub fn save(edit db: State, shift: Shift, take proposed: Sheet) {
   }
 
   db.sheets.put(shift.number(), proposed)
+}
+
+// For someone who has left the site, or is no longer a mechanic.
+pub fn withdraw_coming_places(edit db: State, now: Moment, person_id: Str) {
+  for shift in db.coming_shifts(now) {
+    invariant every number: Int {
+      is_no_worse((old db).sheets.row(number) else Sheet {}, db.sheets.row(number) else Sheet {})
+    }
+
+    if not db.sheet(shift).bookings.has(person_id) { continue }
+    var proposed = db.sheet(shift)
+    proposed.withdraw(person_id)
+    save(edit db, shift, proposed)
+  }
+}
+
+// What State's rules need to know of the sheets that the loop above has edited.
+spec fn is_no_worse(was: Sheet, now: Sheet) -> Bool {
+  (safety.has_escorts_present(now) or not safety.has_escorts_present(was))
+    and every id, booking in now.bookings {
+      booking.standing is not :mechanic or was.bookings.get(id)?.standing == :mechanic
+    }
 }

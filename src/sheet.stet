@@ -1,5 +1,6 @@
 // One half day's bookings.
 import ../share/tower { Job, Shaft }
+import ./safety
 
 // Why someone has no mechanic with them. The ids are of the mechanic that they had.
 pub type PencilReason =
@@ -53,8 +54,34 @@ pub fn Sheet.withdraw(edit self, leaver_id: Str) {
     }
   }
 
+  claim if safety.has_escorts_present(old self) { safety.has_escorts_present(self) }
+
   _ = @bookings.swap_remove(leaver_id)
   for _, edit booking in @bookings {
     if booking.relies_on(leaver_id) { booking.standing = :pencilled(:escort_withdrew(leaver_id)) }
+  }
+}
+
+// If this parts a mechanic from someone they're accompanying, that person goes back to pencil.
+pub fn Sheet.change_job(edit self, mover_id: Str, job: Job) {
+  claim if safety.has_escorts_present(old self) { safety.has_escorts_present(self) }
+  claim safety.leaves_others_alone(old self, self, mover_id)
+  claim safety.leaves_marks_alone(old self, self)
+  claim every id, booking in @bookings {
+    booking.standing is :pencilled(_) or (old @bookings).get(id)?.standing == booking.standing
+  }
+
+  var mover = @bookings.get(mover_id) else return
+  mover.job = job
+  if mover.standing is :accompanied(escort_id)
+      and @bookings.get(escort_id)?.job.covers(job) != true {
+    mover.standing = :pencilled(:moved_apart(escort_id))
+  }
+
+  @bookings[mover_id] = mover
+  for _, edit booking in @bookings {
+    if booking.relies_on(mover_id) and not job.covers(booking.job) {
+      booking.standing = :pencilled(:moved_apart(mover_id))
+    }
   }
 }

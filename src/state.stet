@@ -53,6 +53,18 @@ pub fn State.headcount(self, shaft: Shaft) -> Headcount {
 
 pub fn State.current_shift(self, now: Moment) -> Shift { shift_at(@time_zone, now) }
 
+// The half days that haven't ended and have ever had a booking, in order.
+pub fn State.coming_shifts(self, now: Moment) -> List<Shift> {
+  claim every shift in result { shift.number() >= @current_shift(now).number() }
+
+  var coming = List<Shift>()
+  for row in @sheets.all().from(@current_shift(now).number()) {
+    if Shift.from_number(row.key()) is some(shift) { coming.push(shift) }
+  }
+
+  coming
+}
+
 fn shift_at(time_zone: Str, now: Moment) -> Shift {
   clock = tzdata.load(time_zone) else panic("only a known zone is saved")
   local = clock.to_local(now)
@@ -76,6 +88,34 @@ pub State is saved_state.Stored {
 
     kept_trades = tx.keeps_rule("only the foreman gives out trades", is_foreman or only_own_name)
     proved require kept_trades
+
+    only_own_booking = sheets.all_changes(before.sheets, (_, was, now) => {
+      safety.leaves_others_alone(was else Sheet {}, now else Sheet {}, tx.user_id)
+    })
+
+    kept_bookings = tx.keeps_rule(
+      "only the foreman can change someone else's booking",
+      is_foreman or only_own_booking,
+    )
+    proved require kept_bookings
+
+    same_marks = sheets.all_changes(before.sheets, (_, was, now) => {
+      safety.leaves_marks_alone(was else Sheet {}, now else Sheet {})
+    })
+
+    kept_marks = tx.keeps_rule("only the foreman marks overhead work", is_foreman or same_marks)
+    proved require kept_marks
+
+    only_mechanics = sheets.all_changes(before.sheets, (_, was, now) => {
+      every id, booking in (now else Sheet {}).bookings {
+        booking.standing is not :mechanic
+          or was?.bookings.get(id)?.standing == :mechanic
+          or crew.get(id)?.trade == :mechanic
+      }
+    })
+
+    kept_mechanics = tx.keeps_rule("only a mechanic is confirmed alone", only_mechanics)
+    proved require kept_mechanics
 
     within_headcount = sheets.all_changes(before.sheets, (_, was, now) => {
       Shaft.all.all(shaft => {

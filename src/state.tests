@@ -4,7 +4,7 @@
 import ./sheet { Booking, Standing }
 import ./site_crew { job }
 
-// Mia and Max are mechanics, and Eli is an electrician.
+// Mia and Max are mechanics, and Eli is an electrician, who is pencilled in for shift 2.
 fn sample_state() -> State {
   var sample = State {}
   for id in ["mia", "max"] {
@@ -12,6 +12,7 @@ fn sample_state() -> State {
   }
 
   sample.crew.put("eli", Worker { name: "Eli", trade: :electrician })
+  force(edit sample, "eli", :pencilled(:no_escort_yet), shift: 2)
   sample
 }
 
@@ -85,4 +86,27 @@ test "a mechanic accompanies two people at most" {
   })
 
   expect broken == "a mechanic accompanies two people at most"
+}
+
+test "only the foreman can change someone else's booking" {
+  rule = "only the foreman can change someone else's booking"
+  expect broken_by("mia", db => force(edit db, "max", :mechanic)) == rule
+  expect broken_by("mia", db => db.sheets.remove(2)) == rule
+  expect broken_by("mia", db => move_eli(edit db)) == rule
+  expect broken_by(each("eli", "foreman"), db => move_eli(edit db)) is none
+}
+
+fn move_eli(edit db: State) {
+  _ = db.sheets.update(2, saved => saved.change_job("eli", job("Rails", :a, 2, 5)))
+}
+
+test "only the foreman marks overhead work" {
+  expect broken_by("mia", db => force(edit db, "mia", :mechanic, is_overhead: true))
+    == "only the foreman marks overhead work"
+}
+
+test "only a mechanic is confirmed alone" {
+  expect broken_by("mia", db => force(edit db, "mia", :mechanic)) is none
+  expect broken_by(each("eli", "foreman"), db => force(edit db, "eli", :mechanic))
+    == "only a mechanic is confirmed alone"
 }

@@ -95,6 +95,14 @@ view PersonMenu(person: Person) {
   action change_trade(trade: Trade) {
     skip if running
 
+    if person.trade == :mechanic and trade != :mechanic {
+      question = "Is {person.name} no longer a mechanic?"
+      detail = "They'll lose their coming places, and anyone relying on them goes back to pencil."
+      if not await dialog.confirm(question, detail, accept: "Change trade", is_destructive: true) {
+        return
+      }
+    }
+
     await Server.people.set_trade(person.id, @decision.seen, trade)
   }
 
