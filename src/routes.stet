@@ -8,6 +8,7 @@ import ./people
 import ./places
 import ./reset
 import ./roster
+import ./site_setup
 import ./state { database }
 
 // To keep one user from filling the server, add `calls_per_tenant` (`stet doc OVERLOAD`).
@@ -23,8 +24,9 @@ pub fn add(edit router: backend.Router) {
   escorts.add_routes(edit router)
   people.add_routes(edit router)
   places.add_routes(edit router)
-  roster.add_routes(edit router)
   reset.add_routes(edit router)
+  roster.add_routes(edit router)
+  site_setup.add_routes(edit router)
   backend.add_sign_out(edit router, database)
   router.background(() => account_mail.send_codes(database))
   router.background(() => account_mail.send_links(database))

@@ -79,7 +79,7 @@ pub State is saved_state.Stored {
   // This runs after every change, whichever mutation made it. If a rule is broken, nothing is
   // saved. Each `proved require` also shows that no mutation can break its rule.
   fn rules(before: State, after: State, edit tx: Tx) {
-    State { crew, sheets, headcounts: _, time_zone: _ } = after
+    State { crew, sheets, headcounts, time_zone } = after
     is_foreman = roles.is_foreman(tx.role)
 
     only_own_name = crew.all_changes(before.crew, (id, was, now) => {
@@ -88,6 +88,11 @@ pub State is saved_state.Stored {
 
     kept_trades = tx.keeps_rule("only the foreman gives out trades", is_foreman or only_own_name)
     proved require kept_trades
+
+    same_setup = headcounts == before.headcounts and time_zone == before.time_zone
+    kept_setup =
+      tx.keeps_rule("only the foreman sets headcounts and the clock", is_foreman or same_setup)
+    proved require kept_setup
 
     only_own_booking = sheets.all_changes(before.sheets, (_, was, now) => {
       safety.leaves_others_alone(was else Sheet {}, now else Sheet {}, tx.user_id)

@@ -110,3 +110,9 @@ test "only a mechanic is confirmed alone" {
   expect broken_by(each("eli", "foreman"), db => force(edit db, "eli", :mechanic))
     == "only a mechanic is confirmed alone"
 }
+
+test "only the foreman sets headcounts and the clock" {
+  rule = "only the foreman sets headcounts and the clock"
+  expect broken_by("mia", db => { db.headcounts[:a] = 6 }) == rule
+  expect broken_by("mia", db => { db.time_zone = "Asia/Tokyo" }) == rule
+}

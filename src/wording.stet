@@ -13,12 +13,16 @@ pub fn job_of(db: State, among: Sheet, id: Str) -> Text {
 pub fn full_shaft(db: State, saved: Sheet, shaft: Shaft) -> Text {
   headcount = db.headcount(shaft)
   if headcount == 0 { return "The foreman has shut {shaft.label}." }
-  var holders = List<Text>()
+  "{shaft.label} is full. It takes {headcount}, and has {holders(db, saved, shaft)}."
+}
+
+pub fn holders(db: State, saved: Sheet, shaft: Shaft) -> Text {
+  var named = List<Text>()
   for id, booking in saved.bookings {
-    if booking.job.shaft == shaft { holders.push("{db.name_of(id)} (“{booking.job.title}”)") }
+    if booking.job.shaft == shaft { named.push("{db.name_of(id)} (“{booking.job.title}”)") }
   }
 
-  "{shaft.label} is full. It takes {headcount}, and has {holders.join(", ")}."
+  named.join(", ")
 }
 
 pub fn full_hands(db: State, among: Sheet, mechanic_id: Str) -> Text {

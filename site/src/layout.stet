@@ -31,6 +31,9 @@ pub view Shell(children: view()) in Layout {
         <a href="/" aria-current={current("")}><Icon name={icons.building_2}/>"Roster"</a>
         if @me.is_foreman {
           <a href="/crew" aria-current={current("crew")}><Icon name={icons.users}/>"Crew"</a>
+          <a href="/site" aria-current={current("site")}>
+            <Icon name={icons.sliders_horizontal}/>"Site"
+          </a>
         }
       </nav>
       <div class="row">

@@ -1,0 +1,52 @@
+import test_tabs { css }
+import server/scenarios
+import ../share/shifts { march }
+import ./main { play }
+import ./roster
+import ./site_crew { hire, job, the_foreman }
+
+with scenarios
+
+test "a headcount can be lowered as far as what's booked, and no further" with test_tabs {
+  play(() => {
+    (mia, max) = (hire("Mia", :mechanic), hire("Max", :mechanic))
+    mia.book(job("Rails", :b, 2, 6), march(3))
+    tab = the_foreman().client.open_tab("/site")
+    tab.type("Shaft B's headcount", "0")
+    tab.click("Save Shaft B")
+    expect tab.has_text(
+      css("main"),
+      "On Wednesday morning, March 3, Shaft B already has Mia (“Rails”).",
+    )
+
+    tab.type("Shaft B's headcount", "1")
+    tab.click("Save Shaft B")
+    expect max.refusal(max.booking(job("Doors", :b, 1, 1), march(3)))
+      == "Shaft B is full. It takes 1, and has Mia (“Rails”)."
+  })
+}
+
+test "only the foreman can shut a shaft" {
+  play(() => {
+    mia = hire("Mia", :mechanic)
+    shutting = Server.site_setup.set_headcount(:d, Edit<Headcount>.of(3, 0))
+    expect mia.client.send(shutting) fails e and e.kind is :forbidden
+    _ = the_foreman().client.send(shutting)
+    expect mia.refusal(mia.booking(job("Rails", :d, 1, 2))) == "The foreman has shut Shaft D."
+  })
+}
+
+test "half days end by the site's clock" with test_tabs {
+  play(() => {
+    foreman = the_foreman()
+    tab = foreman.client.open_tab("/site")
+    tab.type("Time zone", "Atlantis")
+    tab.click("Set the clock")
+    expect tab.is_visible("Choose a zone from the list, such as America/Chicago.")
+
+    tab.type("Time zone", "Asia/Tokyo")
+    tab.click("Set the clock")
+    expect tab.has_text(css("main"), "It's 18:00 on Monday on site.")
+    expect foreman.client.send(Server.roster.half_day(none)).shift == march(2)
+  })
+}
