@@ -27,7 +27,9 @@ fn set_up_users(name: Str) -> Customer {
   Customer {
     people: [copy user.client],
     staff: [copy foreman],
-    staff_only: ["/_calls/people/*", "/_calls/places/set_overhead", "/_calls/site_setup/*"],
+    staff_only: [
+      "/_calls/people/*", "/_calls/places/set_overhead", "/_calls/sample/*", "/_calls/site_setup/*",
+    ],
     refused: [(signed_out, "/_calls/account/me")],
     leavers: [(leaver, foreman.new_call(Server.people.set_left(leaver_id, true)))],
   }

@@ -42,16 +42,15 @@ pub data Person {
 
 export query list(staff: Staff) -> List<Person> {
   accounts = database.members()
-  database.state().crew.all().map(row => {
-    (id, worker) = (row.key(), row.value())
-    member = accounts.get(id)
+  database.state().crew.all().to_list().filter_map(((id, worker)) => {
+    member = try accounts.get(id)  // The sample's crew have no accounts.
     Person {
       id,
       name: worker.name,
-      email: member?.name else "",
+      email: member.name,
       trade: worker.trade,
-      is_foreman: roles.is_foreman(member?.role else 0),
-      is_invited: member?.invited else false,
+      is_foreman: roles.is_foreman(member.role),
+      is_invited: member.invited,
       has_left: worker.has_left,
       is_me: id == staff.id,
     }
@@ -95,7 +94,7 @@ export mutation set_trade(
   seen.check_unchanged(worker.trade)
   db.crew.put(id, Worker { ..worker, trade })
   if worker.trade == :mechanic and trade != :mechanic {
-    saving.withdraw_coming_places(edit db, tx.now, id)
+    saving.withdraw_coming_places(edit db, tx.now, [id])
   }
 }
 
@@ -109,7 +108,7 @@ export mutation set_left(staff: Staff, edit db: State, edit tx: Tx, id: Text, ha
   db.crew.put(id, Worker { ..find_worker(db, id), has_left })
   if has_left {
     members.disable(edit tx, id, members.as_staff(staff), database)
-    saving.withdraw_coming_places(edit db, tx.now, id)
+    saving.withdraw_coming_places(edit db, tx.now, [id])
   } else {
     members.enable(edit tx, id, members.as_staff(staff), database)
   }

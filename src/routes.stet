@@ -8,6 +8,7 @@ import ./people
 import ./places
 import ./reset
 import ./roster
+import ./sample
 import ./site_setup
 import ./state { database }
 
@@ -26,6 +27,7 @@ pub fn add(edit router: backend.Router) {
   places.add_routes(edit router)
   reset.add_routes(edit router)
   roster.add_routes(edit router)
+  sample.add_routes(edit router)
   site_setup.add_routes(edit router)
   backend.add_sign_out(edit router, database)
   router.background(() => account_mail.send_codes(database))

@@ -37,21 +37,31 @@ pub fn save(edit db: State, shift: Shift, take proposed: Sheet) {
   db.sheets.put(shift.number(), proposed)
 }
 
-// For someone who has left the site, or is no longer a mechanic.
-pub fn withdraw_coming_places(edit db: State, now: Moment, person_id: Str) {
+// For people who have left the site, or are no longer mechanics.
+pub fn withdraw_coming_places(edit db: State, now: Moment, leaver_ids: [Text]) {
   for shift in db.coming_shifts(now) {
     invariant every number: Int {
       is_no_worse((old db).sheets.row(number) else Sheet {}, db.sheets.row(number) else Sheet {})
     }
 
-    if not db.sheet(shift).bookings.has(person_id) { continue }
-    var proposed = db.sheet(shift)
-    proposed.withdraw(person_id)
-    save(edit db, shift, proposed)
+    save(edit db, shift, without(db.sheet(shift), leaver_ids))
   }
 }
 
-// What State's rules need to know of the sheets that the loop above has edited.
+fn without(saved: Sheet, leaver_ids: [Text]) -> Sheet {
+  claim is_no_worse(saved, result)
+
+  var proposed = copy saved
+  for id in leaver_ids {
+    invariant is_no_worse(saved, proposed)
+
+    proposed.withdraw(id)
+  }
+
+  proposed
+}
+
+// What State's rules need to know of the sheets that the loops above have edited.
 spec fn is_no_worse(was: Sheet, now: Sheet) -> Bool {
   (safety.has_escorts_present(now) or not safety.has_escorts_present(was))
     and every id, booking in now.bookings {

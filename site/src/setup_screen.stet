@@ -1,14 +1,17 @@
 // Where the foreman sets the headcounts and the site's clock.
 import editing { Draft }
+import router
 import text_search
 import widgets/combobox
 import widgets/toasts
 import ../../share/tower
+import ../../src/sample
 import ../../src/site_setup { Setup, ShaftLimit }
 import ./layout { Shell }
 
 view SetupScreen() at "/site" in Shell {
   live setup = await Server.site_setup.current()
+  live has_sample = await Server.sample.is_loaded()
 
   <title>"Site"</title>
   <main class="flow narrow">
@@ -28,6 +31,26 @@ view SetupScreen() at "/site" in Shell {
         "It's {@setup.local_time} on site. A half day locks when it ends by this clock."
       </p>
       <ClockForm setup={@setup}/>
+    </section>
+    <section>
+      <h2>"Sample crew"</h2>
+      <p class="muted">
+        "Twelve invented people and five days of their work, at the usual headcounts. Clear them before the roster is used for real."
+      </p>
+      <div class="row">
+        if @has_sample {
+          <button on.click={await Server.sample.clear()}>"Clear the sample"</button>
+        } else {
+          <button
+            on.click={
+              await Server.sample.load()
+              router.push("/")
+            }
+          >
+            "Load the sample"
+          </button>
+        }
+      </div>
     </section>
   </main>
 }

@@ -1,0 +1,59 @@
+// The foreman can fill an empty roster with an invented crew, to see how it works.
+import calls
+import server/backend { Staff, Tx }
+import ../share/shifts { Shift }
+import ./safety
+import ./sample_plans { Extra }
+import ./saving
+import ./sheet { Sheet }
+import ./state { State, Worker }
+
+const shift_count = 10
+
+export query is_loaded(_: Staff, db: State) -> Bool {
+  Extra.all.any(extra => db.trade_of(extra.id()) is not none)
+}
+
+export mutation load(_: Staff, edit db: State, edit tx: Tx) {
+  if db.coming_shifts(tx.now).any(shift => db.sheet(shift).bookings.size > 0) {
+    fail calls.invalid("People have claimed places already, and the sample needs an empty roster.")
+  }
+
+  db.headcounts = Map()
+  for extra in Extra.all {
+    db.crew.put(extra.id(), Worker { name: extra.full_name, trade: extra.trade })
+  }
+
+  fill_shifts(edit db, tx.now)
+}
+
+fn fill_shifts(edit db: State, now: Moment) {
+  first = db.current_shift(now).number()
+  for number in first..first + shift_count {
+    invariant every key: Int {
+      identical(db.sheets.row(key), (old db).sheets.row(key))
+        or (db.sheets.row(key) is some(filled) and is_staffed(old db, filled))
+    }
+
+    shift = Shift.from_number(number) else return
+    plan = sample_plans.plan_for(number - first)
+    if not is_staffed(db, plan) { panic("the sample breaks a rule") }
+    saving.save(edit db, shift, plan)
+  }
+}
+
+fn is_staffed(db: State, plan: Sheet) -> Bool {
+  safety.has_escorts_present(plan) and every id, booking in plan.bookings {
+    booking.standing is not :mechanic or db.crew.get(id)?.trade == :mechanic
+  }
+}
+
+// Their names stay, for the half days that have ended.
+export mutation clear(_: Staff, edit db: State, edit tx: Tx) {
+  ids = Extra.all.map(extra => extra.id())
+  for id in ids {
+    _ = db.crew.update(id, worker => { worker.has_left = true })
+  }
+
+  saving.withdraw_coming_places(edit db, tx.now, ids)
+}
