@@ -15,7 +15,7 @@ pub check Pass { pub readonly id: Text, pub readonly trade: Trade, pub readonly 
 const not_let_in = "The foreman hasn't let you in yet."
 
 pub fn pass(db: State, user: User) -> Pass {
-  trade = db.trade_of(user.id) else fail calls.forbidden(not_let_in)
+  trade = db.trade_of(user.id) else fail calls.forbidden(not_let_in).with_code("at_the_gate")
   Pass { id: user.id, trade, is_foreman: roles.is_foreman(user.role) }
 }
 

@@ -1,13 +1,15 @@
 // What the crew sees of the roster.
 import server/backend { Now, User }
 import ../share/shifts { Shift, Timing }
-import ../share/tower { Shaft }
+import ../share/tower { Floor, Shaft }
 import ../share/trades { Trade }
 import ./access
 import ./hazards
 import ./places { Place }
 import ./state { State }
 import ./wording
+
+pub data Colleague { key id: Text, name: Text }
 
 // A place, with the rest of what's shown for it.
 pub data Entry {
@@ -17,13 +19,19 @@ pub data Entry {
   is_confirmed: Bool,
   is_mine: Bool,
   status: Text,
-  escort_id: Text?,
+  escort: Colleague?,
   guests: List<Text>,  // the names of those whom they're accompanying
   work_above: Text?,   // the overhead job that keeps them from being confirmed
 }
 
-// The entries go from the top of the shaft down.
-pub data ShaftRoster { shaft: Shaft, headcount: Int, entries: List<Entry> }
+pub data ShaftRoster {
+  shaft: Shaft,
+  headcount: Int,
+  entries: List<Entry>,  // from the top down
+  open_places: Int,
+  open_from: Floor,  // Overhead work has closed the floors below this one.
+  is_kept_for_mechanic: Bool,
+}
 
 pub data Roster { shift: Shift, timing: Timing, shafts: List<ShaftRoster> }
 
@@ -32,14 +40,23 @@ export query half_day(user: User, db: State, now: Now, chosen: Shift?) -> Roster
   pass = access.pass(db, user)
   current = db.current_shift(now)
   shift = chosen else current
-  entries = entries_of(db, pass, shift)
-  shafts = Shaft.all.map(shaft => ShaftRoster {
-    shaft,
-    headcount: db.headcount(shaft),
-    entries: entries.filter(entry => entry.place.job.shaft == shaft),
+  timing = shift.timing(current)
+  (saved, entries) = (access.sheet_of(db, pass, shift), entries_of(db, pass, shift))
+  shafts = Shaft.all.map(shaft => {
+    inside = entries.filter(entry => entry.place.job.shaft == shaft)
+    overhead = inside.filter(entry => entry.place.is_overhead)
+    open_places = if timing is :open { max(0, db.headcount(shaft) - inside.size) } else { 0 }
+    ShaftRoster {
+      shaft,
+      headcount: db.headcount(shaft),
+      open_places,
+      open_from: overhead.map(entry => entry.place.job.highest).max() else 0,
+      is_kept_for_mechanic: open_places == 1 and not saved.has_mechanic_in(shaft),
+      entries: inside,
+    }
   })
 
-  Roster { shift, timing: shift.timing(current), shafts }
+  Roster { shift, timing, shafts }
 }
 
 fn entries_of(db: State, pass: access.Pass, shift: Shift) -> List<Entry> {
@@ -53,7 +70,11 @@ fn entries_of(db: State, pass: access.Pass, shift: Shift) -> List<Entry> {
       is_confirmed: booking.is_confirmed(),
       is_mine: id == pass.id,
       status: wording.status(db, booking.standing),
-      escort_id: if booking.standing is :accompanied(by) { by } else { none },
+      escort: if booking.standing is :accompanied(by) {
+        Colleague { id: by, name: db.name_of(by) }
+      } else {
+        none
+      },
       guests: saved.guests_of(id).map(guest => db.name_of(guest)),
       work_above: hazards.work_closing(saved, id, booking)
         .map(above => wording.job_of(db, saved, above)),

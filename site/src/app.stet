@@ -21,7 +21,13 @@ view ErrorPage(error: CallError) at else in Layout {
   } else {
     <main class="flow narrow">
       <h1>{error.message}</h1>
-      <a href="/">"Go to the roster"</a>
+      if error.code == "at_the_gate" {
+        <p>
+          "Tell the foreman your name and trade. The roster will appear here as soon as you're let in."
+        </p>
+      } else {
+        <a href="/">"Go to the roster"</a>
+      }
     </main>
   }
 }

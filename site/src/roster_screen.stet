@@ -1,13 +1,40 @@
-// The first screen.
-import ../../src/account
+// The first screen, which shows one half day.
+import time { Date }
+import ../../share/shifts { Half, Shift }
+import ../../share/tower
+import ../../src/roster { Entry, Roster }
+import ./cutaway { Cutaway }
 import ./layout { Shell }
 
-view RosterScreen() at "/" in Shell {
-  live me = await Server.account.me()
+view RosterScreen(day: Date? = none, half: Half = :morning) at "/" in Shell {
+  live shown = await Server.roster.half_day(day.map(chosen => Shift { day: chosen, half }))
+  live entries = @shown.shafts.flat_map(column => column.entries)
 
-  <main class="flow">
-    <h1>
-      if @me.trade is none { "The foreman hasn't let you in yet." } else { "You're on the crew." }
-    </h1>
+  <title>"{@shown.shift.text()} · Who Is in the Shaft"</title>
+  <main class="roster">
+    <header>
+      <hgroup>
+        <p class="kicker">"{tower.tower_name} · {@shown.shift.half.hours}"</p>
+        <h1>{@shown.shift.text()}</h1>
+        <p class="summary">{summary(@shown, @entries)}</p>
+      </hgroup>
+    </header>
+    <Cutaway shown={@shown}/>
   </main>
+}
+
+fn summary(shown: Roster, entries: [Entry]) -> Text {
+  pencilled = entries.count(entry => not entry.is_confirmed)
+  booked = if entries.is_empty() {
+    "Nobody booked"
+  } else {
+    "{entries.size - pencilled} confirmed, {pencilled} in pencil"
+  }
+
+  open = shown.shafts.sum(column => column.open_places)
+  match shown.timing {
+    :open => "{booked}, and {open.with_noun("place", "places")} still open."
+    :ended => "{booked}. This half day has ended."
+    :too_far => "Places open four weeks ahead."
+  }
 }
