@@ -14,6 +14,7 @@ test "each route keeps users apart" with scenarios {
     :shared("/_calls/account/join"),
     :shared("/_calls/reset/*"),
     :shared("/_calls/roster/*"),
+    :shared("/_calls/calendar/*"),
     :shared_table("sheets"),  // One row has everyone's bookings for a half day.
   ])
 }

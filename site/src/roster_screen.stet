@@ -2,12 +2,15 @@
 import time { Date }
 import ../../share/shifts { Half, Shift }
 import ../../share/tower
+import ../../src/calendar
 import ../../src/roster { Entry, Roster }
 import ./cutaway { Cutaway }
 import ./layout { Shell }
+import ./week_strip { WeekStrip }
 
 view RosterScreen(day: Date? = none, half: Half = :morning) at "/" in Shell {
   live shown = await Server.roster.half_day(day.map(chosen => Shift { day: chosen, half }))
+  live week = await Server.calendar.week(day)
   live entries = @shown.shafts.flat_map(column => column.entries)
 
   <title>"{@shown.shift.text()} · Who Is in the Shaft"</title>
@@ -18,6 +21,7 @@ view RosterScreen(day: Date? = none, half: Half = :morning) at "/" in Shell {
         <h1>{@shown.shift.text()}</h1>
         <p class="summary">{summary(@shown, @entries)}</p>
       </hgroup>
+      <WeekStrip week={@week} chosen={@shown.shift}/>
     </header>
     <Cutaway shown={@shown}/>
   </main>
