@@ -27,6 +27,11 @@ pub fn own_worker(db: State, user_id: Str) -> Worker {
 // Everyone on site may see the whole roster.
 pub fn sheet_of(db: State, _pass: Pass, shift: Shift) -> Sheet { db.sheet(shift) }
 
+pub fn bookable_ids(db: State, viewer: Pass) -> List<Text> {
+  if not viewer.is_foreman { return [viewer.id] }
+  db.crew.all().keys().filter(id => db.trade_of(id) is not none)
+}
+
 pub fn check_may_change(db: State, tx: Tx, holder_id: Str) {
   if db.trade_of(tx.user_id) is none { fail calls.forbidden(not_let_in) }
   if holder_id != tx.user_id and not roles.is_foreman(tx.role) {

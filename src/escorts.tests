@@ -141,12 +141,12 @@ test "moving keeps someone confirmed only while their mechanic's floors include 
   play(() => {
     (mia, wes) = mia_and_wes()
     mia.client.send(wes.escorting())
-    _ = mia.client.send(mia.moving(job("Rails", :a, 3, 7)))
-    _ = wes.client.send(wes.moving(job("Brackets", :a, 3, 7)))
+    mia.client.send(mia.moving(job("Rails", :a, 3, 7)))
+    wes.client.send(wes.moving(job("Brackets", :a, 3, 7)))
     expect wes.entry().is_confirmed
 
     parting = each(mia.moving(job("Rails", :a, 4, 7)), wes.moving(job("Brackets", :b, 3, 7)))
-    _ = the_foreman().client.send(parting)
+    the_foreman().client.send(parting)
     expect wes.entry().status == "Back in pencil, because Mia's floors no longer include these."
   })
 }

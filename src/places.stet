@@ -1,5 +1,5 @@
 // Claiming a place in a shaft, changing it, and giving it up.
-import calls { Edit, Seen }
+import calls { Seen }
 import server/backend { Staff, Tx }
 import ../share/shifts { Shift }
 import ../share/tower { Job, Shaft }
@@ -40,17 +40,17 @@ export mutation change(
   edit tx: Tx,
   shift: Shift,
   person_id: Text,
-  edited: Edit<Job>,
-) -> Job {
+  seen: Seen<Job?>,
+  job: Job,
+) {
   access.check_may_change(db, tx, person_id)
   var proposed = saving.open_sheet(db, tx.now, shift)
   old_job = find_booking(proposed, person_id).job
-  job = edited.over(old_job)
+  seen.check_unchanged(some(old_job))
   proposed.change_job(person_id, job)
   if not job.has_same_floors(old_job) { check_floors_open(db, proposed, person_id) }
   if job.shaft != old_job.shaft { check_room_for_mechanic(db, proposed, job.shaft) }
   saving.save(edit db, shift, proposed)
-  job
 }
 
 fn check_floors_open(db: State, proposed: Sheet, person_id: Str) {

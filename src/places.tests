@@ -60,7 +60,7 @@ test "a pencilled place counts, the last is kept for a mechanic, and withdrawing
     moving = dee.moving(job("Boards", :d, 5, 6))
     expect dee.refusal(moving).starts_with("Shaft D is full.")
     eli.withdraw()
-    _ = dee.client.send(moving)
+    dee.client.send(moving)
   })
 }
 
@@ -100,11 +100,11 @@ test "a half day can't be changed once it has ended, or claimed too early" {
   })
 }
 
-test "a screen that's out of date can't withdraw a newer booking" {
+test "a screen that's out of date can't withdraw or change a newer booking" {
   play(() => {
     mia = hire("Mia", :mechanic)
     mia.book(job("Rails", :a, 2, 6))
-    stale = Server.places.withdraw(mia.place())
+    stale = each(Server.places.withdraw(mia.place()), mia.moving(job("Rails", :a, 3, 7)))
     mia.withdraw()
     expect mia.refusal(stale) == "That place has been withdrawn."
     mia.book(job("Doors", :b, 1, 1))

@@ -33,7 +33,14 @@ pub data ShaftRoster {
   is_kept_for_mechanic: Bool,
 }
 
-pub data Roster { shift: Shift, timing: Timing, shafts: List<ShaftRoster> }
+pub data Roster {
+  shift: Shift,
+  timing: Timing,
+  shafts: List<ShaftRoster>,
+  my_id: Text,
+  is_mechanic: Bool,
+  bookable: List<Colleague>,  // those whom the viewer may claim a place for
+}
 
 // With no shift, this gives the one that's under way or next.
 export query half_day(user: User, db: State, now: Now, chosen: Shift?) -> Roster {
@@ -56,7 +63,15 @@ export query half_day(user: User, db: State, now: Now, chosen: Shift?) -> Roster
     }
   })
 
-  Roster { shift, timing, shafts }
+  bookable = access.bookable_ids(db, pass).map(id => Colleague { id, name: db.name_of(id) })
+  Roster {
+    shift,
+    timing,
+    shafts,
+    my_id: pass.id,
+    is_mechanic: pass.trade is :mechanic,
+    bookable: bookable.sorted_by(person => person.name[..]),
+  }
 }
 
 fn entries_of(db: State, pass: access.Pass, shift: Shift) -> List<Entry> {

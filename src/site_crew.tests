@@ -1,5 +1,5 @@
 // A crew for scenes, and the calls that they make.
-import calls { Edit, ExportCall, Seen }
+import calls { ExportCall, Seen }
 import server/scenarios { TestClient }
 import ../share/shifts { Shift, march }
 import ../share/tower { Floor, Job, JobTitle, Shaft }
@@ -36,8 +36,8 @@ pub fn Hand.book(self, wanted: Job, shift: Shift = march(1)) {
 
 pub fn Hand.withdraw(self) { @client.send(Server.places.withdraw(@place())) }
 
-pub fn Hand.moving(self, wanted: Job) -> ExportCall<Job> {
-  Server.places.change(march(1), @id, Edit.of(@entry().place.job, wanted))
+pub fn Hand.moving(self, wanted: Job) -> ExportCall<()> {
+  Server.places.change(march(1), @id, Seen.of(some(@entry().place.job)), wanted)
 }
 
 // The call that marks their job as overhead work.
@@ -58,9 +58,9 @@ pub fn Hand.entry(self, shift: Shift = march(1)) -> Entry {
 pub fn Hand.place(self) -> Seen<Place> { Seen.of(@entry().place) }
 
 // Returns why the server refuses this call, and checks that it left the roster alone.
-pub fn Hand.refusal<T: Owned>(self, call: ExportCall<T>) -> Text {
+pub fn Hand.refusal(self, call: ExportCall<()>) -> Text {
   before = @entries()
-  _ = @client.send(call) catch refused {
+  @client.send(call) catch refused {
     expect @entries() == before
     return refused.message
   }

@@ -21,3 +21,4 @@ mark { padding: 0 0.35em; background: var(--hard-hat); color: #1c1a17 }
 .note > .pencil { border-left: 2px dotted var(--pencil); color: var(--muted-foreground) }
 .open { color: var(--success) }
 .closed { color: var(--destructive) }
+button:hover strong { text-decoration: underline }

@@ -1,16 +1,23 @@
 // The words beside a shaft. They're HTML over the drawing, so that they wrap and take the focus.
 import ../../share/tower
 import ../../src/roster { Entry, ShaftRoster }
+import ./focus { Focus }
 import ./geometry { Note }
 
-pub view Annotation(column: ShaftRoster, note: Note) {
+pub view Annotation(column: ShaftRoster, note: Note, edit focus: Focus) {
   live left = 100.0 * F64(geometry.note_left) / F64(geometry.width)
   live top = 100.0 * F64(note.text_y) / F64(geometry.height)
 
   <div class="note" style.left="{@left}%" style.top="{@top}%">
     match note.subject {
-      :person(entry) => <PersonNote entry={entry}/>
-      :open_places => <OpenNote column={column}/>
+      :person(entry) => <PersonNote
+        entry={entry}
+        on.click={@focus = :place(entry.place.person_id)}
+      />
+      :open_places => <OpenNote
+        column={column}
+        on.click={@focus = @focus.with_span(geometry.open_span(column))}
+      />
       :closed_floors => <p class="closed">
         <strong>"Closed below {column.open_from}"</strong>
         <span>"by work overhead"</span>
@@ -19,8 +26,8 @@ pub view Annotation(column: ShaftRoster, note: Note) {
   </div>
 }
 
-view PersonNote(entry: Entry) {
-  <p class="person trade-{entry.trade.name}" class.pencil={not entry.is_confirmed}>
+view PersonNote(entry: Entry, ...button) {
+  <button class="plain person trade-{entry.trade.name}" class.pencil={not entry.is_confirmed} ...>
     <strong>
       if entry.is_mine { <mark>"You"</mark> } else { {entry.name} }
     </strong>
@@ -31,7 +38,7 @@ view PersonNote(entry: Entry) {
     } else if entry.escort is some(escort) {
       <em>"With {escort.name}"</em>
     }
-  </p>
+  </button>
 }
 
 fn short_floors(job: tower.Job) -> Text {
@@ -46,10 +53,10 @@ table flag(is_confirmed: Bool, is_overhead: Bool) -> Str? {
   false | true  => "Overhead, in pencil"
 }
 
-view OpenNote(column: ShaftRoster) {
-  <p class="open">
+view OpenNote(column: ShaftRoster, ...button) {
+  <button class="plain open" ...>
     <strong>{column.open_places.with_noun("open place", "open places")}</strong>
     <span>{tower.floors_text(column.open_from, column.shaft.top)}</span>
     if column.is_kept_for_mechanic { <em>"Kept for a mechanic"</em> }
-  </p>
+  </button>
 }

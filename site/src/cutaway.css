@@ -29,3 +29,6 @@ hgroup p { margin: 0; font-size: 0.8rem }
 .closed { overflow: hidden }
 .closed rect { fill: var(--destructive); opacity: 0.06 }
 .closed path { stroke: var(--destructive); stroke-width: 0.6; opacity: 0.5 }
+.occupant { cursor: pointer }
+.picked .span, .wanted { fill: var(--hard-hat); fill-opacity: 0.45; stroke: var(--ink); stroke-width: 1 }
+.wanted { stroke-dasharray: 4 3 }

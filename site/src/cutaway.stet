@@ -2,16 +2,20 @@
 import ../../src/roster { Entry, Roster, ShaftRoster }
 import ./annotations { Annotation }
 import ./figure { Figure }
+import ./floor_picker { DragArea }
+import ./focus { Focus, Span }
 import ./geometry { ceiling_y, floor_y, note_left, shaft_left, shaft_right, shaft_width }
 import ./structure { Structure }
 
-pub view Cutaway(shown: Roster) {
+pub view Cutaway(shown: Roster, edit focus: Focus) {
   <div class="cutaway">
-    for column in shown.shafts key column.shaft { <ShaftColumn column={column}/> }
+    for column in shown.shafts key column.shaft {
+      <ShaftColumn column={column} is_open={shown.timing is :open} focus={edit @focus}/>
+    }
   </div>
 }
 
-view ShaftColumn(column: ShaftRoster) {
+view ShaftColumn(column: ShaftRoster, is_open: Bool, edit focus: Focus) {
   live shaft = column.shaft
   live notes = geometry.notes(column)
 
@@ -37,11 +41,20 @@ view ShaftColumn(column: ShaftRoster) {
             floor={geometry.open_floor(column)}
           />
         }
+        if @focus is :claiming(span, _) and span.shaft == @shaft { <WantedFloors span={span}/> }
+        if is_open {
+          <DragArea shaft={@shaft} on.pick={@focus = @focus.with_span(value)}/>
+        }
         for lane, entry in column.entries key entry.place.person_id {
-          <Occupant column={column} lane={lane} entry={entry}/>
+          theirs = Focus.place(entry.place.person_id)
+          <g role="presentation" class.picked={@focus == theirs} on.click={@focus = theirs}>
+            <Occupant column={column} lane={lane} entry={entry}/>
+          </g>
         }
       </svg>
-      for note in @notes { <Annotation column={column} note={note}/> }
+      for note in @notes {
+        <Annotation column={column} note={note} focus={edit @focus}/>
+      }
     </div>
   </div>
 }
@@ -81,6 +94,18 @@ view Occupant(column: ShaftRoster, lane: Int, entry: Entry) {
       <path class="falling" d="M{@x} {@y + 4}v4m0 3v5m0 3v10m-4 -5l4 5l4 -5"/>
     }
   </g>
+}
+
+view WantedFloors(span: Span) {
+  top = ceiling_y(span.highest)
+
+  <rect
+    class="wanted"
+    x={shaft_left}
+    y={top}
+    width={shaft_width}
+    height={floor_y(span.lowest) - top}
+  />
 }
 
 view OpenPlace(x: Int, floor: Int) {

@@ -1,6 +1,7 @@
 // Where things go in one shaft's drawing, in the units of its viewBox.
 import ../../share/tower { top_floor }
 import ../../src/roster { Entry, ShaftRoster }
+import ./focus { Span }
 
 pub const width = 264
 pub const floor_height = 36
@@ -47,6 +48,10 @@ pub fn open_floor(column: ShaftRoster) -> Int {
   floors.max_by(floor => {
     (min(3, taken.map(other => (other - floor).abs()).min() else 3), -(floor - middle).abs())
   }) else middle
+}
+
+pub fn open_span(column: ShaftRoster) -> Span {
+  Span.between(column.shaft, open_floor(column), open_floor(column))
 }
 
 // Returns a shaft's annotations from the top down.

@@ -1,8 +1,8 @@
 .roster {
   display: grid;
-  grid-template-columns: minmax(0, 1fr) 19rem;
+  grid-template-columns: minmax(0, 1fr);
   align-content: start;
-  gap: 1rem 1.5rem;
+  gap: 1rem;
   width: 100%;
   max-width: 96rem;
   margin-inline: auto;
@@ -22,7 +22,3 @@ hgroup { display: grid; gap: 0.1rem }
 hgroup > * { margin: 0 }
 h1 { font-size: clamp(1.45rem, 2.4vw, 2.2rem); line-height: 1.15 }
 .summary { font-family: var(--font-heading); font-size: 1.05rem; font-style: italic }
-
-@media (width < 64rem) {
-  .roster { grid-template-columns: minmax(0, 1fr) }
-}

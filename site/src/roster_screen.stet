@@ -3,15 +3,15 @@ import time { Date }
 import ../../share/shifts { Half, Shift }
 import ../../share/tower
 import ../../src/calendar
-import ../../src/roster { Entry, Roster }
-import ./cutaway { Cutaway }
+import ../../src/roster { Roster }
+import ./board { Board }
+import ./entries
 import ./layout { Shell }
 import ./week_strip { WeekStrip }
 
 view RosterScreen(day: Date? = none, half: Half = :morning) at "/" in Shell {
   live shown = await Server.roster.half_day(day.map(chosen => Shift { day: chosen, half }))
   live week = await Server.calendar.week(day)
-  live entries = @shown.shafts.flat_map(column => column.entries)
 
   <title>"{@shown.shift.text()} · Who Is in the Shaft"</title>
   <main class="roster">
@@ -19,20 +19,21 @@ view RosterScreen(day: Date? = none, half: Half = :morning) at "/" in Shell {
       <hgroup>
         <p class="kicker">"{tower.tower_name} · {@shown.shift.half.hours}"</p>
         <h1>{@shown.shift.text()}</h1>
-        <p class="summary">{summary(@shown, @entries)}</p>
+        <p class="summary">{summary(@shown)}</p>
       </hgroup>
       <WeekStrip week={@week} chosen={@shown.shift}/>
     </header>
-    <Cutaway shown={@shown}/>
+    <Board key={@shown.shift.number()} shown={@shown}/>
   </main>
 }
 
-fn summary(shown: Roster, entries: [Entry]) -> Text {
-  pencilled = entries.count(entry => not entry.is_confirmed)
-  booked = if entries.is_empty() {
+fn summary(shown: Roster) -> Text {
+  everyone = entries.all(shown)
+  pencilled = everyone.count(entry => not entry.is_confirmed)
+  booked = if everyone.is_empty() {
     "Nobody booked"
   } else {
-    "{entries.size - pencilled} confirmed, {pencilled} in pencil"
+    "{everyone.size - pencilled} confirmed, {pencilled} in pencil"
   }
 
   open = shown.shafts.sum(column => column.open_places)

@@ -1,0 +1,8 @@
+// Looking through all of a roster's shafts at once.
+import ../../src/roster { Entry, Roster }
+
+pub fn all(shown: Roster) -> List<Entry> { shown.shafts.flat_map(column => column.entries) }
+
+pub fn find(shown: Roster, person_id: Str) -> Entry? {
+  all(shown).first_where(entry => entry.place.person_id == person_id)
+}

@@ -1,0 +1,2 @@
+.drag-area { fill: transparent; cursor: crosshair }
+.span-fields { display: grid; grid-template-columns: repeat(3, minmax(0, 1fr)); gap: 0.5rem }

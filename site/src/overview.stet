@@ -1,0 +1,46 @@
+// What's beside the cutaway while nothing is picked out.
+import ../../share/trades { Trade, escort_limit }
+import ../../src/roster { Roster }
+import ./entries
+import ./figure { Portrait }
+import ./focus { Focus }
+import ./geometry
+import ./place_panel { PlaceDetails }
+
+pub view OwnPlace(shown: Roster, edit focus: Focus) {
+  live own = entries.find(shown, shown.my_id)
+  live roomiest = shown.shafts.max_by(column => column.open_places)
+
+  <div class="stack">
+    <h2 class="kicker">"Your place"</h2>
+    if @own is some(entry) {
+      <PlaceDetails entry={entry}/>
+    } else if @roomiest is some(column) and column.open_places > 0 {
+      <p class="muted">
+        "You aren't in a shaft this half day."
+        <span class="wide-only">" Pick an open place, or drag over the floors that you need."</span>
+      </p>
+      <button class="primary" on.click={@focus = @focus.with_span(geometry.open_span(column))}>
+        "Claim a place"
+      </button>
+    } else {
+      <p class="muted">"You have no place this half day, and none is open."</p>
+    }
+  </div>
+}
+
+pub view Key() {
+  <div class="stack">
+    <h2 class="kicker">"Key"</h2>
+    <ul class="key trades">
+      for trade in Trade.all { <li><Portrait trade={trade}/>{trade.label}</li> }
+    </ul>
+    <ul class="key">
+      <li>
+        <Portrait trade={:apprentice} is_confirmed={false}/>
+        "In pencil until a mechanic signs up. Each can accompany {escort_limit} people."
+      </li>
+      <li><span class="hatching"></span>"Closed, since something could be dropped from above."</li>
+    </ul>
+  </div>
+}
