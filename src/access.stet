@@ -5,7 +5,7 @@ import server/backend { Tx, User }
 import ../share/shifts { Shift }
 import ../share/trades { Trade }
 import ./roles
-import ./sheet { Sheet }
+import ./sheet { Booking, Sheet }
 import ./state { State, Worker }
 
 // A caller who has been let on site. Only this module can make one, so an export can't skip the
@@ -26,6 +26,24 @@ pub fn own_worker(db: State, user_id: Str) -> Worker {
 
 // Everyone on site may see the whole roster.
 pub fn sheet_of(db: State, _pass: Pass, shift: Shift) -> Sheet { db.sheet(shift) }
+
+// What to offer someone for one place. The mutations check again, with the functions below.
+pub data Permissions {
+  change: Bool = false,
+  mark: Bool = false,
+  accompany: Bool = false,
+  stop_accompanying: Bool = false,
+}
+
+pub fn permissions(viewer: Pass, holder_id: Str, booking: Booking) -> Permissions {
+  is_own = viewer.id == holder_id
+  Permissions {
+    change: is_own or viewer.is_foreman,
+    mark: viewer.is_foreman,
+    accompany: viewer.trade is :mechanic and not is_own and not booking.is_confirmed(),
+    stop_accompanying: booking.relies_on(viewer.id),
+  }
+}
 
 pub fn bookable_ids(db: State, viewer: Pass) -> List<Text> {
   if not viewer.is_foreman { return [viewer.id] }

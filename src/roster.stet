@@ -3,7 +3,7 @@ import server/backend { Now, User }
 import ../share/shifts { Shift, Timing }
 import ../share/tower { Floor, Shaft }
 import ../share/trades { Trade }
-import ./access
+import ./access { Pass, Permissions }
 import ./hazards
 import ./places { Place }
 import ./state { State }
@@ -22,6 +22,7 @@ pub data Entry {
   escort: Colleague?,
   guests: List<Text>,  // the names of those whom they're accompanying
   work_above: Text?,   // the overhead job that keeps them from being confirmed
+  may: Permissions,
 }
 
 pub data ShaftRoster {
@@ -48,7 +49,7 @@ export query half_day(user: User, db: State, now: Now, chosen: Shift?) -> Roster
   current = db.current_shift(now)
   shift = chosen else current
   timing = shift.timing(current)
-  (saved, entries) = (access.sheet_of(db, pass, shift), entries_of(db, pass, shift))
+  (saved, entries) = (access.sheet_of(db, pass, shift), entries_of(db, pass, shift, timing))
   shafts = Shaft.all.map(shaft => {
     inside = entries.filter(entry => entry.place.job.shaft == shaft)
     overhead = inside.filter(entry => entry.place.is_overhead)
@@ -74,7 +75,7 @@ export query half_day(user: User, db: State, now: Now, chosen: Shift?) -> Roster
   }
 }
 
-fn entries_of(db: State, pass: access.Pass, shift: Shift) -> List<Entry> {
+fn entries_of(db: State, pass: Pass, shift: Shift, timing: Timing) -> List<Entry> {
   saved = access.sheet_of(db, pass, shift)
   var entries = List<Entry>()
   for id, booking in saved.bookings {
@@ -93,6 +94,7 @@ fn entries_of(db: State, pass: access.Pass, shift: Shift) -> List<Entry> {
       guests: saved.guests_of(id).map(guest => db.name_of(guest)),
       work_above: hazards.work_closing(saved, id, booking)
         .map(above => wording.job_of(db, saved, above)),
+      may: if timing is :open { access.permissions(pass, id, booking) } else { Permissions {} },
     })
   }
 

@@ -5,7 +5,7 @@ import ./claim_form { ClaimPanel }
 import ./cutaway { Cutaway }
 import ./entries
 import ./focus { Focus }
-import ./overview { Key, OwnPlace }
+import ./overview { Key, OwnPlace, WaitingList }
 import ./place_panel { PlacePanel }
 
 pub view Board(shown: Roster) {
@@ -26,13 +26,13 @@ pub view Board(shown: Roster) {
         </Panel>
       } else if @picked is some(entry) {
         <Panel on.close={@focus = :overview}>
-          <PlacePanel key={entry.place.person_id} entry={entry}/>
+          <PlacePanel key={entry.place.person_id} entry={entry} focus={edit @focus}/>
         </Panel>
       } else {
         <OwnPlace shown={shown} focus={edit @focus}/>
       }
     </div>
-    <aside><Key/></aside>
+    <aside><WaitingList shown={shown}/><Key/></aside>
   </div>
 }
 

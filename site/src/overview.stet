@@ -1,10 +1,11 @@
-// What's beside the cutaway while nothing is picked out.
+// What's beside the cutaway.
 import ../../share/trades { Trade, escort_limit }
 import ../../src/roster { Roster }
 import ./entries
 import ./figure { Portrait }
 import ./focus { Focus }
 import ./geometry
+import ./place_actions { AccompanyButton }
 import ./place_panel { PlaceDetails }
 
 pub view OwnPlace(shown: Roster, edit focus: Focus) {
@@ -14,7 +15,7 @@ pub view OwnPlace(shown: Roster, edit focus: Focus) {
   <div class="stack">
     <h2 class="kicker">"Your place"</h2>
     if @own is some(entry) {
-      <PlaceDetails entry={entry}/>
+      <PlaceDetails entry={entry} focus={edit @focus}/>
     } else if @roomiest is some(column) and column.open_places > 0 {
       <p class="muted">
         "You aren't in a shaft this half day."
@@ -27,6 +28,28 @@ pub view OwnPlace(shown: Roster, edit focus: Focus) {
       <p class="muted">"You have no place this half day, and none is open."</p>
     }
   </div>
+}
+
+pub view WaitingList(shown: Roster) {
+  live waiting = entries.all(shown).filter(entry => not entry.is_confirmed)
+
+  if shown.timing is :open and not @waiting.is_empty() {
+    <div class="waiting">
+      <h2 class="kicker">"Waiting for a mechanic"</h2>
+      <ul class="list">
+        for entry in @waiting key entry.place.person_id {
+          <li>
+            <div>{entry.name}<small>{entry.place.job.place_text()}</small></div>
+            if entry.work_above is not none {
+              <span class="badge danger">"Closed"</span>
+            } else if entry.may.accompany {
+              <AccompanyButton entry={entry} class="small"/>
+            }
+          </li>
+        }
+      </ul>
+    </div>
+  }
 }
 
 pub view Key() {

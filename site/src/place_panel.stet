@@ -1,18 +1,20 @@
 // One person's place.
 import ../../src/roster { Entry }
 import ./figure { Portrait }
+import ./focus { Focus }
+import ./place_actions { PlaceActions }
 
-pub view PlacePanel(entry: Entry) {
+pub view PlacePanel(entry: Entry, edit focus: Focus) {
   <div class="stack">
     <div class="who">
       <Portrait trade={entry.trade} is_confirmed={entry.is_confirmed}/>
       <hgroup><h2>{entry.name}</h2><p>"{entry.trade.label}, {entry.trade.firm}"</p></hgroup>
     </div>
-    <PlaceDetails entry={entry}/>
+    <PlaceDetails entry={entry} focus={edit @focus}/>
   </div>
 }
 
-pub view PlaceDetails(entry: Entry) {
+pub view PlaceDetails(entry: Entry, edit focus: Focus) {
   live job = entry.place.job
 
   <div class="details">
@@ -28,4 +30,5 @@ pub view PlaceDetails(entry: Entry) {
       <p class="danger">"It can't be confirmed beneath {above}."</p>
     }
   </div>
+  <PlaceActions entry={entry} focus={edit @focus}/>
 }

@@ -1,0 +1,62 @@
+// The buttons for a place. The server says which of them the viewer gets.
+import calls
+import widgets/dialog
+import ../../src/escorts
+import ../../src/places
+import ../../src/roster { Entry }
+import ./focus { Focus, Span }
+
+pub view PlaceActions(entry: Entry, edit focus: Focus) {
+  live place = entry.place
+  live decision = calls.deciding_on(@place)
+
+  fn begin_change() {
+    span = Span.between(@place.job.shaft, @place.job.lowest, @place.job.highest)
+    @focus = :claiming(span, @place.person_id)
+  }
+
+  fn withdraw() {
+    whose = if entry.is_mine { "your" } else { "{entry.name}'s" }
+    if await dialog.confirm(
+      "Withdraw {whose} place?",
+      consequence(entry),
+      accept: "Withdraw it",
+      is_destructive: true,
+    ) {
+      await Server.places.withdraw(@decision.seen)
+    }
+  }
+
+  <div class="row actions">
+    if entry.may.accompany { <AccompanyButton entry={entry} class="primary"/> }
+    if entry.may.stop_accompanying {
+      <button on.click={await Server.escorts.stop(@decision.seen)}>"Stop accompanying"</button>
+    }
+    if entry.may.mark {
+      <button on.click={await Server.places.set_overhead(@decision.seen, not @place.is_overhead)}>
+        if @place.is_overhead { "Clear overhead mark" } else { "Mark overhead" }
+      </button>
+    }
+    if entry.may.change {
+      <button on.click={begin_change()}>"Change"</button>
+      <button on.click={await withdraw()}>"Withdraw"</button>
+    }
+  </div>
+}
+
+fn consequence(entry: Entry) -> Text {
+  if entry.guests.is_empty() { return "Someone else will be able to claim it." }
+  "{entry.guests.join(" and ")} will go back to pencil."
+}
+
+pub view AccompanyButton(entry: Entry, ...button) {
+  live decision = calls.deciding_on(entry.place)
+
+  <button
+    aria-label="Accompany {entry.name}"
+    on.click={await Server.escorts.accompany(@decision.seen)}
+    ...
+  >
+    "Accompany"
+  </button>
+}

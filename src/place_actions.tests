@@ -1,0 +1,79 @@
+// What each person can do to a place through the page.
+import test_tabs { BrowserTab, css }
+import server/scenarios { becomes_true, wait }
+import ./main { play }
+import ./site_crew { Hand, hire, job, the_foreman }
+
+with scenarios
+
+fn pencilled_wes() -> Hand {
+  wes = hire("Wes", :welder)
+  wes.book(job("Brackets", :a, 4, 6))
+  wes
+}
+
+fn look_at_wes(viewer: Hand) -> BrowserTab {
+  tab = viewer.client.open_tab("/?day=2027-03-01&half=morning")
+  tab.click(css(".note .trade-welder"))
+  tab
+}
+
+fn buttons(viewer: Hand) -> List<Text> { look_at_wes(viewer).texts(css(".actions button")) }
+
+test "each person is offered just what they may do, and nothing once it has ended" with test_tabs {
+  set_time_limit(120s)
+  play(() => {
+    expect buttons(pencilled_wes()) == ["Change", "Withdraw"]
+    expect buttons(hire("Abe", :apprentice)).is_empty()
+    expect buttons(hire("Mia", :mechanic)) == ["Accompany"]
+    expect buttons(the_foreman()) == ["Accompany", "Mark overhead", "Change", "Withdraw"]
+    wait(3h)
+    expect buttons(the_foreman()).is_empty()
+  })
+}
+
+test "a welder watches a mechanic sign up, and then withdraw" with test_tabs {
+  play(() => {
+    (wes, mia) = (pencilled_wes().client.open_tab("/"), hire("Mia", :mechanic).client.open_tab("/"))
+    expect mia.texts(css(".waiting small")) == ["Shaft A, floors 4–6"]
+    mia.click("Accompany Wes")
+    expect mia.is_visible("Accompanying Wes.") and mia.count(css(".waiting")) == 0
+    expect becomes_true(15s, () => wes.is_visible("Confirmed, with Mia accompanying."))
+    expect wes.texts(css(".note em")) == ["With Mia"]
+
+    mia.click("Withdraw")
+    expect mia.is_visible("Wes will go back to pencil.")
+    mia.click("Withdraw it")
+    expect becomes_true(15s, () => wes.is_visible("Back in pencil, because Mia withdrew."))
+    expect wes.count(css(".cutaway .figure.pencil")) == 1
+  })
+}
+
+test "the foreman is told who is beneath, moves them, and marks the job" with test_tabs {
+  play(() => {
+    (_, max) = (pencilled_wes(), hire("Max", :mechanic))
+    max.book(job("Buffers", :a, 0, 0))
+    tab = look_at_wes(the_foreman())
+    tab.click("Mark overhead")
+    expect tab.has_text(css("body"), "Max's “Buffers” (Shaft A, the pit) would be beneath")
+
+    tab.click(css(".note .trade-mechanic"))
+    tab.click("Change")
+    tab.type("Shaft", "B")
+    tab.click("Save the change")
+    expect max.entry().place.job == job("Buffers", :b, 0, 0)
+    tab.click(css(".note .trade-welder"))
+    tab.click("Mark overhead")
+    expect tab.is_visible("Closed below 6")
+  })
+}
+
+test "a mechanic isn't signed up for floors that changed as they looked" with test_tabs {
+  play(() => {
+    wes = pencilled_wes()
+    tab = hire("Mia", :mechanic).client.open_tab("/")
+    wes.client.send(wes.moving(job("Brackets", :b, 0, 14)))
+    tab.click("Accompany Wes")
+    expect tab.has_text(css("body"), "changed since") and not wes.entry().is_confirmed
+  })
+}
