@@ -61,7 +61,7 @@ fn plan_rails(edit plan: Sheet) {
   add(edit plan, :yusuf, "Shaft lighting", (:b, 4, 6), beside(:desmond))
   add(edit plan, :rosa, "Boarding shaft wall", (:b, 11, 13), waiting)
   add(edit plan, :ruben, "Escort duty", (:c, 4, 5))
-  add(edit plan, :hank, "Welding divider beam", (:c, 4, 5), beside(:ruben), is_overhead: true)
+  add(edit plan, :hank, "Welding a beam", (:c, 4, 5), beside(:ruben), is_overhead: true)
   add(
     edit plan,
     :owen,

@@ -10,11 +10,12 @@ aside > :global(*) { padding-top: 0.75rem; border-top: 1px solid var(--wall) }
 .panel { position: relative; padding: 1rem; border-top: 3px solid var(--ink) }
 .close { position: absolute; top: 0.6rem; right: 0.6rem }
 
-@media (width < 64rem) {
+@media screen and (width < 79rem) {
   .board { grid-template: "lead" "cutaway" "aside" / minmax(0, 1fr) }
   .panel {
     position: fixed;
-    inset: auto 0 0;
+    inset: auto 0 0 auto;
+    width: min(100%, 30rem);
     z-index: 50;
     max-height: 70dvh;
     overflow-y: auto;
@@ -22,5 +23,6 @@ aside > :global(*) { padding-top: 0.75rem; border-top: 1px solid var(--wall) }
   }
 }
 @media print {
+  .board { display: block }
   .lead { display: none }
 }

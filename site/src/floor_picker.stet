@@ -7,6 +7,7 @@ import ./geometry { ceiling_y, floor_y, shaft_left, shaft_width }
 // A clear sheet over a shaft, to drag across. A finger scrolls instead, so its tap picks one floor.
 pub view DragArea(shaft: Shaft, on.pick: Span) {
   var anchor: Int? = none
+  var is_finger = false
 
   fn floor_at(pointer: PointerEvent) -> Int {
     floors_down = (pointer.y / pointer.height * F64(shaft.top + 1)).floor()
@@ -19,17 +20,22 @@ pub view DragArea(shaft: Shaft, on.pick: Span) {
 
   <rect
     class="drag-area"
+    role="presentation"
     x={shaft_left}
     y={ceiling_y(shaft.top)}
     width={shaft_width}
     height={floor_y(0) - ceiling_y(shaft.top)}
-    on.pointerdown={if not event.touch and event.button == 0 { @anchor = floor_at(event) }}
+    on.pointerdown={
+      @is_finger = event.touch
+      if not event.touch and event.button == 0 { @anchor = floor_at(event) }
+    }
     on.pointermove={if @anchor is not none { stretch_to(event) }}
     on.pointerup={
-      if event.touch or @anchor is not none { stretch_to(event) }
+      if @anchor is not none { stretch_to(event) }
       @anchor = none
     }
     on.pointercancel={@anchor = none}
+    on.click={if @is_finger { stretch_to(event) }}
   />
 }
 

@@ -1,4 +1,5 @@
 .who { display: flex; align-items: center; gap: 0.6rem; padding-right: 2rem; font-size: 1.5rem }
+.who h2 { font-size: 1.25rem; overflow-wrap: anywhere }
 .who p { margin: 0; font-size: 0.8rem }
 .details { display: grid; gap: 0.4rem; overflow-wrap: anywhere }
 .details p { margin: 0 }

@@ -6,7 +6,7 @@
   width: 100%;
   max-width: 96rem;
   margin-inline: auto;
-  padding: 1.25rem clamp(1rem, 1.5vw, 2rem) 2rem;
+  padding: 1.25rem var(--margin) 2rem;
 }
 header {
   grid-column: 1 / -1;

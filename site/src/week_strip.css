@@ -4,6 +4,7 @@
   display: grid;
   flex: 1;
   grid-auto-columns: minmax(0, 1fr);
+  grid-template-columns: auto;
   grid-auto-flow: column;
   grid-template-rows: auto 1.8rem 1.8rem;
   gap: 2px;
@@ -21,8 +22,8 @@
   font-size: 0.8rem;
   text-decoration: none;
 }
-.half small { color: inherit; font-size: 0.62rem }
-.half :global(svg) { width: 0.65rem; height: 0.65rem; opacity: 0.7 }
+.days > small { align-self: center; padding-right: 0.2rem; font-size: 0.65rem }
+.half :global(svg) { width: 0.72rem; height: 0.72rem; opacity: 0.7 }
 .half:hover { border-color: var(--ink) }
 .shut { border-style: dashed; background: none; color: var(--muted-foreground) }
 .mine { box-shadow: inset 0 -4px var(--hard-hat) }

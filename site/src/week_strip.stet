@@ -12,6 +12,8 @@ pub view WeekStrip(week: List<Glance>, chosen: Shift) {
       <Icon name={icons.chevron_left}/>
     </WeekLink>
     <div class="days">
+      <span></span>
+      for half in shifts.Half.all { <small>{half.short}</small> }
       for glance in week key glance.shift.number() {
         day = glance.shift.day
         if glance.shift.half is :morning {
@@ -41,8 +43,7 @@ view HalfDay(glance: Glance, is_chosen: Bool) {
     aria-label="{glance.shift.text()}: {describe(glance)}"
     data-tip={describe(glance)}
   >
-    <small>{glance.shift.half.short}</small>
-    if glance.people > 0 { <b>{glance.people}</b> }
+    if glance.people > 0 { <Icon name={icons.user}/><b>{glance.people}</b> }
     if glance.pencilled > 0 { <Icon name={icons.pencil} class="wide-only"/> }
   </a>
 }
