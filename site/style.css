@@ -6,6 +6,7 @@
 :root {
   --radius: 3px;
   --margin: clamp(1rem, 1.5vw, 2rem);
+  --edge: max(var(--margin), (100vw - 96rem) / 2 + var(--margin));
   --font-heading: "Iowan Old Style", Charter, Georgia, "Noto Serif", "Liberation Serif", serif;
   --background: light-dark(#fcfaf4, #171614);
   --paper: var(--background);
@@ -27,7 +28,7 @@
 .trade-fitter { --trade: light-dark(#5f7f1f, #a3c45c) }
 
 h1, h2, .brand { font-family: var(--font-heading); font-weight: 700 }
-.shell > header { padding-inline: max(var(--margin), (100% - 96rem) / 2 + var(--margin)) }
+.shell > header { padding-inline: var(--edge) }
 .brand { font-size: 1.2rem }
 .kicker {
   color: var(--muted-foreground);

@@ -2,6 +2,7 @@
 // test the user themselves. What only a foreman may do is in the exports that take `Staff`.
 import calls
 import server/backend { Tx, User }
+import server/private_rows { Private }
 import ../share/shifts { Shift }
 import ../share/trades { Trade }
 import ./roles
@@ -61,4 +62,13 @@ pub fn check_is_mechanic(db: State, tx: Tx) {
   if db.trade_of(tx.user_id) != :mechanic {
     fail calls.forbidden("Only an elevator mechanic can accompany someone.")
   }
+}
+
+// Returns none if the row is someone else's.
+pub fn own<T>(user: User, stored: Private<T>) -> read T? {
+  from stored
+
+  claim if result is not none { stored.owner == user.id }
+
+  stored.read(private_rows.read_as(user.id))
 }

@@ -30,7 +30,7 @@ export mutation accompany(edit db: State, edit tx: Tx, seen: Seen<Place>) {
   }
 
   proposed.bookings[person_id] = Booking { ..guest, standing: :accompanied(tx.user_id) }
-  saving.save(edit db, shift, proposed)
+  saving.save(edit db, tx, shift, proposed)
 }
 
 fn check_needs_escort(db: State, guest_id: Str, guest: Booking) {
@@ -76,5 +76,5 @@ export mutation stop(edit db: State, edit tx: Tx, seen: Seen<Place>) {
     fail calls.invalid("That would leave you beneath overhead work: {above}. Withdraw instead.")
   }
 
-  saving.save(edit db, shift, proposed)
+  saving.save(edit db, tx, shift, proposed)
 }

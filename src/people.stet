@@ -94,7 +94,7 @@ export mutation set_trade(
   seen.check_unchanged(worker.trade)
   db.crew.put(id, Worker { ..worker, trade })
   if worker.trade == :mechanic and trade != :mechanic {
-    saving.withdraw_coming_places(edit db, tx.now, [id])
+    saving.withdraw_coming_places(edit db, tx, [id])
   }
 }
 
@@ -108,7 +108,7 @@ export mutation set_left(staff: Staff, edit db: State, edit tx: Tx, id: Text, ha
   db.crew.put(id, Worker { ..find_worker(db, id), has_left })
   if has_left {
     members.disable(edit tx, id, members.as_staff(staff), database)
-    saving.withdraw_coming_places(edit db, tx.now, [id])
+    saving.withdraw_coming_places(edit db, tx, [id])
   } else {
     members.enable(edit tx, id, members.as_staff(staff), database)
   }

@@ -32,7 +32,7 @@ export mutation book(edit db: State, edit tx: Tx, shift: Shift, person_id: Text,
   proposed.bookings[person_id] = Booking { job, standing }
   check_floors_open(db, proposed, person_id)
   check_room_for_mechanic(db, proposed, job.shaft)
-  saving.save(edit db, shift, proposed)
+  saving.save(edit db, tx, shift, proposed)
 }
 
 export mutation change(
@@ -50,7 +50,7 @@ export mutation change(
   proposed.change_job(person_id, job)
   if not job.has_same_floors(old_job) { check_floors_open(db, proposed, person_id) }
   if job.shaft != old_job.shaft { check_room_for_mechanic(db, proposed, job.shaft) }
-  saving.save(edit db, shift, proposed)
+  saving.save(edit db, tx, shift, proposed)
 }
 
 fn check_floors_open(db: State, proposed: Sheet, person_id: Str) {
@@ -74,7 +74,7 @@ export mutation withdraw(edit db: State, edit tx: Tx, seen: Seen<Place>) {
   var proposed = saving.open_sheet(db, tx.now, shift)
   _ = as_seen(proposed, seen)
   proposed.withdraw(person_id)
-  saving.save(edit db, shift, proposed)
+  saving.save(edit db, tx, shift, proposed)
 }
 
 // Marks a job as one that could drop something, or clears that mark.
@@ -88,7 +88,7 @@ export mutation set_overhead(
   Place { shift, person_id, .. } = seen.value
   var proposed = saving.open_sheet(db, tx.now, shift)
   proposed.bookings[person_id] = Booking { ..as_seen(proposed, seen), is_overhead }
-  saving.save(edit db, shift, proposed)
+  saving.save(edit db, tx, shift, proposed)
 }
 
 // Returns the booking that someone was looking at, if it's still as they saw it.

@@ -24,11 +24,11 @@ export mutation load(_: Staff, edit db: State, edit tx: Tx) {
     db.crew.put(extra.id(), Worker { name: extra.full_name, trade: extra.trade })
   }
 
-  fill_shifts(edit db, tx.now)
+  fill_shifts(edit db, tx)
 }
 
-fn fill_shifts(edit db: State, now: Moment) {
-  first = db.current_shift(now).number()
+fn fill_shifts(edit db: State, tx: Tx) {
+  first = db.current_shift(tx.now).number()
   for number in first..first + shift_count {
     invariant every key: Int {
       identical(db.sheets.row(key), (old db).sheets.row(key))
@@ -38,7 +38,7 @@ fn fill_shifts(edit db: State, now: Moment) {
     shift = Shift.from_number(number) else return
     plan = sample_plans.plan_for(number - first)
     if not is_staffed(db, plan) { panic("the sample breaks a rule") }
-    saving.save(edit db, shift, plan)
+    saving.save(edit db, tx, shift, plan)
   }
 }
 
@@ -55,5 +55,5 @@ export mutation clear(_: Staff, edit db: State, edit tx: Tx) {
     _ = db.crew.update(id, worker => { worker.has_left = true })
   }
 
-  saving.withdraw_coming_places(edit db, tx.now, ids)
+  saving.withdraw_coming_places(edit db, tx, ids)
 }

@@ -1,9 +1,11 @@
 // A mutation edits a copy of a half day's sheet, and offers it to `save`, which keeps all of it or
 // none. So a refusal leaves every place alone, and it doesn't matter which booking came first.
 import calls
+import server/backend { Tx }
 import ../share/shifts { Shift }
 import ../share/tower { Shaft }
 import ./hazards
+import ./notices
 import ./safety
 import ./sheet { Sheet }
 import ./state { State }
@@ -20,7 +22,7 @@ pub fn open_sheet(db: State, now: Moment, shift: Shift) -> Sheet {
   }
 }
 
-pub fn save(edit db: State, shift: Shift, take proposed: Sheet) {
+pub fn save(edit db: State, tx: Tx, shift: Shift, take proposed: Sheet) {
   if hazards.find(proposed) is some(hazard) {
     beneath = wording.job_of(db, proposed, hazard.beneath)
     above = wording.job_of(db, proposed, hazard.above)
@@ -34,17 +36,22 @@ pub fn save(edit db: State, shift: Shift, take proposed: Sheet) {
     }
   }
 
+  texts = notices.compose(db, saved, proposed)
+  notices.post(edit db.notices, tx, shift, texts)
   db.sheets.put(shift.number(), proposed)
 }
 
 // For people who have left the site, or are no longer mechanics.
-pub fn withdraw_coming_places(edit db: State, now: Moment, leaver_ids: [Text]) {
-  for shift in db.coming_shifts(now) {
+pub fn withdraw_coming_places(edit db: State, tx: Tx, leaver_ids: [Text]) {
+  for shift in db.coming_shifts(tx.now) {
     invariant every number: Int {
       is_no_worse((old db).sheets.row(number) else Sheet {}, db.sheets.row(number) else Sheet {})
     }
 
-    save(edit db, shift, without(db.sheet(shift), leaver_ids))
+    saved = db.sheet(shift)
+    if leaver_ids.any(id => saved.bookings.has(id)) {
+      save(edit db, tx, shift, without(saved, leaver_ids))
+    }
   }
 }
 

@@ -1,6 +1,7 @@
 // What the server saves, and the rules that every change has to follow.
 import tzdata
 import server/members
+import server/private_rows { Private }
 import server/saved_state { Tx }
 import server/store
 import ../share/shifts { Shift }
@@ -17,10 +18,16 @@ pub type UserName = Text
 // Someone who has joined has no trade until the foreman lets them in.
 pub data Worker { name: UserName, trade: Trade? = none, has_left: Bool = false }
 
+pub data Notice { text: Text, sent: Moment }
+
+// By the id of the person who is told, and the shift's number.
+pub type Notices = store.Table<(Text, Int), Private<Notice>>
+
 pub type State {
   pub crew: store.Table<Text, Worker> = store.Table(),  // by account id
   pub sheets: store.Table<Int, Sheet> = store.Table(),  // by their shift's number
-  pub headcounts: Map<Shaft, Headcount> = Map(),        // those that the foreman has set
+  pub notices: Notices = store.Table(),
+  pub headcounts: Map<Shaft, Headcount> = Map(),  // those that the foreman has set
   pub time_zone: Text = "UTC",
 }
 
@@ -79,7 +86,7 @@ pub State is saved_state.Stored {
   // This runs after every change, whichever mutation made it. If a rule is broken, nothing is
   // saved. Each `proved require` also shows that no mutation can break its rule.
   fn rules(before: State, after: State, edit tx: Tx) {
-    State { crew, sheets, headcounts, time_zone } = after
+    State { crew, sheets, notices: _, headcounts, time_zone } = after
     is_foreman = roles.is_foreman(tx.role)
 
     only_own_name = crew.all_changes(before.crew, (id, was, now) => {

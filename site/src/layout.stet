@@ -5,6 +5,8 @@ import widgets/dialog
 import widgets/toasts
 import widgets/tooltips
 import ../../src/account
+import ../../src/notices
+import ./notice_list { NoticeList }
 import ./sign_in { SignInAgain }
 
 // Goes around every screen.
@@ -22,6 +24,7 @@ pub view Layout(children: view()) {
 // Goes around the screens that need an account.
 pub view Shell(children: view()) in Layout {
   live me = await Server.account.me()
+  live unread = await Server.notices.mine()
 
   task live { await Server.follow_changes() }
 
@@ -44,7 +47,10 @@ pub view Shell(children: view()) in Layout {
         <button class="ghost" on.click={Server.sign_out("/")}>"Sign out"</button>
       </div>
     </header>
-    children()
+    <div>
+      <NoticeList unread={@unread}/>
+      children()
+    </div>
   </div>
   <dialog.ConfirmDialog/>
   <toasts.ToastList/>

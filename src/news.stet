@@ -1,0 +1,39 @@
+// Works out whom a change affects, and what to tell them.
+import ./hazards
+import ./sheet { Sheet }
+import ./state { State }
+import ./wording
+
+// Returns none if nothing has happened to this person's place. It's for changes that someone else
+// made, and so puts down to the foreman whatever only a foreman can do.
+pub fn for_person(db: State, was: Sheet, now: Sheet, id: Str) -> Text? {
+  booking = now.bookings.get(id) else {
+    job = try was.bookings.get(id)?.job
+    return "The foreman withdrew your “{job.title}” ({job.place_text()})."
+  }
+
+  (job, status) = (booking.job, wording.status(db, booking.standing))
+  earlier = was.bookings.get(id)
+    else return "The foreman booked you for “{job.title}” ({job.place_text()}). {status}"
+  if job != earlier.job {
+    return "The foreman changed your place to “{job.title}” ({job.place_text()}). {status}"
+  }
+
+  if booking.standing != earlier.standing { return status }
+  if booking.is_overhead != earlier.is_overhead {
+    verb = if booking.is_overhead { "has marked" } else { "no longer counts" }
+    return "The foreman {verb} your “{job.title}” as overhead work."
+  }
+
+  if hazards.work_closing(now, id, booking) is some(above) {
+    if hazards.work_closing(was, id, earlier) == above { return none }
+    return "Your place can't be confirmed beneath {wording.job_of(db, now, above)}."
+  }
+
+  if hazards.work_closing(was, id, earlier) is not none {
+    return "Your floors are open again. {status}"
+  }
+
+  gone = try was.guests_of(id).first_where(guest => not now.guests_of(id).has(guest))
+  "You're no longer accompanying {db.name_of(gone)}, whose place was moved or withdrawn."
+}

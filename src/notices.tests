@@ -1,0 +1,69 @@
+import test_tabs { css }
+import server/scenarios { becomes_true, wait }
+import ./main { play }
+import ./places
+import ./site_crew { Hand, hire, job, the_foreman }
+
+with scenarios
+
+fn told(hand: Hand) -> List<Text> { hand.client.send(Server.notices.mine()).map(it => it.text) }
+
+test "someone whose mechanic withdraws is told on any screen, until they dismiss it"
+    with test_tabs {
+  play(() => {
+    (mia, wes) = (hire("Mia", :mechanic), hire("Wes", :welder))
+    wes.book(job("Brackets", :a, 4, 6))
+    mia.client.send(wes.escorting())
+    tab = wes.client.open_tab("/account")
+    expect tab.texts(css(".notice span")) == ["Confirmed, with Mia accompanying."]
+    first = copy wes.client.send(Server.notices.mine())[0]
+
+    mia.withdraw()
+    expect becomes_true(15s, () => tab.is_visible("Back in pencil, because Mia withdrew."))
+    expect wes.client.send(Server.notices.dismiss(Seen.of(first))) fails e
+      and e.code == "changed_elsewhere"
+    tab.reload()
+    tab.click("Got it, Monday morning, March 1")
+    expect told(wes).is_empty() and told(mia).is_empty()
+  })
+}
+
+test "people are told what the foreman does to their place, until the half day ends" {
+  play(() => {
+    (foreman, mia) = (the_foreman().client, hire("Mia", :mechanic))
+    foreman.send(mia.booking(job("Rails", :a, 4, 6)))
+    expect told(mia) == ["The foreman booked you for “Rails” (Shaft A, floors 4–6). Confirmed."]
+    foreman.send(mia.moving(job("Rails", :b, 4, 4)))
+    expect told(mia) == ["The foreman changed your place to “Rails” (Shaft B, floor 4). Confirmed."]
+    foreman.send(mia.marking())
+    expect told(mia) == ["The foreman has marked your “Rails” as overhead work."]
+    foreman.send(Server.places.withdraw(mia.place()))
+    expect told(mia) == ["The foreman withdrew your “Rails” (Shaft B, floor 4)."]
+    wait(3h)
+    expect told(mia).is_empty()
+  })
+}
+
+test "someone in pencil is told when their floors close, and when they open" {
+  play(() => {
+    (mia, wes) = (hire("Mia", :mechanic), hire("Wes", :welder))
+    wes.book(job("Brackets", :a, 4, 6))
+    mia.book(job("Hoisting", :a, 9, 9))
+    the_foreman().client.send(mia.marking())
+    expect told(wes)
+      == ["Your place can't be confirmed beneath Mia's “Hoisting” (Shaft A, floor 9)."]
+    mia.withdraw()
+    expect told(wes) == ["Your floors are open again. Pencilled in until a mechanic signs up."]
+  })
+}
+
+test "a mechanic is told when the person they were accompanying withdraws" {
+  play(() => {
+    (mia, wes) = (hire("Mia", :mechanic), hire("Wes", :welder))
+    wes.book(job("Brackets", :a, 4, 6))
+    mia.client.send(wes.escorting())
+    wes.withdraw()
+    expect told(mia) == ["You're no longer accompanying Wes, whose place was moved or withdrawn."]
+    expect told(wes).is_empty()
+  })
+}
