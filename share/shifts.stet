@@ -40,7 +40,13 @@ pub fn Shift.timing(self, current: Shift) -> Timing {
 // As in "Monday morning, March 1".
 pub fn Shift.text(self) -> Text { "{weekday_name(@day)} {@half.name}, {date_text(@day)}" }
 
-pub fn date_text(day: Date) -> Text { "{time.month_names[day.month - 1]} {day.day}" }
+// As in "Mon 1 Mar, AM".
+pub fn Shift.short_text(self) -> Text {
+  month = time.month_names[@day.month - 1]
+  "{weekday_name(@day).first_bytes(3)} {@day.day} {month.first_bytes(3)}, {@half.short}"
+}
+
+fn date_text(day: Date) -> Text { "{time.month_names[day.month - 1]} {day.day}" }
 
 const weekday_names: [Str; 7] = [
   "Monday", "Tuesday", "Wednesday", "Thursday", "Friday", "Saturday", "Sunday",

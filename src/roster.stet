@@ -75,6 +75,12 @@ export query half_day(user: User, db: State, now: Now, chosen: Shift?) -> Roster
   }
 }
 
+// Gives every place in the half days that haven't ended, soonest first.
+export query coming(user: User, db: State, now: Now) -> List<Entry> {
+  pass = access.pass(db, user)
+  db.coming_shifts(now).flat_map(shift => entries_of(db, pass, shift, :open))
+}
+
 fn entries_of(db: State, pass: Pass, shift: Shift, timing: Timing) -> List<Entry> {
   saved = access.sheet_of(db, pass, shift)
   var entries = List<Entry>()

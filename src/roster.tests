@@ -2,6 +2,7 @@
 import calls
 import test_tabs { BrowserTab, css }
 import server/scenarios { becomes_true, wait }
+import ../share/shifts { march }
 import ../share/trades { Trade }
 import ./account { joined }
 import ./main { play }
@@ -88,5 +89,25 @@ test "a newcomer sees the roster once the foreman lets them in" with test_tabs {
     the_foreman().client
       .send(Server.people.set_trade(id_of(ann), calls.Seen<Trade?>.of(none), :welder))
     expect becomes_true(15s, () => tab.is_visible("Shaft A"))
+  })
+}
+
+test "what's coming up lists your own places, and who needs a mechanic" with test_tabs {
+  play(() => {
+    (mia, wes) = (hire("Mia", :mechanic), hire("Wes", :welder))
+    mia.book(job("Doors", :b, 1, 1), march(4))
+    mia.book(job("Rails", :a, 2, 6))
+    wes.book(job("Brackets", :c, 0, 3), march(2, :afternoon))
+    tab = mia.client.open_tab("/coming")
+    expect tab.texts(css("tbody a")) == ["Mon 1 Mar, AM", "Thu 4 Mar, AM"]
+
+    wait(3h)
+    tab.reload()
+    expect tab.texts(css("[role=tab]")) == ["Mine (1)", "In pencil (1)", "Everyone (2)"]
+    tab.click("In pencil (1)")
+    expect tab.texts(css("tbody td"))[..5]
+      == ["Tue 2 Mar, PM", "Wes", "Welder", "Brackets", "Shaft C, pit to floor 3"]
+    tab.click("Tue 2 Mar, PM")
+    expect tab.is_visible("Accompany Wes")
   })
 }

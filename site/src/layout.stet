@@ -33,6 +33,9 @@ pub view Shell(children: view()) in Layout {
       <a class="brand" href="/">"Who Is in the Shaft"</a>
       <nav>
         <a href="/" aria-current={current("")}><Icon name={icons.building_2}/>"Roster"</a>
+        <a href="/coming" aria-current={current("coming")}>
+          <Icon name={icons.calendar_days}/>"Coming up"
+        </a>
         if @me.is_foreman {
           <a href="/crew" aria-current={current("crew")}><Icon name={icons.users}/>"Crew"</a>
           <a href="/site" aria-current={current("site")}>
