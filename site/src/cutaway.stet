@@ -115,7 +115,7 @@ view OpenPlace(x: Int, floor: Int) {
   </g>
 }
 
-view ClosedFloors(below: Int) {
+pub view ClosedFloors(below: Int) {
   live depth = floor_y(0) - floor_y(below)
 
   // An inner <svg> clips the hatching.
