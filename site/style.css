@@ -44,7 +44,3 @@ h1, h2, .brand { font-family: var(--font-heading); font-weight: 700 }
 .sign-in-again > .row { order: -1 }
 .sign-in-again::backdrop { background: var(--background) }
 fieldset[name=code] { display: contents }
-
-.headcount { flex: 1 }
-.headcount > p:first-child { flex: 1 }
-.headcount > input { flex: none; width: 4.5rem }

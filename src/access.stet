@@ -25,6 +25,17 @@ pub fn own_worker(db: State, user_id: Str) -> Worker {
   db.crew.get(user_id) else fail calls.not_found()
 }
 
+// What's waiting for the foreman. Anyone else is told of nothing.
+pub data Chores { newcomers: Int = 0, is_new_site: Bool = false }
+
+pub fn chores(db: State, user: User) -> Chores {
+  if not roles.is_foreman(user.role) { return Chores {} }
+  Chores {
+    newcomers: db.crew.all().values().count(worker => worker.trade is none and not worker.has_left),
+    is_new_site: db.sheets.size() == 0,
+  }
+}
+
 // Everyone on site may see the whole roster.
 pub fn sheet_of(db: State, _pass: Pass, shift: Shift) -> Sheet { db.sheet(shift) }
 

@@ -11,7 +11,7 @@ import ./state { database, State, Worker }
 pub type UserName = state.UserName
 
 // This is all that someone may see until they've been let in, and so have a trade.
-pub data Me { id: Text, name: UserName, trade: Trade?, is_foreman: Bool }
+pub data Me { id: Text, name: UserName, trade: Trade?, is_foreman: Bool, chores: access.Chores }
 
 export query me(user: User, db: State) -> Me {
   worker = access.own_worker(db, user.id)
@@ -20,6 +20,7 @@ export query me(user: User, db: State) -> Me {
     name: worker.name,
     trade: worker.trade,
     is_foreman: roles.is_foreman(user.role),
+    chores: access.chores(db, user),
   }
 }
 

@@ -4,6 +4,7 @@
 // Nothing here sets a password or an address, since whoever can do that can sign in as anyone.
 // People choose their own passwords, by a link that's mailed to them.
 import calls { Seen }
+import logging
 import server/backend { After, Staff, Tx }
 import server/members
 import server/password_reset
@@ -27,6 +28,9 @@ pub fn add_first_foreman() {
       draft.state.crew.insert(foreman.id, Worker { name: "Foreman", trade: :mechanic })
     },
   )
+  if database.state().crew.all().values().all(worker => worker.trade is none) {
+    logging.warn("there's no foreman to let people in, so set ADMIN_EMAIL and ADMIN_PASSWORD")
+  }
 }
 
 pub data Person {

@@ -46,10 +46,11 @@ test "someone who joins has no trade until the foreman lets them in" with scenar
     ann = joined("Ann")
     expect ann.send(Server.account.me()).trade is none
     office = signed_in("foreman").open_tab("/crew")
+    expect office.is_visible("1 waiting")
     office.type("Ann's trade", "Drywaller")
     office.click("Let Ann in")
     expect ann.send(Server.account.me()).trade == :drywaller
-    expect not office.is_visible("Waiting at the gate")
+    expect not office.is_visible("Waiting at the gate") and not office.is_visible("1 waiting")
   })
 }
 

@@ -103,7 +103,7 @@ view PlaceTable(rows: List<PlaceRow>, empty: Str) {
         }
         "job" => {
           {row.job}
-          if row.is_overhead { " " <span class="badge danger">"Overhead"</span> }
+          if row.is_overhead { <span class="badge danger">"Overhead"</span> }
         }
         "shaft" => "{row.shaft}, {row.floors}"
         "status" => <span class.warning={not row.is_confirmed}>{row.status}</span>

@@ -37,7 +37,13 @@ pub view Shell(children: view()) in Layout {
           <Icon name={icons.calendar_days}/>"Coming up"
         </a>
         if @me.is_foreman {
-          <a href="/crew" aria-current={current("crew")}><Icon name={icons.users}/>"Crew"</a>
+          <a href="/crew" aria-current={current("crew")}>
+            <Icon name={icons.users}/>
+            "Crew"
+            if @me.chores.newcomers > 0 {
+              <span class="badge warning">"{@me.chores.newcomers} waiting"</span>
+            }
+          </a>
           <a href="/site" aria-current={current("site")}>
             <Icon name={icons.sliders_horizontal}/>"Site"
           </a>

@@ -17,7 +17,7 @@ view NoticeRow(notice: Notice) {
     <p>
       <a href={week_strip.address_of(notice.shift)}>{notice.shift.text()}</a>
       <span>{notice.text}</span>
-      <small><RelativeTime at={notice.sent} is_past={true}/></small>
+      <small class="muted"><RelativeTime at={notice.sent} is_past={true}/></small>
     </p>
     <button
       class="small"

@@ -2,6 +2,7 @@
 import time { Date }
 import ../../share/shifts { Half, Shift }
 import ../../share/tower
+import ../../src/account
 import ../../src/calendar
 import ../../src/roster { Roster }
 import ./board { Board }
@@ -11,6 +12,7 @@ import ./week_strip { WeekStrip }
 
 view RosterScreen(day: Date? = none, half: Half = :morning) at "/" in Shell {
   live shown = await Server.roster.half_day(day.map(chosen => Shift { day: chosen, half }))
+  live me = await Server.account.me()
   live week = await Server.calendar.week(day)
 
   <title>"{@shown.shift.text()} · Who Is in the Shaft"</title>
@@ -23,6 +25,14 @@ view RosterScreen(day: Date? = none, half: Half = :morning) at "/" in Shell {
       </hgroup>
       <WeekStrip week={@week} chosen={@shown.shift}/>
     </header>
+    if @me.chores.is_new_site {
+      <p class="alert">
+        <span>
+          "This site is new. "
+          <a href="/site">"Set its clock and headcounts, or load a sample crew."</a>
+        </span>
+      </p>
+    }
     <Board key={@shown.shift.number()} shown={@shown}/>
   </main>
 }

@@ -60,7 +60,7 @@ view HeadcountForm(limit: ShaftLimit) {
   var draft = Draft.of(limit.headcount)
 
   <form
-    class="row headcount"
+    class="headcount"
     edits={edit @draft}
     key={@shaft.name}
     on.submit={
@@ -68,7 +68,7 @@ view HeadcountForm(limit: ShaftLimit) {
       toasts.show("{@shaft.label}'s headcount has been saved.", kind: :success)
     }
   >
-    <p>
+    <p class="shaft">
       <strong>{@shaft.label}</strong>
       <span class="muted">" {@shaft.purpose}, {tower.floors_text(0, @shaft.top)}"</span>
     </p>
