@@ -1,7 +1,9 @@
 import server/access_test { Customer }
 import server/scenarios { anonymous }
 import server/two_worlds
+import ../share/shifts { march }
 import ./account { joined, signed_in }
+import ./escorts
 import ./main { play }
 import ./people { invited }
 import ./site_crew { Hand, hire, job }
@@ -15,31 +17,44 @@ test "each route keeps users apart" with scenarios {
     :shared("/_calls/reset/*"),
     :shared("/_calls/roster/*"),
     :shared("/_calls/calendar/*"),
+    :shared_input("POST /_calls/escorts/accompany", "person_id"),  // Any mechanic may sign up.
     :shared_table("sheets"),  // One row has everyone's bookings for a half day.
   ])
 }
+
+// What a newcomer may use comes after `except`, so that a route that's added later is refused too.
+const only_for_the_crew = """
+  /_calls/* except /_calls/account/* /_calls/reset/* /_calls/notices/* /_calls/session /_calls/sign_out
+  """
 
 // This is called for each of two users, on one server.
 fn set_up_users(name: Str) -> Customer {
   (user, signed_out, foreman) = (hire(name, :mechanic), joined("old-{name}"), signed_in("foreman"))
   expect signed_out.post("/_calls/sign_out", "").status() == 204
   (leaver, leaver_id) = invited("left-{name}")
-  use_the_roster(user)
+  (newcomer, guest) = (joined("new-{name}"), hire("guest-{name}", :electrician))
+  use_the_roster(user, guest)
+
+  // This sends them a notice.
+  foreman.send(user.booking(job("{name}'s doors", :a, 1, 1), march(2)))
   Customer {
     people: [copy user.client],
     staff: [copy foreman],
     staff_only: [
       "/_calls/people/*", "/_calls/places/set_overhead", "/_calls/sample/*", "/_calls/site_setup/*",
     ],
-    refused: [(signed_out, "/_calls/account/me")],
+    refused: [(signed_out, "/_calls/account/me"), (newcomer, only_for_the_crew)],
     leavers: [(leaver, foreman.new_call(Server.people.set_left(leaver_id, true)))],
   }
 }
 
 // Makes the calls that only work with a place that's been seen, which no test could guess.
-fn use_the_roster(mechanic: Hand) {
-  mechanic.book(job("Rails", :a, 2, 6))
-  signed_in("foreman").send(mechanic.marking())
+fn use_the_roster(mechanic: Hand, guest: Hand) {
+  guest.book(job("Lights", :a, 2, 6))
+  mechanic.client.send(guest.escorting())
+  mechanic.client.send(Server.escorts.stop(guest.place()))
+  guest.withdraw()
+  mechanic.client.send(mechanic.moving(job("Rails", :b, 2, 6)))
   mechanic.withdraw()
 }
 
@@ -56,6 +71,18 @@ test "only the foreman can tell what someone's email address is" with scenarios 
       () => foreman.post_call(Server.people.invite("Ann", "ann@example.com", :welder)),
       () => foreman.post_call(Server.people.invite("Ann", "amy@example.com", :welder)),
     )
-    use_the_roster(bo)
+    use_the_roster(bo, hire("cy", :welder))
+  })
+}
+
+test "someone who hasn't been let in can't tell that anyone is in a shaft" with scenarios {
+  set_time_limit(5m)
+  two_worlds.run(play, worlds => {
+    (mia, newcomer) = (hire("mia", :mechanic), joined("mal"))
+    _ = worlds.secretly(
+      owner: mia.client,
+      outsiders: [newcomer, anonymous()],
+      () => mia.client.post_call(mia.booking(job("Rails", :a, 2, 6))),
+    )
   })
 }
