@@ -49,11 +49,16 @@ fn check_can_reach(own: Booking, guest: Booking) {
     )
   }
 
-  if not own.job.covers(guest.job) {
-    fail calls.invalid(
-      "Your own “{own.job.title}” ({own.job.place_text()}) is in the way. Change it to include {guest.job.place_text()}."
-    )
+  if own.job.covers(guest.job) { return }
+
+  // The floors of an overhead job are closed, so a mechanic couldn't move onto them first.
+  cure = if guest.is_overhead {
+    "Withdraw it first"
+  } else {
+    "Change it to include {guest.job.place_text()}"
   }
+
+  fail calls.invalid("Your own “{own.job.title}” ({own.job.place_text()}) is in the way. {cure}.")
 }
 
 // The mechanic keeps their own place, and the other person goes back to pencil.

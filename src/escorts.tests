@@ -118,6 +118,9 @@ test "an overhead job can have its own mechanic beside it, who can leave only by
     (mia, wes) = mia_and_wes()
     the_foreman().client.send(wes.marking())
     expect mia.refusal(mia.booking(job("Rails", :a, 4, 6))).contains("Wes's “Brackets”")
+    mia.book(job("Rails", :a, 6, 9))
+    expect mia.refusal(wes.escorting()).ends_with("is in the way. Withdraw it first.")
+    mia.withdraw()
     mia.client.send(wes.escorting())
     expect mia.refusal(Server.escorts.stop(wes.place())).ends_with("Withdraw instead.")
     mia.withdraw()

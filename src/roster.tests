@@ -111,3 +111,17 @@ test "what's coming up lists your own places, and who needs a mechanic" with tes
     expect tab.is_visible("Accompany Wes")
   })
 }
+
+test "someone in pencil beneath overhead work isn't offered to mechanics" with test_tabs {
+  play(() => {
+    (mia, wes) = (hire("Mia", :mechanic), hire("Wes", :welder))
+    wes.book(job("Brackets", :a, 1, 2))
+    mia.book(job("Hoisting", :a, 9, 9))
+    the_foreman().client.send(mia.marking())
+    tab = the_foreman().client.open_tab("/")
+    expect tab.texts(css(".note em")) == ["Overhead work", "On closed floors"]
+    tab.click(css(".note .trade-welder"))
+    expect tab.is_visible("It can't be confirmed beneath Mia's “Hoisting” (Shaft A, floor 9).")
+    expect not tab.is_visible("Accompany Wes")
+  })
+}

@@ -33,7 +33,9 @@ view PersonNote(entry: Entry, ...button) {
     </strong>
     <span>{entry.place.job.title}</span>
     <small>"{entry.trade.label}, {short_floors(entry.place.job)}"</small>
-    if flag(entry.is_confirmed, entry.place.is_overhead) is some(words) {
+    if entry.work_above is not none {
+      <em class="danger">"On closed floors"</em>
+    } else if flag(entry.is_confirmed, entry.place.is_overhead) is some(words) {
       <em class.danger={entry.place.is_overhead}>{words}</em>
     } else if entry.escort is some(escort) {
       <em>"With {escort.name}"</em>

@@ -28,7 +28,9 @@ pub view PlaceActions(entry: Entry, edit focus: Focus) {
   }
 
   <div class="row actions">
-    if entry.may.accompany { <AccompanyButton entry={entry} class="primary"/> }
+    if entry.may.accompany and entry.work_above is none {
+      <AccompanyButton entry={entry} class="primary"/>
+    }
     if entry.may.stop_accompanying {
       <button on.click={await Server.escorts.stop(@decision.seen)}>"Stop accompanying"</button>
     }
