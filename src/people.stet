@@ -79,9 +79,11 @@ data Invitation { name: UserName, email: Text, trade: Trade }
 Invitation is backend.Change {
   fn save(self, staff: Staff, edit db: State, edit tx: Tx) {
     member = password_reset.invite(edit tx, @email, members.as_staff(staff), database)
-    if not db.crew.has(member.id) {
-      db.crew.put(member.id, Worker { name: @name, trade: @trade })
-    }
+    put_worker(edit db, tx, member.id, Worker {
+      name: @name,
+      trade: @trade,
+      has_left: db.crew.get(member.id)?.has_left else false,
+    })
   }
 }
 
@@ -96,10 +98,14 @@ export mutation set_trade(
 ) {
   worker = find_worker(db, id)
   seen.check_unchanged(worker.trade)
-  db.crew.put(id, Worker { ..worker, trade })
-  if worker.trade == :mechanic and trade != :mechanic {
-    saving.withdraw_coming_places(edit db, tx, [id])
-  }
+  put_worker(edit db, tx, id, Worker { ..worker, trade })
+}
+
+// Someone who is no longer a mechanic can't keep the places that they claimed as one.
+fn put_worker(edit db: State, tx: Tx, id: Str, worker: Worker) {
+  is_demoted = db.trade_of(id) == :mechanic and worker.trade != :mechanic
+  db.crew.put(id, worker)
+  if is_demoted { saving.withdraw_coming_places(edit db, tx, [id]) }
 }
 
 export mutation set_role(staff: Staff, edit db: State, edit tx: Tx, id: Text, role: Role) {

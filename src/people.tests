@@ -72,3 +72,14 @@ test "a foreman can take another off the site, but not themselves" with scenario
     expect ann.send(Server.people.set_left(ann_id, true)) fails e and e.kind is :forbidden
   })
 }
+
+test "a second invitation corrects the trade that the first one gave" with scenarios {
+  play(() => {
+    foreman = signed_in("foreman")
+    for trade in [Trade.mechanic, Trade.welder] {
+      foreman.send(Server.people.invite("Ann", "ann@example.com", trade))
+    }
+
+    expect foreman.send(Server.people.list()).first_where(it => it.is_invited)?.trade == :welder
+  })
+}
