@@ -44,3 +44,8 @@ h1, h2, .brand { font-family: var(--font-heading); font-weight: 700 }
 .sign-in-again > .row { order: -1 }
 .sign-in-again::backdrop { background: var(--background) }
 fieldset[name=code] { display: contents }
+
+/* On a phone, toasts stay clear of the navigation bar. */
+@media (width < 48rem) {
+  .toasts { --toasts-inset: auto 1rem 4.5rem auto }
+}

@@ -53,7 +53,7 @@ view PeopleScreen() at "/crew" in Shell {
         <h2>"Waiting at the gate"</h2>
         <ul class="list">
           for person in @newcomers {
-            <li>
+            <li class="row">
               <div>{person.name}<small>{person.email}</small></div>
               <LetInForm person={person}/>
             </li>
