@@ -65,6 +65,8 @@ test "the foreman is told who is beneath, moves them, and marks the job" with te
     tab.click(css(".note .trade-welder"))
     tab.click("Mark overhead")
     expect tab.is_visible("Closed below 6")
+    tab.click("Clear overhead mark")
+    expect not tab.is_visible("Closed below 6")
   })
 }
 
@@ -75,5 +77,16 @@ test "a mechanic isn't signed up for floors that changed as they looked" with te
     wes.client.send(wes.moving(job("Brackets", :b, 0, 14)))
     tab.click("Accompany Wes")
     expect tab.has_text(css("body"), "changed since") and not wes.entry().is_confirmed
+  })
+}
+
+test "a mechanic stops accompanying someone, and keeps their own place" with test_tabs {
+  play(() => {
+    (wes, mia) = (pencilled_wes(), hire("Mia", :mechanic))
+    mia.client.send(wes.escorting())
+    tab = look_at_wes(mia)
+    tab.click("Stop accompanying")
+    expect tab.is_visible("Back in pencil, because Mia stopped accompanying.")
+    expect mia.entries().size == 2
   })
 }

@@ -125,3 +125,13 @@ test "someone in pencil beneath overhead work isn't offered to mechanics" with t
     expect not tab.is_visible("Accompany Wes")
   })
 }
+
+test "the higher of two overhead jobs decides what's closed" with test_tabs {
+  play(() => {
+    (mia, wes) = (hire("Mia", :mechanic), hire("Wes", :welder))
+    wes.book(job("Brackets", :a, 1, 2))
+    mia.book(job("Hoisting", :a, 9, 9))
+    for hand in [mia, wes] { the_foreman().client.send(hand.marking()) }
+    expect the_foreman().client.open_tab("/").is_visible("Closed below 9")
+  })
+}
