@@ -1,7 +1,6 @@
 // A mechanic signs up to accompany someone, which confirms that person's place.
 import calls { Seen }
 import server/backend { Tx }
-import ../share/tower { Job }
 import ../share/trades { escort_limit }
 import ./access
 import ./hazards
@@ -11,25 +10,18 @@ import ./sheet { Booking, Sheet }
 import ./state { State }
 import ./wording
 
-// A mechanic who has no place that half day is given one on the same floors.
 export mutation accompany(edit db: State, edit tx: Tx, seen: Seen<Place>) {
   Place { shift, person_id, .. } = seen.value
   access.check_is_mechanic(db, tx)
   var proposed = saving.open_sheet(db, tx.now, shift)
   guest = places.as_seen(proposed, seen)
   check_needs_escort(db, person_id, guest)
-  if proposed.bookings.get(tx.user_id) is some(own) {
-    check_can_reach(own, guest)
-  } else {
-    beside = Job { ..guest.job, title: "Escort duty" }
-    proposed.bookings[tx.user_id] = Booking { job: beside, standing: :mechanic }
-  }
-
+  if proposed.bookings.get(tx.user_id) is some(own) { check_can_reach(own, guest) }
   if proposed.escort_count(tx.user_id) >= escort_limit {
     fail calls.invalid(wording.full_hands(db, proposed, tx.user_id))
   }
 
-  proposed.bookings[person_id] = Booking { ..guest, standing: :accompanied(tx.user_id) }
+  proposed.accompany(person_id, tx.user_id)
   saving.save(edit db, tx, shift, proposed)
 }
 
@@ -43,6 +35,8 @@ fn check_needs_escort(db: State, guest_id: Str, guest: Booking) {
 }
 
 fn check_can_reach(own: Booking, guest: Booking) {
+  claim succeeds == (own.standing is :mechanic and own.job.covers(guest.job))
+
   if own.standing is not :mechanic {
     fail calls.invalid(
       "You claimed your own place before you were a mechanic. Claim it again first."
@@ -71,11 +65,7 @@ export mutation stop(edit db: State, edit tx: Tx, seen: Seen<Place>) {
     fail calls.forbidden("You aren't accompanying {db.name_of(person_id)}.")
   }
 
-  proposed.bookings[person_id] = Booking {
-    ..guest,
-    standing: :pencilled(:escort_stopped(tx.user_id)),
-  }
-
+  proposed.stop_accompanying(person_id, tx.user_id)
   if hazards.find(proposed) is some(hazard) {
     above = wording.job_of(db, proposed, hazard.above)
     fail calls.invalid("That would leave you beneath overhead work: {above}. Withdraw instead.")

@@ -6,7 +6,7 @@ import ../share/tower { Job, Shaft }
 import ./access
 import ./hazards
 import ./saving
-import ./sheet { Booking, Sheet, Standing }
+import ./sheet { Booking, Sheet }
 import ./state { State }
 import ./wording
 
@@ -28,8 +28,7 @@ export mutation book(edit db: State, edit tx: Tx, shift: Shift, person_id: Text,
   }
 
   trade = db.trade_of(person_id) else fail calls.invalid("That person isn't on site.")
-  standing: Standing = if trade is :mechanic { :mechanic } else { :pencilled(:no_escort_yet) }
-  proposed.bookings[person_id] = Booking { job, standing }
+  proposed.add(person_id, trade, job)
   check_floors_open(db, proposed, person_id)
   check_room_for_mechanic(db, proposed, job.shaft)
   saving.save(edit db, tx, shift, proposed)

@@ -28,8 +28,14 @@ export mutation load(_: Staff, edit db: State, edit tx: Tx) {
 }
 
 fn fill_shifts(edit db: State, tx: Tx) {
+  claim every key: Int {
+    key >= (old db).current_shift(tx.now).number()
+      or identical(db.sheets.row(key), (old db).sheets.row(key))
+  }
+
   first = db.current_shift(tx.now).number()
   for number in first..first + shift_count {
+    invariant saving.saved_with_checks(old db, db, first)
     invariant every key: Int {
       identical(db.sheets.row(key), (old db).sheets.row(key))
         or (db.sheets.row(key) is some(filled) and is_staffed(old db, filled))

@@ -23,27 +23,37 @@ pub fn open_sheet(db: State, now: Moment, shift: Shift) -> Sheet {
 }
 
 pub fn save(edit db: State, tx: Tx, shift: Shift, take proposed: Sheet) {
-  if hazards.find(proposed) is some(hazard) {
-    beneath = wording.job_of(db, proposed, hazard.beneath)
-    above = wording.job_of(db, proposed, hazard.above)
-    fail calls.invalid("{beneath} would be beneath overhead work: {above}.")
-  }
-
   saved = db.sheet(shift)
-  for shaft in Shaft.all {
-    if proposed.count_in(shaft) > max(saved.count_in(shaft), db.headcount(shaft)) {
-      fail calls.invalid(wording.full_shaft(db, saved, shaft))
-    }
-  }
-
+  check_nobody_beneath(db, proposed)
+  check_headcounts(db, saved, proposed)
   texts = notices.compose(db, saved, proposed)
   notices.post(edit db.notices, tx, shift, texts)
   db.sheets.put(shift.number(), proposed)
 }
 
+fn check_nobody_beneath(db: State, proposed: Sheet) {
+  claim succeeds == safety.has_nobody_beneath(proposed)
+
+  hazard = hazards.find(proposed) else return
+  beneath = wording.job_of(db, proposed, hazard.beneath)
+  above = wording.job_of(db, proposed, hazard.above)
+  fail calls.invalid("{beneath} would be beneath overhead work: {above}.")
+}
+
+fn check_headcounts(db: State, saved: Sheet, proposed: Sheet) {
+  claim succeeds == fits(db, saved, proposed)
+
+  for shaft in Shaft.all {
+    if proposed.count_in(shaft) > max(saved.count_in(shaft), db.headcount(shaft)) {
+      fail calls.invalid(wording.full_shaft(db, saved, shaft))
+    }
+  }
+}
+
 // For people who have left the site, or are no longer mechanics.
 pub fn withdraw_coming_places(edit db: State, tx: Tx, leaver_ids: [Text]) {
   for shift in db.coming_shifts(tx.now) {
+    invariant saved_with_checks(old db, db, (old db).current_shift(tx.now).number())
     invariant every number: Int {
       is_no_worse((old db).sheets.row(number) else Sheet {}, db.sheets.row(number) else Sheet {})
     }
@@ -68,7 +78,25 @@ fn without(saved: Sheet, leaver_ids: [Text]) -> Sheet {
   proposed
 }
 
-// What State's rules need to know of the sheets that the loops above have edited.
+// ## For proofs
+// These say what State's rules need to know about a loop that saves several sheets.
+
+pub spec fn saved_with_checks(before: State, after: State, first_open: Int) -> Bool {
+  every number: Int {
+    identical(after.sheets.row(number), before.sheets.row(number))
+      or (number >= first_open
+        and after.sheets.row(number) is some(saved)
+        and safety.has_nobody_beneath(saved)
+        and fits(before, before.sheets.row(number) else Sheet {}, saved))
+  }
+}
+
+spec fn fits(db: State, was: Sheet, now: Sheet) -> Bool {
+  every shaft: Shaft {
+    now.count_in(shaft) <= max(was.count_in(shaft), db.headcount(shaft))
+  }
+}
+
 spec fn is_no_worse(was: Sheet, now: Sheet) -> Bool {
   (safety.has_escorts_present(now) or not safety.has_escorts_present(was))
     and every id, booking in now.bookings {

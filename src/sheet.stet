@@ -1,5 +1,6 @@
 // One half day's bookings.
 import ../share/tower { Job, Shaft }
+import ../share/trades { Trade }
 import ./safety
 
 // Why someone has no mechanic with them. The ids are of the mechanic that they had.
@@ -37,6 +38,46 @@ pub fn Sheet.escort_count(self, mechanic_id: Str) -> Int {
 // The ids of those whom this mechanic is accompanying.
 pub fn Sheet.guests_of(self, mechanic_id: Str) -> List<Text> {
   @bookings.filter((_, booking) => booking.relies_on(mechanic_id)).keys()
+}
+
+pub fn Sheet.add(edit self, id: Str, trade: Trade, job: Job) {
+  require not @bookings.has(id)
+  claim if safety.has_escorts_present(old self) { safety.has_escorts_present(self) }
+  claim safety.leaves_others_alone(old self, self, id)
+
+  standing: Standing = if trade is :mechanic { :mechanic } else { :pencilled(:no_escort_yet) }
+  @bookings[id] = Booking { job, standing }
+}
+
+// A mechanic who has no place that half day is given one on the guest's floors.
+pub fn Sheet.accompany(edit self, guest_id: Str, mechanic_id: Str) {
+  require @bookings.get(guest_id) is some(waiting) and not waiting.is_confirmed()
+  require @bookings.get(guest_id) is some(waiting) and match @bookings.get(mechanic_id) {
+    some(own) => own.standing is :mechanic and own.job.covers(waiting.job)
+    none => true
+  }
+
+  claim if safety.has_escorts_present(old self) { safety.has_escorts_present(self) }
+  claim safety.leaves_others_alone(old self, self, mechanic_id)
+
+  guest = @bookings.get(guest_id) else never
+  if not @bookings.has(mechanic_id) {
+    @bookings[mechanic_id] = Booking {
+      job: Job { ..guest.job, title: "Escort duty" },
+      standing: :mechanic,
+    }
+  }
+
+  @bookings[guest_id] = Booking { ..guest, standing: :accompanied(mechanic_id) }
+}
+
+pub fn Sheet.stop_accompanying(edit self, guest_id: Str, mechanic_id: Str) {
+  claim if safety.has_escorts_present(old self) { safety.has_escorts_present(self) }
+  claim safety.leaves_others_alone(old self, self, mechanic_id)
+
+  if @bookings.get(guest_id) is some(guest) and guest.relies_on(mechanic_id) {
+    @bookings[guest_id] = Booking { ..guest, standing: :pencilled(:escort_stopped(mechanic_id)) }
+  }
 }
 
 pub fn Sheet.withdraw(edit self, leaver_id: Str) {

@@ -64,8 +64,11 @@ pub fn State.current_shift(self, now: Moment) -> Shift { shift_at(@time_zone, no
 pub fn State.coming_shifts(self, now: Moment) -> List<Shift> {
   claim every shift in result { shift.number() >= @current_shift(now).number() }
 
+  first = @current_shift(now).number()
   var coming = List<Shift>()
-  for row in @sheets.all().from(@current_shift(now).number()) {
+  for row in @sheets.all().from(first) {
+    invariant every earlier in coming { earlier.number() >= first }
+
     if Shift.from_number(row.key()) is some(shift) { coming.push(shift) }
   }
 
