@@ -1,6 +1,7 @@
 // These tests break each rule on purpose. The mutations never do, so nothing else would notice if
 // a rule were weakened or removed.
 
+import ../share/tower { Job }
 import ./sheet { Booking, Standing }
 import ./site_crew { job }
 
@@ -18,8 +19,11 @@ fn sample_state() -> State {
 
 // Returns the name of the first rule that stops `user_id` from making this edit, if any does.
 fn broken_by(user_id: Str, make_edit: fn(edit State)) -> Text? {
+  broken_from(sample_state(), user_id, make_edit)
+}
+
+fn broken_from(before: State, user_id: Str, make_edit: fn(edit State)) -> Text? {
   role: Role = if user_id == "foreman" { :foreman } else { :member }
-  before = sample_state()
   var after = copy before, tx = saved_state.fake_tx(user_id, Moment.epoch(), role.rank())
   make_edit(edit after)
   saved_state.run_rules(before, after, edit tx)
@@ -35,13 +39,40 @@ test "only the foreman gives out trades" {
   expect broken_by("eli", db => db.crew.put("eli", promoted)) == rule
   expect broken_by("new", db => db.crew.put("new", promoted)) == rule
   expect broken_by("mia", db => db.crew.put("eli", renamed)) == rule
+  expect broken_by(each("mia", "max"), db => db.crew.remove("max")) == rule
+
+  var before = sample_state()
+  before.crew.put("lee", Worker { ..renamed, has_left: true })
+  expect broken_from(before, "lee", db => db.crew.put("lee", renamed)) == rule
 }
 
-// Saves a booking in Shaft D with none of a mutation's checks. Shift 0 is the one under way.
-fn force(edit db: State, id: Str, standing: Standing, shift: Int = 0, is_overhead: Bool = false) {
+const rails = job("Rails", :d, 2, 5)
+
+// Saves a booking with none of a mutation's checks. Shift 0 is the one under way.
+fn force(
+  edit db: State,
+  id: Str,
+  standing: Standing,
+  shift: Int = 0,
+  is_overhead: Bool = false,
+  work: Job = rails,
+) {
   var forced = db.sheets.get(shift) else Sheet {}
-  forced.bookings[id] = Booking { job: job("Rails", :d, 2, 5), standing, is_overhead }
+  forced.bookings[id] = Booking { job: work, standing, is_overhead }
   db.sheets.put(shift, forced)
+}
+
+// Removes a booking from shift 0, and does nothing for those who relied on it.
+fn force_out(edit db: State, id: Str) {
+  _ = db.sheets.update(0, saved => { _ = saved.bookings.swap_remove(id) })
+}
+
+// In shift 0, Mia is accompanying Eli.
+fn escorted_state() -> State {
+  var escorted = sample_state()
+  force(edit escorted, "mia", :mechanic)
+  force(edit escorted, "eli", :accompanied("mia"))
+  escorted
 }
 
 test "a shaft takes nobody beyond its headcount" {
@@ -73,8 +104,65 @@ test "nobody is confirmed beneath overhead work" {
   expect broken == "nobody is confirmed beneath overhead work"
 }
 
+test "it makes no difference whether the overhead work or the place beneath it came first" {
+  (work, is_beneath) = each(
+    (job("Doors", :d, 0, 0), true),
+    (job("Doors", :d, 4, 8), true),
+    (job("Doors", :d, 5, 8), false),
+    (job("Doors", :c, 0, 0), false),
+  )
+  var before = sample_state()
+  if each(true, false) {
+    force(edit before, "mia", :mechanic, is_overhead: true)
+  } else {
+    force(edit before, "max", :mechanic, work: work)
+  }
+
+  broken = broken_from(before, "foreman", db => {
+    force(edit db, "mia", :mechanic, is_overhead: true)
+    force(edit db, "max", :mechanic, work: work)
+  })
+
+  expect if is_beneath {
+    broken == "nobody is confirmed beneath overhead work"
+  } else {
+    broken is none
+  }
+}
+
+test "only a mechanic and their own guest share an overhead job, on exactly its floors" {
+  rule = "nobody is confirmed beneath overhead work"
+  var before = escorted_state()
+  expect broken_from(before, "foreman", db => force(edit db, "mia", :mechanic, is_overhead: true))
+    is none
+
+  force(edit before, "eli", :accompanied("mia"), is_overhead: true)
+  wider = each(job("Rails", :d, 1, 5), job("Rails", :d, 2, 6))
+  expect broken_from(before, "mia", db => force(edit db, "mia", :mechanic, work: wider)) == rule
+  expect broken_from(before, "max", db => force(edit db, "max", :mechanic)) == rule
+  expect broken_from(before, "foreman", db => force(edit db, "wes", :accompanied("mia"))) == rule
+}
+
 test "whoever is accompanied has their mechanic with them" {
-  expect broken_by("foreman", db => force(edit db, "eli", :accompanied("max")))
+  rule = "whoever is accompanied has their mechanic with them"
+  expect broken_by("foreman", db => force(edit db, "eli", :accompanied("max"))) == rule
+  expect broken_by("foreman", db => force(edit db, "eli", :accompanied("eli"))) == rule
+
+  before = escorted_state()
+  expect broken_from(before, "foreman", db => force(edit db, "wes", :accompanied("mia"))) is none
+  expect broken_from(before, "foreman", db => force(edit db, "wes", :accompanied("eli"))) == rule
+}
+
+test "a mechanic in another shaft, or on too few floors, isn't with them" {
+  (id, standing, work) = each(
+    ("mia", Standing.mechanic, job("Rails", :c, 2, 5)),
+    ("mia", Standing.mechanic, job("Rails", :d, 3, 5)),
+    ("mia", Standing.mechanic, job("Rails", :d, 2, 4)),
+    ("eli", Standing.accompanied("mia"), job("Rails", :c, 2, 5)),
+    ("eli", Standing.accompanied("mia"), job("Rails", :d, 1, 5)),
+    ("eli", Standing.accompanied("mia"), job("Rails", :d, 2, 6)),
+  )
+  expect broken_from(escorted_state(), id, db => force(edit db, id, standing, work: work))
     == "whoever is accompanied has their mechanic with them"
 }
 
@@ -96,6 +184,19 @@ test "only the foreman can change someone else's booking" {
   expect broken_by(each("eli", "foreman"), db => move_eli(edit db)) is none
 }
 
+test "a mechanic can sign up only themselves, and can't take over from another" {
+  rule = "only the foreman can change someone else's booking"
+  var before = escorted_state()
+  force(edit before, "max", :mechanic)
+  expect broken_from(before, "max", db => force(edit db, "eli", :accompanied("max"))) == rule
+  expect broken_from(before, "max", db => force(edit db, "eli", :pencilled(:escort_stopped("mia"))))
+    == rule
+
+  force(edit before, "eli", :pencilled(:no_escort_yet))
+  expect broken_from(before, "max", db => force(edit db, "eli", :accompanied("max"))) is none
+  expect broken_from(before, "max", db => force(edit db, "eli", :accompanied("mia"))) == rule
+}
+
 fn move_eli(edit db: State) {
   _ = db.sheets.update(2, saved => saved.change_job("eli", job("Rails", :a, 2, 5)))
 }
@@ -103,6 +204,25 @@ fn move_eli(edit db: State) {
 test "only the foreman marks overhead work" {
   expect broken_by("mia", db => force(edit db, "mia", :mechanic, is_overhead: true))
     == "only the foreman marks overhead work"
+}
+
+test "only the foreman clears a mark, though its holder can move the job or withdraw it" {
+  rule = "only the foreman marks overhead work"
+  var before = sample_state()
+  force(edit before, "mia", :mechanic, is_overhead: true)
+  expect broken_from(before, "foreman", db => force(edit db, "mia", :mechanic)) is none
+  expect broken_from(before, "mia", db => force(edit db, "mia", :mechanic)) == rule
+  expect broken_from(before, "max", db => force(edit db, "mia", :mechanic))
+    == "only the foreman can change someone else's booking"
+
+  work = job("Doors", :a, 1, 1)
+  expect broken_from(before, "mia", db => force(edit db, "mia", :mechanic, work: work)) == rule
+  expect broken_from(
+    before,
+    "mia",
+    db => force(edit db, "mia", :mechanic, is_overhead: true, work: work),
+  ) is none
+  expect broken_from(before, "mia", db => force_out(edit db, "mia")) is none
 }
 
 test "only a mechanic is confirmed alone" {
