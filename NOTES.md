@@ -5,6 +5,7 @@
 - **May anyone work with the person who is overhead?** Otherwise a welder's overhead job could never have a mechanic beside it. So a mechanic and someone they accompany count as doing one job, and not as beneath each other, if they have exactly the same floors. That's the only exception.
 - **Does a pencilled place count toward the headcount?** It does here, so that finding a mechanic never costs someone their place. To leave room for one, the last place in a shaft with no mechanic is kept for a mechanic.
 - **Can a job be marked overhead above someone who's only pencilled in?** It can. They keep their place, are told, and can't be confirmed until one of the two moves.
+- **Should a mark outlast its place?** It doesn't here. Someone can withdraw a marked job and claim the same one again, unmarked, which opens the floors beneath it until the foreman notices and marks it again. Stopping that would take a rule for when two jobs are the same, or the foreman's leave to withdraw.
 
 ## Rules that always hold
 Who may see and do what:

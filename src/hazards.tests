@@ -74,3 +74,15 @@ test "overhead work can't be moved above someone, nor someone beneath it" {
     expect max.refusal(max.moving(job("Doors", :a, 9, 11))).contains("Mia's “Hoisting”")
   })
 }
+
+// This is where "only the foreman clears a mark" stops. NOTES.md asks the owner about it.
+test "a mark follows its place when that's changed, and ends when it's withdrawn" {
+  play(() => {
+    (mia, lifting) = (mia_overhead(), job("Lifting", :b, 3, 4))
+    mia.client.send(mia.moving(lifting))
+    expect mia.entry().place.is_overhead
+    mia.withdraw()
+    mia.book(lifting)
+    expect not mia.entry().place.is_overhead
+  })
+}
