@@ -19,6 +19,7 @@ These hold for every change that the server can make, and are also checked befor
 - No booking or move takes a shaft over its headcount. Counting the people in it and looking up its headcount are only tested.
 - Only someone listed as a mechanic is given a place that needs no escort. Taking those places away when they stop being one is only tested.
 - Whoever is accompanied has their mechanic in the same shaft, on floors that include theirs.
+- A mechanic accompanies two people at most.
 - Only the foreman can make, change or remove someone else's booking. All that anyone else can do to it is start or stop accompanying it.
 - Only the foreman sets or clears an overhead mark on a place. That stops when the place is withdrawn: its holder can withdraw a marked job and claim the same one again, unmarked, and the foreman isn't told.
 - Only the foreman sets headcounts and the clock, and gives out trades.
@@ -27,7 +28,6 @@ These hold for every change that the server can make, and are also checked befor
 It's also proved that the search for overhead work objects only when someone would be beneath it, and finds two jobs that really clash. Taking a person off a half day sends just those who relied on them back to pencil, with the reason, and puts nobody beneath overhead work. That the Withdraw button does so is only tested.
 
 ## What's only tested
-- A mechanic accompanies two people at most. That's also checked on every change.
 - A claim is accepted whenever the rules allow it, which is compared with a plain model over random steps.
 - The words of refusals and notices, and that a headcount can't be lowered below what's booked.
 - Races, stale screens, lost replies and a restart.

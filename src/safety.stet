@@ -38,9 +38,15 @@ pub fn has_escorts_present(judged: Sheet) -> Bool {
 }
 
 pub fn has_escorts_within_limit(judged: Sheet) -> Bool {
-  every id, _ in judged.bookings {
-    judged.bookings.values().count(guest => guest.standing is :accompanied(by) and by == id) <= 2
-  }
+  every id, _ in judged.bookings { guests_with(judged, id) <= 2 }
+}
+
+pub fn guests_with(judged: Sheet, escort_id: Str) -> Int {
+  judged.bookings.values().count(guest => guest.standing is :accompanied(by) and by == escort_id)
+}
+
+pub fn has_sound_escorts(judged: Sheet) -> Bool {
+  has_escorts_present(judged) and has_escorts_within_limit(judged)
 }
 
 // All that one person can do to another's booking is to start or stop accompanying it.

@@ -49,7 +49,7 @@ fn fill_shifts(edit db: State, tx: Tx) {
 }
 
 fn is_staffed(db: State, plan: Sheet) -> Bool {
-  safety.has_escorts_present(plan) and every id, booking in plan.bookings {
+  safety.has_sound_escorts(plan) and every id, booking in plan.bookings {
     booking.standing is not :mechanic or db.crew.get(id)?.trade == :mechanic
   }
 }

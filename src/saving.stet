@@ -99,6 +99,7 @@ spec fn fits(db: State, was: Sheet, now: Sheet) -> Bool {
 
 spec fn is_no_worse(was: Sheet, now: Sheet) -> Bool {
   (safety.has_escorts_present(now) or not safety.has_escorts_present(was))
+    and (safety.has_escorts_within_limit(now) or not safety.has_sound_escorts(was))
     and every id, booking in now.bookings {
       booking.standing is not :mechanic or was.bookings.get(id)?.standing == :mechanic
     }

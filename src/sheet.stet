@@ -1,6 +1,6 @@
 // One half day's bookings.
 import ../share/tower { Job, Shaft }
-import ../share/trades { Trade }
+import ../share/trades { Trade, escort_limit }
 import ./safety
 
 // Why someone has no mechanic with them. The ids are of the mechanic that they had.
@@ -43,6 +43,7 @@ pub fn Sheet.guests_of(self, mechanic_id: Str) -> List<Text> {
 pub fn Sheet.add(edit self, id: Str, trade: Trade, job: Job) {
   require not @bookings.has(id)
   claim if safety.has_escorts_present(old self) { safety.has_escorts_present(self) }
+  claim if safety.has_sound_escorts(old self) { safety.has_escorts_within_limit(self) }
   claim safety.leaves_others_alone(old self, self, id)
 
   standing: Standing = if trade is :mechanic { :mechanic } else { :pencilled(:no_escort_yet) }
@@ -51,6 +52,7 @@ pub fn Sheet.add(edit self, id: Str, trade: Trade, job: Job) {
 
 // A mechanic who has no place that half day is given one on the guest's floors.
 pub fn Sheet.accompany(edit self, guest_id: Str, mechanic_id: Str) {
+  require @escort_count(mechanic_id) < escort_limit
   require @bookings.get(guest_id) is some(waiting) and not waiting.is_confirmed()
   require @bookings.get(guest_id) is some(waiting) and match @bookings.get(mechanic_id) {
     some(own) => own.standing is :mechanic and own.job.covers(waiting.job)
@@ -58,6 +60,7 @@ pub fn Sheet.accompany(edit self, guest_id: Str, mechanic_id: Str) {
   }
 
   claim if safety.has_escorts_present(old self) { safety.has_escorts_present(self) }
+  claim if safety.has_sound_escorts(old self) { safety.has_escorts_within_limit(self) }
   claim safety.leaves_others_alone(old self, self, mechanic_id)
 
   guest = @bookings.get(guest_id) else never
@@ -73,6 +76,7 @@ pub fn Sheet.accompany(edit self, guest_id: Str, mechanic_id: Str) {
 
 pub fn Sheet.stop_accompanying(edit self, guest_id: Str, mechanic_id: Str) {
   claim if safety.has_escorts_present(old self) { safety.has_escorts_present(self) }
+  claim if safety.has_sound_escorts(old self) { safety.has_escorts_within_limit(self) }
   claim safety.leaves_others_alone(old self, self, mechanic_id)
 
   if @bookings.get(guest_id) is some(guest) and guest.relies_on(mechanic_id) {
@@ -96,6 +100,7 @@ pub fn Sheet.withdraw(edit self, leaver_id: Str) {
   }
 
   claim if safety.has_escorts_present(old self) { safety.has_escorts_present(self) }
+  claim if safety.has_sound_escorts(old self) { safety.has_escorts_within_limit(self) }
 
   _ = @bookings.swap_remove(leaver_id)
   for _, edit booking in @bookings {
@@ -106,6 +111,7 @@ pub fn Sheet.withdraw(edit self, leaver_id: Str) {
 // If this parts a mechanic from someone they're accompanying, that person goes back to pencil.
 pub fn Sheet.change_job(edit self, mover_id: Str, job: Job) {
   claim if safety.has_escorts_present(old self) { safety.has_escorts_present(self) }
+  claim if safety.has_sound_escorts(old self) { safety.has_escorts_within_limit(self) }
   claim safety.leaves_others_alone(old self, self, mover_id)
   claim safety.leaves_marks_alone(old self, self)
   claim every id, booking in @bookings {

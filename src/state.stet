@@ -159,7 +159,7 @@ pub State is saved_state.Stored {
     kept_clear = checks.keeps_rule("nobody is confirmed beneath overhead work", nobody_beneath)
     proved require kept_clear
 
-    // A proof starts from any stored rows at all, so this says that a sound sheet stays sound. A
+    // A proof starts from any stored rows at all, so these say that a sound sheet stays sound. A
     // new sheet starts empty, as does every sheet when a release tests them.
     escorts_present = after.sheets.all_changes(before.sheets, (_, was, now) => {
       safety.has_escorts_present(now else Sheet {})
@@ -170,10 +170,12 @@ pub State is saved_state.Stored {
       checks.keeps_rule("whoever is accompanied has their mechanic with them", escorts_present)
     proved require kept_escorts
 
-    within_limit = after.sheets.all_changes(before.sheets, (_, _, now) => {
+    within_limit = after.sheets.all_changes(before.sheets, (_, was, now) => {
       safety.has_escorts_within_limit(now else Sheet {})
+        or not safety.has_sound_escorts(was else Sheet {})
     })
 
-    checks.guard_rule("a mechanic accompanies two people at most", within_limit)
+    kept_limit = checks.keeps_rule("a mechanic accompanies two people at most", within_limit)
+    proved require kept_limit
   }
 }

@@ -167,13 +167,21 @@ test "a mechanic in another shaft, or on too few floors, isn't with them" {
 }
 
 test "a mechanic accompanies two people at most" {
-  broken = broken_by("foreman", db => {
+  var before = escorted_state()
+  before.headcounts[:d] = 6
+  force(edit before, "max", :mechanic)
+  force(edit before, "wes", :accompanied("mia"))
+  expect broken_from(before, "foreman", db => force(edit db, "abe", :accompanied("max"))) is none
+  expect broken_from(before, "foreman", db => force(edit db, "abe", :accompanied("mia")))
+    == "a mechanic accompanies two people at most"
+
+  all_at_once = broken_by("foreman", db => {
     db.headcounts[:d] = 6
     force(edit db, "mia", :mechanic)
     for id in ["eli", "wes", "abe"] { force(edit db, id, :accompanied("mia")) }
   })
 
-  expect broken == "a mechanic accompanies two people at most"
+  expect all_at_once == "a mechanic accompanies two people at most"
 }
 
 test "only the foreman can change someone else's booking" {
