@@ -6,6 +6,7 @@
 - **Does a pencilled place count toward the headcount?** It does here, so that finding a mechanic never costs someone their place. To leave room for one, the last place in a shaft with no mechanic is kept for a mechanic.
 - **Can a job be marked overhead above someone who's only pencilled in?** It can. They keep their place, are told, and can't be confirmed until one of the two moves.
 - **Should a mark outlast its place?** It doesn't here. Someone can withdraw a marked job and claim the same one again, unmarked, which opens the floors beneath it until the foreman notices and marks it again. Stopping that would take a rule for when two jobs are the same, or the foreman's leave to withdraw.
+- **May setting the clock back reopen a half day that had ended?** It may, or a wrong clock would lock the crew out of a half day that they're still working. It's refused if that half day is over one of today's headcounts.
 
 ## Rules that always hold
 Who may see and do what:
@@ -20,16 +21,17 @@ The roster, which binds the foreman too:
 - Nobody is ever confirmed beneath overhead work, whichever booking came first.
 - A refusal names the job in the way, and leaves every existing place alone.
 - A shaft never takes more people than its headcount, so two people can't both get the last place.
+- A headcount never falls below what a coming half day already has.
 - Nobody has two places in the same half day.
 - Apprentices and visiting trades are only confirmed while a mechanic accompanies them. That mechanic is in the same shaft, on floors that include all of theirs.
 - A mechanic accompanies at most two people at once.
 - When a mechanic withdraws, those relying on them keep their places, go back to pencil, and see why.
-- A half day that has ended can't be changed.
+- A half day that has ended by the site's clock can't be changed.
 
 ## Other rules
 - A morning is 07:00 to 12:00 and an afternoon is 12:30 to 17:00, on any day of the week, by the site's clock. That's UTC until the foreman sets it.
 - A half day can be claimed from four weeks ahead until it ends.
-- A headcount is from 0, which shuts the shaft, to 6. It can't be lowered below what a coming half day already has.
+- A headcount is from 0, which shuts the shaft, to 6.
 - Overhead work closes the floors beneath it even while it's only pencilled in, and stays marked if it's moved.
 - Closed floors can't be claimed even in pencil, except to join a mechanic's overhead job on exactly its floors.
 - A mechanic who has no place yet gets one beside the person they accompany, if there's room.

@@ -16,14 +16,14 @@ Start reading at src/state.stet and src/safety.stet, which have the rules, and s
 ## What's proved
 These hold for every change that the server can make, and are also checked before each is saved:
 - Nobody is confirmed beneath overhead work, apart from a mechanic and someone they accompany on exactly the same floors.
-- No booking or move takes a shaft over its headcount. Counting the people in it and looking up its headcount are only tested.
+- No booking or move takes a shaft over its headcount. No headcount falls below what a coming half day has, and the clock can't reopen a half day that's over one.
 - Only someone listed as a mechanic is given a place that needs no escort. Taking those places away when they stop being one is only tested.
 - Whoever is accompanied has their mechanic in the same shaft, on floors that include theirs.
 - A mechanic accompanies two people at most.
 - Only the foreman can make, change or remove someone else's booking. All that anyone else can do to it is start or stop accompanying it.
 - Only the foreman sets or clears an overhead mark on a place. That stops when the place is withdrawn: its holder can withdraw a marked job and claim the same one again, unmarked, and the foreman isn't told.
 - Only the foreman sets headcounts and the clock, and gives out trades.
-- A half day that has ended can't be changed. Working out which have ended from the site's clock is only tested.
+- A half day that has ended by the site's clock can't be changed. The foreman can still reopen one by setting that clock back. Working out which have ended is only tested.
 
 It's also proved that the search for overhead work objects only when someone would be beneath it, and finds two jobs that really clash. Taking a person off a half day sends just those who relied on them back to pencil, with the reason, and puts nobody beneath overhead work. That the Withdraw button does so is only tested.
 

@@ -1,7 +1,9 @@
 // What has to be true of every sheet, and of every change to one. These are written from the
 // brief, field by field. They share no helpers with the code that they judge, so one slip can't
 // change both.
+import ../share/tower { Shaft }
 import ./sheet { Booking, Sheet }
+import ./state { State }
 
 pub fn has_nobody_beneath(judged: Sheet) -> Bool {
   every low_id, low in judged.bookings {
@@ -68,4 +70,47 @@ pub fn leaves_marks_alone(was: Sheet, now: Sheet) -> Bool {
   every id, booking in now.bookings {
     booking.is_overhead == (was.bookings.get(id)?.is_overhead else false)
   }
+}
+
+pub fn people_in(judged: Sheet, shaft: Shaft) -> Int {
+  judged.bookings.values().count(held => held.job.shaft == shaft)
+}
+
+pub fn room_in(site: State, shaft: Shaft) -> Int {
+  if site.headcounts.get(shaft) is some(chosen) { chosen } else { shaft.usual_headcount }
+}
+
+pub spec fn is_within_headcounts(site: State, judged: Sheet) -> Bool {
+  every shaft: Shaft { people_in(judged, shaft) <= room_in(site, shaft) }
+}
+
+pub fn overfills_no_shaft(site: State, was: Sheet, now: Sheet) -> Bool {
+  Shaft.all.all(shaft => {
+    people_in(now, shaft) <= room_in(site, shaft) or people_in(now, shaft) <= people_in(was, shaft)
+  })
+}
+
+// A lower headcount has to fit every coming half day. And if the clock goes back, the half days
+// that it reopens have to fit the headcounts.
+pub fn leaves_room(before: State, after: State, now: Moment) -> Bool {
+  claim result == every number: Int {
+    if number >= after.current_shift(now).number() and after.sheets.row(number) is some(coming) {
+      has_room_for(before, after, coming, number < before.current_shift(now).number())
+    }
+  }
+
+  (was_first, first) = (before.current_shift(now).number(), after.current_shift(now).number())
+  for number in after.sheets.all().from(first).keys() {
+    coming = after.sheets.get(number) else continue
+    if not has_room_for(before, after, coming, number < was_first) { return false }
+  }
+
+  true
+}
+
+pub fn has_room_for(before: State, after: State, coming: Sheet, is_reopened: Bool) -> Bool {
+  Shaft.all.all(shaft => {
+    people_in(coming, shaft) <= room_in(after, shaft)
+      or (not is_reopened and room_in(after, shaft) >= room_in(before, shaft))
+  })
 }

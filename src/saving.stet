@@ -41,7 +41,7 @@ fn check_nobody_beneath(db: State, proposed: Sheet) {
 }
 
 fn check_headcounts(db: State, saved: Sheet, proposed: Sheet) {
-  claim succeeds == fits(db, saved, proposed)
+  claim succeeds == safety.overfills_no_shaft(db, saved, proposed)
 
   for shaft in Shaft.all {
     if proposed.count_in(shaft) > max(saved.count_in(shaft), db.headcount(shaft)) {
@@ -87,13 +87,7 @@ pub spec fn saved_with_checks(before: State, after: State, first_open: Int) -> B
       or (number >= first_open
         and after.sheets.row(number) is some(saved)
         and safety.has_nobody_beneath(saved)
-        and fits(before, before.sheets.row(number) else Sheet {}, saved))
-  }
-}
-
-spec fn fits(db: State, was: Sheet, now: Sheet) -> Bool {
-  every shaft: Shaft {
-    now.count_in(shaft) <= max(was.count_in(shaft), db.headcount(shaft))
+        and safety.overfills_no_shaft(before, before.sheets.row(number) else Sheet {}, saved))
   }
 }
 

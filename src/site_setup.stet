@@ -2,7 +2,9 @@
 import calls { Edit }
 import tzdata
 import server/backend { Now, Staff, Tx }
+import ../share/shifts { Shift }
 import ../share/tower { Headcount, Shaft }
+import ./safety
 import ./state { State }
 import ./wording
 
@@ -28,7 +30,19 @@ export mutation set_headcount(
   change: Edit<Headcount>,
 ) -> Headcount {
   headcount = change.over(db.headcount(shaft))
-  for shift in db.coming_shifts(tx.now) {
+  check_room(db, tx.now, shaft, headcount)
+  db.headcounts[shaft] = headcount
+  headcount
+}
+
+fn check_room(db: State, now: Moment, shaft: Shaft, headcount: Headcount) {
+  claim succeeds == every number: Int {
+    if number >= db.current_shift(now).number() and db.sheets.row(number) is some(coming) {
+      safety.people_in(coming, shaft) <= headcount
+    }
+  }
+
+  for shift in db.coming_shifts(now) {
     booked = db.sheet(shift)
     if booked.count_in(shaft) > headcount {
       holders = wording.holders(db, booked, shaft)
@@ -37,17 +51,49 @@ export mutation set_headcount(
       )
     }
   }
-
-  db.headcounts[shaft] = headcount
-  headcount
 }
 
-export mutation set_time_zone(_: Staff, edit db: State, change: Edit<Text>) -> Text {
+export mutation set_time_zone(_: Staff, edit db: State, edit tx: Tx, change: Edit<Text>) -> Text {
   name = change.over(db.time_zone)
   if tzdata.load(name) is none {
     fail calls.invalid("Choose a zone from the list, such as America/Chicago.")
   }
 
+  was_first = db.current_shift(tx.now).number()
   db.time_zone = name
+  check_can_reopen(db, tx.now, was_first)
   name
+}
+
+// Setting the clock back can reopen half days, and the site may have changed since they ended.
+fn check_can_reopen(db: State, now: Moment, was_first: Int) {
+  claim succeeds == every number: Int {
+    if db.current_shift(now).number() <= number < was_first
+        and db.sheets.row(number) is some(ended) {
+      safety.is_within_headcounts(db, ended)
+    }
+  }
+
+  coming = db.coming_shifts(now)
+  for done, shift in coming {
+    invariant every earlier in coming[..done] {
+      if earlier.number() < was_first and db.sheets.row(earlier.number()) is some(ended) {
+        safety.is_within_headcounts(db, ended)
+      }
+    }
+
+    if shift.number() < was_first { check_still_fits(db, shift) }
+  }
+}
+
+fn check_still_fits(db: State, shift: Shift) {
+  claim succeeds == safety.is_within_headcounts(db, db.sheet(shift))
+
+  for shaft in Shaft.all {
+    if db.sheet(shift).count_in(shaft) > db.headcount(shaft) {
+      fail calls.invalid(
+        "That clock would reopen {shift.text()}, when {shaft.label} had more people than it now takes. Raise its headcount first."
+      )
+    }
+  }
 }

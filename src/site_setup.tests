@@ -1,5 +1,5 @@
 import test_tabs { css }
-import server/scenarios
+import server/scenarios { wait }
 import ../share/shifts { march }
 import ./main { play }
 import ./roster
@@ -48,5 +48,22 @@ test "half days end by the site's clock" with test_tabs {
     tab.click("Set the clock")
     expect tab.has_text(css("main"), "It's 18:00 on Monday on site.")
     expect foreman.client.send(Server.roster.half_day(none)).shift == march(2)
+  })
+}
+
+test "the clock can't reopen a half day that has more people than its headcount" {
+  play(() => {
+    (foreman, mia) = (the_foreman().client, hire("Mia", :mechanic))
+    mia.book(job("Rails", :d, 2, 6))
+    wait(3h)
+    _ = foreman.send(Server.site_setup.set_headcount(:d, Edit<Headcount>.of(3, 0)))
+    going_back = Server.site_setup.set_time_zone(Edit<Text>.of("UTC", "America/Chicago"))
+    expect foreman.send(going_back) fails e
+      and e.message
+        == "That clock would reopen Monday morning, March 1, when Shaft D had more people than it now takes. Raise its headcount first."
+
+    _ = foreman.send(Server.site_setup.set_headcount(:d, Edit<Headcount>.of(0, 1)))
+    _ = foreman.send(going_back)
+    expect foreman.send(Server.roster.half_day(march(1))).timing is :open
   })
 }

@@ -63,16 +63,14 @@ pub fn State.current_shift(self, now: Moment) -> Shift { shift_at(@time_zone, no
 // The half days that haven't ended and have ever had a booking, in order.
 pub fn State.coming_shifts(self, now: Moment) -> List<Shift> {
   claim every shift in result { shift.number() >= @current_shift(now).number() }
-
-  first = @current_shift(now).number()
-  var coming = List<Shift>()
-  for row in @sheets.all().from(first) {
-    invariant every earlier in coming { earlier.number() >= first }
-
-    if Shift.from_number(row.key()) is some(shift) { coming.push(shift) }
+  claim every number: Int {
+    if number >= @current_shift(now).number() and @sheets.row(number) is not none {
+      any shift in result { shift.number() == number }
+    }
   }
 
-  coming
+  numbers = @sheets.all().from(@current_shift(now).number()).keys()
+  numbers.map(number => Shift.from_number(number) else panic("a sheet's key is a shift's number"))
 }
 
 fn shift_at(time_zone: Str, now: Moment) -> Shift {
@@ -133,14 +131,17 @@ pub State is saved_state.Stored {
     proved require kept_mechanics
 
     within_headcount = sheets.all_changes(before.sheets, (_, was, now) => {
-      Shaft.all.all(shaft => {
-        count = now?.count_in(shaft) else 0
-        count <= after.headcount(shaft) or count <= (was?.count_in(shaft) else 0)
-      })
+      safety.overfills_no_shaft(after, was else Sheet {}, now else Sheet {})
     })
 
     kept_headcounts = tx.keeps_rule("a shaft takes nobody beyond its headcount", within_headcount)
     proved require kept_headcounts
+
+    kept_room = tx.keeps_rule(
+      "no headcount falls below what a coming half day has",
+      same_setup or safety.leaves_room(before, after, tx.now),
+    )
+    proved require kept_room
 
     none_ended = sheets.all_changes(before.sheets, (number, _, _) => {
       number >= before.current_shift(tx.now).number()

@@ -90,6 +90,51 @@ test "a shaft takes nobody beyond its headcount" {
   }
 }
 
+test "the headcount is the one that the foreman set, for that shaft alone" {
+  rule = "a shaft takes nobody beyond its headcount"
+  var before = escorted_state()
+  before.headcounts[:d] = 2
+  before.headcounts[:c] = 1
+  elsewhere = job("Doors", :c, 1, 1)
+  expect broken_from(before, "max", db => force(edit db, "max", :mechanic)) == rule
+  expect broken_from(before, "max", db => force(edit db, "max", :mechanic, work: elsewhere)) is none
+
+  force(edit before, "max", :mechanic, work: elsewhere)
+  expect broken_from(before, "max", db => force(edit db, "max", :mechanic)) == rule
+}
+
+test "no headcount falls below what a coming half day has" {
+  rule = "no headcount falls below what a coming half day has"
+  var before = sample_state()
+  before.headcounts[:d] = 6
+  shift = each(-1, 0, 1, 1000)
+  for id in ["mia", "max"] { force(edit before, id, :mechanic, shift: shift) }
+  for id in ["eli", "wes"] {
+    force(edit before, id, :pencilled(:no_escort_yet), shift: shift)
+  }
+
+  expect broken_from(before, "foreman", db => { db.headcounts[:d] = 4 }) is none
+  expect broken_from(before, "foreman", db => { db.headcounts[:c] = 0 }) is none
+
+  lowered = broken_from(before, "foreman", db => { db.headcounts[:d] = 3 })
+  reset = broken_from(before, "foreman", db => db.headcounts.clear())
+  for broken in [lowered, reset] {
+    expect if shift < 0 { broken is none } else { broken == rule }
+  }
+}
+
+// At the epoch it's 16:00 on the day before in Los Angeles, so shift -1 hasn't ended there.
+fn set_clock_back(edit db: State) { db.time_zone = "America/Los_Angeles" }
+
+test "a half day that the clock reopens has to fit the headcounts" {
+  var before = sample_state()
+  for id in ["mia", "max"] { force(edit before, id, :mechanic, shift: -1) }
+  expect broken_from(before, "foreman", set_clock_back) is none
+  before.headcounts[:d] = 1
+  expect broken_from(before, "foreman", set_clock_back)
+    == "no headcount falls below what a coming half day has"
+}
+
 test "a half day that has ended can't be changed" {
   expect broken_by("foreman", db => force(edit db, "mia", :mechanic, shift: -1))
     == "a half day that has ended can't be changed"
