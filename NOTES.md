@@ -6,7 +6,7 @@
 - **Does a pencilled place count toward the headcount?** It does here, so that finding a mechanic never costs someone their place. To leave room for one, the last place in a shaft with no mechanic is kept for a mechanic.
 - **Can a job be marked overhead above someone who's only pencilled in?** It can. They keep their place, are told, and can't be confirmed until one of the two moves.
 - **Should a mark outlast its place?** It doesn't here. Someone can withdraw a marked job and claim the same one again, unmarked, which opens the floors beneath it until the foreman notices and marks it again. Stopping that would take a rule for when two jobs are the same, or the foreman's leave to withdraw.
-- **May setting the clock back reopen a half day that had ended?** It may, or a wrong clock would lock the crew out of a half day that they're still working. It's refused if that half day is over one of today's headcounts.
+- **May setting the clock back reopen a half day that had ended?** It may, or a wrong clock would lock the crew out of a half day that they're still working. It's refused if that half day is over one of today's headcounts, or has a place whose holder has since left or stopped being a mechanic.
 
 ## Rules that always hold
 Who may see and do what:
@@ -23,6 +23,7 @@ The roster, which binds the foreman too:
 - A shaft never takes more people than its headcount, so two people can't both get the last place.
 - A headcount never falls below what a coming half day already has.
 - Nobody has two places in the same half day.
+- A coming place belongs to someone who is on site. If they hold it as a mechanic, they still are one.
 - Apprentices and visiting trades are only confirmed while a mechanic accompanies them. That mechanic is in the same shaft, on floors that include all of theirs.
 - A mechanic accompanies at most two people at once.
 - When a mechanic withdraws, those relying on them keep their places, go back to pencil, and see why.

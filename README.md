@@ -17,7 +17,7 @@ Start reading at src/state.stet and src/safety.stet, which have the rules, and s
 These hold for every change that the server can make, and are also checked before each is saved:
 - Nobody is confirmed beneath overhead work, apart from a mechanic and someone they accompany on exactly the same floors.
 - No booking or move takes a shaft over its headcount. No headcount falls below what a coming half day has, and the clock can't reopen a half day that's over one.
-- Only someone listed as a mechanic is given a place that needs no escort. Taking those places away when they stop being one is only tested.
+- A coming place always belongs to someone who is on site, and one that needs no escort belongs to someone who is still a mechanic.
 - Whoever is accompanied has their mechanic in the same shaft, on floors that include theirs.
 - A mechanic accompanies two people at most.
 - Only the foreman can make, change or remove someone else's booking. All that anyone else can do to it is start or stop accompanying it.

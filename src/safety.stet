@@ -80,10 +80,6 @@ pub fn room_in(site: State, shaft: Shaft) -> Int {
   if site.headcounts.get(shaft) is some(chosen) { chosen } else { shaft.usual_headcount }
 }
 
-pub spec fn is_within_headcounts(site: State, judged: Sheet) -> Bool {
-  every shaft: Shaft { people_in(judged, shaft) <= room_in(site, shaft) }
-}
-
 pub fn overfills_no_shaft(site: State, was: Sheet, now: Sheet) -> Bool {
   Shaft.all.all(shaft => {
     people_in(now, shaft) <= room_in(site, shaft) or people_in(now, shaft) <= people_in(was, shaft)
@@ -113,4 +109,41 @@ pub fn has_room_for(before: State, after: State, coming: Sheet, is_reopened: Boo
     people_in(coming, shaft) <= room_in(after, shaft)
       or (not is_reopened and room_in(after, shaft) >= room_in(before, shaft))
   })
+}
+
+pub fn is_on_site(site: State, id: Str) -> Bool {
+  site.crew.get(id) is some(worker) and worker.trade is not none and not worker.has_left
+}
+
+pub fn may_hold(site: State, id: Str, held: Booking) -> Bool {
+  is_on_site(site, id) and (held.standing is not :mechanic or site.crew.get(id)?.trade == :mechanic)
+}
+
+// Someone who leaves, or stops being a mechanic, can't be left with a coming place that they may no
+// longer hold. Nor can the clock go back and reopen one.
+pub fn leaves_holders_fit(before: State, after: State, now: Moment) -> Bool {
+  claim result == every number: Int {
+    if number >= after.current_shift(now).number() and after.sheets.row(number) is some(coming) {
+      has_fit_holders(before, after, coming, number < before.current_shift(now).number())
+    }
+  }
+
+  (was_first, first) = (before.current_shift(now).number(), after.current_shift(now).number())
+  for number in after.sheets.all().from(first).keys() {
+    coming = after.sheets.get(number) else continue
+    if not has_fit_holders(before, after, coming, number < was_first) { return false }
+  }
+
+  true
+}
+
+pub fn has_fit_holders(before: State, after: State, coming: Sheet, is_reopened: Bool) -> Bool {
+  every id, held in coming.bookings {
+    may_hold(after, id, held) or (not is_reopened and not may_hold(before, id, held))
+  }
+}
+
+pub spec fn fits_the_site(site: State, judged: Sheet) -> Bool {
+  has_room = every shaft: Shaft { people_in(judged, shaft) <= room_in(site, shaft) }
+  has_room and every id, held in judged.bookings { may_hold(site, id, held) }
 }

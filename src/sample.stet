@@ -49,15 +49,18 @@ fn fill_shifts(edit db: State, tx: Tx) {
 }
 
 fn is_staffed(db: State, plan: Sheet) -> Bool {
-  safety.has_sound_escorts(plan) and every id, booking in plan.bookings {
-    booking.standing is not :mechanic or db.crew.get(id)?.trade == :mechanic
-  }
+  safety.has_sound_escorts(plan)
+    and every id, booking in plan.bookings { safety.may_hold(db, id, booking) }
 }
 
 // Their names stay, for the half days that have ended.
 export mutation clear(_: Staff, edit db: State, edit tx: Tx) {
   ids = Extra.all.map(extra => extra.id())
   for id in ids {
+    invariant every other: Text {
+      ids.has(other) or identical(db.crew.row(other), (old db).crew.row(other))
+    }
+
     _ = db.crew.update(id, worker => { worker.has_left = true })
   }
 

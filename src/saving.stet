@@ -52,7 +52,19 @@ fn check_headcounts(db: State, saved: Sheet, proposed: Sheet) {
 
 // For people who have left the site, or are no longer mechanics.
 pub fn withdraw_coming_places(edit db: State, tx: Tx, leaver_ids: [Text]) {
-  for shift in db.coming_shifts(tx.now) {
+  claim if succeeds {
+    every number: Int {
+      number < (old db).current_shift(tx.now).number()
+        or has_none_of(db.sheets.row(number) else Sheet {}, leaver_ids)
+    }
+  }
+
+  coming = db.coming_shifts(tx.now)
+  for done, shift in coming {
+    invariant every earlier in coming[..done] {
+      has_none_of(db.sheets.row(earlier.number()) else Sheet {}, leaver_ids)
+    }
+
     invariant saved_with_checks(old db, db, (old db).current_shift(tx.now).number())
     invariant every number: Int {
       is_no_worse((old db).sheets.row(number) else Sheet {}, db.sheets.row(number) else Sheet {})
@@ -67,9 +79,11 @@ pub fn withdraw_coming_places(edit db: State, tx: Tx, leaver_ids: [Text]) {
 
 fn without(saved: Sheet, leaver_ids: [Text]) -> Sheet {
   claim is_no_worse(saved, result)
+  claim has_none_of(result, leaver_ids)
 
   var proposed = copy saved
-  for id in leaver_ids {
+  for done, id in leaver_ids {
+    invariant has_none_of(proposed, leaver_ids[..done])
     invariant is_no_worse(saved, proposed)
 
     proposed.withdraw(id)
@@ -95,6 +109,11 @@ spec fn is_no_worse(was: Sheet, now: Sheet) -> Bool {
   (safety.has_escorts_present(now) or not safety.has_escorts_present(was))
     and (safety.has_escorts_within_limit(now) or not safety.has_sound_escorts(was))
     and every id, booking in now.bookings {
-      booking.standing is not :mechanic or was.bookings.get(id)?.standing == :mechanic
+      was.bookings.get(id) is some(held)
+        and (booking.standing is not :mechanic or held.standing is :mechanic)
     }
+}
+
+pub spec fn has_none_of(judged: Sheet, ids: [Text]) -> Bool {
+  every id in ids { not judged.bookings.has(id) }
 }

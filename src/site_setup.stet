@@ -70,7 +70,7 @@ fn check_can_reopen(db: State, now: Moment, was_first: Int) {
   claim succeeds == every number: Int {
     if db.current_shift(now).number() <= number < was_first
         and db.sheets.row(number) is some(ended) {
-      safety.is_within_headcounts(db, ended)
+      safety.fits_the_site(db, ended)
     }
   }
 
@@ -78,7 +78,7 @@ fn check_can_reopen(db: State, now: Moment, was_first: Int) {
   for done, shift in coming {
     invariant every earlier in coming[..done] {
       if earlier.number() < was_first and db.sheets.row(earlier.number()) is some(ended) {
-        safety.is_within_headcounts(db, ended)
+        safety.fits_the_site(db, ended)
       }
     }
 
@@ -87,7 +87,16 @@ fn check_can_reopen(db: State, now: Moment, was_first: Int) {
 }
 
 fn check_still_fits(db: State, shift: Shift) {
-  claim succeeds == safety.is_within_headcounts(db, db.sheet(shift))
+  claim succeeds == safety.fits_the_site(db, db.sheet(shift))
+
+  for id, booking in db.sheet(shift).bookings {
+    trade = db.trade_of(id)
+    if trade is none or (booking.standing is :mechanic and trade != :mechanic) {
+      fail calls.invalid(
+        "That clock would reopen {shift.text()}, when {db.name_of(id)} had a place that they can no longer hold. Set it once that half day has ended there too."
+      )
+    }
+  }
 
   for shaft in Shaft.all {
     if db.sheet(shift).count_in(shaft) > db.headcount(shaft) {

@@ -1,7 +1,10 @@
+import calls { Seen }
 import test_tabs { css }
 import server/scenarios { wait }
 import ../share/shifts { march }
+import ../share/trades { Trade }
 import ./main { play }
+import ./people
 import ./roster
 import ./site_crew { hire, job, the_foreman }
 
@@ -65,5 +68,26 @@ test "the clock can't reopen a half day that has more people than its headcount"
     _ = foreman.send(Server.site_setup.set_headcount(:d, Edit<Headcount>.of(0, 1)))
     _ = foreman.send(going_back)
     expect foreman.send(Server.roster.half_day(march(1))).timing is :open
+  })
+}
+
+test "the clock can't reopen a place whose holder has left, or is no longer a mechanic" {
+  play(() => {
+    (foreman, mia) = (the_foreman().client, hire("Mia", :mechanic))
+    mia.book(job("Rails", :d, 2, 6))
+    wait(3h)
+    foreman.send(
+      each(
+        Server.people.set_left(mia.id, true),
+        Server.people.set_trade(mia.id, Seen.of(some(Trade.mechanic)), :welder),
+      )
+    )
+    going_back = Server.site_setup.set_time_zone(Edit<Text>.of("UTC", "America/Chicago"))
+    expect foreman.send(going_back) fails e
+      and e.message
+        == "That clock would reopen Monday morning, March 1, when Mia had a place that they can no longer hold. Set it once that half day has ended there too."
+
+    wait(6h)
+    _ = the_foreman().client.send(going_back)
   })
 }

@@ -123,12 +123,33 @@ pub State is saved_state.Stored {
       every id, booking in (now else Sheet {}).bookings {
         booking.standing is not :mechanic
           or was?.bookings.get(id)?.standing == :mechanic
-          or crew.get(id)?.trade == :mechanic
+          or safety.may_hold(after, id, booking)
       }
     })
 
     kept_mechanics = tx.keeps_rule("only a mechanic is confirmed alone", only_mechanics)
     proved require kept_mechanics
+
+    only_on_site = sheets.all_changes(before.sheets, (_, was, now) => {
+      every id, _ in (now else Sheet {}).bookings {
+        (was else Sheet {}).bookings.has(id) or safety.is_on_site(after, id)
+      }
+    })
+
+    kept_gate = tx.keeps_rule("only someone on site is given a place", only_on_site)
+    proved require kept_gate
+
+    // Most changes leave the crew and the clock alone, and so needn't read every coming sheet.
+    same_trades = crew.all_changes(before.crew, (_, was, now) => {
+      was is none or (now?.trade == was?.trade and now?.has_left == was?.has_left)
+    })
+
+    kept_holders = tx.keeps_rule(
+      "nobody keeps a coming place that they may no longer hold",
+      (same_trades and time_zone == before.time_zone)
+        or safety.leaves_holders_fit(before, after, tx.now),
+    )
+    proved require kept_holders
 
     within_headcount = sheets.all_changes(before.sheets, (_, was, now) => {
       safety.overfills_no_shaft(after, was else Sheet {}, now else Sheet {})

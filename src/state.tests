@@ -5,11 +5,15 @@ import ../share/tower { Job }
 import ./sheet { Booking, Standing }
 import ./site_crew { job }
 
-// Mia and Max are mechanics, and Eli is an electrician, who is pencilled in for shift 2.
+// Mia and Max are mechanics, and Wes, Abe and Eli aren't. Eli is pencilled in for shift 2.
 fn sample_state() -> State {
   var sample = State {}
   for id in ["mia", "max"] {
     sample.crew.put(id, Worker { name: "Someone", trade: :mechanic })
+  }
+
+  for id in ["wes", "abe"] {
+    sample.crew.put(id, Worker { name: "Someone", trade: :welder })
   }
 
   sample.crew.put("eli", Worker { name: "Eli", trade: :electrician })
@@ -78,8 +82,8 @@ fn escorted_state() -> State {
 test "a shaft takes nobody beyond its headcount" {
   count = each(3, 4)
   broken = broken_by("foreman", db => {
-    for number in 0..count {
-      force(edit db, "visitor {number}", :pencilled(:no_escort_yet), shift: 1)
+    for id in ["eli", "wes", "abe", "max"][..count] {
+      force(edit db, id, :pencilled(:no_escort_yet), shift: 1)
     }
   })
 
@@ -282,6 +286,46 @@ test "only a mechanic is confirmed alone" {
   expect broken_by("mia", db => force(edit db, "mia", :mechanic)) is none
   expect broken_by(each("eli", "foreman"), db => force(edit db, "eli", :mechanic))
     == "only a mechanic is confirmed alone"
+}
+
+fn take_off_site(edit db: State, id: Str) {
+  _ = db.crew.update(id, worker => { worker.has_left = true })
+}
+
+fn demote_mia(edit db: State) {
+  _ = db.crew.update("mia", worker => { worker.trade = :apprentice })
+}
+
+test "nobody who has left, or hasn't been let in, is given a place" {
+  var before = sample_state()
+  take_off_site(edit before, "mia")
+  before.crew.put("new", Worker { name: "Newcomer" })
+  id = each("mia", "new", "stranger")
+  expect broken_from(before, "foreman", db => force(edit db, id, :mechanic))
+    == "only a mechanic is confirmed alone"
+  expect broken_from(before, "foreman", db => force(edit db, id, :pencilled(:no_escort_yet)))
+    == "only someone on site is given a place"
+}
+
+test "nobody keeps a coming place that they may no longer hold" {
+  rule = "nobody keeps a coming place that they may no longer hold"
+  expect broken_by("foreman", db => take_off_site(edit db, "eli")) == rule
+
+  var before = sample_state()
+  force(edit before, "mia", :mechanic, shift: each(0, 1000))
+  expect broken_from(before, "foreman", db => take_off_site(edit db, "max")) is none
+  expect broken_from(before, "foreman", db => take_off_site(edit db, "mia")) == rule
+  expect broken_from(before, "foreman", db => db.crew.remove("mia")) == rule
+  expect broken_from(before, "foreman", demote_mia) == rule
+}
+
+test "they keep a place that has ended, as long as the clock doesn't reopen it" {
+  var before = sample_state()
+  force(edit before, "mia", :mechanic, shift: -1)
+  expect broken_from(before, "foreman", demote_mia) is none
+  if each(true, false) { demote_mia(edit before) } else { take_off_site(edit before, "mia") }
+  expect broken_from(before, "foreman", set_clock_back)
+    == "nobody keeps a coming place that they may no longer hold"
 }
 
 test "only the foreman sets headcounts and the clock" {
