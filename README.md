@@ -20,12 +20,14 @@ These hold for every change that the server can make, and are also checked befor
 - A coming place always belongs to someone who is on site, and one that needs no escort belongs to someone who is still a mechanic.
 - Whoever is accompanied has their mechanic in the same shaft, on floors that include theirs.
 - A mechanic accompanies two people at most.
+- When a mechanic's place goes, those who relied on it keep theirs, in pencil, unless they're taken off the site in the same change.
+- A place that goes back to pencil names the mechanic that it had, and says truly whether they withdrew, stopped, or no longer have its floors.
 - Only the foreman can make, change or remove someone else's booking. All that anyone else can do to it is start or stop accompanying it.
 - Only the foreman sets or clears an overhead mark on a place. That stops when the place is withdrawn: its holder can withdraw a marked job and claim the same one again, unmarked, and the foreman isn't told.
 - Only the foreman sets headcounts and the clock, and gives out trades.
 - A half day that has ended by the site's clock can't be changed. The foreman can still reopen one by setting that clock back. Working out which have ended is only tested.
 
-It's also proved that the search for overhead work objects only when someone would be beneath it, and finds two jobs that really clash. Taking a person off a half day sends just those who relied on them back to pencil, with the reason, and puts nobody beneath overhead work. That the Withdraw button does so is only tested.
+It's also proved that the search for overhead work objects only when someone would be beneath it, and finds two jobs that really clash. Taking a person off a half day sends just those who relied on them back to pencil, with the reason, and puts nobody beneath overhead work.
 
 ## What's only tested
 - A claim is accepted whenever the rules allow it, which is compared with a plain model over random steps.

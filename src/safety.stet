@@ -2,7 +2,7 @@
 // brief, field by field. They share no helpers with the code that they judge, so one slip can't
 // change both.
 import ../share/tower { Shaft }
-import ./sheet { Booking, Sheet }
+import ./sheet { Booking, PencilReason, Sheet }
 import ./state { State }
 
 pub fn has_nobody_beneath(judged: Sheet) -> Bool {
@@ -30,13 +30,17 @@ pub fn has_escorts_present(judged: Sheet) -> Bool {
     if guest.standing is :accompanied(escort_id) {
       judged.bookings.get(escort_id) is some(escort)
         and escort.standing is :mechanic
-        and escort.job.shaft == guest.job.shaft
-        and escort.job.lowest <= guest.job.lowest
-        and escort.job.highest >= guest.job.highest
+        and is_beside(escort, guest)
     } else {
       true
     }
   }
+}
+
+fn is_beside(escort: Booking, guest: Booking) -> Bool {
+  escort.job.shaft == guest.job.shaft
+    and escort.job.lowest <= guest.job.lowest
+    and escort.job.highest >= guest.job.highest
 }
 
 pub fn has_escorts_within_limit(judged: Sheet) -> Bool {
@@ -64,6 +68,38 @@ fn is_left_alone(was: Booking, now: Booking, actor_id: Str) -> Bool {
     (:pencilled(_), :accompanied(by)) | (:accompanied(by), :pencilled(_)) => by == actor_id
     else => was.standing == now.standing
   }
+}
+
+// When a mechanic's place goes, those who relied on it keep theirs, unless they've left too.
+pub fn pencils_in_guests(site: State, was: Sheet, now: Sheet) -> Bool {
+  every id, held in was.bookings {
+    if held.standing is :accompanied(by) and not now.bookings.has(by) and is_on_site(site, id) {
+      now.bookings.get(id) == Booking { ..held, standing: :pencilled(:escort_withdrew(by)) }
+    } else {
+      true
+    }
+  }
+}
+
+// A place that goes back to pencil names the mechanic that it had, and what really happened. It
+// keeps that reason for as long as it's in pencil.
+pub fn gives_true_reasons(was: Sheet, now: Sheet) -> Bool {
+  every id, guest in now.bookings {
+    if guest.standing is :pencilled(reason) and was.bookings.get(id) is some(held) {
+      match held.standing {
+        :mechanic => false
+        :pencilled(earlier) => reason == earlier
+        :accompanied(by) => reason == reason_for_parting(now, guest, by)
+      }
+    } else {
+      true
+    }
+  }
+}
+
+fn reason_for_parting(now: Sheet, guest: Booking, escort_id: Str) -> PencilReason {
+  escort = now.bookings.get(escort_id) else return :escort_withdrew(escort_id)
+  if is_beside(escort, guest) { :escort_stopped(escort_id) } else { :moved_apart(escort_id) }
 }
 
 pub fn leaves_marks_alone(was: Sheet, now: Sheet) -> Bool {
@@ -117,6 +153,14 @@ pub fn is_on_site(site: State, id: Str) -> Bool {
 
 pub fn may_hold(site: State, id: Str, held: Booking) -> Bool {
   is_on_site(site, id) and (held.standing is not :mechanic or site.crew.get(id)?.trade == :mechanic)
+}
+
+pub fn confirms_only_mechanics(site: State, was: Sheet, now: Sheet) -> Bool {
+  every id, booking in now.bookings {
+    booking.standing is not :mechanic
+      or (was.bookings.get(id) is some(held) and held.standing is :mechanic)
+      or may_hold(site, id, booking)
+  }
 }
 
 // Someone who leaves, or stops being a mechanic, can't be left with a coming place that they may no

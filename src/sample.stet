@@ -1,6 +1,7 @@
 // The foreman can fill an empty roster with an invented crew, to see how it works.
 import calls
 import server/backend { Staff, Tx }
+import server/store
 import ../share/shifts { Shift }
 import ./safety
 import ./sample_plans { Extra }
@@ -56,13 +57,21 @@ fn is_staffed(db: State, plan: Sheet) -> Bool {
 // Their names stay, for the half days that have ended.
 export mutation clear(_: Staff, edit db: State, edit tx: Tx) {
   ids = Extra.all.map(extra => extra.id())
-  for id in ids {
-    invariant every other: Text {
-      ids.has(other) or identical(db.crew.row(other), (old db).crew.row(other))
-    }
-
-    _ = db.crew.update(id, worker => { worker.has_left = true })
-  }
-
+  mark_as_left(edit db.crew, ids)
   saving.withdraw_coming_places(edit db, tx, ids)
+  prove every id in ids { not safety.is_on_site(db, id) }
+  prove every number: Int {
+    if number >= db.current_shift(tx.now).number() and db.sheets.row(number) is some(coming) {
+      safety.has_fit_holders(old db, db, coming, false)
+    }
+  }
+}
+
+fn mark_as_left(edit crew: store.Table<Text, Worker>, ids: [Text]) {
+  claim every id in ids { crew.row(id)?.has_left != false }
+  claim every id: Text { ids.has(id) or identical(crew.row(id), (old crew).row(id)) }
+
+  for id in ids {
+    _ = crew.update(id, worker => { worker.has_left = true })
+  }
 }

@@ -7,7 +7,7 @@ import ../share/tower { Shaft }
 import ./hazards
 import ./notices
 import ./safety
-import ./sheet { Sheet }
+import ./sheet { Booking, Sheet }
 import ./state { State }
 import ./wording
 
@@ -52,6 +52,14 @@ fn check_headcounts(db: State, saved: Sheet, proposed: Sheet) {
 
 // For people who have left the site, or are no longer mechanics.
 pub fn withdraw_coming_places(edit db: State, tx: Tx, leaver_ids: [Text]) {
+  claim identical(db.crew, (old db).crew)
+  claim identical(db.headcounts, (old db).headcounts)
+    and identical(db.time_zone, (old db).time_zone)
+  claim if succeeds {
+    saved_with_checks(old db, db, (old db).current_shift(tx.now).number())
+  }
+
+  claim if succeeds { only_withdraws(old db, db, leaver_ids) }
   claim if succeeds {
     every number: Int {
       number < (old db).current_shift(tx.now).number()
@@ -61,13 +69,10 @@ pub fn withdraw_coming_places(edit db: State, tx: Tx, leaver_ids: [Text]) {
 
   coming = db.coming_shifts(tx.now)
   for done, shift in coming {
+    invariant saved_with_checks(old db, db, (old db).current_shift(tx.now).number())
+    invariant only_withdraws(old db, db, leaver_ids)
     invariant every earlier in coming[..done] {
       has_none_of(db.sheets.row(earlier.number()) else Sheet {}, leaver_ids)
-    }
-
-    invariant saved_with_checks(old db, db, (old db).current_shift(tx.now).number())
-    invariant every number: Int {
-      is_no_worse((old db).sheets.row(number) else Sheet {}, db.sheets.row(number) else Sheet {})
     }
 
     saved = db.sheet(shift)
@@ -79,11 +84,11 @@ pub fn withdraw_coming_places(edit db: State, tx: Tx, leaver_ids: [Text]) {
 
 fn without(saved: Sheet, leaver_ids: [Text]) -> Sheet {
   claim is_no_worse(saved, result)
-  claim has_none_of(result, leaver_ids)
+  claim is_without(saved, result, leaver_ids)
 
   var proposed = copy saved
   for done, id in leaver_ids {
-    invariant has_none_of(proposed, leaver_ids[..done])
+    invariant is_without(saved, proposed, leaver_ids[..done])
     invariant is_no_worse(saved, proposed)
 
     proposed.withdraw(id)
@@ -105,6 +110,16 @@ pub spec fn saved_with_checks(before: State, after: State, first_open: Int) -> B
   }
 }
 
+spec fn only_withdraws(before: State, after: State, leaver_ids: [Text]) -> Bool {
+  every number: Int {
+    identical(after.sheets.row(number), before.sheets.row(number))
+      or (before.sheets.row(number) is some(was)
+        and after.sheets.row(number) is some(now)
+        and is_without(was, now, leaver_ids)
+        and is_no_worse(was, now))
+  }
+}
+
 spec fn is_no_worse(was: Sheet, now: Sheet) -> Bool {
   (safety.has_escorts_present(now) or not safety.has_escorts_present(was))
     and (safety.has_escorts_within_limit(now) or not safety.has_sound_escorts(was))
@@ -114,6 +129,20 @@ spec fn is_no_worse(was: Sheet, now: Sheet) -> Bool {
     }
 }
 
-pub spec fn has_none_of(judged: Sheet, ids: [Text]) -> Bool {
+spec fn has_none_of(judged: Sheet, ids: [Text]) -> Bool {
   every id in ids { not judged.bookings.has(id) }
+}
+
+spec fn is_without(was: Sheet, now: Sheet, leaver_ids: [Text]) -> Bool {
+  every id: Text {
+    if not leaver_ids.has(id) and was.bookings.get(id) is some(held) {
+      if held.standing is :accompanied(by) and leaver_ids.has(by) {
+        now.bookings.get(id) == Booking { ..held, standing: :pencilled(:escort_withdrew(by)) }
+      } else {
+        now.bookings.get(id) == held
+      }
+    } else {
+      not now.bookings.has(id)
+    }
+  }
 }

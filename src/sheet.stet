@@ -114,6 +114,7 @@ pub fn Sheet.change_job(edit self, mover_id: Str, job: Job) {
   claim if safety.has_sound_escorts(old self) { safety.has_escorts_within_limit(self) }
   claim safety.leaves_others_alone(old self, self, mover_id)
   claim safety.leaves_marks_alone(old self, self)
+  claim if safety.has_escorts_present(old self) { safety.gives_true_reasons(old self, self) }
   claim every id, booking in @bookings {
     booking.standing is :pencilled(_) or (old @bookings).get(id)?.standing == booking.standing
   }

@@ -120,11 +120,7 @@ pub State is saved_state.Stored {
     proved require kept_marks
 
     only_mechanics = sheets.all_changes(before.sheets, (_, was, now) => {
-      every id, booking in (now else Sheet {}).bookings {
-        booking.standing is not :mechanic
-          or was?.bookings.get(id)?.standing == :mechanic
-          or safety.may_hold(after, id, booking)
-      }
+      safety.confirms_only_mechanics(after, was else Sheet {}, now else Sheet {})
     })
 
     kept_mechanics = tx.keeps_rule("only a mechanic is confirmed alone", only_mechanics)
@@ -150,6 +146,25 @@ pub State is saved_state.Stored {
         or safety.leaves_holders_fit(before, after, tx.now),
     )
     proved require kept_holders
+
+    // `invariants` keeps every saved sheet's escorts present, but a proof starts from any rows.
+    back_in_pencil = sheets.all_changes(before.sheets, (_, was, now) => {
+      safety.pencils_in_guests(after, was else Sheet {}, now else Sheet {})
+        or not safety.has_escorts_present(was else Sheet {})
+    })
+
+    kept_guests =
+      tx.keeps_rule("when a mechanic withdraws, their guests go back to pencil", back_in_pencil)
+    proved require kept_guests
+
+    true_reasons = sheets.all_changes(before.sheets, (_, was, now) => {
+      safety.gives_true_reasons(was else Sheet {}, now else Sheet {})
+        or not safety.has_escorts_present(was else Sheet {})
+    })
+
+    kept_reasons =
+      tx.keeps_rule("a place that goes back to pencil has the true reason", true_reasons)
+    proved require kept_reasons
 
     within_headcount = sheets.all_changes(before.sheets, (_, was, now) => {
       safety.overfills_no_shaft(after, was else Sheet {}, now else Sheet {})

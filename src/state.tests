@@ -2,7 +2,7 @@
 // a rule were weakened or removed.
 
 import ../share/tower { Job }
-import ./sheet { Booking, Standing }
+import ./sheet { Booking, PencilReason, Standing }
 import ./site_crew { job }
 
 // Mia and Max are mechanics, and Wes, Abe and Eli aren't. Eli is pencilled in for shift 2.
@@ -213,6 +213,66 @@ test "a mechanic in another shaft, or on too few floors, isn't with them" {
   )
   expect broken_from(escorted_state(), id, db => force(edit db, id, standing, work: work))
     == "whoever is accompanied has their mechanic with them"
+}
+
+test "when a mechanic withdraws, their guest keeps the same place, in pencil" {
+  rule = "when a mechanic withdraws, their guests go back to pencil"
+  before = escorted_state()
+  expect broken_from(before, "foreman", db => force_out(edit db, "mia")) == rule
+  expect broken_from(before, "foreman", db => db.sheets.remove(0)) == rule
+
+  moved = broken_from(before, "foreman", db => {
+    force_out(edit db, "mia")
+    force(edit db, "eli", :pencilled(:escort_withdrew("mia")), work: job("Rails", :d, 2, 4))
+  })
+
+  expect moved == rule
+}
+
+type Parting = withdraws | moves | stops
+
+// Mia parts from Eli, who is put back in pencil with this reason.
+fn part(edit db: State, how: Parting, reason: PencilReason) {
+  match how {
+    :withdraws => force_out(edit db, "mia")
+    :moves => force(edit db, "mia", :mechanic, work: job("Rails", :d, 3, 5))
+    :stops => {}
+  }
+
+  force(edit db, "eli", :pencilled(reason))
+}
+
+fn reason_for(how: Parting, mechanic_id: Str) -> PencilReason {
+  match how {
+    :withdraws => :escort_withdrew(mechanic_id)
+    :moves => :moved_apart(mechanic_id)
+    :stops => :escort_stopped(mechanic_id)
+  }
+}
+
+test "only the true reason for the pencil is saved" {
+  how = each(Parting.all)
+  reason = each(
+    [PencilReason.no_escort_yet]
+      + Parting.all.flat_map(it => [reason_for(it, "mia"), reason_for(it, "max")])
+  )
+  broken = broken_from(escorted_state(), each("mia", "foreman"), db => part(edit db, how, reason))
+  if reason == reason_for(how, "mia") {
+    expect broken is none
+  } else if how is :withdraws {
+    expect broken == "when a mechanic withdraws, their guests go back to pencil"
+  } else {
+    expect broken == "a place that goes back to pencil has the true reason"
+  }
+}
+
+test "a reason can't be rewritten later, or given to a mechanic's own place" {
+  rule = "a place that goes back to pencil has the true reason"
+  blamed: Standing = :pencilled(:escort_withdrew("max"))
+  var before = sample_state()
+  force(edit before, "mia", :mechanic)
+  expect broken_from(before, "foreman", db => force(edit db, "eli", blamed, shift: 2)) == rule
+  expect broken_from(before, "foreman", db => force(edit db, "mia", blamed)) == rule
 }
 
 test "a mechanic accompanies two people at most" {
