@@ -1,5 +1,6 @@
 // Works out whom a change affects, and what to tell them.
 import ./hazards
+import ./safety
 import ./sheet { Sheet }
 import ./state { State }
 import ./wording
@@ -7,6 +8,10 @@ import ./wording
 // Returns none if nothing has happened to this person's place. It's for changes that someone else
 // made, and so puts down to the foreman whatever only a foreman can do.
 pub fn for_person(db: State, was: Sheet, now: Sheet, id: Str) -> Text? {
+  claim if sent_back_by(was, now, id) is some(by) {
+    result == safety.withdrawal_text(db.crew.row(by))
+  }
+
   booking = now.bookings.get(id) else {
     job = try was.bookings.get(id)?.job
     return "The foreman withdrew your “{job.title}” ({job.place_text()})."
@@ -36,4 +41,16 @@ pub fn for_person(db: State, was: Sheet, now: Sheet, id: Str) -> Text? {
 
   gone = try was.guests_of(id).first_where(guest => not now.guests_of(id).has(guest))
   "You're no longer accompanying {db.name_of(gone)}, whose place was moved or withdrawn."
+}
+
+// Gives the mechanic whose withdrawal has just put this person's place back in pencil.
+pub spec fn sent_back_by(was: Sheet, now: Sheet, id: Str) -> Text? {
+  (held, kept) = (try was.bookings.get(id), try now.bookings.get(id))
+  if held.is_confirmed()
+      and kept.job == held.job
+      and kept.standing is :pencilled(:escort_withdrew(by)) {
+    by
+  } else {
+    none
+  }
 }

@@ -8,6 +8,7 @@ import ./access
 import ./news
 import ./sheet { Sheet }
 import ./state { Notices, State }
+import ./safety
 
 pub data Notice { shift: Shift, text: Text, sent: Moment }
 
@@ -31,8 +32,21 @@ fn find(db: State, user: User, shift: Shift) -> Notice? {
 
 // Returns what each person should be told if this sheet is saved, by their id.
 pub fn compose(db: State, saved: Sheet, proposed: Sheet) -> Map<Text, Text> {
+  claim every id, _ in proposed.bookings {
+    if news.sent_back_by(saved, proposed, id) is some(by) {
+      result.get(id) == safety.withdrawal_text(db.crew.row(by))
+    }
+  }
+
   var texts = Map<Text, Text>()
-  for id in Set.of(saved.bookings.keys() + proposed.bookings.keys()) {
+  ids = Set.of(saved.bookings.keys() + proposed.bookings.keys())
+  for id in ids {
+    invariant every done, _ in proposed.bookings {
+      if not _rest.has(done) and news.sent_back_by(saved, proposed, done) is some(by) {
+        texts.get(done) == safety.withdrawal_text(db.crew.row(by))
+      }
+    }
+
     if news.for_person(db, saved, proposed, id) is some(text) { texts[id] = text }
   }
 
@@ -40,6 +54,15 @@ pub fn compose(db: State, saved: Sheet, proposed: Sheet) -> Map<Text, Text> {
 }
 
 pub fn post(edit posted: Notices, tx: Tx, shift: Shift, texts: Map<Text, Text>) {
+  claim every id, text in texts {
+    id == tx.user_id
+      or posted.row((id, shift.number())) == Private(id, state.Notice { text, sent: tx.now })
+  }
+
+  claim every key: (Text, Int) {
+    key.1 == shift.number() or identical(posted.row(key), (old posted).row(key))
+  }
+
   for id, text in texts {
     posted.put((id, shift.number()), Private(id, state.Notice { text, sent: tx.now }))
   }

@@ -86,7 +86,8 @@ export mutation set_overhead(
 ) {
   Place { shift, person_id, .. } = seen.value
   var proposed = saving.open_sheet(db, tx.now, shift)
-  proposed.bookings[person_id] = Booking { ..as_seen(proposed, seen), is_overhead }
+  _ = as_seen(proposed, seen)
+  proposed.mark(person_id, is_overhead)
   saving.save(edit db, tx, shift, proposed)
 }
 

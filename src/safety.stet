@@ -1,9 +1,10 @@
 // What has to be true of every sheet, and of every change to one. These are written from the
 // brief, field by field. They share no helpers with the code that they judge, so one slip can't
 // change both.
+import server/private_rows { Private }
 import ../share/tower { Shaft }
 import ./sheet { Booking, PencilReason, Sheet }
-import ./state { State }
+import ./state { Notice, State, Worker }
 
 pub fn has_nobody_beneath(judged: Sheet) -> Bool {
   every low_id, low in judged.bookings {
@@ -79,6 +80,36 @@ pub fn pencils_in_guests(site: State, was: Sheet, now: Sheet) -> Bool {
       true
     }
   }
+}
+
+// They're also sent a notice, unless they made the change themselves. Comparing whole rows means
+// that this needs no leave to look inside anyone's.
+pub fn tells_guests(
+  site: State,
+  number: Int,
+  was: Sheet,
+  now: Sheet,
+  actor_id: Str,
+  sent: Moment,
+) -> Bool {
+  every id, _ in now.bookings {
+    if id != actor_id and lost_escort(was, now, id) is some(by) {
+      site.notices.get((id, number))
+        == Private(id, Notice { text: withdrawal_text(site.crew.get(by)), sent })
+    } else {
+      true
+    }
+  }
+}
+
+// Returns the mechanic that this person relied on, if that mechanic's place has gone.
+pub fn lost_escort(was: Sheet, now: Sheet, id: Str) -> Text? {
+  held = try was.bookings.get(id)
+  if held.standing is :accompanied(by) and not now.bookings.has(by) { by } else { none }
+}
+
+pub fn withdrawal_text(mechanic: Worker?) -> Text {
+  "Back in pencil, because {mechanic?.name else "Someone"} withdrew."
 }
 
 // A place that goes back to pencil names the mechanic that it had, and what really happened. It

@@ -5,6 +5,7 @@ import server/backend { Tx }
 import ../share/shifts { Shift }
 import ../share/tower { Shaft }
 import ./hazards
+import ./news
 import ./notices
 import ./safety
 import ./sheet { Booking, Sheet }
@@ -23,6 +24,25 @@ pub fn open_sheet(db: State, now: Moment, shift: Shift) -> Sheet {
 }
 
 pub fn save(edit db: State, tx: Tx, shift: Shift, take proposed: Sheet) {
+  claim has_same_setup(old db, db)
+  claim db.sheets.differs_only_at((old db).sheets, shift.number())
+  claim every key: (Text, Int) {
+    key.1 == shift.number() or identical(db.notices.row(key), (old db).notices.row(key))
+  }
+
+  // A sheet is saved as it was offered, unless someone's beneath overhead work or a shaft is full.
+  spec was = (old db).sheets.row(shift.number()) else Sheet {}
+  claim succeeds
+    == (safety.has_nobody_beneath(old proposed)
+      and safety.overfills_no_shaft(old db, was, old proposed))
+  claim if succeeds {
+    db.sheets.row(shift.number()) is some(kept) and identical(kept, old proposed)
+  }
+
+  claim if succeeds and sends_guests_back(was, old proposed) {
+    safety.tells_guests(db, shift.number(), was, old proposed, tx.user_id, tx.now)
+  }
+
   saved = db.sheet(shift)
   check_nobody_beneath(db, proposed)
   check_headcounts(db, saved, proposed)
@@ -52,14 +72,13 @@ fn check_headcounts(db: State, saved: Sheet, proposed: Sheet) {
 
 // For people who have left the site, or are no longer mechanics.
 pub fn withdraw_coming_places(edit db: State, tx: Tx, leaver_ids: [Text]) {
-  claim identical(db.crew, (old db).crew)
-  claim identical(db.headcounts, (old db).headcounts)
-    and identical(db.time_zone, (old db).time_zone)
+  claim has_same_setup(old db, db)
   claim if succeeds {
     saved_with_checks(old db, db, (old db).current_shift(tx.now).number())
   }
 
   claim if succeeds { only_withdraws(old db, db, leaver_ids) }
+  claim if succeeds { has_told_guests(old db, db, tx.user_id, tx.now) }
   claim if succeeds {
     every number: Int {
       number < (old db).current_shift(tx.now).number()
@@ -71,6 +90,7 @@ pub fn withdraw_coming_places(edit db: State, tx: Tx, leaver_ids: [Text]) {
   for done, shift in coming {
     invariant saved_with_checks(old db, db, (old db).current_shift(tx.now).number())
     invariant only_withdraws(old db, db, leaver_ids)
+    invariant has_told_guests(old db, db, tx.user_id, tx.now)
     invariant every earlier in coming[..done] {
       has_none_of(db.sheets.row(earlier.number()) else Sheet {}, leaver_ids)
     }
@@ -98,7 +118,7 @@ fn without(saved: Sheet, leaver_ids: [Text]) -> Sheet {
 }
 
 // ## For proofs
-// These say what State's rules need to know about a loop that saves several sheets.
+// These say what State's rules need to know about saving one sheet, or several in a loop.
 
 pub spec fn saved_with_checks(before: State, after: State, first_open: Int) -> Bool {
   every number: Int {
@@ -110,6 +130,18 @@ pub spec fn saved_with_checks(before: State, after: State, first_open: Int) -> B
   }
 }
 
+spec fn has_same_setup(before: State, after: State) -> Bool {
+  identical(after.crew, before.crew)
+    and identical(after.headcounts, before.headcounts)
+    and identical(after.time_zone, before.time_zone)
+}
+
+spec fn sends_guests_back(was: Sheet, now: Sheet) -> Bool {
+  every id, _ in now.bookings {
+    if safety.lost_escort(was, now, id) is some(by) { news.sent_back_by(was, now, id) == by }
+  }
+}
+
 spec fn only_withdraws(before: State, after: State, leaver_ids: [Text]) -> Bool {
   every number: Int {
     identical(after.sheets.row(number), before.sheets.row(number))
@@ -117,6 +149,16 @@ spec fn only_withdraws(before: State, after: State, leaver_ids: [Text]) -> Bool 
         and after.sheets.row(number) is some(now)
         and is_without(was, now, leaver_ids)
         and is_no_worse(was, now))
+  }
+}
+
+spec fn has_told_guests(before: State, after: State, actor_id: Str, sent: Moment) -> Bool {
+  every number: Int {
+    if before.sheets.row(number) is some(was)
+        and after.sheets.row(number) is some(now)
+        and safety.has_escorts_present(was) {
+      safety.tells_guests(after, number, was, now, actor_id, sent)
+    }
   }
 }
 

@@ -84,6 +84,15 @@ pub fn Sheet.stop_accompanying(edit self, guest_id: Str, mechanic_id: Str) {
   }
 }
 
+pub fn Sheet.mark(edit self, id: Str, is_overhead: Bool) {
+  require @bookings.has(id)
+  claim if safety.has_escorts_present(old self) { safety.has_escorts_present(self) }
+  claim if safety.has_sound_escorts(old self) { safety.has_escorts_within_limit(self) }
+
+  held = @bookings.get(id) else never
+  @bookings[id] = Booking { ..held, is_overhead }
+}
+
 pub fn Sheet.withdraw(edit self, leaver_id: Str) {
   // Those who relied on the leaver go back to pencil, with the reason, and nothing else changes.
   claim every id: Text {

@@ -166,6 +166,14 @@ pub State is saved_state.Stored {
       tx.keeps_rule("a place that goes back to pencil has the true reason", true_reasons)
     proved require kept_reasons
 
+    guests_told = sheets.all_changes(before.sheets, (number, was, now) => {
+      safety.tells_guests(after, number, was else Sheet {}, now else Sheet {}, tx.user_id, tx.now)
+        or not safety.has_escorts_present(was else Sheet {})
+    })
+
+    kept_notices = tx.keeps_rule("when a mechanic withdraws, their guests are told", guests_told)
+    proved require kept_notices
+
     within_headcount = sheets.all_changes(before.sheets, (_, was, now) => {
       safety.overfills_no_shaft(after, was else Sheet {}, now else Sheet {})
     })

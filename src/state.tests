@@ -8,10 +8,8 @@ import ./site_crew { job }
 // Mia and Max are mechanics, and Wes, Abe and Eli aren't. Eli is pencilled in for shift 2.
 fn sample_state() -> State {
   var sample = State {}
-  for id in ["mia", "max"] {
-    sample.crew.put(id, Worker { name: "Someone", trade: :mechanic })
-  }
-
+  sample.crew.put("mia", Worker { name: "Mia", trade: :mechanic })
+  sample.crew.put("max", Worker { name: "Max", trade: :mechanic })
   for id in ["wes", "abe"] {
     sample.crew.put(id, Worker { name: "Someone", trade: :welder })
   }
@@ -240,6 +238,28 @@ fn part(edit db: State, how: Parting, reason: PencilReason) {
   }
 
   force(edit db, "eli", :pencilled(reason))
+  if how is :withdraws { db.notices.put(("eli", 0), notice("eli", "Mia")) }
+}
+
+fn notice(owner: Str, mechanic_name: Str, sent: Moment = Moment.epoch()) -> Private<Notice> {
+  Private(owner, Notice { text: "Back in pencil, because {mechanic_name} withdrew.", sent })
+}
+
+test "the guest gets a new notice for that half day, which they can read and names their mechanic" {
+  (key, wrong) = each(
+    (("eli", 0), notice("eli", "Max")),
+    (("eli", 0), notice("wes", "Mia")),
+    (("eli", 0), notice("eli", "Mia", sent: Moment.epoch() - 1h)),
+    (("eli", 1), notice("eli", "Mia")),
+    (("wes", 0), notice("wes", "Mia")),
+  )
+  broken = broken_from(escorted_state(), each("mia", "foreman"), db => {
+    part(edit db, :withdraws, :escort_withdrew("mia"))
+    db.notices.remove(("eli", 0))
+    db.notices.put((key.0, key.1), wrong)
+  })
+
+  expect broken == "when a mechanic withdraws, their guests are told"
 }
 
 fn reason_for(how: Parting, mechanic_id: Str) -> PencilReason {
