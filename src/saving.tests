@@ -1,157 +1,196 @@
-// Six people do things at random in two small shafts. After each step, the server has to agree
-// with a plain model of NOTES.md, both on whether the step was allowed and on who is where.
-import calls { ExportCall }
+// Six people and the foreman do things at random, in three shafts over three half days. After
+// each turn, the server has to agree with the plain model on whether it was allowed, what a refusal
+// names, who is where, and why anyone is in pencil.
+import calls { Edit, Seen }
 import random
-import server/scenarios
-import ../share/tower { Floor, Job }
+import server/scenarios { wait }
+import ../share/shifts { march }
+import ../share/tower { Floor, Headcount }
+import ../share/trades { Trade }
 import ./escorts
 import ./main { play }
-import ./places
+import ./people
+import ./places { Place }
+import ./plain_model { Site, Step, Turn, crew_size, foreman }
+import ./roster
 import ./site_crew { Hand, hire, job, the_foreman }
+import ./site_setup
 
-const crew_size = 6
-const mechanic_count = 2  // People are numbered, and the mechanics come first.
+const seed_count = 16
+const turn_count = 300
+const noon = 200  // The first half day ends before this turn.
 
-data Seat { job: Job, is_overhead: Bool = false, escort: Int? = none }
+const half_days: List<Shift> = [march(1), march(1, :afternoon), march(2)]
 
-type Seats = Map<Int, Seat>
-type Step = go(Job) | leave | flip_mark | start_escort(by: Int) | stop_escort(by: Int)
+// Shaft C is seldom claimed, so that it can sometimes be shut.
+const shafts: List<Shaft> = [:c, :d, :a, :d, :d, :a, :a, :a, :a, :a, :a]
 
-fn floors(seat: Seat) -> List<Int> {
-  [0, 1, 2].filter(floor => seat.job.lowest <= floor <= seat.job.highest)
-}
+// The widest is the likeliest, so that a mechanic can often reach several people.
+const spans: List<(Floor, Floor)> = [(0, 0), (1, 1), (2, 2), (0, 1), (1, 2), (0, 2), (0, 2), (0, 2)]
 
-fn is_confirmed(who: Int, seat: Seat) -> Bool { who < mechanic_count or seat.escort is not none }
-
-fn could_be_hit(seats: Seats, who: Int, seat: Seat) -> Bool {
-  seats.any((other, above) => {
-    is_one_job = (seat.escort == other or above.escort == who) and floors(seat) == floors(above)
-    is_higher = floors(above).any(high => floors(seat).any(low => low < high))
-    other != who
-      and above.is_overhead
-      and above.job.shaft == seat.job.shaft
-      and is_higher
-      and not is_one_job
-  })
-}
-
-fn is_sound(seats: Seats) -> Bool {
-  seats.all((who, seat) => {
-    seats.count((_, other) => other.job.shaft == seat.job.shaft) <= seat.job.shaft.usual_headcount
-      and seats.count((_, other) => other.escort == who) <= 2
-      and not (is_confirmed(who, seat) and could_be_hit(seats, who, seat))
-  })
-}
-
-fn is_with_escort(seats: Seats, seat: Seat) -> Bool {
-  escort = seats.get(seat.escort else -1) else return false
-  escort.job.shaft == seat.job.shaft and floors(seat).all(floor => floors(escort).has(floor))
-}
-
-fn may_arrive(before: Seats, after: Seats, who: Int) -> Bool {
-  seat = after.get(who) else return false
-  inside = after.filter((_, other) => other.job.shaft == seat.job.shaft).keys()
-  shuts_out_mechanics = before.get(who)?.job.shaft != seat.job.shaft
-    and inside.size == seat.job.shaft.usual_headcount
-    and inside.all(other => other >= mechanic_count)
-  could_be_confirmed = [0, 1].any(escort => not could_be_hit(after, who, Seat { ..seat, escort }))
-  not shuts_out_mechanics and (could_be_confirmed or before.get(who)?.job == seat.job)
-}
-
-// Returns none if the step should be refused.
-fn predict(before: Seats, who: Int, step: Step) -> Seats? {
-  var after = copy before
-  held = before.get(who)
-  match step {
-    :go(wanted) => after[who] = Seat { ..(held else Seat { job: wanted }), job: wanted }
-    :leave => _ = after.swap_remove(who)
-    :flip_mark => after[who] = Seat { ..(try held), is_overhead: not (try held).is_overhead }
-    :start_escort(by) => {
-      if is_confirmed(who, try held) { return none }
-      guest = Seat { ..(try held), escort: by }
-      after[who] = guest
-      if not after.has(by) {
-        after[by] = Seat { job: Job { ..guest.job, title: "Escort duty" } }
-      }
-
-      if not is_with_escort(after, guest) { return none }
+// Most turns are in the first open half day, so that it gets crowded.
+fn turns_for(seed: Int) -> List<Turn> {
+  var site = Site {}, dice = random.new(u64(seed)), turns = List<Turn>()
+  shares_one_mechanic = seed % 4 == 0  // and one shaft, so that their hands get full
+  for count in 0..turn_count {
+    if count == noon { site.first_open = 1 }
+    half = if dice.below(3) == 0 { dice.below(3) } else { site.first_open }
+    (who, anyone) = (dice.below(crew_size), dice.below(crew_size))
+    (lowest, highest) = spans[dice.below(spans.size)]
+    shaft: Shaft = if shares_one_mechanic { :a } else { shafts[dice.below(shafts.size)] }
+    headcount = Headcount(max(0, dice.below(8) - 1))
+    changer = [who, who, who, foreman, foreman, anyone][dice.below(6)]
+    mechanic = if shares_one_mechanic { 0 } else { [0, 0, 1, anyone][dice.below(4)] }
+    going: Step = :go(job("Work", shaft, lowest, highest))
+    (sender, step): (Int, Step) = match dice.below(40) {
+      0 => (foreman, :flip_trade)
+      1..=3 if who < 2 and not site.is_mechanic[who] => (foreman, :flip_trade)
+      4 | 5 => (foreman, :set_headcount(shafts[dice.below(3)], headcount))
+      _ if not site.halves[half].has(who) => (changer, going)
+      6..=9 => (changer, :leave)
+      10..=13 => (foreman, :flip_mark)
+      14..=20 if site.halves[half].get(who)?.status is some(:beside(by)) => (by, :stop_escort)
+      14..=16 | 21 => (mechanic, :stop_escort)
+      17..=32 => (mechanic, :start_escort)
+      else => (changer, going)
     }
-    :stop_escort(by) => {
-      if held?.escort != by { return none }
-      after[who] = Seat { ..(try held), escort: none }
+
+    turn = Turn { sender, who, half, step }
+    _ = site.attempt(turn)
+    turns.push(turn)
+  }
+
+  turns
+}
+
+fn trade_for(is_mechanic: Bool) -> Trade {
+  if is_mechanic { :mechanic } else { :welder }
+}
+
+fn send(crew: [Hand], site: Site, turn: Turn) {
+  (client, id, shift) = (crew[turn.sender].client, crew[turn.who].id, half_days[turn.half])
+  held = site.halves[turn.half].get(turn.who)
+    .map(seat => Place { shift, person_id: id, job: seat.job, is_overhead: seat.is_overhead })
+  match (turn.step, held) {
+    (:flip_trade, _) => {
+      was_mechanic = site.is_mechanic[turn.who]
+      seen = Seen.of(some(trade_for(was_mechanic)))
+      client.send(Server.people.set_trade(id, seen, trade_for(not was_mechanic)))
+    }
+    (:set_headcount(shaft, headcount), _) => {
+      change = Edit<Headcount>.of(site.headcounts[Int(shaft)], headcount)
+      _ = client.send(Server.site_setup.set_headcount(shaft, change))
+    }
+    (:go(wanted), none) => client.send(Server.places.book(shift, id, wanted))
+    (:go(wanted), some(place)) =>
+      client.send(Server.places.change(shift, id, Seen.of(some(place.job)), wanted))
+    (:leave, some(place)) => client.send(Server.places.withdraw(Seen.of(place)))
+    (:flip_mark, some(place)) =>
+      client.send(Server.places.set_overhead(Seen.of(place), not place.is_overhead))
+    (:start_escort, some(place)) => client.send(Server.escorts.accompany(Seen.of(place)))
+    (:stop_escort, some(place)) => client.send(Server.escorts.stop(Seen.of(place)))
+    (_, none) => panic("this step needs a place")
+  }
+}
+
+fn refusal_of(crew: [Hand], site: Site, turn: Turn) -> Text? {
+  send(crew, site, turn) catch refused {
+    expect refused.kind is :invalid | :forbidden
+    return refused.message
+  }
+
+  none
+}
+
+fn expect_same_roster(crew: [Hand], site: Site) {
+  var entries = crew[foreman].client.send(Server.roster.coming())
+  for ended in half_days[..site.first_open] { entries += crew[foreman].entries(ended) }
+  expect entries.size == site.halves.sum(seats => seats.size)
+  for half, seats in site.halves {
+    for who, seat in seats {
+      expect entries.first_where(it => it.place.shift == half_days[half] and it.name == "p{who}")
+          is some(entry)
+        and entry.place.job == seat.job
+        and entry.place.is_overhead == seat.is_overhead
+        and entry.status == seat.status.text()
+        and entry.is_confirmed == (seat.status is :alone | :beside(_))
+        and entry.escort?.id == if seat.status is :beside(by) { some(crew[by].id) } else { none }
     }
   }
-
-  for other, seat in copy after {
-    if not is_with_escort(after, seat) { after[other] = Seat { ..seat, escort: none } }
-  }
-
-  if is_sound(after) and (step is not :go(_) or may_arrive(before, after, who)) {
-    after
-  } else {
-    none
-  }
 }
 
-// Returns who sends the step, and the call.
-fn call_for(
-  crew: [Hand],
-  foreman: Hand,
-  seats: Seats,
-  who: Int,
-  step: Step,
-) -> (Hand, ExportCall<()>) {
-  hand = crew[who]
-  match step {
-    :go(wanted) => (hand, if seats.has(who) { hand.moving(wanted) } else { hand.booking(wanted) })
-    :leave => (hand, Server.places.withdraw(hand.place()))
-    :flip_mark =>
-      (foreman, Server.places.set_overhead(hand.place(), seats.get(who)?.is_overhead == false))
-    :start_escort(by) => (crew[by], hand.escorting())
-    :stop_escort(by) => (crew[by], Server.escorts.stop(hand.place()))
+// Whoever is confirmed or put back in pencil by someone else gets a notice that says so.
+fn expect_notices(crew: [Hand], before: Site, after: Site, sender: Int) {
+  for half, seats in after.halves {
+    for who, seat in seats {
+      if who == sender or before.halves[half].get(who)?.status == seat.status { continue }
+      told = crew[who].client.send(Server.notices.mine())
+      expect told.any(it => it.shift == half_days[half] and it.text.ends_with(seat.status.text()))
+    }
   }
-}
-
-fn seats_on_server(crew: [Hand]) -> Seats {
-  ids = crew.map(hand => hand.id)
-  Map.of(crew[0].entries(), entry => {
-    place = entry.place
-    escort = ids.find(entry.escort?.id else "")
-    (
-      ids.find(place.person_id) else -1,
-      Seat { job: place.job, is_overhead: place.is_overhead, escort },
-    )
-  })
 }
 
 test "the server agrees with a plain model, step by step" with scenarios {
-  set_time_limit(3m)
-  seed = each(0..8)
+  set_time_limit(5m)
+  turns = turns_for(each(0..seed_count))
   play(() => {
-    foreman = the_foreman()
-    crew = List.filled_by(
-      crew_size,
-      who => hire("p{who}", if who < mechanic_count { :mechanic } else { :welder }),
-    )
-    var seats: Seats = Map(), dice = random.new(u64(seed))
-    for _ in 0..150 {
-      (who, one, other) = (dice.below(crew_size), Floor(dice.below(3)), Floor(dice.below(3)))
-      wanted =
-        job("Work", if dice.below(3) == 0 { :d } else { :a }, min(one, other), max(one, other))
-      step: Step = match if seats.has(who) { dice.below(10) } else { 0 } {
-        0..=2 => :go(wanted)
-        3 => :leave
-        4 => :flip_mark
-        5 => :stop_escort(dice.below(mechanic_count))
-        else => :start_escort(dice.below(mechanic_count))
+    var site = Site {}
+    var crew = List.filled_by(crew_size, who => hire("p{who}", trade_for(site.is_mechanic[who])))
+    crew.push(the_foreman())
+    for count, turn in turns {
+      if count == noon {
+        wait(3h)
+        site.first_open = 1
       }
 
-      (sender, call) = call_for(crew, foreman, seats, who, step)
-      predicted = predict(seats, who, step)
-      status = sender.client.post_call(call).status()
-      expect if predicted is none { status is 400 | 403 } else { status == 200 }
-      if predicted is some(next) { seats = next }
-      expect seats_on_server(crew) == seats
+      before = copy site
+      objections = site.attempt(turn)
+      match refusal_of(crew, before, turn) {
+        some(message) => {
+          expect objections.any(phrases => phrases.all(it => message.contains(it)))
+        }
+        none => { expect objections.is_empty() }
+      }
+
+      expect_same_roster(crew, site)
+      expect_notices(crew, before, site, turn.sender)
     }
   })
+}
+
+// Otherwise a change to the dice could leave the test above with nothing hard to compare.
+test "the random turns reach each refusal, and each reason for pencil" {
+  var reached = Set<Text>()
+  for seed in 0..seed_count {
+    var site = Site {}
+    for count, turn in turns_for(seed) {
+      if count == noon { site.first_open = 1 }
+      if site.attempt(turn) is [only] { reached.add(only[0]) }
+      for _, seat in site.halves[turn.half] { reached.add(seat.status.text()) }
+    }
+  }
+
+  wanted: List<Text> = [
+    "Only the foreman",
+    "Only an elevator mechanic",
+    "has ended",
+    "aren't accompanying",
+    "is a mechanic",
+    "is already accompanying",
+    "before you were",
+    "is in the way",
+    "is the limit",
+    "has shut",
+    "is full",
+    "is kept for",
+    "already has",
+    "are closed",
+    "leave you beneath",
+    "would be beneath",
+    "withdrew",
+    "stopped",
+    "no longer include",
+  ]
+
+  expect wanted.filter(words => not reached.any(text => text.contains(words))) == []
 }

@@ -1,0 +1,229 @@
+// A plain model of NOTES.md, which saving.tests compares with the server. People and half days are
+// numbered, and jobs use three floors. All that it shares with the server is how a place is worded.
+import ../share/tower { Headcount, Job, Shaft }
+
+pub const crew_size = 6
+pub const foreman = crew_size  // who takes no place of their own
+
+pub type Status = alone | beside(Int) | waiting | withdrew(Int) | stopped(Int) | parted(Int)
+
+pub data Seat { job: Job, status: Status, is_overhead: Bool = false }
+
+pub type Seats = Map<Int, Seat>
+
+pub data Site {
+  halves: List<Seats> = [Map(), Map(), Map()],
+  first_open: Int = 0,
+  headcounts: List<Headcount> = [4, 4, 5, 3],
+  is_mechanic: List<Bool> = [true, true, false, false, false, false],
+}
+
+pub type Step =
+  | go(Job)
+  | leave
+  | flip_mark
+  | start_escort
+  | stop_escort
+  | flip_trade
+  | set_headcount(Shaft, Headcount)
+
+// `sender` does something to `who`, or to their place in one half day.
+pub data Turn { sender: Int, who: Int, half: Int, step: Step }
+
+// A reason to refuse a turn, as the phrases that the refusal has to contain.
+pub type Objection = List<Text>
+
+pub fn Status.text(self) -> Text {
+  match self {
+    :alone => "Confirmed."
+    :beside(by) => "Confirmed, with p{by} accompanying."
+    :waiting => "Pencilled in until a mechanic signs up."
+    :withdrew(by) => "Back in pencil, because p{by} withdrew."
+    :stopped(by) => "Back in pencil, because p{by} stopped accompanying."
+    :parted(by) => "Back in pencil, because p{by}'s floors no longer include these."
+  }
+}
+
+// Makes the turn, unless there are objections. The server may give any one of those.
+pub fn Site.attempt(edit self, turn: Turn) -> List<Objection> {
+  match turn.step {
+    :flip_trade => @flip_trade(turn.who)
+    :set_headcount(shaft, headcount) => return @set_headcount(shaft, headcount)
+    else => {
+      if @bar_to(turn) is some(reason) { return [[reason]] }
+      after = @seats_after(turn)
+      objections = @crowding(turn, after) + dangers(turn, @halves[turn.half], after)
+      if not objections.is_empty() { return objections }
+      @halves[turn.half] = after
+    }
+  }
+
+  []
+}
+
+fn Site.flip_trade(edit self, who: Int) {
+  if @is_mechanic[who] {
+    for half in @first_open..@halves.size { unseat(edit @halves[half], who) }
+  }
+
+  @is_mechanic[who] = not @is_mechanic[who]
+}
+
+fn Site.set_headcount(edit self, shaft: Shaft, headcount: Headcount) -> List<Objection> {
+  too_full = @halves[@first_open..].filter(seats => inside(seats, shaft).size > headcount)
+  if too_full.is_empty() { @headcounts[Int(shaft)] = headcount }
+  too_full.map(seats => naming_holders("{shaft.label} already has", inside(seats, shaft)))
+}
+
+// What stops a turn whoever else is in the shaft.
+fn Site.bar_to(self, turn: Turn) -> Text? {
+  Turn { sender, who, half, step } = turn
+  if step is :start_escort | :stop_escort {
+    if not @is_mechanic[sender] { return "Only an elevator mechanic" }
+  } else if sender != who and sender != foreman {
+    return "Only the foreman"
+  }
+
+  if half < @first_open { return "That half day has ended" }
+  seats = @halves[half]
+  guest = try seats.get(who)
+  if step is :stop_escort and guest.status != :beside(sender) {
+    return "You aren't accompanying p{who}."
+  }
+
+  if step is not :start_escort { return none }
+  if guest.status is :alone { return "p{who} is a mechanic" }
+  if guest.status is :beside(by) { return "p{by} is already accompanying p{who}." }
+  own = try seats.get(sender)
+  if own.status is not :alone { return "before you were a mechanic" }
+  if not includes(own, guest) { return "Your own {described(own.job)} is in the way." }
+  if seats.count((_, seat) => seat.status == :beside(sender)) == 2 { return "2 is the limit." }
+  none
+}
+
+fn Site.seats_after(self, turn: Turn) -> Seats {
+  Turn { sender, who, half, step } = turn
+  var seats = copy @halves[half]
+  match step {
+    :go(job) => {
+      status: Status = if @is_mechanic[who] { :alone } else { :waiting }
+      seats.get_or_insert(who, Seat { job, status }).job = job
+    }
+    :leave => unseat(edit seats, who)
+    :flip_mark => seats[who] = Seat {
+      ..seat_of(seats, who),
+      is_overhead: not seat_of(seats, who).is_overhead,
+    }
+    :start_escort => {
+      guest = seat_of(seats, who)
+      seats[who] = Seat { ..guest, status: :beside(sender) }
+      if not seats.has(sender) {
+        seats[sender] = Seat { job: Job { ..guest.job, title: "Escort duty" }, status: :alone }
+      }
+    }
+    :stop_escort => seats[who] = Seat { ..seat_of(seats, who), status: :stopped(sender) }
+    :flip_trade | :set_headcount(_, _) => panic("this step isn't about one half day")
+  }
+
+  for other, seat in copy seats {
+    if seat.status is :beside(by) and not includes(seat_of(seats, by), seat) {
+      seats[other] = Seat { ..seat, status: :parted(by) }
+    }
+  }
+
+  seats
+}
+
+fn unseat(edit seats: Seats, who: Int) {
+  seats.retain((other, _) => other != who)
+  for _, edit seat in seats {
+    if seat.status == :beside(who) { seat.status = :withdrew(who) }
+  }
+}
+
+fn Site.crowding(self, turn: Turn, after: Seats) -> List<Objection> {
+  var objections = List<Objection>()
+  for shaft in Shaft.all {
+    (were, are) = (inside(@halves[turn.half], shaft), inside(after, shaft))
+    headcount = @headcounts[Int(shaft)]
+    if are.size > headcount and headcount == 0 {
+      objections.push(["The foreman has shut {shaft.label}."])
+    } else if are.size > headcount {
+      objections.push(naming_holders("{shaft.label} is full. It takes {headcount},", were))
+    } else if were.size < headcount
+        and are.size == headcount
+        and are.all((_, seat) => seat.status is not :alone) {
+      objections.push(["The last place in {shaft.label} is kept for a mechanic"])
+    }
+  }
+
+  objections
+}
+
+fn dangers(turn: Turn, before: Seats, after: Seats) -> List<Objection> {
+  var objections = List<Objection>()
+  for who, seat in after {
+    has_arrived = not (before.get(who) is some(held) and has_same_floors(held, seat))
+    for high in those_above(after, who, seat) {
+      (beneath, above) = (job_of(after, who), job_of(after, high))
+      if turn.step is :go(_) and has_arrived and not could_join(after, who, seat) {
+        objections.push(["Those floors are closed by overhead work: {above}."])
+      } else if is_confirmed(seat) and turn.step is :stop_escort {
+        objections.push(["That would leave you beneath overhead work: {above}."])
+      } else if is_confirmed(seat) {
+        objections.push(["{beneath} would be beneath overhead work: {above}."])
+      }
+    }
+  }
+
+  objections
+}
+
+fn those_above(seats: Seats, who: Int, seat: Seat) -> List<Int> {
+  overhead = inside(seats, seat.job.shaft).filter((other, above) => {
+    is_pair = seat.status == :beside(other) or above.status == :beside(who)
+    is_higher = floors(above).any(high => floors(seat).any(low => low < high))
+    other != who
+      and above.is_overhead
+      and is_higher
+      and not (is_pair and has_same_floors(seat, above))
+  })
+
+  overhead.keys()
+}
+
+// Whether a place is in pencil, and would be safe if one of the mechanics confirmed it.
+fn could_join(seats: Seats, who: Int, seat: Seat) -> Bool {
+  not is_confirmed(seat) and seats.any((by, escort) => {
+    escort.status is :alone
+      and those_above(seats, who, Seat { ..seat, status: :beside(by) }).is_empty()
+  })
+}
+
+fn is_confirmed(seat: Seat) -> Bool { seat.status is :alone | :beside(_) }
+
+fn seat_of(seats: Seats, who: Int) -> Seat { seats.get(who) else panic("they have no place") }
+
+fn inside(seats: Seats, shaft: Shaft) -> Seats {
+  seats.filter((_, seat) => seat.job.shaft == shaft)
+}
+
+fn floors(seat: Seat) -> List<Int> {
+  [0, 1, 2].filter(floor => seat.job.lowest <= floor <= seat.job.highest)
+}
+
+fn includes(wide: Seat, narrow: Seat) -> Bool {
+  wide.job.shaft == narrow.job.shaft and floors(narrow).all(floor => floors(wide).has(floor))
+}
+
+fn has_same_floors(one: Seat, other: Seat) -> Bool { includes(one, other) and includes(other, one) }
+
+fn described(job: Job) -> Text { "“{job.title}” ({job.place_text()})" }
+
+fn job_of(seats: Seats, who: Int) -> Text { "p{who}'s {described(seat_of(seats, who).job)}" }
+
+fn naming_holders(opening: Str, seats: Seats) -> Objection {
+  var phrases: List<Text> = [opening]
+  for who, seat in seats { phrases.push("p{who} (“{seat.job.title}”)") }
+  phrases
+}
