@@ -29,11 +29,13 @@ These hold for every change that the server can make, and are also checked befor
 
 It's also proved that the search for overhead work objects only when someone would be beneath it, and finds two jobs that really clash. Taking a person off a half day sends just those who relied on them back to pencil, with the reason, and puts nobody beneath overhead work.
 
+Someone who isn't on site gets the same reply from the roster, the week and the list of coming places, whatever is booked. That proof, in src/privacy.stet, covers just those three queries, and not their timing.
+
 ## What's only tested
 - A request is accepted whenever the rules allow it, and does what was asked. That's compared with a plain model over random steps in three half days, in which the foreman also changes headcounts, trades and other people's places.
 - Which job a refusal names, and how the roster and notices word the reason for a pencil. The model checks those too.
 - Races, stale screens, lost replies and a restart.
-- Who can see what. Notices are private rows too.
+- The rest of who can see what, including that no reply gives away an email address, or whether someone else still has a notice. Notices are private rows too.
 - Everything that the page shows. Dragging was tested with a mouse, and nothing was tried on a touch screen.
 
 ## Stet's parts

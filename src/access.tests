@@ -1,3 +1,4 @@
+import calls { Seen }
 import server/access_test { Customer }
 import server/scenarios { anonymous }
 import server/two_worlds
@@ -5,7 +6,9 @@ import ../share/shifts { march }
 import ./account { joined, signed_in }
 import ./escorts
 import ./main { play }
+import ./notices
 import ./people { invited }
+import ./places { Place }
 import ./site_crew { Hand, hire, job }
 
 // This fails if a user can see or change what's another's, or use what's only for the foreman. It
@@ -81,8 +84,36 @@ test "someone who hasn't been let in can't tell that anyone is in a shaft" with 
     (mia, newcomer) = (hire("mia", :mechanic), joined("mal"))
     _ = worlds.secretly(
       owner: mia.client,
-      outsiders: [newcomer, anonymous()],
+      outsiders: [copy newcomer, anonymous()],
       () => mia.client.post_call(mia.booking(job("Rails", :a, 2, 6))),
     )
+
+    // Nor does it help to guess the place exactly.
+    guess = Place {
+      shift: march(1),
+      person_id: mia.id,
+      job: job("Rails", :a, 2, 6),
+      is_overhead: false,
+    }
+
+    _ = newcomer.post_call(Server.escorts.accompany(Seen.of(guess)))
+    _ = newcomer.post_call(Server.escorts.stop(Seen.of(guess)))
+    _ = newcomer.post_call(Server.places.withdraw(Seen.of(guess)))
+  })
+}
+
+test "nobody else can tell whether someone still has a notice" with scenarios {
+  set_time_limit(5m)
+  two_worlds.run(play, worlds => {
+    (mia, bo) = (hire("mia", :mechanic), hire("bo", :mechanic))
+    signed_in("foreman").send(mia.booking(job("Rails", :c, 2, 6)))
+    notice = copy mia.client.send(Server.notices.mine())[0]
+    _ = worlds.secretly(
+      owner: mia.client,
+      outsiders: [copy bo.client, anonymous()],
+      () => mia.client.post_call(Server.notices.dismiss(Seen.of(notice))),
+    )
+    _ = bo.client.post_call(Server.notices.dismiss(Seen.of(notice)))
+    use_the_roster(bo, hire("cy", :welder))
   })
 }
