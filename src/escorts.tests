@@ -167,3 +167,19 @@ test "nobody goes on relying on someone who has left, or is no longer a mechanic
     expect wes.entries().size == 1 and not wes.entry().is_confirmed
   })
 }
+
+test "nobody is left relying on a mechanic who signs up just as they stop being one" {
+  play(() => {
+    (foreman, (mia, wes)) = (the_foreman(), mia_and_wes())
+    demotion = Server.people.set_trade(mia.id, Seen.of(some(Trade.mechanic)), :apprentice)
+    attempts = [(foreman, demotion), (mia, wes.escorting())]
+    simulate(only: [], () => {
+      replies = tasks.map_index(2, i => attempts[i].0.client.post_call(attempts[i].1))
+      expect replies[0].status() == 200 and wes.entries().size == 1
+      expect (replies[1].status(), wes.entry().status[..]) is (
+        200,
+        "Back in pencil, because Mia withdrew.",
+      ) | (403, "Pencilled in until a mechanic signs up.")
+    })
+  })
+}

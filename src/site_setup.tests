@@ -1,4 +1,5 @@
 import calls { Seen }
+import tasks
 import test_tabs { css }
 import server/scenarios { wait }
 import ../share/shifts { march }
@@ -26,6 +27,22 @@ test "a headcount can be lowered as far as what's booked, and no further" with t
     tab.click("Save Shaft B")
     expect max.refusal(max.booking(job("Doors", :b, 1, 1), march(3)))
       == "Shaft B is full. It takes 1, and has Mia (“Rails”)."
+  })
+}
+
+test "if a shaft is shut just as someone claims it, only one of the two is saved" {
+  play(() => {
+    (foreman, mia) = (the_foreman(), hire("Mia", :mechanic))
+    simulate(only: [], () => {
+      replies = tasks.map_index(2, i => if i == 0 {
+        foreman.client.post_call(Server.site_setup.set_headcount(:d, Edit<Headcount>.of(3, 0)))
+      } else {
+        mia.client.post_call(mia.booking(job("Rails", :d, 1, 2)))
+      })
+
+      expect replies.map(reply => reply.status()).sorted() == [200, 400]
+      expect mia.entries().is_empty() == (replies[0].status() == 200)
+    })
   })
 }
 
