@@ -194,6 +194,10 @@ pub fn confirms_only_mechanics(site: State, was: Sheet, now: Sheet) -> Bool {
   }
 }
 
+pub fn adds_only_crew(site: State, was: Sheet, now: Sheet) -> Bool {
+  every id, _ in now.bookings { was.bookings.has(id) or is_on_site(site, id) }
+}
+
 // Someone who leaves, or stops being a mechanic, can't be left with a coming place that they may no
 // longer hold. Nor can the clock go back and reopen one.
 pub fn leaves_holders_fit(before: State, after: State, now: Moment) -> Bool {
@@ -221,4 +225,20 @@ pub fn has_fit_holders(before: State, after: State, coming: Sheet, is_reopened: 
 pub spec fn fits_the_site(site: State, judged: Sheet) -> Bool {
   has_room = every shaft: Shaft { people_in(judged, shaft) <= room_in(site, shaft) }
   has_room and every id, held in judged.bookings { may_hold(site, id, held) }
+}
+
+// Each rule lets off a fault that was there already. This shows that no new one slips between them:
+// a coming half day is never left over a headcount, or with someone who may not be there.
+pub proof fn coming_sheets_keep_fitting(
+  before: State,
+  after: State,
+  was: Sheet,
+  now: Sheet,
+  is_reopened: Bool,
+) {
+  require is_reopened or fits_the_site(before, was)
+  require overfills_no_shaft(after, was, now) and has_room_for(before, after, now, is_reopened)
+  require confirms_only_mechanics(after, was, now) and adds_only_crew(after, was, now)
+  require has_fit_holders(before, after, now, is_reopened)
+  claim fits_the_site(after, now)
 }

@@ -59,6 +59,8 @@ export mutation clear(_: Staff, edit db: State, edit tx: Tx) {
   ids = Extra.all.map(extra => extra.id())
   mark_as_left(edit db.crew, ids)
   saving.withdraw_coming_places(edit db, tx, ids)
+
+  // State's rules need these two facts.
   prove every id in ids { not safety.is_on_site(db, id) }
   prove every number: Int {
     if number >= db.current_shift(tx.now).number() and db.sheets.row(number) is some(coming) {

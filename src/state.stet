@@ -127,9 +127,7 @@ pub State is saved_state.Stored {
     proved require kept_mechanics
 
     only_on_site = sheets.all_changes(before.sheets, (_, was, now) => {
-      every id, _ in (now else Sheet {}).bookings {
-        (was else Sheet {}).bookings.has(id) or safety.is_on_site(after, id)
-      }
+      safety.adds_only_crew(after, was else Sheet {}, now else Sheet {})
     })
 
     kept_gate = tx.keeps_rule("only someone on site is given a place", only_on_site)
