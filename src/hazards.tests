@@ -75,14 +75,24 @@ test "overhead work can't be moved above someone, nor someone beneath it" {
   })
 }
 
-// This is where "only the foreman clears a mark" stops. NOTES.md asks the owner about it.
-test "a mark follows its place when that's changed, and ends when it's withdrawn" {
+test "a mark follows its holder when they move, or withdraw and claim again" {
   play(() => {
-    (mia, lifting) = (mia_overhead(), job("Lifting", :b, 3, 4))
+    (mia, max, lifting) = (mia_overhead(), hire("Max", :mechanic), job("Lifting", :b, 3, 4))
     mia.client.send(mia.moving(lifting))
     expect mia.entry().place.is_overhead
     mia.withdraw()
     mia.book(lifting)
-    expect not mia.entry().place.is_overhead
+    expect max.refusal(max.booking(job("Buffers", :b, 0, 0)))
+      == "Those floors are closed by overhead work: Mia's “Lifting” (Shaft B, floors 3–4)."
+  })
+}
+
+test "withdrawn overhead work can't come back above someone who has moved in meanwhile" {
+  play(() => {
+    (mia, max) = (mia_overhead(), hire("Max", :mechanic))
+    mia.withdraw()
+    max.book(job("Buffers", :a, 0, 0))
+    expect mia.refusal(mia.booking(job("Hoisting", :a, 8, 10)))
+      == "Max's “Buffers” (Shaft A, the pit) would be beneath overhead work: Mia's “Hoisting” (Shaft A, floors 8–10)."
   })
 }
