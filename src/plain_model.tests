@@ -16,6 +16,7 @@ pub data Site {
   first_open: Int = 0,
   headcounts: List<Headcount> = [4, 4, 5, 3],
   is_mechanic: List<Bool> = [true, true, false, false, false, false],
+  marked: Set<(Int, Int)> = Set(),  // each half day and person whose work the foreman has marked
 }
 
 pub type Step =
@@ -55,6 +56,9 @@ pub fn Site.attempt(edit self, turn: Turn) -> List<Objection> {
       objections = @crowding(turn, after) + dangers(turn, @halves[turn.half], after)
       if not objections.is_empty() { return objections }
       @halves[turn.half] = after
+      if turn.step is :flip_mark and not @marked.swap_remove((turn.half, turn.who)) {
+        @marked.add((turn.half, turn.who))
+      }
     }
   }
 
@@ -110,10 +114,7 @@ fn Site.seats_after(self, turn: Turn) -> Seats {
       seats.get_or_insert(who, Seat { job, status }).job = job
     }
     :leave => unseat(edit seats, who)
-    :flip_mark => seats[who] = Seat {
-      ..seat_of(seats, who),
-      is_overhead: not seat_of(seats, who).is_overhead,
-    }
+    :flip_mark => {}
     :start_escort => {
       guest = seat_of(seats, who)
       seats[who] = Seat { ..guest, status: :beside(sender) }
@@ -123,6 +124,11 @@ fn Site.seats_after(self, turn: Turn) -> Seats {
     }
     :stop_escort => seats[who] = Seat { ..seat_of(seats, who), status: :stopped(sender) }
     :flip_trade | :set_headcount(_, _) => panic("this step isn't about one half day")
+  }
+
+  // However someone came by a place, the foreman's last word says whether it's overhead work.
+  for other, edit seat in seats {
+    seat.is_overhead = @marked.has((half, other)) != (step is :flip_mark and other == who)
   }
 
   for other, seat in copy seats {
