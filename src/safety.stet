@@ -133,10 +133,21 @@ fn reason_for_parting(now: Sheet, guest: Booking, escort_id: Str) -> PencilReaso
   if is_beside(escort, guest) { :escort_stopped(escort_id) } else { :moved_apart(escort_id) }
 }
 
+// Nobody gains or loses a mark, even if they have no place before the change or after it.
 pub fn leaves_marks_alone(was: Sheet, now: Sheet) -> Bool {
-  every id, booking in now.bookings {
-    booking.is_overhead == (was.bookings.get(id)?.is_overhead else false)
+  has_marks_of(was, now) and has_marks_of(now, was)
+}
+
+fn has_marks_of(judged: Sheet, other: Sheet) -> Bool {
+  has_placed = every id, booking in other.bookings {
+    not booking.is_overhead or is_marked(judged, id)
   }
+
+  has_placed and other.kept_marks.all(id => other.bookings.has(id) or is_marked(judged, id))
+}
+
+fn is_marked(judged: Sheet, id: Str) -> Bool {
+  judged.bookings.get(id)?.is_overhead else judged.kept_marks.has(id)
 }
 
 pub fn people_in(judged: Sheet, shaft: Shaft) -> Int {

@@ -43,7 +43,7 @@ fn fill_shifts(edit db: State, tx: Tx) {
     }
 
     shift = Shift.from_number(number) else return
-    plan = sample_plans.plan_for(number - first)
+    plan = Sheet { ..db.sheet(shift), bookings: sample_plans.plan_for(number - first).bookings }
     if not is_staffed(db, plan) { panic("the sample breaks a rule") }
     saving.save(edit db, tx, shift, plan)
   }

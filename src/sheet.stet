@@ -20,8 +20,14 @@ pub fn Booking.relies_on(self, mechanic_id: Str) -> Bool {
   @standing is :accompanied(escort_id) and escort_id == mechanic_id
 }
 
-// The bookings are kept by their holder's id, so nobody can be in two places at once.
-pub data Sheet { bookings: Map<Text, Booking> = Map() }
+pub data Sheet {
+  // These are kept by their holder's id, so nobody can be in two places at once.
+  bookings: Map<Text, Booking> = Map(),
+
+  // The ids of those whose overhead work was withdrawn. Their next place takes up the mark, or
+  // withdrawing would be a way to clear it.
+  kept_marks: Set<Text> = Set(),
+}
 
 pub fn Sheet.count_in(self, shaft: Shaft) -> Int {
   @bookings.values().count(booking => booking.job.shaft == shaft)
@@ -47,7 +53,8 @@ pub fn Sheet.add(edit self, id: Str, trade: Trade, job: Job) {
   claim safety.leaves_others_alone(old self, self, id)
 
   standing: Standing = if trade is :mechanic { :mechanic } else { :pencilled(:no_escort_yet) }
-  @bookings[id] = Booking { job, standing }
+  is_overhead = @kept_marks.swap_remove(id)
+  @bookings[id] = Booking { job, standing, is_overhead }
 }
 
 // A mechanic who has no place that half day is given one on the guest's floors.
@@ -65,9 +72,11 @@ pub fn Sheet.accompany(edit self, guest_id: Str, mechanic_id: Str) {
 
   guest = @bookings.get(guest_id) else never
   if not @bookings.has(mechanic_id) {
+    is_overhead = @kept_marks.swap_remove(mechanic_id)
     @bookings[mechanic_id] = Booking {
       job: Job { ..guest.job, title: "Escort duty" },
       standing: :mechanic,
+      is_overhead,
     }
   }
 
@@ -111,7 +120,10 @@ pub fn Sheet.withdraw(edit self, leaver_id: Str) {
   claim if safety.has_escorts_present(old self) { safety.has_escorts_present(self) }
   claim if safety.has_sound_escorts(old self) { safety.has_escorts_within_limit(self) }
 
-  _ = @bookings.swap_remove(leaver_id)
+  if @bookings.swap_remove(leaver_id) is some(left) {
+    if left.is_overhead { @kept_marks.add(leaver_id) } else { @kept_marks.swap_remove(leaver_id) }
+  }
+
   for _, edit booking in @bookings {
     if booking.relies_on(leaver_id) { booking.standing = :pencilled(:escort_withdrew(leaver_id)) }
   }

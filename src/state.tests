@@ -359,7 +359,33 @@ test "only the foreman clears a mark, though its holder can move the job or with
     "mia",
     db => force(edit db, "mia", :mechanic, is_overhead: true, work: work),
   ) is none
-  expect broken_from(before, "mia", db => force_out(edit db, "mia")) is none
+  expect broken_from(before, "mia", db => force_out(edit db, "mia")) == rule
+
+  withdrawn = broken_from(before, "mia", db => {
+    force_out(edit db, "mia")
+    keep_mark(edit db, "mia")
+  })
+
+  expect withdrawn is none
+}
+
+fn keep_mark(edit db: State, id: Str) {
+  var forced = db.sheets.get(0) else Sheet {}
+  forced.kept_marks.add(id)
+  db.sheets.put(0, forced)
+}
+
+test "a mark that's kept after a withdrawal is the foreman's too" {
+  rule = "only the foreman marks overhead work"
+  expect broken_by(each("mia", "max"), db => keep_mark(edit db, "mia")) == rule
+
+  var before = sample_state()
+  keep_mark(edit before, "mia")
+  expect broken_from(before, "foreman", db => db.sheets.remove(0)) is none
+  expect broken_from(before, each("mia", "max"), db => db.sheets.remove(0)) == rule
+  expect broken_from(before, "mia", db => force(edit db, "mia", :mechanic)) == rule
+  expect broken_from(before, "mia", db => force(edit db, "mia", :mechanic, is_overhead: true))
+    is none
 }
 
 test "only a mechanic is confirmed alone" {
