@@ -5,7 +5,7 @@
 - **May anyone work with the person who is overhead?** Otherwise a welder's overhead job could never have a mechanic beside it. So a mechanic and someone they accompany count as doing one job, and not as beneath each other, if they have exactly the same floors. That's the only exception.
 - **Does a pencilled place count toward the headcount?** It does here, so that finding a mechanic never costs someone their place. To leave room for one, the last place in a shaft with no mechanic is kept for a mechanic.
 - **Can a job be marked overhead above someone who's only pencilled in?** It can. They keep their place, are told, and can't be confirmed until one of the two moves.
-- **Should a mark outlast its place?** It doesn't here. Someone can withdraw a marked job and claim the same one again, unmarked, which opens the floors beneath it until the foreman notices and marks it again. Stopping that would take a rule for when two jobs are the same, or the foreman's leave to withdraw.
+- **How far should a mark outlast its place?** Here it stays with its holder for that half day, so any place that they get next is marked too, even for other work, until the foreman clears it. It doesn't pass to anyone else: if a helper or another mechanic takes the job over, the foreman has to mark theirs.
 - **May setting the clock back reopen a half day that had ended?** It may, or a wrong clock would lock the crew out of a half day that they're still working. It's refused if that half day is over one of today's headcounts, or has a place whose holder has since left or stopped being a mechanic.
 
 ## Rules that always hold
@@ -19,6 +19,7 @@ Who may see and do what:
 
 The roster, which binds the foreman too:
 - Nobody is ever confirmed beneath overhead work, whichever booking came first.
+- Moving or withdrawing a marked job never clears the mark.
 - A refusal names the job in the way, and leaves every existing place alone.
 - A shaft never takes more people than its headcount, so two people can't both get the last place.
 - A headcount never falls below what a coming half day already has.
@@ -33,7 +34,7 @@ The roster, which binds the foreman too:
 - A morning is 07:00 to 12:00 and an afternoon is 12:30 to 17:00, on any day of the week, by the site's clock. That's UTC until the foreman sets it.
 - A half day can be claimed from four weeks ahead until it ends.
 - A headcount is from 0, which shuts the shaft, to 6.
-- Overhead work closes the floors beneath it even while it's only pencilled in, and stays marked if it's moved.
+- Overhead work closes the floors beneath it even while it's only pencilled in, and opens them when it's withdrawn. The roster then lists its holder as still marked.
 - Closed floors can't be claimed even in pencil, except to join a mechanic's overhead job on exactly its floors.
 - A mechanic who has no place yet gets one beside the person they accompany, if there's room.
 - If a move takes someone outside their mechanic's floors, they go back to pencil.

@@ -23,7 +23,7 @@ These hold for every change that the server can make, and are also checked befor
 - When a mechanic's place goes, those who relied on it keep theirs, in pencil, unless they're taken off the site in the same change. A notice that names the mechanic is saved for each, apart from whoever made the change. Showing it is only tested.
 - A place that goes back to pencil names the mechanic that it had, and says truly whether they withdrew, stopped, or no longer have its floors.
 - Only the foreman can make, change or remove someone else's booking. All that anyone else can do to it is start or stop accompanying it.
-- Only the foreman sets or clears an overhead mark on a place. That stops when the place is withdrawn: its holder can withdraw a marked job and claim the same one again, unmarked, and the foreman isn't told.
+- Only the foreman sets or clears an overhead mark. Someone who withdraws a marked job keeps the mark for that half day, and their next place has it. That the foreman's own bookings and withdrawals leave marks alone is only tested.
 - Only the foreman sets headcounts and the clock, and gives out trades.
 - A half day that has ended by the site's clock can't be changed. The foreman can still reopen one by setting that clock back. Working out which have ended is only tested.
 

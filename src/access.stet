@@ -51,11 +51,13 @@ pub fn permissions(viewer: Pass, holder_id: Str, booking: Booking) -> Permission
   is_own = viewer.id == holder_id
   Permissions {
     change: is_own or viewer.is_foreman,
-    mark: viewer.is_foreman,
+    mark: may_mark(viewer),
     accompany: viewer.trade is :mechanic and not is_own and not booking.is_confirmed(),
     stop_accompanying: booking.relies_on(viewer.id),
   }
 }
+
+pub fn may_mark(viewer: Pass) -> Bool { viewer.is_foreman }
 
 pub fn bookable_ids(db: State, viewer: Pass) -> List<Text> {
   if not viewer.is_foreman { return [viewer.id] }

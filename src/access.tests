@@ -44,7 +44,8 @@ fn set_up_users(name: Str) -> Customer {
     people: [copy user.client],
     staff: [copy foreman],
     staff_only: [
-      "/_calls/people/*", "/_calls/places/set_overhead", "/_calls/sample/*", "/_calls/site_setup/*",
+      "/_calls/people/*", "/_calls/places/set_overhead", "/_calls/places/clear_kept_mark",
+      "/_calls/sample/*", "/_calls/site_setup/*",
     ],
     refused: [(signed_out, "/_calls/account/me"), (newcomer, only_for_the_crew)],
     leavers: [(leaver, foreman.new_call(Server.people.set_left(leaver_id, true)))],

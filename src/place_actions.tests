@@ -1,7 +1,9 @@
 // What each person can do to a place through the page.
 import test_tabs { BrowserTab, css }
 import server/scenarios { becomes_true, wait }
+import ../share/shifts { march }
 import ./main { play }
+import ./places
 import ./site_crew { Hand, hire, job, the_foreman }
 
 with scenarios
@@ -88,5 +90,25 @@ test "a mechanic stops accompanying someone, and keeps their own place" with tes
     tab.click("Stop accompanying")
     expect tab.is_visible("Back in pencil, because Mia stopped accompanying.")
     expect mia.entries().size == 2
+  })
+}
+
+test "everyone sees a mark that outlasts its place, and only the foreman clears it" with test_tabs {
+  play(() => {
+    (foreman, wes) = (the_foreman(), pencilled_wes())
+    foreman.client.send(wes.marking())
+    wes.withdraw()
+    (tab, office) = (wes.client.open_tab("/"), foreman.client.open_tab("/"))
+    tab.click("Claim a place")
+    expect tab.has_text(css("form"), "it'll be marked too")
+    expect tab.has_text(css(".kept-marks"), "Wes") and not tab.is_visible("Clear Wes's mark")
+    clearing = Server.places.clear_kept_mark(march(1), wes.id)
+    expect wes.client.send(clearing) fails e and e.kind is :forbidden
+
+    office.click("Clear Wes's mark")
+    expect office.count(css(".kept-marks")) == 0
+    wes.book(job("Brackets", :a, 4, 6))
+    expect not wes.entry().place.is_overhead
+    expect foreman.refusal(clearing) == "Wes has a place again, so look at that job first."
   })
 }

@@ -91,6 +91,23 @@ export mutation set_overhead(
   saving.save(edit db, tx, shift, proposed)
 }
 
+// Clears the mark that someone has kept since their overhead work was withdrawn.
+export mutation clear_kept_mark(
+  _: Staff,
+  edit db: State,
+  edit tx: Tx,
+  shift: Shift,
+  person_id: Text,
+) {
+  var proposed = saving.open_sheet(db, tx.now, shift)
+  if proposed.bookings.has(person_id) {
+    fail calls.invalid("{db.name_of(person_id)} has a place again, so look at that job first.")
+  }
+
+  proposed.kept_marks.swap_remove(person_id)
+  saving.save(edit db, tx, shift, proposed)
+}
+
 // Returns the booking that someone was looking at, if it's still as they saw it.
 pub fn as_seen(saved: Sheet, seen: Seen<Place>) -> Booking {
   Place { shift, person_id, .. } = seen.value

@@ -40,7 +40,9 @@ pub data Roster {
   shafts: List<ShaftRoster>,
   my_id: Text,
   is_mechanic: Bool,
-  bookable: List<Colleague>,  // those whom the viewer may claim a place for
+  bookable: List<Colleague>,    // those whom the viewer may claim a place for
+  kept_marks: List<Colleague>,  // those with no place, whose next will be overhead work
+  may_mark: Bool,
 }
 
 // With no shift, this gives the one that's under way or next.
@@ -65,6 +67,10 @@ export query half_day(user: User, db: State, now: Now, chosen: Shift?) -> Roster
   })
 
   bookable = access.bookable_ids(db, pass).map(id => Colleague { id, name: db.name_of(id) })
+  kept_ids = saved.kept_marks.keys().filter(id => {
+    timing is :open and db.trade_of(id) is not none and not saved.bookings.has(id)
+  })
+
   Roster {
     shift,
     timing,
@@ -72,6 +78,8 @@ export query half_day(user: User, db: State, now: Now, chosen: Shift?) -> Roster
     my_id: pass.id,
     is_mechanic: pass.trade is :mechanic,
     bookable: bookable.sorted_by(person => person.name[..]),
+    kept_marks: kept_ids.map(id => Colleague { id, name: db.name_of(id) }),
+    may_mark: access.may_mark(pass),
   }
 }
 

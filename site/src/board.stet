@@ -5,7 +5,7 @@ import ./claim_form { ClaimPanel }
 import ./cutaway { Cutaway }
 import ./entries
 import ./focus { Focus }
-import ./overview { Key, OwnPlace, WaitingList }
+import ./overview { KeptMarks, Key, OwnPlace, WaitingList }
 import ./place_panel { PlacePanel }
 
 pub view Board(shown: Roster) {
@@ -32,7 +32,7 @@ pub view Board(shown: Roster) {
         <OwnPlace shown={shown} focus={edit @focus}/>
       }
     </div>
-    <aside><WaitingList shown={shown}/><Key/></aside>
+    <aside><WaitingList shown={shown}/><KeptMarks shown={shown}/><Key/></aside>
   </div>
 }
 

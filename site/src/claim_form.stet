@@ -72,6 +72,11 @@ view ClaimForm(
     } else if not shown.is_mechanic and person_id == shown.my_id {
       <p class="muted">"You'll be pencilled in until a mechanic signs up to accompany you."</p>
     }
+    if shown.kept_marks.any(person => person.id == person_id) {
+      <p class="warning">
+        "This takes the place of overhead work, so it'll be marked too unless the foreman clears that."
+      </p>
+    }
     <button class="primary">
       if @held is none { "Claim it" } else { "Save the change" }
     </button>

@@ -1,5 +1,6 @@
 // What's beside the cutaway.
 import ../../share/trades { Trade, escort_limit }
+import ../../src/places
 import ../../src/roster { Roster }
 import ./entries
 import ./figure { Portrait }
@@ -44,6 +45,30 @@ pub view WaitingList(shown: Roster) {
               <span class="badge danger">"Closed"</span>
             } else if entry.may.accompany {
               <AccompanyButton entry={entry} class="small"/>
+            }
+          </li>
+        }
+      </ul>
+    </div>
+  }
+}
+
+pub view KeptMarks(shown: Roster) {
+  if not shown.kept_marks.is_empty() {
+    <div class="kept-marks">
+      <h2 class="kicker">"Withdrew overhead work"</h2>
+      <ul class="list">
+        for person in shown.kept_marks {
+          <li>
+            <div>{person.name}<small>"Their next place will be marked too."</small></div>
+            if shown.may_mark {
+              <button
+                class="small"
+                aria-label="Clear {person.name}'s mark"
+                on.click={await Server.places.clear_kept_mark(shown.shift, person.id)}
+              >
+                "Clear"
+              </button>
             }
           </li>
         }
