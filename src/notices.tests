@@ -1,6 +1,8 @@
 import test_tabs { css }
 import server/scenarios { becomes_true, wait }
+import ../share/trades { Trade }
 import ./main { play }
+import ./people
 import ./places
 import ./site_crew { Hand, hire, job, the_foreman }
 
@@ -65,5 +67,23 @@ test "a mechanic is told when the person they were accompanying withdraws" {
     wes.withdraw()
     expect told(mia) == ["You're no longer accompanying Wes, whose place was moved or withdrawn."]
     expect told(wes).is_empty()
+
+    wes.book(job("Brackets", :a, 4, 6))
+    mia.client.send(wes.escorting())
+    expect told(mia).is_empty()
+  })
+}
+
+test "a foreman's own notice stays while they deal with other people's places" {
+  play(() => {
+    (foreman, mia) = (the_foreman(), hire("Mia", :mechanic))
+    foreman.client.send(Server.people.set_trade(foreman.id, Seen.of(some(Trade.mechanic)), :welder))
+    foreman.book(job("Brackets", :a, 4, 6))
+    mia.client.send(foreman.escorting())
+    mia.withdraw()
+    foreman.client.send(mia.booking(job("Doors", :b, 1, 1)))
+    expect told(foreman) == ["Back in pencil, because Mia withdrew."]
+    foreman.withdraw()
+    expect told(foreman).is_empty()
   })
 }
