@@ -59,8 +59,9 @@ pub fn post(edit posted: Notices, tx: Tx, shift: Shift, texts: Map<Text, Text>) 
       or posted.row((id, shift.number())) == Private(id, state.Notice { text, sent: tx.now })
   }
 
+  // Only news for the same person and half day takes a notice away.
   claim every key: (Text, Int) {
-    key.1 == shift.number() or identical(posted.row(key), (old posted).row(key))
+    (key.1 == shift.number() and texts.has(key.0)) or identical(posted.row(key), (old posted).row(key))
   }
 
   for id, text in texts {

@@ -9,6 +9,7 @@ import ../share/tower { Floor, Headcount }
 import ../share/trades { Trade }
 import ./escorts
 import ./main { play }
+import ./notices { Notice }
 import ./people
 import ./places { Place }
 import ./plain_model { Site, Step, Turn, crew_size, foreman }
@@ -130,6 +131,18 @@ fn expect_notices(crew: [Hand], before: Site, after: Site, sender: Int) {
   }
 }
 
+// Has another foreman send them a notice for each half day, and leaves the roster empty.
+fn give_notices(told: Hand) -> List<Notice> {
+  deputy = hire("deputy", :mechanic)
+  told.client.send(Server.people.set_role(deputy.id, :foreman))
+  for shift in half_days {
+    deputy.client.send(told.booking(job("Work", :b, 0, 0), shift))
+    deputy.client.send(Server.places.withdraw(Seen.of(told.entry(shift).place)))
+  }
+
+  told.client.send(Server.notices.mine())
+}
+
 test "the server agrees with a plain model, step by step" with scenarios {
   set_time_limit(5m)
   turns = turns_for(each(0..seed_count))
@@ -137,6 +150,7 @@ test "the server agrees with a plain model, step by step" with scenarios {
     var site = Site {}
     var crew = List.filled_by(crew_size, who => hire("p{who}", trade_for(site.is_mechanic[who])))
     crew.push(the_foreman())
+    unread = give_notices(crew[foreman])
     for count, turn in turns {
       if count == noon {
         wait(3h)
@@ -154,6 +168,9 @@ test "the server agrees with a plain model, step by step" with scenarios {
 
       expect_same_roster(crew, site)
       expect_notices(crew, before, site, turn.sender)
+
+      // The foreman has no place, so no turn is about them, whoever makes it.
+      expect crew[foreman].client.send(Server.notices.mine()) == unread[site.first_open..]
     }
   })
 }
