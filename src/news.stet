@@ -5,8 +5,8 @@ import ./sheet { Sheet }
 import ./state { State }
 import ./wording
 
-// Returns none if nothing has happened to this person's place. It's for changes that someone else
-// made, and so puts down to the foreman whatever only a foreman can do.
+// Returns none if nothing has happened to this person's place. Nobody is sent news of their own
+// change, so this puts down to the foreman whatever only a foreman can do to someone else.
 pub fn for_person(db: State, was: Sheet, now: Sheet, id: Str) -> Text? {
   claim if sent_back_by(was, now, id) is some(by) {
     result == safety.withdrawal_text(db.crew.row(by))
@@ -37,6 +37,10 @@ pub fn for_person(db: State, was: Sheet, now: Sheet, id: Str) -> Text? {
 
   if hazards.work_closing(was, id, earlier) is not none {
     return "Your floors are open again. {status}"
+  }
+
+  if now.guests_of(id).first_where(guest => not was.guests_of(id).has(guest)) is some(joined) {
+    return "You're now accompanying {db.name_of(joined)}."
   }
 
   gone = try was.guests_of(id).first_where(guest => not now.guests_of(id).has(guest))

@@ -61,13 +61,14 @@ pub fn post(edit posted: Notices, tx: Tx, shift: Shift, texts: Map<Text, Text>) 
 
   // Only news for the same person and half day takes a notice away.
   claim every key: (Text, Int) {
-    (key.1 == shift.number() and texts.has(key.0)) or identical(posted.row(key), (old posted).row(key))
+    (key.1 == shift.number() and texts.has(key.0))
+      or identical(posted.row(key), (old posted).row(key))
   }
 
   for id, text in texts {
     posted.put((id, shift.number()), Private(id, state.Notice { text, sent: tx.now }))
   }
 
-  // Whoever made the change knows about it, and any earlier notice of theirs is out of date.
-  posted.remove((tx.user_id, shift.number()))
+  // Whoever made the change knows their own news, which makes any earlier notice out of date.
+  if texts.has(tx.user_id) { posted.remove((tx.user_id, shift.number())) }
 }
