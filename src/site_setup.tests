@@ -6,6 +6,7 @@ import ../share/shifts { march }
 import ../share/trades { Trade }
 import ./main { play }
 import ./people
+import ./places
 import ./roster
 import ./site_crew { hire, job, the_foreman }
 
@@ -106,5 +107,17 @@ test "the clock can't reopen a place whose holder has left, or is no longer a me
 
     wait(6h)
     _ = the_foreman().client.send(going_back)
+  })
+}
+
+test "a place can still be withdrawn when the clock puts it over four weeks ahead" {
+  play(() => {
+    (foreman, mia) = (the_foreman().client, hire("Mia", :mechanic))
+    _ = foreman.send(Server.site_setup.set_time_zone(Edit<Text>.of("UTC", "Asia/Tokyo")))
+    mia.book(job("Rails", :d, 2, 6), march(30))
+    _ = foreman.send(Server.site_setup.set_time_zone(Edit<Text>.of("Asia/Tokyo", "UTC")))
+    mia.client.send(Server.places.withdraw(Seen.of(mia.entry(march(30)).place)))
+    expect mia.refusal(mia.booking(job("Rails", :d, 2, 6), march(30, :afternoon)))
+      == "Places open four weeks ahead."
   })
 }
