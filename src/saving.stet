@@ -16,6 +16,12 @@ import ./wording
 pub fn open_sheet(db: State, now: Moment, shift: Shift) -> Sheet {
   claim if succeeds { shift.number() >= db.current_shift(now).number() }
 
+  // No place is frozen before its half day has ended.
+  claim if shift.number() >= db.current_shift(now).number()
+      and db.sheets.row(shift.number()) is not none {
+    succeeds
+  }
+
   match shift.timing(db.current_shift(now)) {
     :open => db.sheet(shift)
     :ended => fail calls.invalid("That half day has ended, so it can't be changed.")
