@@ -32,7 +32,7 @@ The roster, which binds the foreman too:
 
 ## Other rules
 - A morning is 07:00 to 12:00 and an afternoon is 12:30 to 17:00, on any day of the week, by the site's clock. That's UTC until the foreman sets it.
-- A half day can be claimed from four weeks ahead until it ends.
+- A half day can be claimed from four weeks ahead until it ends. Once it has had a booking, setting the clock back doesn't shut it again.
 - A headcount is from 0, which shuts the shaft, to 6.
 - Overhead work closes the floors beneath it even while it's only pencilled in, and opens them when it's withdrawn. The roster then lists its holder as still marked.
 - Closed floors can't be claimed even in pencil, except to join a mechanic's overhead job on exactly its floors.

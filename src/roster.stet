@@ -48,9 +48,8 @@ pub data Roster {
 // With no shift, this gives the one that's under way or next.
 export query half_day(user: User, db: State, now: Now, chosen: Shift?) -> Roster {
   pass = access.pass(db, user)
-  current = db.current_shift(now)
-  shift = chosen else current
-  timing = shift.timing(current)
+  shift = chosen else db.current_shift(now)
+  timing = db.timing(shift, now)
   (saved, entries) = (access.sheet_of(db, pass, shift), entries_of(db, pass, shift, timing))
   shafts = Shaft.all.map(shaft => {
     inside = entries.filter(entry => entry.place.job.shaft == shaft)

@@ -22,7 +22,7 @@ pub fn open_sheet(db: State, now: Moment, shift: Shift) -> Sheet {
     succeeds
   }
 
-  match shift.timing(db.current_shift(now)) {
+  match db.timing(shift, now) {
     :open => db.sheet(shift)
     :ended => fail calls.invalid("That half day has ended, so it can't be changed.")
     :too_far => fail calls.invalid("Places open four weeks ahead.")

@@ -116,6 +116,7 @@ test "a place can still be withdrawn when the clock puts it over four weeks ahea
     _ = foreman.send(Server.site_setup.set_time_zone(Edit<Text>.of("UTC", "Asia/Tokyo")))
     mia.book(job("Rails", :d, 2, 6), march(30))
     _ = foreman.send(Server.site_setup.set_time_zone(Edit<Text>.of("Asia/Tokyo", "UTC")))
+    expect mia.entry(march(30)).may.change
     mia.client.send(Server.places.withdraw(Seen.of(mia.entry(march(30)).place)))
     expect mia.refusal(mia.booking(job("Rails", :d, 2, 6), march(30, :afternoon)))
       == "Places open four weeks ahead."

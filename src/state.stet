@@ -4,7 +4,7 @@ import server/members
 import server/private_rows { Private }
 import server/saved_state { Tx }
 import server/store
-import ../share/shifts { Shift }
+import ../share/shifts { Shift, Timing }
 import ../share/tower { Headcount, Shaft }
 import ../share/trades { Trade }
 import ./roles { Role }
@@ -59,6 +59,12 @@ pub fn State.headcount(self, shaft: Shaft) -> Headcount {
 }
 
 pub fn State.current_shift(self, now: Moment) -> Shift { shift_at(@time_zone, now) }
+
+// A half day that has had a booking stays open, even if the clock goes back and puts it too far ahead.
+pub fn State.timing(self, shift: Shift, now: Moment) -> Timing {
+  timing = shift.timing(@current_shift(now))
+  if timing is :too_far and @sheets.has(shift.number()) { :open } else { timing }
+}
 
 // The half days that haven't ended and have ever had a booking, in order.
 pub fn State.coming_shifts(self, now: Moment) -> List<Shift> {
