@@ -4,6 +4,7 @@ import ./account { joined, mailed_code, signed_in }
 import ./main { play }
 import ./people
 import ./reset
+import ./site_crew { Hand, job, the_foreman }
 
 // Returns someone whom the foreman has invited, and their account's id.
 pub fn invited(name: Str, trade: Trade = :electrician) -> (TestClient, Text) {
@@ -81,5 +82,17 @@ test "a second invitation corrects the trade that the first one gave" with scena
     }
 
     expect foreman.send(Server.people.list()).first_where(it => it.is_invited)?.trade == :welder
+  })
+}
+
+test "a screen that's out of date can't turn away someone who has been let in"
+    with scenarios, test_tabs {
+  play(() => {
+    (foreman, ann) = (the_foreman(), joined("Ann"))
+    (office, id) = (foreman.client.open_tab("/crew"), id_of(ann))
+    foreman.client.send(Server.people.set_trade(id, Seen<Trade?>.of(none), :mechanic))
+    Hand { client: ann, id }.book(job("Rails", :a, 2, 6))
+    office.click("Turn Ann away")
+    expect foreman.entries().size == 1 and office.has_text(css("body"), "changed since")
   })
 }
