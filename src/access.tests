@@ -3,6 +3,7 @@ import server/access_test { Customer }
 import server/scenarios { anonymous }
 import server/two_worlds
 import ../share/shifts { march }
+import ../share/trades { Trade }
 import ./account { joined, signed_in }
 import ./escorts
 import ./main { play }
@@ -40,6 +41,7 @@ fn set_up_users(name: Str) -> Customer {
 
   // This sends them a notice.
   foreman.send(user.booking(job("{name}'s doors", :a, 1, 1), march(2)))
+  leaving = Server.people.set_left(leaver_id, Seen.of(some(Trade.electrician)), true)
   Customer {
     people: [copy user.client],
     staff: [copy foreman],
@@ -48,7 +50,7 @@ fn set_up_users(name: Str) -> Customer {
       "/_calls/sample/*", "/_calls/site_setup/*",
     ],
     refused: [(signed_out, "/_calls/account/me"), (newcomer, only_for_the_crew)],
-    leavers: [(leaver, foreman.new_call(Server.people.set_left(leaver_id, true)))],
+    leavers: [(leaver, foreman.new_call(leaving))],
   }
 }
 

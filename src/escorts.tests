@@ -160,7 +160,7 @@ test "nobody goes on relying on someone who has left, or is no longer a mechanic
     mia.client.send(wes.escorting())
     the_foreman().client.send(
       each(
-        Server.people.set_left(mia.id, true),
+        Server.people.set_left(mia.id, Seen.of(some(Trade.mechanic)), true),
         Server.people.set_trade(mia.id, Seen.of(some(Trade.mechanic)), :apprentice),
       )
     )

@@ -114,8 +114,17 @@ export mutation set_role(staff: Staff, edit db: State, edit tx: Tx, id: Text, ro
 }
 
 // Someone who has left is signed out and can't sign in.
-export mutation set_left(staff: Staff, edit db: State, edit tx: Tx, id: Text, has_left: Bool) {
-  db.crew.put(id, Worker { ..find_worker(db, id), has_left })
+export mutation set_left(
+  staff: Staff,
+  edit db: State,
+  edit tx: Tx,
+  id: Text,
+  seen: Seen<Trade?>,
+  has_left: Bool,
+) {
+  worker = find_worker(db, id)
+  seen.check_unchanged(worker.trade)
+  db.crew.put(id, Worker { ..worker, has_left })
   if has_left {
     members.disable(edit tx, id, members.as_staff(staff), database)
     saving.withdraw_coming_places(edit db, tx, [id])

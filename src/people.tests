@@ -55,6 +55,14 @@ test "someone who joins has no trade until the foreman lets them in" with scenar
   })
 }
 
+test "the foreman turns a newcomer away" with scenarios, test_tabs {
+  play(() => {
+    ann = joined("Ann")
+    signed_in("foreman").open_tab("/crew").click("Turn Ann away")
+    expect ann.send(Server.account.me()) fails e and e.kind is :signed_out
+  })
+}
+
 test "nobody can make themselves a mechanic or a foreman" with scenarios {
   play(() => {
     (ann, id) = invited("Ann", :apprentice)
@@ -68,9 +76,10 @@ test "a foreman can take another off the site, but not themselves" with scenario
   play(() => {
     ((ann, ann_id), first) = (invited("Ann", :mechanic), signed_in("foreman"))
     first.send(Server.people.set_role(ann_id, :foreman))
-    ann.send(Server.people.set_left(id_of(first), true))
+    ann.send(Server.people.set_left(id_of(first), Seen.of(some(Trade.mechanic)), true))
     expect first.send(Server.people.list()) fails e and e.kind is :signed_out
-    expect ann.send(Server.people.set_left(ann_id, true)) fails e and e.kind is :forbidden
+    expect ann.send(Server.people.set_left(ann_id, Seen.of(some(Trade.mechanic)), true)) fails e
+      and e.kind is :forbidden
   })
 }
 

@@ -96,7 +96,7 @@ test "the clock can't reopen a place whose holder has left, or is no longer a me
     wait(3h)
     foreman.send(
       each(
-        Server.people.set_left(mia.id, true),
+        Server.people.set_left(mia.id, Seen.of(some(Trade.mechanic)), true),
         Server.people.set_trade(mia.id, Seen.of(some(Trade.mechanic)), :welder),
       )
     )

@@ -16,7 +16,7 @@ pub view LetInForm(person: Person) {
       type="button"
       class="ghost"
       aria-label="Turn {person.name} away"
-      on.click={await Server.people.set_left(person.id, true)}
+      on.click={await Server.people.set_left(person.id, @decision.seen, true)}
     >
       "Turn away"
     </button>

@@ -113,7 +113,7 @@ view PersonMenu(person: Person) {
     detail = "They'll be signed out, and lose their coming places."
     if not has_left
         or await dialog.confirm(question, detail, accept: "Take off", is_destructive: true) {
-      await Server.people.set_left(person.id, has_left)
+      await Server.people.set_left(person.id, @decision.seen, has_left)
     }
   }
 
