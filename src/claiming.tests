@@ -97,3 +97,18 @@ test "dragging over a shaft chooses its floors" with test_tabs {
     expect (tab.value("Shaft"), tab.value("From floor"), tab.value("Up to")) == ("b", "7", "11")
   })
 }
+
+test "saving a change doesn't bring back a place that has been withdrawn" with test_tabs {
+  play(() => {
+    (foreman, wes) = (the_foreman(), hire("Wes", :welder))
+    wes.book(job("Brackets", :a, 2, 6))
+    tab = foreman.client.open_tab("/")
+    tab.click(css(".note .trade-welder"))
+    tab.click("Change")
+    tab.type("Job", "Beams")
+    wes.withdraw()
+    wait(30s)
+    tab.press_in("Job", "enter")
+    expect wes.entries().is_empty() and tab.has_text(css("form"), "That place has been withdrawn.")
+  })
+}
