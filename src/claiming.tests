@@ -1,7 +1,9 @@
 // Claiming a place through the page.
 import test_tabs { BrowserTab, css }
 import server/scenarios { becomes_true, wait }
+import ../share/tower { Job }
 import ./main { play }
+import ./places
 import ./site_crew { Hand, hire, job, the_foreman }
 
 with scenarios
@@ -110,5 +112,31 @@ test "saving a change doesn't bring back a place that has been withdrawn" with t
     wait(30s)
     tab.press_in("Job", "enter")
     expect wes.entries().is_empty() and tab.has_text(css("form"), "That place has been withdrawn.")
+  })
+}
+
+test "whatever happens to a place while its form is open, the next press saves nothing"
+    with test_tabs {
+  set_time_limit(120s)
+  (rails, ropes) = (some(job("Rails", :a, 2, 6)), some(job("Ropes", :b, 1, 1)))
+  (at_first, meanwhile) = each<(Job?, Job?)>((none, rails), (rails, ropes), (rails, none))
+  play(() => {
+    (foreman, mia) = (the_foreman().client, hire("Mia", :mechanic))
+    if at_first is some(held) { mia.book(held) }
+    tab = begin_claim(mia, "1", "3")
+    foreman.send(match (at_first, meanwhile) {
+      (none, some(wanted)) => mia.booking(wanted)
+      (some(_), some(wanted)) => mia.moving(wanted)
+      (_, none) => Server.places.withdraw(mia.place())
+    })
+
+    has_caught_up = each(false, true)
+    if has_caught_up { wait(30s) }
+    tab.press_in("Job", "enter")
+    expect mia.entries().first()?.place.job == meanwhile
+    if has_caught_up {
+      tab.press_in("Job", "enter")
+      expect mia.entry().place.job == job("Doors", :d, 1, 3)
+    }
   })
 }
