@@ -45,11 +45,17 @@ view ClaimForm(
   live held = entries.find(shown, person_id)?.place.job
   live decision = calls.deciding_on(@held)
 
+  // The decision only guards a change, so this keeps one from turning into a claim unnoticed.
+  var is_meant_as_change = @held is not none
+
   fn submit(title: JobTitle) {
-    if @held is none {
-      await Server.places.book(shown.shift, person_id, span.job(title))
-    } else {
+    if @held is not none {
       await Server.places.change(shown.shift, person_id, @decision.seen, span.job(title))
+    } else if @is_meant_as_change {
+      @is_meant_as_change = false
+      fail calls.invalid("That place has been withdrawn. Press again to claim a new one.")
+    } else {
+      await Server.places.book(shown.shift, person_id, span.job(title))
     }
 
     @focus = :place(person_id)
