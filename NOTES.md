@@ -40,5 +40,5 @@ The roster, which binds the foreman too:
 - If a move takes someone outside their mechanic's floors, they go back to pencil.
 - The mechanic beside an overhead job can't stop accompanying it and stay beneath it. They can always withdraw.
 - Someone who is taken off the site, or stops being a mechanic, loses their coming places. Someone who becomes a mechanic keeps theirs as they were, pencil included, until they claim them again.
-- The sample crew can only be loaded while no coming place is claimed, and loading it resets the headcounts. They can't sign in.
+- The sample crew can only be loaded while no coming place is claimed, and no headcount is below its usual one. They can't sign in.
 - People get a notice when someone else changes their place. Only the latest for each half day is shown, until it's dismissed, that half day ends, or they change their own place or whom they accompany. Notices aren't mailed.

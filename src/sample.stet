@@ -3,6 +3,7 @@ import calls
 import server/backend { Staff, Tx }
 import server/store
 import ../share/shifts { Shift }
+import ../share/tower { Shaft }
 import ./safety
 import ./sample_plans { Extra }
 import ./saving
@@ -20,7 +21,12 @@ export mutation load(_: Staff, edit db: State, edit tx: Tx) {
     fail calls.invalid("People have claimed places already, and the sample needs an empty roster.")
   }
 
-  db.headcounts = Map()
+  if Shaft.all.first_where(shaft => db.headcount(shaft) < shaft.usual_headcount) is some(tight) {
+    fail calls.invalid(
+      "The sample needs a headcount of at least {tight.usual_headcount} in {tight.label}."
+    )
+  }
+
   for extra in Extra.all {
     db.crew.put(extra.id(), Worker { name: extra.full_name, trade: extra.trade })
   }

@@ -35,7 +35,7 @@ view SetupScreen() at "/site" in Shell {
     <section>
       <h2>"Sample crew"</h2>
       <p class="muted">
-        "Twelve invented people and five days of their work, at the usual headcounts. Clear them before the roster is used for real."
+        "Twelve invented people and five days of their work. Clear them before the roster is used for real."
       </p>
       <div class="row">
         if @has_sample {
