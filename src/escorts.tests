@@ -183,3 +183,16 @@ test "nobody is left relying on a mechanic who signs up just as they stop being 
     })
   })
 }
+
+test "a new mechanic whose place is still in pencil is told what will let them accompany" {
+  play(() => {
+    ((_, wes), abe) = (mia_and_wes(), hire("Abe", :apprentice))
+    abe.book(job("Helping", :a, 4, 6))
+    promotion = Server.people.set_trade(abe.id, Seen.of(some(Trade.apprentice)), :mechanic)
+    the_foreman().client.send(promotion)
+    expect abe.refusal(wes.escorting())
+      == "You claimed your own place before you were a mechanic. Withdraw it first."
+    abe.withdraw()
+    abe.client.send(wes.escorting())
+  })
+}
