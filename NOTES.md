@@ -39,6 +39,6 @@ The roster, which binds the foreman too:
 - A mechanic who has no place yet gets one beside the person they accompany, if there's room.
 - If a move takes someone outside their mechanic's floors, they go back to pencil.
 - The mechanic beside an overhead job can't stop accompanying it and stay beneath it. They can always withdraw.
-- Someone who is taken off the site, or stops being a mechanic, loses their coming places. Someone who becomes a mechanic keeps theirs as they were, pencil included, until they claim them again.
+- Someone who is taken off the site, or stops being a mechanic, loses their coming places. Someone who becomes a mechanic keeps theirs as they were, pencil included, until they withdraw and claim them again.
 - The sample crew can only be loaded while no coming place is claimed, and no headcount is below its usual one. They can't sign in.
 - People get a notice when someone else changes their place. Only the latest for each half day is shown, until it's dismissed, that half day ends, or they change their own place or whom they accompany. Notices aren't mailed.

@@ -38,9 +38,7 @@ fn check_can_reach(own: Booking, guest: Booking) {
   claim succeeds == (own.standing is :mechanic and own.job.covers(guest.job))
 
   if own.standing is not :mechanic {
-    fail calls.invalid(
-      "You claimed your own place before you were a mechanic. Claim it again first."
-    )
+    fail calls.invalid("You claimed your own place before you were a mechanic. Withdraw it first.")
   }
 
   if own.job.covers(guest.job) { return }
