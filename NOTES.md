@@ -12,7 +12,7 @@
 Who may see and do what:
 - A visitor, or someone who has joined and not been let in, sees nothing of the roster or the crew.
 - Everyone on the crew sees the whole roster, and can claim, change and withdraw their own places.
-- A mechanic can also accompany someone, and stop accompanying them.
+- A mechanic can also accompany someone, and stop accompanying them. Nobody else can sign them up.
 - Only the foreman can make, change or remove someone else's booking.
 - Only the foreman marks overhead work, sets headcounts and the site's clock, lets people in, and says what their trade is. Nobody else can make themselves a mechanic.
 - Only the foreman sees email addresses. A notice is only seen by the person it's for.

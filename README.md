@@ -20,6 +20,7 @@ These hold for every change that the server can make, and are also checked befor
 - A coming place always belongs to someone who is on site, and one that needs no escort belongs to someone who is still a mechanic.
 - Whoever is accompanied has their mechanic in the same shaft, on floors that include theirs.
 - A mechanic accompanies two people at most.
+- Nobody but the foreman can make a mechanic someone's escort without that mechanic signing up. That the foreman only does so for the sample is only tested.
 - When a mechanic's place goes, those who relied on it keep theirs, in pencil, unless they're taken off the site in the same change. A notice that names the mechanic is saved for each, apart from whoever made the change. Showing it is only tested.
 - A place that goes back to pencil names the mechanic that it had, and says truly whether they withdrew, stopped, or no longer have its floors.
 - Only the foreman can make, change or remove someone else's booking. All that anyone else can do to it is start or stop accompanying it.

@@ -71,6 +71,17 @@ fn is_left_alone(was: Booking, now: Booking, actor_id: Str) -> Bool {
   }
 }
 
+// Nobody becomes someone's escort except by their own act.
+pub fn has_willing_escorts(was: Sheet, now: Sheet, actor_id: Str) -> Bool {
+  every id, guest in now.bookings {
+    if guest.standing is :accompanied(by) {
+      by == actor_id or was.bookings.get(id)?.standing == guest.standing
+    } else {
+      true
+    }
+  }
+}
+
 // When a mechanic's place goes, those who relied on it keep theirs, unless they've left too.
 pub fn pencils_in_guests(site: State, was: Sheet, now: Sheet) -> Bool {
   every id, held in was.bookings {

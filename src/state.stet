@@ -60,7 +60,8 @@ pub fn State.headcount(self, shaft: Shaft) -> Headcount {
 
 pub fn State.current_shift(self, now: Moment) -> Shift { shift_at(@time_zone, now) }
 
-// A half day that has had a booking stays open, even if the clock goes back and puts it too far ahead.
+// A half day that has had a booking stays open, even if the clock goes back and puts it too far
+// ahead.
 pub fn State.timing(self, shift: Shift, now: Moment) -> Timing {
   timing = shift.timing(@current_shift(now))
   if timing is :too_far and @sheets.has(shift.number()) { :open } else { timing }
@@ -117,6 +118,17 @@ pub State is saved_state.Stored {
       is_foreman or only_own_booking,
     )
     proved require kept_bookings
+
+    // The foreman is let off, since the sample comes with its escorts.
+    only_willing = sheets.all_changes(before.sheets, (_, was, now) => {
+      safety.has_willing_escorts(was else Sheet {}, now else Sheet {}, tx.user_id)
+    })
+
+    kept_sign_ups = tx.keeps_rule(
+      "a mechanic only accompanies those they signed up for",
+      is_foreman or only_willing,
+    )
+    proved require kept_sign_ups
 
     same_marks = sheets.all_changes(before.sheets, (_, was, now) => {
       safety.leaves_marks_alone(was else Sheet {}, now else Sheet {})

@@ -334,6 +334,26 @@ test "a mechanic can sign up only themselves, and can't take over from another" 
   expect broken_from(before, "max", db => force(edit db, "eli", :accompanied("mia"))) == rule
 }
 
+test "nobody can confirm themselves by naming a mechanic who hasn't signed up" {
+  rule = "a mechanic only accompanies those they signed up for"
+  var before = escorted_state()
+  force(edit before, "max", :mechanic, work: job("Rails", :d, 0, 8))
+  before.headcounts[:d] = 6
+  expect broken_from(before, "wes", db => force(edit db, "wes", :accompanied("mia"))) == rule
+  expect broken_from(before, "eli", db => force(edit db, "eli", :accompanied("max"))) == rule
+
+  narrower = job("Rails", :d, 3, 4)
+  expect broken_from(
+    before,
+    "eli",
+    db => force(edit db, "eli", :accompanied("mia"), work: narrower),
+  ) is none
+
+  force(edit before, "eli", :pencilled(:escort_stopped("mia")))
+  expect broken_from(before, "eli", db => force(edit db, "eli", :accompanied("mia"))) == rule
+  expect broken_from(before, "mia", db => force(edit db, "eli", :accompanied("mia"))) is none
+}
+
 fn move_eli(edit db: State) {
   _ = db.sheets.update(2, saved => saved.change_job("eli", job("Rails", :a, 2, 5)))
 }
