@@ -1,12 +1,14 @@
 # Notes
 
 ## Open questions
+- **May anyone be confirmed on the floors of an overhead job? Settle this before the roster is used for real.** The brief says that nobody is ever confirmed beneath one, and there's one exception here. A mechanic and someone they accompany count as doing one job if they have exactly the same floors, since otherwise a welder's overhead job on several floors could never have an escort. But nothing checks that it *is* one job. With hoisting marked from the pit to floor 14, a drywaller can claim those floors to board the pit, and the hoisting mechanic can confirm them without the foreman. The alternatives are that the foreman approves each pair, or that there's no exception and the escort stays on the job's highest floor. Either needs a plan for the pairs that are already saved.
 - **What is beneath a job that spans several floors?** The safe reading is used: every floor below the job's *highest* one, in the same shaft and half day. Working level with its highest floor is allowed.
-- **May anyone work with the person who is overhead?** Otherwise a welder's overhead job could never have a mechanic beside it. So a mechanic and someone they accompany count as doing one job, and not as beneath each other, if they have exactly the same floors. That's the only exception.
 - **Does a pencilled place count toward the headcount?** It does here, so that finding a mechanic never costs someone their place. To leave room for one, the last place in a shaft with no mechanic is kept for a mechanic.
 - **Can a job be marked overhead above someone who's only pencilled in?** It can. They keep their place, are told, and can't be confirmed until one of the two moves.
 - **How far should a mark outlast its place?** Here it stays with its holder for that half day, so any place that they get next is marked too, even for other work, until the foreman clears it. It doesn't pass to anyone else: if a helper or another mechanic takes the job over, the foreman has to mark theirs.
-- **May setting the clock back reopen a half day that had ended?** It may, or a wrong clock would lock the crew out of a half day that they're still working. It's refused if that half day is over one of today's headcounts, or has a place whose holder has since left or stopped being a mechanic.
+- **May setting the clock back reopen a half day that had ended?** It may, or a wrong clock would lock the crew out of a half day that they're still working. It's refused if that half day is over one of today's headcounts, or has a place whose holder has since left or stopped being a mechanic. So a foreman can rewrite about the last day's roster, and nothing on it shows that.
+- **Should an ended half day show people as they were?** It shows today's names, trades and headcounts. So a mechanic who has since become a drywaller appears there as a drywaller who was confirmed alone. If the roster is to serve as a record, each place has to save those.
+- **Is one notice for each half day enough?** A later one replaces an unread one. If the foreman moves someone and then marks their job, they're only told of the mark, though the roster shows both.
 
 ## Rules that always hold
 Who may see and do what:
@@ -18,7 +20,7 @@ Who may see and do what:
 - Only the foreman sees email addresses. A notice is only seen by the person it's for.
 
 The roster, which binds the foreman too:
-- Nobody is ever confirmed beneath overhead work, whichever booking came first.
+- Nobody is ever confirmed beneath overhead work, whichever booking came first. The one exception is in the first open question.
 - Moving or withdrawing a marked job never clears the mark.
 - A refusal names the job in the way, and leaves every existing place alone.
 - A shaft never takes more people than its headcount, so two people can't both get the last place.

@@ -15,7 +15,7 @@ Start reading at src/state.stet and src/safety.stet, which have the rules, and s
 
 ## What's proved
 These hold for every change that the server can make, and are also checked before each is saved:
-- Nobody is confirmed beneath overhead work, apart from a mechanic and someone they accompany on exactly the same floors.
+- Nobody is confirmed beneath overhead work, apart from a mechanic and someone they accompany on exactly the same floors. Those two may be doing different jobs, many floors apart, which is the first question in NOTES.md.
 - No booking or move takes a shaft over its headcount. No headcount falls below what a coming half day has, and the clock can't reopen a half day that's over one.
 - A coming place always belongs to someone who is on site, and one that needs no escort belongs to someone who is still a mechanic.
 - Whoever is accompanied has their mechanic in the same shaft, on floors that include theirs.
@@ -26,14 +26,14 @@ These hold for every change that the server can make, and are also checked befor
 - Only the foreman can make, change or remove someone else's booking. All that anyone else can do to it is start or stop accompanying it.
 - Only the foreman sets or clears an overhead mark. Someone who withdraws a marked job keeps the mark for that half day, and their next place has it. That the foreman's own bookings and withdrawals leave marks alone is only tested.
 - Only the foreman sets headcounts and the clock, and gives out trades.
-- A half day that has ended by the site's clock can't be changed. The foreman can still reopen one by setting that clock back. Working out which have ended is only tested.
+- The places in a half day that has ended by the site's clock can't be changed, though they're shown with today's names, trades and headcounts. The foreman can still reopen one by setting that clock back. Working out which have ended is only tested.
 
 Those proofs stop here:
 - Which half days are coming, and each shaft's usual headcount, are worked out by the same code for the rules as for the routes. That code is only tested, as is who counts as the foreman. The machine's clock is trusted not to run backward.
 - The reason on a brand new pencilled place is only tested, since the sample starts one with a made-up reason.
 - Most rules judge a change, and let off a fault that was there already. On data that another release saved, a start only checks overhead work, that each mechanic is with their guests, and the limit of two.
 
-It's also proved that the last step of every booking, which saves the half day, refuses only if someone would be beneath overhead work or a shaft would go over its headcount. The search for overhead work finds two jobs that really clash. Taking a person off a half day sends just those who relied on them back to pencil, with the reason, and puts nobody beneath overhead work.
+It's also proved that a half day with a booking is never refused as too early or too late before it has ended, and that the last step of every booking, which saves the half day, refuses only if someone would be beneath overhead work or a shaft would go over its headcount. The search for overhead work finds two jobs that really clash. Taking a person off a half day sends just those who relied on them back to pencil, with the reason, and puts nobody beneath overhead work.
 
 Someone who isn't on site gets the same reply from the roster, the week and the list of coming places, whatever is booked. That proof, in src/privacy.stet, covers just those three queries, and not their timing.
 
@@ -41,7 +41,8 @@ Someone who isn't on site gets the same reply from the roster, the week and the 
 - A request is accepted whenever the rules allow it, and does what was asked. That's compared with a plain model over random steps in three half days, in which the foreman also changes headcounts, trades and other people's places.
 - Which job a refusal names, and how the roster and notices word the reason for a pencil. The model checks those too.
 - That the last place is kept for a mechanic, that closed floors can't be claimed in pencil, and that places open four weeks ahead.
-- Notices about anything but a mechanic's withdrawal.
+- Notices about anything but a mechanic's withdrawal, and that a notice lasts until there's other news for that person.
+- That the sample leaves the foreman's headcounts alone.
 - Races, stale screens, lost replies and a restart.
 - The rest of who can see what, including that no reply gives away an email address, or whether someone else still has a notice. Notices are private rows too.
 - Everything that the page shows. Dragging was tested with a mouse, and nothing was tried on a touch screen.

@@ -1,6 +1,7 @@
 import tasks
 import server/scenarios
 import ../share/shifts { march }
+import ./escorts
 import ./main { play }
 import ./places
 import ./site_crew { Hand, hire, job, the_foreman }
@@ -94,5 +95,17 @@ test "withdrawn overhead work can't come back above someone who has moved in mea
     max.book(job("Buffers", :a, 0, 0))
     expect mia.refusal(mia.booking(job("Hoisting", :a, 8, 10)))
       == "Max's “Buffers” (Shaft A, the pit) would be beneath overhead work: Mia's “Hoisting” (Shaft A, floors 8–10)."
+  })
+}
+
+// This is the worst that the exception for a pair permits. NOTES.md asks the owner about it.
+test "a guest on exactly an overhead job's floors is confirmed, whatever their own job is" {
+  play(() => {
+    (mia, dee) = (hire("Mia", :mechanic), hire("Dee", :drywaller))
+    mia.book(job("Hoisting", :a, 0, 14))
+    the_foreman().client.send(mia.marking())
+    dee.book(job("Boarding the pit", :a, 0, 14))
+    mia.client.send(dee.escorting())
+    expect dee.entry().is_confirmed
   })
 }
