@@ -2,12 +2,6 @@
 
 ## Open questions
 - **May anyone be confirmed on the floors of an overhead job? Settle this before the roster is used for real.** The brief says that nobody is ever confirmed beneath one, and there's one exception here. A mechanic and someone they accompany count as doing one job if they have exactly the same floors, since otherwise a welder's overhead job on several floors could never have an escort. But nothing checks that it *is* one job. With hoisting marked from the pit to floor 14, a drywaller can claim those floors to board the pit, and the hoisting mechanic can confirm them without the foreman. The alternatives are that the foreman approves each pair, or that there's no exception and the escort stays on the job's highest floor. Either needs a plan for the pairs that are already saved.
-- **What is beneath a job that spans several floors?** The safe reading is used: every floor below the job's *highest* one, in the same shaft and half day. Working level with its highest floor is allowed.
-- **Does a pencilled place count toward the headcount?** It does here, so that finding a mechanic never costs someone their place. To leave room for one, the last place in a shaft with no mechanic is kept for a mechanic.
-- **Can a job be marked overhead above someone who's only pencilled in?** It can. They keep their place, are told, and can't be confirmed until one of the two moves.
-- **How far should a mark outlast its place?** Here it stays with its holder for that half day, so any place that they get next is marked too, even for other work, until the foreman clears it. It doesn't pass to anyone else: if a helper or another mechanic takes the job over, the foreman has to mark theirs.
-- **May setting the clock back reopen a half day that had ended?** It may, or a wrong clock would lock the crew out of a half day that they're still working. It's refused if that half day is over one of today's headcounts, or has a place whose holder has since left or stopped being a mechanic. So a foreman can rewrite about the last day's roster, and nothing on it shows that.
-- **Should an ended half day show people as they were?** It shows today's names, trades and headcounts. So a mechanic who has since become a drywaller appears there as a drywaller who was confirmed alone. If the roster is to serve as a record, each place has to save those.
 - **Is one notice for each half day enough?** A later one replaces an unread one. If the foreman moves someone and then marks their job, they're only told of the mark, though the roster shows both.
 
 ## Rules that always hold
@@ -35,7 +29,13 @@ The roster, which binds the foreman too:
 ## Other rules
 - A morning is 07:00 to 12:00 and an afternoon is 12:30 to 17:00, on any day of the week, by the site's clock. That's UTC until the foreman sets it.
 - A half day can be claimed from four weeks ahead until it ends. Once it has had a booking, setting the clock back doesn't shut it again.
+- Setting the clock back may reopen a half day that had ended, if it still fits the site. It's refused if that half day is over one of today's headcounts, or has a place whose holder has since left or stopped being a mechanic.
+- An ended half day shows today's names, trades and headcounts.
 - A headcount is from 0, which shuts the shaft, to 6.
+- A pencilled place counts toward the headcount. The last place in a shaft with no mechanic is kept for a mechanic.
+- Beneath a job means below its highest floor, in the same shaft and half day. Working level with that floor is allowed.
+- A job can be marked above someone who's only pencilled in. They keep their place, are told, and can't be confirmed until one of the two moves.
+- A mark stays with its holder for that half day, so any place that they get next is marked too, until the foreman clears it. It passes to nobody else.
 - Overhead work closes the floors beneath it even while it's only pencilled in, and opens them when it's withdrawn. The roster then lists its holder as still marked.
 - Closed floors can't be claimed even in pencil, except to join a mechanic's overhead job on exactly its floors.
 - A mechanic who has no place yet gets one beside the person they accompany, if there's room.
