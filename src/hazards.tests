@@ -98,14 +98,28 @@ test "withdrawn overhead work can't come back above someone who has moved in mea
   })
 }
 
-// This is the worst that the exception for a pair permits. NOTES.md asks the owner about it.
-test "a guest on exactly an overhead job's floors is confirmed, whatever their own job is" {
+const boarding = job("Boarding the pit", :a, 0, 14)
+
+test "a drywaller can't claim the floors beneath hoisting, but can work from its highest" {
   play(() => {
-    (mia, dee) = (hire("Mia", :mechanic), hire("Dee", :drywaller))
+    (mia, dot) = (hire("Mia", :mechanic), hire("Dot", :drywaller))
     mia.book(job("Hoisting", :a, 0, 14))
     the_foreman().client.send(mia.marking())
-    dee.book(job("Boarding the pit", :a, 0, 14))
-    mia.client.send(dee.escorting())
-    expect dee.entry().is_confirmed
+    expect dot.refusal(dot.booking(boarding))
+      == "Those floors are closed by overhead work: Mia's “Hoisting” (Shaft A, pit to floor 14)."
+    dot.book(job("Boarding", :a, 14, 14))
+    mia.client.send(dot.escorting())
+    expect dot.entry().is_confirmed
+  })
+}
+
+test "hoisting can't be marked above a drywaller whom its own mechanic accompanies" {
+  play(() => {
+    (mia, dot) = (hire("Mia", :mechanic), hire("Dot", :drywaller))
+    mia.book(job("Hoisting", :a, 0, 14))
+    dot.book(boarding)
+    mia.client.send(dot.escorting())
+    expect the_foreman().refusal(mia.marking())
+      == "Dot's “Boarding the pit” (Shaft A, pit to floor 14) would be beneath overhead work: Mia's “Hoisting” (Shaft A, pit to floor 14)."
   })
 }
