@@ -172,10 +172,8 @@ fn dangers(turn: Turn, before: Seats, after: Seats) -> List<Objection> {
     has_arrived = not (before.get(who) is some(held) and has_same_floors(held, seat))
     for high in those_above(after, who, seat) {
       (beneath, above) = (job_of(after, who), job_of(after, high))
-      if turn.step is :go(_) and has_arrived and not could_join(after, who, seat) {
+      if turn.step is :go(_) and has_arrived {
         objections.push(["Those floors are closed by overhead work: {above}."])
-      } else if is_confirmed(seat) and turn.step is :stop_escort {
-        objections.push(["That would leave you beneath overhead work: {above}."])
       } else if is_confirmed(seat) {
         objections.push(["{beneath} would be beneath overhead work: {above}."])
       }
@@ -187,23 +185,11 @@ fn dangers(turn: Turn, before: Seats, after: Seats) -> List<Objection> {
 
 fn those_above(seats: Seats, who: Int, seat: Seat) -> List<Int> {
   overhead = inside(seats, seat.job.shaft).filter((other, above) => {
-    is_pair = seat.status == :beside(other) or above.status == :beside(who)
     is_higher = floors(above).any(high => floors(seat).any(low => low < high))
-    other != who
-      and above.is_overhead
-      and is_higher
-      and not (is_pair and has_same_floors(seat, above))
+    other != who and above.is_overhead and is_higher
   })
 
   overhead.keys()
-}
-
-// Whether a place is in pencil, and would be safe if one of the mechanics confirmed it.
-fn could_join(seats: Seats, who: Int, seat: Seat) -> Bool {
-  not is_confirmed(seat) and seats.any((by, escort) => {
-    escort.status is :alone
-      and those_above(seats, who, Seat { ..seat, status: :beside(by) }).is_empty()
-  })
 }
 
 fn is_confirmed(seat: Seat) -> Bool { seat.status is :alone | :beside(_) }

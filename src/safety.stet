@@ -14,16 +14,12 @@ pub fn has_nobody_beneath(judged: Sheet) -> Bool {
   }
 }
 
-// Whether something that's dropped from `high` could hit someone who isn't doing that job.
+// Whether something that's dropped from `high` could hit anyone but its own holder.
 pub fn is_exposed(low_id: Str, low: Booking, high_id: Str, high: Booking) -> Bool {
-  are_paired = (low.standing is :accompanied(low_escort) and low_escort == high_id)
-    or (high.standing is :accompanied(high_escort) and high_escort == low_id)
-  is_one_job = low_id == high_id
-    or (are_paired and low.job.lowest == high.job.lowest and low.job.highest == high.job.highest)
-  high.is_overhead
+  low_id != high_id
+    and high.is_overhead
     and high.job.shaft == low.job.shaft
     and high.job.highest > low.job.lowest
-    and not is_one_job
 }
 
 pub fn has_escorts_present(judged: Sheet) -> Bool {

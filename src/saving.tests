@@ -202,7 +202,6 @@ test "the random turns reach each refusal, and each reason for pencil" {
     "is kept for",
     "already has",
     "are closed",
-    "leave you beneath",
     "would be beneath",
     "withdrew",
     "stopped",

@@ -177,17 +177,11 @@ test "it makes no difference whether the overhead work or the place beneath it c
   }
 }
 
-test "only a mechanic and their own guest share an overhead job, on exactly its floors" {
-  rule = "nobody is confirmed beneath overhead work"
-  var before = escorted_state()
-  expect broken_from(before, "foreman", db => force(edit db, "mia", :mechanic, is_overhead: true))
-    is none
-
-  force(edit before, "eli", :accompanied("mia"), is_overhead: true)
-  wider = each(job("Rails", :d, 1, 5), job("Rails", :d, 2, 6))
-  expect broken_from(before, "mia", db => force(edit db, "mia", :mechanic, work: wider)) == rule
-  expect broken_from(before, "max", db => force(edit db, "max", :mechanic)) == rule
-  expect broken_from(before, "foreman", db => force(edit db, "wes", :accompanied("mia"))) == rule
+test "not even a mechanic and their own guest, on the same floors, are beneath one another" {
+  (id, standing) = each(("mia", Standing.mechanic), ("eli", Standing.accompanied("mia")))
+  broken =
+    broken_from(escorted_state(), "foreman", db => force(edit db, id, standing, is_overhead: true))
+  expect broken == "nobody is confirmed beneath overhead work"
 }
 
 test "whoever is accompanied has their mechanic with them" {
