@@ -1,7 +1,6 @@
 # Notes
 
 ## Open questions
-- **May anyone be confirmed on the floors of an overhead job? Settle this before the roster is used for real.** The brief says that nobody is ever confirmed beneath one, and there's one exception here. A mechanic and someone they accompany count as doing one job if they have exactly the same floors, since otherwise a welder's overhead job on several floors could never have an escort. But nothing checks that it *is* one job. With hoisting marked from the pit to floor 14, a drywaller can claim those floors to board the pit, and the hoisting mechanic can confirm them without the foreman. The alternatives are that the foreman approves each pair, or that there's no exception and the escort stays on the job's highest floor. Either needs a plan for the pairs that are already saved.
 - **Is one notice for each half day enough?** A later one replaces an unread one. If the foreman moves someone and then marks their job, they're only told of the mark, though the roster shows both.
 
 ## Rules that always hold
@@ -14,14 +13,14 @@ Who may see and do what:
 - Only the foreman sees email addresses. A notice is only seen by the person it's for.
 
 The roster, which binds the foreman too:
-- Nobody is ever confirmed beneath overhead work, whichever booking came first. The one exception is in the first open question.
+- Nobody is ever confirmed beneath overhead work, with no exception, whichever booking came first.
 - Moving or withdrawing a marked job never clears the mark.
 - A refusal names the job in the way, and leaves every existing place alone.
 - A shaft never takes more people than its headcount, so two people can't both get the last place.
 - A headcount never falls below what a coming half day already has.
 - Nobody has two places in the same half day.
 - A coming place belongs to someone who is on site. If they hold it as a mechanic, they still are one.
-- Apprentices and visiting trades are only confirmed while a mechanic accompanies them. That mechanic is in the same shaft, on floors that include all of theirs.
+- Apprentices and visiting trades are only confirmed while a mechanic accompanies them. That mechanic is in the same shaft, on floors that include all of theirs, or just the highest if theirs is overhead work.
 - A mechanic accompanies at most two people at once.
 - When a mechanic withdraws, those relying on them keep their places, go back to pencil, and see why.
 - A half day that has ended by the site's clock can't be changed.
@@ -37,10 +36,9 @@ The roster, which binds the foreman too:
 - A job can be marked above someone who's only pencilled in. They keep their place, are told, and can't be confirmed until one of the two moves.
 - A mark stays with its holder for that half day, so any place that they get next is marked too, until the foreman clears it. It passes to nobody else.
 - Overhead work closes the floors beneath it even while it's only pencilled in, and opens them when it's withdrawn. The roster then lists its holder as still marked.
-- Closed floors can't be claimed even in pencil, except to join a mechanic's overhead job on exactly its floors.
-- A mechanic who has no place yet gets one beside the person they accompany, if there's room.
-- If a move takes someone outside their mechanic's floors, they go back to pencil.
-- The mechanic beside an overhead job can't stop accompanying it and stay beneath it. They can always withdraw.
+- Every floor below an overhead job's highest is closed to everyone but its holder, and can't be claimed even in pencil. Helpers work from the highest floor.
+- A mechanic who has no place yet gets one beside the person they accompany, if there's room. Beside overhead work, that's on its highest floor alone. They keep it if they stop accompanying.
+- If a move, or clearing a mark, leaves someone outside their mechanic's floors, they go back to pencil and see why.
 - Someone who is taken off the site, or stops being a mechanic, loses their coming places. Someone who becomes a mechanic keeps theirs as they were, pencil included, until they withdraw and claim them again.
 - The sample crew can only be loaded while no coming place is claimed, and no headcount is below its usual one. They can't sign in.
 - People get a notice when someone else changes their place. Only the latest for each half day is shown, until it's dismissed, that half day ends, or they change their own place or whom they accompany. Notices aren't mailed.

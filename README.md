@@ -15,10 +15,10 @@ Start reading at src/state.stet and src/safety.stet, which have the rules, and s
 
 ## What's proved
 These hold for every change that the server can make, and are also checked before each is saved:
-- Nobody is confirmed beneath overhead work, apart from a mechanic and someone they accompany on exactly the same floors. Those two may be doing different jobs, many floors apart, which is the first question in NOTES.md.
+- Nobody is confirmed beneath someone else's overhead work, with no exception.
 - No booking or move takes a shaft over its headcount. No headcount falls below what a coming half day has, and the clock can't reopen a half day that's over one.
 - A coming place always belongs to someone who is on site, and one that needs no escort belongs to someone who is still a mechanic.
-- Whoever is accompanied has their mechanic in the same shaft, on floors that include theirs.
+- Whoever is accompanied has their mechanic in the same shaft, on floors that include theirs, or their highest if it's overhead work.
 - A mechanic accompanies two people at most.
 - Nobody but the foreman can make a mechanic someone's escort without that mechanic signing up. That the foreman only does so for the sample is only tested.
 - When a mechanic's place goes, those who relied on it keep theirs, in pencil, unless they're taken off the site in the same change. A notice that names the mechanic is saved for each, apart from whoever made the change. Showing it is only tested.

@@ -34,6 +34,13 @@ pub fn Job.reaches_beneath(self, other: Job) -> Bool {
 
 pub fn Job.has_same_floors(self, other: Job) -> Bool { @covers(other) and other.covers(self) }
 
+// The same job, without its floors below this one.
+pub fn Job.starting_at(self, floor: Floor) -> Job {
+  require @lowest <= floor <= @highest
+
+  Job { ..self, lowest: floor }
+}
+
 pub fn Job.floors_text(self) -> Text { floors_text(@lowest, @highest) }
 
 pub fn Job.place_text(self) -> Text { "{@shaft.label}, {@floors_text()}" }

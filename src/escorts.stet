@@ -3,7 +3,6 @@ import calls { Seen }
 import server/backend { Tx }
 import ../share/trades { escort_limit }
 import ./access
-import ./hazards
 import ./places { Place }
 import ./saving
 import ./sheet { Booking, Sheet }
@@ -35,21 +34,18 @@ fn check_needs_escort(db: State, guest_id: Str, guest: Booking) {
 }
 
 fn check_can_reach(own: Booking, guest: Booking) {
-  claim succeeds == (own.standing is :mechanic and own.job.covers(guest.job))
+  claim succeeds == (own.standing is :mechanic and own.job.covers(guest.escort_span()))
 
   if own.standing is not :mechanic {
     fail calls.invalid("You claimed your own place before you were a mechanic. Withdraw it first.")
   }
 
-  if own.job.covers(guest.job) { return }
+  needed = guest.escort_span()
+  if own.job.covers(needed) { return }
 
-  // The floors of an overhead job are closed, so a mechanic couldn't move onto them first.
-  cure = if guest.is_overhead {
-    "Withdraw it first"
-  } else {
-    "Change it to include {guest.job.place_text()}"
-  }
-
+  // The floors beneath an overhead job are closed, so a mechanic can't reach up from those.
+  verb = if guest.is_overhead { "start at" } else { "include" }
+  cure = "Change it to {verb} {needed.place_text()}"
   fail calls.invalid("Your own “{own.job.title}” ({own.job.place_text()}) is in the way. {cure}.")
 }
 
@@ -64,10 +60,5 @@ export mutation stop(edit db: State, edit tx: Tx, seen: Seen<Place>) {
   }
 
   proposed.stop_accompanying(person_id, tx.user_id)
-  if hazards.find(proposed) is some(hazard) {
-    above = wording.job_of(db, proposed, hazard.above)
-    fail calls.invalid("That would leave you beneath overhead work: {above}. Withdraw instead.")
-  }
-
   saving.save(edit db, tx, shift, proposed)
 }

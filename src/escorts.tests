@@ -2,7 +2,9 @@ import tasks
 import server/scenarios
 import ../share/trades { Trade }
 import ./main { play }
+import ./notices
 import ./people
+import ./places
 import ./site_crew { Hand, hire, job, the_foreman }
 
 with scenarios
@@ -113,30 +115,74 @@ test "a pencilled place stays beneath new overhead work, but can't be confirmed 
   })
 }
 
-test "an overhead job can have its own mechanic beside it, who can leave only by withdrawing" {
+// Mia is a mechanic with no place yet, and Wes has overhead work in pencil on floors 4 and 5.
+fn mia_and_wes_overhead() -> (Hand, Hand) {
+  wes = hire("Wes", :welder)
+  wes.book(job("Welding", :a, 4, 5))
+  the_foreman().client.send(wes.marking())
+  (hire("Mia", :mechanic), wes)
+}
+
+test "a mechanic accompanies overhead work from its highest floor, and can stop and stay there" {
   play(() => {
-    (mia, wes) = mia_and_wes()
-    the_foreman().client.send(wes.marking())
-    expect mia.refusal(mia.booking(job("Rails", :a, 4, 6))).contains("Wes's “Brackets”")
-    mia.book(job("Rails", :a, 6, 9))
-    expect mia.refusal(wes.escorting()).ends_with("is in the way. Withdraw it first.")
-    mia.withdraw()
+    (mia, wes) = mia_and_wes_overhead()
     mia.client.send(wes.escorting())
-    expect mia.refusal(Server.escorts.stop(wes.place())).ends_with("Withdraw instead.")
-    mia.withdraw()
+    duty = job("Escort duty", :a, 5, 5)
+    expect mia.entry().place.job == duty and wes.entry().is_confirmed
+    expect wes.refusal(wes.moving(job("Welding", :a, 6, 7)))
+      == "Mia's “Escort duty” (Shaft A, floor 5) would be beneath overhead work: Wes's “Welding” (Shaft A, floors 6–7)."
+    wes.client.send(wes.moving(job("Welding", :a, 2, 5)))
+    expect wes.entry().is_confirmed
+
+    mia.client.send(Server.escorts.stop(wes.place()))
+    expect mia.entry().place.job == duty and not wes.entry().is_confirmed
   })
 }
 
-test "an apprentice can join a mechanic's overhead job, on exactly its floors" {
+test "a mechanic who has a place is told where it has to start to accompany overhead work" {
+  play(() => {
+    (mia, wes) = mia_and_wes_overhead()
+    expect mia.refusal(mia.booking(job("Rails", :a, 4, 5))).contains("Wes's “Welding”")
+    mia.book(job("Rails", :a, 6, 9))
+    expect mia.refusal(wes.escorting())
+      == "Your own “Rails” (Shaft A, floors 6–9) is in the way. Change it to start at Shaft A, floor 5."
+    mia.client.send(mia.moving(job("Rails", :a, 5, 9)))
+    mia.client.send(wes.escorting())
+    expect wes.entry().is_confirmed
+  })
+}
+
+test "clearing a mark puts its holder in pencil unless their mechanic has all their floors" {
+  play(() => {
+    (mia, wes) = mia_and_wes_overhead()
+    mia.client.send(wes.escorting())
+    is_covered = each(false, true)
+    if is_covered { wes.client.send(wes.moving(job("Welding", :a, 5, 5))) }
+    the_foreman().client.send(Server.places.set_overhead(wes.place(), false))
+    expect wes.entry().is_confirmed == is_covered
+
+    cleared = "The foreman no longer counts your “Welding” as overhead work."
+    why = if is_covered {
+      ""
+    } else {
+      " Back in pencil, because Mia's floors no longer include these."
+    }
+
+    expect wes.client.send(Server.notices.mine()).map(it => it.text) == ["{cleared}{why}"]
+  })
+}
+
+test "an apprentice helps with a mechanic's overhead job from its highest floor, and no lower" {
   play(() => {
     (mia, abe) = (hire("Mia", :mechanic), hire("Abe", :apprentice))
     mia.book(job("Hoisting", :a, 8, 10))
     the_foreman().client.send(mia.marking())
-    expect abe.refusal(abe.booking(job("Helping", :a, 8, 9))).contains("Mia's “Hoisting”")
-    abe.book(job("Helping", :a, 8, 10))
-    expect hire("Max", :mechanic).refusal(abe.escorting()).contains("Mia's “Hoisting”")
+    beneath = each(job("Helping", :a, 8, 9), job("Helping", :a, 8, 10))
+    expect abe.refusal(abe.booking(beneath)).contains("Mia's “Hoisting”")
+    abe.book(job("Helping", :a, 10, 10))
     mia.client.send(abe.escorting())
     expect abe.entry().is_confirmed
+    expect abe.refusal(abe.moving(beneath)).contains("Mia's “Hoisting”")
   })
 }
 

@@ -46,20 +46,10 @@ pub fn work_above(among: Sheet, id: Str, booking: Booking) -> Text? {
 
   for other_id, other in among.bookings {
     if other_id == id or not other.is_overhead { continue }
-    is_pair = booking.relies_on(other_id) or other.relies_on(id)
-    if is_pair and booking.job.has_same_floors(other.job) { continue }
     if booking.job.reaches_beneath(other.job) { return other_id }
   }
 
   none
-}
-
-// Closed floors can't be claimed even in pencil. But someone can ask to join a mechanic's overhead
-// job, on exactly its floors, since that mechanic could confirm them.
-pub fn work_closing(among: Sheet, id: Str, booking: Booking) -> Text? {
-  above = try work_above(among, id, booking)
-  if booking.is_confirmed() or among.bookings.get(above)?.standing != :mechanic { return above }
-  work_above(among, id, Booking { ..booking, standing: :accompanied(above) })
 }
 
 // Nobody is kept in a shaft by this rule, since leaving never puts anyone beneath overhead work.

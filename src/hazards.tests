@@ -1,7 +1,6 @@
 import tasks
 import server/scenarios
 import ../share/shifts { march }
-import ./escorts
 import ./main { play }
 import ./places
 import ./site_crew { Hand, hire, job, the_foreman }

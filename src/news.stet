@@ -24,18 +24,20 @@ pub fn for_person(db: State, was: Sheet, now: Sheet, id: Str) -> Text? {
     return "The foreman changed your place to “{job.title}” ({job.place_text()}). {status}"
   }
 
-  if booking.standing != earlier.standing { return status }
   if booking.is_overhead != earlier.is_overhead {
     verb = if booking.is_overhead { "has marked" } else { "no longer counts" }
-    return "The foreman {verb} your “{job.title}” as overhead work."
+    marking = "The foreman {verb} your “{job.title}” as overhead work."
+    return if booking.standing == earlier.standing { marking } else { "{marking} {status}" }
   }
 
-  if hazards.work_closing(now, id, booking) is some(above) {
-    if hazards.work_closing(was, id, earlier) == above { return none }
+  if booking.standing != earlier.standing { return status }
+
+  if hazards.work_above(now, id, booking) is some(above) {
+    if hazards.work_above(was, id, earlier) == above { return none }
     return "Your place can't be confirmed beneath {wording.job_of(db, now, above)}."
   }
 
-  if hazards.work_closing(was, id, earlier) is not none {
+  if hazards.work_above(was, id, earlier) is not none {
     return "Your floors are open again. {status}"
   }
 
@@ -52,6 +54,7 @@ pub spec fn sent_back_by(was: Sheet, now: Sheet, id: Str) -> Text? {
   (held, kept) = (try was.bookings.get(id), try now.bookings.get(id))
   if held.is_confirmed()
       and kept.job == held.job
+      and kept.is_overhead == held.is_overhead
       and kept.standing is :pencilled(:escort_withdrew(by)) {
     by
   } else {

@@ -53,7 +53,7 @@ export mutation change(
 }
 
 fn check_floors_open(db: State, proposed: Sheet, person_id: Str) {
-  if hazards.work_closing(proposed, person_id, find_booking(proposed, person_id)) is some(above) {
+  if hazards.work_above(proposed, person_id, find_booking(proposed, person_id)) is some(above) {
     fail calls.invalid(
       "Those floors are closed by overhead work: {wording.job_of(db, proposed, above)}."
     )

@@ -100,7 +100,7 @@ fn Site.bar_to(self, turn: Turn) -> Text? {
   if guest.status is :beside(by) { return "p{by} is already accompanying p{who}." }
   own = try seats.get(sender)
   if own.status is not :alone { return "before you were a mechanic" }
-  if not includes(own, guest) { return "Your own {described(own.job)} is in the way." }
+  if not can_escort(own, guest) { return "Your own {described(own.job)} is in the way." }
   if seats.count((_, seat) => seat.status == :beside(sender)) == 2 { return "2 is the limit." }
   none
 }
@@ -119,7 +119,9 @@ fn Site.seats_after(self, turn: Turn) -> Seats {
       guest = seat_of(seats, who)
       seats[who] = Seat { ..guest, status: :beside(sender) }
       if not seats.has(sender) {
-        seats[sender] = Seat { job: Job { ..guest.job, title: "Escort duty" }, status: :alone }
+        lowest = if guest.is_overhead { guest.job.highest } else { guest.job.lowest }
+        duty = Job { ..guest.job, title: "Escort duty", lowest }
+        seats[sender] = Seat { job: duty, status: :alone }
       }
     }
     :stop_escort => seats[who] = Seat { ..seat_of(seats, who), status: :stopped(sender) }
@@ -132,7 +134,7 @@ fn Site.seats_after(self, turn: Turn) -> Seats {
   }
 
   for other, seat in copy seats {
-    if seat.status is :beside(by) and not includes(seat_of(seats, by), seat) {
+    if seat.status is :beside(by) and not can_escort(seat_of(seats, by), seat) {
       seats[other] = Seat { ..seat, status: :parted(by) }
     }
   }
@@ -206,6 +208,11 @@ fn floors(seat: Seat) -> List<Int> {
 
 fn includes(wide: Seat, narrow: Seat) -> Bool {
   wide.job.shaft == narrow.job.shaft and floors(narrow).all(floor => floors(wide).has(floor))
+}
+
+fn can_escort(escort: Seat, guest: Seat) -> Bool {
+  if not guest.is_overhead { return includes(escort, guest) }
+  escort.job.shaft == guest.job.shaft and floors(escort).has(guest.job.highest)
 }
 
 fn has_same_floors(one: Seat, other: Seat) -> Bool { includes(one, other) and includes(other, one) }

@@ -105,7 +105,7 @@ fn entries_of(db: State, pass: Pass, shift: Shift, timing: Timing) -> List<Entry
         none
       },
       guests: saved.guests_of(id).map(guest => db.name_of(guest)),
-      work_above: hazards.work_closing(saved, id, booking)
+      work_above: hazards.work_above(saved, id, booking)
         .map(above => wording.job_of(db, saved, above)),
       may: if timing is :open { access.permissions(pass, id, booking) } else { Permissions {} },
     })

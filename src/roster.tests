@@ -30,7 +30,7 @@ test "the cutaway names everyone from the top down, with what's open and closed"
       "Low-rise · 1 of 3 taken",
     ]
     expect tab.texts(css(".shaft-a .note strong"))
-      == ["Tom Brannigan", "1 open place", "Marta Kowal", "Priya Nair", "Closed below 9"]
+      == ["Tom Brannigan", "1 open place", "Priya Nair", "Marta Kowal", "Closed below 9"]
     expect tab.texts(css(".shaft-b .note small"))
       == ["Drywaller, 11–13", "Mechanic, 3–9", "Electrician, 4–6"]
     expect tab.texts(css(".note .open span"))
@@ -54,7 +54,7 @@ test "figures, spans and hatching are drawn on the right floors" with test_tabs 
     expect tab.attribute(css(".shaft-b .figure.trade-electrician"), "transform")
       == "translate(91 402)"
     expect tab.attribute(css(".shaft-a .figure.trade-apprentice"), "transform")
-      == "translate(91 258)"
+      == "translate(65 258)"
   })
 }
 

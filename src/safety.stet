@@ -34,9 +34,11 @@ pub fn has_escorts_present(judged: Sheet) -> Bool {
   }
 }
 
+// A mechanic has all of their guest's floors, or just the highest if that's overhead work.
 fn is_beside(escort: Booking, guest: Booking) -> Bool {
+  lowest_needed = if guest.is_overhead { guest.job.highest } else { guest.job.lowest }
   escort.job.shaft == guest.job.shaft
-    and escort.job.lowest <= guest.job.lowest
+    and escort.job.lowest <= lowest_needed
     and escort.job.highest >= guest.job.highest
 }
 

@@ -55,12 +55,12 @@ fn add(
 
 fn plan_rails(edit plan: Sheet) {
   add(edit plan, :marta, "Hoisting guide rails", (:a, 7, 9), is_overhead: true)
-  add(edit plan, :priya, "Bolting fishplates", (:a, 7, 9), beside(:marta))
+  add(edit plan, :priya, "Bolting fishplates", (:a, 9, 9), beside(:marta))
   add(edit plan, :tom, "Setting the governor", (:a, 13, 14))
   add(edit plan, :desmond, "Aligning rails", (:b, 3, 9))
   add(edit plan, :yusuf, "Shaft lighting", (:b, 4, 6), beside(:desmond))
   add(edit plan, :rosa, "Boarding shaft wall", (:b, 11, 13), waiting)
-  add(edit plan, :ruben, "Escort duty", (:c, 4, 5))
+  add(edit plan, :ruben, "Escort duty", (:c, 5, 5))
   add(edit plan, :hank, "Welding a beam", (:c, 4, 5), beside(:ruben), is_overhead: true)
   add(
     edit plan,
@@ -78,7 +78,7 @@ fn plan_doors(edit plan: Sheet) {
   add(edit plan, :lena, "Call button wiring", (:a, 3, 5), beside(:marta))
   add(edit plan, :tom, "Plumbing the shaft", (:a, 10, 14))
   add(edit plan, :desmond, "Lifting the machine", (:b, 12, 14), is_overhead: true)
-  add(edit plan, :cal, "Rigging", (:b, 12, 14), beside(:desmond))
+  add(edit plan, :cal, "Rigging", (:b, 14, 14), beside(:desmond))
   add(edit plan, :rosa, "Fire taping", (:d, 4, 7), waiting)
 }
 

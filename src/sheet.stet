@@ -20,6 +20,12 @@ pub fn Booking.relies_on(self, mechanic_id: Str) -> Bool {
   @standing is :accompanied(escort_id) and escort_id == mechanic_id
 }
 
+// What a mechanic's floors have to include to accompany this place. All but the highest floor of
+// overhead work is closed to them.
+pub fn Booking.escort_span(self) -> Job {
+  if @is_overhead { @job.starting_at(@job.highest) } else { @job }
+}
+
 pub data Sheet {
   // These are kept by their holder's id, so nobody can be in two places at once.
   bookings: Map<Text, Booking> = Map(),
@@ -57,12 +63,12 @@ pub fn Sheet.add(edit self, id: Str, trade: Trade, job: Job) {
   @bookings[id] = Booking { job, standing, is_overhead }
 }
 
-// A mechanic who has no place that half day is given one on the guest's floors.
+// A mechanic who has no place that half day is given one beside the guest.
 pub fn Sheet.accompany(edit self, guest_id: Str, mechanic_id: Str) {
   require @escort_count(mechanic_id) < escort_limit
   require @bookings.get(guest_id) is some(waiting) and not waiting.is_confirmed()
   require @bookings.get(guest_id) is some(waiting) and match @bookings.get(mechanic_id) {
-    some(own) => own.standing is :mechanic and own.job.covers(waiting.job)
+    some(own) => own.standing is :mechanic and own.job.covers(waiting.escort_span())
     none => true
   }
 
@@ -74,7 +80,7 @@ pub fn Sheet.accompany(edit self, guest_id: Str, mechanic_id: Str) {
   if not @bookings.has(mechanic_id) {
     is_overhead = @kept_marks.swap_remove(mechanic_id)
     @bookings[mechanic_id] = Booking {
-      job: Job { ..guest.job, title: "Escort duty" },
+      job: Job { ..guest.escort_span(), title: "Escort duty" },
       standing: :mechanic,
       is_overhead,
     }
@@ -93,13 +99,20 @@ pub fn Sheet.stop_accompanying(edit self, guest_id: Str, mechanic_id: Str) {
   }
 }
 
+// Without a mark, a guest needs their mechanic on all of their floors, and may go back to pencil.
 pub fn Sheet.mark(edit self, id: Str, is_overhead: Bool) {
   require @bookings.has(id)
   claim if safety.has_escorts_present(old self) { safety.has_escorts_present(self) }
   claim if safety.has_sound_escorts(old self) { safety.has_escorts_within_limit(self) }
 
   held = @bookings.get(id) else never
-  @bookings[id] = Booking { ..held, is_overhead }
+  @bookings[id] = @pencilled_if_apart(Booking { ..held, is_overhead })
+}
+
+fn Sheet.pencilled_if_apart(self, guest: Booking) -> Booking {
+  :accompanied(escort_id) = guest.standing else return guest
+  if @bookings.get(escort_id)?.job.covers(guest.escort_span()) == true { return guest }
+  Booking { ..guest, standing: :pencilled(:moved_apart(escort_id)) }
 }
 
 pub fn Sheet.withdraw(edit self, leaver_id: Str) {
@@ -140,16 +153,10 @@ pub fn Sheet.change_job(edit self, mover_id: Str, job: Job) {
     booking.standing is :pencilled(_) or (old @bookings).get(id)?.standing == booking.standing
   }
 
-  var mover = @bookings.get(mover_id) else return
-  mover.job = job
-  if mover.standing is :accompanied(escort_id)
-      and @bookings.get(escort_id)?.job.covers(job) != true {
-    mover.standing = :pencilled(:moved_apart(escort_id))
-  }
-
-  @bookings[mover_id] = mover
+  mover = @bookings.get(mover_id) else return
+  @bookings[mover_id] = @pencilled_if_apart(Booking { ..mover, job })
   for _, edit booking in @bookings {
-    if booking.relies_on(mover_id) and not job.covers(booking.job) {
+    if booking.relies_on(mover_id) and not job.covers(booking.escort_span()) {
       booking.standing = :pencilled(:moved_apart(mover_id))
     }
   }

@@ -207,6 +207,17 @@ test "a mechanic in another shaft, or on too few floors, isn't with them" {
     == "whoever is accompanied has their mechanic with them"
 }
 
+test "a mechanic is with overhead work if they have its highest floor, until the mark is cleared" {
+  rule = "whoever is accompanied has their mechanic with them"
+  var before = escorted_state()
+  force(edit before, "eli", :accompanied("mia"), is_overhead: true)
+  force(edit before, "mia", :mechanic, work: job("Rails", :d, 5, 5))
+  (wider, apart) = (job("Rails", :d, 5, 8), each(job("Rails", :d, 6, 8), job("Rails", :c, 5, 5)))
+  expect broken_from(before, "mia", db => force(edit db, "mia", :mechanic, work: wider)) is none
+  expect broken_from(before, "mia", db => force(edit db, "mia", :mechanic, work: apart)) == rule
+  expect broken_from(before, "foreman", db => force(edit db, "eli", :accompanied("mia"))) == rule
+}
+
 test "when a mechanic withdraws, their guest keeps the same place, in pencil" {
   rule = "when a mechanic withdraws, their guests go back to pencil"
   before = escorted_state()
