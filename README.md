@@ -54,6 +54,9 @@ The page uses the starter's look, data_table, dialog, toasts, tabs, menus, toolt
 - range_slider, since two lists name exact floors, and floors don't run from left to right.
 - shortcuts, since there are few commands, and the crew are mostly on phones.
 
+## Data from an earlier release
+Earlier releases let a mechanic and their guest share all the floors of an overhead job. That data still opens. In each such pair, in ended half days too, whoever is beneath is moved up to the job's highest floor, and keeps their title, escort and guests. **They get no notice,** so tell the crew to look at the roster. Pencilled places aren't moved. Going back to an earlier release takes a backup from before the upgrade.
+
 ## Putting it online
 Stet's pages are experimental, and `stet doc KNOWN.pages` lists their known bugs.
 

@@ -3,8 +3,8 @@ import test_tabs
 import server/scenarios
 import ./account { joined }  // so that stet eval has it
 
-// Starts the server and runs a scene.
-pub fn play(scene: fn()) {
+// Starts the server, on a disk that has these files, and runs a scene.
+pub fn play(files: [(Str, [u8])] = [], scene: fn()) {
   settings: [Str] = [
     "ADMIN_EMAIL=foreman@example.com",
     "ADMIN_PASSWORD=a-password",
@@ -13,7 +13,7 @@ pub fn play(scene: fn()) {
     "SITE_URL=https://app.example",
   ]
 
-  scenarios.run(main, settings: settings, scene)
+  scenarios.run(main, settings: settings, files: files, scene)
 }
 
 test "the server starts with no settings and no data" with scenarios, test_tabs {

@@ -22,6 +22,17 @@ pub fn is_exposed(low_id: Str, low: Booking, high_id: Str, high: Booking) -> Boo
     and high.job.highest > low.job.lowest
 }
 
+// The place now starts at this floor, and is otherwise as it was.
+pub fn is_moved_up(was: Booking, now: Booking, floor: Int) -> Bool {
+  was.job.lowest < floor
+    and now.job.lowest == floor
+    and now.job.highest == was.job.highest
+    and now.job.shaft == was.job.shaft
+    and now.job.title == was.job.title
+    and now.standing == was.standing
+    and now.is_overhead == was.is_overhead
+}
+
 pub fn has_escorts_present(judged: Sheet) -> Bool {
   every _, guest in judged.bookings {
     if guest.standing is :accompanied(escort_id) {

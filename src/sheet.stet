@@ -1,6 +1,8 @@
 // One half day's bookings.
+import server/store
 import ../share/tower { Job, Shaft }
 import ../share/trades { Trade, escort_limit }
+import ./old_sheets { SheetV1 }
 import ./safety
 
 // Why someone has no mechanic with them. The ids are of the mechanic that they had.
@@ -33,6 +35,11 @@ pub data Sheet {
   // The ids of those whose overhead work was withdrawn. Their next place takes up the mark, or
   // withdrawing would be a way to clear it.
   kept_marks: Set<Text> = Set(),
+}
+
+pub Sheet is store.Row {
+  version = 2
+  fn upgrade(take old: SheetV1) -> Sheet { old_sheets.upgrade(old) }
 }
 
 pub fn Sheet.count_in(self, shaft: Shaft) -> Int {

@@ -1,0 +1,94 @@
+import time { Date }
+import server/scenarios { anonymous, checkpoint }
+import ../share/shifts { Shift }
+import ./account { mailed_code }
+import ./main { play }
+import ./reset
+import ./sheet { Standing }
+import ./site_crew { Hand, job, the_foreman }
+
+// The last build with SheetV1 saved these, after its foreman had loaded the sample on the afternoon
+// of January 8, 2027.
+const state_0: [u8] = embed "../test/first_version/state.0"
+const state_1: [u8] = embed "../test/first_version/state.1"
+const state_end: [u8] = embed "../test/first_version/state.end"
+
+// A scene can't check a password that a real server hashed.
+fn foreman_with_new_password() -> Hand {
+  since = checkpoint()
+  anonymous().send(Server.reset.send_link("foreman@example.com"))
+  anonymous().send(Server.reset.set_password(mailed_code("foreman", since), "a-password"))
+  the_foreman()
+}
+
+fn lines(viewer: Hand, shift: Shift) -> List<Text> {
+  viewer.entries(shift).map(entry => {
+    (work, mark) = (entry.place.job, if entry.place.is_overhead { ", overhead" } else { "" })
+    "{entry.name}: {work.title}, {work.place_text()}{mark}. {entry.status}"
+  })
+}
+
+test "an earlier build's sample opens with its pairs moved up, though it has ended" with scenarios {
+  play(
+    files: [("data/state.0", state_0), ("data/state.1", state_1), ("data/state.end", state_end)],
+    () => {
+      foreman = foreman_with_new_password()
+      day = Date.parse("2027-01-08") else panic("that's a date")
+      first = Shift { day, half: :afternoon }
+      for index in 0..10 {
+        shift = Shift.from_number(first.number() + index) else panic("that's a half day")
+        expect lines(foreman, shift) == match index % 3 {
+          0 => rails
+          1 => doors
+          else => ropes
+        }
+      }
+    },
+  )
+}
+
+const rails: List<Text> = [
+  "Tom Brannigan: Setting the governor, Shaft A, floors 13–14. Confirmed.",
+  "Priya Nair: Bolting fishplates, Shaft A, floor 9. Confirmed, with Marta Kowal accompanying.",
+  "Marta Kowal: Hoisting guide rails, Shaft A, floors 7–9, overhead. Confirmed.",
+  "Rosa Quintero: Boarding shaft wall, Shaft B, floors 11–13. Pencilled in until a mechanic signs up.",
+  "Desmond Achebe: Aligning rails, Shaft B, floors 3–9. Confirmed.",
+  "Yusuf Demir: Shaft lighting, Shaft B, floors 4–6. Confirmed, with Desmond Achebe accompanying.",
+  "Owen Tuilagi: Sprinkler head, Shaft C, floors 11–12. Back in pencil, because Ingrid Voss withdrew.",
+  "Rubén Salas: Escort duty, Shaft C, floor 5. Confirmed.",
+  "Hank Dubois: Welding a beam, Shaft C, floors 4–5, overhead. Confirmed, with Rubén Salas accompanying.",
+  "Ingrid Voss: Pit buffers, Shaft D, pit to floor 1. Confirmed.",
+]
+
+const doors: List<Text> = [
+  "Tom Brannigan: Plumbing the shaft, Shaft A, floors 10–14. Confirmed.",
+  "Lena Park: Call button wiring, Shaft A, floors 3–5. Confirmed, with Marta Kowal accompanying.",
+  "Marta Kowal: Landing doors, Shaft A, floors 1–5. Confirmed.",
+  "Priya Nair: Grouting sills, Shaft A, floors 1–2. Confirmed, with Marta Kowal accompanying.",
+  "Cal Whitlock: Rigging, Shaft B, floor 14. Confirmed, with Desmond Achebe accompanying.",
+  "Desmond Achebe: Lifting the machine, Shaft B, floors 12–14, overhead. Confirmed.",
+  "Rosa Quintero: Fire taping, Shaft D, floors 4–7. Pencilled in until a mechanic signs up.",
+]
+
+const ropes: List<Text> = [
+  "Yusuf Demir: Sump pump feed, Shaft B, pit to floor 1. Pencilled in until a mechanic signs up.",
+  "Rubén Salas: Rail brackets, Shaft C, floors 6–10. Confirmed.",
+  "Cal Whitlock: Drilling anchors, Shaft C, floors 7–8. Confirmed, with Rubén Salas accompanying.",
+  "Ingrid Voss: Roping the car, Shaft D, floors 5–7, overhead. Confirmed.",
+]
+
+test "if both of a pair were marked, both move up, and someone in pencil beside them stays" {
+  on_seven_to_nine = job("Hoisting", :a, 7, 9)
+  var saved = SheetV1 { kept_marks: Set.of<Text>(["max"]) }
+  saved.bookings["mia"] = Booking { job: on_seven_to_nine, standing: :mechanic, is_overhead: true }
+  saved.bookings["wes"] = Booking {
+    job: on_seven_to_nine,
+    standing: :accompanied("mia"),
+    is_overhead: true,
+  }
+
+  saved.bookings["dot"] = Booking { job: on_seven_to_nine, standing: :pencilled(:no_escort_yet) }
+  upgraded = upgrade(saved)
+  expect upgraded.bookings.values().map(it => it.job.lowest) == [9, 9, 7]
+  expect upgraded.kept_marks.has("max")
+}

@@ -1,0 +1,2 @@
+
+1002237290 22078 8 2 4959
