@@ -14,6 +14,7 @@ Who may see and do what:
 
 The roster, which binds the foreman too:
 - Nobody is ever confirmed beneath overhead work, with no exception, whichever booking came first.
+- Moving people up and marking a job happens whole or not at all. Only the foreman can do it, and it moves only those he was shown.
 - Moving or withdrawing a marked job never clears the mark.
 - A refusal names the job in the way, and leaves every existing place alone.
 - A shaft never takes more people than its headcount, so two people can't both get the last place.
@@ -34,6 +35,9 @@ The roster, which binds the foreman too:
 - A pencilled place counts toward the headcount. The last place in a shaft with no mechanic is kept for a mechanic.
 - Beneath a job means below its highest floor, in the same shaft and half day. Working level with that floor is allowed.
 - A job can be marked above someone who's only pencilled in. They keep their place, are told, and can't be confirmed until one of the two moves.
+- A mark above someone confirmed is refused. If everyone confirmed beneath has the job's highest floor, the foreman is offered one step that moves them up and marks it, and the offer names each with their new floors. Otherwise there's no offer, and the refusal names a job that lacks that floor.
+- Moving up makes a place start at that floor. It keeps its top floor, title, escort and guests, and its holder gets a notice, unless that's the foreman who accepted. Pencilled places aren't moved.
+- Accepting an offer saves nothing, and says why, if someone else has been confirmed beneath, or if the job or a place in the offer has changed. That includes its title, its mark and who accompanies it.
 - A mark stays with its holder for that half day, so any place that they get next is marked too, until the foreman clears it. It passes to nobody else.
 - Overhead work closes the floors beneath it even while it's only pencilled in, and opens them when it's withdrawn. The roster then lists its holder as still marked.
 - Every floor below an overhead job's highest is closed to everyone but its holder, and can't be claimed even in pencil. Helpers work from the highest floor.

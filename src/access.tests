@@ -47,7 +47,7 @@ fn set_up_users(name: Str) -> Customer {
     staff: [copy foreman],
     staff_only: [
       "/_calls/people/*", "/_calls/places/set_overhead", "/_calls/places/clear_kept_mark",
-      "/_calls/sample/*", "/_calls/site_setup/*",
+      "/_calls/moving_up/*", "/_calls/sample/*", "/_calls/site_setup/*",
     ],
     refused: [(signed_out, "/_calls/account/me"), (newcomer, only_for_the_crew)],
     leavers: [(leaver, foreman.new_call(leaving))],

@@ -1,4 +1,5 @@
 // Finds who would be working above whom.
+import ../share/tower { Job }
 import ./safety
 import ./sheet { Booking, Sheet }
 
@@ -47,6 +48,22 @@ pub fn work_above(among: Sheet, id: Str, booking: Booking) -> Text? {
   for other_id, other in among.bookings {
     if other_id == id or not other.is_overhead { continue }
     if booking.job.reaches_beneath(other.job) { return other_id }
+  }
+
+  none
+}
+
+// The places that are in the way of marking this person's job.
+pub fn confirmed_beneath(among: Sheet, holder_id: Str, job: Job) -> Map<Text, Booking> {
+  among.bookings.filter((id, low) => {
+    id != holder_id and low.is_confirmed() and low.job.reaches_beneath(job)
+  })
+}
+
+// Returns one of those who can't be moved up, since they lack the job's highest floor.
+pub fn stuck_beneath(among: Sheet, holder_id: Str, job: Job) -> Text? {
+  for id, low in confirmed_beneath(among, holder_id, job) {
+    if low.job.highest < job.highest { return id }
   }
 
   none

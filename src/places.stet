@@ -87,8 +87,15 @@ export mutation set_overhead(
   Place { shift, person_id, .. } = seen.value
   var proposed = saving.open_sheet(db, tx.now, shift)
   _ = as_seen(proposed, seen)
+  if is_overhead { check_none_stuck(db, proposed, person_id) }
   proposed.mark(person_id, is_overhead)
   saving.save(edit db, tx, shift, proposed)
+}
+
+// Saving would refuse the mark too, but might name someone whom the foreman could just move up.
+pub fn check_none_stuck(db: State, saved: Sheet, holder_id: Str) {
+  stuck = hazards.stuck_beneath(saved, holder_id, find_booking(saved, holder_id).job) else return
+  fail calls.invalid(wording.clash(db, saved, stuck, holder_id))
 }
 
 // Clears the mark that someone has kept since their overhead work was withdrawn.

@@ -61,9 +61,7 @@ fn check_nobody_beneath(db: State, proposed: Sheet) {
   claim succeeds == safety.has_nobody_beneath(proposed)
 
   hazard = hazards.find(proposed) else return
-  beneath = wording.job_of(db, proposed, hazard.beneath)
-  above = wording.job_of(db, proposed, hazard.above)
-  fail calls.invalid("{beneath} would be beneath overhead work: {above}.")
+  fail calls.invalid(wording.clash(db, proposed, hazard.beneath, hazard.above))
 }
 
 fn check_headcounts(db: State, saved: Sheet, proposed: Sheet) {

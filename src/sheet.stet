@@ -122,6 +122,26 @@ fn Sheet.pencilled_if_apart(self, guest: Booking) -> Booking {
   Booking { ..guest, standing: :pencilled(:moved_apart(escort_id)) }
 }
 
+// Everyone who is confirmed beneath the job has to have its highest floor, and then starts there.
+pub fn Sheet.move_up_and_mark(edit self, holder_id: Str) {
+  require @bookings.get(holder_id) is some(high) and every _, low in @bookings {
+    not low.is_confirmed() or not low.job.reaches_beneath(high.job) or low.job.highest >= high.job.highest
+  }
+
+  claim if safety.has_nobody_beneath(old self) { safety.has_nobody_beneath(self) }
+  claim if safety.has_escorts_present(old self) { safety.has_escorts_present(self) }
+  claim if safety.has_sound_escorts(old self) { safety.has_escorts_within_limit(self) }
+
+  overhead = copy (@bookings.get(holder_id) else never).job
+  for id, edit booking in @bookings {
+    if id == holder_id {
+      booking.is_overhead = true
+    } else if booking.is_confirmed() and booking.job.reaches_beneath(overhead) {
+      booking.job = booking.job.starting_at(overhead.highest)
+    }
+  }
+}
+
 pub fn Sheet.withdraw(edit self, leaver_id: Str) {
   // Those who relied on the leaver go back to pencil, with the reason, and nothing else changes.
   claim every id: Text {

@@ -10,6 +10,10 @@ pub fn job_of(db: State, among: Sheet, id: Str) -> Text {
   "{db.name_of(id)}'s “{job.title}” ({job.place_text()})"
 }
 
+pub fn clash(db: State, among: Sheet, low_id: Str, high_id: Str) -> Text {
+  "{job_of(db, among, low_id)} would be beneath overhead work: {job_of(db, among, high_id)}."
+}
+
 pub fn full_shaft(db: State, saved: Sheet, shaft: Shaft) -> Text {
   headcount = db.headcount(shaft)
   if headcount == 0 { return "The foreman has shut {shaft.label}." }
