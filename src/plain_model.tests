@@ -23,6 +23,7 @@ pub type Step =
   | go(Job)
   | leave
   | flip_mark
+  | move_up_and_mark
   | start_escort
   | stop_escort
   | flip_trade
@@ -52,17 +53,28 @@ pub fn Site.attempt(edit self, turn: Turn) -> List<Objection> {
     :set_headcount(shaft, headcount) => return @set_headcount(shaft, headcount)
     else => {
       if @bar_to(turn) is some(reason) { return [[reason]] }
+      stuck = those_stuck(turn, @halves[turn.half])
+      if not stuck.is_empty() { return stuck }
       after = @seats_after(turn)
       objections = @crowding(turn, after) + dangers(turn, @halves[turn.half], after)
       if not objections.is_empty() { return objections }
       @halves[turn.half] = after
-      if turn.step is :flip_mark and not @marked.swap_remove((turn.half, turn.who)) {
+      if turn.step is :flip_mark | :move_up_and_mark and not @marked.swap_remove((turn.half, turn.who)) {
         @marked.add((turn.half, turn.who))
       }
     }
   }
 
   []
+}
+
+// Whom the foreman is offered to move up in order to mark this person's job, and where to.
+pub fn Site.offer(self, half: Int, who: Int) -> List<Text> {
+  var trial = copy self
+  turn = Turn { sender: foreman, who, half, step: :move_up_and_mark }
+  _ = trial.attempt(turn)
+  moved = trial.halves[half].filter((other, seat) => seat.job != seat_of(@halves[half], other).job)
+  moved.map((other, seat) => "p{other}, {seat.job.floors_text()}")
 }
 
 fn Site.flip_trade(edit self, who: Int) {
@@ -115,6 +127,15 @@ fn Site.seats_after(self, turn: Turn) -> Seats {
     }
     :leave => unseat(edit seats, who)
     :flip_mark => {}
+    :move_up_and_mark => {
+      work = copy seat_of(seats, who).job
+      for other, edit seat in seats {
+        has_that_floor = seat.job.shaft == work.shaft and floors(seat).has(work.highest)
+        if other != who and is_confirmed(seat) and has_that_floor {
+          seat.job = Job { ..seat.job, lowest: work.highest }
+        }
+      }
+    }
     :start_escort => {
       guest = seat_of(seats, who)
       seats[who] = Seat { ..guest, status: :beside(sender) }
@@ -130,7 +151,7 @@ fn Site.seats_after(self, turn: Turn) -> Seats {
 
   // However someone came by a place, the foreman's last word says whether it's overhead work.
   for other, edit seat in seats {
-    seat.is_overhead = @marked.has((half, other)) != (step is :flip_mark and other == who)
+    seat.is_overhead = @marked.has((half, other)) != (step is :flip_mark | :move_up_and_mark and other == who)
   }
 
   for other, seat in copy seats {
@@ -166,6 +187,18 @@ fn Site.crowding(self, turn: Turn, after: Seats) -> List<Objection> {
   }
 
   objections
+}
+
+// If someone confirmed beneath a job lacks its highest floor, marking it has to name one of those.
+fn those_stuck(turn: Turn, seats: Seats) -> List<Objection> {
+  if turn.step is not :flip_mark | :move_up_and_mark { return [] }
+  work = seat_of(seats, turn.who).job
+  stuck = inside(seats, work.shaft).filter((_, seat) => {
+    is_confirmed(seat) and floors(seat).all(floor => floor < work.highest)
+  })
+
+  above = job_of(seats, turn.who)
+  stuck.keys().map(low => ["{job_of(seats, low)} would be beneath overhead work: {above}."])
 }
 
 fn dangers(turn: Turn, before: Seats, after: Seats) -> List<Objection> {

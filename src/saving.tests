@@ -3,12 +3,13 @@
 // names, who is where, and why anyone is in pencil.
 import calls { Edit, Seen }
 import random
-import server/scenarios { wait }
+import server/scenarios { TestClient, wait }
 import ../share/shifts { march }
 import ../share/tower { Floor, Headcount }
 import ../share/trades { Trade }
 import ./escorts
 import ./main { play }
+import ./moving_up { Offer }
 import ./notices { Notice }
 import ./people
 import ./places { Place }
@@ -49,6 +50,7 @@ fn turns_for(seed: Int) -> List<Turn> {
       4 | 5 => (foreman, :set_headcount(shafts[dice.below(3)], headcount))
       _ if not site.halves[half].has(who) => (changer, going)
       6..=9 => (changer, :leave)
+      10 | 11 if not site.offer(half, who).is_empty() => (foreman, :move_up_and_mark)
       10..=13 => (foreman, :flip_mark)
       14..=20 if site.halves[half].get(who)?.status is some(:beside(by)) => (by, :stop_escort)
       14..=16 | 21 => (mechanic, :stop_escort)
@@ -86,12 +88,25 @@ fn send(crew: [Hand], site: Site, turn: Turn) {
     (:go(wanted), some(place)) =>
       client.send(Server.places.change(shift, id, Seen.of(some(place.job)), wanted))
     (:leave, some(place)) => client.send(Server.places.withdraw(Seen.of(place)))
-    (:flip_mark, some(place)) =>
+    (:flip_mark, some(place)) => {
+      if turn.half >= site.first_open { _ = checked_offer(client, site, turn, place) }
       client.send(Server.places.set_overhead(Seen.of(place), not place.is_overhead))
+    }
+    (:move_up_and_mark, some(place)) => {
+      shown = checked_offer(client, site, turn, place) else panic("this step needs an offer")
+      client.send(Server.moving_up.accept(shown))
+    }
     (:start_escort, some(place)) => client.send(Server.escorts.accompany(Seen.of(place)))
     (:stop_escort, some(place)) => client.send(Server.escorts.stop(Seen.of(place)))
     (_, none) => panic("this step needs a place")
   }
+}
+
+fn checked_offer(client: TestClient, site: Site, turn: Turn, place: Place) -> Offer? {
+  offer = client.send(Server.moving_up.offer(place))
+  listed = offer.map(it => it.moves.map(move => "{move.name}, {move.new_floors}")) else []
+  expect listed.sorted() == site.offer(turn.half, turn.who).sorted()
+  offer
 }
 
 fn refusal_of(crew: [Hand], site: Site, turn: Turn) -> Text? {
@@ -176,12 +191,16 @@ test "the server agrees with a plain model, step by step" with scenarios {
 }
 
 // Otherwise a change to the dice could leave the test above with nothing hard to compare.
-test "the random turns reach each refusal, and each reason for pencil" {
+test "the random turns reach each refusal, each reason for pencil, and moving up" {
   var reached = Set<Text>()
   for seed in 0..seed_count {
     var site = Site {}
     for count, turn in turns_for(seed) {
       if count == noon { site.first_open = 1 }
+      if turn.step is :move_up_and_mark {
+        reached.add("{site.offer(turn.half, turn.who).size} moved up")
+      }
+
       if site.attempt(turn) is [only] { reached.add(only[0]) }
       for _, seat in site.halves[turn.half] { reached.add(seat.status.text()) }
     }
@@ -206,6 +225,8 @@ test "the random turns reach each refusal, and each reason for pencil" {
     "withdrew",
     "stopped",
     "no longer include",
+    "1 moved up",
+    "2 moved up",
   ]
 
   expect wanted.filter(words => not reached.any(text => text.contains(words))) == []
