@@ -58,6 +58,7 @@ test "the foreman is told who is beneath, moves them, and marks the job" with te
     tab = look_at_wes(the_foreman())
     tab.click("Mark overhead")
     expect tab.has_text(css("body"), "Max's “Buffers” (Shaft A, the pit) would be beneath")
+    expect not tab.is_visible("Move up and mark")
 
     tab.click(css(".note .trade-mechanic"))
     tab.click("Change")
@@ -69,6 +70,69 @@ test "the foreman is told who is beneath, moves them, and marks the job" with te
     expect tab.is_visible("Closed below 6")
     tab.click("Clear overhead mark")
     expect not tab.is_visible("Closed below 6")
+  })
+}
+
+// Max is on floors 4 to 8 and Meg on 5 and 6, and the foreman has just tried to mark Wes's job.
+fn offer_on_screen() -> (BrowserTab, Hand, Hand) {
+  (wes, max) = (pencilled_wes(), hire("Max", :mechanic))
+  max.book(job("Tag line", :a, 4, 8))
+  hire("Meg", :mechanic).book(job("Doors", :a, 5, 6))
+  tab = look_at_wes(the_foreman())
+  tab.click("Mark overhead")
+  (tab, wes, max)
+}
+
+test "the foreman is shown who would move up and where, and declines or accepts" with test_tabs {
+  play(() => {
+    (tab, wes, max) = offer_on_screen()
+    for words in [
+      "Move them up, and mark “Brackets”?",
+      "Max's “Tag line” (Shaft A, floors 4–8) would be beneath overhead work",
+      "Max would move up to floors 6–8.",
+      "Meg would move up to floor 6.",
+    ] {
+      expect tab.has_text(css("dialog"), words)
+    }
+
+    tab.click("Cancel")
+    expect max.entry().place.job.lowest == 4 and not wes.entry().place.is_overhead
+
+    tab.click("Mark overhead")
+    tab.click("Move up and mark")
+    expect tab.is_visible("Closed below 6")
+    expect tab.texts(css(".note small")) == ["Mechanic, 6–8", "Mechanic, 6", "Welder, 4–6"]
+  })
+}
+
+test "an open offer doesn't follow the roster, so accepting it late saves nothing" with test_tabs {
+  play(() => {
+    ((tab, wes, max), mo) = (offer_on_screen(), hire("Mo", :mechanic))
+    (meanwhile, why) = each(
+      (max.moving(job("Tag line", :a, 2, 8)), "Max's “Tag line” has changed"),
+      (wes.moving(job("Brackets", :a, 3, 6)), "Wes's “Brackets” has changed"),
+      (mo.booking(job("Rails", :a, 5, 9)), "Mo's “Rails” (Shaft A, floors 5–9) has been confirmed"),
+      (Server.places.withdraw(max.place()), "Max's “Tag line” has been withdrawn"),
+    )
+    the_foreman().client.send(meanwhile)
+    before = max.entries()
+    if each(false, true) { wait(30s) }
+    tab.click("Move up and mark")
+    expect tab.has_text(css("body"), "Nothing was saved: {why}") and max.entries() == before
+  })
+}
+
+test "an offer for a withdrawn job is refused, or closes if the page has heard" with test_tabs {
+  play(() => {
+    (tab, wes, max) = offer_on_screen()
+    wes.withdraw()
+    if each(false, true) {
+      tab.click("Move up and mark")
+      expect tab.has_text(css("body"), "Nothing was saved: Wes's “Brackets” has been withdrawn")
+    }
+
+    wait(30s)
+    expect not tab.is_visible("Move up and mark") and max.entry().place.job.lowest == 4
   })
 }
 

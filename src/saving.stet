@@ -61,7 +61,7 @@ fn check_nobody_beneath(db: State, proposed: Sheet) {
   claim succeeds == safety.has_nobody_beneath(proposed)
 
   hazard = hazards.find(proposed) else return
-  fail calls.invalid(wording.clash(db, proposed, hazard.beneath, hazard.above))
+  fail calls.invalid(wording.clash(db, proposed, hazard.beneath, hazard.above)).with_code("beneath")
 }
 
 fn check_headcounts(db: State, saved: Sheet, proposed: Sheet) {

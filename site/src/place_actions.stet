@@ -2,6 +2,7 @@
 import calls
 import widgets/dialog
 import ../../src/escorts
+import ../../src/moving_up { Offer }
 import ../../src/places
 import ../../src/roster { Entry }
 import ./focus { Focus, Span }
@@ -13,6 +14,20 @@ pub view PlaceActions(entry: Entry, edit focus: Focus) {
   fn begin_change() {
     span = Span.between(@place.job.shaft, @place.job.lowest, @place.job.highest)
     @focus = :claiming(span, @place.person_id)
+  }
+
+  fn flip_mark() {
+    await Server.places.set_overhead(@decision.seen, not @place.is_overhead) catch refusal {
+      if refusal.code != "beneath" { fail refusal }
+      offer = await Server.moving_up.offer(@place) else fail refusal
+      if await dialog.confirm(
+        "Move them up, and mark “{offer.to_mark.place.job.title}”?",
+        "{refusal.message} {moves_text(offer)}",
+        accept: "Move up and mark",
+      ) {
+        await Server.moving_up.accept(offer)
+      }
+    }
   }
 
   fn withdraw() {
@@ -35,7 +50,7 @@ pub view PlaceActions(entry: Entry, edit focus: Focus) {
       <button on.click={await Server.escorts.stop(@decision.seen)}>"Stop accompanying"</button>
     }
     if entry.may.mark {
-      <button on.click={await Server.places.set_overhead(@decision.seen, not @place.is_overhead)}>
+      <button on.click={await flip_mark()}>
         if @place.is_overhead { "Clear overhead mark" } else { "Mark overhead" }
       </button>
     }
@@ -44,6 +59,10 @@ pub view PlaceActions(entry: Entry, edit focus: Focus) {
       <button on.click={await withdraw()}>"Withdraw"</button>
     }
   </div>
+}
+
+fn moves_text(offer: Offer) -> Text {
+  offer.moves.map(move => "{move.name} would move up to {move.new_floors}.").join(" ")
 }
 
 fn consequence(entry: Entry) -> Text {
