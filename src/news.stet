@@ -46,7 +46,13 @@ pub fn for_person(db: State, was: Sheet, now: Sheet, id: Str) -> Text? {
   }
 
   gone = try was.guests_of(id).first_where(guest => not now.guests_of(id).has(guest))
-  "You're no longer accompanying {db.name_of(gone)}, whose place was moved or withdrawn."
+  why = if now.bookings.get(gone)?.job == was.bookings.get(gone)?.job {
+    "who needs a mechanic on all their floors now that their mark is cleared"
+  } else {
+    "whose place was moved or withdrawn"
+  }
+
+  "You're no longer accompanying {db.name_of(gone)}, {why}."
 }
 
 // Gives the mechanic whose withdrawal has just put this person's place back in pencil.

@@ -74,6 +74,19 @@ test "a mechanic is told when the person they were accompanying withdraws" {
   })
 }
 
+test "a mechanic is told when clearing a mark parts them from their guest" {
+  play(() => {
+    (foreman, mia, wes) = (the_foreman().client, hire("Mia", :mechanic), hire("Wes", :welder))
+    wes.book(job("Welding", :a, 4, 5))
+    foreman.send(wes.marking())
+    mia.client.send(wes.escorting())
+    foreman.send(Server.places.set_overhead(wes.place(), false))
+    expect told(mia) == [
+      "You're no longer accompanying Wes, who needs a mechanic on all their floors now that their mark is cleared.",
+    ]
+  })
+}
+
 test "a foreman's own notice stays while they deal with other people's places" {
   play(() => {
     (foreman, mia) = (the_foreman(), hire("Mia", :mechanic))
