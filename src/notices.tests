@@ -100,3 +100,35 @@ test "a foreman's own notice stays while they deal with other people's places" {
     expect told(foreman).is_empty()
   })
 }
+
+// The words of each notice on their page.
+fn on_screen(hand: Hand) -> List<Text> {
+  hand.client.open_tab("/account").texts(css(".notice span"))
+}
+
+test "the notice of a mark shows where an earlier move has put its reader" with test_tabs {
+  play(() => {
+    (foreman, max) = (the_foreman().client, hire("Max", :mechanic))
+    max.book(job("Doors", :a, 3, 3))
+    foreman.send(max.moving(job("Doors", :b, 9, 9)))
+    foreman.send(max.marking())
+    expect on_screen(max) == [
+      "The foreman has marked your “Doors” as overhead work.",
+      "Your place: Shaft B, floor 9. Confirmed.",
+    ]
+  })
+}
+
+test "the notice of a mark shows that its reader's mechanic has withdrawn" with test_tabs {
+  play(() => {
+    (mia, wes) = (hire("Mia", :mechanic), hire("Wes", :welder))
+    wes.book(job("Brackets", :a, 4, 4))
+    mia.client.send(wes.escorting())
+    mia.withdraw()
+    the_foreman().client.send(wes.marking())
+    expect on_screen(wes) == [
+      "The foreman has marked your “Brackets” as overhead work.",
+      "Your place: Shaft A, floor 4. Back in pencil, because Mia withdrew.",
+    ]
+  })
+}
