@@ -77,6 +77,19 @@ pub fn Site.offer(self, half: Int, who: Int) -> List<Text> {
   moved.map((other, seat) => "p{other}, {seat.job.floors_text()}")
 }
 
+// What any notice has to tell this person, as the ways of putting each fact.
+pub fn Site.whereabouts(self, half: Int, who: Int) -> List<List<Text>> {
+  seats = @halves[half]
+  seat = seats.get(who) else return []
+  var facts: List<List<Text>> = [["{seat.job.place_text()}.", "({seat.job.place_text()})"], [seat.status.text()]]
+  above = those_above(seats, who, seat)
+  if not above.is_empty() {
+    facts.push(above.map(high => "can't be confirmed beneath {job_of(seats, high)}."))
+  }
+
+  facts
+}
+
 fn Site.flip_trade(edit self, who: Int) {
   if @is_mechanic[who] {
     for half in @first_open..@halves.size { unseat(edit @halves[half], who) }

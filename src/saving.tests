@@ -146,6 +146,17 @@ fn expect_notices(crew: [Hand], before: Site, after: Site, sender: Int) {
   }
 }
 
+// Someone who reads nothing but their latest notice still knows where they are, and how they stand.
+fn expect_notices_to_suffice(crew: [Hand], site: Site) {
+  for who in 0..crew_size {
+    for notice in crew[who].client.send(Server.notices.mine()) {
+      half = half_days.find(notice.shift) else panic("nothing happens in other half days")
+      words = notice.text
+      expect site.whereabouts(half, who).all(choices => choices.any(it => words.contains(it)))
+    }
+  }
+}
+
 // Has another foreman send them a notice for each half day, and leaves the roster empty.
 fn give_notices(told: Hand) -> List<Notice> {
   deputy = hire("deputy", :mechanic)
@@ -183,6 +194,7 @@ test "the server agrees with a plain model, step by step" with scenarios {
 
       expect_same_roster(crew, site)
       expect_notices(crew, before, site, turn.sender)
+      expect_notices_to_suffice(crew, site)
 
       // The foreman has no place, so no turn is about them, whoever makes it.
       expect crew[foreman].client.send(Server.notices.mine()) == unread[site.first_open..]
