@@ -1,7 +1,7 @@
 # Notes
 
 ## Open questions
-- **Is one notice for each half day enough?** A later one replaces an unread one. If the foreman moves someone and then marks their job, they're only told of the mark, though the roster shows both.
+None.
 
 ## Rules that always hold
 Who may see and do what:
@@ -46,3 +46,4 @@ The roster, which binds the foreman too:
 - Someone who is taken off the site, or stops being a mechanic, loses their coming places. Someone who becomes a mechanic keeps theirs as they were, pencil included, until they withdraw and claim them again.
 - The sample crew can only be loaded while no coming place is claimed, and no headcount is below its usual one. They can't sign in.
 - People get a notice when someone else changes their place. Only the latest for each half day is shown, until it's dismissed, that half day ends, or they change their own place or whom they accompany. Notices aren't mailed.
+- Whatever a notice is about, if its reader has a place that half day, it also shows that place's shaft and floors as they are now, and that it's confirmed or why it's in pencil.

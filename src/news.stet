@@ -34,7 +34,7 @@ pub fn for_person(db: State, was: Sheet, now: Sheet, id: Str) -> Text? {
 
   if hazards.work_above(now, id, booking) is some(above) {
     if hazards.work_above(was, id, earlier) == above { return none }
-    return "Your place can't be confirmed beneath {wording.job_of(db, now, above)}."
+    return closed_by(db, now, above)
   }
 
   if hazards.work_above(was, id, earlier) is not none {
@@ -53,6 +53,18 @@ pub fn for_person(db: State, was: Sheet, now: Sheet, id: Str) -> Text? {
   }
 
   "You're no longer accompanying {db.name_of(gone)}, {why}."
+}
+
+// Says where this person is and how they stand, without repeating the last sentence of their news.
+pub fn whereabouts(db: State, among: Sheet, id: Str, latest: Str) -> Text? {
+  booking = try among.bookings.get(id)
+  var sentences: List<Text> = ["Your place: {booking.job.place_text()}.", wording.status(db, booking.standing)]
+  if hazards.work_above(among, id, booking) is some(above) { sentences.push(closed_by(db, among, above)) }
+  sentences.filter(sentence => not latest.ends_with(sentence)).join(" ")
+}
+
+fn closed_by(db: State, among: Sheet, above: Str) -> Text {
+  "Your place can't be confirmed beneath {wording.job_of(db, among, above)}."
 }
 
 // Gives the mechanic whose withdrawal has just put this person's place back in pencil.

@@ -10,7 +10,8 @@ import ./sheet { Sheet }
 import ./state { Notices, State }
 import ./safety
 
-pub data Notice { shift: Shift, text: Text, sent: Moment }
+// `whereabouts` isn't saved, but read from the roster, so no later news can leave it out.
+pub data Notice { shift: Shift, text: Text, whereabouts: Text?, sent: Moment }
 
 // Gives those for the half days that haven't ended, soonest first.
 export query mine(user: User, db: State, now: Now) -> List<Notice> {
@@ -27,7 +28,8 @@ export mutation dismiss(user: User, edit db: State, seen: Seen<Notice>) {
 fn find(db: State, user: User, shift: Shift) -> Notice? {
   stored = try db.notices.get((user.id, shift.number()))
   saved = try access.own(user, stored)
-  Notice { shift, text: saved.text, sent: saved.sent }
+  whereabouts = news.whereabouts(db, db.sheet(shift), user.id, saved.text)
+  Notice { shift, text: saved.text, whereabouts, sent: saved.sent }
 }
 
 // Returns what each person should be told if this sheet is saved, by their id.

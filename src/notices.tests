@@ -17,7 +17,8 @@ test "someone whose mechanic withdraws is told on any screen, until they dismiss
     wes.book(job("Brackets", :a, 4, 6))
     mia.client.send(wes.escorting())
     tab = wes.client.open_tab("/account")
-    expect tab.texts(css(".notice span")) == ["Confirmed, with Mia accompanying."]
+    expect tab.texts(css(".notice span"))
+      == ["Confirmed, with Mia accompanying.", "Your place: Shaft A, floors 4–6."]
     first = copy wes.client.send(Server.notices.mine())[0]
 
     mia.withdraw()

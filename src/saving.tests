@@ -151,7 +151,8 @@ fn expect_notices_to_suffice(crew: [Hand], site: Site) {
   for who in 0..crew_size {
     for notice in crew[who].client.send(Server.notices.mine()) {
       half = half_days.find(notice.shift) else panic("nothing happens in other half days")
-      words = notice.text
+      words = "{notice.text} {notice.whereabouts else ""}"
+      expect (notice.whereabouts is none) == not site.halves[half].has(who)
       expect site.whereabouts(half, who).all(choices => choices.any(it => words.contains(it)))
     }
   }

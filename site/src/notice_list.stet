@@ -17,6 +17,7 @@ view NoticeRow(notice: Notice) {
     <p>
       <a href={week_strip.address_of(notice.shift)}>{notice.shift.text()}</a>
       <span>{notice.text}</span>
+      if notice.whereabouts is some(words) { <span class="whereabouts">{words}</span> }
       <small class="muted"><RelativeTime at={notice.sent} is_past={true}/></small>
     </p>
     <button
