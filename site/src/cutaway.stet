@@ -69,7 +69,7 @@ fn occupancy(column: ShaftRoster) -> Text {
 view Occupant(column: ShaftRoster, lane: Int, entry: Entry) {
   live job = entry.place.job
   live x = geometry.lane_x(column, lane)
-  live y = floor_y(geometry.figure_floor(column, entry))
+  live y = floor_y(geometry.figure_floor(entry))
   live reach = min(11, geometry.lane_width(column) / 2 - 1)
   live top = ceiling_y(@job.highest) + 2
 

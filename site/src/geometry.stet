@@ -33,16 +33,14 @@ pub fn lane_x(column: ShaftRoster, lane: Int) -> Int {
 }
 
 // People stand halfway up their floors, but those on an overhead job are at the top of it.
-pub fn figure_floor(column: ShaftRoster, entry: Entry) -> Int {
+pub fn figure_floor(entry: Entry) -> Int {
   job = entry.place.job
-  middle = (job.lowest + job.highest) / 2
-  is_overhead = entry.place.is_overhead or (entry.is_confirmed and middle < column.open_from)
-  if is_overhead { job.highest } else { middle }
+  if entry.place.is_overhead { job.highest } else { (job.lowest + job.highest) / 2 }
 }
 
 // Open places are drawn on the open floor that's farthest from anyone, and then nearest the middle.
 pub fn open_floor(column: ShaftRoster) -> Int {
-  taken = column.entries.map(entry => figure_floor(column, entry))
+  taken = column.entries.map(entry => figure_floor(entry))
   middle = (column.open_from + column.shaft.top) / 2
   floors = List.filled_by(column.shaft.top - column.open_from + 1, i => column.open_from + i)
   floors.max_by(floor => {
@@ -59,7 +57,7 @@ pub fn notes(column: ShaftRoster) -> List<Note> {
   var found = List<Note>()
   for lane, entry in column.entries {
     // Each lane's line is a little lower, so that two from one floor don't merge.
-    y = floor_y(figure_floor(column, entry)) - 22 + 3 * lane
+    y = floor_y(figure_floor(entry)) - 22 + 3 * lane
     found.push(Note {
       id: entry.place.person_id,
       subject: :person(entry),
