@@ -66,6 +66,15 @@ export mutation accept(_: Staff, edit db: State, edit tx: Tx, shown: Offer) {
 }
 
 fn check_still_stands(db: State, saved: Sheet, shown: Offer) {
+  spec seen = shown.to_mark.place
+  claim if succeeds {
+    saved.bookings.get(seen.person_id)?.job == seen.job and every id, low in saved.bookings {
+      if id != seen.person_id and low.is_confirmed() and low.job.reaches_beneath(seen.job) {
+        was_shown(shown, id, low)
+      }
+    }
+  }
+
   Place { person_id, job, .. } = shown.to_mark.place
   check_unchanged(db, saved, shown.to_mark)
   for move in shown.moves { check_unchanged(db, saved, move.from) }
@@ -98,13 +107,17 @@ spec fn is_done_as_shown(shown: Offer, was: Sheet, now: Sheet) -> Bool {
     and now.bookings.get(person_id) == Booking { ..held, is_overhead: true }
   adds_nobody = every id, _ in now.bookings { was.bookings.has(id) }
   is_marked and adds_nobody and every id, held in was.bookings {
-    is_shown = any move in shown.moves {
-      move.from.place.person_id == id and move.from.place.job == held.job
-    }
-
     now.bookings.get(id) is some(kept)
       and (id == person_id
         or kept == held
-        or (is_shown and held.is_confirmed() and safety.is_moved_up(held, kept, job.highest)))
+        or (was_shown(shown, id, held)
+          and held.is_confirmed()
+          and safety.is_moved_up(held, kept, job.highest)))
+  }
+}
+
+spec fn was_shown(shown: Offer, id: Str, held: Booking) -> Bool {
+  any move in shown.moves {
+    move.from.place.person_id == id and move.from.place.job == held.job
   }
 }

@@ -58,8 +58,14 @@ pub fn for_person(db: State, was: Sheet, now: Sheet, id: Str) -> Text? {
 // Says where this person is and how they stand, without repeating the last sentence of their news.
 pub fn whereabouts(db: State, among: Sheet, id: Str, latest: Str) -> Text? {
   booking = try among.bookings.get(id)
-  var sentences: List<Text> = ["Your place: {booking.job.place_text()}.", wording.status(db, booking.standing)]
-  if hazards.work_above(among, id, booking) is some(above) { sentences.push(closed_by(db, among, above)) }
+  var sentences: List<Text> = [
+    "Your place: {booking.job.place_text()}.",
+    wording.status(db, booking.standing),
+  ]
+  if hazards.work_above(among, id, booking) is some(above) {
+    sentences.push(closed_by(db, among, above))
+  }
+
   sentences.filter(sentence => not latest.ends_with(sentence)).join(" ")
 }
 

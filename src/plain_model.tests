@@ -59,7 +59,8 @@ pub fn Site.attempt(edit self, turn: Turn) -> List<Objection> {
       objections = @crowding(turn, after) + dangers(turn, @halves[turn.half], after)
       if not objections.is_empty() { return objections }
       @halves[turn.half] = after
-      if turn.step is :flip_mark | :move_up_and_mark and not @marked.swap_remove((turn.half, turn.who)) {
+      if turn.step is :flip_mark | :move_up_and_mark
+          and not @marked.swap_remove((turn.half, turn.who)) {
         @marked.add((turn.half, turn.who))
       }
     }
@@ -81,7 +82,10 @@ pub fn Site.offer(self, half: Int, who: Int) -> List<Text> {
 pub fn Site.whereabouts(self, half: Int, who: Int) -> List<List<Text>> {
   seats = @halves[half]
   seat = seats.get(who) else return []
-  var facts: List<List<Text>> = [["{seat.job.place_text()}.", "({seat.job.place_text()})"], [seat.status.text()]]
+  var facts: List<List<Text>> = [
+    ["{seat.job.place_text()}.", "({seat.job.place_text()})"],
+    [seat.status.text()],
+  ]
   above = those_above(seats, who, seat)
   if not above.is_empty() {
     facts.push(above.map(high => "can't be confirmed beneath {job_of(seats, high)}."))
@@ -164,7 +168,8 @@ fn Site.seats_after(self, turn: Turn) -> Seats {
 
   // However someone came by a place, the foreman's last word says whether it's overhead work.
   for other, edit seat in seats {
-    seat.is_overhead = @marked.has((half, other)) != (step is :flip_mark | :move_up_and_mark and other == who)
+    seat.is_overhead =
+      @marked.has((half, other)) != (step is :flip_mark | :move_up_and_mark and other == who)
   }
 
   for other, seat in copy seats {

@@ -93,6 +93,12 @@ pub fn Sheet.accompany(edit self, guest_id: Str, mechanic_id: Str) {
     }
   }
 
+  // The mechanic's own place adds to nobody's guests.
+  prove every id: Text {
+    safety.guests_with(self, id) == safety.guests_with(old self, id)
+  }
+
+  prove safety.guests_with(self, mechanic_id) < escort_limit
   @bookings[guest_id] = Booking { ..guest, standing: :accompanied(mechanic_id) }
 }
 
@@ -125,7 +131,22 @@ fn Sheet.pencilled_if_apart(self, guest: Booking) -> Booking {
 // Everyone who is confirmed beneath the job has to have its highest floor, and then starts there.
 pub fn Sheet.move_up_and_mark(edit self, holder_id: Str) {
   require @bookings.get(holder_id) is some(high) and every _, low in @bookings {
-    not low.is_confirmed() or not low.job.reaches_beneath(high.job) or low.job.highest >= high.job.highest
+    not low.is_confirmed()
+      or not low.job.reaches_beneath(high.job)
+      or low.job.highest >= high.job.highest
+  }
+
+  spec marked = Booking { ..((old @bookings).get(holder_id) else never), is_overhead: true }
+  claim every id, _ in @bookings { (old @bookings).has(id) }
+  claim every id, was in old @bookings {
+    @bookings.get(id) is some(now)
+      and if id == holder_id {
+        now == marked
+      } else if was.is_confirmed() and safety.is_exposed(id, was, holder_id, marked) {
+        safety.is_moved_up(was, now, marked.job.highest)
+      } else {
+        now == was
+      }
   }
 
   claim if safety.has_nobody_beneath(old self) { safety.has_nobody_beneath(self) }
