@@ -1,6 +1,6 @@
 # Who Is in the Shaft
 
-A site roster for the four elevator shafts of the half-built Corliss Tower. People claim a half day and a span of floors on a cutaway drawing, which shows who would be working above whom. The foreman sets headcounts and marks overhead work, and mechanics sign up to accompany everyone else. [NOTES.md](NOTES.md) has the rules, and the questions that the brief left open.
+A site roster for the four elevator shafts of the half-built Corliss Tower. People claim a half day and a span of floors on a cutaway drawing, which shows who would be working above whom. The foreman sets headcounts and marks overhead work, moving the gang up to its highest floor if need be, and mechanics sign up to accompany everyone else. [NOTES.md](NOTES.md) has the rules.
 
 ## Starting it
 
@@ -35,11 +35,18 @@ Those proofs stop here:
 
 It's also proved that a half day with a booking is never refused as too early or too late before it has ended, and that the last step of every booking, which saves the half day, refuses only if someone would be beneath overhead work or a shaft would go over its headcount. The search for overhead work finds two jobs that really clash. Taking a person off a half day sends just those who relied on them back to pencil, with the reason, and puts nobody beneath overhead work.
 
+When the foreman accepts an offer to move people up, it's proved that the job he saw is marked, and that no other place changes unless it was confirmed and the offer listed it as it stood. Such a place then starts at the job's highest floor, and keeps its top floor, title and escort.
+
+It's proved that upgrading a half day that the earlier rules allowed leaves nobody confirmed beneath overhead work, and every guest with their mechanic. It changes nothing but the lowest floor of those who were confirmed beneath.
+
 Someone who isn't on site gets the same reply from the roster, the week and the list of coming places, whatever is booked. That proof, in src/privacy.stet, covers just those three queries, and not their timing.
 
 ## What's only tested
 - A request is accepted whenever the rules allow it, and does what was asked. That's compared with a plain model over random steps in three half days, in which the foreman also changes headcounts, trades and other people's places.
 - Which job a refusal names, and how the roster and notices word the reason for a pencil. The model checks those too.
+- When there's an offer to move people up, the names and floors that it shows, that only the foreman gets one, and that accepting is refused just when it's out of date.
+- That every notice shows its reader's place, and that it's confirmed or why it's in pencil. The model checks that after every step.
+- That a store which an earlier release wrote opens. test/first_version has one.
 - That the last place is kept for a mechanic, that closed floors can't be claimed in pencil, and that places open four weeks ahead.
 - Notices about anything but a mechanic's withdrawal, and that a notice lasts until there's other news for that person.
 - That the sample leaves the foreman's headcounts alone.
