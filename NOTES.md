@@ -25,6 +25,8 @@ The roster, which binds the foreman too:
 - A mechanic accompanies at most two people at once.
 - When a mechanic withdraws, those relying on them keep their places, go back to pencil, and see why.
 - A half day that has ended by the site's clock can't be changed.
+- A step over several half days happens in all that were picked or in none, and changes no other half day.
+- In each half day, it does just what that step would do there alone, and the same people may take it.
 
 ## Other rules
 - A morning is 07:00 to 12:00 and an afternoon is 12:30 to 17:00, on any day of the week, by the site's clock. That's UTC until the foreman sets it.
@@ -44,6 +46,22 @@ The roster, which binds the foreman too:
 - A mechanic who has no place yet gets one beside the person they accompany, if there's room. Beside overhead work, that's on its highest floor alone. They keep it if they stop accompanying.
 - If a move, or clearing a mark, leaves someone outside their mechanic's floors, they go back to pencil and see why.
 - Someone who is taken off the site, or stops being a mechanic, loses their coming places. Someone who becomes a mechanic keeps theirs as they were, pencil included, until they withdraw and claim them again.
-- The sample crew can only be loaded while no coming place is claimed, and no headcount is below its usual one. They can't sign in.
+- The sample crew can only be loaded while no coming place is claimed, and no headcount is below its usual one. They can't sign in. Their welder has a run.
 - People get a notice when someone else changes their place. Only the latest for each half day is shown, until it's dismissed, that half day ends, or they change their own place or whom they accompany. Notices aren't mailed.
 - Whatever a notice is about, if its reader has a place that half day, it also shows that place's shaft and floors as they are now, and that it's confirmed or why it's in pencil.
+- The notices that one step sends a person show as one, with one "Got it". It lists the half days, and says once what they share. Later news replaces only its own half day's part. Taking someone off the site is one step too.
+
+Runs:
+- One claim can pick any of the open half days, for one person and one job. One press adds those of a week's Monday to Friday.
+- Two or more places that are claimed together are a run, and so are two or more "Escort duty" places from one sign-up. Nothing else is, including whatever an earlier release saved.
+- A place stays in its run until it's withdrawn, and claiming that half day again doesn't put it back.
+- Changing, withdrawing, accompanying, stopping, marking and clearing a mark can each be done to one place, or to any choice of its run's coming half days. A change gives them all the same title, shaft and floors.
+- The choice lists each half day with its job and standing, and starts with all picked. It offers only those where the step has something to do, so a mechanic isn't offered one on closed floors.
+- If any picked half day is refused, nothing is saved and nobody is told. The refusal lists each such half day, earliest first, with its reason, and one press unpicks them.
+- A picked half day is refused if it has ended, or if its place has gone or has another title, shaft, floors or mark since the choice was opened. A place that was withdrawn and claimed again has gone.
+- If marking is refused only where people can move up, the foreman gets one offer for all the picked half days, which names each person with their half days and new floors. Otherwise the refusal lists just those that moving up wouldn't cure.
+- Accepting saves nothing if the offer is out of date in any picked half day, even one where nobody was to move.
+- A place's panel shows its run's coming half days, and how each stands.
+- Coming up gives a run one row, which opens to show its half days, and its tabs count rows. A run is under In pencil if any of them is. It opens on Everyone for the foreman.
+- A run that's marked in only some of its coming half days shows everyone a warning that names the others, in its row and its panels.
+- On a narrow screen, the claim form brings its shaft into view.
