@@ -1,8 +1,9 @@
 import time { Date }
 import server/scenarios { anonymous, checkpoint }
-import ../share/shifts { Shift }
-import ./account { mailed_code }
+import ../share/shifts { Shift, march }
+import ./account { mailed_code, signed_in }
 import ./main { play }
+import ./notices
 import ./reset
 import ./sheet { Standing }
 import ./site_crew { Hand, job, the_foreman }
@@ -45,6 +46,29 @@ test "an earlier build's sample opens with its pairs moved up, though it has end
       }
     },
   )
+}
+
+// The last build without runs saved these in a scene. Its foreman loaded the sample, and booked Wes
+// for Monday morning and then for Tuesday morning.
+const before_runs_0: [u8] = embed "../test/before_runs/state.0"
+const before_runs_1: [u8] = embed "../test/before_runs/state.1"
+
+test "what was saved before there were runs opens as it was, with its notices" with scenarios {
+  play(files: [("data/state.0", before_runs_0), ("data/state.1", before_runs_1)], () => {
+    (foreman, wes) = (the_foreman(), signed_in("Wes"))
+    brackets: List<Text> = [
+      "Wes: Brackets, Shaft B, floors 13–14. Pencilled in until a mechanic signs up.",
+    ]
+    for index in 0..10 {
+      shift = Shift.from_number(march(1).number() + index) else panic("that's a half day")
+      sample = [rails, doors, ropes][index % 3]
+      expect lines(foreman, shift).sorted()
+        == (if index is 0 | 2 { sample + brackets } else { sample }).sorted()
+    }
+
+    told = "The foreman booked you for “Brackets” (Shaft B, floors 13–14). Pencilled in until a mechanic signs up."
+    expect wes.send(Server.notices.mine()).map(it => it.text) == [told, told]
+  })
 }
 
 const rails: List<Text> = [
