@@ -10,6 +10,10 @@ import ./state { State }
 import ./wording
 
 export mutation accompany(edit db: State, edit tx: Tx, seen: Seen<Place>) {
+  saving.save(edit db, tx, seen.value.shift, after_sign_up(db, tx, seen))
+}
+
+pub fn after_sign_up(db: State, tx: Tx, seen: Seen<Place>) -> Sheet {
   Place { shift, person_id, .. } = seen.value
   access.check_is_mechanic(db, tx)
   var proposed = saving.open_sheet(db, tx.now, shift)
@@ -21,7 +25,7 @@ export mutation accompany(edit db: State, edit tx: Tx, seen: Seen<Place>) {
   }
 
   proposed.accompany(person_id, tx.user_id)
-  saving.save(edit db, tx, shift, proposed)
+  proposed
 }
 
 fn check_needs_escort(db: State, guest_id: Str, guest: Booking) {
@@ -51,6 +55,10 @@ fn check_can_reach(own: Booking, guest: Booking) {
 
 // The mechanic keeps their own place, and the other person goes back to pencil.
 export mutation stop(edit db: State, edit tx: Tx, seen: Seen<Place>) {
+  saving.save(edit db, tx, seen.value.shift, after_stopping(db, tx, seen))
+}
+
+pub fn after_stopping(db: State, tx: Tx, seen: Seen<Place>) -> Sheet {
   Place { shift, person_id, .. } = seen.value
   access.check_is_mechanic(db, tx)
   var proposed = saving.open_sheet(db, tx.now, shift)
@@ -60,5 +68,5 @@ export mutation stop(edit db: State, edit tx: Tx, seen: Seen<Place>) {
   }
 
   proposed.stop_accompanying(person_id, tx.user_id)
-  saving.save(edit db, tx, shift, proposed)
+  proposed
 }

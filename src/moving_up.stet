@@ -57,12 +57,16 @@ export mutation accept(_: Staff, edit db: State, edit tx: Tx, shown: Offer) {
     )
   }
 
+  saving.save(edit db, tx, shown.to_mark.place.shift, after_accepting(db, tx, shown))
+}
+
+pub fn after_accepting(db: State, tx: Tx, shown: Offer) -> Sheet {
   Place { shift, person_id, .. } = shown.to_mark.place
   var proposed = saving.open_sheet(db, tx.now, shift)
   check_still_stands(db, proposed, shown)
   places.check_none_stuck(db, proposed, person_id)
   proposed.move_up_and_mark(person_id)
-  saving.save(edit db, tx, shift, proposed)
+  proposed
 }
 
 fn check_still_stands(db: State, saved: Sheet, shown: Offer) {

@@ -1,4 +1,5 @@
-// Claiming a place in a shaft, changing it, and giving it up.
+// Claiming a place in a shaft, changing it, and giving it up. Each `after_` function returns the
+// half day's sheet as its step would leave it, and saves nothing.
 import calls { Seen }
 import server/backend { Staff, Tx }
 import ../share/shifts { Shift }
@@ -19,6 +20,10 @@ pub fn Place.new(shift: Shift, person_id: Str, booking: Booking) -> Place {
 }
 
 export mutation book(edit db: State, edit tx: Tx, shift: Shift, person_id: Text, job: Job) {
+  saving.save(edit db, tx, shift, after_claim(db, tx, shift, person_id, job))
+}
+
+pub fn after_claim(db: State, tx: Tx, shift: Shift, person_id: Str, job: Job) -> Sheet {
   access.check_may_change(db, tx, person_id)
   var proposed = saving.open_sheet(db, tx.now, shift)
   if proposed.bookings.get(person_id) is some(held) {
@@ -31,7 +36,7 @@ export mutation book(edit db: State, edit tx: Tx, shift: Shift, person_id: Text,
   proposed.add(person_id, trade, job)
   check_floors_open(db, proposed, person_id)
   check_room_for_mechanic(db, proposed, job.shaft)
-  saving.save(edit db, tx, shift, proposed)
+  proposed
 }
 
 export mutation change(
@@ -42,6 +47,17 @@ export mutation change(
   seen: Seen<Job?>,
   job: Job,
 ) {
+  saving.save(edit db, tx, shift, after_change(db, tx, shift, person_id, seen, job))
+}
+
+pub fn after_change(
+  db: State,
+  tx: Tx,
+  shift: Shift,
+  person_id: Str,
+  seen: Seen<Job?>,
+  job: Job,
+) -> Sheet {
   access.check_may_change(db, tx, person_id)
   var proposed = saving.open_sheet(db, tx.now, shift)
   old_job = find_booking(proposed, person_id).job
@@ -49,7 +65,7 @@ export mutation change(
   proposed.change_job(person_id, job)
   if not job.has_same_floors(old_job) { check_floors_open(db, proposed, person_id) }
   if job.shaft != old_job.shaft { check_room_for_mechanic(db, proposed, job.shaft) }
-  saving.save(edit db, tx, shift, proposed)
+  proposed
 }
 
 fn check_floors_open(db: State, proposed: Sheet, person_id: Str) {
@@ -68,12 +84,16 @@ fn check_room_for_mechanic(db: State, proposed: Sheet, shaft: Shaft) {
 }
 
 export mutation withdraw(edit db: State, edit tx: Tx, seen: Seen<Place>) {
+  saving.save(edit db, tx, seen.value.shift, after_withdrawal(db, tx, seen))
+}
+
+pub fn after_withdrawal(db: State, tx: Tx, seen: Seen<Place>) -> Sheet {
   Place { shift, person_id, .. } = seen.value
   access.check_may_change(db, tx, person_id)
   var proposed = saving.open_sheet(db, tx.now, shift)
   _ = as_seen(proposed, seen)
   proposed.withdraw(person_id)
-  saving.save(edit db, tx, shift, proposed)
+  proposed
 }
 
 // Marks a job as one that could drop something, or clears that mark.
@@ -84,12 +104,16 @@ export mutation set_overhead(
   seen: Seen<Place>,
   is_overhead: Bool,
 ) {
+  saving.save(edit db, tx, seen.value.shift, after_marking(db, tx, seen, is_overhead))
+}
+
+pub fn after_marking(db: State, tx: Tx, seen: Seen<Place>, is_overhead: Bool) -> Sheet {
   Place { shift, person_id, .. } = seen.value
   var proposed = saving.open_sheet(db, tx.now, shift)
   _ = as_seen(proposed, seen)
   if is_overhead { check_none_stuck(db, proposed, person_id) }
   proposed.mark(person_id, is_overhead)
-  saving.save(edit db, tx, shift, proposed)
+  proposed
 }
 
 // Saving would refuse the mark too, but might name someone whom the foreman could just move up.

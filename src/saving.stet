@@ -49,12 +49,15 @@ pub fn save(edit db: State, tx: Tx, shift: Shift, take proposed: Sheet) {
     safety.tells_guests(db, shift.number(), was, old proposed, tx.user_id, tx.now)
   }
 
-  saved = db.sheet(shift)
-  check_nobody_beneath(db, proposed)
-  check_headcounts(db, saved, proposed)
-  texts = notices.compose(db, saved, proposed)
+  check_can_save(db, shift, proposed)
+  texts = notices.compose(db, db.sheet(shift), proposed)
   notices.post(edit db.notices, tx, shift, texts)
   db.sheets.put(shift.number(), proposed)
+}
+
+pub fn check_can_save(db: State, shift: Shift, proposed: Sheet) {
+  check_nobody_beneath(db, proposed)
+  check_headcounts(db, db.sheet(shift), proposed)
 }
 
 fn check_nobody_beneath(db: State, proposed: Sheet) {
