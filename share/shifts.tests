@@ -3,6 +3,12 @@ pub fn march(day: Int, half: Half = :morning) -> Shift {
   Shift { day: Date.of(2027, 3, day) else panic("March has no such day"), half }
 }
 
+// Monday to Friday of that first week.
+pub const the_week: List<Shift> =
+  [1, 2, 3, 4, 5].flat_map(day => [march(day), march(day, :afternoon)])
+
+pub const mornings: List<Shift> = [1, 2, 3, 4, 5].map(day => march(day))
+
 expect march(7, :afternoon).text() == "Sunday afternoon, March 7"
 
 test "a shift is current until the hour at which it ends" {

@@ -1,12 +1,14 @@
 import time { Date }
-import server/scenarios { anonymous, checkpoint }
+import server/scenarios { anonymous, checkpoint, kill, start }
 import ../share/shifts { Shift, march }
 import ./account { mailed_code, signed_in }
 import ./main { play }
 import ./notices
 import ./reset
+import ./runs
 import ./sheet { Standing }
 import ./site_crew { Hand, job, the_foreman }
+import ./roster
 
 // The last build with SheetV1 saved these, after its foreman had loaded the sample on the afternoon
 // of January 8, 2027.
@@ -68,6 +70,15 @@ test "what was saved before there were runs opens as it was, with its notices" w
 
     told = "The foreman booked you for “Brackets” (Shaft B, floors 13–14). Pencilled in until a mechanic signs up."
     expect wes.send(Server.notices.mine()).map(it => it.text) == [told, told]
+    expect wes.send(Server.roster.coming()).all(entry => entry.place.run is none)
+
+    // Every scene numbers its calls alike, so without its own key this would be taken for a repeat.
+    claiming = Server.runs.book([march(8), march(9)], foreman.id, job("Rails", :a, 2, 6))
+    foreman.client.with_header("idempotency-key", "first-run").send(claiming)
+    kill()
+    start([])
+    expect foreman.coming().map(entry => entry.place.run) is [some(one), some(other)]
+      and one == other
   })
 }
 

@@ -13,17 +13,24 @@ import ./wording
 
 // A booking as someone saw it. Their screen may be out of date, so the page passes this back in
 // place of an id, and the mutation refuses if any of it has changed since.
-pub data Place { shift: Shift, person_id: Text, job: Job, is_overhead: Bool }
+pub data Place { shift: Shift, person_id: Text, job: Job, is_overhead: Bool, run: Int? = none }
 
 pub fn Place.new(shift: Shift, person_id: Str, booking: Booking) -> Place {
-  Place { shift, person_id, job: booking.job, is_overhead: booking.is_overhead }
+  Place { shift, person_id, job: booking.job, is_overhead: booking.is_overhead, run: booking.run }
 }
 
 export mutation book(edit db: State, edit tx: Tx, shift: Shift, person_id: Text, job: Job) {
   saving.save(edit db, tx, shift, after_claim(db, tx, shift, person_id, job))
 }
 
-pub fn after_claim(db: State, tx: Tx, shift: Shift, person_id: Str, job: Job) -> Sheet {
+pub fn after_claim(
+  db: State,
+  tx: Tx,
+  shift: Shift,
+  person_id: Str,
+  job: Job,
+  run: Int? = none,
+) -> Sheet {
   access.check_may_change(db, tx, person_id)
   var proposed = saving.open_sheet(db, tx.now, shift)
   if proposed.bookings.get(person_id) is some(held) {
@@ -33,7 +40,7 @@ pub fn after_claim(db: State, tx: Tx, shift: Shift, person_id: Str, job: Job) ->
   }
 
   trade = db.trade_of(person_id) else fail calls.invalid("That person isn't on site.")
-  proposed.add(person_id, trade, job)
+  proposed.add(person_id, trade, job, run)
   check_floors_open(db, proposed, person_id)
   check_room_for_mechanic(db, proposed, job.shaft)
   proposed

@@ -11,6 +11,7 @@ import ./people
 import ./places
 import ./reset
 import ./roster
+import ./runs
 import ./sample
 import ./site_setup
 import ./state { database }
@@ -33,6 +34,7 @@ pub fn add(edit router: backend.Router) {
   places.add_routes(edit router)
   reset.add_routes(edit router)
   roster.add_routes(edit router)
+  runs.add_routes(edit router)
   sample.add_routes(edit router)
   site_setup.add_routes(edit router)
   backend.add_sign_out(edit router, database)

@@ -31,6 +31,7 @@ pub fn is_moved_up(was: Booking, now: Booking, floor: Int) -> Bool {
     and now.job.title == was.job.title
     and now.standing == was.standing
     and now.is_overhead == was.is_overhead
+    and now.run == was.run
 }
 
 pub fn has_escorts_present(judged: Sheet) -> Bool {
@@ -74,7 +75,8 @@ pub fn leaves_others_alone(was: Sheet, now: Sheet, actor_id: Str) -> Bool {
 }
 
 fn is_left_alone(was: Booking, now: Booking, actor_id: Str) -> Bool {
-  was.job == now.job and was.is_overhead == now.is_overhead and match (was.standing, now.standing) {
+  is_same_place = was.job == now.job and was.is_overhead == now.is_overhead and was.run == now.run
+  is_same_place and match (was.standing, now.standing) {
     (:pencilled(_), :accompanied(by)) | (:accompanied(by), :pencilled(_)) => by == actor_id
     else => was.standing == now.standing
   }

@@ -14,7 +14,8 @@ pub type PencilReason =
 
 pub type Standing = mechanic | accompanied(by: Text) | pencilled(PencilReason)
 
-pub data Booking { job: Job, standing: Standing, is_overhead: Bool = false }
+// A run is known by the number of the step that made it.
+pub data Booking { job: Job, standing: Standing, is_overhead: Bool = false, run: Int? = none }
 
 pub fn Booking.is_confirmed(self) -> Bool { @standing is not :pencilled(_) }
 
@@ -59,7 +60,7 @@ pub fn Sheet.guests_of(self, mechanic_id: Str) -> List<Text> {
   @bookings.filter((_, booking) => booking.relies_on(mechanic_id)).keys()
 }
 
-pub fn Sheet.add(edit self, id: Str, trade: Trade, job: Job) {
+pub fn Sheet.add(edit self, id: Str, trade: Trade, job: Job, run: Int?) {
   require not @bookings.has(id)
   claim if safety.has_escorts_present(old self) { safety.has_escorts_present(self) }
   claim if safety.has_sound_escorts(old self) { safety.has_escorts_within_limit(self) }
@@ -67,7 +68,7 @@ pub fn Sheet.add(edit self, id: Str, trade: Trade, job: Job) {
 
   standing: Standing = if trade is :mechanic { :mechanic } else { :pencilled(:no_escort_yet) }
   is_overhead = @kept_marks.swap_remove(id)
-  @bookings[id] = Booking { job, standing, is_overhead }
+  @bookings[id] = Booking { job, standing, is_overhead, run }
 }
 
 // A mechanic who has no place that half day is given one beside the guest.

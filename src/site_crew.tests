@@ -1,6 +1,7 @@
 // A crew for scenes, and the calls that they make.
 import calls { ExportCall, Seen }
 import server/scenarios { TestClient }
+import ../share/refusals
 import ../share/shifts { Shift, march }
 import ../share/tower { Floor, Job, JobTitle, Shaft }
 import ../share/trades { Trade }
@@ -9,6 +10,7 @@ import ./people { id_of, invited }
 import ./places { Place }
 import ./roster { Entry }
 import ./escorts
+import ./runs
 
 pub data Hand { client: TestClient, id: Text }
 
@@ -34,6 +36,10 @@ pub fn Hand.book(self, wanted: Job, shift: Shift = march(1)) {
   @client.send(@booking(wanted, shift))
 }
 
+pub fn Hand.book_all(self, wanted: Job, picked: [Shift]) {
+  @client.send(Server.runs.book(picked, @id, wanted))
+}
+
 pub fn Hand.withdraw(self) { @client.send(Server.places.withdraw(@place())) }
 
 pub fn Hand.moving(self, wanted: Job) -> ExportCall<()> {
@@ -55,6 +61,11 @@ pub fn Hand.entry(self, shift: Shift = march(1)) -> Entry {
   @entries(shift).first_where(it => it.is_mine) else panic("they have no place")
 }
 
+// Their own places in the half days that haven't ended.
+pub fn Hand.coming(self) -> List<Entry> {
+  @client.send(Server.roster.coming()).filter(it => it.is_mine)
+}
+
 pub fn Hand.place(self) -> Seen<Place> { Seen.of(@entry().place) }
 
 // Returns why the server refuses this call, and checks that it left the roster alone.
@@ -66,4 +77,15 @@ pub fn Hand.refusal(self, call: ExportCall<()>) -> Text {
   }
 
   "It wasn't refused."
+}
+
+// The same for a step over several half days, whose refusal has a line for each.
+pub fn Hand.refusals(self, call: ExportCall<()>) -> List<Text> {
+  before = @client.send(Server.roster.coming())
+  @client.send(call) catch refused {
+    expect @client.send(Server.roster.coming()) == before
+    return refusals.listed_in(refused).map(it => "{it.shift.short_text()}: {it.reason}")
+  }
+
+  ["It wasn't refused."]
 }

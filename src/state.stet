@@ -29,6 +29,7 @@ pub type State {
   pub notices: Notices = store.Table(),
   pub headcounts: Map<Shaft, Headcount> = Map(),  // those that the foreman has set
   pub time_zone: Text = "UTC",
+  pub readonly step_number: Int = 0,  // No two changes to the roster see the same one.
 }
 
 pub State is store.Tables
@@ -91,10 +92,15 @@ pub State is saved_state.Stored {
   keeps_jobs = true
   staff_role = Role.foreman.rank()
 
+  fn add_to_change(before: State, edit after: State, edit _tx: Tx) {
+    same_roster = after.sheets.all_changes(before.sheets, (_, _, _) => false)
+    if not same_roster { after.step_number += 1 }
+  }
+
   // This runs after every change, whichever mutation made it. If a rule is broken, nothing is
   // saved. Each `proved require` also shows that no mutation can break its rule.
   fn rules(before: State, after: State, edit tx: Tx) {
-    State { crew, sheets, notices: _, headcounts, time_zone } = after
+    State { crew, sheets, notices: _, headcounts, time_zone, step_number: _ } = after
     is_foreman = roles.is_foreman(tx.role)
 
     only_own_name = crew.all_changes(before.crew, (id, was, now) => {

@@ -324,6 +324,13 @@ test "only the foreman can change someone else's booking" {
   expect broken_by("mia", db => db.sheets.remove(2)) == rule
   expect broken_by("mia", db => move_eli(edit db)) == rule
   expect broken_by(each("eli", "foreman"), db => move_eli(edit db)) is none
+  expect broken_by("mia", db => put_eli_in_a_run(edit db)) == rule
+}
+
+fn put_eli_in_a_run(edit db: State) {
+  _ = db.sheets.update(2, saved => {
+    for _, edit booking in saved.bookings { booking.run = 7 }
+  })
 }
 
 test "a mechanic can sign up only themselves, and can't take over from another" {

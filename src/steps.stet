@@ -1,0 +1,52 @@
+// Takes a step in several half days at once, or in none of them.
+import calls
+import server/backend { Tx }
+import ../share/refusals { Refusal }
+import ../share/shifts { Shift }
+import ../share/tower { Job }
+import ./places
+import ./saving
+import ./sheet { Sheet }
+import ./state { State }
+
+// What's to be done in one half day.
+pub type Step = book(shift: Shift, person_id: Text, job: Job, run: Int?)
+
+fn Step.shift(self) -> Shift {
+  match self {
+    :book(shift, _, _, _) => shift
+  }
+}
+
+// These are the functions that the mutations for a single place use.
+fn Step.proposal(self, db: State, tx: Tx) -> Sheet {
+  match self {
+    :book(shift, person_id, job, run) => places.after_claim(db, tx, shift, person_id, job, run: run)
+  }
+}
+
+fn Step.refusal(self, db: State, tx: Tx) -> Refusal? {
+  saving.check_can_save(db, @shift(), @proposal(db, tx)) catch refused {
+    return Refusal { shift: @shift(), reason: refused.message }
+  }
+
+  none
+}
+
+pub fn take_all(edit db: State, tx: Tx, picked: [Step]) {
+  check_each_once(picked)
+  refused = picked.filter_map(step => step.refusal(db, tx))
+  if not refused.is_empty() { fail refusals.as_error(refused) }
+
+  proposals = picked.map(step => step.proposal(db, tx))
+  for i, step in picked { saving.save(edit db, tx, step.shift(), proposals[i]) }
+}
+
+fn check_each_once(picked: [Step]) {
+  if picked.is_empty() { fail calls.invalid("Pick at least one half day.") }
+  var numbers = Set<Int>()
+  for step in picked {
+    if numbers.has(step.shift().number()) { fail calls.invalid("Pick each half day just once.") }
+    numbers.add(step.shift().number())
+  }
+}
