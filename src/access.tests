@@ -10,6 +10,7 @@ import ./main { play }
 import ./notices
 import ./people { invited }
 import ./places { Place }
+import ./runs
 import ./site_crew { Hand, hire, job }
 
 // This fails if a user can see or change what's another's, or use what's only for the foreman. It
@@ -22,6 +23,7 @@ test "each route keeps users apart" with scenarios {
     :shared("/_calls/roster/*"),
     :shared("/_calls/calendar/*"),
     :shared_input("POST /_calls/escorts/accompany", "person_id"),  // Any mechanic may sign up.
+    :shared_input("POST /_calls/runs/accompany", "person_id"),
     :shared_table("sheets"),  // One row has everyone's bookings for a half day.
   ])
 }
@@ -38,6 +40,7 @@ fn set_up_users(name: Str) -> Customer {
   (leaver, leaver_id) = invited("left-{name}")
   (newcomer, guest) = (joined("new-{name}"), hire("guest-{name}", :electrician))
   use_the_roster(user, guest)
+  use_a_run(user, guest)
 
   // This sends them a notice.
   foreman.send(user.booking(job("{name}'s doors", :a, 1, 1), march(2)))
@@ -64,6 +67,15 @@ fn use_the_roster(mechanic: Hand, guest: Hand) {
   mechanic.withdraw()
 }
 
+fn use_a_run(mechanic: Hand, guest: Hand) {
+  picked = [march(3), march(3, :afternoon)]
+  guest.book_all(job("Lights", :a, 2, 6), picked)
+  mechanic.client.send(Server.runs.accompany(guest.places(picked)))
+  mechanic.client.send(Server.runs.stop(guest.places(picked)))
+  mechanic.client.send(Server.runs.change(mechanic.places(picked), job("Rails", :b, 2, 6)))
+  mechanic.client.send(Server.runs.withdraw(mechanic.places(picked)))
+}
+
 // Each test below plays a scene twice, changing only a secret, and fails if any route then sends an
 // outsider something different.
 
@@ -77,7 +89,9 @@ test "only the foreman can tell what someone's email address is" with scenarios 
       () => foreman.post_call(Server.people.invite("Ann", "ann@example.com", :welder)),
       () => foreman.post_call(Server.people.invite("Ann", "amy@example.com", :welder)),
     )
-    use_the_roster(bo, hire("cy", :welder))
+    cy = hire("cy", :welder)
+    use_the_roster(bo, cy)
+    use_a_run(bo, cy)
   })
 }
 
@@ -102,6 +116,11 @@ test "someone who hasn't been let in can't tell that anyone is in a shaft" with 
     _ = newcomer.post_call(Server.escorts.accompany(Seen.of(guess)))
     _ = newcomer.post_call(Server.escorts.stop(Seen.of(guess)))
     _ = newcomer.post_call(Server.places.withdraw(Seen.of(guess)))
+    in_a_run = [Place { ..guess, run: 0 }]
+    _ = newcomer.post_call(Server.runs.accompany(in_a_run))
+    _ = newcomer.post_call(Server.runs.stop(in_a_run))
+    _ = newcomer.post_call(Server.runs.change(in_a_run, guess.job))
+    _ = newcomer.post_call(Server.runs.withdraw(in_a_run))
   })
 }
 
@@ -117,6 +136,8 @@ test "nobody else can tell whether someone still has a notice" with scenarios {
       () => mia.client.post_call(Server.notices.dismiss(Seen.of(notice))),
     )
     _ = bo.client.post_call(Server.notices.dismiss(Seen.of(notice)))
-    use_the_roster(bo, hire("cy", :welder))
+    cy = hire("cy", :welder)
+    use_the_roster(bo, cy)
+    use_a_run(bo, cy)
   })
 }

@@ -13,7 +13,7 @@ export mutation accompany(edit db: State, edit tx: Tx, seen: Seen<Place>) {
   saving.save(edit db, tx, seen.value.shift, after_sign_up(db, tx, seen))
 }
 
-pub fn after_sign_up(db: State, tx: Tx, seen: Seen<Place>) -> Sheet {
+pub fn after_sign_up(db: State, tx: Tx, seen: Seen<Place>, run: Int? = none) -> Sheet {
   Place { shift, person_id, .. } = seen.value
   access.check_is_mechanic(db, tx)
   var proposed = saving.open_sheet(db, tx.now, shift)
@@ -24,7 +24,7 @@ pub fn after_sign_up(db: State, tx: Tx, seen: Seen<Place>) -> Sheet {
     fail calls.invalid(wording.full_hands(db, proposed, tx.user_id))
   }
 
-  proposed.accompany(person_id, tx.user_id)
+  proposed.accompany(person_id, tx.user_id, run)
   proposed
 }
 

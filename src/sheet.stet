@@ -71,8 +71,8 @@ pub fn Sheet.add(edit self, id: Str, trade: Trade, job: Job, run: Int?) {
   @bookings[id] = Booking { job, standing, is_overhead, run }
 }
 
-// A mechanic who has no place that half day is given one beside the guest.
-pub fn Sheet.accompany(edit self, guest_id: Str, mechanic_id: Str) {
+// A mechanic who has no place that half day is given one beside the guest, in this run.
+pub fn Sheet.accompany(edit self, guest_id: Str, mechanic_id: Str, run: Int?) {
   require @escort_count(mechanic_id) < escort_limit
   require @bookings.get(guest_id) is some(waiting) and not waiting.is_confirmed()
   require @bookings.get(guest_id) is some(waiting) and match @bookings.get(mechanic_id) {
@@ -91,6 +91,7 @@ pub fn Sheet.accompany(edit self, guest_id: Str, mechanic_id: Str) {
       job: Job { ..guest.escort_span(), title: "Escort duty" },
       standing: :mechanic,
       is_overhead,
+      run,
     }
   }
 

@@ -66,6 +66,11 @@ pub fn Hand.coming(self) -> List<Entry> {
   @client.send(Server.roster.coming()).filter(it => it.is_mine)
 }
 
+// Their places in these half days, as they'd be picked for a step.
+pub fn Hand.places(self, picked: [Shift]) -> List<Place> {
+  picked.map(shift => @entry(shift).place)
+}
+
 pub fn Hand.place(self) -> Seen<Place> { Seen.of(@entry().place) }
 
 // Returns why the server refuses this call, and checks that it left the roster alone.

@@ -1,20 +1,27 @@
 // Takes a step in several half days at once, or in none of them.
-import calls
+import calls { Seen }
 import server/backend { Tx }
 import ../share/refusals { Refusal }
 import ../share/shifts { Shift }
 import ../share/tower { Job }
-import ./places
+import ./escorts
+import ./places { Place }
 import ./saving
 import ./sheet { Sheet }
 import ./state { State }
 
-// What's to be done in one half day.
-pub type Step = book(shift: Shift, person_id: Text, job: Job, run: Int?)
+// What's to be done in one half day. A `run` is for the place that the step creates.
+pub type Step =
+  | book(shift: Shift, person_id: Text, job: Job, run: Int?)
+  | change(place: Place, job: Job)
+  | withdraw(place: Place)
+  | accompany(place: Place, run: Int?)
+  | stop(place: Place)
 
 fn Step.shift(self) -> Shift {
   match self {
     :book(shift, _, _, _) => shift
+    :change(place, _) | :withdraw(place) | :accompany(place, _) | :stop(place) => place.shift
   }
 }
 
@@ -22,6 +29,13 @@ fn Step.shift(self) -> Shift {
 fn Step.proposal(self, db: State, tx: Tx) -> Sheet {
   match self {
     :book(shift, person_id, job, run) => places.after_claim(db, tx, shift, person_id, job, run: run)
+    :change(place, job) => {
+      _ = places.as_seen(saving.open_sheet(db, tx.now, place.shift), Seen.of(place))
+      places.after_change(db, tx, place.shift, place.person_id, Seen.of(some(place.job)), job)
+    }
+    :withdraw(place) => places.after_withdrawal(db, tx, Seen.of(place))
+    :accompany(place, run) => escorts.after_sign_up(db, tx, Seen.of(place), run: run)
+    :stop(place) => escorts.after_stopping(db, tx, Seen.of(place))
   }
 }
 
