@@ -3,7 +3,7 @@
 import calls { CallError }
 import ./shifts { Shift }
 
-pub data Refusal { shift: Shift, reason: Text }
+pub data Refusal { shift: Shift, reason: Text, is_cured_by_moving_up: Bool = false }
 
 pub fn as_error(refusals: [Refusal]) -> CallError {
   in_order = refusals.sorted_by(it => it.shift.number())

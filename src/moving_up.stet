@@ -30,6 +30,12 @@ fn Offer.names(self, id: Str) -> Bool { @moves.any(move => move.from.place.perso
 
 // Returns none if nobody is in the way, if moving up wouldn't clear it, or if the job has changed.
 export query offer(_: Staff, db: State, now: Now, place: Place) -> Offer? {
+  found = try offer_for(db, now, place)
+  if found.moves.is_empty() { none } else { found }
+}
+
+// If nobody is in the way, this gives an offer with no moves.
+pub fn offer_for(db: State, now: Moment, place: Place) -> Offer? {
   Place { shift, person_id, job, .. } = place
   saved = saving.open_sheet(db, now, shift)
   booking = try saved.bookings.get(person_id)
@@ -42,7 +48,7 @@ export query offer(_: Staff, db: State, now: Now, place: Place) -> Offer? {
     new_floors: low.job.starting_at(job.highest).floors_text(),
   })
 
-  if moves.is_empty() { none } else { Offer { to_mark: Offered(shift, person_id, booking), moves } }
+  Offer { to_mark: Offered(shift, person_id, booking), moves }
 }
 
 // The page passes back the offer that the foreman was shown.

@@ -23,11 +23,11 @@ fn mia_and_max() -> (Hand, Hand) {
   )
 }
 
-fn offer_for(holder: Hand) -> Offer? {
+fn fetch_offer(holder: Hand) -> Offer? {
   the_foreman().client.send(Server.moving_up.offer(holder.entry().place))
 }
 
-fn sure_offer_for(holder: Hand) -> Offer { offer_for(holder) else panic("there's no offer") }
+fn sure_offer_for(holder: Hand) -> Offer { fetch_offer(holder) else panic("there's no offer") }
 
 fn listed(shown: Offer) -> List<Text> { shown.moves.map(it => "{it.name}, {it.new_floors}") }
 
@@ -137,7 +137,7 @@ test "there's no offer if someone lacks the highest floor, and the refusal names
     max = booked("Max", :mechanic, job("Buffers", :a, 0, 1))
     refusal = "Max's “Buffers” (Shaft A, pit to floor 1) would be beneath overhead work: Mia's “Hoisting” (Shaft A, floors 7–9)."
     expect foreman.refusal(mia.marking()) == refusal
-    expect offer_for(mia) is none
+    expect fetch_offer(mia) is none
 
     // Nor does it help to make one up.
     from = Offered { place: max.entry().place, is_confirmed: true, escort_id: none }

@@ -1,10 +1,11 @@
 // A run is two or more places that one person got in one step. Each mutation here but the first
 // takes some of a run's places, as they were shown.
 import calls
-import server/backend { Tx }
+import server/backend { Now, Staff, Tx }
 import ../share/shifts { Shift }
 import ../share/tower { Job }
 import ./access
+import ./moving_up { Offer }
 import ./places { Place }
 import ./state { State }
 import ./steps { Step }
@@ -39,6 +40,34 @@ export mutation stop(edit db: State, edit tx: Tx, picked: List<Place>) {
   access.check_is_mechanic(db, tx)
   check_one_run(picked)
   steps.take_all(edit db, tx, picked.map(place => Step.stop(place)))
+}
+
+export mutation set_overhead(
+  _: Staff,
+  edit db: State,
+  edit tx: Tx,
+  picked: List<Place>,
+  is_overhead: Bool,
+) {
+  check_one_run(picked)
+  steps.take_all(edit db, tx, picked.map(place => Step.set_overhead(place, is_overhead)))
+}
+
+// The offer has a part for every picked half day, even one where nobody is to move. Returns none if
+// nobody is to move in any, or if moving up wouldn't let them all be marked.
+export query offer(_: Staff, db: State, now: Now, picked: List<Place>) -> List<Offer>? {
+  var parts = List<Offer>()
+  for place in picked {
+    if db.timing(place.shift, now) is not :open { return none }
+    parts.push(try moving_up.offer_for(db, now, place))
+  }
+
+  if parts.all(part => part.moves.is_empty()) { none } else { parts }
+}
+
+export mutation accept(_: Staff, edit db: State, edit tx: Tx, shown: List<Offer>) {
+  check_one_run(shown.map(part => part.to_mark.place))
+  steps.take_all(edit db, tx, shown.map(part => Step.accept(part)))
 }
 
 fn check_one_run(picked: [Place]) {

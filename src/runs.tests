@@ -9,12 +9,12 @@ import ./notices
 
 with scenarios
 
-const welding = job("Welding", :a, 4, 5)
+pub const welding = job("Welding", :a, 4, 5)
 
 // The run of each of their coming places.
 fn runs_of(hand: Hand) -> List<Int?> { hand.coming().map(entry => entry.place.run) }
 
-fn is_one_run(hand: Hand, half_days: [Shift]) -> Bool {
+pub fn is_one_run(hand: Hand, half_days: [Shift]) -> Bool {
   run = hand.entry(half_days[0]).place.run else return false
   hand.coming().filter(it => it.place.run == run).map(it => it.place.shift) == half_days
 }
@@ -97,7 +97,7 @@ test "a run survives a crash, is claimed once, and isn't joined by the next" {
   })
 }
 
-fn welder_for(picked: [Shift]) -> Hand {
+pub fn welder_for(picked: [Shift]) -> Hand {
   wes = hire("Wes", :welder)
   wes.book_all(welding, picked)
   wes

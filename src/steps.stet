@@ -5,6 +5,7 @@ import ../share/refusals { Refusal }
 import ../share/shifts { Shift }
 import ../share/tower { Job }
 import ./escorts
+import ./moving_up { Offer }
 import ./places { Place }
 import ./saving
 import ./sheet { Sheet }
@@ -17,11 +18,15 @@ pub type Step =
   | withdraw(place: Place)
   | accompany(place: Place, run: Int?)
   | stop(place: Place)
+  | set_overhead(place: Place, is_overhead: Bool)
+  | accept(shown: Offer)
 
 fn Step.shift(self) -> Shift {
   match self {
     :book(shift, _, _, _) => shift
     :change(place, _) | :withdraw(place) | :accompany(place, _) | :stop(place) => place.shift
+    :set_overhead(place, _) => place.shift
+    :accept(shown) => shown.to_mark.place.shift
   }
 }
 
@@ -36,12 +41,16 @@ fn Step.proposal(self, db: State, tx: Tx) -> Sheet {
     :withdraw(place) => places.after_withdrawal(db, tx, Seen.of(place))
     :accompany(place, run) => escorts.after_sign_up(db, tx, Seen.of(place), run: run)
     :stop(place) => escorts.after_stopping(db, tx, Seen.of(place))
+    :set_overhead(place, is_overhead) => places.after_marking(db, tx, Seen.of(place), is_overhead)
+    :accept(shown) => moving_up.after_accepting(db, tx, shown)
   }
 }
 
 fn Step.refusal(self, db: State, tx: Tx) -> Refusal? {
   saving.check_can_save(db, @shift(), @proposal(db, tx)) catch refused {
-    return Refusal { shift: @shift(), reason: refused.message }
+    // A mark only gets as far as this refusal if everyone who's beneath it can move up.
+    is_cured_by_moving_up = self is :set_overhead(_, _) and refused.code == "beneath"
+    return Refusal { shift: @shift(), reason: refused.message, is_cured_by_moving_up }
   }
 
   none
@@ -49,11 +58,16 @@ fn Step.refusal(self, db: State, tx: Tx) -> Refusal? {
 
 pub fn take_all(edit db: State, tx: Tx, picked: [Step]) {
   check_each_once(picked)
-  refused = picked.filter_map(step => step.refusal(db, tx))
-  if not refused.is_empty() { fail refusals.as_error(refused) }
-
+  check_none_refused(picked.filter_map(step => step.refusal(db, tx)))
   proposals = picked.map(step => step.proposal(db, tx))
   for i, step in picked { saving.save(edit db, tx, step.shift(), proposals[i]) }
+}
+
+// The code tells the page to ask for an offer, as it does for one place.
+fn check_none_refused(refused: [Refusal]) {
+  incurable = refused.filter(it => not it.is_cured_by_moving_up)
+  if not incurable.is_empty() { fail refusals.as_error(incurable) }
+  if not refused.is_empty() { fail refusals.as_error(refused).with_code("beneath") }
 }
 
 fn check_each_once(picked: [Step]) {
