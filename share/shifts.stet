@@ -46,6 +46,21 @@ pub fn Shift.short_text(self) -> Text {
   "{weekday_name(@day).first_bytes(3)} {@day.day} {month.first_bytes(3)}, {@half.short}"
 }
 
+// As in "Mon 1 Mar, AM and PM; Wed 3 Mar, PM", for half days that are in order.
+pub fn list_text(listed: [Shift]) -> Text {
+  if listed is [only] { return only.text() }
+  var days = Map<Date, Text>()
+  for shift in listed {
+    days[shift.day] = if days.get(shift.day) is some(morning) {
+      "{morning} and {shift.half.short}"
+    } else {
+      shift.short_text()
+    }
+  }
+
+  days.values().join("; ")
+}
+
 fn date_text(day: Date) -> Text { "{time.month_names[day.month - 1]} {day.day}" }
 
 const weekday_names: [Str; 7] = [

@@ -10,6 +10,10 @@ pub const the_week: List<Shift> =
 pub const mornings: List<Shift> = [1, 2, 3, 4, 5].map(day => march(day))
 
 expect march(7, :afternoon).text() == "Sunday afternoon, March 7"
+expect list_text([march(2)]) == "Tuesday morning, March 2"
+
+expect list_text([march(1), march(1, :afternoon), march(3, :afternoon)])
+  == "Mon 1 Mar, AM and PM; Wed 3 Mar, PM"
 
 test "a shift is current until the hour at which it ends" {
   today = march(1).day

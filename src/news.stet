@@ -55,9 +55,9 @@ pub fn for_person(db: State, was: Sheet, now: Sheet, id: Str) -> Text? {
   "You're no longer accompanying {db.name_of(gone)}, {why}."
 }
 
-// Says where this person is and how they stand, without repeating the last sentence of their news.
-pub fn whereabouts(db: State, among: Sheet, id: Str, latest: Str) -> Text? {
-  booking = try among.bookings.get(id)
+// Gives the sentences that say where this person is and how they stand.
+pub fn whereabouts(db: State, among: Sheet, id: Str) -> List<Text> {
+  booking = among.bookings.get(id) else return []
   var sentences: List<Text> = [
     "Your place: {booking.job.place_text()}.",
     wording.status(db, booking.standing),
@@ -66,7 +66,7 @@ pub fn whereabouts(db: State, among: Sheet, id: Str, latest: Str) -> Text? {
     sentences.push(closed_by(db, among, above))
   }
 
-  sentences.filter(sentence => not latest.ends_with(sentence)).join(" ")
+  sentences
 }
 
 fn closed_by(db: State, among: Sheet, above: Str) -> Text {

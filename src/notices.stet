@@ -1,5 +1,5 @@
-// Tells people what others have done to their places. Each has at most one notice for a half day,
-// which is the latest.
+// Tells people what others have done to their places. Only the latest news of each half day is
+// saved, and what came from one step is shown together.
 import calls { Seen }
 import server/backend { Now, Tx, User }
 import server/private_rows { Private }
@@ -10,26 +10,78 @@ import ./sheet { Sheet }
 import ./state { Notices, State }
 import ./safety
 
-// `whereabouts` isn't saved, but read from the roster, so no later news can leave it out.
-pub data Notice { shift: Shift, text: Text, whereabouts: Text?, sent: Moment }
+// What one step has told someone. `text` and `whereabouts` are true of all of its half days, and
+// `details` has the rest. Whereabouts aren't saved, but read from the roster, so no later news can
+// leave them out.
+pub data Notice {
+  shifts: List<Shift>,
+  text: Text,
+  whereabouts: Text?,
+  details: List<Detail>,
+  sent: Moment,
+}
+
+pub data Detail { shifts: List<Shift>, text: Text }
+
+// One half day's part of a notice, in sentences.
+data Part { shift: Shift, latest: List<Text>, whereabouts: List<Text>, sent: Moment, step: Int? }
+
+fn Part.sentences(self) -> List<Text> { @latest + @whereabouts }
 
 // Gives those for the half days that haven't ended, soonest first.
 export query mine(user: User, db: State, now: Now) -> List<Notice> {
-  db.coming_shifts(now).filter_map(shift => find(db, user, shift))
+  var by_step = List<List<Part>>()
+  for part in db.coming_shifts(now).filter_map(shift => find(db, user, shift)) {
+    match by_step.find_where(parts => part.step is not none and parts[0].step == part.step) {
+      some(i) => by_step[i].push(part)
+      none => by_step.push([part])
+    }
+  }
+
+  by_step.filter_map(parts => combine(parts))
 }
 
 export mutation dismiss(user: User, edit db: State, seen: Seen<Notice>) {
-  shift = seen.value.shift
-  saved = find(db, user, shift) else return
+  saved = combine(seen.value.shifts.filter_map(shift => find(db, user, shift))) else return
   seen.check_unchanged(saved)
-  db.notices.remove((user.id, shift.number()))
+  for shift in saved.shifts { db.notices.remove((user.id, shift.number())) }
 }
 
-fn find(db: State, user: User, shift: Shift) -> Notice? {
+fn find(db: State, user: User, shift: Shift) -> Part? {
   stored = try db.notices.get((user.id, shift.number()))
-  saved = try access.own(user, stored)
-  whereabouts = news.whereabouts(db, db.sheet(shift), user.id, saved.text)
-  Notice { shift, text: saved.text, whereabouts, sent: saved.sent }
+  state.Notice { text, sent, step } = try access.own(user, stored)
+  var latest: List<Text> = [text], whereabouts = List<Text>()
+  for sentence in news.whereabouts(db, db.sheet(shift), user.id) {
+    // If the news ends with this, it isn't said again, and half days can share the rest without it.
+    if text.strip_suffix(" {sentence}") is some(opening) {
+      latest = [opening, sentence]
+    } else if text != sentence {
+      whereabouts.push(sentence)
+    }
+  }
+
+  Part { shift, latest, whereabouts, sent, step }
+}
+
+fn combine(parts: [Part]) -> Notice? {
+  first = try parts.first()
+  shared = first.sentences().filter(sentence => parts.all(part => part.sentences().has(sentence)))
+  var differences = Map<Text, List<Shift>>()
+  for part in parts {
+    rest = part.sentences().filter(sentence => not shared.has(sentence))
+    if not rest.is_empty() {
+      differences.get_or_insert(rest.join(" "), []).push(part.shift)
+    }
+  }
+
+  whereabouts = first.whereabouts.filter(sentence => shared.has(sentence))
+  Notice {
+    shifts: parts.map(part => part.shift),
+    text: first.latest.filter(sentence => shared.has(sentence)).join(" "),
+    whereabouts: if whereabouts.is_empty() { none } else { whereabouts.join(" ") },
+    details: differences.map((text, shifts) => Detail { shifts, text }),
+    sent: try parts.map(part => part.sent).max(),
+  }
 }
 
 // Returns what each person should be told if this sheet is saved, by their id.
@@ -55,10 +107,10 @@ pub fn compose(db: State, saved: Sheet, proposed: Sheet) -> Map<Text, Text> {
   texts
 }
 
-pub fn post(edit posted: Notices, tx: Tx, shift: Shift, texts: Map<Text, Text>) {
+pub fn post(edit posted: Notices, tx: Tx, step: Int, shift: Shift, texts: Map<Text, Text>) {
   claim every id, text in texts {
     id == tx.user_id
-      or posted.row((id, shift.number())) == Private(id, state.Notice { text, sent: tx.now })
+      or posted.row((id, shift.number())) == Private(id, state.Notice { text, sent: tx.now, step })
   }
 
   // Only news for the same person and half day takes a notice away.
@@ -68,7 +120,7 @@ pub fn post(edit posted: Notices, tx: Tx, shift: Shift, texts: Map<Text, Text>) 
   }
 
   for id, text in texts {
-    posted.put((id, shift.number()), Private(id, state.Notice { text, sent: tx.now }))
+    posted.put((id, shift.number()), Private(id, state.Notice { text, sent: tx.now, step }))
   }
 
   // Whoever made the change knows their own news, which makes any earlier notice out of date.

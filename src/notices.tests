@@ -1,9 +1,12 @@
 import test_tabs { css }
 import server/scenarios { becomes_true, wait }
+import ../share/shifts { march, mornings, the_week }
 import ../share/trades { Trade }
 import ./main { play }
+import ./marking_runs { marked_week }
 import ./people
 import ./places
+import ./runs { welder_for }
 import ./site_crew { Hand, hire, job, the_foreman }
 
 with scenarios
@@ -131,5 +134,70 @@ test "the notice of a mark shows that its reader's mechanic has withdrawn" with 
       "The foreman has marked your “Brackets” as overhead work.",
       "Your place: Shaft A, floor 4. Back in pencil, because Mia withdrew.",
     ]
+  })
+}
+
+test "a week that's accompanied and marked leaves each of the two with one notice" with test_tabs {
+  play(() => {
+    (wes, mia) = marked_week()
+    expect on_screen(wes) == [
+      "The foreman has marked your “Welding” as overhead work.",
+      "Your place: Shaft A, floors 4–5. Confirmed, with Mia accompanying.",
+    ]
+    expect on_screen(mia) == [
+      "The foreman changed your place to “Escort duty” (Shaft A, floor 5). Confirmed.",
+      "Your place: Shaft A, floor 5.",
+    ]
+    expect mia.client.open_tab("/account").texts(css(".notice a"))
+      == the_week.map(it => it.short_text())
+  })
+}
+
+test "later news replaces only its own half days, and one press dismisses one notice"
+    with test_tabs {
+  play(() => {
+    (wes, mia) = (welder_for(mornings), hire("Mia", :mechanic))
+    hire("Max", :mechanic).client.send(wes.escorting())
+    mia.book(job("Rails", :a, 0, 9), march(5))
+    mia.client.send(Server.runs.accompany(wes.places([march(2), march(4), march(5)])))
+    signed_up = copy wes.client.send(Server.notices.mine())[1]
+    mia.client.send(Server.runs.withdraw(mia.places([march(2), march(4)])))
+    expect wes.client.send(Server.notices.dismiss(Seen.of(signed_up))) fails e
+      and e.code == "changed_elsewhere"
+    (monday, friday) = ("Confirmed, with Max accompanying.", "Confirmed, with Mia accompanying.")
+    expect told(wes) == [monday, "Back in pencil, because Mia withdrew.", friday]
+
+    tab = wes.client.open_tab("/account")
+    tab.click("Got it, Tue 2 Mar, AM; Thu 4 Mar, AM")
+    expect tab.texts(css(".notice a")) == ["Monday morning, March 1", "Friday morning, March 5"]
+    expect told(wes) == [monday, friday]
+  })
+}
+
+test "a notice says once what its half days share, and then how they differ" with test_tabs {
+  play(() => {
+    (foreman, wes) = (the_foreman().client, welder_for(mornings[..3]))
+    hire("Mia", :mechanic).client.send(wes.escorting())
+    foreman.send(Server.runs.change(wes.places(mornings[..3]), job("Beams", :a, 5, 5)))
+    expect on_screen(wes) == [
+      "The foreman changed your place to “Beams” (Shaft A, floor 5).",
+      "Your place: Shaft A, floor 5.",
+      "Monday morning, March 1: Confirmed, with Mia accompanying.",
+      "Tue 2 Mar, AM; Wed 3 Mar, AM: Pencilled in until a mechanic signs up.",
+    ]
+  })
+}
+
+test "a mechanic's leaving is one notice, which outlasts its first half day" {
+  play(() => {
+    (wes, mia) = (welder_for(mornings), hire("Mia", :mechanic))
+    mia.client.send(Server.runs.accompany(wes.places(mornings)))
+    the_foreman().client.send(Server.people.set_left(mia.id, Seen.of(some(Trade.mechanic)), true))
+    shown = wes.client.send(Server.notices.mine())
+    expect shown.map(it => it.shifts) == [mornings]
+    wait(3h)
+    expect wes.client.send(Server.notices.mine()).map(it => it.shifts) == [mornings[1..]]
+    wes.client.send(Server.notices.dismiss(Seen.of(shown[0])))
+    expect told(wes).is_empty()
   })
 }

@@ -113,11 +113,12 @@ pub fn tells_guests(
   now: Sheet,
   actor_id: Str,
   sent: Moment,
+  step: Int,
 ) -> Bool {
   every id, _ in now.bookings {
     if id != actor_id and lost_escort(was, now, id) is some(by) {
       site.notices.get((id, number))
-        == Private(id, Notice { text: withdrawal_text(site.crew.get(by)), sent })
+        == Private(id, Notice { text: withdrawal_text(site.crew.get(by)), sent, step })
     } else {
       true
     }

@@ -46,12 +46,12 @@ pub fn save(edit db: State, tx: Tx, shift: Shift, take proposed: Sheet) {
   }
 
   claim if succeeds and sends_guests_back(was, old proposed) {
-    safety.tells_guests(db, shift.number(), was, old proposed, tx.user_id, tx.now)
+    safety.tells_guests(db, shift.number(), was, old proposed, tx.user_id, tx.now, db.step_number)
   }
 
   check_can_save(db, shift, proposed)
   texts = notices.compose(db, db.sheet(shift), proposed)
-  notices.post(edit db.notices, tx, shift, texts)
+  notices.post(edit db.notices, tx, db.step_number, shift, texts)
   db.sheets.put(shift.number(), proposed)
 }
 
@@ -141,6 +141,7 @@ spec fn has_same_setup(before: State, after: State) -> Bool {
   identical(after.crew, before.crew)
     and identical(after.headcounts, before.headcounts)
     and identical(after.time_zone, before.time_zone)
+    and after.step_number == before.step_number
 }
 
 spec fn sends_guests_back(was: Sheet, now: Sheet) -> Bool {
@@ -164,7 +165,7 @@ spec fn has_told_guests(before: State, after: State, actor_id: Str, sent: Moment
     if before.sheets.row(number) is some(was)
         and after.sheets.row(number) is some(now)
         and safety.has_escorts_present(was) {
-      safety.tells_guests(after, number, was, now, actor_id, sent)
+      safety.tells_guests(after, number, was, now, actor_id, sent, before.step_number)
     }
   }
 }

@@ -135,13 +135,24 @@ fn expect_same_roster(crew: [Hand], site: Site) {
   }
 }
 
+// All that a notice says of one of its half days.
+fn words_for(notice: Notice, shift: Shift) -> Text {
+  details = notice.details.filter(it => it.shifts.has(shift)).map(it => it.text)
+  "{notice.text} {notice.whereabouts else ""} {details.join(" ")}"
+}
+
 // Whoever is confirmed or put back in pencil by someone else gets a notice that says so.
 fn expect_notices(crew: [Hand], before: Site, after: Site, sender: Int) {
   for half, seats in after.halves {
     for who, seat in seats {
       if who == sender or before.halves[half].get(who)?.status == seat.status { continue }
       told = crew[who].client.send(Server.notices.mine())
-      expect told.any(it => it.shift == half_days[half] and it.text.ends_with(seat.status.text()))
+      expect told.first_where(it => it.shifts.has(half_days[half])) is some(notice)
+        and if notice.shifts.size == 1 {
+          notice.text.ends_with(seat.status.text())
+        } else {
+          words_for(notice, half_days[half]).contains(seat.status.text())
+        }
     }
   }
 }
@@ -150,10 +161,12 @@ fn expect_notices(crew: [Hand], before: Site, after: Site, sender: Int) {
 fn expect_notices_to_suffice(crew: [Hand], site: Site) {
   for who in 0..crew_size {
     for notice in crew[who].client.send(Server.notices.mine()) {
-      half = half_days.find(notice.shift) else panic("nothing happens in other half days")
-      words = "{notice.text} {notice.whereabouts else ""}"
-      expect (notice.whereabouts is none) == not site.halves[half].has(who)
-      expect site.whereabouts(half, who).all(choices => choices.any(it => words.contains(it)))
+      for shift in notice.shifts {
+        half = half_days.find(shift) else panic("nothing happens in other half days")
+        words = words_for(notice, shift)
+        expect words.contains("Your place: ") == site.halves[half].has(who)
+        expect site.whereabouts(half, who).all(choices => choices.any(it => words.contains(it)))
+      }
     }
   }
 }

@@ -18,7 +18,8 @@ pub type UserName = Text
 // Someone who has joined has no trade until the foreman lets them in.
 pub data Worker { name: UserName, trade: Trade? = none, has_left: Bool = false }
 
-pub data Notice { text: Text, sent: Moment }
+// `step` is the number of the step that sent it. Those from before there were runs have none.
+pub data Notice { text: Text, sent: Moment, step: Int? = none }
 
 // By the id of the person who is told, and the shift's number.
 pub type Notices = store.Table<(Text, Int), Private<Notice>>
@@ -189,8 +190,15 @@ pub State is saved_state.Stored {
     proved require kept_reasons
 
     guests_told = sheets.all_changes(before.sheets, (number, was, now) => {
-      safety.tells_guests(after, number, was else Sheet {}, now else Sheet {}, tx.user_id, tx.now)
-        or not safety.has_escorts_present(was else Sheet {})
+      safety.tells_guests(
+        after,
+        number,
+        was else Sheet {},
+        now else Sheet {},
+        tx.user_id,
+        tx.now,
+        before.step_number,
+      ) or not safety.has_escorts_present(was else Sheet {})
     })
 
     kept_notices = tx.keeps_rule("when a mechanic withdraws, their guests are told", guests_told)

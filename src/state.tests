@@ -247,7 +247,11 @@ fn part(edit db: State, how: Parting, reason: PencilReason) {
 }
 
 fn notice(owner: Str, mechanic_name: Str, sent: Moment = Moment.epoch()) -> Private<Notice> {
-  Private(owner, Notice { text: "Back in pencil, because {mechanic_name} withdrew.", sent })
+  Private(owner, Notice {
+    text: "Back in pencil, because {mechanic_name} withdrew.",
+    sent,
+    step: 0,
+  })
 }
 
 test "the guest gets a new notice for that half day, which they can read and names their mechanic" {

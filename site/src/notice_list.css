@@ -9,6 +9,7 @@
 }
 p { display: flex; flex: 1; flex-wrap: wrap; align-items: baseline; gap: 0 0.6rem; margin: 0 }
 .whereabouts { font-weight: 600 }
+.detail { flex-basis: 100% }
 small { margin-inline-start: auto }
 a { color: inherit; font-weight: 700 }
 
