@@ -61,7 +61,7 @@ pub fn list_text(listed: [Shift]) -> Text {
   days.values().join("; ")
 }
 
-fn date_text(day: Date) -> Text { "{time.month_names[day.month - 1]} {day.day}" }
+pub fn date_text(day: Date) -> Text { "{time.month_names[day.month - 1]} {day.day}" }
 
 const weekday_names: [Str; 7] = [
   "Monday", "Tuesday", "Wednesday", "Thursday", "Friday", "Saturday", "Sunday",

@@ -1,9 +1,12 @@
 // Claiming a place through the page.
+import calls { Seen }
 import test_tabs { BrowserTab, css }
 import server/scenarios { becomes_true, wait }
+import ../share/shifts { march, the_week }
 import ../share/tower { Job }
 import ./main { play }
 import ./places
+import ./runs { is_one_run }
 import ./site_crew { Hand, hire, job, the_foreman }
 
 with scenarios
@@ -138,5 +141,65 @@ test "whatever happens to a place while its form is open, the next press saves n
       tab.press_in("Job", "enter")
       expect mia.entry().place.job == job("Doors", :d, 1, 3)
     }
+  })
+}
+
+test "one press picks a week, and another unpicks the half days that are refused" with test_tabs {
+  play(() => {
+    (max, eli) = (hire("Max", :mechanic), hire("Eli", :electrician))
+    max.book(job("Hoisting", :d, 8, 8), march(2))
+    the_foreman().client.send(Server.places.set_overhead(Seen.of(max.entry(march(2)).place), true))
+    eli.book(job("Lights", :b, 1, 2), march(4, :afternoon))
+    tab = begin_claim(eli, "2", "3")
+    tab.click("Pick more half days")
+    tab.click("Pick Monday to Friday")
+    tab.click("Claim 10 half days")
+    expect tab.texts(css(".refusals li")) == [
+      "Tuesday morning, March 2: Those floors are closed by overhead work: Max's “Hoisting” (Shaft D, floor 8).",
+      "Thursday afternoon, March 4: Eli already has “Lights” that half day, in Shaft B, floors 1–2.",
+    ]
+    expect eli.coming().size == 1
+
+    tab.click("Unpick 2 half days")
+    tab.click("Claim 8 half days")
+    expect is_one_run(eli, the_week.filter(it => it != march(2) and it != march(4, :afternoon)))
+    expect eli.entry().place.job == job("Doors", :d, 2, 3)
+      and tab.is_visible("Claimed 8 half days.")
+  })
+}
+
+test "the foreman picks any of the open half days for someone, across weeks" with test_tabs {
+  play(() => {
+    wes = hire("Wes", :welder)
+    wait(3h)
+    tab = begin_claim(the_foreman(), "1", "3")
+    tab.click("Pick more half days")
+    expect tab.is_disabled("Claim Monday morning, March 1")
+    tab.click("Claim Monday afternoon, March 1")
+    tab.click("Claim Sunday morning, March 7")
+    for _ in 0..4 { tab.click("Later week") }
+    expect tab.is_disabled("Claim Tuesday morning, March 30")
+    tab.click("Pick Monday to Friday")
+    tab.type("For", "Wes")
+    expect tab.is_visible("Sun 7 Mar, AM; Mon 29 Mar, AM and PM")
+    tab.click("Claim 3 half days")
+    expect is_one_run(wes, [march(7), march(29), march(29, :afternoon)])
+  })
+}
+
+test "a claim's picks outlast the half day that it began in" with test_tabs {
+  play(() => {
+    wes = hire("Wes", :welder)
+    tab = begin_claim(wes, "1", "3")
+    tab.click("Pick more half days")
+    tab.click("Pick Monday to Friday")
+    wait(3h)
+    tab.click("Claim 10 half days")
+    wait(30s)
+    expect tab.texts(css(".refusals li"))
+      == ["Monday morning, March 1: That half day has ended, so it can't be changed."]
+    tab.click("Unpick 1 half day")
+    tab.click("Claim 9 half days")
+    expect is_one_run(wes, the_week[1..])
   })
 }

@@ -1,20 +1,35 @@
 // Claiming a place. For someone who already has one that half day, the same form changes it.
 import calls
+import router
+import widgets/toasts
+import ../../share/refusals { Refusal }
+import ../../share/shifts { Shift }
 import ../../share/tower { JobTitle }
 import ../../src/places
 import ../../src/roster { Roster }
+import ../../src/runs
 import ./entries
 import ./floor_picker { SpanFields }
 import ./focus { Focus, Span }
+import ./half_day_picker { HalfDayPicker }
 import ./layout { Field }
+import ./refusal_list { RefusalList }
+import ./week_strip
+
+// Once someone is picking half days, the form is a claim, whatever is in the one that's shown.
+data Entered { title: Text? = none, is_picking: Bool = false, picked: Set<Shift> = Set() }
 
 pub view ClaimPanel(shown: Roster, span: Span, person_id: Text, edit focus: Focus) {
-  // The form starts over for each person, so this keeps what's been typed.
-  var typed_title: Text? = none
+  // The form starts over for each person, so this keeps what's been entered.
+  var entered = Entered {}
 
   <div class="stack">
     <h2>
-      if entries.find(shown, person_id) is none { "Claim a place" } else { "Change a place" }
+      if @entered.is_picking or entries.find(shown, person_id) is none {
+        "Claim a place"
+      } else {
+        "Change a place"
+      }
     </h2>
     if shown.bookable.size > 1 {
       <label>
@@ -29,7 +44,7 @@ pub view ClaimPanel(shown: Roster, span: Span, person_id: Text, edit focus: Focu
       shown={shown}
       span={span}
       person_id={person_id}
-      typed_title={edit @typed_title}
+      entered={edit @entered}
       focus={edit @focus}
     />
   </div>
@@ -39,17 +54,36 @@ view ClaimForm(
   shown: Roster,
   span: Span,
   person_id: Text,
-  edit typed_title: Text?,
+  edit entered: Entered,
   edit focus: Focus,
 ) {
-  live held = entries.find(shown, person_id)?.place.job
+  live held = if @entered.is_picking { none } else { entries.find(shown, person_id)?.place.job }
   live decision = calls.deciding_on(@held)
 
   // The decision only guards a change, so this keeps one from turning into a claim unnoticed.
   var is_meant_as_change = @held is not none
+  var refused: List<Refusal> = []
+
+  fn begin_picking() {
+    @entered.is_picking = true
+    @entered.picked.add(shown.shift)
+
+    // Otherwise the screen would move on when this half day ends, and take the form with it.
+    router.replace(week_strip.address_of(shown.shift))
+  }
 
   fn submit(title: JobTitle) {
-    if @held is not none {
+    if @entered.is_picking {
+      picked = @entered.picked.keys()
+      @refused = []
+      await Server.runs.book(picked, person_id, span.job(title)) catch error {
+        @refused = refusals.listed_in(error)
+        if @refused.is_empty() { fail error }
+        return
+      }
+
+      toasts.show("Claimed {picked.size.with_noun("half day", "half days")}.")
+    } else if @held is not none {
       await Server.places.change(shown.shift, person_id, @decision.seen, span.job(title))
     } else if @is_meant_as_change {
       @is_meant_as_change = false
@@ -67,12 +101,18 @@ view ClaimForm(
     <Field
       label="Job"
       name="title"
-      value={@typed_title else @held?.title else ""}
-      on.input={@typed_title = value}
+      value={@entered.title else @held?.title else ""}
+      on.input={@entered.title = value}
       placeholder="Such as hanging doors"
       required
       autofocus
     />
+    if @entered.is_picking {
+      <HalfDayPicker first_day={shown.shift.day} picked={edit @entered.picked}/>
+      <RefusalList refused={edit @refused} picked={edit @entered.picked}/>
+    } else if @held is none {
+      <button type="button" on.click={begin_picking()}>"Pick more half days"</button>
+    }
     if @held is some(job) {
       <p class="muted">"This replaces {job.place_text()}."</p>
     } else if not shown.is_mechanic and person_id == shown.my_id {
@@ -83,8 +123,14 @@ view ClaimForm(
         "This takes the place of overhead work, so it'll be marked too unless the foreman clears that."
       </p>
     }
-    <button class="primary">
-      if @held is none { "Claim it" } else { "Save the change" }
+    <button class="primary" disabled={@entered.is_picking and @entered.picked.is_empty()}>
+      if @entered.is_picking {
+        "Claim {@entered.picked.size.with_noun("half day", "half days")}"
+      } else if @held is none {
+        "Claim it"
+      } else {
+        "Save the change"
+      }
     </button>
   </form>
 }
