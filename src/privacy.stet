@@ -32,6 +32,7 @@ pub fn outsiders_cant_tell_the_roster(
   now: Now,
   shift: Shift?,
   day: Date?,
+  run: (Text, Int),
   take other_sheets: store.Table<Int, Sheet>,
 ) -> ProofOnly<Bool> fails nothing {
   claim result
@@ -40,22 +41,31 @@ pub fn outsiders_cant_tell_the_roster(
     return proof_only(true)
   }
 
-  before = roster_replies(db, user, now, shift, day)
+  before = roster_replies(db, user, now, shift, day, run)
   db.sheets = other_sheets
-  after = roster_replies(db, user, now, shift, day)
+  after = roster_replies(db, user, now, shift, day, run)
   proof_only(identical(before, after))
 }
 
 data RosterReplies {
   half_day: Outcome<roster.Roster>,
   coming: Outcome<List<roster.Entry>>,
+  run: Outcome<List<roster.Entry>>,
   week: Outcome<List<calendar.Glance>>,
 }
 
-fn roster_replies(db: State, user: User, now: Now, shift: Shift?, day: Date?) -> RosterReplies {
+fn roster_replies(
+  db: State,
+  user: User,
+  now: Now,
+  shift: Shift?,
+  day: Date?,
+  run: (Text, Int),
+) -> RosterReplies {
   RosterReplies {
     half_day: outcome(() => roster.half_day(user, db, now, shift)),
     coming: outcome(() => roster.coming(user, db, now)),
+    run: outcome(() => roster.run(user, db, now, run.0, run.1)),
     week: outcome(() => calendar.week(user, db, now, day)),
   }
 }

@@ -6,6 +6,7 @@ import ../share/trades { Trade }
 import ./access { Pass, Permissions }
 import ./hazards
 import ./places { Place }
+import ./sheet { Booking, Sheet }
 import ./state { State }
 import ./wording
 
@@ -88,28 +89,48 @@ export query coming(user: User, db: State, now: Now) -> List<Entry> {
   db.coming_shifts(now).flat_map(shift => entries_of(db, pass, shift, :open))
 }
 
+// Gives a run's places in the half days that haven't ended, soonest first.
+export query run(user: User, db: State, now: Now, person_id: Text, number: Int) -> List<Entry> {
+  pass = access.pass(db, user)
+  db.coming_shifts(now).filter_map(shift => {
+    saved = access.sheet_of(db, pass, shift)
+    booking = try saved.bookings.get(person_id)
+    if booking.run != number { return none }
+    entry_of(db, pass, shift, :open, saved, person_id, booking)
+  })
+}
+
 fn entries_of(db: State, pass: Pass, shift: Shift, timing: Timing) -> List<Entry> {
   saved = access.sheet_of(db, pass, shift)
-  var entries = List<Entry>()
-  for id, booking in saved.bookings {
-    entries.push(Entry {
-      place: Place(shift, id, booking),
-      name: db.name_of(id),
-      trade: db.crew.get(id)?.trade else panic("nobody is booked without a trade, or loses theirs"),
-      is_confirmed: booking.is_confirmed(),
-      is_mine: id == pass.id,
-      status: wording.status(db, booking.standing),
-      escort: if booking.standing is :accompanied(by) {
-        Colleague { id: by, name: db.name_of(by) }
-      } else {
-        none
-      },
-      guests: saved.guests_of(id).map(guest => db.name_of(guest)),
-      work_above: hazards.work_above(saved, id, booking)
-        .map(above => wording.job_of(db, saved, above)),
-      may: if timing is :open { access.permissions(pass, id, booking) } else { Permissions {} },
-    })
-  }
-
+  entries =
+    saved.bookings.map((id, booking) => entry_of(db, pass, shift, timing, saved, id, booking))
   entries.sorted_by(entry => (-entry.place.job.highest, -entry.place.job.lowest, Int(entry.trade)))
+}
+
+fn entry_of(
+  db: State,
+  pass: Pass,
+  shift: Shift,
+  timing: Timing,
+  saved: Sheet,
+  id: Str,
+  booking: Booking,
+) -> Entry {
+  Entry {
+    place: Place(shift, id, booking),
+    name: db.name_of(id),
+    trade: db.crew.get(id)?.trade else panic("nobody is booked without a trade, or loses theirs"),
+    is_confirmed: booking.is_confirmed(),
+    is_mine: id == pass.id,
+    status: wording.status(db, booking.standing),
+    escort: if booking.standing is :accompanied(by) {
+      Colleague { id: by, name: db.name_of(by) }
+    } else {
+      none
+    },
+    guests: saved.guests_of(id).map(guest => db.name_of(guest)),
+    work_above: hazards.work_above(saved, id, booking)
+      .map(above => wording.job_of(db, saved, above)),
+    may: if timing is :open { access.permissions(pass, id, booking) } else { Permissions {} },
+  }
 }

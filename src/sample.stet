@@ -49,7 +49,8 @@ fn fill_shifts(edit db: State, tx: Tx) {
     }
 
     shift = Shift.from_number(number) else return
-    plan = Sheet { ..db.sheet(shift), bookings: sample_plans.plan_for(number - first).bookings }
+    bookings = sample_plans.plan_for(number - first, db.step_number).bookings
+    plan = Sheet { ..db.sheet(shift), bookings }
     if not is_staffed(db, plan) { panic("the sample breaks a rule") }
     saving.save(edit db, tx, shift, plan)
   }

@@ -22,7 +22,8 @@ pub table Extra | full_name: UserName | trade: Trade {
 // No account has such an id, so nobody can sign in as one of them.
 pub fn Extra.id(self) -> Text { "sample-{@name}" }
 
-pub fn plan_for(index: Int) -> Sheet {
+// The welder's places are all in this run.
+pub fn plan_for(index: Int, run: Int) -> Sheet {
   var plan = Sheet {}
   match index.floor_mod(3) {
     0 => plan_rails(edit plan)
@@ -30,6 +31,7 @@ pub fn plan_for(index: Int) -> Sheet {
     else => plan_ropes(edit plan)
   }
 
+  if edit plan.bookings.get(Extra.hank.id()) is some(welding) { welding.run = run }
   plan
 }
 

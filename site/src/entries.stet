@@ -6,3 +6,7 @@ pub fn all(shown: Roster) -> List<Entry> { shown.shafts.flat_map(column => colum
 pub fn find(shown: Roster, person_id: Str) -> Entry? {
   all(shown).first_where(entry => entry.place.person_id == person_id)
 }
+
+pub fn standing(entry: Entry) -> Text {
+  if entry.work_above is none { entry.status } else { "In pencil, beneath overhead work." }
+}

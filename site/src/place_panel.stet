@@ -3,6 +3,7 @@ import ../../src/roster { Entry }
 import ./figure { Portrait }
 import ./focus { Focus }
 import ./place_actions { PlaceActions }
+import ./run_list { MarkWarning, RunList }
 
 pub view PlacePanel(entry: Entry, edit focus: Focus) {
   <div class="stack">
@@ -31,4 +32,17 @@ pub view PlaceDetails(entry: Entry, edit focus: Focus) {
     }
   </div>
   <PlaceActions entry={entry} focus={edit @focus}/>
+  if entry.place.run is some(number) { <RunDetails entry={entry} number={number}/> }
+}
+
+view RunDetails(entry: Entry, number: Int) {
+  live coming = Server.roster.run(entry.place.person_id, number)
+
+  if @coming is some(half_days) and not half_days.is_empty() {
+    <div class="run">
+      <h3 class="kicker">"Its run: {half_days.size.with_noun("half day", "half days")} to come"</h3>
+      <MarkWarning half_days={half_days}/>
+      <div class="half-days"><RunList half_days={half_days}/></div>
+    </div>
+  }
 }
