@@ -203,3 +203,19 @@ test "a claim's picks outlast the half day that it began in" with test_tabs {
     expect is_one_run(wes, the_week[1..])
   })
 }
+
+test "someone who closes the form before their claim is refused is still told" with test_tabs {
+  play(() => {
+    wes = hire("Wes", :welder)
+    wes.book(job("Brackets", :b, 1, 1), march(3))
+    tab = begin_claim(wes, "1", "3")
+    tab.click("Pick more half days")
+    tab.click("Pick Monday to Friday")
+    tab.set_network(:late_request(5s))
+    tab.click("Claim 10 half days")
+    tab.click("Close")
+    expect tab.count(css("form")) == 0
+    wait(30s)
+    expect tab.has_text(css("body"), "Wes already has “Brackets”")
+  })
+}

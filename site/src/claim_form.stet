@@ -2,7 +2,6 @@
 import calls
 import router
 import widgets/toasts
-import ../../share/refusals { Refusal }
 import ../../share/shifts { Shift }
 import ../../share/tower { JobTitle }
 import ../../src/places
@@ -13,7 +12,7 @@ import ./floor_picker { SpanFields }
 import ./focus { Focus, Span }
 import ./half_day_picker { HalfDayPicker }
 import ./layout { Field }
-import ./refusal_list { RefusalList }
+import ./refusal_list { RefusalList, last_refusal }
 import ./week_strip
 
 // Once someone is picking half days, the form is a claim, whatever is in the one that's shown.
@@ -62,7 +61,7 @@ view ClaimForm(
 
   // The decision only guards a change, so this keeps one from turning into a claim unnoticed.
   var is_meant_as_change = @held is not none
-  var refused: List<Refusal> = []
+  live refusal = last_refusal()
 
   fn begin_picking() {
     @entered.is_picking = true
@@ -75,10 +74,9 @@ view ClaimForm(
   fn submit(title: JobTitle) {
     if @entered.is_picking {
       picked = @entered.picked.keys()
-      @refused = []
+      @refusal.forget()
       await Server.runs.book(picked, person_id, span.job(title)) catch error {
-        @refused = refusals.listed_in(error)
-        if @refused.is_empty() { fail error }
+        @refusal.show(error)
         return
       }
 
@@ -109,7 +107,7 @@ view ClaimForm(
     />
     if @entered.is_picking {
       <HalfDayPicker first_day={shown.shift.day} picked={edit @entered.picked}/>
-      <RefusalList refused={edit @refused} picked={edit @entered.picked}/>
+      <RefusalList refusal={@refusal} picked={edit @entered.picked}/>
     } else if @held is none {
       <button type="button" on.click={begin_picking()}>"Pick more half days"</button>
     }

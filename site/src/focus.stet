@@ -19,6 +19,8 @@ pub fn Span.between(shaft: Shaft, one: Int, other: Int) -> Span {
   }
 }
 
+pub fn Span.of(job: Job) -> Span { Span.between(job.shaft, job.lowest, job.highest) }
+
 pub fn Span.job(self, title: JobTitle) -> Job {
   Job { title, shaft: @shaft, lowest: @lowest, highest: @highest }
 }

@@ -7,6 +7,7 @@ import widgets/tooltips
 import ../../src/account
 import ../../src/notices
 import ./notice_list { NoticeList }
+import ./run_steps { RunDialog }
 import ./sign_in { SignInAgain }
 
 // Goes around every screen.
@@ -61,6 +62,7 @@ pub view Shell(children: view()) in Layout {
       children()
     </div>
   </div>
+  <RunDialog/>
   <dialog.ConfirmDialog/>
   <toasts.ToastList/>
   <tooltips.Tooltips/>

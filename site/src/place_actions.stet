@@ -11,10 +11,7 @@ pub view PlaceActions(entry: Entry, edit focus: Focus) {
   live place = entry.place
   live decision = calls.deciding_on(@place)
 
-  fn begin_change() {
-    span = Span.between(@place.job.shaft, @place.job.lowest, @place.job.highest)
-    @focus = :claiming(span, @place.person_id)
-  }
+  fn begin_change() { @focus = :claiming(Span.of(@place.job), @place.person_id) }
 
   fn flip_mark() {
     await Server.places.set_overhead(@decision.seen, not @place.is_overhead) catch refusal {

@@ -4,6 +4,7 @@ import ./figure { Portrait }
 import ./focus { Focus }
 import ./place_actions { PlaceActions }
 import ./run_list { MarkWarning, RunList }
+import ./run_steps { RunButtons }
 
 pub view PlacePanel(entry: Entry, edit focus: Focus) {
   <div class="stack">
@@ -42,6 +43,7 @@ view RunDetails(entry: Entry, number: Int) {
     <div class="run">
       <h3 class="kicker">"Its run: {half_days.size.with_noun("half day", "half days")} to come"</h3>
       <MarkWarning half_days={half_days}/>
+      <RunButtons entry={entry} half_days={half_days}/>
       <div class="half-days"><RunList half_days={half_days}/></div>
     </div>
   }

@@ -1,21 +1,40 @@
 // The half days that stopped a step, with a button that unpicks them.
+import calls { CallError }
 import ../../share/refusals { Refusal }
 import ../../share/shifts { Shift }
 
-pub view RefusalList(edit refused: List<Refusal>, edit picked: Set<Shift>) {
-  live still_picked = @refused.filter(refusal => @picked.has(refusal.shift))
+pub helper last_refusal() {
+  pub var listed: List<Refusal> = []
+  var is_form_gone = false
+
+  task watch_form {
+    on_exit(() => { @is_form_gone = true })
+    loop { await sleep(24h) }
+  }
+
+  // An error that can't be listed is passed on, and so is shown as any other is.
+  pub fn show(error: CallError) {
+    @listed = refusals.listed_in(error)
+    if @listed.is_empty() or @is_form_gone { fail error }
+  }
+
+  pub fn forget() { @listed = [] }
+}
+
+pub view RefusalList(refusal: last_refusal, edit picked: Set<Shift>) {
+  live still_picked = refusal.listed.filter(it => @picked.has(it.shift))
 
   fn unpick() {
-    for refusal in @refused { @picked.swap_remove(refusal.shift) }
-    @refused = []
+    for refused in refusal.listed { @picked.swap_remove(refused.shift) }
+    refusal.forget()
   }
 
   if not @still_picked.is_empty() {
     <div class="refusals" role="alert" tabindex="-1" autofocus>
       <strong>"No half day was saved."</strong>
       <ul>
-        for refusal in @still_picked key refusal.shift.number() {
-          <li><b>"{refusal.shift.text()}: "</b>{refusal.reason}</li>
+        for refused in @still_picked key refused.shift.number() {
+          <li><b>"{refused.shift.text()}: "</b>{refused.reason}</li>
         }
       </ul>
       <button type="button" on.click={unpick()}>

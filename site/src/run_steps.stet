@@ -1,0 +1,121 @@
+// The buttons for a step on a run, and the choice of half days that each opens.
+import widgets/dialog
+import ../../share/tower { Job, JobTitle }
+import ../../src/places { Place }
+import ../../src/roster { Entry }
+import ../../src/runs
+import ./floor_picker { SpanFields }
+import ./focus { Span }
+import ./half_day_picker { PickBox }
+import ./layout { Field }
+import ./refusal_list { RefusalList, last_refusal }
+import ./run_list { JobAndStanding }
+
+table RunStep | verb: Str {
+  accompany   | "Accompany"
+  stop        | "Stop accompanying"
+  mark        | "Mark"
+  clear       | "Unmark"
+  change      | "Change"
+  withdraw    | "Withdraw"
+}
+
+// Whether the viewer may take the step in this half day, and it has something to do there.
+fn RunStep.applies_to(self, entry: Entry) -> Bool {
+  match self {
+    :accompany => entry.may.accompany and entry.work_above is none
+    :stop => entry.may.stop_accompanying
+    :mark => entry.may.mark and not entry.place.is_overhead
+    :clear => entry.may.mark and entry.place.is_overhead
+    :change | :withdraw => entry.may.change
+  }
+}
+
+// `offered` doesn't follow the roster, so the server can refuse whatever has changed since.
+data Choice { step: RunStep, from: Entry, offered: List<Entry> }
+
+// This is kept outside the panel, which goes if its own place is withdrawn or its half day ends.
+var open_choice: Choice? = none
+
+pub view RunButtons(entry: Entry, half_days: List<Entry>) {
+  <div class="row run-steps">
+    for step in RunStep.all {
+      offered = half_days.filter(it => step.applies_to(it))
+      if not offered.is_empty() {
+        <button class="small" on.click={@open_choice = Choice { step, from: entry, offered }}>
+          "{step.verb} run…"
+        </button>
+      }
+    }
+  </div>
+}
+
+pub view RunDialog() {
+  if @open_choice is some(choice) {
+    <dialog.AlertDialog aria-label="Half days of the run" on.close={@open_choice = none}>
+      <ChoiceForm choice={choice} on.close={@open_choice = none}/>
+    </dialog.AlertDialog>
+  }
+}
+
+view ChoiceForm(choice: Choice, on.close) {
+  var picked = Set.of(choice.offered.map(entry => entry.place.shift))
+  var span = Span.of(choice.from.place.job)
+  live chosen = choice.offered.filter(entry => @picked.has(entry.place.shift))
+  live guests = Set.of(@chosen.flat_map(entry => entry.guests)).keys()
+  live refusal = last_refusal()
+
+  fn submit(title: JobTitle?) {
+    @refusal.forget()
+    job = @span.job(title else choice.from.place.job.title)
+    await send(choice.step, @chosen.map(entry => entry.place), job) catch error {
+      @refusal.show(error)
+      return
+    }
+
+    on.close()
+  }
+
+  // allow(unchecked-edit): each place is sent as it was shown, and is refused if it has changed
+  <form on.submit={await submit(form)}>
+    <h2>
+      "{choice.step.verb} " if choice.from.is_mine { "your" } else { "{choice.from.name}'s" } " run"
+    </h2>
+    if choice.step is :change {
+      <SpanFields span={@span} on.pick={@span = value}/>
+      <Field label="Job" name="title" value={choice.from.place.job.title} required/>
+    }
+    <div class="choices" role="group" aria-label="Half days">
+      for entry in choice.offered key entry.place.shift.number() {
+        <label>
+          <PickBox shift={entry.place.shift} picked={edit @picked}/>
+          <span><b>{entry.place.shift.short_text()}</b><JobAndStanding entry={entry}/></span>
+        </label>
+      }
+    </div>
+    if choice.step is :withdraw and not @guests.is_empty() {
+      <p class="warning">"{@guests.join(" and ")} will go back to pencil."</p>
+    }
+    <RefusalList refusal={@refusal} picked={edit @picked}/>
+    <footer>
+      <button type="button" on.click={on.close()}>"Cancel"</button>
+      <button
+        class={if choice.step is :withdraw { "danger" } else { "primary" }}
+        disabled={@chosen.is_empty()}
+      >
+        "{choice.step.verb} {@chosen.size.with_noun("half day", "half days")}"
+      </button>
+    </footer>
+  </form>
+}
+
+fn send(step: RunStep, picked: List<Place>, job: Job) {
+  match step {
+    :accompany => await Server.runs.accompany(picked)
+    :stop => await Server.runs.stop(picked)
+    :mark => await Server.runs.set_overhead(picked, true)
+    :clear => await Server.runs.set_overhead(picked, false)
+    :change => await Server.runs.change(picked, job)
+    :withdraw => await Server.runs.withdraw(picked)
+  }
+}
