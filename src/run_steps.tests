@@ -3,6 +3,7 @@ import test_tabs { BrowserTab, css }
 import server/scenarios { becomes_true, wait }
 import ../share/shifts { march, mornings, the_week }
 import ./main { play }
+import ./marking_runs { hoisting_week }
 import ./run_panel { look_at }
 import ./runs { is_one_run, welder_for, welding }
 import ./site_crew { Hand, hire, job, the_foreman }
@@ -125,5 +126,60 @@ test "an open choice doesn't follow the roster, even if its panel's own place go
         "Thursday morning, March 4: That didn't go through, because this has changed"
       )
     expect wes.coming().all(entry => not entry.is_confirmed)
+  })
+}
+
+test "the foreman gets one offer for a week, which he can turn down or accept" with test_tabs {
+  play(() => {
+    (wes, mia, max) = (welder_for(the_week), hire("Mia", :mechanic), hire("Max", :mechanic))
+    mia.client.send(Server.runs.accompany(wes.places(the_week)))
+    max.book(job("Tag line", :a, 0, 9), march(2))
+    max.book(job("Doors", :a, 3, 6), march(3, :afternoon))
+    tab = look_at(the_foreman(), "Welding")
+    tab.click("Mark run…")
+    tab.click("Mark 10 half days")
+    for words in [
+      "Move them up, and mark 10 half days?",
+      "Mia would move up to floor 5 on Mon 1 Mar, AM and PM; Tue 2 Mar, AM and PM; Wed 3 Mar, AM and PM; Thu 4 Mar, AM and PM; Fri 5 Mar, AM and PM.",
+      "Max would move up to floors 5–9 on Tuesday morning, March 2.",
+      "Max would move up to floors 5–6 on Wednesday afternoon, March 3.",
+    ] {
+      expect tab.has_text(css("dialog.confirm"), words)
+    }
+
+    tab.click(css("dialog.confirm button", text: "Cancel"))
+    expect refused(tab).is_empty() and not wes.coming().any(entry => entry.place.is_overhead)
+    tab.click("Mark 10 half days")
+    tab.click("Move up and mark")
+    expect tab.count(css("dialog")) == 0 and tab.count(css(".run-list .badge")) == 10
+  })
+}
+
+test "once what can't be cured is unpicked there's an offer, which holds until it's out of date"
+    with test_tabs {
+  play(() => {
+    (mia, max, meg) = hoisting_week()
+    tab = look_at(the_foreman(), "Hoisting")
+    tab.click("Mark run…")
+    tab.click("Mark 5 half days")
+    expect refused(tab) is [only] and only.starts_with("Thursday morning, March 4: Meg's “Buffers”")
+    expect not tab.is_visible("Move up and mark")
+    tab.click("Unpick 1 half day")
+    tab.click("Mark 4 half days")
+    expect tab.is_visible("Max would move up to floors 9–11 on Tuesday morning, March 2.")
+
+    if each(false, true) {
+      tab.click("Move up and mark")
+      expect look_at(hire("Eli", :electrician), "Hoisting").texts(css(".mark-warning"))
+        == ["Only part of this run is marked overhead. Not marked: Thursday morning, March 4."]
+    } else {
+      meg.book(job("Doors", :a, 8, 9), march(5))
+      wait(30s)
+      tab.click("Move up and mark")
+      expect refused(tab) is [late]
+        and late.starts_with("Friday morning, March 5: Nothing was saved: Meg's “Doors”")
+      expect not mia.coming().any(entry => entry.place.is_overhead)
+      expect max.entry(march(2)).place.job == job("Tag line", :a, 7, 11)
+    }
   })
 }

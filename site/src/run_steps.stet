@@ -1,6 +1,8 @@
 // The buttons for a step on a run, and the choice of half days that each opens.
 import widgets/dialog
+import ../../share/shifts { Shift }
 import ../../share/tower { Job, JobTitle }
+import ../../src/moving_up { Offer }
 import ../../src/places { Place }
 import ../../src/roster { Entry }
 import ../../src/runs
@@ -68,12 +70,12 @@ view ChoiceForm(choice: Choice, on.close) {
   fn submit(title: JobTitle?) {
     @refusal.forget()
     job = @span.job(title else choice.from.place.job.title)
-    await send(choice.step, @chosen.map(entry => entry.place), job) catch error {
+    is_done = await send(choice.step, @chosen.map(entry => entry.place), job) catch error {
       @refusal.show(error)
       return
     }
 
-    on.close()
+    if is_done { on.close() }
   }
 
   // allow(unchecked-edit): each place is sent as it was shown, and is refused if it has changed
@@ -109,13 +111,45 @@ view ChoiceForm(choice: Choice, on.close) {
   </form>
 }
 
-fn send(step: RunStep, picked: List<Place>, job: Job) {
+// Returns false if the foreman turns down an offer.
+fn send(step: RunStep, picked: List<Place>, job: Job) -> Bool {
   match step {
     :accompany => await Server.runs.accompany(picked)
     :stop => await Server.runs.stop(picked)
-    :mark => await Server.runs.set_overhead(picked, true)
+    :mark => return await mark(picked)
     :clear => await Server.runs.set_overhead(picked, false)
     :change => await Server.runs.change(picked, job)
     :withdraw => await Server.runs.withdraw(picked)
   }
+
+  true
+}
+
+fn mark(picked: List<Place>) -> Bool {
+  await Server.runs.set_overhead(picked, true) catch refusal {
+    if refusal.code != "beneath" { fail refusal }
+    offer = await Server.runs.offer(picked) else fail refusal
+    is_accepted = await dialog.confirm(
+      "Move them up, and mark {offer.size.with_noun("half day", "half days")}?",
+      moves_text(offer),
+      accept: "Move up and mark",
+    )
+    if not is_accepted { return false }
+    await Server.runs.accept(offer)
+  }
+
+  true
+}
+
+// Has a sentence for each person and their new floors.
+fn moves_text(offer: [Offer]) -> Text {
+  var half_days = Map<(Text, Text, Text), List<Shift>>()
+  for move in offer.flat_map(part => part.moves) {
+    Place { shift, person_id, .. } = move.from.place
+    half_days.get_or_insert((person_id, move.name, move.new_floors), []).push(shift)
+  }
+
+  sentences =
+    half_days.map((who, moved) => "{who.1} would move up to {who.2} on {shifts.list_text(moved)}.")
+  sentences.join(" ")
 }
