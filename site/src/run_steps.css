@@ -1,5 +1,4 @@
 .run-steps { --gap: 0.4rem }
 .run-steps:empty { display: none }
 h2 { overflow-wrap: anywhere }
-.choices { max-height: 40dvh; overflow-y: auto; border-block: 1px solid var(--concrete) }
 .choices label { padding-block: 0.35rem; font-size: 0.85rem }
