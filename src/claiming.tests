@@ -219,3 +219,31 @@ test "someone who closes the form before their claim is refused is still told" w
     expect tab.has_text(css("body"), "Wes already has “Brackets”")
   })
 }
+
+fn shows_wanted_floors(tab: BrowserTab, shaft: Str) -> Bool {
+  (column, wanted) = (tab.bounding_box(css(shaft)), tab.bounding_box(css("{shaft} .wanted")))
+  (header, form) = (tab.bounding_box(css(".shell > header")), tab.bounding_box(css(".panel")))
+  column.x >= 0.0
+    and column.x + column.width <= 390.0
+    and wanted.y >= header.y + header.height
+    and wanted.y + wanted.height <= form.y
+}
+
+test "on a phone, the claim form brings its shaft and floors into view" with test_tabs {
+  set_time_limit(120s)
+  play(() => {
+    tab = hire("Mia", :mechanic).client.open_tab("/")
+    tab.resize(390, 800)
+    tab.click("Claim a place")
+    expect tab.value("Shaft") == "c" and shows_wanted_floors(tab, ".shaft-c")
+    tab.click("Pick more half days")
+    expect shows_wanted_floors(tab, ".shaft-c")
+    tab.type("Shaft", "D")
+    expect shows_wanted_floors(tab, ".shaft-d")
+    tab.type("Shaft", "A")
+    tab.type("From floor", "14")
+    expect shows_wanted_floors(tab, ".shaft-a")
+    tab.type("Up to", "Pit")
+    expect shows_wanted_floors(tab, ".shaft-a")
+  })
+}

@@ -22,6 +22,10 @@ aside > :global(*) { padding-top: 0.75rem; border-top: 1px solid var(--wall) }
     box-shadow: 0 -0.5rem 2rem #0003;
   }
 }
+/* Otherwise the page ends before the lowest floors are clear of the panel. */
+@media screen and (width < 60rem) {
+  .board:has(.panel) { padding-bottom: 40dvh }
+}
 @media print {
   .board { display: block }
   .lead { display: none }

@@ -2,7 +2,7 @@
 import ../../src/roster { Entry, Roster, ShaftRoster }
 import ./annotations { Annotation }
 import ./figure { Figure }
-import ./floor_picker { DragArea }
+import ./floor_picker { DragArea, InView }
 import ./focus { Focus, Span }
 import ./geometry { ceiling_y, floor_y, note_left, shaft_left, shaft_right, shaft_width }
 import ./structure { Structure }
@@ -18,6 +18,7 @@ pub view Cutaway(shown: Roster, edit focus: Focus) {
 view ShaftColumn(column: ShaftRoster, is_open: Bool, edit focus: Focus) {
   live shaft = column.shaft
   live notes = geometry.notes(column)
+  var anchor: Int? = none
 
   <div class="column shaft-{@shaft.name}" role="group" aria-label={@shaft.label}>
     <hgroup>
@@ -43,7 +44,11 @@ view ShaftColumn(column: ShaftRoster, is_open: Bool, edit focus: Focus) {
         }
         if @focus is :claiming(span, _) and span.shaft == @shaft { <WantedFloors span={span}/> }
         if is_open {
-          <DragArea shaft={@shaft} on.pick={@focus = @focus.with_span(value)}/>
+          <DragArea
+            shaft={@shaft}
+            anchor={edit @anchor}
+            on.pick={@focus = @focus.with_span(value)}
+          />
         }
         for lane, entry in column.entries key entry.place.person_id {
           theirs = Focus.place(entry.place.person_id)
@@ -52,6 +57,10 @@ view ShaftColumn(column: ShaftRoster, is_open: Bool, edit focus: Focus) {
           </g>
         }
       </svg>
+      // Scrolling during a drag would move the floors under the pointer.
+      if @focus is :claiming(span, _) and span.shaft == @shaft and @anchor is none {
+        <InView span={span}/>
+      }
       for note in @notes {
         <Annotation column={column} note={note} focus={edit @focus}/>
       }

@@ -5,8 +5,8 @@ import ./focus { Span }
 import ./geometry { ceiling_y, floor_y, shaft_left, shaft_width }
 
 // A clear sheet over a shaft, to drag across. A finger scrolls instead, so its tap picks one floor.
-pub view DragArea(shaft: Shaft, on.pick: Span) {
-  var anchor: Int? = none
+// `anchor` is the floor where the drag that's under way began.
+pub view DragArea(shaft: Shaft, edit anchor: Int?, on.pick: Span) {
   var is_finger = false
 
   fn floor_at(pointer: PointerEvent) -> Int {
@@ -37,6 +37,20 @@ pub view DragArea(shaft: Shaft, on.pick: Span) {
     on.pointercancel={@anchor = none}
     on.click={if @is_finger { stretch_to(event) }}
   />
+}
+
+// On a narrow screen, this brings the shaft into view, with these floors clear of the form.
+pub view InView(span: Span) {
+  live top = 100.0 * F64(ceiling_y(span.highest)) / F64(geometry.height)
+
+  task scroll {
+    restart on span
+
+    await next_draw()
+    if Window.matches_media("(width < 60rem)") { Window.scroll_into_view("wanted-floors") }
+  }
+
+  <div id="wanted-floors" class="in-view" style.top="{@top}%"></div>
 }
 
 // Changing one field moves the others if it has to, so they always make a span.
