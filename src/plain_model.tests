@@ -7,7 +7,7 @@ pub const foreman = crew_size  // who takes no place of their own
 
 pub type Status = alone | beside(Int) | waiting | withdrew(Int) | stopped(Int) | parted(Int)
 
-pub data Seat { job: Job, status: Status, is_overhead: Bool = false }
+pub data Seat { job: Job, status: Status, is_overhead: Bool = false, run: Int? = none }
 
 pub type Seats = Map<Int, Seat>
 
@@ -17,6 +17,7 @@ pub data Site {
   headcounts: List<Headcount> = [4, 4, 5, 3],
   is_mechanic: List<Bool> = [true, true, false, false, false, false],
   marked: Set<(Int, Int)> = Set(),  // each half day and person whose work the foreman has marked
+  run_count: Int = 0,
 }
 
 pub type Step =
@@ -67,6 +68,46 @@ pub fn Site.attempt(edit self, turn: Turn) -> List<Objection> {
   }
 
   []
+}
+
+// The same step in several half days. In a claim, `go` doesn't change a place that's there.
+pub data RunTurn { sender: Int, who: Int, halves: List<Int>, step: Step, is_claim: Bool = false }
+
+// Makes the turn in all of its half days, or else returns those that the refusal has to list.
+pub fn Site.attempt_all(edit self, turn: RunTurn) -> Map<Int, List<Objection>> {
+  RunTurn { sender, who, halves, step, is_claim } = turn
+  var trial = copy self, refused = Map<Int, List<Objection>>()
+  for half in halves.sorted() {
+    alone = Turn { sender, who, half, step }
+    objections: List<Objection> = if is_claim
+        and @bar_to(alone) is none
+        and @halves[half].get(who) is some(held) {
+      [["p{who} already has “{held.job.title}”"]]
+    } else {
+      trial.attempt(alone)
+    }
+
+    if not objections.is_empty() { refused[half] = objections }
+  }
+
+  incurable = refused.filter((half, _) => step is not :flip_mark or @offer(half, who).is_empty())
+  if not incurable.is_empty() { return incurable }
+  if not refused.is_empty() { return refused }
+
+  for person in 0..crew_size {
+    gained = halves.filter(half => trial.halves[half].has(person) and not @halves[half].has(person))
+    if gained.size < 2 { continue }
+    trial.run_count += 1
+    for half in gained {
+      trial.halves[half][person] = Seat {
+        ..seat_of(trial.halves[half], person),
+        run: trial.run_count,
+      }
+    }
+  }
+
+  self = trial
+  Map()
 }
 
 // Whom the foreman is offered to move up in order to mark this person's job, and where to.

@@ -20,15 +20,17 @@ import ./site_setup
 
 const seed_count = 16
 const turn_count = 300
-const noon = 200  // The first half day ends before this turn.
+pub const noon = 200  // The first half day ends before this turn.
 
-const half_days: List<Shift> = [march(1), march(1, :afternoon), march(2)]
+pub const half_days: List<Shift> = [march(1), march(1, :afternoon), march(2)]
 
 // Shaft C is seldom claimed, so that it can sometimes be shut.
 const shafts: List<Shaft> = [:c, :d, :a, :d, :d, :a, :a, :a, :a, :a, :a]
 
 // The widest is the likeliest, so that a mechanic can often reach several people.
-const spans: List<(Floor, Floor)> = [(0, 0), (1, 1), (2, 2), (0, 1), (1, 2), (0, 2), (0, 2), (0, 2)]
+pub const spans: List<(Floor, Floor)> = [
+  (0, 0), (1, 1), (2, 2), (0, 1), (1, 2), (0, 2), (0, 2), (0, 2),
+]
 
 // Most turns are in the first open half day, so that it gets crowded.
 fn turns_for(seed: Int) -> List<Turn> {
@@ -66,14 +68,20 @@ fn turns_for(seed: Int) -> List<Turn> {
   turns
 }
 
-fn trade_for(is_mechanic: Bool) -> Trade {
+pub fn trade_for(is_mechanic: Bool) -> Trade {
   if is_mechanic { :mechanic } else { :welder }
 }
 
 fn send(crew: [Hand], site: Site, turn: Turn) {
   (client, id, shift) = (crew[turn.sender].client, crew[turn.who].id, half_days[turn.half])
-  held = site.halves[turn.half].get(turn.who)
-    .map(seat => Place { shift, person_id: id, job: seat.job, is_overhead: seat.is_overhead })
+  held = site.halves[turn.half].get(turn.who).map(seat => Place {
+    shift,
+    person_id: id,
+    job: seat.job,
+    is_overhead: seat.is_overhead,
+    run: if seat.run is none { none } else { crew[turn.who].entry(shift).place.run },
+  })
+
   match (turn.step, held) {
     (:flip_trade, _) => {
       was_mechanic = site.is_mechanic[turn.who]
@@ -109,7 +117,7 @@ fn checked_offer(client: TestClient, site: Site, turn: Turn, place: Place) -> Of
   offer
 }
 
-fn refusal_of(crew: [Hand], site: Site, turn: Turn) -> Text? {
+pub fn refusal_of(crew: [Hand], site: Site, turn: Turn) -> Text? {
   send(crew, site, turn) catch refused {
     expect refused.kind is :invalid | :forbidden
     return refused.message
@@ -118,20 +126,27 @@ fn refusal_of(crew: [Hand], site: Site, turn: Turn) -> Text? {
   none
 }
 
-fn expect_same_roster(crew: [Hand], site: Site) {
+pub fn expect_same_roster(crew: [Hand], site: Site) {
   var entries = crew[foreman].client.send(Server.roster.coming())
   for ended in half_days[..site.first_open] { entries += crew[foreman].entries(ended) }
   expect entries.size == site.halves.sum(seats => seats.size)
+  var run_numbers = Set<(Int?, Int?)>()  // the model's, and the server's
   for half, seats in site.halves {
     for who, seat in seats {
-      expect entries.first_where(it => it.place.shift == half_days[half] and it.name == "p{who}")
-          is some(entry)
-        and entry.place.job == seat.job
+      entry = entries.first_where(it => it.place.shift == half_days[half] and it.name == "p{who}")
+        else panic("the server lacks a place")
+      run_numbers.add((seat.run, entry.place.run))
+      expect entry.place.job == seat.job
         and entry.place.is_overhead == seat.is_overhead
         and entry.status == seat.status.text()
         and entry.is_confirmed == (seat.status is :alone | :beside(_))
         and entry.escort?.id == if seat.status is :beside(by) { some(crew[by].id) } else { none }
     }
+  }
+
+  for one in run_numbers {
+    expect (one.0 is none) == (one.1 is none)
+    for other in run_numbers { expect (one.0 == other.0) == (one.1 == other.1) }
   }
 }
 
@@ -142,7 +157,7 @@ fn words_for(notice: Notice, shift: Shift) -> Text {
 }
 
 // Whoever is confirmed or put back in pencil by someone else gets a notice that says so.
-fn expect_notices(crew: [Hand], before: Site, after: Site, sender: Int) {
+pub fn expect_notices(crew: [Hand], before: Site, after: Site, sender: Int) {
   for half, seats in after.halves {
     for who, seat in seats {
       if who == sender or before.halves[half].get(who)?.status == seat.status { continue }
@@ -158,7 +173,7 @@ fn expect_notices(crew: [Hand], before: Site, after: Site, sender: Int) {
 }
 
 // Someone who reads nothing but their latest notice still knows where they are, and how they stand.
-fn expect_notices_to_suffice(crew: [Hand], site: Site) {
+pub fn expect_notices_to_suffice(crew: [Hand], site: Site) {
   for who in 0..crew_size {
     for notice in crew[who].client.send(Server.notices.mine()) {
       for shift in notice.shifts {
