@@ -71,6 +71,11 @@ pub fn check_may_change(db: State, tx: Tx, holder_id: Str) {
   }
 }
 
+// For code that an export without `Staff` could reach.
+pub fn check_is_foreman(tx: Tx) {
+  if not roles.is_foreman(tx.role) { fail calls.forbidden("Only the foreman can do that.") }
+}
+
 pub fn check_is_mechanic(db: State, tx: Tx) {
   if db.trade_of(tx.user_id) != :mechanic {
     fail calls.forbidden("Only an elevator mechanic can accompany someone.")

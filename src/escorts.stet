@@ -14,6 +14,8 @@ export mutation accompany(edit db: State, edit tx: Tx, seen: Seen<Place>) {
 }
 
 pub fn after_sign_up(db: State, tx: Tx, seen: Seen<Place>, run: Int? = none) -> Sheet {
+  claim if succeeds { saving.is_fit_to_offer(db, tx, seen.value.shift, result) }
+
   Place { shift, person_id, .. } = seen.value
   access.check_is_mechanic(db, tx)
   var proposed = saving.open_sheet(db, tx.now, shift)
@@ -25,6 +27,7 @@ pub fn after_sign_up(db: State, tx: Tx, seen: Seen<Place>, run: Int? = none) -> 
   }
 
   proposed.accompany(person_id, tx.user_id, run)
+  proof saving.meets_each_rule(db, tx, shift, proposed)
   proposed
 }
 
@@ -59,6 +62,8 @@ export mutation stop(edit db: State, edit tx: Tx, seen: Seen<Place>) {
 }
 
 pub fn after_stopping(db: State, tx: Tx, seen: Seen<Place>) -> Sheet {
+  claim if succeeds { saving.is_fit_to_offer(db, tx, seen.value.shift, result) }
+
   Place { shift, person_id, .. } = seen.value
   access.check_is_mechanic(db, tx)
   var proposed = saving.open_sheet(db, tx.now, shift)
@@ -68,5 +73,6 @@ pub fn after_stopping(db: State, tx: Tx, seen: Seen<Place>) -> Sheet {
   }
 
   proposed.stop_accompanying(person_id, tx.user_id)
+  proof saving.meets_each_rule(db, tx, shift, proposed)
   proposed
 }

@@ -3,6 +3,7 @@
 import calls
 import server/backend { Now, Staff, Tx }
 import ../share/shifts { Shift }
+import ./access
 import ./hazards
 import ./places { Place }
 import ./safety
@@ -67,11 +68,21 @@ export mutation accept(_: Staff, edit db: State, edit tx: Tx, shown: Offer) {
 }
 
 pub fn after_accepting(db: State, tx: Tx, shown: Offer) -> Sheet {
+  claim if succeeds {
+    saving.is_fit_to_offer(db, tx, shown.to_mark.place.shift, result)
+  }
+
+  claim if succeeds {
+    is_done_as_shown(shown, db.sheet(shown.to_mark.place.shift), result)
+  }
+
   Place { shift, person_id, .. } = shown.to_mark.place
+  access.check_is_foreman(tx)
   var proposed = saving.open_sheet(db, tx.now, shift)
   check_still_stands(db, proposed, shown)
   places.check_none_stuck(db, proposed, person_id)
   proposed.move_up_and_mark(person_id)
+  proof saving.meets_each_rule(db, tx, shift, proposed)
   proposed
 }
 
@@ -110,7 +121,7 @@ fn check_unchanged(db: State, saved: Sheet, offered: Offered) {
 
 // The job that the foreman saw is marked. Everyone else is left alone, or else was confirmed on
 // the floors that he was shown for them, and now starts at the job's highest.
-spec fn is_done_as_shown(shown: Offer, was: Sheet, now: Sheet) -> Bool {
+pub spec fn is_done_as_shown(shown: Offer, was: Sheet, now: Sheet) -> Bool {
   Place { person_id, job, .. } = shown.to_mark.place
   is_marked = was.bookings.get(person_id) is some(held)
     and held.job == job

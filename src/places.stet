@@ -31,6 +31,8 @@ pub fn after_claim(
   job: Job,
   run: Int? = none,
 ) -> Sheet {
+  claim if succeeds { saving.is_fit_to_offer(db, tx, shift, result) }
+
   access.check_may_change(db, tx, person_id)
   var proposed = saving.open_sheet(db, tx.now, shift)
   if proposed.bookings.get(person_id) is some(held) {
@@ -43,6 +45,7 @@ pub fn after_claim(
   proposed.add(person_id, trade, job, run)
   check_floors_open(db, proposed, person_id)
   check_room_for_mechanic(db, proposed, job.shaft)
+  proof saving.meets_each_rule(db, tx, shift, proposed)
   proposed
 }
 
@@ -65,6 +68,13 @@ pub fn after_change(
   seen: Seen<Job?>,
   job: Job,
 ) -> Sheet {
+  claim if succeeds { saving.is_fit_to_offer(db, tx, shift, result) }
+  claim if succeeds {
+    result.bookings.get(person_id) is some(now)
+      and now.job == job
+      and now.run == db.sheet(shift).bookings.get(person_id)?.run
+  }
+
   access.check_may_change(db, tx, person_id)
   var proposed = saving.open_sheet(db, tx.now, shift)
   old_job = find_booking(proposed, person_id).job
@@ -72,6 +82,7 @@ pub fn after_change(
   proposed.change_job(person_id, job)
   if not job.has_same_floors(old_job) { check_floors_open(db, proposed, person_id) }
   if job.shaft != old_job.shaft { check_room_for_mechanic(db, proposed, job.shaft) }
+  proof saving.meets_each_rule(db, tx, shift, proposed)
   proposed
 }
 
@@ -95,11 +106,14 @@ export mutation withdraw(edit db: State, edit tx: Tx, seen: Seen<Place>) {
 }
 
 pub fn after_withdrawal(db: State, tx: Tx, seen: Seen<Place>) -> Sheet {
+  claim if succeeds { saving.is_fit_to_offer(db, tx, seen.value.shift, result) }
+
   Place { shift, person_id, .. } = seen.value
   access.check_may_change(db, tx, person_id)
   var proposed = saving.open_sheet(db, tx.now, shift)
   _ = as_seen(proposed, seen)
   proposed.withdraw(person_id)
+  proof saving.meets_each_rule(db, tx, shift, proposed)
   proposed
 }
 
@@ -115,11 +129,15 @@ export mutation set_overhead(
 }
 
 pub fn after_marking(db: State, tx: Tx, seen: Seen<Place>, is_overhead: Bool) -> Sheet {
+  claim if succeeds { saving.is_fit_to_offer(db, tx, seen.value.shift, result) }
+
   Place { shift, person_id, .. } = seen.value
+  access.check_is_foreman(tx)
   var proposed = saving.open_sheet(db, tx.now, shift)
   _ = as_seen(proposed, seen)
   if is_overhead { check_none_stuck(db, proposed, person_id) }
   proposed.mark(person_id, is_overhead)
+  proof saving.meets_each_rule(db, tx, shift, proposed)
   proposed
 }
 

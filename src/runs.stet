@@ -7,28 +7,60 @@ import ../share/tower { Job }
 import ./access
 import ./moving_up { Offer }
 import ./places { Place }
+import ./saving
+import ./sheet { Booking }
 import ./state { State }
 import ./steps { Step }
 
 export mutation book(edit db: State, edit tx: Tx, picked: List<Shift>, person_id: Text, job: Job) {
+  claim saving.changes_only(old db, db, picked)
+  claim if succeeds {
+    every shift in picked {
+      place_of(db, shift, person_id) is some(held)
+        and held.job == job
+        and held.run == new_run(old db, picked.size)
+    }
+  }
+
   access.check_may_change(db, tx, person_id)
   run = new_run(db, picked.size)
   steps.take_all(edit db, tx, picked.map(shift => Step.book(shift, person_id, job, run)))
 }
 
 export mutation change(edit db: State, edit tx: Tx, picked: List<Place>, job: Job) {
+  claim saving.changes_only(old db, db, picked.map(place => place.shift))
+  claim if succeeds {
+    every place in picked {
+      place_of(db, place.shift, place.person_id) is some(held)
+        and held.job == job
+        and held.run == place.run
+    }
+  }
+
   check_one_run(picked)
   for place in picked { access.check_may_change(db, tx, place.person_id) }
   steps.take_all(edit db, tx, picked.map(place => Step.change(place, job)))
 }
 
 export mutation withdraw(edit db: State, edit tx: Tx, picked: List<Place>) {
+  claim saving.changes_only(old db, db, picked.map(place => place.shift))
+  claim if succeeds {
+    every place in picked { place_of(db, place.shift, place.person_id) is none }
+  }
+
   check_one_run(picked)
   for place in picked { access.check_may_change(db, tx, place.person_id) }
   steps.take_all(edit db, tx, picked.map(place => Step.withdraw(place)))
 }
 
 export mutation accompany(edit db: State, edit tx: Tx, picked: List<Place>) {
+  claim saving.changes_only(old db, db, picked.map(place => place.shift))
+  claim if succeeds {
+    every place in picked {
+      place_of(db, place.shift, place.person_id)?.standing == :accompanied(tx.user_id)
+    }
+  }
+
   access.check_is_mechanic(db, tx)
   check_one_run(picked)
   duties = picked.count(place => not db.sheet(place.shift).bookings.has(tx.user_id))
@@ -37,6 +69,14 @@ export mutation accompany(edit db: State, edit tx: Tx, picked: List<Place>) {
 }
 
 export mutation stop(edit db: State, edit tx: Tx, picked: List<Place>) {
+  claim saving.changes_only(old db, db, picked.map(place => place.shift))
+  claim if succeeds {
+    every place in picked {
+      place_of(db, place.shift, place.person_id)?.standing
+        == :pencilled(:escort_stopped(tx.user_id))
+    }
+  }
+
   access.check_is_mechanic(db, tx)
   check_one_run(picked)
   steps.take_all(edit db, tx, picked.map(place => Step.stop(place)))
@@ -49,6 +89,13 @@ export mutation set_overhead(
   picked: List<Place>,
   is_overhead: Bool,
 ) {
+  claim saving.changes_only(old db, db, picked.map(place => place.shift))
+  claim if succeeds {
+    every place in picked {
+      place_of(db, place.shift, place.person_id)?.is_overhead == is_overhead
+    }
+  }
+
   check_one_run(picked)
   steps.take_all(edit db, tx, picked.map(place => Step.set_overhead(place, is_overhead)))
 }
@@ -66,6 +113,17 @@ export query offer(_: Staff, db: State, now: Now, picked: List<Place>) -> List<O
 }
 
 export mutation accept(_: Staff, edit db: State, edit tx: Tx, shown: List<Offer>) {
+  claim saving.changes_only(old db, db, shown.map(part => part.to_mark.place.shift))
+  claim if succeeds {
+    every part in shown {
+      moving_up.is_done_as_shown(
+        part,
+        (old db).sheet(part.to_mark.place.shift),
+        db.sheet(part.to_mark.place.shift),
+      )
+    }
+  }
+
   check_one_run(shown.map(part => part.to_mark.place))
   steps.take_all(edit db, tx, shown.map(part => Step.accept(part)))
 }
@@ -78,4 +136,8 @@ fn check_one_run(picked: [Place]) {
 
 fn new_run(db: State, place_count: Int) -> Int? {
   if place_count >= 2 { db.step_number } else { none }
+}
+
+spec fn place_of(db: State, shift: Shift, person_id: Str) -> Booking? {
+  (try db.sheets.row(shift.number())).bookings.get(person_id)
 }

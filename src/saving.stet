@@ -7,6 +7,7 @@ import ../share/tower { Shaft }
 import ./hazards
 import ./news
 import ./notices
+import ./roles
 import ./safety
 import ./sheet { Booking, Sheet }
 import ./state { State }
@@ -55,7 +56,26 @@ pub fn save(edit db: State, tx: Tx, shift: Shift, take proposed: Sheet) {
   db.sheets.put(shift.number(), proposed)
 }
 
+// Saves a sheet for each of these half days.
+pub fn save_all(edit db: State, tx: Tx, shifts: [Shift], proposals: [Sheet]) {
+  proved require proposals.size == shifts.size and are_distinct(shifts)
+  proved require every i in 0..shifts.size { can_save(db, shifts[i], proposals[i]) }
+  claim succeeds and has_same_setup(old db, db)
+  claim changes_only(old db, db, shifts)
+  claim every i in 0..shifts.size { is_saved(old db, db, tx, shifts[i], proposals[i]) }
+
+  for done, shift in shifts {
+    invariant has_same_setup(old db, db)
+    invariant changes_only(old db, db, shifts[..done])
+    invariant every i in 0..done { is_saved(old db, db, tx, shifts[i], proposals[i]) }
+
+    save(edit db, tx, shift, proposals[done])
+  }
+}
+
 pub fn check_can_save(db: State, shift: Shift, proposed: Sheet) {
+  claim succeeds == can_save(db, shift, proposed)
+
   check_nobody_beneath(db, proposed)
   check_headcounts(db, db.sheet(shift), proposed)
 }
@@ -127,6 +147,87 @@ fn without(saved: Sheet, leaver_ids: [Text]) -> Sheet {
 // ## For proofs
 // These say what State's rules need to know about saving one sheet, or several in a loop.
 
+// A sheet that passes every rule but the two that `save` tests.
+pub spec fn is_fit_to_offer(db: State, tx: Tx, shift: Shift, now: Sheet) -> Bool {
+  shift.number() >= db.current_shift(tx.now).number()
+    and is_fair_change(db, tx, db.sheets.row(shift.number()) else Sheet {}, now)
+}
+
+pub spec fn is_fair_change(db: State, tx: Tx, was: Sheet, now: Sheet) -> Bool {
+  is_allowed = roles.is_foreman(tx.role)
+    or (safety.leaves_others_alone(was, now, tx.user_id)
+      and safety.has_willing_escorts(was, now, tx.user_id)
+      and safety.leaves_marks_alone(was, now))
+  keeps_escorts = not safety.has_escorts_present(was)
+    or (safety.has_escorts_present(now)
+      and safety.pencils_in_guests(db, was, now)
+      and safety.gives_true_reasons(was, now)
+      and sends_guests_back(was, now))
+  is_allowed
+    and keeps_escorts
+    and safety.confirms_only_mechanics(db, was, now)
+    and safety.adds_only_crew(db, was, now)
+    and (safety.has_escorts_within_limit(now) or not safety.has_sound_escorts(was))
+}
+
+// The prover finds these one at a time, and not all together.
+pub proof fn meets_each_rule(db: State, tx: Tx, shift: Shift, now: Sheet) {
+  spec was = db.sheets.row(shift.number()) else Sheet {}
+
+  require roles.is_foreman(tx.role) or safety.leaves_others_alone(was, now, tx.user_id)
+  require roles.is_foreman(tx.role) or safety.leaves_marks_alone(was, now)
+  require safety.has_willing_escorts(was, now, tx.user_id)
+  require if safety.has_escorts_present(was) { safety.has_escorts_present(now) }
+  require if safety.has_escorts_present(was) { safety.pencils_in_guests(db, was, now) }
+  require if safety.has_escorts_present(was) { safety.gives_true_reasons(was, now) }
+  require if safety.has_escorts_present(was) { sends_guests_back(was, now) }
+  require if safety.has_sound_escorts(was) { safety.has_escorts_within_limit(now) }
+  require safety.confirms_only_mechanics(db, was, now)
+  require safety.adds_only_crew(db, was, now)
+
+  claim is_fair_change(db, tx, was, now)
+}
+
+pub spec fn can_save(db: State, shift: Shift, proposed: Sheet) -> Bool {
+  safety.has_nobody_beneath(proposed)
+    and safety.overfills_no_shaft(db, db.sheets.row(shift.number()) else Sheet {}, proposed)
+}
+
+pub spec fn are_distinct(shifts: [Shift]) -> Bool {
+  every i in 0..shifts.size {
+    every j in 0..i { shifts[j].number() != shifts[i].number() }
+  }
+}
+
+// Every other half day has the same sheet and the same notices.
+pub spec fn changes_only(before: State, after: State, shifts: [Shift]) -> Bool {
+  same_sheets = every number: Int {
+    identical(after.sheets.row(number), before.sheets.row(number))
+      or any shift in shifts { shift.number() == number }
+  }
+
+  same_sheets and every key: (Text, Int) {
+    identical(after.notices.row(key), before.notices.row(key))
+      or any shift in shifts { shift.number() == key.1 }
+  }
+}
+
+pub spec fn is_saved(before: State, after: State, tx: Tx, shift: Shift, proposed: Sheet) -> Bool {
+  was = before.sheets.row(shift.number()) else Sheet {}
+  after.sheets.row(shift.number()) is some(kept)
+    and identical(kept, proposed)
+    and (not sends_guests_back(was, proposed)
+      or safety.tells_guests(
+        after,
+        shift.number(),
+        was,
+        proposed,
+        tx.user_id,
+        tx.now,
+        before.step_number,
+      ))
+}
+
 pub spec fn saved_with_checks(before: State, after: State, first_open: Int) -> Bool {
   every number: Int {
     identical(after.sheets.row(number), before.sheets.row(number))
@@ -137,7 +238,7 @@ pub spec fn saved_with_checks(before: State, after: State, first_open: Int) -> B
   }
 }
 
-spec fn has_same_setup(before: State, after: State) -> Bool {
+pub spec fn has_same_setup(before: State, after: State) -> Bool {
   identical(after.crew, before.crew)
     and identical(after.headcounts, before.headcounts)
     and identical(after.time_zone, before.time_zone)

@@ -182,6 +182,7 @@ pub fn Sheet.withdraw(edit self, leaver_id: Str) {
 
   claim if safety.has_escorts_present(old self) { safety.has_escorts_present(self) }
   claim if safety.has_sound_escorts(old self) { safety.has_escorts_within_limit(self) }
+  claim if (old @bookings).has(leaver_id) { safety.leaves_marks_alone(old self, self) }
 
   if @bookings.swap_remove(leaver_id) is some(left) {
     if left.is_overhead { @kept_marks.add(leaver_id) } else { @kept_marks.swap_remove(leaver_id) }
@@ -201,6 +202,10 @@ pub fn Sheet.change_job(edit self, mover_id: Str, job: Job) {
   claim if safety.has_escorts_present(old self) { safety.gives_true_reasons(old self, self) }
   claim every id, booking in @bookings {
     booking.standing is :pencilled(_) or (old @bookings).get(id)?.standing == booking.standing
+  }
+
+  claim if (old @bookings).get(mover_id) is some(was) {
+    @bookings.get(mover_id) is some(now) and now.job == job and now.run == was.run
   }
 
   mover = @bookings.get(mover_id) else return

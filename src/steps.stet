@@ -7,6 +7,7 @@ import ../share/tower { Job }
 import ./escorts
 import ./moving_up { Offer }
 import ./places { Place }
+import ./safety
 import ./saving
 import ./sheet { Sheet }
 import ./state { State }
@@ -32,6 +33,8 @@ fn Step.shift(self) -> Shift {
 
 // These are the functions that the mutations for a single place use.
 fn Step.proposal(self, db: State, tx: Tx) -> Sheet {
+  claim if succeeds { saving.is_fit_to_offer(db, tx, @shift(), result) }
+
   match self {
     :book(shift, person_id, job, run) => places.after_claim(db, tx, shift, person_id, job, run: run)
     :change(place, job) => {
@@ -47,6 +50,8 @@ fn Step.proposal(self, db: State, tx: Tx) -> Sheet {
 }
 
 fn Step.refusal(self, db: State, tx: Tx) -> Refusal? {
+  claim (result is none) == works_alone(db, tx, self)
+
   saving.check_can_save(db, @shift(), @proposal(db, tx)) catch refused {
     // A mark only gets as far as this refusal if everyone who's beneath it can move up.
     is_cured_by_moving_up = self is :set_overhead(_, _) and refused.code == "beneath"
@@ -57,24 +62,84 @@ fn Step.refusal(self, db: State, tx: Tx) -> Refusal? {
 }
 
 pub fn take_all(edit db: State, tx: Tx, picked: [Step]) {
-  check_each_once(picked)
+  spec shifts = picked.map(step => step.shift())
+
+  // It's only refused if some half day would be refused alone, and then nothing changes.
+  claim succeeds
+    == (not picked.is_empty()
+      and saving.are_distinct(shifts)
+      and every step in picked { works_alone(old db, tx, step) })
+  claim if fails { identical(db, old db) }
+
+  // Each picked half day is left as that step alone would leave it, and no other changes.
+  claim if succeeds {
+    every step in picked {
+      step.proposal(old db, tx) returns alone
+        and saving.is_saved(old db, db, tx, step.shift(), alone)
+    }
+  }
+
+  claim saving.changes_only(old db, db, shifts) and saving.has_same_setup(old db, db)
+
+  // This is what State's rules need to know.
+  claim if succeeds {
+    every number: Int { passes_rules(old db, db, tx, number) }
+  }
+
+  half_days = picked.map(step => step.shift())
+  check_each_once(half_days)
   check_none_refused(picked.filter_map(step => step.refusal(db, tx)))
-  proposals = picked.map(step => step.proposal(db, tx))
-  for i, step in picked { saving.save(edit db, tx, step.shift(), proposals[i]) }
+  saving.save_all(edit db, tx, half_days, proposals_for(db, tx, picked))
+}
+
+fn proposals_for(db: State, tx: Tx, picked: [Step]) -> List<Sheet> {
+  proved require every step in picked { step.proposal(db, tx) succeeds }
+  claim succeeds and result.size == picked.size and every i in 0..picked.size {
+    picked[i].proposal(db, tx) returns alone and identical(result[i], alone)
+  }
+
+  picked.map(step => step.proposal(db, tx))
 }
 
 // The code tells the page to ask for an offer, as it does for one place.
 fn check_none_refused(refused: [Refusal]) {
+  claim succeeds == refused.is_empty()
+
   incurable = refused.filter(it => not it.is_cured_by_moving_up)
   if not incurable.is_empty() { fail refusals.as_error(incurable) }
   if not refused.is_empty() { fail refusals.as_error(refused).with_code("beneath") }
 }
 
-fn check_each_once(picked: [Step]) {
-  if picked.is_empty() { fail calls.invalid("Pick at least one half day.") }
+fn check_each_once(shifts: [Shift]) {
+  claim succeeds == (not shifts.is_empty() and saving.are_distinct(shifts))
+
+  if shifts.is_empty() { fail calls.invalid("Pick at least one half day.") }
   var numbers = Set<Int>()
-  for step in picked {
-    if numbers.has(step.shift().number()) { fail calls.invalid("Pick each half day just once.") }
-    numbers.add(step.shift().number())
+  for done, shift in shifts {
+    invariant saving.are_distinct(shifts[..done])
+    invariant every number: Int {
+      numbers.has(number) == any i in 0..done { shifts[i].number() == number }
+    }
+
+    if numbers.has(shift.number()) { fail calls.invalid("Pick each half day just once.") }
+    numbers.add(shift.number())
   }
+}
+
+// ## For proofs
+
+spec fn works_alone(db: State, tx: Tx, step: Step) -> Bool {
+  step.proposal(db, tx) returns proposed and saving.can_save(db, step.shift(), proposed)
+}
+
+spec fn passes_rules(before: State, after: State, tx: Tx, number: Int) -> Bool {
+  was = before.sheets.row(number) else Sheet {}
+  identical(after.sheets.row(number), before.sheets.row(number))
+    or (number >= before.current_shift(tx.now).number()
+      and after.sheets.row(number) is some(now)
+      and safety.has_nobody_beneath(now)
+      and safety.overfills_no_shaft(before, was, now)
+      and saving.is_fair_change(before, tx, was, now)
+      and (not safety.has_escorts_present(was)
+        or safety.tells_guests(after, number, was, now, tx.user_id, tx.now, before.step_number)))
 }
