@@ -7,6 +7,7 @@ import ../share/trades { Trade }
 import ./account { joined, signed_in }
 import ./escorts
 import ./main { play }
+import ./moving_up { Offer, Offered }
 import ./notices
 import ./people { invited }
 import ./places { Place }
@@ -93,6 +94,12 @@ test "only the foreman can tell what someone's email address is" with scenarios 
     cy = hire("cy", :welder)
     use_the_roster(bo, cy)
     use_a_run(bo, cy)
+    shown = cy.coming().map(entry => entry.place)
+    to_mark = Offered { place: shown[0], is_confirmed: false, escort_id: none }
+    _ = bo.client.post_call(Server.runs.set_overhead(shown, true))
+    _ = bo.client.post_call(Server.runs.accept([Offer { to_mark, moves: [] }]))
+    _ = bo.client.post_call(Server.moving_up.accept(Offer { to_mark, moves: [] }))
+    cy.client.send(Server.runs.withdraw(shown))
   })
 }
 
