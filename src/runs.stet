@@ -18,7 +18,7 @@ export mutation book(edit db: State, edit tx: Tx, picked: List<Shift>, person_id
     every shift in picked {
       place_of(db, shift, person_id) is some(held)
         and held.job == job
-        and held.run == new_run(old db, picked.size)
+        and held.run == if picked.size == 1 { none } else { some((old db).step_number) }
     }
   }
 
