@@ -52,7 +52,7 @@ The roster, which binds the foreman too:
 - The notices that one step sends a person show as one, with one "Got it". It lists the half days, and says once what they share. Later news replaces only its own half day's part. Taking someone off the site is one step too.
 
 Runs:
-- One claim can pick any of the open half days, for one person and one job. One press adds those of a week's Monday to Friday.
+- One claim can pick any of the open half days, for one person and one job. The one that's on the screen starts picked, and one press adds those of a week's Monday to Friday.
 - Two or more places that are claimed together are a run, and so are two or more "Escort duty" places from one sign-up. Nothing else is, including whatever an earlier release saved.
 - A place stays in its run until it's withdrawn, and claiming that half day again doesn't put it back.
 - Changing, withdrawing, accompanying, stopping, marking and clearing a mark can each be done to one place, or to any choice of its run's coming half days. A change gives them all the same title, shaft and floors.
@@ -64,4 +64,4 @@ Runs:
 - A place's panel shows its run's coming half days, and how each stands.
 - Coming up gives a run one row, which opens to show its half days, and its tabs count rows. A run is under In pencil if any of them is. It opens on Everyone for the foreman.
 - A run that's marked in only some of its coming half days shows everyone a warning that names the others, in its row and its panels.
-- On a narrow screen, the claim form brings its shaft into view.
+- On a narrow screen, the claim form brings its shaft and floors into view.

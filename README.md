@@ -1,6 +1,6 @@
 # Who Is in the Shaft
 
-A site roster for the four elevator shafts of the half-built Corliss Tower. People claim a half day and a span of floors on a cutaway drawing, which shows who would be working above whom. The foreman sets headcounts and marks overhead work, moving the gang up to its highest floor if need be, and mechanics sign up to accompany everyone else. [NOTES.md](NOTES.md) has the rules.
+A site roster for the four elevator shafts of the half-built Corliss Tower. People claim a half day and a span of floors on a cutaway drawing, which shows who would be working above whom. The foreman sets headcounts and marks overhead work, moving the gang up to its highest floor if need be, and mechanics sign up to accompany everyone else. Half days that are claimed together are a run, which can be changed, accompanied, marked or withdrawn in one step. [NOTES.md](NOTES.md) has the rules.
 
 ## Starting it
 
@@ -11,7 +11,7 @@ Open http://127.0.0.1:8081, and sign in with those as the foreman. Under **Site*
     stet prove            # proves the rules
     stet test --scripts   # runs the tests, a few of which need Chromium
 
-Start reading at src/state.stet and src/safety.stet, which have the rules, and src/saving.stet, which every booking goes through. src/access.stet says who may do what. The drawing starts in site/src/cutaway.stet.
+Start reading at src/state.stet and src/safety.stet, which have the rules, and src/saving.stet, which every booking goes through. src/runs.stet and src/steps.stet take a step in several half days at once. src/access.stet says who may do what. The drawing starts in site/src/cutaway.stet.
 
 ## What's proved
 These hold for every change that the server can make, and are also checked before each is saved:
@@ -37,32 +37,44 @@ It's also proved that a half day with a booking is never refused as too early or
 
 When the foreman accepts an offer to move people up, it's proved that the job he saw is marked, and that no other place changes unless it was confirmed and the offer listed it as it stood. Such a place then starts at the job's highest floor, and keeps its top floor, title and escort.
 
+For a step over several half days, it's proved that:
+- It's saved in every picked half day or in none, and changes no other half day's places or notices. A refusal changes nothing.
+- It leaves each picked half day just as the code for one place would, given the run for any new place. All the rules above hold for it too. That each kind of step is matched with the right code is only tested, beyond the next line.
+- Every picked half day then has what was asked for: the job that was claimed or changed, no place after a withdrawal, the mechanic or their having stopped, or the mark. An accepted offer moves only those who were listed, in each.
+- A claim of two or more half days gives them all one run number, and a claim of one gives none. A changed place keeps its number. That no other run has the same number is only tested, as is when escort duties are a run.
+- Once the caller has been let through and has picked distinct half days of one run, it's only refused if one of them would be refused alone, or its place has changed since it was shown.
+
 It's proved that upgrading a half day that the earlier rules allowed leaves nobody confirmed beneath overhead work, and every guest with their mechanic. It changes nothing but the lowest floor of those who were confirmed beneath.
 
-Someone who isn't on site gets the same reply from the roster, the week and the list of coming places, whatever is booked. That proof, in src/privacy.stet, covers just those three queries, and not their timing.
+Someone who isn't on site gets the same reply from the roster, the week, a run and the list of coming places, whatever is booked. That proof, in src/privacy.stet, covers just those four queries, and not their timing.
 
 ## What's only tested
 - A request is accepted whenever the rules allow it, and does what was asked. That's compared with a plain model over random steps in three half days, in which the foreman also changes headcounts, trades and other people's places.
+- Which half days a refusal lists, their order, and when a run gets an offer. A second set of random steps compares those with the model, along with which places are in which run.
+- That one step's notices show as one, and what it says once.
 - Which job a refusal names, and how the roster and notices word the reason for a pencil. The model checks those too.
 - When there's an offer to move people up, the names and floors that it shows, that only the foreman gets one, and that accepting is refused just when it's out of date.
 - That every notice shows its reader's place, and that it's confirmed or why it's in pencil. The model checks that after every step.
-- That a store which an earlier release wrote opens. test/first_version has one.
+- That a store which an earlier release wrote opens. test/first_version and test/before_runs each have one.
 - That the last place is kept for a mechanic, that closed floors can't be claimed in pencil, and that places open four weeks ahead.
 - Notices about anything but a mechanic's withdrawal, and that a notice lasts until there's other news for that person.
 - That the sample leaves the foreman's headcounts alone.
 - Races, stale screens, lost replies and a restart.
 - The rest of who can see what, including that no reply gives away an email address, or whether someone else still has a notice. Notices are private rows too.
-- Everything that the page shows. Dragging was tested with a mouse, and nothing was tried on a touch screen.
+- Everything that the page shows, including which half days a choice offers, and the warning on a run that's only partly marked. Dragging was tested with a mouse. Phones were tested by their width, and nothing was tried on a touch screen.
 
 ## Stet's parts
 The page uses the starter's look, data_table, dialog, toasts, tabs, menus, tooltips, combobox and relative_time. It leaves these:
 - zoomable, since a drag on the drawing picks floors. On a phone, the shafts scroll sideways at full size.
 - dialog's Sheet and panes, since the panel has one width, and the drawing has to stay usable beside it.
 - range_slider, since two lists name exact floors, and floors don't run from left to right.
+- data_table's groups, for runs, since most rows belong to none, and a run's row needs every column. Its selection and combobox's MultiSelect, for half days, since a claim's are a week's grid, and a step's are a short list that needs no search.
 - shortcuts, since there are few commands, and the crew are mostly on phones.
 
 ## Data from an earlier release
 Earlier releases let a mechanic and their guest share all the floors of an overhead job. That data still opens. In each such pair, in ended half days too, whoever is beneath is moved up to the job's highest floor, and keeps their title, escort and guests. **They get no notice,** so tell the crew to look at the roster. Pencilled places aren't moved. Going back to an earlier release takes a backup from before the upgrade.
+
+Places that were saved before there were runs are in none, and their notices show one by one. A release from before runs won't start once anything has changed the roster, so take a backup first.
 
 ## Putting it online
 Stet's pages are experimental, and `stet doc KNOWN.pages` lists their known bugs.
