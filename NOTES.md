@@ -1,7 +1,7 @@
 # Notes
 
 ## Open questions
-None.
+- **Should accompanying carry over in a handover?** The ticket says that the job carries on just as it was, and that nobody else is disturbed. But nobody else can sign a mechanic up, which is a rule that always holds, so it doesn't carry over. A mechanic's guests go back to pencil until the stand-in or another mechanic signs up. A stand-in for someone who was accompanied starts in pencil, unless they're a mechanic. Refusing those handovers would disturb nobody, but would leave guests confirmed with a mechanic who's off sick.
 
 ## Rules that always hold
 Who may see and do what:
@@ -9,6 +9,7 @@ Who may see and do what:
 - Everyone on the crew sees the whole roster, and can claim, change and withdraw their own places.
 - A mechanic can also accompany someone, and stop accompanying them. Nobody else can sign them up.
 - Only the foreman can make, change or remove someone else's booking.
+- Only the foreman can hand a place over. Nobody else can, even if it's their own.
 - Only the foreman marks overhead work, sets headcounts and the site's clock, lets people in, and says what their trade is. Nobody else can make themselves a mechanic.
 - Only the foreman sees email addresses. A notice is only seen by the person it's for.
 
@@ -16,6 +17,7 @@ The roster, which binds the foreman too:
 - Nobody is ever confirmed beneath overhead work, with no exception, whichever booking came first.
 - Moving people up and marking a job happens whole or not at all. Only the foreman can do it, and it moves only those he was shown.
 - Moving or withdrawing a marked job never clears the mark.
+- The floors beneath a marked job stay closed throughout a handover.
 - A refusal names the job in the way, and leaves every existing place alone.
 - A shaft never takes more people than its headcount, so two people can't both get the last place.
 - A headcount never falls below what a coming half day already has.
@@ -25,7 +27,7 @@ The roster, which binds the foreman too:
 - A mechanic accompanies at most two people at once.
 - When a mechanic withdraws, those relying on them keep their places, go back to pencil, and see why.
 - A half day that has ended by the site's clock can't be changed.
-- A step over several half days happens in all that were picked or in none, and changes no other half day.
+- A step over several half days, such as a handover, happens in all that were picked or in none, and changes no other half day.
 - In each half day, it does just what that step would do there alone, and the same people may take it.
 
 ## Other rules
@@ -40,7 +42,7 @@ The roster, which binds the foreman too:
 - A mark above someone confirmed is refused. If everyone confirmed beneath has the job's highest floor, the foreman is offered one step that moves them up and marks it, and the offer names each with their new floors. Otherwise there's no offer, and the refusal names a job that lacks that floor.
 - Moving up makes a place start at that floor. It keeps its top floor, title, escort and guests, and its holder gets a notice, unless that's the foreman who accepted. Pencilled places aren't moved.
 - Accepting an offer saves nothing, and says why, if someone else has been confirmed beneath, or if the job or a place in the offer has changed. That includes its title, its mark and who accompanies it.
-- A mark stays with its holder for that half day, so any place that they get next is marked too, until the foreman clears it. It passes to nobody else.
+- A mark stays with its holder for that half day, so any place that they get next is marked too, until the foreman clears it. It passes to nobody else, except with the job in a handover.
 - Overhead work closes the floors beneath it even while it's only pencilled in, and opens them when it's withdrawn. The roster then lists its holder as still marked.
 - Every floor below an overhead job's highest is closed to everyone but its holder, and can't be claimed even in pencil. Helpers work from the highest floor.
 - A mechanic who has no place yet gets one beside the person they accompany, if there's room. Beside overhead work, that's on its highest floor alone. They keep it if they stop accompanying.
@@ -49,14 +51,15 @@ The roster, which binds the foreman too:
 - The sample crew can only be loaded while no coming place is claimed, and no headcount is below its usual one. They can't sign in. Their welder has a run.
 - People get a notice when someone else changes their place. Only the latest for each half day is shown, until it's dismissed, that half day ends, or they change their own place or whom they accompany. Notices aren't mailed.
 - Whatever a notice is about, if its reader has a place that half day, it also shows that place's shaft and floors as they are now, and that it's confirmed or why it's in pencil.
-- The notices that one step sends a person show as one, with one "Got it". It lists the half days, and says once what they share. Later news replaces only its own half day's part. Taking someone off the site is one step too.
+- The notices that one step sends a person show as one, with one "Got it". It says once what the half days share, then how they differ, and then lists them. News always comes before its dates. Later news replaces only its own half day's part. Taking someone off the site is one step too.
 
 Runs:
 - One claim can pick any of the open half days, for one person and one job. The one that's on the screen starts picked, and one press adds those of a week's Monday to Friday.
-- Two or more places that are claimed together are a run, and so are two or more "Escort duty" places from one sign-up. Nothing else is, including whatever an earlier release saved.
-- A place stays in its run until it's withdrawn, and claiming that half day again doesn't put it back.
-- Changing, withdrawing, accompanying, stopping, marking and clearing a mark can each be done to one place, or to any choice of its run's coming half days. A change gives them all the same title, shaft and floors.
+- Two or more places that are claimed together are a run, and so are two or more "Escort duty" places from one sign-up, and two or more places that are handed over together. Nothing else is, including whatever an earlier release saved.
+- A place stays in its run until it's withdrawn or handed over, and claiming that half day again doesn't put it back.
+- Changing, withdrawing, handing over, accompanying, stopping, marking and clearing a mark can each be done to one place, or to any choice of its run's coming half days. A change gives them all the same title, shaft and floors.
 - The choice lists each half day with its job and standing, and starts with all picked. It offers only those where the step has something to do, so a mechanic isn't offered one on closed floors.
+- One press unpicks all of the choice's half days, and one picks them all. The button that confirms stays in view, along with any warning of who goes back to pencil.
 - If any picked half day is refused, nothing is saved and nobody is told. The refusal lists each such half day, earliest first, with its reason, and one press unpicks them.
 - A picked half day is refused if it has ended, or if its place has gone or has another title, shaft, floors or mark since the choice was opened. A place that was withdrawn and claimed again has gone.
 - If marking is refused only where people can move up, the foreman gets one offer for all the picked half days, which names each person with their half days and new floors. Otherwise the refusal lists just those that moving up wouldn't cure.
@@ -65,3 +68,11 @@ Runs:
 - Coming up gives a run one row, which opens to show its half days, and its tabs count rows. A run is under In pencil if any of them is. It opens on Everyone for the foreman.
 - A run that's marked in only some of its coming half days shows everyone a warning that names the others, in its row and its panels.
 - On a narrow screen, the claim form brings its shaft and floors into view.
+
+Handovers:
+- The foreman can hand a place to anyone else on site, himself included. It keeps its title, shaft, floors and mark, and the stand-in stands as they would after claiming it.
+- The old holder keeps no mark. One that the stand-in has kept for that half day marks the job.
+- It's refused if the stand-in couldn't claim the place once it was free, in that claim's words. So the last place is still kept for a mechanic, and there's no offer to move people up. It's also refused if the place has changed since it was shown.
+- The old holder and the stand-in each get one notice, which names the other, unless they're the foreman who did it.
+- The old holder's guests go back to pencil, and are told that their mechanic withdrew. A mechanic who was accompanying the old holder keeps their place, and is told who has the job now. The foreman is warned of both first.
+- Nobody else's place changes. Nobody else gets a notice either, unless the stand-in's kept mark closes floors on which they're pencilled in.
