@@ -51,7 +51,7 @@ fn set_up_users(name: Str) -> Customer {
     staff: [copy foreman],
     staff_only: [
       "/_calls/people/*", "/_calls/places/set_overhead", "/_calls/places/clear_kept_mark",
-      "/_calls/moving_up/*", "/_calls/sample/*", "/_calls/site_setup/*",
+      "/_calls/handovers/*", "/_calls/moving_up/*", "/_calls/sample/*", "/_calls/site_setup/*",
       "/_calls/runs/set_overhead", "/_calls/runs/offer", "/_calls/runs/accept",
     ],
     refused: [(signed_out, "/_calls/account/me"), (newcomer, only_for_the_crew)],

@@ -35,6 +35,13 @@ pub fn after_claim(
 
   access.check_may_change(db, tx, person_id)
   var proposed = saving.open_sheet(db, tx.now, shift)
+  add_claim(db, edit proposed, person_id, job, run)
+  proof saving.meets_each_rule(db, tx, shift, proposed)
+  proposed
+}
+
+// Gives this person the place, unless they couldn't claim it.
+pub fn add_claim(db: State, edit proposed: Sheet, person_id: Str, job: Job, run: Int?) {
   if proposed.bookings.get(person_id) is some(held) {
     fail calls.invalid(
       "{db.name_of(person_id)} already has “{held.job.title}” that half day, in {held.job.place_text()}."
@@ -45,8 +52,6 @@ pub fn after_claim(
   proposed.add(person_id, trade, job, run)
   check_floors_open(db, proposed, person_id)
   check_room_for_mechanic(db, proposed, job.shaft)
-  proof saving.meets_each_rule(db, tx, shift, proposed)
-  proposed
 }
 
 export mutation change(

@@ -5,6 +5,7 @@ import ./account
 import ./account_mail
 import ./calendar
 import ./escorts
+import ./handovers
 import ./moving_up
 import ./notices
 import ./people
@@ -28,6 +29,7 @@ pub fn add(edit router: backend.Router) {
   account.add_routes(edit router)
   calendar.add_routes(edit router)
   escorts.add_routes(edit router)
+  handovers.add_routes(edit router)
   moving_up.add_routes(edit router)
   notices.add_routes(edit router)
   people.add_routes(edit router)

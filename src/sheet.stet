@@ -193,6 +193,11 @@ pub fn Sheet.withdraw(edit self, leaver_id: Str) {
   }
 }
 
+// The stand-in still has any mark that they've kept themselves.
+pub fn Sheet.pass_kept_mark(edit self, leaver_id: Str, stand_in_id: Str) {
+  if @kept_marks.swap_remove(leaver_id) { @kept_marks.add(stand_in_id) }
+}
+
 // If this parts a mechanic from someone they're accompanying, that person goes back to pencil.
 pub fn Sheet.change_job(edit self, mover_id: Str, job: Job) {
   claim if safety.has_escorts_present(old self) { safety.has_escorts_present(self) }

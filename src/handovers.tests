@@ -1,0 +1,170 @@
+// Handing one place over to a stand-in.
+import calls { Edit, ExportCall, Seen }
+import tasks
+import server/scenarios { wait }
+import ../share/tower { Headcount, Job }
+import ../share/trades { Trade }
+import ./account { joined }
+import ./main { play }
+import ./people { id_of }
+import ./site_crew { Hand, hire, job, the_foreman }
+import ./site_setup
+
+with scenarios
+
+pub const hoisting = job("Hoisting", :a, 7, 9)
+
+// The call that hands their place over.
+pub fn handing(holder: Hand, stand_in: Hand) -> ExportCall<()> {
+  Server.handovers.hand_over(holder.place(), stand_in.id)
+}
+
+pub fn marked_mia() -> Hand {
+  mia = hire("Mia", :mechanic)
+  mia.book(hoisting)
+  the_foreman().client.send(mia.marking())
+  mia
+}
+
+test "the job and its mark go to the stand-in, and the old holder keeps neither" {
+  play(() => {
+    (mia, max, eli) = (marked_mia(), hire("Max", :mechanic), hire("Eli", :electrician))
+    the_foreman().client.send(handing(mia, max))
+    taken = max.entry()
+    expect taken.place.job == hoisting and taken.place.is_overhead and taken.is_confirmed
+    expect taken.place.run is none and mia.coming().is_empty()
+    expect eli.refusal(eli.booking(job("Wiring", :a, 2, 3)))
+      == "Those floors are closed by overhead work: Max's “Hoisting” (Shaft A, floors 7–9)."
+    mia.book(job("Doors", :b, 1, 1))
+    expect not mia.entry().place.is_overhead
+  })
+}
+
+test "a place in a full shaft can be handed over, and a mechanic who takes it is confirmed" {
+  play(() => {
+    (eli, max) = (hire("Eli", :electrician), hire("Max", :mechanic))
+    for name in ["Mia", "Meg"] { hire(name, :mechanic).book(job("Rails", :d, 1, 6)) }
+    eli.book(job("Wiring", :d, 2, 3))
+    the_foreman().client.send(handing(eli, max))
+    expect max.entry().is_confirmed and max.entry().place.job == job("Wiring", :d, 2, 3)
+    expect max.entries().map(it => it.name).sorted() == ["Max", "Meg", "Mia"]
+  })
+}
+
+test "the last place is still kept for a mechanic" {
+  play(() => {
+    mia = hire("Mia", :mechanic)
+    mia.book(job("Rails", :d, 1, 6))
+    for name in ["Wes", "Will"] { hire(name, :welder).book(job("Welding", :d, 4, 5)) }
+    expect the_foreman().refusal(handing(mia, hire("Eli", :electrician)))
+      == "The last place in Shaft D is kept for a mechanic, since it has none."
+  })
+}
+
+test "a pencilled place on closed floors can't be handed over" {
+  play(() => {
+    (foreman, eli, mia) = (the_foreman(), hire("Eli", :electrician), hire("Mia", :mechanic))
+    eli.book(job("Wiring", :a, 2, 3))
+    mia.book(job("Hoisting", :a, 9, 9))
+    foreman.client.send(mia.marking())
+    expect foreman.refusal(handing(eli, hire("Wes", each(:welder, :mechanic))))
+      == "Those floors are closed by overhead work: Mia's “Hoisting” (Shaft A, floor 9)."
+    expect eli.entry().place.job.title == "Wiring"
+  })
+}
+
+// He has withdrawn a marked job in Shaft B.
+pub fn max_with_kept_mark() -> Hand {
+  max = hire("Max", :mechanic)
+  max.book(job("Hoisting", :b, 9, 9))
+  the_foreman().client.send(max.marking())
+  max.withdraw()
+  max
+}
+
+test "a mark that the stand-in has kept still applies" {
+  play(() => {
+    (foreman, max) = (the_foreman(), max_with_kept_mark())
+    (mia, meg) = (hire("Mia", :mechanic), hire("Meg", :mechanic))
+    mia.book(job("Doors", :a, 6, 6))
+    meg.book(job("Buffers", :a, 0, 0))
+    expect foreman.refusal(handing(mia, max))
+      == "Meg's “Buffers” (Shaft A, the pit) would be beneath overhead work: Max's “Doors” (Shaft A, floor 6)."
+    meg.withdraw()
+    foreman.client.send(handing(mia, max))
+    expect max.entry().place.job.title == "Doors" and max.entry().place.is_overhead
+  })
+}
+
+test "only the foreman can, to someone else on site, and only the place that he saw" {
+  play(() => {
+    (foreman, mia, max) = (the_foreman(), hire("Mia", :mechanic), hire("Max", :mechanic))
+    mia.book(job("Rails", :a, 1, 6))
+    for sender in [mia, max] {
+      expect sender.client.send(handing(mia, max)) fails e and e.kind is :forbidden
+      expect sender.refusal(handing(mia, max)) == "You don't have permission to do that."
+    }
+
+    expect foreman.refusal(handing(mia, mia))
+      == "That's already Mia's place, so choose someone else."
+    leaver = hire("Lee", :mechanic)
+    foreman.client.send(Server.people.set_left(leaver.id, Seen.of(some(Trade.mechanic)), true))
+    for id in [id_of(joined("new")), leaver.id, "nobody"] {
+      expect foreman.refusal(Server.handovers.hand_over(mia.place(), id))
+        == "That person isn't on site."
+    }
+
+    stale = handing(mia, max)
+    mia.client.send(mia.moving(job("Rails", :a, 1, 7)))
+    expect foreman.refusal(stale).contains("this has changed since you saw it")
+    wait(3h)
+    expect foreman.refusal(handing(mia, max)) == "That half day has ended, so it can't be changed."
+  })
+}
+
+test "a stand-in isn't signed up for the old holder's guests, who go back to pencil" {
+  play(() => {
+    (mia, wes) = (hire("Mia", :mechanic), hire("Wes", :welder))
+    max = hire("Max", each(:mechanic, :apprentice))
+    wes.book(job("Welding", :a, 4, 5))
+    mia.client.send(wes.escorting())
+    the_foreman().client.send(handing(mia, max))
+    expect wes.entry().status == "Back in pencil, because Mia withdrew."
+    expect wes.entry().place.job == job("Welding", :a, 4, 5) and max.entry().guests.is_empty()
+  })
+}
+
+test "the old holder's mechanic isn't signed up for the stand-in, and keeps their own place" {
+  play(() => {
+    (mia, wes, will) = (hire("Mia", :mechanic), hire("Wes", :welder), hire("Will", :welder))
+    wes.book(job("Welding", :a, 4, 5))
+    mia.client.send(wes.escorting())
+    duty = mia.entry().place
+    the_foreman().client.send(handing(wes, will))
+    expect will.entry().status == "Pencilled in until a mechanic signs up."
+    expect mia.entry().place == duty and mia.entry().guests.is_empty()
+  })
+}
+
+test "nobody gets in beneath a handover, or into its place, and the stand-in never gets two" {
+  play(() => {
+    (mia, max, meg) = (marked_mia(), hire("Max", :mechanic), hire("Meg", :mechanic))
+    (headcount, wanted): (Headcount, Job) =
+      each((1, job("Rails", :a, 9, 9)), (4, job("Buffers", :a, 0, 0)))
+    _ = the_foreman().client
+      .send(Server.site_setup.set_headcount(:a, Edit<Headcount>.of(4, headcount)))
+    racers = [
+      (the_foreman(), handing(mia, max)),
+      (meg, meg.booking(wanted)),
+      (max, max.booking(job("Doors", :b, 1, 1))),
+    ]
+    simulate(only: [], () => {
+      replies = tasks.map_index(3, i => racers[i].0.client.post_call(racers[i].1))
+      statuses = replies.map(reply => reply.status())
+      places = meg.entries().map(it => (it.name, it.place.job.title, it.place.is_overhead))
+      expect (statuses == [200, 400, 400] and places == [("Max", "Hoisting", true)])
+        or (statuses == [400, 400, 200]
+          and places == [("Mia", "Hoisting", true), ("Max", "Doors", false)])
+    })
+  })
+}
