@@ -6,6 +6,7 @@ import ../share/tower { Headcount, Job }
 import ../share/trades { Trade }
 import ./account { joined }
 import ./main { play }
+import ./notices
 import ./people { id_of }
 import ./site_crew { Hand, hire, job, the_foreman }
 import ./site_setup
@@ -117,6 +118,7 @@ test "only the foreman can, to someone else on site, and only the place that he 
     stale = handing(mia, max)
     mia.client.send(mia.moving(job("Rails", :a, 1, 7)))
     expect foreman.refusal(stale).contains("this has changed since you saw it")
+    expect told(mia).is_empty() and told(max).is_empty()
     wait(3h)
     expect foreman.refusal(handing(mia, max)) == "That half day has ended, so it can't be changed."
   })
@@ -166,5 +168,66 @@ test "nobody gets in beneath a handover, or into its place, and the stand-in nev
         or (statuses == [400, 400, 200]
           and places == [("Mia", "Hoisting", true), ("Max", "Doors", false)])
     })
+  })
+}
+
+// All that each of their notices says.
+pub fn told(hand: Hand) -> List<Text> {
+  hand.client.send(Server.notices.mine()).map(notice => {
+    ([notice.text, notice.whereabouts else ""] + notice.details.map(it => it.text)).join(" ").trim()
+  })
+}
+
+test "the old holder and the stand-in each get a notice that names the other" {
+  play(() => {
+    (foreman, mia, max) = (the_foreman(), marked_mia(), hire("Max", :mechanic))
+    foreman.client.send(handing(mia, max))
+    expect told(mia) == ["The foreman handed your “Hoisting” over to Max."]
+    expect told(max) == [
+      "The foreman handed Mia's “Hoisting” over to you. Confirmed. Your place: Shaft A, floors 7–9.",
+    ]
+    expect told(foreman).is_empty()
+  })
+}
+
+test "the foreman gets no notice of a place that he takes over or hands on" {
+  play(() => {
+    (foreman, mia, wes) = (the_foreman(), marked_mia(), hire("Wes", :welder))
+    foreman.client.send(handing(mia, foreman))
+    expect told(mia) == ["The foreman handed your “Hoisting” over to Foreman."]
+    expect told(foreman).is_empty()
+    foreman.client.send(handing(foreman, wes))
+    expect told(foreman).is_empty() and told(wes).size == 1
+  })
+}
+
+test "someone in pencil beneath is only told if their floors weren't closed before" {
+  play(() => {
+    (foreman, max) = (the_foreman(), max_with_kept_mark())
+    (mia, meg, eli) = (hire("Mia", :mechanic), hire("Meg", :mechanic), hire("Eli", :electrician))
+    eli.book(job("Wiring", :a, 2, 3))
+    mia.book(hoisting)
+    foreman.client.send(handing(mia, max))
+    expect told(eli) is [closed]
+      and closed.starts_with("Your place can't be confirmed beneath Max's “Hoisting”")
+    eli.client.send(Server.notices.dismiss(Seen.of(eli.client.send(Server.notices.mine())[0])))
+    foreman.client.send(handing(max, meg))
+    expect told(eli).is_empty()
+  })
+}
+
+test "whoever loses a mechanic or a guest by a handover is told" {
+  play(() => {
+    (foreman, mia, max) = (the_foreman().client, hire("Mia", :mechanic), hire("Max", :mechanic))
+    (wes, will) = (hire("Wes", :welder), hire("Will", :welder))
+    wes.book(job("Welding", :a, 4, 5))
+    mia.client.send(wes.escorting())
+    foreman.send(handing(wes, will))
+    expect told(mia) == [
+      "You're no longer accompanying Wes, whose place was handed over to Will. Your place: Shaft A, floors 4–5. Confirmed.",
+    ]
+    mia.client.send(will.escorting())
+    foreman.send(handing(mia, max))
+    expect told(will) == ["Back in pencil, because Mia withdrew. Your place: Shaft A, floors 4–5."]
   })
 }

@@ -12,14 +12,23 @@ pub fn for_person(db: State, was: Sheet, now: Sheet, id: Str) -> Text? {
     result == safety.withdrawal_text(db.crew.row(by))
   }
 
+  handover = handover_in(was, now)
   booking = now.bookings.get(id) else {
     job = try was.bookings.get(id)?.job
+    if handover is some(handed) {
+      return "The foreman handed your “{job.title}” over to {db.name_of(handed.stand_in_id)}."
+    }
+
     return "The foreman withdrew your “{job.title}” ({job.place_text()})."
   }
 
   (job, status) = (booking.job, wording.status(db, booking.standing))
-  earlier = was.bookings.get(id)
-    else return "The foreman booked you for “{job.title}” ({job.place_text()}). {status}"
+  earlier = was.bookings.get(id) else {
+    handed = handover
+      else return "The foreman booked you for “{job.title}” ({job.place_text()}). {status}"
+    return "The foreman handed {db.name_of(handed.holder_id)}'s “{job.title}” over to you. {status}"
+  }
+
   if job != earlier.job {
     return "The foreman changed your place to “{job.title}” ({job.place_text()}). {status}"
   }
@@ -33,7 +42,10 @@ pub fn for_person(db: State, was: Sheet, now: Sheet, id: Str) -> Text? {
   if booking.standing != earlier.standing { return status }
 
   if hazards.work_above(now, id, booking) is some(above) {
-    if hazards.work_above(was, id, earlier) == above { return none }
+    was_above = hazards.work_above(was, id, earlier)
+
+    // It's no news that the floors are still closed, under another name.
+    if was_above == above or (was_above is not none and handover is not none) { return none }
     return closed_by(db, now, above)
   }
 
@@ -46,13 +58,25 @@ pub fn for_person(db: State, was: Sheet, now: Sheet, id: Str) -> Text? {
   }
 
   gone = try was.guests_of(id).first_where(guest => not now.guests_of(id).has(guest))
-  why = if now.bookings.get(gone)?.job == was.bookings.get(gone)?.job {
+  why = if handover is some(handed) {
+    "whose place was handed over to {db.name_of(handed.stand_in_id)}"
+  } else if now.bookings.get(gone)?.job == was.bookings.get(gone)?.job {
     "who needs a mechanic on all their floors now that their mark is cleared"
   } else {
     "whose place was moved or withdrawn"
   }
 
   "You're no longer accompanying {db.name_of(gone)}, {why}."
+}
+
+data Handover { holder_id: Text, stand_in_id: Text }
+
+// No other step takes one person off a half day and puts another on.
+fn handover_in(was: Sheet, now: Sheet) -> Handover? {
+  Handover {
+    holder_id: try was.bookings.keys().first_where(id => not now.bookings.has(id)),
+    stand_in_id: try now.bookings.keys().first_where(id => not was.bookings.has(id)),
+  }
 }
 
 // Gives the sentences that say where this person is and how they stand.
