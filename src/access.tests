@@ -1,11 +1,12 @@
 import calls { Seen }
 import server/access_test { Customer }
-import server/scenarios { anonymous }
+import server/scenarios { TestClient, anonymous }
 import server/two_worlds
 import ../share/shifts { march }
 import ../share/trades { Trade }
 import ./account { joined, signed_in }
 import ./escorts
+import ./handovers
 import ./main { play }
 import ./moving_up { Offer, Offered }
 import ./notices
@@ -45,6 +46,7 @@ fn set_up_users(name: Str) -> Customer {
 
   // This sends them a notice.
   foreman.send(user.booking(job("{name}'s doors", :a, 1, 1), march(2)))
+  use_the_foremans_steps(foreman, guest, hire("stand-in-{name}", :welder))
   leaving = Server.people.set_left(leaver_id, Seen.of(some(Trade.electrician)), true)
   Customer {
     people: [copy user.client],
@@ -53,6 +55,7 @@ fn set_up_users(name: Str) -> Customer {
       "/_calls/people/*", "/_calls/places/set_overhead", "/_calls/places/clear_kept_mark",
       "/_calls/handovers/*", "/_calls/moving_up/*", "/_calls/sample/*", "/_calls/site_setup/*",
       "/_calls/runs/set_overhead", "/_calls/runs/offer", "/_calls/runs/accept",
+      "/_calls/runs/hand_over",
     ],
     refused: [(signed_out, "/_calls/account/me"), (newcomer, only_for_the_crew)],
     leavers: [(leaver, foreman.new_call(leaving))],
@@ -78,6 +81,16 @@ fn use_a_run(mechanic: Hand, guest: Hand) {
   mechanic.client.send(Server.runs.withdraw(mechanic.places(picked)))
 }
 
+fn use_the_foremans_steps(foreman: TestClient, holder: Hand, stand_in: Hand) {
+  picked = [march(4), march(4, :afternoon)]
+  holder.book_all(job("Lights", :a, 2, 6), picked)
+  shown =
+    holder.places(picked).map(place => Offered { place, is_confirmed: false, escort_id: none })
+  foreman.send(Server.runs.accept(shown.map(to_mark => Offer { to_mark, moves: [] })))
+  foreman.send(Server.runs.set_overhead(holder.places(picked), false))
+  foreman.send(Server.runs.hand_over(holder.places(picked), stand_in.id))
+}
+
 // Each test below plays a scene twice, changing only a secret, and fails if any route then sends an
 // outsider something different.
 
@@ -99,6 +112,8 @@ test "only the foreman can tell what someone's email address is" with scenarios 
     _ = bo.client.post_call(Server.runs.set_overhead(shown, true))
     _ = bo.client.post_call(Server.runs.accept([Offer { to_mark, moves: [] }]))
     _ = bo.client.post_call(Server.moving_up.accept(Offer { to_mark, moves: [] }))
+    _ = bo.client.post_call(Server.runs.hand_over(shown, bo.id))
+    _ = bo.client.post_call(Server.handovers.hand_over(Seen.of(shown[0]), bo.id))
     cy.client.send(Server.runs.withdraw(shown))
   })
 }

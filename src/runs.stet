@@ -53,6 +53,20 @@ export mutation withdraw(edit db: State, edit tx: Tx, picked: List<Place>) {
   steps.take_all(edit db, tx, picked.map(place => Step.withdraw(place)))
 }
 
+export mutation hand_over(
+  _: Staff,
+  edit db: State,
+  edit tx: Tx,
+  picked: List<Place>,
+  stand_in_id: Text,
+) {
+  claim saving.changes_only(old db, db, picked.map(place => place.shift))
+
+  check_one_run(picked)
+  run = new_run(db, picked.size)
+  steps.take_all(edit db, tx, picked.map(place => Step.hand_over(place, stand_in_id, run)))
+}
+
 export mutation accompany(edit db: State, edit tx: Tx, picked: List<Place>) {
   claim saving.changes_only(old db, db, picked.map(place => place.shift))
   claim if succeeds {

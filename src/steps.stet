@@ -5,6 +5,7 @@ import ../share/refusals { Refusal }
 import ../share/shifts { Shift }
 import ../share/tower { Job }
 import ./escorts
+import ./handovers
 import ./moving_up { Offer }
 import ./places { Place }
 import ./safety
@@ -17,6 +18,7 @@ pub type Step =
   | book(shift: Shift, person_id: Text, job: Job, run: Int?)
   | change(place: Place, job: Job)
   | withdraw(place: Place)
+  | hand_over(place: Place, stand_in_id: Text, run: Int?)
   | accompany(place: Place, run: Int?)
   | stop(place: Place)
   | set_overhead(place: Place, is_overhead: Bool)
@@ -26,7 +28,7 @@ fn Step.shift(self) -> Shift {
   match self {
     :book(shift, _, _, _) => shift
     :change(place, _) | :withdraw(place) | :accompany(place, _) | :stop(place) => place.shift
-    :set_overhead(place, _) => place.shift
+    :hand_over(place, _, _) | :set_overhead(place, _) => place.shift
     :accept(shown) => shown.to_mark.place.shift
   }
 }
@@ -42,6 +44,8 @@ fn Step.proposal(self, db: State, tx: Tx) -> Sheet {
       places.after_change(db, tx, place.shift, place.person_id, Seen.of(some(place.job)), job)
     }
     :withdraw(place) => places.after_withdrawal(db, tx, Seen.of(place))
+    :hand_over(place, stand_in_id, run) =>
+      handovers.after_handover(db, tx, Seen.of(place), stand_in_id, run: run)
     :accompany(place, run) => escorts.after_sign_up(db, tx, Seen.of(place), run: run)
     :stop(place) => escorts.after_stopping(db, tx, Seen.of(place))
     :set_overhead(place, is_overhead) => places.after_marking(db, tx, Seen.of(place), is_overhead)

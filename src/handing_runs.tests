@@ -1,0 +1,106 @@
+// Handing some of a run's half days over to a stand-in.
+import server/scenarios { kill, start, wait }
+import ../share/shifts { march, mornings }
+import ./handovers { handing, told }
+import ./main { play }
+import ./notices
+import ./runs { is_one_run, welder_for, welding }
+import ./site_crew { Hand, hire, job, the_foreman }
+
+with scenarios
+
+test "the half days leave the old holder's run, and are a run of the stand-in's" {
+  play(() => {
+    (foreman, wes, will) = (the_foreman().client, welder_for(mornings), hire("Will", :welder))
+    foreman.send(Server.runs.set_overhead(wes.places(mornings), true))
+    kept = wes.places(mornings[..2])
+    foreman.send(Server.runs.hand_over(wes.places(mornings[2..]), will.id))
+    if each(false, true) {
+      kill()
+      start([])
+    }
+
+    expect is_one_run(wes, mornings[..2]) and wes.coming().map(it => it.place) == kept
+    expect is_one_run(will, mornings[2..]) and will.entry(march(3)).place.run != kept[0].run
+    expect will.coming().all(it => {
+      it.place.job == welding and it.place.is_overhead and not it.is_confirmed
+    })
+
+    // He still has the notice of Monday's and Tuesday's marks.
+    expect told(wes) is [marked, "The foreman handed your “Welding” over to Will."]
+      and marked.starts_with("The foreman has marked")
+    expect told(will) == [
+      "The foreman handed Wes's “Welding” over to you. Pencilled in until a mechanic signs up. Your place: Shaft A, floors 4–5.",
+    ]
+    for hand in [wes, will] {
+      expect hand.client.send(Server.notices.mine()).last()?.shifts == mornings[2..]
+    }
+  })
+}
+
+// Mia has "Rails" for the five mornings, and Max has "Doors" on Tuesday.
+pub fn rails_and_doors() -> (Hand, Hand) {
+  (mia, max) = (hire("Mia", :mechanic), hire("Max", :mechanic))
+  mia.book_all(job("Rails", :a, 1, 6), mornings)
+  max.book(job("Doors", :b, 1, 1), march(2))
+  (mia, max)
+}
+
+test "a refusal lists the half day that the stand-in has taken, and the rest can go" {
+  play(() => {
+    (foreman, (mia, max)) = (the_foreman(), rails_and_doors())
+    expect foreman.refusals(Server.runs.hand_over(mia.places(mornings), max.id))
+      == ["Tue 2 Mar, AM: Max already has “Doors” that half day, in Shaft B, floor 1."]
+    expect told(mia).is_empty() and told(max).is_empty()
+
+    rest = mornings.filter(shift => shift != march(2))
+    foreman.client.send(Server.runs.hand_over(mia.places(rest), max.id))
+    expect is_one_run(max, rest) and max.entry(march(2)).place.run is none
+    expect mia.coming().map(it => it.place.shift) == [march(2)]
+  })
+}
+
+test "one half day of a run is in no run once it's handed over" {
+  play(() => {
+    (wes, will) = (welder_for(mornings), hire("Will", :welder))
+    the_foreman().client
+      .send(each(handing(wes, will), Server.runs.hand_over(wes.places([march(1)]), will.id)))
+    expect will.entry().place.run is none and is_one_run(wes, mornings[1..])
+  })
+}
+
+test "each half day keeps its own job and mark, and the notice still names the old holder once" {
+  play(() => {
+    (foreman, wes, will) = (the_foreman().client, welder_for(mornings[..3]), hire("Will", :welder))
+    foreman.send(wes.marking())
+    foreman.send(Server.runs.change(wes.places([march(3)]), job("Welding", :b, 1, 2)))
+    before = wes.coming().map(it => (it.place.job, it.place.is_overhead))
+    foreman.send(Server.runs.hand_over(wes.places(mornings[..3]), will.id))
+    expect will.coming().map(it => (it.place.job, it.place.is_overhead)) == before
+    expect will.client.send(Server.notices.mine()) is [only]
+      and only.text.starts_with("The foreman handed Wes's “Welding” over to you.")
+      and only.details.map(it => it.text)
+        == ["Your place: Shaft A, floors 4–5.", "Your place: Shaft B, floors 1–2."]
+  })
+}
+
+test "only the foreman can, and only half days of one run that are as he saw them" {
+  play(() => {
+    (foreman, wes, will) = (the_foreman(), welder_for(mornings), hire("Will", :welder))
+    shown = wes.places(mornings)
+    for sender in [wes, will] {
+      expect sender.client.send(Server.runs.hand_over(shown, will.id)) fails e
+        and e.kind is :forbidden
+    }
+
+    wes.book(welding, march(6))
+    expect foreman.refusal(Server.runs.hand_over(wes.places([march(5), march(6)]), will.id))
+      == "Pick half days of one run."
+    wes.client.send(Server.runs.change(shown[2..3], job("Welding", :a, 4, 6)))
+    wait(3h)
+    expect foreman.refusals(Server.runs.hand_over(shown, will.id)) is [monday, wednesday]
+      and monday == "Mon 1 Mar, AM: That half day has ended, so it can't be changed."
+      and wednesday.starts_with("Wed 3 Mar, AM: That didn't go through, because this has changed")
+    expect told(wes).is_empty() and told(will).is_empty()
+  })
+}
