@@ -23,6 +23,7 @@ pub data Site {
 pub type Step =
   | go(Job)
   | leave
+  | hand_over(stand_in: Int)
   | flip_mark
   | move_up_and_mark
   | start_escort
@@ -52,6 +53,7 @@ pub fn Site.attempt(edit self, turn: Turn) -> List<Objection> {
   match turn.step {
     :flip_trade => @flip_trade(turn.who)
     :set_headcount(shaft, headcount) => return @set_headcount(shaft, headcount)
+    :hand_over(stand_in) => return @hand_over(turn, stand_in)
     else => {
       if @bar_to(turn) is some(reason) { return [[reason]] }
       stuck = those_stuck(turn, @halves[turn.half])
@@ -149,6 +151,34 @@ fn Site.set_headcount(edit self, shaft: Shaft, headcount: Headcount) -> List<Obj
   too_full.map(seats => naming_holders("{shaft.label} already has", inside(seats, shaft)))
 }
 
+// The stand-in has to be able to claim the place once it's free, and gets its mark.
+fn Site.hand_over(edit self, turn: Turn, stand_in: Int) -> List<Objection> {
+  Turn { sender, who, half, .. } = turn
+  if sender != foreman { return [["You don't have permission"]] }
+  if half < @first_open { return [["That half day has ended"]] }
+  if stand_in == who { return [["already p{who}'s place"]] }
+  if @halves[half].get(stand_in) is some(held) {
+    return [["p{stand_in} already has “{held.job.title}”"]]
+  }
+
+  var freed = copy self
+  unseat(edit freed.halves[half], who)
+  if freed.marked.swap_remove((half, who)) { freed.marked.add((half, stand_in)) }
+  work = seat_of(@halves[half], who).job
+  objections = freed.attempt(Turn { sender, who: stand_in, half, step: :go(work) })
+  if objections.is_empty() { self = freed }
+  objections
+}
+
+// Whether a handover gives a third person anything to be told: a mechanic or a guest that they've
+// lost, or floors that were open and are closed.
+pub fn is_disturbed(before: Seats, after: Seats, holder: Int, other: Int) -> Bool {
+  seat = before.get(other) else return false
+  seat.status == :beside(holder)
+    or seat_of(before, holder).status == :beside(other)
+    or (those_above(before, other, seat).is_empty() and not those_above(after, other, seat).is_empty())
+}
+
 // What stops a turn whoever else is in the shaft.
 fn Site.bar_to(self, turn: Turn) -> Text? {
   Turn { sender, who, half, step } = turn
@@ -204,7 +234,7 @@ fn Site.seats_after(self, turn: Turn) -> Seats {
       }
     }
     :stop_escort => seats[who] = Seat { ..seat_of(seats, who), status: :stopped(sender) }
-    :flip_trade | :set_headcount(_, _) => panic("this step isn't about one half day")
+    :flip_trade | :set_headcount(_, _) | :hand_over(_) => panic("this step has its own function")
   }
 
   // However someone came by a place, the foreman's last word says whether it's overhead work.

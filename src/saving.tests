@@ -8,6 +8,7 @@ import ../share/shifts { march }
 import ../share/tower { Floor, Headcount }
 import ../share/trades { Trade }
 import ./escorts
+import ./handovers
 import ./main { play }
 import ./moving_up { Offer }
 import ./notices { Notice }
@@ -19,8 +20,8 @@ import ./site_crew { Hand, hire, job, the_foreman }
 import ./site_setup
 
 const seed_count = 16
-const turn_count = 300
-pub const noon = 200  // The first half day ends before this turn.
+const turn_count = 340
+pub const noon = 220  // The first half day ends before this turn.
 
 pub const half_days: List<Shift> = [march(1), march(1, :afternoon), march(2)]
 
@@ -46,7 +47,7 @@ fn turns_for(seed: Int) -> List<Turn> {
     changer = [who, who, who, foreman, foreman, anyone][dice.below(6)]
     mechanic = if shares_one_mechanic { 0 } else { [0, 0, 1, anyone][dice.below(4)] }
     going: Step = :go(job("Work", shaft, lowest, highest))
-    (sender, step): (Int, Step) = match dice.below(40) {
+    (sender, step): (Int, Step) = match dice.below(45) {
       0 => (foreman, :flip_trade)
       1..=3 if who < 2 and not site.is_mechanic[who] => (foreman, :flip_trade)
       4 | 5 => (foreman, :set_headcount(shafts[dice.below(3)], headcount))
@@ -57,6 +58,8 @@ fn turns_for(seed: Int) -> List<Turn> {
       14..=20 if site.halves[half].get(who)?.status is some(:beside(by)) => (by, :stop_escort)
       14..=16 | 21 => (mechanic, :stop_escort)
       17..=32 => (mechanic, :start_escort)
+      40..=43 => (foreman, :hand_over(anyone))
+      44 => (changer, :hand_over(anyone))
       else => (changer, going)
     }
 
@@ -96,6 +99,8 @@ fn send(crew: [Hand], site: Site, turn: Turn) {
     (:go(wanted), some(place)) =>
       client.send(Server.places.change(shift, id, Seen.of(some(place.job)), wanted))
     (:leave, some(place)) => client.send(Server.places.withdraw(Seen.of(place)))
+    (:hand_over(stand_in), some(place)) =>
+      client.send(Server.handovers.hand_over(Seen.of(place), crew[stand_in].id))
     (:flip_mark, some(place)) => {
       if turn.half >= site.first_open { _ = checked_offer(client, site, turn, place) }
       client.send(Server.places.set_overhead(Seen.of(place), not place.is_overhead))
@@ -151,7 +156,7 @@ pub fn expect_same_roster(crew: [Hand], site: Site) {
 }
 
 // All that a notice says of one of its half days.
-fn words_for(notice: Notice, shift: Shift) -> Text {
+pub fn words_for(notice: Notice, shift: Shift) -> Text {
   details = notice.details.filter(it => it.shifts.has(shift)).map(it => it.text)
   "{notice.text} {notice.whereabouts else ""} {details.join(" ")}"
 }
@@ -231,8 +236,21 @@ test "the server agrees with a plain model, step by step" with scenarios {
   })
 }
 
+fn what_is_handed_over(site: Site, turn: Turn, stand_in: Int) -> List<Text> {
+  var trial = copy site
+  if not trial.attempt(turn).is_empty() { return [] }
+  seats = site.halves[turn.half]
+  kinds: List<(Bool, Text)> = [
+    (site.marked.has((turn.half, turn.who)), "a mark"),
+    (site.marked.has((turn.half, stand_in)), "to a kept mark"),
+    (seats.get(turn.who)?.status is some(:beside(_)), "a guest's place"),
+    (seats.any((_, seat) => seat.status == :beside(turn.who)), "an escort's place"),
+  ]
+  kinds.filter(kind => kind.0).map(kind => "handed over {kind.1}")
+}
+
 // Otherwise a change to the dice could leave the test above with nothing hard to compare.
-test "the random turns reach each refusal, each reason for pencil, and moving up" {
+test "the random turns reach each refusal, each reason for pencil, moving up and handovers" {
   var reached = Set<Text>()
   for seed in 0..seed_count {
     var site = Site {}
@@ -240,6 +258,10 @@ test "the random turns reach each refusal, each reason for pencil, and moving up
       if count == noon { site.first_open = 1 }
       if turn.step is :move_up_and_mark {
         reached.add("{site.offer(turn.half, turn.who).size} moved up")
+      }
+
+      if turn.step is :hand_over(stand_in) {
+        for words in what_is_handed_over(site, turn, stand_in) { reached.add(words) }
       }
 
       if site.attempt(turn) is [only] { reached.add(only[0]) }
@@ -268,6 +290,12 @@ test "the random turns reach each refusal, each reason for pencil, and moving up
     "no longer include",
     "1 moved up",
     "2 moved up",
+    "have permission",
+    "'s place",
+    "handed over a mark",
+    "handed over to a kept mark",
+    "handed over a guest's place",
+    "handed over an escort's place",
   ]
 
   expect wanted.filter(words => not reached.any(text => text.contains(words))) == []

@@ -5,16 +5,16 @@ import server/scenarios { wait }
 import ../share/refusals
 import ./main { play }
 import ./notices { Notice }
-import ./plain_model { Objection, RunTurn, Site, Turn, crew_size, foreman }
+import ./plain_model { Objection, RunTurn, Site, Turn, crew_size, foreman, is_disturbed }
 import ./runs
 import ./saving {
   expect_notices, expect_notices_to_suffice, expect_same_roster, half_days, noon, refusal_of, spans,
-  trade_for,
+  trade_for, words_for,
 }
 import ./site_crew { Hand, hire, job, the_foreman }
 
 const seed_count = 8
-const turn_count = 240
+const turn_count = 290
 
 // There's a none where the first half day ends.
 fn turns_for(seed: Int) -> List<RunTurn?> {
@@ -35,11 +35,13 @@ fn turns_for(seed: Int) -> List<RunTurn?> {
       List.filled_by(3, i => (start + i) % 3).filter(half => half == start or dice.below(4) > 0)
     held = copy site.halves[start].get(who)
     turn = if held is some(seat) {
-      (sender, step): (Int, plain_model.Step) = match dice.below(10) {
+      (sender, step): (Int, plain_model.Step) = match dice.below(13) {
         0..=2 => (changer, :leave)
         3 => (changer, going)
         4 | 5 => (foreman, :flip_mark)
         6 | 7 if seat.status is :beside(by) => (by, :stop_escort)
+        10 | 11 => (foreman, :hand_over(anyone))
+        12 => (changer, :hand_over(anyone))
         else => (mechanic, :start_escort)
       }
 
@@ -80,6 +82,7 @@ fn send(crew: [Hand], site: Site, turn: RunTurn) {
   client.send(match turn.step {
     :go(wanted) => Server.runs.change(shown, wanted)
     :leave => Server.runs.withdraw(shown)
+    :hand_over(stand_in) => Server.runs.hand_over(shown, crew[stand_in].id)
     :start_escort => Server.runs.accompany(shown)
     :stop_escort => Server.runs.stop(shown)
     :flip_mark => Server.runs.set_overhead(shown, not shown[0].is_overhead)
@@ -145,6 +148,38 @@ fn expect_one_notice_each(was: [List<Notice>], now: [List<Notice>], turn: RunTur
   }
 }
 
+// The two are each told of the other, and nobody else hears of it unless it has disturbed them.
+fn expect_news_of_handover(
+  was: [List<Notice>],
+  now: [List<Notice>],
+  before: Site,
+  after: Site,
+  turn: RunTurn,
+) {
+  :hand_over(stand_in) = turn.step else return
+  for who in 0..crew_size {
+    fresh = now[who].first_where(notice => was[who].all(earlier => earlier.sent < notice.sent))
+    for half in turn.halves {
+      shift = half_days[half]
+      words = if fresh is some(notice) and notice.shifts.has(shift) {
+        some(words_for(notice, shift))
+      } else {
+        none
+      }
+
+      title = (before.halves[half].get(turn.who) else panic("they had a place")).job.title
+      if who == turn.who {
+        expect words?.contains("handed your “{title}” over to p{stand_in}.") == true
+      } else if who == stand_in {
+        expect words?.contains("handed p{turn.who}'s “{title}” over to you.") == true
+      } else {
+        expect (words is not none)
+          == is_disturbed(before.halves[half], after.halves[half], turn.who, who)
+      }
+    }
+  }
+}
+
 test "steps over several half days agree with the plain model" with scenarios {
   set_time_limit(5m)
   turns = turns_for(each(0..seed_count))
@@ -167,6 +202,7 @@ test "steps over several half days agree with the plain model" with scenarios {
         expect_notices(crew, before, site, turn.sender)
         expect_notices_to_suffice(crew, site)
         expect_one_notice_each(unread, notices_of(crew), turn)
+        expect_news_of_handover(unread, notices_of(crew), before, site, turn)
       } else {
         expect notices_of(crew) == unread
       }
@@ -192,7 +228,7 @@ test "the random turns take each step in several half days, and have it refused 
     }
   }
 
-  kinds: List<Text> = ["claim", "change", "withdraw", "accompany", "stop", "mark"]
+  kinds: List<Text> = ["claim", "change", "withdraw", "hand over", "accompany", "stop", "mark"]
   expect kinds.filter(kind => not reached.has((kind, true)) or not reached.has((kind, false))) == []
   expect reached.has(("move up", true))
 }
@@ -201,6 +237,7 @@ fn kind_of(turn: RunTurn) -> Text {
   match turn.step {
     :go(_) => if turn.is_claim { "claim" } else { "change" }
     :leave => "withdraw"
+    :hand_over(_) => "hand over"
     :start_escort => "accompany"
     :stop_escort => "stop"
     :flip_mark => "mark"
