@@ -43,6 +43,7 @@ pub fn sheet_of(db: State, _pass: Pass, shift: Shift) -> Sheet { db.sheet(shift)
 pub data Permissions {
   change: Bool = false,
   mark: Bool = false,
+  hand_over: Bool = false,
   accompany: Bool = false,
   stop_accompanying: Bool = false,
 }
@@ -52,6 +53,7 @@ pub fn permissions(viewer: Pass, holder_id: Str, booking: Booking) -> Permission
   Permissions {
     change: is_own or viewer.is_foreman,
     mark: may_mark(viewer),
+    hand_over: viewer.is_foreman,
     accompany: viewer.trade is :mechanic and not is_own and not booking.is_confirmed(),
     stop_accompanying: booking.relies_on(viewer.id),
   }

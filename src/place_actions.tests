@@ -28,7 +28,8 @@ test "each person is offered just what they may do, and nothing once it has ende
     expect buttons(pencilled_wes()) == ["Change", "Withdraw"]
     expect buttons(hire("Abe", :apprentice)).is_empty()
     expect buttons(hire("Mia", :mechanic)) == ["Accompany"]
-    expect buttons(the_foreman()) == ["Accompany", "Mark overhead", "Change", "Withdraw"]
+    expect buttons(the_foreman())
+      == ["Accompany", "Mark overhead", "Hand over", "Change", "Withdraw"]
     wait(3h)
     expect buttons(the_foreman()).is_empty()
   })

@@ -25,12 +25,13 @@ test "each person is offered the steps that they may take, where there's somethi
     (foreman, wes, mia) = (the_foreman(), welder_for(mornings), hire("Mia", :mechanic))
     expect buttons(wes) == ["Change run…", "Withdraw run…"]
     expect buttons(hire("Eli", :electrician)).is_empty() and buttons(mia) == ["Accompany run…"]
-    expect buttons(foreman) == ["Accompany run…", "Mark run…", "Change run…", "Withdraw run…"]
+    expect buttons(foreman)
+      == ["Accompany run…", "Mark run…", "Hand over run…", "Change run…", "Withdraw run…"]
 
     foreman.client.send(Server.runs.set_overhead(wes.places(mornings), true))
     mia.client.send(Server.runs.accompany(wes.places(mornings)))
     expect buttons(mia) == ["Stop accompanying run…"]
-    expect buttons(foreman) == ["Unmark run…", "Change run…", "Withdraw run…"]
+    expect buttons(foreman) == ["Unmark run…", "Hand over run…", "Change run…", "Withdraw run…"]
   })
 }
 

@@ -9,6 +9,7 @@ import ../../src/runs
 import ./floor_picker { SpanFields }
 import ./focus { Span }
 import ./half_day_picker { PickBox }
+import ./handover_form { EscortWarning, StandInField }
 import ./layout { Field }
 import ./refusal_list { RefusalList, last_refusal }
 import ./run_list { JobAndStanding }
@@ -18,6 +19,7 @@ table RunStep | verb: Str {
   stop        | "Stop accompanying"
   mark        | "Mark"
   clear       | "Unmark"
+  hand_over   | "Hand over"
   change      | "Change"
   withdraw    | "Withdraw"
 }
@@ -29,6 +31,7 @@ fn RunStep.applies_to(self, entry: Entry) -> Bool {
     :stop => entry.may.stop_accompanying
     :mark => entry.may.mark and not entry.place.is_overhead
     :clear => entry.may.mark and entry.place.is_overhead
+    :hand_over => entry.may.hand_over
     :change | :withdraw => entry.may.change
   }
 }
@@ -67,10 +70,11 @@ view ChoiceForm(choice: Choice, on.close) {
   live guests = Set.of(@chosen.flat_map(entry => entry.guests)).keys()
   live refusal = last_refusal()
 
-  fn submit(title: JobTitle?) {
+  fn submit(title: JobTitle?, stand_in_id: Text?) {
     @refusal.forget()
     job = @span.job(title else choice.from.place.job.title)
-    is_done = await send(choice.step, @chosen.map(entry => entry.place), job) catch error {
+    places = @chosen.map(entry => entry.place)
+    is_done = await send(choice.step, places, job, stand_in_id) catch error {
       @refusal.show(error)
       return
     }
@@ -87,6 +91,9 @@ view ChoiceForm(choice: Choice, on.close) {
       <SpanFields span={@span} on.pick={@span = value}/>
       <Field label="Job" name="title" value={choice.from.place.job.title} required/>
     }
+    if choice.step is :hand_over {
+      <StandInField place={choice.from.place} on.change={@refusal.forget()}/>
+    }
     <div class="choices" role="group" aria-label="Half days">
       for entry in choice.offered key entry.place.shift.number() {
         <label>
@@ -98,6 +105,7 @@ view ChoiceForm(choice: Choice, on.close) {
     if choice.step is :withdraw and not @guests.is_empty() {
       <p class="warning">"{@guests.join(" and ")} will go back to pencil."</p>
     }
+    if choice.step is :hand_over { <EscortWarning half_days={@chosen}/> }
     <RefusalList refusal={@refusal} picked={edit @picked}/>
     <footer>
       <button type="button" on.click={on.close()}>"Cancel"</button>
@@ -112,12 +120,14 @@ view ChoiceForm(choice: Choice, on.close) {
 }
 
 // Returns false if the foreman turns down an offer.
-fn send(step: RunStep, picked: List<Place>, job: Job) -> Bool {
+fn send(step: RunStep, picked: List<Place>, job: Job, stand_in_id: Text?) -> Bool {
   match step {
     :accompany => await Server.runs.accompany(picked)
     :stop => await Server.runs.stop(picked)
     :mark => return await mark(picked)
     :clear => await Server.runs.set_overhead(picked, false)
+    :hand_over =>
+      await Server.runs.hand_over(picked, stand_in_id else panic("the form requires a stand-in"))
     :change => await Server.runs.change(picked, job)
     :withdraw => await Server.runs.withdraw(picked)
   }
