@@ -179,11 +179,16 @@ test "a notice says once what its half days share, and then how they differ" wit
     (foreman, wes) = (the_foreman().client, welder_for(mornings[..3]))
     hire("Mia", :mechanic).client.send(wes.escorting())
     foreman.send(Server.runs.change(wes.places(mornings[..3]), job("Beams", :a, 5, 5)))
-    expect on_screen(wes) == [
+    expect wes.client.open_tab("/account").texts(css(".notice span, .detail small, .notice a")) == [
       "The foreman changed your place to “Beams” (Shaft A, floor 5).",
       "Your place: Shaft A, floor 5.",
-      "Monday morning, March 1: Confirmed, with Mia accompanying.",
-      "Tue 2 Mar, AM; Wed 3 Mar, AM: Pencilled in until a mechanic signs up.",
+      "Confirmed, with Mia accompanying.",
+      "Monday morning, March 1",
+      "Pencilled in until a mechanic signs up.",
+      "Tue 2 Mar, AM; Wed 3 Mar, AM",
+      "Mon 1 Mar, AM",
+      "Tue 2 Mar, AM",
+      "Wed 3 Mar, AM",
     ]
   })
 }

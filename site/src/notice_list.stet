@@ -15,19 +15,26 @@ view NoticeRow(notice: Notice) {
   live decision = calls.deciding_on(notice)
 
   <div class="notice">
-    <p>
-      for shift in notice.shifts key shift.number() {
-        <a href={week_strip.address_of(shift)}>
-          if notice.shifts.size == 1 { {shift.text()} } else { {shift.short_text()} }
-        </a>
-      }
-      if not notice.text.is_empty() { <span>{notice.text}</span> }
-      if notice.whereabouts is some(words) { <span class="whereabouts">{words}</span> }
+    <div class="words">
+      <p>
+        if not notice.text.is_empty() { <span>{notice.text}</span> }
+        if notice.whereabouts is some(words) { <span class="whereabouts">{words}</span> }
+        <small class="sent muted"><RelativeTime at={notice.sent} is_past={true}/></small>
+      </p>
       for detail in notice.details key detail.text {
-        <span class="detail"><b>"{shifts.list_text(detail.shifts)}: "</b>{detail.text}</span>
+        <p class="detail">
+          <span>{detail.text}</span><small class="dates muted">{shifts.list_text(detail.shifts)}</small>
+        </p>
       }
-      <small class="muted"><RelativeTime at={notice.sent} is_past={true}/></small>
-    </p>
+      <p class="dates">
+        if notice.shifts.size > 1 { "{notice.shifts.size} half days:" }
+        for shift in notice.shifts key shift.number() {
+          <a href={week_strip.address_of(shift)}>
+            if notice.shifts.size == 1 { {shift.text()} } else { {shift.short_text()} }
+          </a>
+        }
+      </p>
+    </div>
     <button
       class="small"
       aria-label="Got it, {shifts.list_text(notice.shifts)}"
