@@ -59,7 +59,7 @@ Runs:
 - A place stays in its run until it's withdrawn or handed over, and claiming that half day again doesn't put it back.
 - Changing, withdrawing, handing over, accompanying, stopping, marking and clearing a mark can each be done to one place, or to any choice of its run's coming half days. A change gives them all the same title, shaft and floors.
 - The choice lists each half day with its job and standing, and starts with all picked. It offers only those where the step has something to do, so a mechanic isn't offered one on closed floors.
-- One press unpicks all of the choice's half days, and one picks them all. The button that confirms stays in view, along with any warning of who goes back to pencil.
+- One press unpicks all of the choice's half days, and one picks them all. The button that confirms stays in view. So does any warning of who goes back to pencil, unless the screen is too short.
 - If any picked half day is refused, nothing is saved and nobody is told. The refusal lists each such half day, earliest first, with its reason, and one press unpicks them.
 - A picked half day is refused if it has ended, or if its place has gone or has another title, shaft, floors or mark since the choice was opened. A place that was withdrawn and claimed again has gone.
 - If marking is refused only where people can move up, the foreman gets one offer for all the picked half days, which names each person with their half days and new floors. Otherwise the refusal lists just those that moving up wouldn't cure.

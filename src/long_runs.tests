@@ -3,7 +3,7 @@ import test_tabs { BrowserTab, css }
 import server/scenarios
 import ../share/shifts { Shift, march }
 import ./main { play }
-import ./runs
+import ./runs { is_one_run }
 import ./site_crew { Hand, hire, job, the_foreman }
 
 with scenarios
@@ -65,5 +65,63 @@ test "so is each way in which the half days differ" with test_tabs {
     ] {
       expect is_in_view(tab, css(".detail span", text: words), ".notices")
     }
+  })
+}
+
+// The ticket's last case. A click would scroll to its target, so each is first checked to be in
+// view.
+test "one day of the 40 is withdrawn in four presses, with no scrolling" with test_tabs {
+  set_time_limit(120s)
+  play(() => {
+    max = hand_to_max(mia_on_rails())
+    tab = phone_of(max)
+    expect is_in_view(tab, "Withdraw run…", "body")
+    tab.click("Withdraw run…")
+    expect is_in_view(tab, "Withdraw 40 half days", "dialog")
+    for (target, within) in [
+      ("Unpick all", "dialog"),
+      (css(".choices b", text: "Mon 1 Mar, AM"), ".choices"),
+      (css(".choices b", text: "Mon 1 Mar, PM"), ".choices"),
+      ("Withdraw 2 half days", "dialog"),
+    ] {
+      expect is_in_view(tab, target, within)
+      tab.click(target)
+    }
+
+    expect is_one_run(max, four_weeks[2..]) and max.coming().size == 38
+  })
+}
+
+test "one press unpicks them all or picks them all, whatever was picked" with test_tabs {
+  play(() => {
+    tab = mia_on_rails().client.open_tab("/")
+    tab.click("Withdraw run…")
+    tab.click(css(".choices b", text: "Tue 2 Mar, AM"))
+    tab.click("Unpick all")
+    expect tab.is_disabled("Withdraw 0 half days") and tab.count(css(".choices :checked")) == 0
+    tab.click(css(".choices b", text: "Tue 2 Mar, AM"))
+    tab.click("Pick all")
+    expect tab.is_enabled("Withdraw 40 half days") and tab.count(css(".choices :checked")) == 40
+  })
+}
+
+test "a warning and the buttons stay in view when many half days are refused" with test_tabs {
+  set_time_limit(120s)
+  play(() => {
+    (mia, max, wes) = (mia_on_rails(), hire("Max", :mechanic), hire("Wes", :welder))
+    wes.book(job("Welding", :a, 4, 5))
+    mia.client.send(wes.escorting())
+    max.book_all(job("Doors", :b, 1, 1), four_weeks[2..])
+    tab = phone_of(the_foreman())
+    tab.click(css(".note .person", showing: "Rails"))
+    tab.click("Hand over run…")
+    tab.type("Stand-in", "Max")
+    tab.click("Hand over 40 half days")
+    for target in [css("dialog p.warning"), "Unpick 38 half days", "Hand over 40 half days"] {
+      expect is_in_view(tab, target, "dialog")
+    }
+
+    tab.resize(844, 390)
+    expect is_in_view(tab, "Hand over 40 half days", "dialog")
   })
 }

@@ -39,6 +39,8 @@ fn RunStep.applies_to(self, entry: Entry) -> Bool {
 // `offered` doesn't follow the roster, so the server can refuse whatever has changed since.
 data Choice { step: RunStep, from: Entry, offered: List<Entry> }
 
+fn Choice.half_days(self) -> Set<Shift> { Set.of(@offered.map(entry => entry.place.shift)) }
+
 // This is kept outside the panel, which goes if its own place is withdrawn or its half day ends.
 var open_choice: Choice? = none
 
@@ -64,7 +66,7 @@ pub view RunDialog() {
 }
 
 view ChoiceForm(choice: Choice, on.close) {
-  var picked = Set.of(choice.offered.map(entry => entry.place.shift))
+  var picked = choice.half_days()
   var span = Span.of(choice.from.place.job)
   live chosen = choice.offered.filter(entry => @picked.has(entry.place.shift))
   live guests = Set.of(@chosen.flat_map(entry => entry.guests)).keys()
@@ -94,6 +96,10 @@ view ChoiceForm(choice: Choice, on.close) {
     if choice.step is :hand_over {
       <StandInField place={choice.from.place} on.change={@refusal.forget()}/>
     }
+    <div class="row">
+      <button type="button" class="small" on.click={@picked = choice.half_days()}>"Pick all"</button>
+      <button type="button" class="small" on.click={@picked.clear()}>"Unpick all"</button>
+    </div>
     <div class="choices" role="group" aria-label="Half days">
       for entry in choice.offered key entry.place.shift.number() {
         <label>
