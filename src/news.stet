@@ -24,8 +24,8 @@ pub fn for_person(db: State, was: Sheet, now: Sheet, id: Str) -> Text? {
 
   (job, status) = (booking.job, wording.status(db, booking.standing))
   earlier = was.bookings.get(id) else {
-    handed = handover
-      else return "The foreman booked you for “{job.title}” ({job.place_text()}). {status}"
+    handed =
+      handover else return "The foreman booked you for “{job.title}” ({job.place_text()}). {status}"
     return "The foreman handed {db.name_of(handed.holder_id)}'s “{job.title}” over to you. {status}"
   }
 

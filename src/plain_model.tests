@@ -176,7 +176,8 @@ pub fn is_disturbed(before: Seats, after: Seats, holder: Int, other: Int) -> Boo
   seat = before.get(other) else return false
   seat.status == :beside(holder)
     or seat_of(before, holder).status == :beside(other)
-    or (those_above(before, other, seat).is_empty() and not those_above(after, other, seat).is_empty())
+    or (those_above(before, other, seat).is_empty()
+      and not those_above(after, other, seat).is_empty())
 }
 
 // What stops a turn whoever else is in the shaft.

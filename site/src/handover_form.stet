@@ -18,10 +18,12 @@ pub view HandoverDialog(entry: Entry, on.close) {
 
   <dialog.Dialog aria-label="Handover" on.close={on.close()}>
     <form on.submit={await submit(form)}>
-      <h2>"Hand over " if entry.is_mine { "your" } else { "{entry.name}'s" } " place"</h2>
+      <h2>
+        "Hand over " if entry.is_mine { "your" } else { "{entry.name}'s" } " place"
+      </h2>
       <p>"“{@place.job.title}” ({@place.job.place_text()}), {@place.shift.text()}."</p>
       <StandInField place={@place}/>
-      <EscortWarning half_days={[entry]}/>
+      <EscortWarning half_days={[copy entry]}/>
       <footer>
         <button type="button" on.click={on.close()}>"Cancel"</button>
         <button class="primary">"Hand it over"</button>

@@ -23,7 +23,8 @@ view NoticeRow(notice: Notice) {
       </p>
       for detail in notice.details key detail.text {
         <p class="detail">
-          <span>{detail.text}</span><small class="dates muted">{shifts.list_text(detail.shifts)}</small>
+          <span>{detail.text}</span>
+          <small class="dates muted">{shifts.list_text(detail.shifts)}</small>
         </p>
       }
       <p class="dates">

@@ -53,13 +53,17 @@ pub view PlaceActions(entry: Entry, edit focus: Focus) {
         if @place.is_overhead { "Clear overhead mark" } else { "Mark overhead" }
       </button>
     }
-    if entry.may.hand_over { <button on.click={@is_handing_over = true}>"Hand over"</button> }
+    if entry.may.hand_over {
+      <button on.click={@is_handing_over = true}>"Hand over"</button>
+    }
     if entry.may.change {
       <button on.click={begin_change()}>"Change"</button>
       <button on.click={await withdraw()}>"Withdraw"</button>
     }
   </div>
-  if @is_handing_over { <HandoverDialog entry={entry} on.close={@is_handing_over = false}/> }
+  if @is_handing_over {
+    <HandoverDialog entry={entry} on.close={@is_handing_over = false}/>
+  }
 }
 
 fn moves_text(offer: Offer) -> Text {

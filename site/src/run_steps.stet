@@ -97,7 +97,9 @@ view ChoiceForm(choice: Choice, on.close) {
       <StandInField place={choice.from.place} on.change={@refusal.forget()}/>
     }
     <div class="row">
-      <button type="button" class="small" on.click={@picked = choice.half_days()}>"Pick all"</button>
+      <button type="button" class="small" on.click={@picked = choice.half_days()}>
+        "Pick all"
+      </button>
       <button type="button" class="small" on.click={@picked.clear()}>"Unpick all"</button>
     </div>
     <div class="choices" role="group" aria-label="Half days">
