@@ -4,6 +4,8 @@ import calls { Seen }
 import server/backend { Staff, Tx }
 import ./access
 import ./places { Place }
+import ./roles
+import ./safety
 import ./saving
 import ./sheet { Sheet }
 import ./state { State }
@@ -15,6 +17,13 @@ export mutation hand_over(
   seen: Seen<Place>,
   stand_in_id: Text,
 ) {
+  spec shift = seen.value.shift
+  claim db.sheets.differs_only_at((old db).sheets, shift.number())
+  claim if succeeds { roles.is_foreman(tx.role) }
+  claim if succeeds {
+    is_done_as_shown(seen.value, stand_in_id, none, (old db).sheet(shift), db.sheet(shift))
+  }
+
   saving.save(edit db, tx, seen.value.shift, after_handover(db, tx, seen, stand_in_id))
 }
 
@@ -27,6 +36,10 @@ pub fn after_handover(
   run: Int? = none,
 ) -> Sheet {
   claim if succeeds { saving.is_fit_to_offer(db, tx, seen.value.shift, result) }
+  claim if succeeds { roles.is_foreman(tx.role) }
+  claim if succeeds {
+    is_done_as_shown(seen.value, stand_in_id, run, db.sheet(seen.value.shift), result)
+  }
 
   Place { shift, person_id, .. } = seen.value
   access.check_is_foreman(tx)
@@ -41,4 +54,18 @@ pub fn after_handover(
   places.add_claim(db, edit proposed, stand_in_id, held.job, run)
   proof saving.meets_each_rule(db, tx, shift, proposed)
   proposed
+}
+
+// The job that the foreman saw is the stand-in's.
+pub spec fn is_done_as_shown(
+  shown: Place,
+  stand_in_id: Str,
+  run: Int?,
+  was: Sheet,
+  now: Sheet,
+) -> Bool {
+  was.bookings.get(shown.person_id)?.job == shown.job
+    and safety.is_handed_over(was, now, shown.person_id, stand_in_id, run)
+    and safety.disturbs_only_guests(was, now, shown.person_id, stand_in_id)
+    and safety.opens_no_floor(was, now)
 }

@@ -42,6 +42,21 @@ pub fn after_claim(
 
 // Gives this person the place, unless they couldn't claim it.
 pub fn add_claim(db: State, edit proposed: Sheet, person_id: Str, job: Job, run: Int?) {
+  claim if succeeds {
+    not (old proposed).bookings.has(person_id)
+      and proposed.bookings.get(person_id) is some(added)
+      and added.job == job
+      and added.run == run
+      and added.is_overhead == (old proposed).kept_marks.has(person_id)
+      and added.standing is not :accompanied(_)
+  }
+
+  claim every id: Text {
+    id == person_id
+      or (proposed.bookings.get(id) == (old proposed).bookings.get(id)
+        and proposed.kept_marks.has(id) == (old proposed).kept_marks.has(id))
+  }
+
   if proposed.bookings.get(person_id) is some(held) {
     fail calls.invalid(
       "{db.name_of(person_id)} already has “{held.job.title}” that half day, in {held.job.place_text()}."

@@ -5,8 +5,10 @@ import server/backend { Now, Staff, Tx }
 import ../share/shifts { Shift }
 import ../share/tower { Job }
 import ./access
+import ./handovers
 import ./moving_up { Offer }
 import ./places { Place }
+import ./roles
 import ./saving
 import ./sheet { Booking }
 import ./state { State }
@@ -61,6 +63,18 @@ export mutation hand_over(
   stand_in_id: Text,
 ) {
   claim saving.changes_only(old db, db, picked.map(place => place.shift))
+  claim if fails { identical(db, old db) } else { roles.is_foreman(tx.role) }
+  claim if succeeds {
+    every place in picked {
+      handovers.is_done_as_shown(
+        place,
+        stand_in_id,
+        if picked.size == 1 { none } else { some((old db).step_number) },
+        (old db).sheet(place.shift),
+        db.sheet(place.shift),
+      )
+    }
+  }
 
   check_one_run(picked)
   run = new_run(db, picked.size)

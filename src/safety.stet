@@ -173,6 +173,56 @@ fn is_marked(judged: Sheet, id: Str) -> Bool {
   judged.bookings.get(id)?.is_overhead else judged.kept_marks.has(id)
 }
 
+// The stand-in, who had no place, has the holder's job in this run. It's marked just if it was, or
+// if they had kept a mark. The holder is left with neither a place nor a mark.
+pub spec fn is_handed_over(
+  was: Sheet,
+  now: Sheet,
+  holder_id: Str,
+  stand_in_id: Str,
+  run: Int?,
+) -> Bool {
+  was.bookings.get(holder_id) is some(held)
+    and not was.bookings.has(stand_in_id)
+    and now.bookings.get(stand_in_id) is some(taken)
+    and taken.job == held.job
+    and taken.is_overhead == (held.is_overhead or was.kept_marks.has(stand_in_id))
+    and taken.run == run
+    and not now.bookings.has(holder_id)
+    and not now.kept_marks.has(holder_id)
+}
+
+// Everyone else has the place and the mark that they had, though the holder's guests are in pencil.
+// No mechanic has been signed up for anyone.
+pub spec fn disturbs_only_guests(was: Sheet, now: Sheet, holder_id: Str, stand_in_id: Str) -> Bool {
+  now.bookings.get(stand_in_id)?.standing is not some(:accompanied(_)) and every id: Text {
+    if id != holder_id and id != stand_in_id {
+      now.kept_marks.has(id) == was.kept_marks.has(id)
+        and if was.bookings.get(id) is some(held) and held.standing == :accompanied(holder_id) {
+          now.bookings.get(id)
+            == Booking { ..held, standing: :pencilled(:escort_withdrew(holder_id)) }
+        } else {
+          now.bookings.get(id) == was.bookings.get(id)
+        }
+    }
+  }
+}
+
+// Every floor that was beneath overhead work still is.
+pub spec fn opens_no_floor(was: Sheet, now: Sheet) -> Bool {
+  every shaft: Shaft {
+    every floor: Int {
+      not is_closed(was, shaft, floor) or is_closed(now, shaft, floor)
+    }
+  }
+}
+
+spec fn is_closed(judged: Sheet, shaft: Shaft, floor: Int) -> Bool {
+  any _, high in judged.bookings {
+    high.is_overhead and high.job.shaft == shaft and high.job.highest > floor
+  }
+}
+
 pub fn people_in(judged: Sheet, shaft: Shaft) -> Int {
   judged.bookings.values().count(held => held.job.shaft == shaft)
 }

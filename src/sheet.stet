@@ -183,6 +183,14 @@ pub fn Sheet.withdraw(edit self, leaver_id: Str) {
   claim if safety.has_escorts_present(old self) { safety.has_escorts_present(self) }
   claim if safety.has_sound_escorts(old self) { safety.has_escorts_within_limit(self) }
   claim if (old @bookings).has(leaver_id) { safety.leaves_marks_alone(old self, self) }
+  claim every id: Text {
+    @kept_marks.has(id)
+      == if id == leaver_id and (old @bookings).get(id) is some(left) {
+        left.is_overhead
+      } else {
+        (old @kept_marks).has(id)
+      }
+  }
 
   if @bookings.swap_remove(leaver_id) is some(left) {
     if left.is_overhead { @kept_marks.add(leaver_id) } else { @kept_marks.swap_remove(leaver_id) }
