@@ -1,6 +1,6 @@
 # Who Is in the Shaft
 
-A site roster for the four elevator shafts of the half-built Corliss Tower. People claim a half day and a span of floors on a cutaway drawing, which shows who would be working above whom. The foreman sets headcounts and marks overhead work, moving the gang up to its highest floor if need be, and mechanics sign up to accompany everyone else. Half days that are claimed together are a run, which can be changed, accompanied, marked or withdrawn in one step. [NOTES.md](NOTES.md) has the rules.
+A site roster for the four elevator shafts of the half-built Corliss Tower. People claim a half day and a span of floors on a cutaway drawing, which shows who would be working above whom. The foreman sets headcounts and marks overhead work, moving the gang up to its highest floor if need be, and mechanics sign up to accompany everyone else. If someone's off sick, the foreman hands their place to a stand-in. Half days that are claimed together are a run, which can be changed, accompanied, marked, handed over or withdrawn in one step. [NOTES.md](NOTES.md) has the rules.
 
 ## Starting it
 
@@ -37,10 +37,17 @@ It's also proved that a half day with a booking is never refused as too early or
 
 When the foreman accepts an offer to move people up, it's proved that the job he saw is marked, and that no other place changes unless it was confirmed and the offer listed it as it stood. Such a place then starts at the job's highest floor, and keeps its top floor, title and escort.
 
+When a place is handed over, alone or with others of its run, it's proved that:
+- The foreman did it, and the stand-in had no place that half day.
+- The stand-in has the job that he saw, with its title, shaft and floors. It's marked just if it was, or if the stand-in had kept a mark. The old holder has neither a place nor a mark.
+- Every floor that was beneath overhead work still is. It's one change, so there's no moment between.
+- Nobody else's place or mark changes, except that the old holder's guests go back to pencil. No mechanic is signed up for anyone.
+- Two or more places that go together all get one run number, and one that goes alone gets none.
+
 For a step over several half days, it's proved that:
 - It's saved in every picked half day or in none, and changes no other half day's places or notices. A refusal changes nothing.
 - It leaves each picked half day just as the code for one place would, given the run for any new place. All the rules above hold for it too. That each kind of step is matched with the right code is only tested, beyond the next line.
-- Every picked half day then has what was asked for: the job that was claimed or changed, no place after a withdrawal, the mechanic or their having stopped, or the mark. An accepted offer moves only those who were listed, in each.
+- Every picked half day then has what was asked for: the job that was claimed or changed, no place after a withdrawal, the handover, the mechanic or their having stopped, or the mark. An accepted offer moves only those who were listed, in each.
 - A claim of two or more half days gives them all one run number, and a claim of one gives none. A changed place keeps its number. That no other run has the same number is only tested, as is when escort duties are a run.
 - Once the caller has been let through and has picked distinct half days of one run, it's only refused if one of them would be refused alone, or its place has changed since it was shown.
 
@@ -51,6 +58,7 @@ Someone who isn't on site gets the same reply from the roster, the week, a run a
 ## What's only tested
 - A request is accepted whenever the rules allow it, and does what was asked. That's compared with a plain model over random steps in three half days, in which the foreman also changes headcounts, trades and other people's places.
 - Which half days a refusal lists, their order, and when a run gets an offer. A second set of random steps compares those with the model, along with which places are in which run.
+- That a handover is refused just when the stand-in couldn't claim the place, or it's their own, has changed or has ended. Also that the two each get a notice naming the other, and who else is told. The model checks the notices, and every refusal but those for a changed place or a stand-in who isn't on site.
 - That one step's notices show as one, and what it says once.
 - Which job a refusal names, and how the roster and notices word the reason for a pencil. The model checks those too.
 - When there's an offer to move people up, the names and floors that it shows, that only the foreman gets one, and that accepting is refused just when it's out of date.
@@ -61,7 +69,7 @@ Someone who isn't on site gets the same reply from the roster, the week, a run a
 - That the sample leaves the foreman's headcounts alone.
 - Races, stale screens, lost replies and a restart.
 - The rest of who can see what, including that no reply gives away an email address, or whether someone else still has a notice. Notices are private rows too.
-- Everything that the page shows, including which half days a choice offers, and the warning on a run that's only partly marked. Dragging was tested with a mouse. Phones were tested by their width, and nothing was tried on a touch screen.
+- Everything that the page shows, including which half days a choice offers, what's in view on a phone, and the warning on a run that's only partly marked. Dragging was tested with a mouse. Phones were tested by their width, and nothing was tried on a touch screen.
 
 ## Stet's parts
 The page uses the starter's look, data_table, dialog, toasts, tabs, menus, tooltips, combobox and relative_time. It leaves these:
@@ -69,6 +77,7 @@ The page uses the starter's look, data_table, dialog, toasts, tabs, menus, toolt
 - dialog's Sheet and panes, since the panel has one width, and the drawing has to stay usable beside it.
 - range_slider, since two lists name exact floors, and floors don't run from left to right.
 - data_table's groups, for runs, since most rows belong to none, and a run's row needs every column. Its selection and combobox's MultiSelect, for half days, since a claim's are a week's grid, and a step's are a short list that needs no search.
+- combobox, for a stand-in, since it's the same short list of the crew as the claim form's, and a phone has its own picker for that.
 - shortcuts, since there are few commands, and the crew are mostly on phones.
 
 ## Data from an earlier release
