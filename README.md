@@ -22,9 +22,9 @@ These hold for every change that the server can make, and are also checked befor
 - A mechanic accompanies two people at most.
 - Nobody but the foreman can make a mechanic someone's escort without that mechanic signing up. That the foreman only does so for the sample is only tested.
 - When a mechanic's place goes, those who relied on it keep theirs, in pencil, unless they're taken off the site in the same change. A notice that names the mechanic is saved for each, apart from whoever made the change. Showing it is only tested.
-- A place that goes back to pencil names the mechanic that it had, and says truly whether they withdrew, stopped, or no longer have its floors.
+- A place that goes back to pencil names the mechanic that it had, and records truly whether their place has gone, they stopped, or they no longer have its floors. A place that has gone always reads as "withdrew", even if the foreman removed it or handed it over.
 - Only the foreman can make, change or remove someone else's booking. All that anyone else can do to it is start or stop accompanying it.
-- Only the foreman sets or clears an overhead mark. Someone who withdraws a marked job keeps the mark for that half day, and their next place has it. That the foreman's own bookings and withdrawals leave marks alone is only tested.
+- Only the foreman sets or clears an overhead mark. Someone who withdraws a marked job keeps the mark for that half day, and their next place has it. That a mark also stays when it's the foreman who claims, changes or withdraws the place is only tested.
 - Only the foreman sets headcounts and the clock, and gives out trades.
 - The places in a half day that has ended by the site's clock can't be changed, though they're shown with today's names, trades and headcounts. The foreman can still reopen one by setting that clock back. Working out which have ended is only tested.
 
@@ -33,23 +33,30 @@ Those proofs stop here:
 - The reason on a brand new pencilled place is only tested, since the sample starts one with a made-up reason.
 - Most rules judge a change, and let off a fault that was there already. On data that another release saved, a start only checks overhead work, that each mechanic is with their guests, and the limit of two.
 
-It's also proved that a half day with a booking is never refused as too early or too late before it has ended, and that the last step of every booking, which saves the half day, refuses only if someone would be beneath overhead work or a shaft would go over its headcount. The search for overhead work finds two jobs that really clash. Taking a person off a half day sends just those who relied on them back to pencil, with the reason, and puts nobody beneath overhead work.
+Of a single half day, it's also proved that:
+- Once it has had a booking, it's never refused as too early or too late until it has ended.
+- The final check before it's saved refuses only if someone would be confirmed beneath overhead work, or a shaft would go over its headcount. When it finds one job beneath another, that's true. That the earlier checks don't refuse too much is only tested.
+- Taking a person off it sends just those who relied on them back to pencil, with the reason, and puts nobody beneath overhead work.
 
 When the foreman accepts an offer to move people up, it's proved that the job he saw is marked, and that no other place changes unless it was confirmed and the offer listed it as it stood. Such a place then starts at the job's highest floor, and keeps its top floor, title and escort.
 
 When a place is handed over, alone or with others of its run, it's proved that:
 - The foreman did it, and the stand-in had no place that half day.
-- The stand-in has the job that he saw, with its title, shaft and floors. It's marked just if it was, or if the stand-in had kept a mark. The old holder has neither a place nor a mark.
+- The stand-in has the job that the foreman saw, with its title, shaft and floors. It's marked if it was before or the stand-in had kept a mark, and not otherwise. The old holder has neither a place nor a mark.
 - Every floor that was beneath overhead work still is. It's one change, so there's no moment between.
 - Nobody else's place or mark changes, except that the old holder's guests go back to pencil. No mechanic is signed up for anyone.
-- Two or more places that go together all get one run number, and one that goes alone gets none.
+- Places that go together are all in one run, and one that goes alone is in none.
 
 For a step over several half days, it's proved that:
 - It's saved in every picked half day or in none, and changes no other half day's places or notices. A refusal changes nothing.
-- It leaves each picked half day just as the code for one place would, given the run for any new place. All the rules above hold for it too. That each kind of step is matched with the right code is only tested, beyond the next line.
-- Every picked half day then has what was asked for: the job that was claimed or changed, no place after a withdrawal, the handover, the mechanic or their having stopped, or the mark. An accepted offer moves only those who were listed, in each.
-- A claim of two or more half days gives them all one run number, and a claim of one gives none. A changed place keeps its number. That no other run has the same number is only tested, as is when escort duties are a run.
-- Once the caller has been let through and has picked distinct half days of one run, it's only refused if one of them would be refused alone, or its place has changed since it was shown.
+- Once it's saved, every picked half day has what was asked for: the place is claimed, changed, withdrawn, handed over, accompanied, no longer accompanied, marked or unmarked. An accepted offer moves only those who were listed, in each. All the rules above hold too.
+- Places that are claimed together are all in one run, and one that's claimed alone is in none. A changed place stays in its run.
+- The half days don't affect each other. Each is worked out by itself, and if none is refused, all are saved as they were worked out.
+
+For runs, these are only tested:
+- A step is accepted whenever it would be in each of its half days alone. The first checks, on who is asking and on whether the picks are of one run, aren't proved to let it through.
+- Beyond what's listed above, a step does in each half day just what it would do to that one place.
+- Two runs are never taken for one, and two or more escort duties from one sign-up are a run.
 
 It's proved that upgrading a half day that the earlier rules allowed leaves nobody confirmed beneath overhead work, and every guest with their mechanic. It changes nothing but the lowest floor of those who were confirmed beneath.
 
