@@ -76,3 +76,44 @@ test "the form names marks that aren't on the screen, for whoever the claim is f
     expect wes.coming().size == 3 and marked(wes) == mornings[1..3]
   })
 }
+
+// Monday to Wednesday mornings, as the bits of a number.
+fn some_mornings(bits: Int) -> List<Shift> {
+  [0, 1, 2].filter(day => (bits >> day) % 2 == 1).map(day => mornings[day])
+}
+
+// Sends the form, and then withdraws its places, which leaves the kept marks as they were.
+fn expect_marks_as_promised(tab: BrowserTab, holder: Hand, picked: [Shift]) {
+  words = promises(tab).join(" ")
+  named = mornings.filter(it => words.contains(it.text()) or words.contains(it.short_text()))
+  tab.press_in("Job", "enter")
+  expect holder.coming().map(it => it.place.shift) == picked
+  expect words.is_empty() == marked(holder).is_empty() and named == marked(holder)
+  for entry in holder.coming() {
+    holder.client.send(Server.places.withdraw(Seen.of(entry.place)))
+  }
+
+  tab.close()
+}
+
+test "whatever is kept and whatever is picked, the form names just what's then saved marked"
+    with test_tabs {
+  set_time_limit(5m)
+  kept = some_mornings(each(0..8))
+  play(() => {
+    wes = wes_with_marks(kept)
+    for bits in 1..8 {
+      (tab, picked) = (claim_form(wes, "Beams", "B", "4", "5"), some_mornings(bits))
+      for shift in mornings[..3] {
+        if not picked.has(shift) { tab.click("Claim {shift.text()}") }
+      }
+
+      expect_marks_as_promised(tab, wes, picked)
+    }
+
+    unpicked = wes.client.open_tab("/")
+    unpicked.click("Claim a place")
+    unpicked.type("Job", "Beams")
+    expect_marks_as_promised(unpicked, wes, [march(1)])
+  })
+}
