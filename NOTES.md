@@ -17,6 +17,7 @@ The roster, which binds the foreman too:
 - Nobody is ever confirmed beneath overhead work, with no exception, whichever booking came first.
 - Moving people up and marking a job happens whole or not at all. Only the foreman can do it, and it moves only those he was shown.
 - Moving or withdrawing a marked job never clears the mark.
+- Nobody is told that a job will be marked when it's going to be saved unmarked.
 - The floors beneath a marked job stay closed throughout a handover.
 - A refusal names the job in the way, and leaves every existing place alone.
 - A shaft never takes more people than its headcount, so two people can't both get the last place.
@@ -42,8 +43,9 @@ The roster, which binds the foreman too:
 - A mark above someone confirmed is refused. If everyone confirmed beneath has the job's highest floor, the foreman is offered one step that moves them up and marks it, and the offer names each with their new floors. Otherwise there's no offer, and the refusal names a job that lacks that floor.
 - Moving up makes a place start at that floor. It keeps its top floor, title, escort and guests, and its holder gets a notice, unless that's the foreman who accepted. Pencilled places aren't moved.
 - Accepting an offer saves nothing, and says why, if someone else has been confirmed beneath, or if the job or a place in the offer has changed. That includes its title, its mark and who accompanies it.
-- A mark stays with its holder for that half day, so any place that they get next is marked too, until the foreman clears it. It passes to nobody else, except with the job in a handover.
-- Overhead work closes the floors beneath it even while it's only pencilled in, and opens them when it's withdrawn. The roster then lists its holder as still marked.
+- A mark stays with its holder for that half day, so any place that they get next in it is marked too, until the foreman clears it. It passes to no other half day, and to nobody else except with the job in a handover.
+- The claim form names just those picked half days that will be marked unless the foreman clears that, for whoever the claim is for. If there are none, it promises nothing.
+- Overhead work closes the floors beneath it even while it's only pencilled in, and opens them when it's withdrawn. The roster then lists its holder as still marked, and says that it's for that half day.
 - Every floor below an overhead job's highest is closed to everyone but its holder, and can't be claimed even in pencil. Helpers work from the highest floor.
 - A mechanic who has no place yet gets one beside the person they accompany, if there's room. Beside overhead work, that's on its highest floor alone. They keep it if they stop accompanying.
 - If a move, or clearing a mark, leaves someone outside their mechanic's floors, they go back to pencil and see why.

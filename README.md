@@ -60,7 +60,7 @@ For runs, these are only tested:
 
 It's proved that upgrading a half day that the earlier rules allowed leaves nobody confirmed beneath overhead work, and every guest with their mechanic. It changes nothing but the lowest floor of those who were confirmed beneath.
 
-Someone who isn't on site gets the same reply from the roster, the week, a run and the list of coming places, whatever is booked. That proof, in src/privacy.stet, covers just those four queries, and not their timing.
+Someone who isn't on site gets the same reply from the roster, the week, a run, someone's kept marks and the list of coming places, whatever is booked. That proof, in src/privacy.stet, covers just those five queries, and not their timing.
 
 ## What's only tested
 - A request is accepted whenever the rules allow it, and does what was asked. That's compared with a plain model over random steps in three half days, in which the foreman also changes headcounts, trades and other people's places.
@@ -73,6 +73,7 @@ Someone who isn't on site gets the same reply from the roster, the week, a run a
 - That a store which an earlier release wrote opens. test/first_version and test/before_runs each have one.
 - That the last place is kept for a mechanic, that closed floors can't be claimed in pencil, and that places open four weeks ahead.
 - Notices about anything but a mechanic's withdrawal, and that a notice lasts until there's other news for that person.
+- That the claim form names just the half days that are then saved marked. That's tried for every mix of kept marks and picks in three half days.
 - That the sample leaves the foreman's headcounts alone.
 - Races, stale screens, lost replies and a restart.
 - The rest of who can see what, including that no reply gives away an email address, or whether someone else still has a notice. Notices are private rows too.

@@ -1,7 +1,7 @@
 // What the page says of the marks that someone has kept.
 import calls { Seen }
 import test_tabs { BrowserTab, css }
-import server/scenarios
+import server/scenarios { becomes_true }
 import ../share/shifts { Shift, march, mornings }
 import ./main { play }
 import ./site_crew { Hand, hire, job, the_foreman }
@@ -74,6 +74,16 @@ test "the form names marks that aren't on the screen, for whoever the claim is f
     ]
     tab.click("Claim 3 half days")
     expect wes.coming().size == 3 and marked(wes) == mornings[1..3]
+  })
+}
+
+test "an open form stops promising a mark that the foreman has cleared" with test_tabs {
+  play(() => {
+    wes = wes_with_marks([march(2)])
+    tab = claim_form(wes, "Welding", "A", "7", "9")
+    expect promises(tab).size == 1
+    the_foreman().client.send(Server.places.clear_kept_mark(march(2), wes.id))
+    expect becomes_true(15s, () => promises(tab).is_empty())
   })
 }
 

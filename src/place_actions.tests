@@ -165,7 +165,7 @@ test "everyone sees a mark that outlasts its place, and only the foreman clears 
     wes.withdraw()
     (tab, office) = (wes.client.open_tab("/"), foreman.client.open_tab("/"))
     tab.click("Claim a place")
-    expect tab.has_text(css("form"), "it'll be marked too")
+    expect tab.has_text(css("form"), "It'll be marked too")
     expect tab.has_text(css(".kept-marks"), "Wes") and not tab.is_visible("Clear Wes's mark")
     clearing = Server.places.clear_kept_mark(march(1), wes.id)
     expect wes.client.send(clearing) fails e and e.kind is :forbidden

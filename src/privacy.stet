@@ -51,6 +51,7 @@ data RosterReplies {
   half_day: Outcome<roster.Roster>,
   coming: Outcome<List<roster.Entry>>,
   run: Outcome<List<roster.Entry>>,
+  kept_marks: Outcome<List<Shift>>,
   week: Outcome<List<calendar.Glance>>,
 }
 
@@ -66,6 +67,7 @@ fn roster_replies(
     half_day: outcome(() => roster.half_day(user, db, now, shift)),
     coming: outcome(() => roster.coming(user, db, now)),
     run: outcome(() => roster.run(user, db, now, run.0, run.1)),
+    kept_marks: outcome(() => roster.kept_marks(user, db, now, run.0)),
     week: outcome(() => calendar.week(user, db, now, day)),
   }
 }

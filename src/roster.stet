@@ -67,9 +67,7 @@ export query half_day(user: User, db: State, now: Now, chosen: Shift?) -> Roster
   })
 
   bookable = access.bookable_ids(db, pass).map(id => Colleague { id, name: db.name_of(id) })
-  kept_ids = saved.kept_marks.keys().filter(id => {
-    timing is :open and db.trade_of(id) is not none and not saved.bookings.has(id)
-  })
+  kept_ids = saved.kept_marks.keys().filter(id => timing is :open and awaits_mark(db, saved, id))
 
   Roster {
     shift,
@@ -98,6 +96,17 @@ export query run(user: User, db: State, now: Now, person_id: Text, number: Int) 
     if booking.run != number { return none }
     entry_of(db, pass, shift, :open, saved, person_id, booking)
   })
+}
+
+// Gives the coming half days in which this person's next place will be overhead work, in order.
+export query kept_marks(user: User, db: State, now: Now, person_id: Text) -> List<Shift> {
+  pass = access.pass(db, user)
+  db.coming_shifts(now)
+    .filter(shift => awaits_mark(db, access.sheet_of(db, pass, shift), person_id))
+}
+
+fn awaits_mark(db: State, saved: Sheet, id: Str) -> Bool {
+  saved.kept_marks.has(id) and db.trade_of(id) is not none and not saved.bookings.has(id)
 }
 
 fn entries_of(db: State, pass: Pass, shift: Shift, timing: Timing) -> List<Entry> {

@@ -63,6 +63,13 @@ view ClaimForm(
   var is_meant_as_change = @held is not none
   live refusal = last_refusal()
 
+  // Until the other half days' marks have come, the roster already has this one's.
+  live has_mark_here = shown.kept_marks.any(person => person.id == person_id)
+  live kept_marks = Server.roster.kept_marks(person_id)
+  live to_be_marked = (@kept_marks else if @has_mark_here { [shown.shift] } else { [] }).filter(
+    shift => if @entered.is_picking { @entered.picked.has(shift) } else { shift == shown.shift }
+  )
+
   fn begin_picking() {
     @entered.is_picking = true
     @entered.picked.add(shown.shift)
@@ -116,11 +123,7 @@ view ClaimForm(
     } else if not shown.is_mechanic and person_id == shown.my_id {
       <p class="muted">"You'll be pencilled in until a mechanic signs up to accompany you."</p>
     }
-    if shown.kept_marks.any(person => person.id == person_id) {
-      <p class="warning">
-        "This takes the place of overhead work, so it'll be marked too unless the foreman clears that."
-      </p>
-    }
+    <MarkPromise half_days={@to_be_marked}/>
     <button class="primary" disabled={@entered.is_picking and @entered.picked.is_empty()}>
       if @entered.is_picking {
         "Claim {@entered.picked.size.with_noun("half day", "half days")}"
@@ -131,4 +134,14 @@ view ClaimForm(
       }
     </button>
   </form>
+}
+
+view MarkPromise(half_days: List<Shift>) {
+  live those = if half_days.size == 1 { "that half day" } else { "those half days" }
+
+  if not half_days.is_empty() {
+    <p class="warning">
+      "This takes the place of overhead work on {shifts.list_text(half_days)}. It'll be marked too, for {@those} alone, unless the foreman clears that."
+    </p>
+  }
 }

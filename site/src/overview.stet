@@ -60,7 +60,9 @@ pub view KeptMarks(shown: Roster) {
       <ul class="list">
         for person in shown.kept_marks {
           <li>
-            <div>{person.name}<small>"Their next place will be marked too."</small></div>
+            <div>
+              {person.name}<small>"Their next place in this half day will be marked too."</small>
+            </div>
             if shown.may_mark {
               <button
                 class="small"
