@@ -1,13 +1,14 @@
 // A mechanic signs up while a dialog to withdraw or hand over is open.
-import test_tabs { BrowserTab, css }
+import random { Rng }
+import test_tabs { BrowserTab, css, role }
 import server/scenarios { wait }
 import ../share/shifts { Shift, march, mornings }
 import ./handovers { told }
 import ./main { play }
+import ./roster { Entry }
 import ./run_panel { look_at }
 import ./runs
 import ./site_crew { Hand, hire, job, the_foreman }
-import ./roster
 
 with scenarios
 
@@ -74,5 +75,90 @@ test "a sign-up in a half day that isn't picked doesn't stop the first press" wi
     confirm(tab)
     expect tab.count(css("dialog")) == 0 and wes.entry(march(3)).is_confirmed
     expect mia.entries().all(it => it.name != if asking.title == "Rails" { "Mia" } else { "Wes" })
+  })
+}
+
+// Up to three times, she starts or stops accompanying one of them, from Monday to Wednesday.
+fn change_her_mind(mia: Hand, guests: [Hand], edit dice: Rng) {
+  for _ in 0..dice.below(4) {
+    (guest, shift) = (guests[dice.below(guests.size)], mornings[dice.below(3)])
+    places = guest.places([shift])
+    mia.client.send(
+      if guest.entry(shift).is_confirmed {
+        Server.runs.stop(places)
+      } else {
+        Server.runs.accompany(places)
+      }
+    )
+  }
+}
+
+// The names of those who'd lose their mechanic, or their guest, if this person's places went.
+fn left_behind(coming: [Entry], holder: Hand, picked: [Shift]) -> List<Text> {
+  coming.filter_map(entry => {
+    escort = try entry.escort
+    if not picked.has(entry.place.shift) { return none }
+    if escort.id == holder.id { return entry.name }
+    if entry.place.person_id == holder.id { escort.name } else { none }
+  })
+}
+
+fn warns_of(tab: BrowserTab, names: [Text]) -> Bool {
+  names.all(name => tab.texts(css("dialog p")).any(words => words.contains(name)))
+}
+
+test "whenever sign-ups come and go, a press only saves what its dialog had warned of"
+    with test_tabs {
+  set_time_limit(5m)
+  seed = each(0..30)
+  play(() => {
+    var dice = random.new(u64(seed))
+    (asking, (mia, wes)) = (Asking.all[seed % Asking.all.size], rails_and_welding())
+    (eli, _, _) = (hire("Eli", :electrician), hire("Max", :mechanic), hire("Will", :welder))
+    eli.book_all(job("Wiring", :a, 4, 5), mornings)
+    change_her_mind(mia, [wes, eli], edit dice)
+    tab = asking.open(
+      if asking.stand_in is none and dice.below(2) == 0 { mia } else { the_foreman() }
+    )
+    var picked: List<Shift> = [march(1)]
+    if asking.opener.ends_with("run…") {
+      unpicked = mornings[dice.below(5)]
+      tab.click(css(".choices b", text: unpicked.short_text()))
+      picked = mornings.filter(shift => shift != unpicked)
+    }
+
+    holder = if asking.title == "Rails" { mia } else { wes }
+    var known = left_behind(mia.client.send(Server.roster.coming()), holder, picked)
+    while tab.count(css("dialog")) > 0 {
+      change_her_mind(mia, [wes, eli], edit dice)
+      if dice.below(2) == 0 { wait(1m) }
+      before = mia.client.send(Server.roster.coming())
+      due = left_behind(before, holder, picked)
+      was_warned = warns_of(tab, due)
+      confirm(tab)
+      if mia.client.send(Server.roster.coming()) != before {
+        expect was_warned and tab.count(css("dialog")) == 0
+      } else {
+        // It's only stopped for a warning that's new, and that's on the screen now.
+        expect not (was_warned and due.all(name => known.has(name))) and warns_of(tab, due)
+        known = due
+      }
+    }
+  })
+}
+
+// These withdraw all of her places, whoever she has signed up for by then.
+test "the foreman is warned of a mechanic's guests before he takes her places from the crew list"
+    with test_tabs {
+  play(() => {
+    _ = hire("Mia", :mechanic)
+    tab = the_foreman().client.open_tab("/crew")
+    tab.click("Change Mia")
+    tab.click(role(:menuitemradio, "Welder"))
+    expect tab.has_text(css("dialog"), "anyone relying on them goes back to pencil")
+    tab.click("Cancel")
+    tab.click("Change Mia")
+    tab.click("Take off the site")
+    expect tab.has_text(css("dialog"), "anyone relying on them goes back to pencil")
   })
 }
