@@ -27,6 +27,7 @@ The roster, which binds the foreman too:
 - Apprentices and visiting trades are only confirmed while a mechanic accompanies them. That mechanic is in the same shaft, on floors that include all of theirs, or just the highest if theirs is overhead work.
 - A mechanic accompanies at most two people at once.
 - When a mechanic withdraws, those relying on them keep their places, go back to pencil, and see why.
+- A withdrawal or a handover never sends a guest back to pencil unless whoever confirmed it was warned.
 - A half day that has ended by the site's clock can't be changed.
 - A step over several half days, such as a handover, happens in all that were picked or in none, and changes no other half day.
 - In each half day, it does just what that step would do there alone, and the same people may take it.
@@ -49,7 +50,8 @@ The roster, which binds the foreman too:
 - Every floor below an overhead job's highest is closed to everyone but its holder, and can't be claimed even in pencil. Helpers work from the highest floor.
 - A mechanic who has no place yet gets one beside the person they accompany, if there's room. Beside overhead work, that's on its highest floor alone. They keep it if they stop accompanying.
 - If a move, or clearing a mark, leaves someone outside their mechanic's floors, they go back to pencil and see why.
-- Someone who is taken off the site, or stops being a mechanic, loses their coming places. Someone who becomes a mechanic keeps theirs as they were, pencil included, until they withdraw and claim them again.
+- The dialog for a withdrawal or a handover names the guests who'd go back to pencil in the picked half days, and a handover's names any mechanic who accompanies the job. It follows the roster. If it has to name someone whom it didn't when it opened, the next press saves nothing and says so, and they can confirm again.
+- Someone who is taken off the site, or stops being a mechanic, loses their coming places. For a mechanic, the foreman is first warned that anyone relying on them goes back to pencil. Someone who becomes a mechanic keeps theirs as they were, pencil included, until they withdraw and claim them again.
 - The sample crew can only be loaded while no coming place is claimed, and no headcount is below its usual one. They can't sign in. Their welder has a run.
 - People get a notice when someone else changes their place. Only the latest for each half day is shown, until it's dismissed, that half day ends, or they change their own place or whom they accompany. Notices aren't mailed.
 - Whatever a notice is about, if its reader has a place that half day, it also shows that place's shaft and floors as they are now, and that it's confirmed or why it's in pencil.

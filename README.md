@@ -40,6 +40,8 @@ Of a single half day, it's also proved that:
 
 When the foreman accepts an offer to move people up, it's proved that the job he saw is marked, and that no other place changes unless it was confirmed and the offer listed it as it stood. Such a place then starts at the job's highest floor, and keeps its top floor, title and escort.
 
+When a place or a run is withdrawn or handed over, it's proved that only guests whom the request listed as warned of go back to pencil. For a handover, it also listed any mechanic who was accompanying the job. That the page lists only those it has named in a warning is only tested, and so is the crew list's warning, which names nobody.
+
 When a place is handed over, alone or with others of its run, it's proved that:
 - The foreman did it, and the stand-in had no place that half day.
 - The stand-in has the job that the foreman saw, with its title, shaft and floors. It's marked if it was before or the stand-in had kept a mark, and not otherwise. The old holder has neither a place nor a mark.

@@ -17,7 +17,7 @@ pub const hoisting = job("Hoisting", :a, 7, 9)
 
 // The call that hands their place over.
 pub fn handing(holder: Hand, stand_in: Hand) -> ExportCall<()> {
-  Server.handovers.hand_over(holder.place(), stand_in.id)
+  Server.handovers.hand_over(holder.place(), stand_in.id, holder.companions())
 }
 
 pub fn marked_mia() -> Hand {

@@ -1,10 +1,15 @@
 // A mechanic signs up while a dialog to withdraw or hand over is open.
+import calls { Edit, Seen }
 import random { Rng }
+import tasks
 import test_tabs { BrowserTab, css, role }
 import server/scenarios { wait }
 import ../share/shifts { Shift, march, mornings }
-import ./handovers { told }
+import ./account { UserName }
+import ./escorts
+import ./handovers { handing, told }
 import ./main { play }
+import ./places
 import ./roster { Entry }
 import ./run_panel { look_at }
 import ./runs
@@ -160,5 +165,33 @@ test "the foreman is warned of a mechanic's guests before he takes her places fr
     tab.click("Change Mia")
     tab.click("Take off the site")
     expect tab.has_text(css("dialog"), "anyone relying on them goes back to pencil")
+  })
+}
+
+test "a warning of one guest doesn't stand for another who has the same name" {
+  play(() => {
+    ((mia, wes), namesake) = (rails_and_welding(), hire("Will", :welder))
+    _ = namesake.client.send(Server.account.rename(Edit<UserName>.of("Will", "Wes")))
+    namesake.book(job("Brackets", :a, 4, 5), march(2))
+    mia.client.send(wes.escorting())
+    mia.client.send(Server.runs.accompany(wes.places([march(3)])))
+    mia.client.send(Server.escorts.accompany(Seen.of(namesake.entry(march(2)).place)))
+    expect mia.refusals(Server.runs.withdraw(mia.places(mornings), [wes.id])) == [
+      "Tue 2 Mar, AM: Not saved, since Mia is now accompanying Wes. Read the warning, and confirm again.",
+    ]
+  })
+}
+
+test "a sign-up that races a withdrawal or a handover is never undone by it" {
+  play(() => {
+    ((mia, wes), max) = (rails_and_welding(), hire("Max", :mechanic))
+    unwarned = each(Server.places.withdraw(mia.place(), []), handing(mia, max))
+    racers = [(the_foreman(), unwarned), (mia, wes.escorting())]
+    simulate(only: [], () => {
+      replies = tasks.map_index(2, i => racers[i].0.client.post_call(racers[i].1))
+      outcome = (replies.map(reply => reply.status()), mia.entry().place.job.title)
+      expect outcome == ([400, 200], "Rails") or outcome == ([200, 200], "Escort duty")
+      expect wes.entry().is_confirmed
+    })
   })
 }

@@ -121,7 +121,8 @@ test "those who move up keep their escorts and guests, until clearing the mark p
     expect wes.entry().place.job == job("Welding", :a, 4, 5)
     expect mia.entry().place.job == job("Escort duty", :a, 5, 5)
     expect abe.entry().place.job == job("Fire watch", :a, 5, 5)
-    expect mia.entries().all(it => it.is_confirmed) and mia.entry().guests == ["Wes", "Abe"]
+    expect mia.entries().all(it => it.is_confirmed)
+      and mia.entry().guests.map(it => it.name) == ["Wes", "Abe"]
 
     foreman.send(Server.places.set_overhead(wes.place(), false))
     expect wes.entry().status == "Back in pencil, because Mia's floors no longer include these."

@@ -161,7 +161,7 @@ test "later news replaces only its own half days, and one press dismisses one no
     mia.book(job("Rails", :a, 0, 9), march(5))
     mia.client.send(Server.runs.accompany(wes.places([march(2), march(4), march(5)])))
     signed_up = copy wes.client.send(Server.notices.mine())[1]
-    mia.client.send(Server.runs.withdraw(mia.places([march(2), march(4)])))
+    mia.withdraw_all([march(2), march(4)])
     expect wes.client.send(Server.notices.dismiss(Seen.of(signed_up))) fails e
       and e.code == "changed_elsewhere"
     (monday, friday) = ("Confirmed, with Max accompanying.", "Confirmed, with Mia accompanying.")

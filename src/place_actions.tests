@@ -52,6 +52,18 @@ test "a welder watches a mechanic sign up, and then withdraw" with test_tabs {
   })
 }
 
+test "Escape leaves a withdrawal, and its panel stays open" with test_tabs {
+  play(() => {
+    wes = pencilled_wes()
+    tab = look_at_wes(wes)
+    tab.click("Withdraw")
+    expect tab.is_visible("“Brackets” (Shaft A, floors 4–6), Monday morning, March 1.")
+    tab.press("escape")
+    expect tab.count(css("dialog")) == 0 and tab.count(css(".panel")) == 1
+    expect wes.coming().size == 1
+  })
+}
+
 test "the foreman is told who is beneath, moves them, and marks the job" with test_tabs {
   play(() => {
     (_, max) = (pencilled_wes(), hire("Max", :mechanic))

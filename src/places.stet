@@ -6,6 +6,7 @@ import ../share/shifts { Shift }
 import ../share/tower { Job, Shaft }
 import ./access
 import ./hazards
+import ./safety
 import ./saving
 import ./sheet { Booking, Sheet }
 import ./state { State }
@@ -121,20 +122,47 @@ fn check_room_for_mechanic(db: State, proposed: Sheet, shaft: Shaft) {
   }
 }
 
-export mutation withdraw(edit db: State, edit tx: Tx, seen: Seen<Place>) {
-  saving.save(edit db, tx, seen.value.shift, after_withdrawal(db, tx, seen))
+// `warned_of` has the ids of those whom the page's warning named.
+export mutation withdraw(
+  edit db: State,
+  edit tx: Tx,
+  seen: Seen<Place>,
+  warned_of: List<Text> = [],
+) {
+  spec shift = seen.value.shift
+  claim if succeeds {
+    safety.pencils_in_only(warned_of, (old db).sheet(shift), db.sheet(shift))
+  }
+
+  saving.save(edit db, tx, seen.value.shift, after_withdrawal(db, tx, seen, warned_of))
 }
 
-pub fn after_withdrawal(db: State, tx: Tx, seen: Seen<Place>) -> Sheet {
+pub fn after_withdrawal(db: State, tx: Tx, seen: Seen<Place>, warned_of: [Text]) -> Sheet {
   claim if succeeds { saving.is_fit_to_offer(db, tx, seen.value.shift, result) }
+  claim if succeeds {
+    safety.pencils_in_only(warned_of, db.sheet(seen.value.shift), result)
+  }
 
   Place { shift, person_id, .. } = seen.value
   access.check_may_change(db, tx, person_id)
   var proposed = saving.open_sheet(db, tx.now, shift)
   _ = as_seen(proposed, seen)
+  check_warned_of_guests(db, proposed, person_id, warned_of)
   proposed.withdraw(person_id)
   proof saving.meets_each_rule(db, tx, shift, proposed)
   proposed
+}
+
+// A mechanic can sign up at any moment, so only the server can tell that a warning was complete.
+pub fn check_warned_of_guests(db: State, saved: Sheet, mechanic_id: Str, warned_of: [Text]) {
+  claim succeeds
+    == every id, guest in saved.bookings { not guest.relies_on(mechanic_id) or warned_of.has(id) }
+
+  for id, guest in saved.bookings {
+    if guest.relies_on(mechanic_id) and not warned_of.has(id) {
+      fail calls.invalid(wording.late_sign_up(db, mechanic_id, id))
+    }
+  }
 }
 
 // Marks a job as one that could drop something, or clears that mark.

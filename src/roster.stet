@@ -21,8 +21,8 @@ pub data Entry {
   is_mine: Bool,
   status: Text,
   escort: Colleague?,
-  guests: List<Text>,  // the names of those whom they're accompanying
-  work_above: Text?,   // the overhead job that keeps them from being confirmed
+  guests: List<Colleague>,  // those whom they're accompanying
+  work_above: Text?,        // the overhead job that keeps them from being confirmed
   may: Permissions,
 }
 
@@ -137,7 +137,7 @@ fn entry_of(
     } else {
       none
     },
-    guests: saved.guests_of(id).map(guest => db.name_of(guest)),
+    guests: saved.guests_of(id).map(guest => Colleague { id: guest, name: db.name_of(guest) }),
     work_above: hazards.work_above(saved, id, booking)
       .map(above => wording.job_of(db, saved, above)),
     may: if timing is :open { access.permissions(pass, id, booking) } else { Permissions {} },

@@ -9,6 +9,7 @@ import ./handovers
 import ./moving_up { Offer }
 import ./places { Place }
 import ./roles
+import ./safety
 import ./saving
 import ./sheet { Booking }
 import ./state { State }
@@ -44,15 +45,23 @@ export mutation change(edit db: State, edit tx: Tx, picked: List<Place>, job: Jo
   steps.take_all(edit db, tx, picked.map(place => Step.change(place, job)))
 }
 
-export mutation withdraw(edit db: State, edit tx: Tx, picked: List<Place>) {
+export mutation withdraw(
+  edit db: State,
+  edit tx: Tx,
+  picked: List<Place>,
+  warned_of: List<Text> = [],
+) {
   claim saving.changes_only(old db, db, picked.map(place => place.shift))
   claim if succeeds {
-    every place in picked { place_of(db, place.shift, place.person_id) is none }
+    every place in picked {
+      place_of(db, place.shift, place.person_id) is none
+        and safety.pencils_in_only(warned_of, (old db).sheet(place.shift), db.sheet(place.shift))
+    }
   }
 
   check_one_run(picked)
   for place in picked { access.check_may_change(db, tx, place.person_id) }
-  steps.take_all(edit db, tx, picked.map(place => Step.withdraw(place)))
+  steps.take_all(edit db, tx, picked.map(place => Step.withdraw(place, warned_of)))
 }
 
 export mutation hand_over(
@@ -61,6 +70,7 @@ export mutation hand_over(
   edit tx: Tx,
   picked: List<Place>,
   stand_in_id: Text,
+  warned_of: List<Text> = [],
 ) {
   claim saving.changes_only(old db, db, picked.map(place => place.shift))
   claim if fails { identical(db, old db) } else { roles.is_foreman(tx.role) }
@@ -76,9 +86,24 @@ export mutation hand_over(
     }
   }
 
+  claim if succeeds {
+    every place in picked {
+      handovers.parts_only(
+        warned_of,
+        place.person_id,
+        (old db).sheet(place.shift),
+        db.sheet(place.shift),
+      )
+    }
+  }
+
   check_one_run(picked)
   run = new_run(db, picked.size)
-  steps.take_all(edit db, tx, picked.map(place => Step.hand_over(place, stand_in_id, run)))
+  steps.take_all(
+    edit db,
+    tx,
+    picked.map(place => Step.hand_over(place, stand_in_id, warned_of, run)),
+  )
 }
 
 export mutation accompany(edit db: State, edit tx: Tx, picked: List<Place>) {

@@ -134,7 +134,7 @@ test "a sign-up's escort duties are a run, which the mechanic can withdraw" {
     expect is_one_run(mia, duties) and runs_of(max) == [none]
     expect mia.places(duties).all(place => place.job == job("Escort duty", :a, 4, 5))
 
-    mia.client.send(Server.runs.withdraw(mia.places(duties)))
+    mia.withdraw_all(duties)
     expect confirmed_days(wes) == [1, 5] and is_one_run(wes, mornings)
   })
 }

@@ -208,6 +208,15 @@ pub spec fn disturbs_only_guests(was: Sheet, now: Sheet, holder_id: Str, stand_i
   }
 }
 
+// Nobody else who was confirmed is now in pencil.
+pub spec fn pencils_in_only(ids: [Text], was: Sheet, now: Sheet) -> Bool {
+  every id, kept in now.bookings {
+    if kept.standing is :pencilled(_) and was.bookings.get(id) is some(held) {
+      held.standing is :pencilled(_) or ids.has(id)
+    }
+  }
+}
+
 // Every floor that was beneath overhead work still is.
 pub spec fn opens_no_floor(was: Sheet, now: Sheet) -> Bool {
   every shaft: Shaft {

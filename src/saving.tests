@@ -98,9 +98,16 @@ fn send(crew: [Hand], site: Site, turn: Turn) {
     (:go(wanted), none) => client.send(Server.places.book(shift, id, wanted))
     (:go(wanted), some(place)) =>
       client.send(Server.places.change(shift, id, Seen.of(some(place.job)), wanted))
-    (:leave, some(place)) => client.send(Server.places.withdraw(Seen.of(place)))
-    (:hand_over(stand_in), some(place)) =>
-      client.send(Server.handovers.hand_over(Seen.of(place), crew[stand_in].id))
+    (:leave, some(place)) => client.send(
+      Server.places.withdraw(Seen.of(place), companions(crew, site, turn.who, [turn.half]))
+    )
+    (:hand_over(stand_in), some(place)) => client.send(
+      Server.handovers.hand_over(
+        Seen.of(place),
+        crew[stand_in].id,
+        companions(crew, site, turn.who, [turn.half]),
+      )
+    )
     (:flip_mark, some(place)) => {
       if turn.half >= site.first_open { _ = checked_offer(client, site, turn, place) }
       client.send(Server.places.set_overhead(Seen.of(place), not place.is_overhead))
@@ -113,6 +120,16 @@ fn send(crew: [Hand], site: Site, turn: Turn) {
     (:stop_escort, some(place)) => client.send(Server.escorts.stop(Seen.of(place)))
     (_, none) => panic("this step needs a place")
   }
+}
+
+// The ids that a warning has to name, by the model.
+pub fn companions(crew: [Hand], site: Site, who: Int, halves: [Int]) -> List<Text> {
+  halves.flat_map(half => {
+    site.halves[half].filter_map((other, seat) => {
+      :beside(by) = seat.status else return none
+      if by == who { crew[other].id } else if other == who { crew[by].id } else { none }
+    })
+  })
 }
 
 fn checked_offer(client: TestClient, site: Site, turn: Turn, place: Place) -> Offer? {

@@ -40,7 +40,20 @@ pub fn Hand.book_all(self, wanted: Job, picked: [Shift]) {
   @client.send(Server.runs.book(picked, @id, wanted))
 }
 
-pub fn Hand.withdraw(self) { @client.send(Server.places.withdraw(@place())) }
+// The ids of their guests and their mechanics in these half days, whom a warning would name.
+pub fn Hand.companions(self, picked: [Shift] = [march(1)]) -> List<Text> {
+  picked.map(shift => @entry(shift)).flat_map(entry => {
+    if entry.escort is some(escort) { [escort.id] } else { entry.guests.map(guest => guest.id) }
+  })
+}
+
+pub fn Hand.withdraw(self) {
+  @client.send(Server.places.withdraw(@place(), @companions()))
+}
+
+pub fn Hand.withdraw_all(self, picked: [Shift]) {
+  @client.send(Server.runs.withdraw(@places(picked), @companions(picked)))
+}
 
 pub fn Hand.moving(self, wanted: Job) -> ExportCall<()> {
   Server.places.change(march(1), @id, Seen.of(some(@entry().place.job)), wanted)

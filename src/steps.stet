@@ -17,8 +17,8 @@ import ./state { State }
 pub type Step =
   | book(shift: Shift, person_id: Text, job: Job, run: Int?)
   | change(place: Place, job: Job)
-  | withdraw(place: Place)
-  | hand_over(place: Place, stand_in_id: Text, run: Int?)
+  | withdraw(place: Place, warned_of: List<Text>)
+  | hand_over(place: Place, stand_in_id: Text, warned_of: List<Text>, run: Int?)
   | accompany(place: Place, run: Int?)
   | stop(place: Place)
   | set_overhead(place: Place, is_overhead: Bool)
@@ -27,8 +27,8 @@ pub type Step =
 fn Step.shift(self) -> Shift {
   match self {
     :book(shift, _, _, _) => shift
-    :change(place, _) | :withdraw(place) | :accompany(place, _) | :stop(place) => place.shift
-    :hand_over(place, _, _) | :set_overhead(place, _) => place.shift
+    :change(place, _) | :withdraw(place, _) | :accompany(place, _) | :stop(place) => place.shift
+    :hand_over(place, _, _, _) | :set_overhead(place, _) => place.shift
     :accept(shown) => shown.to_mark.place.shift
   }
 }
@@ -43,9 +43,9 @@ fn Step.proposal(self, db: State, tx: Tx) -> Sheet {
       _ = places.as_seen(saving.open_sheet(db, tx.now, place.shift), Seen.of(place))
       places.after_change(db, tx, place.shift, place.person_id, Seen.of(some(place.job)), job)
     }
-    :withdraw(place) => places.after_withdrawal(db, tx, Seen.of(place))
-    :hand_over(place, stand_in_id, run) =>
-      handovers.after_handover(db, tx, Seen.of(place), stand_in_id, run: run)
+    :withdraw(place, warned_of) => places.after_withdrawal(db, tx, Seen.of(place), warned_of)
+    :hand_over(place, stand_in_id, warned_of, run) =>
+      handovers.after_handover(db, tx, Seen.of(place), stand_in_id, warned_of, run: run)
     :accompany(place, run) => escorts.after_sign_up(db, tx, Seen.of(place), run: run)
     :stop(place) => escorts.after_stopping(db, tx, Seen.of(place))
     :set_overhead(place, is_overhead) => places.after_marking(db, tx, Seen.of(place), is_overhead)

@@ -8,8 +8,8 @@ import ./notices { Notice }
 import ./plain_model { Objection, RunTurn, Site, Turn, crew_size, foreman, is_disturbed }
 import ./runs
 import ./saving {
-  expect_notices, expect_notices_to_suffice, expect_same_roster, half_days, noon, refusal_of, spans,
-  trade_for, words_for,
+  companions, expect_notices, expect_notices_to_suffice, expect_same_roster, half_days, noon,
+  refusal_of, spans, trade_for, words_for,
 }
 import ./site_crew { Hand, hire, job, the_foreman }
 
@@ -78,11 +78,11 @@ fn send(crew: [Hand], site: Site, turn: RunTurn) {
     return client.send(Server.runs.book(picked, holder.id, wanted))
   }
 
-  shown = holder.places(picked)
+  (shown, warned_of) = (holder.places(picked), companions(crew, site, turn.who, turn.halves))
   client.send(match turn.step {
     :go(wanted) => Server.runs.change(shown, wanted)
-    :leave => Server.runs.withdraw(shown)
-    :hand_over(stand_in) => Server.runs.hand_over(shown, crew[stand_in].id)
+    :leave => Server.runs.withdraw(shown, warned_of)
+    :hand_over(stand_in) => Server.runs.hand_over(shown, crew[stand_in].id, warned_of)
     :start_escort => Server.runs.accompany(shown)
     :stop_escort => Server.runs.stop(shown)
     :flip_mark => Server.runs.set_overhead(shown, not shown[0].is_overhead)

@@ -34,6 +34,10 @@ pub fn full_hands(db: State, among: Sheet, mechanic_id: Str) -> Text {
   "You're already accompanying {guests}, and {escort_limit} is the limit."
 }
 
+pub fn late_sign_up(db: State, mechanic_id: Str, guest_id: Str) -> Text {
+  "Not saved, since {db.name_of(mechanic_id)} is now accompanying {db.name_of(guest_id)}. Read the warning, and confirm again."
+}
+
 pub fn status(db: State, standing: Standing) -> Text {
   match standing {
     :mechanic => "Confirmed."

@@ -1,5 +1,5 @@
 // Looking through all of a roster's shafts at once.
-import ../../src/roster { Entry, Roster }
+import ../../src/roster { Colleague, Entry, Roster }
 
 pub fn all(shown: Roster) -> List<Entry> { shown.shafts.flat_map(column => column.entries) }
 
@@ -10,3 +10,5 @@ pub fn find(shown: Roster, person_id: Str) -> Entry? {
 pub fn standing(entry: Entry) -> Text {
   if entry.work_above is none { entry.status } else { "In pencil, beneath overhead work." }
 }
+
+pub fn names(people: [Colleague]) -> Text { people.map(person => person.name).join(" and ") }

@@ -1,17 +1,23 @@
-// Handing one place over, and the parts of that form which a run's has too.
+// Handing one place over, and the part of that form which a run's has too.
 import calls
 import widgets/dialog
 import widgets/toasts
 import ../../src/handovers
 import ../../src/places { Place }
 import ../../src/roster { Entry }
+import ./parting { HandoverWarning, parting }
 
 pub view HandoverDialog(entry: Entry, on.close) {
   live place = entry.place
   live decision = calls.deciding_on(@place)
+  live parted = parting([copy entry])
 
   fn submit(stand_in_id: Text) {
-    await Server.handovers.hand_over(@decision.seen, stand_in_id)
+    await Server.handovers.hand_over(@decision.seen, stand_in_id, @parted.warned_of) catch refusal {
+      @parted.after_refusal()
+      fail refusal
+    }
+
     toasts.show("Handed over.")
     await on.close()
   }
@@ -23,7 +29,7 @@ pub view HandoverDialog(entry: Entry, on.close) {
       </h2>
       <p>"“{@place.job.title}” ({@place.job.place_text()}), {@place.shift.text()}."</p>
       <StandInField place={@place}/>
-      <EscortWarning half_days={[copy entry]}/>
+      <HandoverWarning parted={@parted}/>
       <footer>
         <button type="button" on.click={on.close()}>"Cancel"</button>
         <button class="primary">"Hand it over"</button>
@@ -47,21 +53,4 @@ pub view StandInField(place: Place, ...select) {
       </select>
     </label>
   </div>
-}
-
-// Draws nothing unless someone accompanies these places, or is accompanied from them.
-pub view EscortWarning(half_days: List<Entry>) {
-  live guests = Set.of(half_days.flat_map(entry => entry.guests)).keys()
-  live escorts = Set.of(half_days.filter_map(entry => entry.escort?.name)).keys()
-
-  if not @guests.is_empty() {
-    <p class="warning">
-      "{@guests.join(" and ")} will go back to pencil, until a mechanic signs up again."
-    </p>
-  }
-  if not @escorts.is_empty() {
-    <p class="warning">
-      "{@escorts.join(" and ")} will no longer be accompanying this job, so a stand-in who isn't a mechanic starts in pencil."
-    </p>
-  }
 }

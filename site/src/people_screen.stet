@@ -110,7 +110,12 @@ view PersonMenu(person: Person) {
     skip if running
 
     question = "Take {person.name} off the site?"
-    detail = "They'll be signed out, and lose their coming places."
+    detail = if person.trade == :mechanic {
+      "They'll be signed out and lose their coming places, and anyone relying on them goes back to pencil."
+    } else {
+      "They'll be signed out, and lose their coming places."
+    }
+
     if not has_left
         or await dialog.confirm(question, detail, accept: "Take off", is_destructive: true) {
       await Server.people.set_left(person.id, @decision.seen, has_left)

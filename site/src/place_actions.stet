@@ -7,9 +7,11 @@ import ../../src/places
 import ../../src/roster { Entry }
 import ./focus { Focus, Span }
 import ./handover_form { HandoverDialog }
+import ./parting { WithdrawalWarning, parting }
 
 pub view PlaceActions(entry: Entry, edit focus: Focus) {
   var is_handing_over = false
+  var is_withdrawing = false
   live place = entry.place
   live decision = calls.deciding_on(@place)
 
@@ -26,18 +28,6 @@ pub view PlaceActions(entry: Entry, edit focus: Focus) {
       ) {
         await Server.moving_up.accept(offer)
       }
-    }
-  }
-
-  fn withdraw() {
-    whose = if entry.is_mine { "your" } else { "{entry.name}'s" }
-    if await dialog.confirm(
-      "Withdraw {whose} place?",
-      consequence(entry),
-      accept: "Withdraw it",
-      is_destructive: true,
-    ) {
-      await Server.places.withdraw(@decision.seen)
     }
   }
 
@@ -58,11 +48,18 @@ pub view PlaceActions(entry: Entry, edit focus: Focus) {
     }
     if entry.may.change {
       <button on.click={begin_change()}>"Change"</button>
-      <button on.click={await withdraw()}>"Withdraw"</button>
+      <button on.click={@is_withdrawing = true}>"Withdraw"</button>
     }
   </div>
   if @is_handing_over {
     <HandoverDialog entry={entry} on.close={@is_handing_over = false}/>
+  }
+  if @is_withdrawing {
+    <WithdrawalDialog
+      entry={entry}
+      on.withdraw={await Server.places.withdraw(@decision.seen, value)}
+      on.close={@is_withdrawing = false}
+    />
   }
 }
 
@@ -70,9 +67,33 @@ fn moves_text(offer: Offer) -> Text {
   offer.moves.map(move => "{move.name} would move up to {move.new_floors}.").join(" ")
 }
 
-fn consequence(entry: Entry) -> Text {
-  if entry.guests.is_empty() { return "Someone else will be able to claim it." }
-  "{entry.guests.join(" and ")} will go back to pencil."
+view WithdrawalDialog(entry: Entry, on.withdraw: List<Text>, on.close) {
+  live place = entry.place
+  live parted = parting([copy entry])
+
+  fn submit() {
+    await on.withdraw(@parted.warned_of) catch refusal {
+      @parted.after_refusal()
+      fail refusal
+    }
+
+    await on.close()
+  }
+
+  <dialog.AlertDialog aria-label="Withdrawal" on.close={on.close()}>
+    <form on.submit={await submit()}>
+      <h2>
+        "Withdraw " if entry.is_mine { "your" } else { "{entry.name}'s" } " place?"
+      </h2>
+      <p>"“{@place.job.title}” ({@place.job.place_text()}), {@place.shift.text()}."</p>
+      if entry.guests.is_empty() { <p>"Someone else will be able to claim it."</p> }
+      <WithdrawalWarning parted={@parted}/>
+      <footer>
+        <button type="button" on.click={on.close()}>"Cancel"</button>
+        <button class="danger">"Withdraw it"</button>
+      </footer>
+    </form>
+  </dialog.AlertDialog>
 }
 
 pub view AccompanyButton(entry: Entry, ...button) {

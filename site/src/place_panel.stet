@@ -1,5 +1,6 @@
 // One person's place.
 import ../../src/roster { Entry }
+import ./entries
 import ./figure { Portrait }
 import ./focus { Focus }
 import ./place_actions { PlaceActions }
@@ -24,7 +25,7 @@ pub view PlaceDetails(entry: Entry, edit focus: Focus) {
     <p class="standing" class.success={entry.is_confirmed} class.warning={not entry.is_confirmed}>
       {entry.status}
     </p>
-    if not entry.guests.is_empty() { <p>"Accompanying {entry.guests.join(" and ")}."</p> }
+    if not entry.guests.is_empty() { <p>"Accompanying {entries.names(entry.guests)}."</p> }
     if entry.place.is_overhead {
       <p class="danger">"Overhead work, which closes the floors beneath it."</p>
     }
@@ -43,7 +44,7 @@ view RunDetails(entry: Entry, number: Int) {
     <div class="run">
       <h3 class="kicker">"Its run: {half_days.size.with_noun("half day", "half days")} to come"</h3>
       <MarkWarning half_days={half_days}/>
-      <RunButtons entry={entry} half_days={half_days}/>
+      <RunButtons entry={entry} run={number} half_days={half_days}/>
       <div class="half-days"><RunList half_days={half_days}/></div>
     </div>
   }

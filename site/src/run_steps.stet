@@ -9,8 +9,9 @@ import ../../src/runs
 import ./floor_picker { SpanFields }
 import ./focus { Span }
 import ./half_day_picker { PickBox }
-import ./handover_form { EscortWarning, StandInField }
+import ./handover_form { StandInField }
 import ./layout { Field }
+import ./parting { HandoverWarning, WithdrawalWarning, parting }
 import ./refusal_list { RefusalList, last_refusal }
 import ./run_list { JobAndStanding }
 
@@ -37,19 +38,19 @@ fn RunStep.applies_to(self, entry: Entry) -> Bool {
 }
 
 // `offered` doesn't follow the roster, so the server can refuse whatever has changed since.
-data Choice { step: RunStep, from: Entry, offered: List<Entry> }
+data Choice { step: RunStep, run: Int, from: Entry, offered: List<Entry> }
 
 fn Choice.half_days(self) -> Set<Shift> { Set.of(@offered.map(entry => entry.place.shift)) }
 
 // This is kept outside the panel, which goes if its own place is withdrawn or its half day ends.
 var open_choice: Choice? = none
 
-pub view RunButtons(entry: Entry, half_days: List<Entry>) {
+pub view RunButtons(entry: Entry, run: Int, half_days: List<Entry>) {
   <div class="row run-steps">
     for step in RunStep.all {
       offered = half_days.filter(it => step.applies_to(it))
       if not offered.is_empty() {
-        <button class="small" on.click={@open_choice = Choice { step, from: entry, offered }}>
+        <button class="small" on.click={@open_choice = Choice { step, run, from: entry, offered }}>
           "{step.verb} run…"
         </button>
       }
@@ -68,15 +69,21 @@ pub view RunDialog() {
 view ChoiceForm(choice: Choice, on.close) {
   var picked = choice.half_days()
   var span = Span.of(choice.from.place.job)
-  live chosen = choice.offered.filter(entry => @picked.has(entry.place.shift))
-  live guests = Set.of(@chosen.flat_map(entry => entry.guests)).keys()
+
+  // Each place stays as it was offered, but who accompanies whom follows the roster.
+  live latest = Server.roster.run(choice.from.place.person_id, choice.run)
+  live listed =
+    choice.offered.map(entry => @latest?.first_where(it => it.place == entry.place) else entry)
+  live chosen = @listed.filter(entry => @picked.has(entry.place.shift))
+  live parted = parting(@chosen)
   live refusal = last_refusal()
 
   fn submit(title: JobTitle?, stand_in_id: Text?) {
     @refusal.forget()
     job = @span.job(title else choice.from.place.job.title)
     places = @chosen.map(entry => entry.place)
-    is_done = await send(choice.step, places, job, stand_in_id) catch error {
+    is_done = await send(choice.step, places, job, stand_in_id, @parted.warned_of) catch error {
+      @parted.after_refusal()
       @refusal.show(error)
       return
     }
@@ -103,17 +110,15 @@ view ChoiceForm(choice: Choice, on.close) {
       <button type="button" class="small" on.click={@picked.clear()}>"Unpick all"</button>
     </div>
     <div class="choices" role="group" aria-label="Half days">
-      for entry in choice.offered key entry.place.shift.number() {
+      for entry in @listed key entry.place.shift.number() {
         <label>
           <PickBox shift={entry.place.shift} picked={edit @picked}/>
           <span><b>{entry.place.shift.short_text()}</b><JobAndStanding entry={entry}/></span>
         </label>
       }
     </div>
-    if choice.step is :withdraw and not @guests.is_empty() {
-      <p class="warning">"{@guests.join(" and ")} will go back to pencil."</p>
-    }
-    if choice.step is :hand_over { <EscortWarning half_days={@chosen}/> }
+    if choice.step is :withdraw { <WithdrawalWarning parted={@parted}/> }
+    if choice.step is :hand_over { <HandoverWarning parted={@parted}/> }
     <RefusalList refusal={@refusal} picked={edit @picked}/>
     <footer>
       <button type="button" on.click={on.close()}>"Cancel"</button>
@@ -128,16 +133,25 @@ view ChoiceForm(choice: Choice, on.close) {
 }
 
 // Returns false if the foreman turns down an offer.
-fn send(step: RunStep, picked: List<Place>, job: Job, stand_in_id: Text?) -> Bool {
+fn send(
+  step: RunStep,
+  picked: List<Place>,
+  job: Job,
+  stand_in_id: Text?,
+  warned_of: List<Text>,
+) -> Bool {
   match step {
     :accompany => await Server.runs.accompany(picked)
     :stop => await Server.runs.stop(picked)
     :mark => return await mark(picked)
     :clear => await Server.runs.set_overhead(picked, false)
-    :hand_over =>
-      await Server.runs.hand_over(picked, stand_in_id else panic("the form requires a stand-in"))
+    :hand_over => await Server.runs.hand_over(
+      picked,
+      stand_in_id else panic("the form requires a stand-in"),
+      warned_of,
+    )
     :change => await Server.runs.change(picked, job)
-    :withdraw => await Server.runs.withdraw(picked)
+    :withdraw => await Server.runs.withdraw(picked, warned_of)
   }
 
   true
