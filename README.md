@@ -72,7 +72,7 @@ Someone who isn't on site gets the same reply from the roster, the week, a run, 
 - Which job a refusal names, and how the roster and notices word the reason for a pencil. The model checks those too.
 - When there's an offer to move people up, the names and floors that it shows, that only the foreman gets one, and that accepting is refused just when it's out of date.
 - That every notice shows its reader's place, and that it's confirmed or why it's in pencil. The model checks that after every step.
-- That a store which an earlier release wrote opens. test/first_version and test/before_runs each have one.
+- That a store which an earlier release wrote opens. test/first_version, test/before_runs and test/no_kept_place each have one.
 - That the last place is kept for a mechanic, that closed floors can't be claimed in pencil, and that places open four weeks ahead.
 - Notices about anything but a mechanic's withdrawal, and that a notice lasts until there's other news for that person.
 - That the claim form names just the half days that are then saved marked. That's tried for every mix of kept marks and picks in three half days.

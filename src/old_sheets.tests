@@ -1,3 +1,4 @@
+import calls { Seen }
 import time { Date }
 import server/scenarios { anonymous, checkpoint, kill, start }
 import ../share/shifts { Shift, march }
@@ -9,6 +10,8 @@ import ./runs
 import ./sheet { Standing }
 import ./site_crew { Hand, job, the_foreman }
 import ./roster
+import ./site_setup { setting }
+import ./escorts
 
 // The last build with SheetV1 saved these, after its foreman had loaded the sample on the afternoon
 // of January 8, 2027.
@@ -79,6 +82,32 @@ test "what was saved before there were runs opens as it was, with its notices" w
     start([])
     expect foreman.coming().map(entry => entry.place.run) is [some(one), some(other)]
       and one == other
+  })
+}
+
+// The last build that could take a mechanic's place away saved these in a scene. Shaft D takes two,
+// and has Wes and Eli in pencil on Wednesday morning. On Monday morning, Mia was accompanying Wes
+// until her place was handed over to Max.
+const no_kept_place_0: [u8] = embed "../test/no_kept_place/state.0"
+const no_kept_place_1: [u8] = embed "../test/no_kept_place/state.1"
+
+test "a shaft with no place left for a mechanic opens, and its headcount can be raised"
+    with scenarios {
+  play(files: [("data/state.0", no_kept_place_0), ("data/state.1", no_kept_place_1)], () => {
+    (foreman, mia) = (the_foreman(), signed_in("Mia"))
+    signing_up = Server.escorts.accompany(Seen.of(foreman.entries(march(3))[0].place))
+    expect mia.with_header("idempotency-key", "early").send(signing_up) fails e
+      and e.message.starts_with("Shaft D is full.")
+
+    // It's in the way of nothing else.
+    foreman.client.with_header("idempotency-key", "claim")
+      .send(foreman.booking(job("Rails", :a, 2, 6), march(3)))
+    for i, change in [setting(:c, 5, 4), setting(:d, 2, 2), setting(:d, 2, 3)] {
+      _ = foreman.client.with_header("idempotency-key", "headcount-{i}").send(change)
+    }
+
+    mia.with_header("idempotency-key", "sign-up").send(signing_up)
+    expect foreman.entries(march(3)).count(entry => entry.escort?.name == "Mia") == 1
   })
 }
 

@@ -1,4 +1,4 @@
-import calls { Seen }
+import calls { ExportCall, Seen }
 import tasks
 import test_tabs { css }
 import server/scenarios { wait }
@@ -8,6 +8,7 @@ import ./main { play }
 import ./people
 import ./places
 import ./roster
+import ./runs
 import ./site_crew { hire, job, the_foreman }
 
 with scenarios
@@ -28,6 +29,29 @@ test "a headcount can be lowered as far as what's booked, and no further" with t
     tab.click("Save Shaft B")
     expect max.refusal(max.booking(job("Doors", :b, 1, 1), march(3)))
       == "Shaft B is full. It takes 1, and has Mia (“Rails”)."
+  })
+}
+
+pub fn setting(shaft: Shaft, was: Headcount, now: Headcount) -> ExportCall<Headcount> {
+  Server.site_setup.set_headcount(shaft, Edit<Headcount>.of(was, now))
+}
+
+test "a lower headcount leaves the place that's kept for a mechanic" {
+  play(() => {
+    (foreman, wes, eli) = (the_foreman().client, hire("Wes", :welder), hire("Eli", :electrician))
+    picked = [march(4), march(3)]
+    wes.book_all(job("Welding", :d, 2, 3), picked)
+    eli.book_all(job("Wiring", :d, 4, 5), picked)
+    expect foreman.send(setting(:d, 3, 2)) fails e
+      and e.message
+        == "On Wednesday morning, March 3, Shaft D already has Wes (“Welding”), Eli (“Wiring”). A place is kept for a mechanic too, since it has none. Move or withdraw someone first."
+    expect foreman.send(Server.site_setup.current()).limits.map(it => it.headcount) == [4, 4, 5, 3]
+
+    eli.withdraw_all(picked)
+    expect foreman.send(setting(:d, 3, 1)) fails e and e.message.contains("kept for a mechanic")
+    expect foreman.send(setting(:d, 3, 2)) == 2
+    hire("Mia", :mechanic).client.send(Server.runs.accompany(wes.places([march(3)])))
+    expect wes.entry(march(3)).is_confirmed and foreman.send(setting(:b, 4, 0)) == 0
   })
 }
 
