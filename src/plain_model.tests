@@ -146,9 +146,18 @@ fn Site.flip_trade(edit self, who: Int) {
 }
 
 fn Site.set_headcount(edit self, shaft: Shaft, headcount: Headcount) -> List<Objection> {
-  too_full = @halves[@first_open..].filter(seats => inside(seats, shaft).size > headcount)
-  if too_full.is_empty() { @headcounts[Int(shaft)] = headcount }
-  too_full.map(seats => naming_holders("{shaft.label} already has", inside(seats, shaft)))
+  for half in @first_open..@halves.size {
+    seats = inside(@halves[half], shaft)
+    is_one_kept = not seats.is_empty() and seats.all((_, seat) => seat.status is not :alone)
+    if seats.size + Int(is_one_kept) <= headcount { continue }
+    var phrases = naming_holders("{shaft.label} already has", seats)
+    phrases.push(["On Monday morning", "On Monday afternoon", "On Tuesday morning"][half])
+    if is_one_kept { phrases.push("A place is kept for a mechanic") }
+    return [phrases]
+  }
+
+  @headcounts[Int(shaft)] = headcount
+  []
 }
 
 // The stand-in has to be able to claim the place once it's free, and gets its mark.

@@ -246,8 +246,24 @@ pub fn overfills_no_shaft(site: State, was: Sheet, now: Sheet) -> Bool {
   })
 }
 
-// A lower headcount has to fit every coming half day. And if the clock goes back, the half days
-// that it reopens have to fit the headcounts.
+// People in pencil can never be confirmed unless their shaft has a mechanic, or room for one.
+pub fn is_stranded(site: State, judged: Sheet, shaft: Shaft) -> Bool {
+  people_in(judged, shaft) >= max(room_in(site, shaft), 1) and every _, held in judged.bookings {
+    held.job.shaft != shaft or held.standing is not :mechanic
+  }
+}
+
+// A shaft that was already stranded, or over its headcount, is let off.
+pub fn strands_no_shaft(site: State, was: Sheet, now: Sheet) -> Bool {
+  Shaft.all.all(shaft => not is_stranded(site, now, shaft) or not has_room_in(site, was, shaft))
+}
+
+pub fn has_room_in(site: State, judged: Sheet, shaft: Shaft) -> Bool {
+  people_in(judged, shaft) <= room_in(site, shaft) and not is_stranded(site, judged, shaft)
+}
+
+// A lower headcount has to fit every coming half day, with a place for a mechanic where there's
+// none. And if the clock goes back, the half days that it reopens have to fit the headcounts.
 pub fn leaves_room(before: State, after: State, now: Moment) -> Bool {
   claim result == every number: Int {
     if number >= after.current_shift(now).number() and after.sheets.row(number) is some(coming) {
@@ -266,7 +282,7 @@ pub fn leaves_room(before: State, after: State, now: Moment) -> Bool {
 
 pub fn has_room_for(before: State, after: State, coming: Sheet, is_reopened: Bool) -> Bool {
   Shaft.all.all(shaft => {
-    people_in(coming, shaft) <= room_in(after, shaft)
+    has_room_in(after, coming, shaft)
       or (not is_reopened and room_in(after, shaft) >= room_in(before, shaft))
   })
 }
@@ -316,12 +332,13 @@ pub fn has_fit_holders(before: State, after: State, coming: Sheet, is_reopened: 
 }
 
 pub spec fn fits_the_site(site: State, judged: Sheet) -> Bool {
-  has_room = every shaft: Shaft { people_in(judged, shaft) <= room_in(site, shaft) }
+  has_room = every shaft: Shaft { has_room_in(site, judged, shaft) }
   has_room and every id, held in judged.bookings { may_hold(site, id, held) }
 }
 
 // Each rule lets off a fault that was there already. This shows that no new one slips between them:
-// a coming half day is never left over a headcount, or with someone who may not be there.
+// a coming half day is never left over a headcount, with no place for a mechanic, or with someone
+// who may not be there.
 pub proof fn coming_sheets_keep_fitting(
   before: State,
   after: State,
@@ -331,6 +348,7 @@ pub proof fn coming_sheets_keep_fitting(
 ) {
   require is_reopened or fits_the_site(before, was)
   require overfills_no_shaft(after, was, now) and has_room_for(before, after, now, is_reopened)
+  require strands_no_shaft(after, was, now)
   require confirms_only_mechanics(after, was, now) and adds_only_crew(after, was, now)
   require has_fit_holders(before, after, now, is_reopened)
   claim fits_the_site(after, now)

@@ -113,6 +113,22 @@ test "the clock can't reopen a half day that has more people than its headcount"
   })
 }
 
+test "nor one that would have no place for a mechanic" {
+  play(() => {
+    (foreman, wes) = (the_foreman().client, hire("Wes", :welder))
+    wes.book(job("Welding", :d, 2, 3))
+    wait(3h)
+    _ = foreman.send(setting(:d, 3, 1))
+    going_back = Server.site_setup.set_time_zone(Edit<Text>.of("UTC", "America/Chicago"))
+    expect foreman.send(going_back) fails e
+      and e.message
+        == "That clock would reopen Monday morning, March 1, when Shaft D would have no place for a mechanic. Raise its headcount first."
+
+    _ = foreman.send(setting(:d, 1, 2))
+    _ = foreman.send(going_back)
+  })
+}
+
 test "the clock can't reopen a place whose holder has left, or is no longer a mechanic" {
   play(() => {
     (foreman, mia) = (the_foreman().client, hire("Mia", :mechanic))

@@ -211,8 +211,14 @@ pub State is saved_state.Stored {
     kept_headcounts = tx.keeps_rule("a shaft takes nobody beyond its headcount", within_headcount)
     proved require kept_headcounts
 
+    has_mechanics_place = sheets.all_changes(before.sheets, (_, was, now) => {
+      safety.strands_no_shaft(after, was else Sheet {}, now else Sheet {})
+    })
+
+    tx.guard_rule("a shaft's last place is kept for a mechanic", has_mechanics_place)
+
     kept_room = tx.keeps_rule(
-      "no headcount falls below what a coming half day has",
+      "no headcount falls below what a coming half day needs",
       same_setup or safety.leaves_room(before, after, tx.now),
     )
     proved require kept_room

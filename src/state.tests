@@ -80,7 +80,8 @@ fn escorted_state() -> State {
 test "a shaft takes nobody beyond its headcount" {
   count = each(3, 4)
   broken = broken_by("foreman", db => {
-    for id in ["eli", "wes", "abe", "max"][..count] {
+    force(edit db, "max", :mechanic, shift: 1)
+    for id in ["eli", "wes", "abe"][..count - 1] {
       force(edit db, id, :pencilled(:no_escort_yet), shift: 1)
     }
   })
@@ -105,8 +106,8 @@ test "the headcount is the one that the foreman set, for that shaft alone" {
   expect broken_from(before, "max", db => force(edit db, "max", :mechanic)) == rule
 }
 
-test "no headcount falls below what a coming half day has" {
-  rule = "no headcount falls below what a coming half day has"
+test "no headcount falls below what a coming half day needs" {
+  rule = "no headcount falls below what a coming half day needs"
   var before = sample_state()
   before.headcounts[:d] = 6
   shift = each(-1, 0, 1, 1000)
@@ -134,7 +135,38 @@ test "a half day that the clock reopens has to fit the headcounts" {
   expect broken_from(before, "foreman", set_clock_back) is none
   before.headcounts[:d] = 1
   expect broken_from(before, "foreman", set_clock_back)
-    == "no headcount falls below what a coming half day has"
+    == "no headcount falls below what a coming half day needs"
+}
+
+test "no booking, headcount or clock takes the last place in a shaft that has no mechanic" {
+  (booking_rule, setup_rule) = (
+    "a shaft's last place is kept for a mechanic",
+    "no headcount falls below what a coming half day needs",
+  )
+  var before = sample_state()
+  force(edit before, "wes", :pencilled(:no_escort_yet), shift: 2)
+  expect broken_from(before, "mia", db => force(edit db, "mia", :mechanic, shift: 2)) is none
+  expect broken_from(
+    before,
+    "abe",
+    db => force(edit db, "abe", :pencilled(:no_escort_yet), shift: 2),
+  ) == booking_rule
+  expect broken_from(before, "foreman", db => { db.headcounts[:d] = 2 }) == setup_rule
+
+  // A shaft that an earlier release left like that stops nothing else.
+  before.headcounts[:d] = 2
+  expect broken_from(before, "foreman", db => { db.headcounts[:c] = 0 }) is none
+  expect broken_from(
+    before,
+    "mia",
+    db => force(edit db, "mia", :mechanic, shift: 2, work: job("Doors", :c, 1, 1)),
+  ) is none
+
+  for id in ["eli", "wes"] {
+    force(edit before, id, :pencilled(:no_escort_yet), shift: -1)
+  }
+
+  expect broken_from(before, "foreman", set_clock_back) == setup_rule
 }
 
 test "a half day that has ended can't be changed" {
