@@ -21,7 +21,7 @@ The roster, which binds the foreman too:
 - The floors beneath a marked job stay closed throughout a handover.
 - A refusal names the job in the way, and leaves every existing place alone.
 - A shaft never takes more people than its headcount, so two people can't both get the last place.
-- A headcount never falls below what a coming half day already has.
+- A headcount never falls below what a coming half day already has, or takes away the place that's kept for a mechanic.
 - Nobody has two places in the same half day.
 - A coming place belongs to someone who is on site. If they hold it as a mechanic, they still are one.
 - Apprentices and visiting trades are only confirmed while a mechanic accompanies them. That mechanic is in the same shaft, on floors that include all of theirs, or just the highest if theirs is overhead work.
@@ -35,10 +35,11 @@ The roster, which binds the foreman too:
 ## Other rules
 - A morning is 07:00 to 12:00 and an afternoon is 12:30 to 17:00, on any day of the week, by the site's clock. That's UTC until the foreman sets it.
 - A half day can be claimed from four weeks ahead until it ends. Once it has had a booking, setting the clock back doesn't shut it again.
-- Setting the clock back may reopen a half day that had ended, if it still fits the site. It's refused if that half day is over one of today's headcounts, or has a place whose holder has since left or stopped being a mechanic.
+- Setting the clock back may reopen a half day that had ended, if it still fits the site. It's refused if that half day is over one of today's headcounts, would have no place for a mechanic in a shaft that needs one, or has a place whose holder has since left or stopped being a mechanic.
 - An ended half day shows today's names, trades and headcounts.
 - A headcount is from 0, which shuts the shaft, to 6.
 - A pencilled place counts toward the headcount. The last place in a shaft with no mechanic is kept for a mechanic.
+- A refused headcount names the earliest half day in the way, and says that a place is kept if the shaft has no mechanic then. An empty shaft can be shut. A headcount can always be raised, even if an earlier release left no place for a mechanic.
 - Beneath a job means below its highest floor, in the same shaft and half day. Working level with that floor is allowed.
 - A job can be marked above someone who's only pencilled in. They keep their place, are told, and can't be confirmed until one of the two moves.
 - A mark above someone confirmed is refused. If everyone confirmed beneath has the job's highest floor, the foreman is offered one step that moves them up and marks it, and the offer names each with their new floors. Otherwise there's no offer, and the refusal names a job that lacks that floor.

@@ -16,7 +16,7 @@ Start reading at src/state.stet and src/safety.stet, which have the rules, and s
 ## What's proved
 These hold for every change that the server can make, and are also checked before each is saved:
 - Nobody is confirmed beneath someone else's overhead work, with no exception.
-- No booking or move takes a shaft over its headcount. No headcount falls below what a coming half day has, and the clock can't reopen a half day that's over one.
+- No booking or move takes a shaft over its headcount. No headcount falls below what a coming half day has, or to where a shaft with people in it has neither a mechanic nor a place for one. The clock can't reopen a half day that's like either.
 - A coming place always belongs to someone who is on site, and one that needs no escort belongs to someone who is still a mechanic.
 - Whoever is accompanied has their mechanic in the same shaft, on floors that include theirs, or their highest if it's overhead work.
 - A mechanic accompanies two people at most.
@@ -73,7 +73,8 @@ Someone who isn't on site gets the same reply from the roster, the week, a run, 
 - When there's an offer to move people up, the names and floors that it shows, that only the foreman gets one, and that accepting is refused just when it's out of date.
 - That every notice shows its reader's place, and that it's confirmed or why it's in pencil. The model checks that after every step.
 - That a store which an earlier release wrote opens. test/first_version, test/before_runs and test/no_kept_place each have one.
-- That the last place is kept for a mechanic, that closed floors can't be claimed in pencil, and that places open four weeks ahead.
+- That no booking takes the place that's kept for a mechanic, which is also checked before every change is saved.
+- That closed floors can't be claimed in pencil, and that places open four weeks ahead.
 - Notices about anything but a mechanic's withdrawal, and that a notice lasts until there's other news for that person.
 - That the claim form names just the half days that are then saved marked. That's tried for every mix of kept marks and picks in three half days.
 - That the sample leaves the foreman's headcounts alone.

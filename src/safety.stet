@@ -247,19 +247,22 @@ pub fn overfills_no_shaft(site: State, was: Sheet, now: Sheet) -> Bool {
 }
 
 // People in pencil can never be confirmed unless their shaft has a mechanic, or room for one.
-pub fn is_stranded(site: State, judged: Sheet, shaft: Shaft) -> Bool {
-  people_in(judged, shaft) >= max(room_in(site, shaft), 1) and every _, held in judged.bookings {
+pub fn is_stranded(judged: Sheet, shaft: Shaft, room: Int) -> Bool {
+  people_in(judged, shaft) >= max(room, 1) and every _, held in judged.bookings {
     held.job.shaft != shaft or held.standing is not :mechanic
   }
 }
 
-// A shaft that was already stranded, or over its headcount, is let off.
-pub fn strands_no_shaft(site: State, was: Sheet, now: Sheet) -> Bool {
-  Shaft.all.all(shaft => not is_stranded(site, now, shaft) or not has_room_in(site, was, shaft))
+pub fn has_room_in(judged: Sheet, shaft: Shaft, room: Int) -> Bool {
+  people_in(judged, shaft) <= room and not is_stranded(judged, shaft, room)
 }
 
-pub fn has_room_in(site: State, judged: Sheet, shaft: Shaft) -> Bool {
-  people_in(judged, shaft) <= room_in(site, shaft) and not is_stranded(site, judged, shaft)
+// A shaft that was already stranded, or over its headcount, is let off.
+pub fn strands_no_shaft(site: State, was: Sheet, now: Sheet) -> Bool {
+  Shaft.all.all(shaft => {
+    not is_stranded(now, shaft, room_in(site, shaft))
+      or not has_room_in(was, shaft, room_in(site, shaft))
+  })
 }
 
 // A lower headcount has to fit every coming half day, with a place for a mechanic where there's
@@ -282,7 +285,7 @@ pub fn leaves_room(before: State, after: State, now: Moment) -> Bool {
 
 pub fn has_room_for(before: State, after: State, coming: Sheet, is_reopened: Bool) -> Bool {
   Shaft.all.all(shaft => {
-    has_room_in(after, coming, shaft)
+    has_room_in(coming, shaft, room_in(after, shaft))
       or (not is_reopened and room_in(after, shaft) >= room_in(before, shaft))
   })
 }
@@ -332,7 +335,7 @@ pub fn has_fit_holders(before: State, after: State, coming: Sheet, is_reopened: 
 }
 
 pub spec fn fits_the_site(site: State, judged: Sheet) -> Bool {
-  has_room = every shaft: Shaft { has_room_in(site, judged, shaft) }
+  has_room = every shaft: Shaft { has_room_in(judged, shaft, room_in(site, shaft)) }
   has_room and every id, held in judged.bookings { may_hold(site, id, held) }
 }
 

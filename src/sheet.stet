@@ -51,6 +51,12 @@ pub fn Sheet.has_mechanic_in(self, shaft: Shaft) -> Bool {
   @bookings.any((_, booking) => booking.job.shaft == shaft and booking.standing is :mechanic)
 }
 
+// Those who are there, and a mechanic if they have none.
+pub fn Sheet.places_needed(self, shaft: Shaft) -> Int {
+  count = @count_in(shaft)
+  if count == 0 or @has_mechanic_in(shaft) { count } else { count + 1 }
+}
+
 pub fn Sheet.escort_count(self, mechanic_id: Str) -> Int {
   @bookings.values().count(booking => booking.relies_on(mechanic_id))
 }

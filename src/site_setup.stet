@@ -30,7 +30,7 @@ export mutation set_headcount(
   change: Edit<Headcount>,
 ) -> Headcount {
   headcount = change.over(db.headcount(shaft))
-  check_room(db, tx.now, shaft, headcount)
+  if headcount < db.headcount(shaft) { check_room(db, tx.now, shaft, headcount) }
   db.headcounts[shaft] = headcount
   headcount
 }
@@ -38,16 +38,29 @@ export mutation set_headcount(
 fn check_room(db: State, now: Moment, shaft: Shaft, headcount: Headcount) {
   claim succeeds == every number: Int {
     if number >= db.current_shift(now).number() and db.sheets.row(number) is some(coming) {
-      safety.people_in(coming, shaft) <= headcount
+      safety.has_room_in(coming, shaft, headcount)
     }
   }
 
-  for shift in db.coming_shifts(now) {
+  shifts = db.coming_shifts(now)
+  for done, shift in shifts {
+    invariant every earlier in shifts[..done] {
+      if db.sheets.row(earlier.number()) is some(coming) {
+        safety.has_room_in(coming, shaft, headcount)
+      }
+    }
+
     booked = db.sheet(shift)
-    if booked.count_in(shaft) > headcount {
+    if booked.places_needed(shaft) > headcount {
       holders = wording.holders(db, booked, shaft)
+      kept = if booked.has_mechanic_in(shaft) {
+        ""
+      } else {
+        " A place is kept for a mechanic too, since it has none."
+      }
+
       fail calls.invalid(
-        "On {shift.text()}, {shaft.label} already has {holders}. Move or withdraw someone first."
+        "On {shift.text()}, {shaft.label} already has {holders}.{kept} Move or withdraw someone first."
       )
     }
   }
@@ -102,6 +115,12 @@ fn check_still_fits(db: State, shift: Shift) {
     if db.sheet(shift).count_in(shaft) > db.headcount(shaft) {
       fail calls.invalid(
         "That clock would reopen {shift.text()}, when {shaft.label} had more people than it now takes. Raise its headcount first."
+      )
+    }
+
+    if db.sheet(shift).places_needed(shaft) > db.headcount(shaft) {
+      fail calls.invalid(
+        "That clock would reopen {shift.text()}, when {shaft.label} would have no place for a mechanic. Raise its headcount first."
       )
     }
   }
