@@ -1,4 +1,5 @@
 // Handing some of a run's half days over to a stand-in.
+import test_tabs { css }
 import server/scenarios { kill, start, wait }
 import ../share/shifts { march, mornings }
 import ./handovers { handing, told }
@@ -102,5 +103,32 @@ test "only the foreman can, and only half days of one run that are as he saw the
       and monday == "Mon 1 Mar, AM: That half day has ended, so it can't be changed."
       and wednesday.starts_with("Wed 3 Mar, AM: That didn't go through, because this has changed")
     expect told(wes).is_empty() and told(will).is_empty()
+  })
+}
+
+test "the stand-in's one notice says when there was a guest, whose half days each have their reason"
+    with test_tabs {
+  play(() => {
+    (mia, max, wes) = (hire("Mia", :mechanic), hire("Max", :mechanic), hire("Wes", :welder))
+    mia.book_all(job("Rails", :a, 1, 6), mornings)
+    wes.book_all(job("Welding", :a, 2, 3), mornings)
+    mia.client.send(Server.runs.accompany(wes.places(mornings[1..3])))
+    the_foreman().client.send(Server.runs.hand_over(mia.places(mornings[..2]), max.id, [wes.id]))
+    tab = max.client.open_tab("/account")
+    expect tab.count(css(".notice")) == 1
+    expect tab.texts(css(".notice span, .detail small")) == [
+      "The foreman handed Mia's “Rails” over to you. Confirmed.",
+      "Your place: Shaft A, floors 1–6.",
+      "Mia was accompanying Wes, but you aren't until you sign up.",
+      "Tuesday morning, March 2",
+    ]
+
+    mia.withdraw_all([march(3)])
+    reasons: List<Text> = [
+      "Back in pencil, because Mia's place was handed over to Max.",
+      "Back in pencil, because Mia withdrew.",
+    ]
+    expect wes.client.open_tab("/").texts(css(".run-list .warning"))[1..3] == reasons
+    expect wes.client.send(Server.notices.mine()).map(it => it.text) == reasons
   })
 }

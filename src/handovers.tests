@@ -1,7 +1,7 @@
 // Handing one place over to a stand-in.
 import calls { Edit, ExportCall, Seen }
 import tasks
-import server/scenarios { wait }
+import server/scenarios { kill, start, wait }
 import ../share/tower { Headcount, Job }
 import ../share/trades { Trade }
 import ./account { joined }
@@ -131,7 +131,7 @@ test "a stand-in isn't signed up for the old holder's guests, who go back to pen
     wes.book(job("Welding", :a, 4, 5))
     mia.client.send(wes.escorting())
     the_foreman().client.send(handing(mia, max))
-    expect wes.entry().status == "Back in pencil, because Mia withdrew."
+    expect wes.entry().status == "Back in pencil, because Mia's place was handed over to Max."
     expect wes.entry().place.job == job("Welding", :a, 4, 5) and max.entry().guests.is_empty()
   })
 }
@@ -228,6 +228,41 @@ test "whoever loses a mechanic or a guest by a handover is told" {
     ]
     mia.client.send(will.escorting())
     foreman.send(handing(mia, max))
-    expect told(will) == ["Back in pencil, because Mia withdrew. Your place: Shaft A, floors 4–5."]
+    expect told(will) == [
+      "Back in pencil, because Mia's place was handed over to Max. Your place: Shaft A, floors 4–5.",
+    ]
+  })
+}
+
+test "the guests are told who has their mechanic's place, and the stand-in is told of them" {
+  play(() => {
+    (mia, max) = (hire("Mia", :mechanic), hire("Max", :mechanic))
+    (wes, eli) = (hire("Wes", :welder), hire("Eli", :electrician))
+    mia.book(job("Rails", :a, 1, 6))
+    guests = [(wes, job("Welding", :a, 2, 3)), (eli, job("Wiring", :a, 4, 5))]
+    for (guest, work) in guests {
+      guest.book(work)
+      mia.client.send(guest.escorting())
+    }
+
+    the_foreman().client.send(handing(mia, max))
+    if each(false, true) {
+      kill()
+      start([])
+    }
+
+    why = "Back in pencil, because Mia's place was handed over to Max."
+    for (guest, work) in guests {
+      expect guest.entry().place.job == work and not guest.entry().is_confirmed
+      expect guest.entry().status == why
+        and told(guest) == ["{why} Your place: {work.place_text()}."]
+    }
+
+    expect max.entry().guests.is_empty()
+      and told(max) == [
+        "The foreman handed Mia's “Rails” over to you. Confirmed. Mia was accompanying Eli and Wes, but you aren't until you sign up. Your place: Shaft A, floors 1–6.",
+      ]
+    max.client.send(wes.escorting())
+    expect wes.entry().status == "Confirmed, with Max accompanying."
   })
 }

@@ -111,6 +111,14 @@ test "a shaft with no place left for a mechanic opens, and its headcount can be 
   })
 }
 
+test "a reason that an earlier handover saved stays as it was" with scenarios {
+  play(files: [("data/state.0", no_kept_place_0), ("data/state.1", no_kept_place_1)], () => {
+    (wes, why) = (signed_in("Wes"), "Back in pencil, because Mia withdrew.")
+    expect wes.send(Server.notices.mine()).map(it => it.text) == [why]
+    expect wes.send(Server.roster.coming()).first_where(it => it.is_mine)?.status == why
+  })
+}
+
 const rails: List<Text> = [
   "Tom Brannigan: Setting the governor, Shaft A, floors 13–14. Confirmed.",
   "Priya Nair: Bolting fishplates, Shaft A, floor 9. Confirmed, with Marta Kowal accompanying.",
