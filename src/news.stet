@@ -8,8 +8,8 @@ import ./wording
 // Returns none if nothing has happened to this person's place. Nobody is sent news of their own
 // change, so this puts down to the foreman whatever only a foreman can do to someone else.
 pub fn for_person(db: State, was: Sheet, now: Sheet, id: Str) -> Text? {
-  claim if sent_back_by(was, now, id) is some(by) {
-    result == safety.withdrawal_text(db.crew.row(by))
+  claim if sent_back_by(was, now, id) is some(by) and now.bookings.get(id) is some(guest) {
+    result == safety.loss_text(db.crew, by, guest)
   }
 
   handover = handover_in(was, now)
@@ -97,13 +97,13 @@ fn closed_by(db: State, among: Sheet, above: Str) -> Text {
   "Your place can't be confirmed beneath {wording.job_of(db, among, above)}."
 }
 
-// Gives the mechanic whose withdrawal has just put this person's place back in pencil.
+// Gives the mechanic whose withdrawal or handover has just put this person's place back in pencil.
 pub spec fn sent_back_by(was: Sheet, now: Sheet, id: Str) -> Text? {
   (held, kept) = (try was.bookings.get(id), try now.bookings.get(id))
   if held.is_confirmed()
       and kept.job == held.job
       and kept.is_overhead == held.is_overhead
-      and kept.standing is :pencilled(:escort_withdrew(by)) {
+      and kept.standing is :pencilled(:escort_withdrew(by) | :escort_handed_over(by, _)) {
     by
   } else {
     none

@@ -86,18 +86,18 @@ fn combine(parts: [Part]) -> Notice? {
 
 // Returns what each person should be told if this sheet is saved, by their id.
 pub fn compose(db: State, saved: Sheet, proposed: Sheet) -> Map<Text, Text> {
-  claim every id, _ in proposed.bookings {
+  claim every id, guest in proposed.bookings {
     if news.sent_back_by(saved, proposed, id) is some(by) {
-      result.get(id) == safety.withdrawal_text(db.crew.row(by))
+      result.get(id) == safety.loss_text(db.crew, by, guest)
     }
   }
 
   var texts = Map<Text, Text>()
   ids = Set.of(saved.bookings.keys() + proposed.bookings.keys())
   for id in ids {
-    invariant every done, _ in proposed.bookings {
+    invariant every done, guest in proposed.bookings {
       if not _rest.has(done) and news.sent_back_by(saved, proposed, done) is some(by) {
-        texts.get(done) == safety.withdrawal_text(db.crew.row(by))
+        texts.get(done) == safety.loss_text(db.crew, by, guest)
       }
     }
 

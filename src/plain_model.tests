@@ -5,7 +5,14 @@ import ../share/tower { Headcount, Job, Shaft }
 pub const crew_size = 6
 pub const foreman = crew_size  // who takes no place of their own
 
-pub type Status = alone | beside(Int) | waiting | withdrew(Int) | stopped(Int) | parted(Int)
+pub type Status =
+  | alone
+  | beside(Int)
+  | waiting
+  | withdrew(Int)
+  | replaced(Int, Int)
+  | stopped(Int)
+  | parted(Int)
 
 pub data Seat { job: Job, status: Status, is_overhead: Bool = false, run: Int? = none }
 
@@ -43,6 +50,8 @@ pub fn Status.text(self) -> Text {
     :beside(by) => "Confirmed, with p{by} accompanying."
     :waiting => "Pencilled in until a mechanic signs up."
     :withdrew(by) => "Back in pencil, because p{by} withdrew."
+    :replaced(by, stand_in) =>
+      "Back in pencil, because p{by}'s place was handed over to p{stand_in}."
     :stopped(by) => "Back in pencil, because p{by} stopped accompanying."
     :parted(by) => "Back in pencil, because p{by}'s floors no longer include these."
   }
@@ -139,7 +148,7 @@ pub fn Site.whereabouts(self, half: Int, who: Int) -> List<List<Text>> {
 
 fn Site.flip_trade(edit self, who: Int) {
   if @is_mechanic[who] {
-    for half in @first_open..@halves.size { unseat(edit @halves[half], who) }
+    for half in @first_open..@halves.size { unseat(edit @halves[half], who, :withdrew(who)) }
   }
 
   @is_mechanic[who] = not @is_mechanic[who]
@@ -171,7 +180,7 @@ fn Site.hand_over(edit self, turn: Turn, stand_in: Int) -> List<Objection> {
   }
 
   var freed = copy self
-  unseat(edit freed.halves[half], who)
+  unseat(edit freed.halves[half], who, :replaced(who, stand_in))
   if freed.marked.swap_remove((half, who)) { freed.marked.add((half, stand_in)) }
   work = seat_of(@halves[half], who).job
   objections = freed.attempt(Turn { sender, who: stand_in, half, step: :go(work) })
@@ -187,6 +196,15 @@ pub fn is_disturbed(before: Seats, after: Seats, holder: Int, other: Int) -> Boo
     or seat_of(before, holder).status == :beside(other)
     or (those_above(before, other, seat).is_empty()
       and not those_above(after, other, seat).is_empty())
+}
+
+// What a mechanic who has just taken a place over is told of the old holder's guests.
+pub fn word_of_guests(before: Seats, after: Seats, who: Int) -> Text? {
+  if before.has(who) or after.get(who)?.status != :alone { return none }
+  holder = try before.keys().first_where(other => not after.has(other))
+  guests = before.filter((_, seat) => seat.status == :beside(holder)).keys().sorted()
+  if guests.is_empty() { return none }
+  "p{holder} was accompanying {guests.map(it => "p{it}").join(" and ")}, but you aren't until you sign up."
 }
 
 // What stops a turn whoever else is in the shaft.
@@ -223,7 +241,7 @@ fn Site.seats_after(self, turn: Turn) -> Seats {
       status: Status = if @is_mechanic[who] { :alone } else { :waiting }
       seats.get_or_insert(who, Seat { job, status }).job = job
     }
-    :leave => unseat(edit seats, who)
+    :leave => unseat(edit seats, who, :withdrew(who))
     :flip_mark => {}
     :move_up_and_mark => {
       work = copy seat_of(seats, who).job
@@ -262,10 +280,10 @@ fn Site.seats_after(self, turn: Turn) -> Seats {
   seats
 }
 
-fn unseat(edit seats: Seats, who: Int) {
+fn unseat(edit seats: Seats, who: Int, guests_status: Status) {
   seats.retain((other, _) => other != who)
   for _, edit seat in seats {
-    if seat.status == :beside(who) { seat.status = :withdrew(who) }
+    if seat.status == :beside(who) { seat.status = guests_status }
   }
 }
 

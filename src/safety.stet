@@ -2,6 +2,7 @@
 // brief, field by field. They share no helpers with the code that they judge, so one slip can't
 // change both.
 import server/private_rows { Private }
+import server/store
 import ../share/tower { Shaft }
 import ./sheet { Booking, PencilReason, Sheet }
 import ./state { Notice, State, Worker }
@@ -97,10 +98,26 @@ pub fn has_willing_escorts(was: Sheet, now: Sheet, actor_id: Str) -> Bool {
 pub fn pencils_in_guests(site: State, was: Sheet, now: Sheet) -> Bool {
   every id, held in was.bookings {
     if held.standing is :accompanied(by) and not now.bookings.has(by) and is_on_site(site, id) {
-      now.bookings.get(id) == Booking { ..held, standing: :pencilled(:escort_withdrew(by)) }
+      now.bookings.get(id)?.standing is some(:pencilled(reason))
+        and now.bookings.get(id) == Booking { ..held, standing: :pencilled(reason) }
+        and explains_loss(was, now, by, reason)
     } else {
       true
     }
+  }
+}
+
+// A mechanic whose place has gone only withdrew if nobody has come instead. Otherwise the reason
+// names whoever has come, and has their job.
+fn explains_loss(was: Sheet, now: Sheet, escort_id: Str, reason: PencilReason) -> Bool {
+  match reason {
+    :escort_withdrew(id) => id == escort_id
+      and every other, _ in now.bookings { was.bookings.has(other) }
+    :escort_handed_over(id, stand_in_id) => id == escort_id
+      and not was.bookings.has(stand_in_id)
+      and now.bookings.get(stand_in_id) is some(taken)
+      and was.bookings.get(escort_id)?.job == taken.job
+    else => false
   }
 }
 
@@ -115,10 +132,10 @@ pub fn tells_guests(
   sent: Moment,
   step: Int,
 ) -> Bool {
-  every id, _ in now.bookings {
+  every id, guest in now.bookings {
     if id != actor_id and lost_escort(was, now, id) is some(by) {
       site.notices.get((id, number))
-        == Private(id, Notice { text: withdrawal_text(site.crew.get(by)), sent, step })
+        == Private(id, Notice { text: loss_text(site.crew, by, guest), sent, step })
     } else {
       true
     }
@@ -131,8 +148,13 @@ pub fn lost_escort(was: Sheet, now: Sheet, id: Str) -> Text? {
   if held.standing is :accompanied(by) and not now.bookings.has(by) { by } else { none }
 }
 
-pub fn withdrawal_text(mechanic: Worker?) -> Text {
-  "Back in pencil, because {mechanic?.name else "Someone"} withdrew."
+pub fn loss_text(crew: store.Table<Text, Worker>, escort_id: Str, guest: Booking) -> Text {
+  name = crew.get(escort_id)?.name else "Someone"
+  if guest.standing is :pencilled(:escort_handed_over(_, stand_in_id)) {
+    "Back in pencil, because {name}'s place was handed over to {crew.get(stand_in_id)?.name else "Someone"}."
+  } else {
+    "Back in pencil, because {name} withdrew."
+  }
 }
 
 // A place that goes back to pencil names the mechanic that it had, and what really happened. It
@@ -143,7 +165,10 @@ pub fn gives_true_reasons(was: Sheet, now: Sheet) -> Bool {
       match held.standing {
         :mechanic => false
         :pencilled(earlier) => reason == earlier
-        :accompanied(by) => reason == reason_for_parting(now, guest, by)
+        :accompanied(by) => match now.bookings.get(by) {
+          some(escort) => reason == reason_for_parting(escort, guest, by)
+          none => explains_loss(was, now, by, reason)
+        }
       }
     } else {
       true
@@ -151,8 +176,7 @@ pub fn gives_true_reasons(was: Sheet, now: Sheet) -> Bool {
   }
 }
 
-fn reason_for_parting(now: Sheet, guest: Booking, escort_id: Str) -> PencilReason {
-  escort = now.bookings.get(escort_id) else return :escort_withdrew(escort_id)
+fn reason_for_parting(escort: Booking, guest: Booking, escort_id: Str) -> PencilReason {
   if is_beside(escort, guest) { :escort_stopped(escort_id) } else { :moved_apart(escort_id) }
 }
 
@@ -200,7 +224,7 @@ pub spec fn disturbs_only_guests(was: Sheet, now: Sheet, holder_id: Str, stand_i
       now.kept_marks.has(id) == was.kept_marks.has(id)
         and if was.bookings.get(id) is some(held) and held.standing == :accompanied(holder_id) {
           now.bookings.get(id)
-            == Booking { ..held, standing: :pencilled(:escort_withdrew(holder_id)) }
+            == Booking { ..held, standing: :pencilled(:escort_handed_over(holder_id, stand_in_id)) }
         } else {
           now.bookings.get(id) == was.bookings.get(id)
         }

@@ -14,7 +14,7 @@ import ./moving_up { Offer }
 import ./notices { Notice }
 import ./people
 import ./places { Place }
-import ./plain_model { Site, Step, Turn, crew_size, foreman }
+import ./plain_model { Site, Step, Turn, crew_size, foreman, word_of_guests }
 import ./roster
 import ./site_crew { Hand, hire, job, the_foreman }
 import ./site_setup
@@ -178,18 +178,25 @@ pub fn words_for(notice: Notice, shift: Shift) -> Text {
   "{notice.text} {notice.whereabouts else ""} {details.join(" ")}"
 }
 
-// Whoever is confirmed or put back in pencil by someone else gets a notice that says so.
+// Whoever is confirmed or put back in pencil by someone else gets a notice that says so. A
+// stand-in's goes on to name the old holder's guests.
 pub fn expect_notices(crew: [Hand], before: Site, after: Site, sender: Int) {
   for half, seats in after.halves {
     for who, seat in seats {
       if who == sender or before.halves[half].get(who)?.status == seat.status { continue }
       told = crew[who].client.send(Server.notices.mine())
-      expect told.first_where(it => it.shifts.has(half_days[half])) is some(notice)
-        and if notice.shifts.size == 1 {
-          notice.text.ends_with(seat.status.text())
-        } else {
-          words_for(notice, half_days[half]).contains(seat.status.text())
-        }
+      notice =
+        told.first_where(it => it.shifts.has(half_days[half])) else panic("they have no notice")
+      (words, guests) =
+        (words_for(notice, half_days[half]), word_of_guests(before.halves[half], seats, who))
+      var ending: List<Text> = [seat.status.text()]
+      if guests is some(sentence) { ending.push(sentence) }
+      expect words.contains(" was accompanying ") == (guests is not none)
+      expect if notice.shifts.size == 1 {
+        notice.text.ends_with(ending.join(" "))
+      } else {
+        ending.all(sentence => words.contains(sentence))
+      }
     }
   }
 }
@@ -303,6 +310,7 @@ test "the random turns reach each refusal, each reason for pencil, moving up and
     "are closed",
     "would be beneath",
     "withdrew",
+    "was handed over to",
     "stopped",
     "no longer include",
     "1 moved up",

@@ -5,12 +5,13 @@ import ../share/trades { Trade, escort_limit }
 import ./old_sheets { SheetV1 }
 import ./safety
 
-// Why someone has no mechanic with them. The ids are of the mechanic that they had.
+// Why someone has no mechanic with them. Each `id` is of the mechanic that they had.
 pub type PencilReason =
   | no_escort_yet
   | escort_withdrew(id: Text)
   | escort_stopped(id: Text)
   | moved_apart(id: Text)
+  | escort_handed_over(id: Text, stand_in_id: Text)
 
 pub type Standing = mechanic | accompanied(by: Text) | pencilled(PencilReason)
 

@@ -264,35 +264,39 @@ test "when a mechanic withdraws, their guest keeps the same place, in pencil" {
   expect moved == rule
 }
 
-type Parting = withdraws | moves | stops
+type Parting = withdraws | hands_over | moves | stops
 
 // Mia parts from Eli, who is put back in pencil with this reason.
 fn part(edit db: State, how: Parting, reason: PencilReason) {
   match how {
     :withdraws => force_out(edit db, "mia")
+    :hands_over => {
+      force_out(edit db, "mia")
+      force(edit db, "max", :mechanic)
+    }
     :moves => force(edit db, "mia", :mechanic, work: job("Rails", :d, 3, 5))
     :stops => {}
   }
 
   force(edit db, "eli", :pencilled(reason))
-  if how is :withdraws { db.notices.put(("eli", 0), notice("eli", "Mia")) }
+  if how is :withdraws { db.notices.put(("eli", 0), notice("eli", "Mia withdrew")) }
+  if how is :hands_over {
+    db.notices.put(("eli", 0), notice("eli", "Mia's place was handed over to Max"))
+  }
 }
 
-fn notice(owner: Str, mechanic_name: Str, sent: Moment = Moment.epoch()) -> Private<Notice> {
-  Private(owner, Notice {
-    text: "Back in pencil, because {mechanic_name} withdrew.",
-    sent,
-    step: 0,
-  })
+fn notice(owner: Str, why: Str, sent: Moment = Moment.epoch()) -> Private<Notice> {
+  Private(owner, Notice { text: "Back in pencil, because {why}.", sent, step: 0 })
 }
 
 test "the guest gets a new notice for that half day, which they can read and names their mechanic" {
   (key, wrong) = each(
-    (("eli", 0), notice("eli", "Max")),
-    (("eli", 0), notice("wes", "Mia")),
-    (("eli", 0), notice("eli", "Mia", sent: Moment.epoch() - 1h)),
-    (("eli", 1), notice("eli", "Mia")),
-    (("wes", 0), notice("wes", "Mia")),
+    (("eli", 0), notice("eli", "Max withdrew")),
+    (("eli", 0), notice("eli", "Mia's place was handed over to Max")),
+    (("eli", 0), notice("wes", "Mia withdrew")),
+    (("eli", 0), notice("eli", "Mia withdrew", sent: Moment.epoch() - 1h)),
+    (("eli", 1), notice("eli", "Mia withdrew")),
+    (("wes", 0), notice("wes", "Mia withdrew")),
   )
   broken = broken_from(escorted_state(), each("mia", "foreman"), db => {
     part(edit db, :withdraws, :escort_withdrew("mia"))
@@ -303,9 +307,22 @@ test "the guest gets a new notice for that half day, which they can read and nam
   expect broken == "when a mechanic withdraws, their guests are told"
 }
 
+test "after a handover, that notice names the stand-in too" {
+  broken = broken_from(escorted_state(), "foreman", db => {
+    part(edit db, :hands_over, :escort_handed_over("mia", "max"))
+    db.notices.put(
+      ("eli", 0),
+      notice("eli", each("Mia withdrew", "Mia's place was handed over to Eli")),
+    )
+  })
+
+  expect broken == "when a mechanic withdraws, their guests are told"
+}
+
 fn reason_for(how: Parting, mechanic_id: Str) -> PencilReason {
   match how {
     :withdraws => :escort_withdrew(mechanic_id)
+    :hands_over => :escort_handed_over(mechanic_id, "max")
     :moves => :moved_apart(mechanic_id)
     :stops => :escort_stopped(mechanic_id)
   }
@@ -314,13 +331,17 @@ fn reason_for(how: Parting, mechanic_id: Str) -> PencilReason {
 test "only the true reason for the pencil is saved" {
   how = each(Parting.all)
   reason = each(
-    [PencilReason.no_escort_yet]
-      + Parting.all.flat_map(it => [reason_for(it, "mia"), reason_for(it, "max")])
+    [
+      PencilReason.no_escort_yet,
+      :escort_handed_over("mia", "eli"),
+      :escort_handed_over("mia", "wes"),
+    ] + Parting.all.flat_map(it => [reason_for(it, "mia"), reason_for(it, "max")])
   )
-  broken = broken_from(escorted_state(), each("mia", "foreman"), db => part(edit db, how, reason))
+  sender = if how is :hands_over { "foreman" } else { each("mia", "foreman") }
+  broken = broken_from(escorted_state(), sender, db => part(edit db, how, reason))
   if reason == reason_for(how, "mia") {
     expect broken is none
-  } else if how is :withdraws {
+  } else if how is :withdraws | :hands_over {
     expect broken == "when a mechanic withdraws, their guests go back to pencil"
   } else {
     expect broken == "a place that goes back to pencil has the true reason"

@@ -44,6 +44,7 @@ pub fn status(db: State, standing: Standing) -> Text {
     :accompanied(id) => "Confirmed, with {db.name_of(id)} accompanying."
     :pencilled(:no_escort_yet) => "Pencilled in until a mechanic signs up."
     :pencilled(:escort_withdrew(id)) => "Back in pencil, because {db.name_of(id)} withdrew."
+    :pencilled(:escort_handed_over(id, stand_in_id)) => "Back in pencil, because {db.name_of(id)}'s place was handed over to {db.name_of(stand_in_id)}."
     :pencilled(:escort_stopped(id)) =>
       "Back in pencil, because {db.name_of(id)} stopped accompanying."
     :pencilled(:moved_apart(id)) =>
