@@ -1,7 +1,7 @@
 # Notes
 
 ## Open questions
-- **Should accompanying carry over in a handover?** The ticket says that the job carries on just as it was, and that nobody else is disturbed. But nobody else can sign a mechanic up, which is a rule that always holds, so it doesn't carry over. A mechanic's guests go back to pencil until the stand-in or another mechanic signs up. A stand-in for someone who was accompanied starts in pencil, unless they're a mechanic. Refusing those handovers would disturb nobody, but would leave guests confirmed with a mechanic who's off sick.
+- **Should a guest still read "Mia withdrew" when it was the foreman who withdrew her place, or took her off the site?** The ticket only gives a handover its own reason, so these still read that way.
 
 ## Rules that always hold
 Who may see and do what:
@@ -79,5 +79,7 @@ Handovers:
 - The old holder keeps no mark. One that the stand-in has kept for that half day marks the job.
 - It's refused if the stand-in couldn't claim the place once it was free, in that claim's words. So the last place is still kept for a mechanic, and there's no offer to move people up. It's also refused if the place has changed since it was shown.
 - The old holder and the stand-in each get one notice, which names the other, unless they're the foreman who did it.
-- The old holder's guests go back to pencil, and are told that their mechanic withdrew. A mechanic who was accompanying the old holder keeps their place, and is told who has the job now. The foreman is warned of both first.
+- Accompanying doesn't carry over, since only a mechanic can sign themselves up. The old holder's guests go back to pencil, and their places and notices say whose place was handed over to whom. A reason that an earlier release saved stays as it is.
+- A stand-in who is a mechanic is told, in their one notice, whom the old holder was accompanying and in which half days.
+- A mechanic who was accompanying the old holder keeps their place, and is told who has the job now. A stand-in for someone who was accompanied starts in pencil, unless they're a mechanic.
 - Nobody else's place changes. Nobody else gets a notice either, unless the stand-in's kept mark closes floors on which they're pencilled in.

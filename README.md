@@ -21,8 +21,8 @@ These hold for every change that the server can make, and are also checked befor
 - Whoever is accompanied has their mechanic in the same shaft, on floors that include theirs, or their highest if it's overhead work.
 - A mechanic accompanies two people at most.
 - Nobody but the foreman can make a mechanic someone's escort without that mechanic signing up. That the foreman only does so for the sample is only tested.
-- When a mechanic's place goes, those who relied on it keep theirs, in pencil, unless they're taken off the site in the same change. A notice that names the mechanic is saved for each, apart from whoever made the change. Showing it is only tested.
-- A place that goes back to pencil names the mechanic that it had, and records truly whether their place has gone, they stopped, or they no longer have its floors. A place that has gone always reads as "withdrew", even if the foreman removed it or handed it over.
+- When a mechanic's place goes, those who relied on it keep theirs, in pencil, unless they're taken off the site in the same change. A notice that names the mechanic, and any stand-in, is saved for each, apart from whoever made the change. Showing it is only tested.
+- A place that goes back to pencil names the mechanic that it had, and records truly whether their place was withdrawn, it was handed over and to whom, they stopped, or they no longer have its floors. It reads as "withdrew" even if it was the foreman who removed the place.
 - Only the foreman can make, change or remove someone else's booking. All that anyone else can do to it is start or stop accompanying it.
 - Only the foreman sets or clears an overhead mark. Someone who withdraws a marked job keeps the mark for that half day, and their next place has it. That a mark also stays when it's the foreman who claims, changes or withdraws the place is only tested.
 - Only the foreman sets headcounts and the clock, and gives out trades.
@@ -46,7 +46,7 @@ When a place is handed over, alone or with others of its run, it's proved that:
 - The foreman did it, and the stand-in had no place that half day.
 - The stand-in has the job that the foreman saw, with its title, shaft and floors. It's marked if it was before or the stand-in had kept a mark, and not otherwise. The old holder has neither a place nor a mark.
 - Every floor that was beneath overhead work still is. It's one change, so there's no moment between.
-- Nobody else's place or mark changes, except that the old holder's guests go back to pencil. No mechanic is signed up for anyone.
+- Nobody else's place or mark changes, except that the old holder's guests go back to pencil, with a reason that names the two. No mechanic is signed up for anyone.
 - Places that go together are all in one run, and one that goes alone is in none.
 
 For a step over several half days, it's proved that:
@@ -67,7 +67,7 @@ Someone who isn't on site gets the same reply from the roster, the week, a run, 
 ## What's only tested
 - A request is accepted whenever the rules allow it, and does what was asked. That's compared with a plain model over random steps in three half days, in which the foreman also changes headcounts, trades and other people's places.
 - Which half days a refusal lists, their order, and when a run gets an offer. A second set of random steps compares those with the model, along with which places are in which run.
-- That a handover is refused just when the stand-in couldn't claim the place, or it's their own, has changed or has ended. Also that the two each get a notice naming the other, and who else is told. The model checks the notices, and every refusal but those for a changed place or a stand-in who isn't on site.
+- That a handover is refused just when the stand-in couldn't claim the place, or it's their own, has changed or has ended. Also that the two each get a notice naming the other, that a mechanic's also names the old holder's guests, and who else is told. The model checks the notices, and every refusal but those for a changed place or a stand-in who isn't on site.
 - That one step's notices show as one, and what it says once.
 - Which job a refusal names, and how the roster and notices word the reason for a pencil. The model checks those too.
 - When there's an offer to move people up, the names and floors that it shows, that only the foreman gets one, and that accepting is refused just when it's out of date.
@@ -75,7 +75,7 @@ Someone who isn't on site gets the same reply from the roster, the week, a run, 
 - That a store which an earlier release wrote opens. test/first_version, test/before_runs and test/no_kept_place each have one.
 - That no booking takes the place that's kept for a mechanic, which is also checked before every change is saved.
 - That closed floors can't be claimed in pencil, and that places open four weeks ahead.
-- Notices about anything but a mechanic's withdrawal, and that a notice lasts until there's other news for that person.
+- Notices other than those to a guest whose mechanic's place has gone, and that a notice lasts until there's other news for that person.
 - That the claim form names just the half days that are then saved marked. That's tried for every mix of kept marks and picks in three half days.
 - That the sample leaves the foreman's headcounts alone.
 - Races, stale screens, lost replies and a restart.
@@ -95,6 +95,8 @@ The page uses the starter's look, data_table, dialog, toasts, tabs, menus, toolt
 Earlier releases let a mechanic and their guest share all the floors of an overhead job. That data still opens. In each such pair, in ended half days too, whoever is beneath is moved up to the job's highest floor, and keeps their title, escort and guests. **They get no notice,** so tell the crew to look at the roster. Pencilled places aren't moved. Going back to an earlier release takes a backup from before the upgrade.
 
 Places that were saved before there were runs are in none, and their notices show one by one. A release from before runs won't start once anything has changed the roster, so take a backup first.
+
+A guest who was sent back to pencil by an earlier release's handover still reads that their mechanic withdrew. Going back to such a release takes a backup too.
 
 ## Putting it online
 Stet's pages are experimental, and `stet doc KNOWN.pages` lists their known bugs.

@@ -30,7 +30,7 @@ export mutation hand_over(
   saving.save(edit db, tx, seen.value.shift, after_handover(db, tx, seen, stand_in_id, warned_of))
 }
 
-// Only a mechanic can sign themselves up, so accompanying ends as it does with a withdrawal.
+// Only a mechanic can sign themselves up, so accompanying doesn't carry over.
 pub fn after_handover(
   db: State,
   tx: Tx,
@@ -62,9 +62,11 @@ pub fn after_handover(
     fail calls.invalid(wording.late_sign_up(db, by, person_id))
   }
 
-  proposed.withdraw(person_id)
+  proposed.vacate(person_id, :escort_handed_over(person_id, stand_in_id))
   proposed.pass_kept_mark(person_id, stand_in_id)
   places.add_claim(db, edit proposed, stand_in_id, held.job, run)
+  prove safety.is_handed_over(db.sheet(shift), proposed, person_id, stand_in_id, run)
+  prove safety.disturbs_only_guests(db.sheet(shift), proposed, person_id, stand_in_id)
   proof saving.meets_each_rule(db, tx, shift, proposed)
   proposed
 }

@@ -69,6 +69,15 @@ pub fn for_person(db: State, was: Sheet, now: Sheet, id: Str) -> Text? {
   "You're no longer accompanying {db.name_of(gone)}, {why}."
 }
 
+// Tells a stand-in who is a mechanic whom the old holder was accompanying.
+pub fn postscript(db: State, was: Sheet, now: Sheet, id: Str) -> Text? {
+  if was.bookings.has(id) or now.bookings.get(id)?.standing != :mechanic { return none }
+  handed = try handover_in(was, now)
+  guests = was.guests_of(handed.holder_id).map(guest => db.name_of(guest)).sorted()
+  if guests.is_empty() { return none }
+  "{db.name_of(handed.holder_id)} was accompanying {guests.join(" and ")}, but you aren't until you sign up."
+}
+
 data Handover { holder_id: Text, stand_in_id: Text }
 
 // No other step takes one person off a half day and puts another on.

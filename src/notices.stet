@@ -49,7 +49,7 @@ export mutation dismiss(user: User, edit db: State, seen: Seen<Notice>) {
 
 fn find(db: State, user: User, shift: Shift) -> Part? {
   stored = try db.notices.get((user.id, shift.number()))
-  state.Notice { text, sent, step } = try access.own(user, stored)
+  state.Notice { text, sent, step, postscript } = try access.own(user, stored)
   var latest: List<Text> = [text], whereabouts = List<Text>()
   for sentence in news.whereabouts(db, db.sheet(shift), user.id) {
     // If the news ends with this, it isn't said again, and half days can share the rest without it.
@@ -60,6 +60,7 @@ fn find(db: State, user: User, shift: Shift) -> Part? {
     }
   }
 
+  if postscript is some(sentence) { latest.push(sentence) }
   Part { shift, latest, whereabouts, sent, step }
 }
 
@@ -84,45 +85,53 @@ fn combine(parts: [Part]) -> Notice? {
   }
 }
 
+pub data Message { text: Text, postscript: Text? = none }
+
+fn Message.as_notice(self, sent: Moment, step: Int) -> state.Notice {
+  state.Notice { text: @text, postscript: @postscript, sent, step }
+}
+
 // Returns what each person should be told if this sheet is saved, by their id.
-pub fn compose(db: State, saved: Sheet, proposed: Sheet) -> Map<Text, Text> {
+pub fn compose(db: State, saved: Sheet, proposed: Sheet) -> Map<Text, Message> {
   claim every id, guest in proposed.bookings {
     if news.sent_back_by(saved, proposed, id) is some(by) {
-      result.get(id) == safety.loss_text(db.crew, by, guest)
+      result.get(id) == Message { text: safety.loss_text(db.crew, by, guest) }
     }
   }
 
-  var texts = Map<Text, Text>()
+  var messages = Map<Text, Message>()
   ids = Set.of(saved.bookings.keys() + proposed.bookings.keys())
   for id in ids {
     invariant every done, guest in proposed.bookings {
       if not _rest.has(done) and news.sent_back_by(saved, proposed, done) is some(by) {
-        texts.get(done) == safety.loss_text(db.crew, by, guest)
+        messages.get(done) == Message { text: safety.loss_text(db.crew, by, guest) }
       }
     }
 
-    if news.for_person(db, saved, proposed, id) is some(text) { texts[id] = text }
+    if news.for_person(db, saved, proposed, id) is some(text) {
+      messages[id] = Message { text, postscript: news.postscript(db, saved, proposed, id) }
+    }
   }
 
-  texts
+  messages
 }
 
-pub fn post(edit posted: Notices, tx: Tx, step: Int, shift: Shift, texts: Map<Text, Text>) {
-  claim every id, text in texts {
+pub fn post(edit posted: Notices, tx: Tx, step: Int, shift: Shift, messages: Map<Text, Message>) {
+  claim every id, message in messages {
     id == tx.user_id
-      or posted.row((id, shift.number())) == Private(id, state.Notice { text, sent: tx.now, step })
+      or posted.row((id, shift.number())) == Private(id, message.as_notice(tx.now, step))
   }
 
   // Only news for the same person and half day takes a notice away.
   claim every key: (Text, Int) {
-    (key.1 == shift.number() and texts.has(key.0))
+    (key.1 == shift.number() and messages.has(key.0))
       or identical(posted.row(key), (old posted).row(key))
   }
 
-  for id, text in texts {
-    posted.put((id, shift.number()), Private(id, state.Notice { text, sent: tx.now, step }))
+  for id, message in messages {
+    posted.put((id, shift.number()), Private(id, message.as_notice(tx.now, step)))
   }
 
   // Whoever made the change knows their own news, which makes any earlier notice out of date.
-  if texts.has(tx.user_id) { posted.remove((tx.user_id, shift.number())) }
+  if messages.has(tx.user_id) { posted.remove((tx.user_id, shift.number())) }
 }

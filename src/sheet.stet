@@ -172,13 +172,15 @@ pub fn Sheet.move_up_and_mark(edit self, holder_id: Str) {
   }
 }
 
-pub fn Sheet.withdraw(edit self, leaver_id: Str) {
+pub fn Sheet.withdraw(edit self, leaver_id: Str) { @vacate(leaver_id, :escort_withdrew(leaver_id)) }
+
+pub fn Sheet.vacate(edit self, leaver_id: Str, reason: PencilReason) {
   // Those who relied on the leaver go back to pencil, with the reason, and nothing else changes.
   claim every id: Text {
     if id != leaver_id and (old @bookings).get(id) is some(was) {
       @bookings.get(id)
         == if was.standing == :accompanied(leaver_id) {
-          Booking { ..was, standing: :pencilled(:escort_withdrew(leaver_id)) }
+          Booking { ..was, standing: :pencilled(reason) }
         } else {
           was
         }
@@ -204,7 +206,7 @@ pub fn Sheet.withdraw(edit self, leaver_id: Str) {
   }
 
   for _, edit booking in @bookings {
-    if booking.relies_on(leaver_id) { booking.standing = :pencilled(:escort_withdrew(leaver_id)) }
+    if booking.relies_on(leaver_id) { booking.standing = :pencilled(reason) }
   }
 }
 

@@ -19,7 +19,8 @@ pub type UserName = Text
 pub data Worker { name: UserName, trade: Trade? = none, has_left: Bool = false }
 
 // `step` is the number of the step that sent it. Those from before there were runs have none.
-pub data Notice { text: Text, sent: Moment, step: Int? = none }
+// A `postscript` is kept apart from the text, so that half days which lack it can share the rest.
+pub data Notice { text: Text, sent: Moment, step: Int? = none, postscript: Text? = none }
 
 // By the id of the person who is told, and the shift's number.
 pub type Notices = store.Table<(Text, Int), Private<Notice>>
