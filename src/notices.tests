@@ -63,6 +63,26 @@ test "someone in pencil is told when their floors close, and when they open" {
   })
 }
 
+test "a withdrawal in another shaft leaves a notice as it was, and sends none" {
+  play(() => {
+    (foreman, meg, eli) = (the_foreman().client, hire("Meg", :mechanic), hire("Eli", :electrician))
+    (mia, max) = (hire("Mia", :mechanic), hire("Max", :mechanic))
+    meg.book(job("Doors", :b, 1, 1))
+    eli.book(job("Wiring", :a, 2, 3))
+    mia.book(job("Hoisting", :a, 9, 9))
+    max.book(job("Rigging", :a, 9, 9))
+    for hand in [mia, max] { foreman.send(hand.marking()) }
+    foreman.send(eli.moving(job("Sump pump feed", :a, 2, 3)))
+    unread = eli.client.send(Server.notices.mine())
+    expect unread is [only]
+      and only.text.starts_with("The foreman changed your place to “Sump pump feed”")
+    is_dismissed = each(false, true)
+    if is_dismissed { eli.client.send(Server.notices.dismiss(Seen.of(unread[0]))) }
+    meg.withdraw()
+    expect eli.client.send(Server.notices.mine()) == if is_dismissed { [] } else { unread }
+  })
+}
+
 test "a mechanic is told when the person they were accompanying withdraws" {
   play(() => {
     (mia, wes) = (hire("Mia", :mechanic), hire("Wes", :welder))
