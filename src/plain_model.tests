@@ -198,6 +198,13 @@ pub fn is_disturbed(before: Seats, after: Seats, holder: Int, other: Int) -> Boo
       and not those_above(after, other, seat).is_empty())
 }
 
+// Whether this person has no place before or after, or has one in a shaft where nothing has
+// changed.
+pub fn is_bystander(before: Seats, after: Seats, who: Int) -> Bool {
+  seat = before.get(who) else return not after.has(who)
+  inside(before, seat.job.shaft) == inside(after, seat.job.shaft)
+}
+
 // What a mechanic who has just taken a place over is told of the old holder's guests.
 pub fn word_of_guests(before: Seats, after: Seats, who: Int) -> Text? {
   if before.has(who) or after.get(who)?.status != :alone { return none }

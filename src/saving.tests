@@ -14,7 +14,7 @@ import ./moving_up { Offer }
 import ./notices { Notice }
 import ./people
 import ./places { Place }
-import ./plain_model { Site, Step, Turn, crew_size, foreman, word_of_guests }
+import ./plain_model { Site, Step, Turn, crew_size, foreman, is_bystander, word_of_guests }
 import ./roster
 import ./site_crew { Hand, hire, job, the_foreman }
 import ./site_setup
@@ -215,6 +215,31 @@ pub fn expect_notices_to_suffice(crew: [Hand], site: Site) {
   }
 }
 
+pub fn notices_of(crew: [Hand]) -> List<List<Notice>> {
+  crew[..crew_size].map(hand => hand.client.send(Server.notices.mine()))
+}
+
+// A step that changes nothing in someone's shaft leaves their notice for that half day word for
+// word as it was. Other half days' news may change how its sentences are grouped.
+pub fn expect_bystanders_left_alone(
+  was: [List<Notice>],
+  now: [List<Notice>],
+  before: Site,
+  after: Site,
+) {
+  for half, shift in half_days {
+    for who in 0..crew_size {
+      if not is_bystander(before.halves[half], after.halves[half], who) { continue }
+      expect gist(was[who], shift) == gist(now[who], shift)
+    }
+  }
+}
+
+fn gist(told: [Notice], shift: Shift) -> (Moment, List<Text>)? {
+  notice = try told.first_where(it => it.shifts.has(shift))
+  (notice.sent, words_for(notice, shift).words().list().map(word => "{word}").sorted())
+}
+
 // Has another foreman send them a notice for each half day, and leaves the roster empty.
 fn give_notices(told: Hand) -> List<Notice> {
   deputy = hire("deputy", :mechanic)
@@ -241,7 +266,7 @@ test "the server agrees with a plain model, step by step" with scenarios {
         site.first_open = 1
       }
 
-      before = copy site
+      (before, told) = (copy site, notices_of(crew))
       objections = site.attempt(turn)
       match refusal_of(crew, before, turn) {
         some(message) => {
@@ -253,6 +278,7 @@ test "the server agrees with a plain model, step by step" with scenarios {
       expect_same_roster(crew, site)
       expect_notices(crew, before, site, turn.sender)
       expect_notices_to_suffice(crew, site)
+      expect_bystanders_left_alone(told, notices_of(crew), before, site)
 
       // The foreman has no place, so no turn is about them, whoever makes it.
       expect crew[foreman].client.send(Server.notices.mine()) == unread[site.first_open..]

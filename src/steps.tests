@@ -8,8 +8,8 @@ import ./notices { Notice }
 import ./plain_model { Objection, RunTurn, Site, Turn, crew_size, foreman, is_disturbed }
 import ./runs
 import ./saving {
-  companions, expect_notices, expect_notices_to_suffice, expect_same_roster, half_days, noon,
-  refusal_of, spans, trade_for, words_for,
+  companions, expect_bystanders_left_alone, notices_of, expect_notices, expect_notices_to_suffice,
+  expect_same_roster, half_days, noon, refusal_of, spans, trade_for, words_for,
 }
 import ./site_crew { Hand, hire, job, the_foreman }
 
@@ -131,10 +131,6 @@ fn expect_outcome(crew: [Hand], site: Site, turn: RunTurn, refused: Map<Int, Lis
   expect refused.is_empty()
 }
 
-fn notices_of(crew: [Hand]) -> List<List<Notice>> {
-  crew[..crew_size].map(hand => hand.client.send(Server.notices.mine()))
-}
-
 // All that's new to someone is in one notice, about picked half
 // days alone, and they still have every other half day's.
 fn expect_one_notice_each(was: [List<Notice>], now: [List<Notice>], turn: RunTurn) {
@@ -202,6 +198,7 @@ test "steps over several half days agree with the plain model" with scenarios {
         expect_notices(crew, before, site, turn.sender)
         expect_notices_to_suffice(crew, site)
         expect_one_notice_each(unread, notices_of(crew), turn)
+        expect_bystanders_left_alone(unread, notices_of(crew), before, site)
         expect_news_of_handover(unread, notices_of(crew), before, site, turn)
       } else {
         expect notices_of(crew) == unread
