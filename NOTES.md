@@ -28,6 +28,7 @@ The roster, which binds the foreman too:
 - A mechanic accompanies at most two people at once.
 - When a mechanic withdraws, those relying on them keep their places, go back to pencil, and see why.
 - A withdrawal or a handover never sends a guest back to pencil unless whoever confirmed it was warned.
+- Someone else's booking that changes nothing in your shaft never gives you a notice, or takes one away.
 - A half day that has ended by the site's clock can't be changed.
 - A step over several half days, such as a handover, happens in all that were picked or in none, and changes no other half day.
 - In each half day, it does just what that step would do there alone, and the same people may take it.

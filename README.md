@@ -77,6 +77,7 @@ Someone who isn't on site gets the same reply from the roster, the week, a run, 
 - That closed floors can't be claimed in pencil, and that places open four weeks ahead.
 - Notices other than those to a guest whose mechanic's place has gone, and that a notice lasts until there's other news for that person.
 - That the claim form names just the half days that are then saved marked. That's tried for every mix of kept marks and picks in three half days.
+- That a step which changes nothing in someone's shaft leaves their notice as it was. The model checks that after every step.
 - That the sample leaves the foreman's headcounts alone.
 - Races, stale screens, lost replies and a restart.
 - The rest of who can see what, including that no reply gives away an email address, or whether someone else still has a notice. Notices are private rows too.

@@ -31,7 +31,8 @@ pub fn Booking.escort_span(self) -> Job {
 }
 
 pub data Sheet {
-  // These are kept by their holder's id, so nobody can be in two places at once.
+  // These are kept by their holder's id, so nobody can be in two places at once. Their order
+  // decides which job a notice names, so a removal mustn't change it, as `swap_remove` would.
   bookings: Map<Text, Booking> = Map(),
 
   // The ids of those whose overhead work was withdrawn. Their next place takes up the mark, or
@@ -201,10 +202,11 @@ pub fn Sheet.vacate(edit self, leaver_id: Str, reason: PencilReason) {
       }
   }
 
-  if @bookings.swap_remove(leaver_id) is some(left) {
+  if @bookings.get(leaver_id) is some(left) {
     if left.is_overhead { @kept_marks.add(leaver_id) } else { @kept_marks.swap_remove(leaver_id) }
   }
 
+  @bookings.retain((id, _) => id != leaver_id)
   for _, edit booking in @bookings {
     if booking.relies_on(leaver_id) { booking.standing = :pencilled(reason) }
   }
