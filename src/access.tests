@@ -69,7 +69,7 @@ fn use_the_roster(mechanic: Hand, guest: Hand) {
   mechanic.client.send(Server.escorts.stop(guest.place()))
   guest.withdraw()
   mechanic.client.send(mechanic.moving(job("Rails", :b, 2, 6)))
-  mechanic.withdraw()
+  mechanic.client.send(Server.places.withdraw(mechanic.place(), [guest.id, mechanic.id]))
 }
 
 fn use_a_run(mechanic: Hand, guest: Hand) {

@@ -139,6 +139,7 @@ export mutation withdraw(
 
 pub fn after_withdrawal(db: State, tx: Tx, seen: Seen<Place>, warned_of: [Text]) -> Sheet {
   claim if succeeds { saving.is_fit_to_offer(db, tx, seen.value.shift, result) }
+  claim if succeeds { not result.bookings.has(seen.value.person_id) }
   claim if succeeds {
     safety.pencils_in_only(warned_of, db.sheet(seen.value.shift), result)
   }

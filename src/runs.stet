@@ -53,9 +53,12 @@ export mutation withdraw(
 ) {
   claim saving.changes_only(old db, db, picked.map(place => place.shift))
   claim if succeeds {
+    every place in picked { place_of(db, place.shift, place.person_id) is none }
+  }
+
+  claim if succeeds {
     every place in picked {
-      place_of(db, place.shift, place.person_id) is none
-        and safety.pencils_in_only(warned_of, (old db).sheet(place.shift), db.sheet(place.shift))
+      safety.pencils_in_only(warned_of, (old db).sheet(place.shift), db.sheet(place.shift))
     }
   }
 
