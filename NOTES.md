@@ -1,8 +1,5 @@
 # Notes
 
-## Open questions
-- **Should a guest still read "Mia withdrew" when it was the foreman who withdrew her place, or took her off the site?** The ticket only gives a handover its own reason, so these still read that way.
-
 ## Rules that always hold
 Who may see and do what:
 - A visitor, or someone who has joined and not been let in, sees nothing of the roster or the crew.
@@ -51,6 +48,7 @@ The roster, which binds the foreman too:
 - Overhead work closes the floors beneath it even while it's only pencilled in, and opens them when it's withdrawn. The roster then lists its holder as still marked, and says that it's for that half day.
 - Every floor below an overhead job's highest is closed to everyone but its holder, and can't be claimed even in pencil. Helpers work from the highest floor.
 - A mechanic who has no place yet gets one beside the person they accompany, if there's room. Beside overhead work, that's on its highest floor alone. They keep it if they stop accompanying.
+- Guests read "Mia withdrew" even if it was the foreman who withdrew her place, or took her off the site. Nobody has come instead, so they need another mechanic either way.
 - If a move, or clearing a mark, leaves someone outside their mechanic's floors, they go back to pencil and see why.
 - The dialog for a withdrawal or a handover names the guests who'd go back to pencil in the picked half days, and a handover's names any mechanic who accompanies the job. It follows the roster. If it has to name someone whom it didn't when it opened, the next press saves nothing and says so, and they can confirm again.
 - Someone who is taken off the site, or stops being a mechanic, loses their coming places. For a mechanic, the foreman is first warned that anyone relying on them goes back to pencil. Someone who becomes a mechanic keeps theirs as they were, pencil included, until they withdraw and claim them again.
