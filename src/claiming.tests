@@ -8,6 +8,7 @@ import ./main { play }
 import ./places
 import ./runs { is_one_run }
 import ./site_crew { Hand, hire, job, the_foreman }
+import ./roster
 
 with scenarios
 
@@ -245,5 +246,28 @@ test "on a phone, the claim form brings its shaft and floors into view" with tes
     expect shows_wanted_floors(tab, ".shaft-a")
     tab.type("Up to", "Pit")
     expect shows_wanted_floors(tab, ".shaft-a")
+  })
+}
+
+test "once half days are being picked it's a claim, even for someone who has a place"
+    with test_tabs {
+  play(() => {
+    (wes, eli) = (hire("Wes", :welder), hire("Eli", :electrician))
+    wes.book(job("Welding", :a, 2, 3))
+    before = wes.client.send(Server.roster.coming())
+    tab = begin_claim(the_foreman(), "1", "3")
+    tab.type("For", "Wes")
+    expect tab.texts(css(".panel :is(h2, .primary)")) == ["Change a place", "Save the change"]
+
+    tab.type("For", "Eli")
+    tab.click("Pick more half days")
+    tab.click("Claim Tuesday morning, March 2")
+    tab.type("For", "Wes")
+    expect tab.texts(css(".panel h2")) == ["Claim a place"] and tab.value("Job") == "Doors"
+    tab.click("Claim 2 half days")
+    expect tab.texts(css(".refusals li")) == [
+      "Monday morning, March 1: Wes already has “Welding” that half day, in Shaft A, floors 2–3.",
+    ]
+    expect eli.client.send(Server.roster.coming()).map(it => it.place) == before.map(it => it.place)
   })
 }

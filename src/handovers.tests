@@ -266,3 +266,42 @@ test "the guests are told who has their mechanic's place, and the stand-in is to
     expect wes.entry().status == "Confirmed, with Max accompanying."
   })
 }
+
+test "only a mechanic is told of guests, and only of those that the old holder still had" {
+  play(() => {
+    (foreman, mia) = (the_foreman().client, hire("Mia", :mechanic))
+    (wes, will) = (hire("Wes", :welder), hire("Will", :welder))
+    mia.book(job("Rails", :a, 1, 6))
+    wes.book(job("Welding", :a, 2, 3))
+    mia.client.send(wes.escorting())
+    foreman.send(handing(mia, will))
+    expect told(will) == [
+      "The foreman handed Mia's “Rails” over to you. Pencilled in until a mechanic signs up. Your place: Shaft A, floors 1–6.",
+    ]
+
+    wes.client.send(Server.notices.dismiss(Seen.of(wes.client.send(Server.notices.mine())[0])))
+    foreman.send(handing(will, mia))
+    expect told(mia) == [
+      "The foreman handed Will's “Rails” over to you. Confirmed. Your place: Shaft A, floors 1–6.",
+    ]
+    expect told(wes).is_empty()
+    expect wes.entry().status == "Back in pencil, because Mia's place was handed over to Will."
+  })
+}
+
+test "a guest whose floors the stand-in's kept mark closes is told of both in one notice" {
+  play(() => {
+    (max, mia, wes) = (max_with_kept_mark(), hire("Mia", :mechanic), hire("Wes", :welder))
+    mia.book(job("Rails", :a, 1, 6))
+    wes.book(job("Welding", :a, 2, 3))
+    mia.client.send(wes.escorting())
+    the_foreman().client.send(handing(mia, max))
+    expect max.entry().place.is_overhead
+    expect told(wes) == [
+      "Back in pencil, because Mia's place was handed over to Max. Your place: Shaft A, floors 2–3. Your place can't be confirmed beneath Max's “Rails” (Shaft A, floors 1–6).",
+    ]
+    expect told(max) is [only] and only.contains("Mia was accompanying Wes, but you aren't")
+    expect max.refusal(wes.escorting())
+      == "Wes's “Welding” (Shaft A, floors 2–3) would be beneath overhead work: Max's “Rails” (Shaft A, floors 1–6)."
+  })
+}

@@ -8,6 +8,7 @@ import ./people
 import ./places
 import ./runs { welder_for }
 import ./site_crew { Hand, hire, job, the_foreman }
+import ./handovers
 
 with scenarios
 
@@ -224,5 +225,56 @@ test "a mechanic's leaving is one notice, which outlasts its first half day" {
     expect wes.client.send(Server.notices.mine()).map(it => it.shifts) == [mornings[1..]]
     wes.client.send(Server.notices.dismiss(Seen.of(shown[0])))
     expect told(wes).is_empty()
+  })
+}
+
+test "when the foreman withdraws a mechanic's place, her guest reads that she withdrew" {
+  play(() => {
+    (mia, wes) = (hire("Mia", :mechanic), hire("Wes", :welder))
+    mia.book(job("Rails", :a, 1, 6))
+    wes.book(job("Welding", :a, 2, 3))
+    mia.client.send(wes.escorting())
+    the_foreman().client.send(Server.places.withdraw(mia.place(), [wes.id]))
+    expect told(mia) == ["The foreman withdrew your “Rails” (Shaft A, floors 1–6)."]
+    expect told(wes) == ["Back in pencil, because Mia withdrew."]
+  })
+}
+
+test "someone beneath two marked jobs is only told when the one that their notice names is gone" {
+  play(() => {
+    (foreman, eli, meg) = (the_foreman().client, hire("Eli", :electrician), hire("Meg", :mechanic))
+    (mia, max) = (hire("Mia", :mechanic), hire("Max", :mechanic))
+    eli.book(job("Wiring", :a, 2, 3))
+    mia.book(job("Hoisting", :a, 9, 9))
+    max.book(job("Rigging", :a, 9, 9))
+    for hand in [mia, max] { foreman.send(hand.marking()) }
+    eli.client.send(Server.notices.dismiss(Seen.of(eli.client.send(Server.notices.mine())[0])))
+    match each(0..3) {
+      0 => {
+        mia.withdraw()
+        expect told(eli)
+          == ["Your place can't be confirmed beneath Max's “Rigging” (Shaft A, floor 9)."]
+        return
+      }
+      1 => max.withdraw()
+      else => foreman.send(Server.handovers.hand_over(mia.place(), meg.id))
+    }
+
+    expect told(eli).is_empty()
+  })
+}
+
+test "a mechanic's sign-up takes her own notice away, unless it's refused" {
+  play(() => {
+    (mia, wes, eli) = (hire("Mia", :mechanic), hire("Wes", :welder), hire("Eli", :electrician))
+    mia.book(job("Rails", :a, 1, 6))
+    the_foreman().client.send(mia.moving(job("Ropes", :a, 1, 6)))
+    wes.book(job("Welding", :a, 2, 3))
+    eli.book(job("Wiring", :b, 2, 3))
+    expect mia.refusal(eli.escorting()).starts_with("Your own “Ropes”")
+    expect told(mia)
+      == ["The foreman changed your place to “Ropes” (Shaft A, floors 1–6). Confirmed."]
+    mia.client.send(wes.escorting())
+    expect told(mia).is_empty()
   })
 }

@@ -189,3 +189,47 @@ test "everyone sees a mark that outlasts its place, and only the foreman clears 
     expect foreman.refusal(clearing) == "Wes has a place again, so look at that job first."
   })
 }
+
+test "a withdrawal names a mechanic's guests, and a guest's own needs no warning" with test_tabs {
+  play(() => {
+    (mia, wes, eli) = (hire("Mia", :mechanic), hire("Wes", :welder), hire("Eli", :electrician))
+    mia.book(job("Rails", :a, 1, 6))
+    wes.book(job("Welding", :a, 2, 3))
+    eli.book(job("Wiring", :a, 4, 5))
+    for guest in [wes, eli] { mia.client.send(guest.escorting()) }
+    office = the_foreman().client.open_tab("/")
+    office.click(css(".note .trade-mechanic"))
+    office.click("Withdraw")
+    expect office.texts(css("dialog :is(h2, p)")) == [
+      "Withdraw Mia's place?",
+      "“Rails” (Shaft A, floors 1–6), Monday morning, March 1.",
+      "Wes and Eli will go back to pencil.",
+    ]
+    office.click("Cancel")
+    expect office.count(css("dialog")) == 0 and mia.entries().size == 3
+
+    tab = wes.client.open_tab("/")
+    tab.click("Withdraw")
+    expect tab.texts(css("dialog :is(h2, p)")) == [
+      "Withdraw your place?",
+      "“Welding” (Shaft A, floors 2–3), Monday morning, March 1.",
+      "Someone else will be able to claim it.",
+    ]
+    tab.click("Withdraw it")
+    expect wes.coming().is_empty()
+  })
+}
+
+test "a withdrawal is stopped once if the place changed after its panel opened" with test_tabs {
+  play(() => {
+    wes = pencilled_wes()
+    tab = look_at_wes(the_foreman())
+    wes.client.send(wes.moving(job("Brackets", :a, 4, 9)))
+    wait(30s)
+    tab.click("Withdraw")
+    tab.click("Withdraw it")
+    expect wes.coming().size == 1 and tab.has_text(css("dialog"), "changed")
+    tab.click("Withdraw it")
+    expect wes.coming().is_empty()
+  })
+}

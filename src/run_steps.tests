@@ -1,4 +1,5 @@
 // Taking a step on a run through the page.
+import calls
 import test_tabs { BrowserTab, css }
 import server/scenarios { becomes_true, wait }
 import ../share/shifts { march, mornings, the_week }
@@ -7,6 +8,7 @@ import ./marking_runs { hoisting_week }
 import ./run_panel { look_at }
 import ./runs { is_one_run, welder_for, welding }
 import ./site_crew { Hand, hire, job, the_foreman }
+import ./escorts
 
 with scenarios
 
@@ -182,5 +184,25 @@ test "once what can't be cured is unpicked there's an offer, which holds until i
       expect not mia.coming().any(entry => entry.place.is_overhead)
       expect max.entry(march(2)).place.job == job("Tag line", :a, 7, 11)
     }
+  })
+}
+
+test "the warning follows the picks, and one that comes back doesn't stop the press"
+    with test_tabs {
+  play(() => {
+    (mia, wes) = (hire("Mia", :mechanic), hire("Wes", :welder))
+    mia.book_all(job("Rails", :a, 1, 6), mornings)
+    wes.book(job("Welding", :a, 2, 3), march(2))
+    mia.client.send(Server.escorts.accompany(calls.Seen.of(wes.entry(march(2)).place)))
+    tab = mia.client.open_tab("/")
+    tab.click("Withdraw run…")
+    (warnings, tuesday) = (css("dialog p.warning"), css(".choices b", text: "Tue 2 Mar, AM"))
+    expect tab.texts(warnings) == ["Wes will go back to pencil."]
+    tab.click(tuesday)
+    expect tab.count(warnings) == 0
+    tab.click(tuesday)
+    expect tab.texts(warnings) == ["Wes will go back to pencil."]
+    tab.click("Withdraw 5 half days")
+    expect tab.count(css("dialog")) == 0 and mia.coming().is_empty()
   })
 }
