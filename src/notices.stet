@@ -6,7 +6,7 @@ import server/private_rows { Private }
 import ../share/shifts { Shift }
 import ./access
 import ./news
-import ./sheet { Sheet }
+import ./sheet { Booking, Sheet }
 import ./state { Notices, State }
 import ./safety
 
@@ -85,53 +85,64 @@ fn combine(parts: [Part]) -> Notice? {
   }
 }
 
-pub data Message { text: Text, postscript: Text? = none }
-
-fn Message.as_notice(self, sent: Moment, step: Int) -> state.Notice {
-  state.Notice { text: @text, postscript: @postscript, sent, step }
-}
-
-// Returns what each person should be told if this sheet is saved, by their id.
-pub fn compose(db: State, saved: Sheet, proposed: Sheet) -> Map<Text, Message> {
+// Says what becomes of the notice of each person whom a change concerns, by their id. Whoever made
+// it knows their own news, so theirs is none, since any that they had is out of date.
+pub fn compose(db: State, tx: Tx, saved: Sheet, proposed: Sheet) -> Map<Text, state.Notice?> {
   claim every id, guest in proposed.bookings {
-    if news.sent_back_by(saved, proposed, id) is some(by) {
-      result.get(id) == Message { text: safety.loss_text(db.crew, by, guest) }
+    if id != tx.user_id and news.sent_back_by(saved, proposed, id) is some(by) {
+      result.get(id) == some(some(loss_notice(db, tx, by, guest)))
     }
   }
 
-  var messages = Map<Text, Message>()
+  var updates = Map<Text, state.Notice?>()
   ids = Set.of(saved.bookings.keys() + proposed.bookings.keys())
   for id in ids {
     invariant every done, guest in proposed.bookings {
-      if not _rest.has(done) and news.sent_back_by(saved, proposed, done) is some(by) {
-        messages.get(done) == Message { text: safety.loss_text(db.crew, by, guest) }
+      if not _rest.has(done)
+          and done != tx.user_id
+          and news.sent_back_by(saved, proposed, done) is some(by) {
+        updates.get(done) == some(some(loss_notice(db, tx, by, guest)))
       }
     }
 
-    if news.for_person(db, saved, proposed, id) is some(text) {
-      messages[id] = Message { text, postscript: news.postscript(db, saved, proposed, id) }
+    if id == tx.user_id {
+      if news.concerns(saved, proposed, id) { updates[id] = none }
+    } else if news.for_person(saved, proposed, id) is some(found) {
+      updates[id] = state.Notice {
+        text: found.text(db, proposed),
+        postscript: found.postscript(db),
+        sent: tx.now,
+        step: db.step_number,
+      }
     }
   }
 
-  messages
+  updates
 }
 
-pub fn post(edit posted: Notices, tx: Tx, step: Int, shift: Shift, messages: Map<Text, Message>) {
-  claim every id, message in messages {
-    id == tx.user_id
-      or posted.row((id, shift.number())) == Private(id, message.as_notice(tx.now, step))
+pub fn post(edit posted: Notices, shift: Shift, updates: Map<Text, state.Notice?>) {
+  claim every id, update in updates {
+    if update is some(notice) { posted.row((id, shift.number())) == Private(id, notice) }
   }
 
   // Only news for the same person and half day takes a notice away.
   claim every key: (Text, Int) {
-    (key.1 == shift.number() and messages.has(key.0))
+    (key.1 == shift.number() and updates.has(key.0))
       or identical(posted.row(key), (old posted).row(key))
   }
 
-  for id, message in messages {
-    posted.put((id, shift.number()), Private(id, message.as_notice(tx.now, step)))
+  for id, update in updates {
+    match update {
+      some(notice) => posted.put((id, shift.number()), Private(id, notice))
+      none => _ = posted.remove((id, shift.number()))
+    }
   }
+}
 
-  // Whoever made the change knows their own news, which makes any earlier notice out of date.
-  if messages.has(tx.user_id) { posted.remove((tx.user_id, shift.number())) }
+spec fn loss_notice(db: State, tx: Tx, escort_id: Str, guest: Booking) -> state.Notice {
+  state.Notice {
+    text: safety.loss_text(db.crew, escort_id, guest),
+    sent: tx.now,
+    step: db.step_number,
+  }
 }

@@ -51,8 +51,8 @@ pub fn save(edit db: State, tx: Tx, shift: Shift, take proposed: Sheet) {
   }
 
   check_can_save(db, shift, proposed)
-  messages = notices.compose(db, db.sheet(shift), proposed)
-  notices.post(edit db.notices, tx, db.step_number, shift, messages)
+  updates = notices.compose(db, tx, db.sheet(shift), proposed)
+  notices.post(edit db.notices, shift, updates)
   db.sheets.put(shift.number(), proposed)
 }
 

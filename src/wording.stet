@@ -1,13 +1,16 @@
 // How refusals and notices refer to what's on the roster.
-import ../share/tower { Shaft }
+import ../share/tower { Job, Shaft }
 import ../share/trades { escort_limit }
 import ./sheet { Sheet, Standing }
 import ./state { State }
 
+// As in: “Rails” (Shaft A, floors 2–6).
+pub fn described(job: Job) -> Text { "“{job.title}” ({job.place_text()})" }
+
 // As in: Mia's “Rails” (Shaft A, floors 2–6).
 pub fn job_of(db: State, among: Sheet, id: Str) -> Text {
   job = among.bookings.get(id)?.job else panic("only a booked job is named")
-  "{db.name_of(id)}'s “{job.title}” ({job.place_text()})"
+  "{db.name_of(id)}'s {described(job)}"
 }
 
 pub fn clash(db: State, among: Sheet, low_id: Str, high_id: Str) -> Text {
