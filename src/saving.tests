@@ -11,7 +11,7 @@ import ./escorts
 import ./handovers
 import ./main { play }
 import ./moving_up { Offer }
-import ./notices { Notice }
+import ./notices { ShownNotice }
 import ./people
 import ./places { Place }
 import ./plain_model { Site, Step, Turn, crew_size, foreman, is_bystander, word_of_guests }
@@ -173,7 +173,7 @@ pub fn expect_same_roster(crew: [Hand], site: Site) {
 }
 
 // All that a notice says of one of its half days.
-pub fn words_for(notice: Notice, shift: Shift) -> Text {
+pub fn words_for(notice: ShownNotice, shift: Shift) -> Text {
   details = notice.details.filter(it => it.shifts.has(shift)).map(it => it.text)
   "{notice.text} {notice.whereabouts else ""} {details.join(" ")}"
 }
@@ -215,15 +215,15 @@ pub fn expect_notices_to_suffice(crew: [Hand], site: Site) {
   }
 }
 
-pub fn notices_of(crew: [Hand]) -> List<List<Notice>> {
+pub fn notices_of(crew: [Hand]) -> List<List<ShownNotice>> {
   crew[..crew_size].map(hand => hand.client.send(Server.notices.mine()))
 }
 
 // A step that changes nothing in someone's shaft leaves their notice for that half day word for
 // word as it was. Other half days' news may change how its sentences are grouped.
 pub fn expect_bystanders_left_alone(
-  was: [List<Notice>],
-  now: [List<Notice>],
+  was: [List<ShownNotice>],
+  now: [List<ShownNotice>],
   before: Site,
   after: Site,
 ) {
@@ -235,13 +235,13 @@ pub fn expect_bystanders_left_alone(
   }
 }
 
-fn gist(told: [Notice], shift: Shift) -> (Moment, List<Text>)? {
+fn gist(told: [ShownNotice], shift: Shift) -> (Moment, List<Text>)? {
   notice = try told.first_where(it => it.shifts.has(shift))
   (notice.sent, words_for(notice, shift).words().list().map(word => "{word}").sorted())
 }
 
 // Has another foreman send them a notice for each half day, and leaves the roster empty.
-fn give_notices(told: Hand) -> List<Notice> {
+fn give_notices(told: Hand) -> List<ShownNotice> {
   deputy = hire("deputy", :mechanic)
   told.client.send(Server.people.set_role(deputy.id, :foreman))
   for shift in half_days {

@@ -4,7 +4,7 @@ import random
 import server/scenarios { wait }
 import ../share/refusals
 import ./main { play }
-import ./notices { Notice }
+import ./notices { ShownNotice }
 import ./plain_model { Objection, RunTurn, Site, Turn, crew_size, foreman, is_disturbed }
 import ./runs
 import ./saving {
@@ -133,7 +133,7 @@ fn expect_outcome(crew: [Hand], site: Site, turn: RunTurn, refused: Map<Int, Lis
 
 // All that's new to someone is in one notice, about picked half
 // days alone, and they still have every other half day's.
-fn expect_one_notice_each(was: [List<Notice>], now: [List<Notice>], turn: RunTurn) {
+fn expect_one_notice_each(was: [List<ShownNotice>], now: [List<ShownNotice>], turn: RunTurn) {
   picked = turn.halves.map(half => half_days[half])
   for who in 0..crew_size {
     fresh = now[who].filter(notice => was[who].all(earlier => earlier.sent < notice.sent))
@@ -146,8 +146,8 @@ fn expect_one_notice_each(was: [List<Notice>], now: [List<Notice>], turn: RunTur
 
 // The two are each told of the other, and nobody else hears of it unless it has disturbed them.
 fn expect_news_of_handover(
-  was: [List<Notice>],
-  now: [List<Notice>],
+  was: [List<ShownNotice>],
+  now: [List<ShownNotice>],
   before: Site,
   after: Site,
   turn: RunTurn,

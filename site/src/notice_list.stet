@@ -2,16 +2,16 @@
 import calls
 import widgets/relative_time { RelativeTime }
 import ../../share/shifts
-import ../../src/notices { Notice }
+import ../../src/notices { ShownNotice }
 import ./week_strip
 
-pub view NoticeList(unread: List<Notice>) {
+pub view NoticeList(unread: List<ShownNotice>) {
   <div class="notices" role="status">
     for notice in unread key notice.shifts[0].number() { <NoticeRow notice={notice}/> }
   </div>
 }
 
-view NoticeRow(notice: Notice) {
+view NoticeRow(notice: ShownNotice) {
   live decision = calls.deciding_on(notice)
 
   <div class="notice">
