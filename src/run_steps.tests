@@ -114,7 +114,8 @@ test "a withdrawal that arrives after noon lists the morning, and the rest can g
   })
 }
 
-test "an open choice doesn't follow the roster, even if its panel's own place goes" with test_tabs {
+test "an open choice keeps each place as it was offered, even if its panel's own goes"
+    with test_tabs {
   play(() => {
     wes = welder_for(mornings)
     tab = look_at(hire("Mia", :mechanic), "Wes")

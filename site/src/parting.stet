@@ -1,25 +1,26 @@
 // Whom a withdrawal or a handover would part from their mechanic or their guest, and the warning.
+import calls { CallError }
 import ../../src/roster { Entry }
 import ./entries
 
-// The server refuses the step unless `warned_of` has everyone whom it would part. A warning that
-// comes while the dialog is open may not have been read, so it only counts after a refusal.
+// The server refuses the step unless it's sent the ids of everyone whom it would part. A warning
+// that comes while the dialog is open may not have been read, so it only counts after a refusal.
 pub helper parting(half_days: List<Entry>) {
   pub live guests = Set.of(half_days.flat_map(entry => entry.guests)).keys()
   pub live escorts = Set.of(half_days.filter_map(entry => entry.escort)).keys()
   live named = (@guests + @escorts).map(person => person.id)
   var pointed_out = @named
-  var refusal_count = 0
-  pub live warned_of = @named.filter(id => @pointed_out.has(id))
 
-  // This waits until the roster that came with the refusal has been drawn.
-  task point_out {
-    restart on @refusal_count
+  // It's a task so that it waits until the roster that came with the refusal has been drawn.
+  task point_out { @pointed_out += @named }
 
-    @pointed_out += @named
+  // Takes the step, which is given the ids of those who've been warned of.
+  pub fn send(step: fn(List<Text>) fails CallError) {
+    await step(@named.filter(id => @pointed_out.has(id))) catch refusal {
+      point_out.restart()
+      fail refusal
+    }
   }
-
-  pub fn after_refusal() { @refusal_count += 1 }
 }
 
 pub view WithdrawalWarning(parted: parting) {

@@ -6,8 +6,7 @@ import ../../src/moving_up { Offer }
 import ../../src/places
 import ../../src/roster { Entry }
 import ./focus { Focus, Span }
-import ./handover_form { HandoverDialog }
-import ./parting { WithdrawalWarning, parting }
+import ./place_dialogs { HandoverDialog, WithdrawalDialog }
 
 pub view PlaceActions(entry: Entry, edit focus: Focus) {
   var is_handing_over = false
@@ -65,35 +64,6 @@ pub view PlaceActions(entry: Entry, edit focus: Focus) {
 
 fn moves_text(offer: Offer) -> Text {
   offer.moves.map(move => "{move.name} would move up to {move.new_floors}.").join(" ")
-}
-
-view WithdrawalDialog(entry: Entry, on.withdraw: List<Text>, on.close) {
-  live place = entry.place
-  live parted = parting([copy entry])
-
-  fn submit() {
-    await on.withdraw(@parted.warned_of) catch refusal {
-      @parted.after_refusal()
-      fail refusal
-    }
-
-    await on.close()
-  }
-
-  <dialog.AlertDialog aria-label="Withdrawal" on.close={on.close()}>
-    <form on.submit={await submit()}>
-      <h2>
-        "Withdraw " if entry.is_mine { "your" } else { "{entry.name}'s" } " place?"
-      </h2>
-      <p>"“{@place.job.title}” ({@place.job.place_text()}), {@place.shift.text()}."</p>
-      if entry.guests.is_empty() { <p>"Someone else will be able to claim it."</p> }
-      <WithdrawalWarning parted={@parted}/>
-      <footer>
-        <button type="button" on.click={on.close()}>"Cancel"</button>
-        <button class="danger">"Withdraw it"</button>
-      </footer>
-    </form>
-  </dialog.AlertDialog>
 }
 
 pub view AccompanyButton(entry: Entry, ...button) {

@@ -9,7 +9,7 @@ import ../../src/runs
 import ./floor_picker { SpanFields }
 import ./focus { Span }
 import ./half_day_picker { PickBox }
-import ./handover_form { StandInField }
+import ./place_dialogs { StandInField }
 import ./layout { Field }
 import ./parting { HandoverWarning, WithdrawalWarning, parting }
 import ./refusal_list { RefusalList, last_refusal }
@@ -82,13 +82,9 @@ view ChoiceForm(choice: Choice, on.close) {
     @refusal.forget()
     job = @span.job(title else choice.from.place.job.title)
     places = @chosen.map(entry => entry.place)
-    is_done = await send(choice.step, places, job, stand_in_id, @parted.warned_of) catch error {
-      @parted.after_refusal()
-      @refusal.show(error)
-      return
-    }
-
-    if is_done { on.close() }
+    await @parted.send(warned_of => {
+      if await send(choice.step, places, job, stand_in_id, warned_of) { _ = on.close() }
+    }) catch error { @refusal.show(error) }
   }
 
   // allow(unchecked-edit): each place is sent as it was shown, and is refused if it has changed
