@@ -207,3 +207,32 @@ test "the warning follows the picks, and one that comes back doesn't stop the pr
     expect tab.count(css("dialog")) == 0 and mia.coming().is_empty()
   })
 }
+
+test "a change keeps the run's title if the new one is only spaces" with test_tabs {
+  play(() => {
+    wes = welder_for(mornings)
+    tab = wes.client.open_tab("/")
+    tab.click("Change run…")
+    tab.type("Shaft", "B")
+    tab.type("Job", "x".repeat(41))
+    tab.click("Change 5 half days")
+    expect tab.is_visible("Say what the job is, in up to 40 characters.")
+    tab.type("Job", "  ")
+    tab.click("Change 5 half days")
+    expect wes.coming().all(entry => entry.place.job == job("Welding", :b, 4, 5))
+  })
+}
+
+test "a slow step doesn't close the choice that's opened after it" with test_tabs {
+  play(() => {
+    wes = welder_for(mornings)
+    tab = look_at(the_foreman(), "Wes")
+    tab.click("Mark run…")
+    tab.set_network(:late_request(5s))
+    tab.click("Mark 5 half days")
+    tab.click("Cancel")
+    tab.click("Withdraw run…")
+    wait(30s)
+    expect wes.entry().place.is_overhead and tab.is_visible("Withdraw Wes's run")
+  })
+}

@@ -114,7 +114,11 @@ view ClaimForm(
     />
     if @entered.is_picking {
       <HalfDayPicker first_day={shown.shift.day} picked={edit @entered.picked}/>
-      <RefusalList refusal={@refusal} picked={edit @entered.picked}/>
+      <RefusalList
+        refusal={@refusal}
+        picked={@entered.picked}
+        on.unpick={@entered.picked.swap_remove(value)}
+      />
     } else if @held is none {
       <button type="button" on.click={begin_picking()}>"Pick more half days"</button>
     }

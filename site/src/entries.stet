@@ -14,4 +14,6 @@ pub fn standing(entry: Entry) -> Text {
 pub fn names(people: [Colleague]) -> Text { people.map(person => person.name).join(" and ") }
 
 // As in "your" or "Mia's".
-pub fn whose(entry: Entry) -> Text { if entry.is_mine { "your" } else { "{entry.name}'s" } }
+pub fn whose(entry: Entry) -> Text {
+  if entry.is_mine { "your" } else { "{entry.name}'s" }
+}

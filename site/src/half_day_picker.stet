@@ -51,20 +51,12 @@ pub view HalfDayPicker(first_day: Date, edit picked: Set<Shift>) {
 
 view ShiftBox(shift: Shift, is_open: Bool, edit picked: Set<Shift>) {
   <label>
-    <PickBox
-      shift={shift}
-      picked={edit @picked}
+    <input
+      type="checkbox"
       aria-label="Claim {shift.text()}"
+      checked={@picked.has(shift)}
       disabled={not is_open and not @picked.has(shift)}
+      on.change={if checked { @picked.add(shift) } else { @picked.swap_remove(shift) }}
     />
   </label>
-}
-
-pub view PickBox(shift: Shift, edit picked: Set<Shift>, ...input) {
-  <input
-    type="checkbox"
-    checked={@picked.has(shift)}
-    on.change={if checked { @picked.add(shift) } else { @picked.swap_remove(shift) }}
-    ...
-  />
 }

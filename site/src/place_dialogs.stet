@@ -36,7 +36,9 @@ pub view HandoverDialog(entry: Entry, on.close) {
   live parted = parting([copy entry])
 
   fn submit(stand_in_id: Text) {
-    await @parted.send(warned_of => await Server.handovers.hand_over(@decision.seen, stand_in_id, warned_of))
+    await @parted.send(
+      warned_of => await Server.handovers.hand_over(@decision.seen, stand_in_id, warned_of)
+    )
     toasts.show("Handed over.")
     await on.close()
   }

@@ -21,11 +21,11 @@ pub helper last_refusal() {
   pub fn forget() { @listed = [] }
 }
 
-pub view RefusalList(refusal: last_refusal, edit picked: Set<Shift>) {
-  live still_picked = refusal.listed.filter(it => @picked.has(it.shift))
+pub view RefusalList(refusal: last_refusal, picked: Set<Shift>, on.unpick: Shift) {
+  live still_picked = refusal.listed.filter(it => picked.has(it.shift))
 
   fn unpick() {
-    for refused in refusal.listed { @picked.swap_remove(refused.shift) }
+    for refused in refusal.listed { on.unpick(refused.shift) }
     refusal.forget()
   }
 
