@@ -1,11 +1,11 @@
 // The buttons for a place. The server says which of them the viewer gets.
 import calls
-import widgets/dialog
 import ../../src/escorts
 import ../../src/moving_up { Offer }
 import ../../src/places
 import ../../src/roster { Entry }
 import ./focus { Focus, Span }
+import ./marking { OfferWords }
 import ./place_dialogs { HandoverDialog, WithdrawalDialog }
 
 pub view PlaceActions(entry: Entry, edit focus: Focus) {
@@ -17,17 +17,15 @@ pub view PlaceActions(entry: Entry, edit focus: Focus) {
   fn begin_change() { @focus = :claiming(Span.of(@place.job), @place.person_id) }
 
   fn flip_mark() {
-    await Server.places.set_overhead(@decision.seen, not @place.is_overhead) catch refusal {
-      if refusal.code != "beneath" { fail refusal }
-      offer = await Server.moving_up.offer(@place) else fail refusal
-      if await dialog.confirm(
-        "Move them up, and mark “{offer.to_mark.place.job.title}”?",
-        "{refusal.message} {moves_text(offer)}",
-        accept: "Move up and mark",
-      ) {
-        await Server.moving_up.accept(offer)
-      }
-    }
+    _ = await marking.mark_or_offer(
+      mark: () => await Server.places.set_overhead(@decision.seen, not @place.is_overhead),
+      find_offer: () => await Server.moving_up.offer(@place),
+      describe: (offer, refusal) => OfferWords {
+        what: "“{offer.to_mark.place.job.title}”",
+        moves: "{refusal.message} {moves_text(offer)}",
+      },
+      accept: offer => await Server.moving_up.accept(offer),
+    )
   }
 
   <div class="row actions">

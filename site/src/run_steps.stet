@@ -9,6 +9,7 @@ import ../../src/runs
 import ./floor_picker { SpanFields }
 import ./focus { Span }
 import ./layout { Field }
+import ./marking { OfferWords }
 import ./parting { HandoverWarning, WithdrawalWarning, parting }
 import ./place_dialogs { StandInField }
 import ./run_choice { Choice, ChoiceForm, RunStep, picks_of }
@@ -81,6 +82,7 @@ view HandoverForm(picks: picks_of, place: Place) {
     })
   }
 
+  // allow(unchecked-edit): the stand-in starts blank, and replaces nothing that was saved
   <ChoiceForm picks={picks} on.submit={await submit(form)}>
     <StandInField place={place} on.change={picks.refusal.forget()}/>
     view warning() { <HandoverWarning parted={@parted}/> }
@@ -117,19 +119,15 @@ view WithdrawalForm(picks: picks_of) {
 
 // Returns false if the foreman turns down an offer.
 fn mark(picked: List<Place>) -> Bool {
-  await Server.runs.set_overhead(picked, true) catch refusal {
-    if refusal.code != "beneath" { fail refusal }
-    offer = await Server.runs.offer(picked) else fail refusal
-    is_accepted = await dialog.confirm(
-      "Move them up, and mark {offer.size.with_noun("half day", "half days")}?",
-      moves_text(offer),
-      accept: "Move up and mark",
-    )
-    if not is_accepted { return false }
-    await Server.runs.accept(offer)
-  }
-
-  true
+  await marking.mark_or_offer(
+    mark: () => await Server.runs.set_overhead(picked, true),
+    find_offer: () => await Server.runs.offer(picked),
+    describe: (offer, _) => OfferWords {
+      what: offer.size.with_noun("half day", "half days"),
+      moves: moves_text(offer),
+    },
+    accept: offer => await Server.runs.accept(offer),
+  )
 }
 
 // Has a sentence for each person and their new floors.
