@@ -4,16 +4,15 @@ import server/scenarios { TestClient, anonymous }
 import server/two_worlds
 import ../share/shifts { march }
 import ../share/trades { Trade }
-import ./account { joined, signed_in }
 import ./escorts
 import ./handovers
 import ./main { play }
 import ./moving_up { Offer, Offered }
 import ./notices
-import ./people { invited }
+import ./people
 import ./places { Place }
 import ./runs
-import ./site_crew { Hand, hire, job }
+import ./site_crew { Hand, hire, invited, job, joined, signed_in }
 
 // This fails if a user can see or change what's another's, or use what's only for the foreman. It
 // finds each export by itself. What the crew is meant to share is listed here.
@@ -152,7 +151,7 @@ test "nobody else can tell whether someone still has a notice" with scenarios {
   two_worlds.run(play, worlds => {
     (mia, bo) = (hire("mia", :mechanic), hire("bo", :mechanic))
     signed_in("foreman").send(mia.booking(job("Rails", :c, 2, 6)))
-    notice = copy mia.client.send(Server.notices.mine())[0]
+    notice = copy mia.notices()[0]
     _ = worlds.secretly(
       owner: mia.client,
       outsiders: [copy bo.client, anonymous()],

@@ -1,14 +1,11 @@
 // Claiming a place through the page.
-import calls { Seen }
 import test_tabs { BrowserTab, css }
 import server/scenarios { becomes_true, wait }
 import ../share/shifts { march, the_week }
 import ../share/tower { Job }
 import ./main { play }
 import ./places
-import ./runs { is_one_run }
-import ./site_crew { Hand, hire, job, the_foreman }
-import ./roster
+import ./site_crew { Hand, hire, is_one_run, job, the_foreman }
 
 with scenarios
 
@@ -149,7 +146,7 @@ test "one press picks a week, and another unpicks the half days that are refused
   play(() => {
     (max, eli) = (hire("Max", :mechanic), hire("Eli", :electrician))
     max.book(job("Hoisting", :d, 8, 8), march(2))
-    the_foreman().client.send(Server.places.set_overhead(Seen.of(max.entry(march(2)).place), true))
+    the_foreman().client.send(max.marking(march(2)))
     eli.book(job("Lights", :b, 1, 2), march(4, :afternoon))
     tab = begin_claim(eli, "2", "3")
     tab.click("Pick more half days")
@@ -254,7 +251,7 @@ test "once half days are being picked it's a claim, even for someone who has a p
   play(() => {
     (wes, eli) = (hire("Wes", :welder), hire("Eli", :electrician))
     wes.book(job("Welding", :a, 2, 3))
-    before = wes.client.send(Server.roster.coming())
+    before = wes.all_coming()
     tab = begin_claim(the_foreman(), "1", "3")
     tab.type("For", "Wes")
     expect tab.texts(css(".panel :is(h2, .primary)")) == ["Change a place", "Save the change"]
@@ -268,6 +265,6 @@ test "once half days are being picked it's a claim, even for someone who has a p
     expect tab.texts(css(".refusals li")) == [
       "Monday morning, March 1: Wes already has “Welding” that half day, in Shaft A, floors 2–3.",
     ]
-    expect eli.client.send(Server.roster.coming()).map(it => it.place) == before.map(it => it.place)
+    expect eli.all_coming().map(it => it.place) == before.map(it => it.place)
   })
 }

@@ -2,7 +2,6 @@ import tasks
 import server/scenarios
 import ../share/trades { Trade }
 import ./main { play }
-import ./notices
 import ./people
 import ./places
 import ./site_crew { Hand, hire, job, the_foreman }
@@ -168,7 +167,7 @@ test "clearing a mark puts its holder in pencil unless their mechanic has all th
       " Back in pencil, because Mia's floors no longer include these."
     }
 
-    expect wes.client.send(Server.notices.mine()).map(it => it.text) == ["{cleared}{why}"]
+    expect wes.news() == ["{cleared}{why}"]
   })
 }
 

@@ -2,11 +2,9 @@
 import test_tabs { css }
 import server/scenarios { kill, start, wait }
 import ../share/shifts { march, mornings }
-import ./handovers { handing, told }
 import ./main { play }
-import ./notices
-import ./runs { is_one_run, welder_for, welding }
-import ./site_crew { Hand, hire, job, the_foreman }
+import ./runs { welder_for, welding }
+import ./site_crew { Hand, hire, is_one_run, job, the_foreman }
 
 with scenarios
 
@@ -28,14 +26,12 @@ test "the half days leave the old holder's run, and are a run of the stand-in's"
     })
 
     // He still has the notice of Monday's and Tuesday's marks.
-    expect told(wes) is [marked, "The foreman handed your “Welding” over to Will."]
+    expect wes.told() is [marked, "The foreman handed your “Welding” over to Will."]
       and marked.starts_with("The foreman has marked")
-    expect told(will) == [
+    expect will.told() == [
       "The foreman handed Wes's “Welding” over to you. Pencilled in until a mechanic signs up. Your place: Shaft A, floors 4–5.",
     ]
-    for hand in [wes, will] {
-      expect hand.client.send(Server.notices.mine()).last()?.shifts == mornings[2..]
-    }
+    for hand in [wes, will] { expect hand.notices().last()?.shifts == mornings[2..] }
   })
 }
 
@@ -52,7 +48,7 @@ test "a refusal lists the half day that the stand-in has taken, and the rest can
     (foreman, (mia, max)) = (the_foreman(), rails_and_doors())
     expect foreman.refusals(Server.runs.hand_over(mia.places(mornings), max.id))
       == ["Tue 2 Mar, AM: Max already has “Doors” that half day, in Shaft B, floor 1."]
-    expect told(mia).is_empty() and told(max).is_empty()
+    expect mia.told().is_empty() and max.told().is_empty()
 
     rest = mornings.filter(shift => shift != march(2))
     foreman.client.send(Server.runs.hand_over(mia.places(rest), max.id))
@@ -65,7 +61,7 @@ test "one half day of a run is in no run once it's handed over" {
   play(() => {
     (wes, will) = (welder_for(mornings), hire("Will", :welder))
     the_foreman().client
-      .send(each(handing(wes, will), Server.runs.hand_over(wes.places([march(1)]), will.id)))
+      .send(each(wes.handing_to(will), Server.runs.hand_over(wes.places([march(1)]), will.id)))
     expect will.entry().place.run is none and is_one_run(wes, mornings[1..])
   })
 }
@@ -78,7 +74,7 @@ test "each half day keeps its own job and mark, and the notice still names the o
     before = wes.coming().map(it => (it.place.job, it.place.is_overhead))
     foreman.send(Server.runs.hand_over(wes.places(mornings[..3]), will.id))
     expect will.coming().map(it => (it.place.job, it.place.is_overhead)) == before
-    expect will.client.send(Server.notices.mine()) is [only]
+    expect will.notices() is [only]
       and only.text.starts_with("The foreman handed Wes's “Welding” over to you.")
       and only.details.map(it => it.text)
         == ["Your place: Shaft A, floors 4–5.", "Your place: Shaft B, floors 1–2."]
@@ -102,7 +98,7 @@ test "only the foreman can, and only half days of one run that are as he saw the
     expect foreman.refusals(Server.runs.hand_over(shown, will.id)) is [monday, wednesday]
       and monday == "Mon 1 Mar, AM: That half day has ended, so it can't be changed."
       and wednesday.starts_with("Wed 3 Mar, AM: That didn't go through, because this has changed")
-    expect told(wes).is_empty() and told(will).is_empty()
+    expect wes.told().is_empty() and will.told().is_empty()
   })
 }
 
@@ -129,6 +125,6 @@ test "the stand-in's one notice says when there was a guest, whose half days eac
       "Back in pencil, because Mia withdrew.",
     ]
     expect wes.client.open_tab("/").texts(css(".run-list .warning"))[1..3] == reasons
-    expect wes.client.send(Server.notices.mine()).map(it => it.text) == reasons
+    expect wes.news() == reasons
   })
 }

@@ -2,13 +2,11 @@
 import test_tabs { css }
 import server/scenarios { wait }
 import ../share/shifts { march, mornings }
-import ./account { joined }
 import ./handing_runs { rails_and_doors }
 import ./handovers { hoisting, marked_mia }
 import ./main { play }
-import ./run_panel { look_at }
-import ./runs { is_one_run, welder_for }
-import ./site_crew { hire, job, the_foreman }
+import ./runs { welder_for }
+import ./site_crew { hire, is_one_run, job, joined, look_at, the_foreman }
 
 with scenarios
 

@@ -1,24 +1,16 @@
 // Handing one place over to a stand-in.
-import calls { Edit, ExportCall, Seen }
+import calls { Seen }
 import tasks
 import server/scenarios { kill, start, wait }
 import ../share/tower { Headcount, Job }
 import ../share/trades { Trade }
-import ./account { joined }
 import ./main { play }
-import ./notices
-import ./people { id_of }
-import ./site_crew { Hand, hire, job, the_foreman }
-import ./site_setup
+import ./people
+import ./site_crew { Hand, hire, id_of, job, joined, setting, the_foreman }
 
 with scenarios
 
 pub const hoisting = job("Hoisting", :a, 7, 9)
-
-// The call that hands their place over.
-pub fn handing(holder: Hand, stand_in: Hand) -> ExportCall<()> {
-  Server.handovers.hand_over(holder.place(), stand_in.id, holder.companions())
-}
 
 pub fn marked_mia() -> Hand {
   mia = hire("Mia", :mechanic)
@@ -30,7 +22,7 @@ pub fn marked_mia() -> Hand {
 test "the job and its mark go to the stand-in, and the old holder keeps neither" {
   play(() => {
     (mia, max, eli) = (marked_mia(), hire("Max", :mechanic), hire("Eli", :electrician))
-    the_foreman().client.send(handing(mia, max))
+    the_foreman().client.send(mia.handing_to(max))
     taken = max.entry()
     expect taken.place.job == hoisting and taken.place.is_overhead and taken.is_confirmed
     expect taken.place.run is none and mia.coming().is_empty()
@@ -46,7 +38,7 @@ test "a place in a full shaft can be handed over, and a mechanic who takes it is
     (eli, max) = (hire("Eli", :electrician), hire("Max", :mechanic))
     for name in ["Mia", "Meg"] { hire(name, :mechanic).book(job("Rails", :d, 1, 6)) }
     eli.book(job("Wiring", :d, 2, 3))
-    the_foreman().client.send(handing(eli, max))
+    the_foreman().client.send(eli.handing_to(max))
     expect max.entry().is_confirmed and max.entry().place.job == job("Wiring", :d, 2, 3)
     expect max.entries().map(it => it.name).sorted() == ["Max", "Meg", "Mia"]
   })
@@ -57,7 +49,7 @@ test "the last place is still kept for a mechanic" {
     mia = hire("Mia", :mechanic)
     mia.book(job("Rails", :d, 1, 6))
     for name in ["Wes", "Will"] { hire(name, :welder).book(job("Welding", :d, 4, 5)) }
-    expect the_foreman().refusal(handing(mia, hire("Eli", :electrician)))
+    expect the_foreman().refusal(mia.handing_to(hire("Eli", :electrician)))
       == "The last place in Shaft D is kept for a mechanic, since it has none."
   })
 }
@@ -68,7 +60,7 @@ test "a pencilled place on closed floors can't be handed over" {
     eli.book(job("Wiring", :a, 2, 3))
     mia.book(job("Hoisting", :a, 9, 9))
     foreman.client.send(mia.marking())
-    expect foreman.refusal(handing(eli, hire("Wes", each(:welder, :mechanic))))
+    expect foreman.refusal(eli.handing_to(hire("Wes", each(:welder, :mechanic))))
       == "Those floors are closed by overhead work: Mia's “Hoisting” (Shaft A, floor 9)."
     expect eli.entry().place.job.title == "Wiring"
   })
@@ -89,10 +81,10 @@ test "a mark that the stand-in has kept still applies" {
     (mia, meg) = (hire("Mia", :mechanic), hire("Meg", :mechanic))
     mia.book(job("Doors", :a, 6, 6))
     meg.book(job("Buffers", :a, 0, 0))
-    expect foreman.refusal(handing(mia, max))
+    expect foreman.refusal(mia.handing_to(max))
       == "Meg's “Buffers” (Shaft A, the pit) would be beneath overhead work: Max's “Doors” (Shaft A, floor 6)."
     meg.withdraw()
-    foreman.client.send(handing(mia, max))
+    foreman.client.send(mia.handing_to(max))
     expect max.entry().place.job.title == "Doors" and max.entry().place.is_overhead
   })
 }
@@ -102,11 +94,11 @@ test "only the foreman can, to someone else on site, and only the place that he 
     (foreman, mia, max) = (the_foreman(), hire("Mia", :mechanic), hire("Max", :mechanic))
     mia.book(job("Rails", :a, 1, 6))
     for sender in [mia, max] {
-      expect sender.client.send(handing(mia, max)) fails e and e.kind is :forbidden
-      expect sender.refusal(handing(mia, max)) == "You don't have permission to do that."
+      expect sender.client.send(mia.handing_to(max)) fails e and e.kind is :forbidden
+      expect sender.refusal(mia.handing_to(max)) == "You don't have permission to do that."
     }
 
-    expect foreman.refusal(handing(mia, mia))
+    expect foreman.refusal(mia.handing_to(mia))
       == "That's already Mia's place, so choose someone else."
     leaver = hire("Lee", :mechanic)
     foreman.client.send(Server.people.set_left(leaver.id, Seen.of(some(Trade.mechanic)), true))
@@ -115,12 +107,13 @@ test "only the foreman can, to someone else on site, and only the place that he 
         == "That person isn't on site."
     }
 
-    stale = handing(mia, max)
+    stale = mia.handing_to(max)
     mia.client.send(mia.moving(job("Rails", :a, 1, 7)))
     expect foreman.refusal(stale).contains("this has changed since you saw it")
-    expect told(mia).is_empty() and told(max).is_empty()
+    expect mia.told().is_empty() and max.told().is_empty()
     wait(3h)
-    expect foreman.refusal(handing(mia, max)) == "That half day has ended, so it can't be changed."
+    expect foreman.refusal(mia.handing_to(max))
+      == "That half day has ended, so it can't be changed."
   })
 }
 
@@ -130,7 +123,7 @@ test "a stand-in isn't signed up for the old holder's guests, who go back to pen
     max = hire("Max", each(:mechanic, :apprentice))
     wes.book(job("Welding", :a, 4, 5))
     mia.client.send(wes.escorting())
-    the_foreman().client.send(handing(mia, max))
+    the_foreman().client.send(mia.handing_to(max))
     expect wes.entry().status == "Back in pencil, because Mia's place was handed over to Max."
     expect wes.entry().place.job == job("Welding", :a, 4, 5) and max.entry().guests.is_empty()
   })
@@ -142,7 +135,7 @@ test "the old holder's mechanic isn't signed up for the stand-in, and keeps thei
     wes.book(job("Welding", :a, 4, 5))
     mia.client.send(wes.escorting())
     duty = mia.entry().place
-    the_foreman().client.send(handing(wes, will))
+    the_foreman().client.send(wes.handing_to(will))
     expect will.entry().status == "Pencilled in until a mechanic signs up."
     expect mia.entry().place == duty and mia.entry().guests.is_empty()
   })
@@ -153,10 +146,9 @@ test "nobody gets in beneath a handover, or into its place, and the stand-in nev
     (mia, max, meg) = (marked_mia(), hire("Max", :mechanic), hire("Meg", :mechanic))
     (headcount, wanted): (Headcount, Job) =
       each((1, job("Rails", :a, 9, 9)), (4, job("Buffers", :a, 0, 0)))
-    _ = the_foreman().client
-      .send(Server.site_setup.set_headcount(:a, Edit<Headcount>.of(4, headcount)))
+    _ = the_foreman().client.send(setting(:a, 4, headcount))
     racers = [
-      (the_foreman(), handing(mia, max)),
+      (the_foreman(), mia.handing_to(max)),
       (meg, meg.booking(wanted)),
       (max, max.booking(job("Doors", :b, 1, 1))),
     ]
@@ -171,33 +163,26 @@ test "nobody gets in beneath a handover, or into its place, and the stand-in nev
   })
 }
 
-// All that each of their notices says.
-pub fn told(hand: Hand) -> List<Text> {
-  hand.client.send(Server.notices.mine()).map(notice => {
-    ([notice.text, notice.whereabouts else ""] + notice.details.map(it => it.text)).join(" ").trim()
-  })
-}
-
 test "the old holder and the stand-in each get a notice that names the other" {
   play(() => {
     (foreman, mia, max) = (the_foreman(), marked_mia(), hire("Max", :mechanic))
-    foreman.client.send(handing(mia, max))
-    expect told(mia) == ["The foreman handed your “Hoisting” over to Max."]
-    expect told(max) == [
+    foreman.client.send(mia.handing_to(max))
+    expect mia.told() == ["The foreman handed your “Hoisting” over to Max."]
+    expect max.told() == [
       "The foreman handed Mia's “Hoisting” over to you. Confirmed. Your place: Shaft A, floors 7–9.",
     ]
-    expect told(foreman).is_empty()
+    expect foreman.told().is_empty()
   })
 }
 
 test "the foreman gets no notice of a place that he takes over or hands on" {
   play(() => {
     (foreman, mia, wes) = (the_foreman(), marked_mia(), hire("Wes", :welder))
-    foreman.client.send(handing(mia, foreman))
-    expect told(mia) == ["The foreman handed your “Hoisting” over to Foreman."]
-    expect told(foreman).is_empty()
-    foreman.client.send(handing(foreman, wes))
-    expect told(foreman).is_empty() and told(wes).size == 1
+    foreman.client.send(mia.handing_to(foreman))
+    expect mia.told() == ["The foreman handed your “Hoisting” over to Foreman."]
+    expect foreman.told().is_empty()
+    foreman.client.send(foreman.handing_to(wes))
+    expect foreman.told().is_empty() and wes.told().size == 1
   })
 }
 
@@ -207,12 +192,12 @@ test "someone in pencil beneath is only told if their floors weren't closed befo
     (mia, meg, eli) = (hire("Mia", :mechanic), hire("Meg", :mechanic), hire("Eli", :electrician))
     eli.book(job("Wiring", :a, 2, 3))
     mia.book(hoisting)
-    foreman.client.send(handing(mia, max))
-    expect told(eli) is [closed]
+    foreman.client.send(mia.handing_to(max))
+    expect eli.told() is [closed]
       and closed.starts_with("Your place can't be confirmed beneath Max's “Hoisting”")
-    eli.client.send(Server.notices.dismiss(Seen.of(eli.client.send(Server.notices.mine())[0])))
-    foreman.client.send(handing(max, meg))
-    expect told(eli).is_empty()
+    eli.dismiss(eli.notices()[0])
+    foreman.client.send(max.handing_to(meg))
+    expect eli.told().is_empty()
   })
 }
 
@@ -222,13 +207,13 @@ test "whoever loses a mechanic or a guest by a handover is told" {
     (wes, will) = (hire("Wes", :welder), hire("Will", :welder))
     wes.book(job("Welding", :a, 4, 5))
     mia.client.send(wes.escorting())
-    foreman.send(handing(wes, will))
-    expect told(mia) == [
+    foreman.send(wes.handing_to(will))
+    expect mia.told() == [
       "You're no longer accompanying Wes, whose place was handed over to Will. Your place: Shaft A, floors 4–5. Confirmed.",
     ]
     mia.client.send(will.escorting())
-    foreman.send(handing(mia, max))
-    expect told(will) == [
+    foreman.send(mia.handing_to(max))
+    expect will.told() == [
       "Back in pencil, because Mia's place was handed over to Max. Your place: Shaft A, floors 4–5.",
     ]
   })
@@ -245,7 +230,7 @@ test "the guests are told who has their mechanic's place, and the stand-in is to
       mia.client.send(guest.escorting())
     }
 
-    the_foreman().client.send(handing(mia, max))
+    the_foreman().client.send(mia.handing_to(max))
     if each(false, true) {
       kill()
       start([])
@@ -255,11 +240,11 @@ test "the guests are told who has their mechanic's place, and the stand-in is to
     for (guest, work) in guests {
       expect guest.entry().place.job == work and not guest.entry().is_confirmed
       expect guest.entry().status == why
-        and told(guest) == ["{why} Your place: {work.place_text()}."]
+        and guest.told() == ["{why} Your place: {work.place_text()}."]
     }
 
     expect max.entry().guests.is_empty()
-      and told(max) == [
+      and max.told() == [
         "The foreman handed Mia's “Rails” over to you. Confirmed. Mia was accompanying Eli and Wes, but you aren't until you sign up. Your place: Shaft A, floors 1–6.",
       ]
     max.client.send(wes.escorting())
@@ -274,17 +259,17 @@ test "only a mechanic is told of guests, and only of those that the old holder s
     mia.book(job("Rails", :a, 1, 6))
     wes.book(job("Welding", :a, 2, 3))
     mia.client.send(wes.escorting())
-    foreman.send(handing(mia, will))
-    expect told(will) == [
+    foreman.send(mia.handing_to(will))
+    expect will.told() == [
       "The foreman handed Mia's “Rails” over to you. Pencilled in until a mechanic signs up. Your place: Shaft A, floors 1–6.",
     ]
 
-    wes.client.send(Server.notices.dismiss(Seen.of(wes.client.send(Server.notices.mine())[0])))
-    foreman.send(handing(will, mia))
-    expect told(mia) == [
+    wes.dismiss(wes.notices()[0])
+    foreman.send(will.handing_to(mia))
+    expect mia.told() == [
       "The foreman handed Will's “Rails” over to you. Confirmed. Your place: Shaft A, floors 1–6.",
     ]
-    expect told(wes).is_empty()
+    expect wes.told().is_empty()
     expect wes.entry().status == "Back in pencil, because Mia's place was handed over to Will."
   })
 }
@@ -295,12 +280,12 @@ test "a guest whose floors the stand-in's kept mark closes is told of both in on
     mia.book(job("Rails", :a, 1, 6))
     wes.book(job("Welding", :a, 2, 3))
     mia.client.send(wes.escorting())
-    the_foreman().client.send(handing(mia, max))
+    the_foreman().client.send(mia.handing_to(max))
     expect max.entry().place.is_overhead
-    expect told(wes) == [
+    expect wes.told() == [
       "Back in pencil, because Mia's place was handed over to Max. Your place: Shaft A, floors 2–3. Your place can't be confirmed beneath Max's “Rails” (Shaft A, floors 1–6).",
     ]
-    expect told(max) is [only] and only.contains("Mia was accompanying Wes, but you aren't")
+    expect max.told() is [only] and only.contains("Mia was accompanying Wes, but you aren't")
     expect max.refusal(wes.escorting())
       == "Wes's “Welding” (Shaft A, floors 2–3) would be beneath overhead work: Max's “Rails” (Shaft A, floors 1–6)."
   })

@@ -1,11 +1,10 @@
 // What the page says of the marks that someone has kept.
-import calls { Seen }
 import test_tabs { BrowserTab, css }
 import server/scenarios { becomes_true }
 import ../share/shifts { Shift, march, mornings }
 import ./main { play }
-import ./site_crew { Hand, hire, job, the_foreman }
 import ./places
+import ./site_crew { Hand, hire, job, the_foreman }
 
 with scenarios
 
@@ -14,8 +13,8 @@ fn wes_with_marks(kept: [Shift]) -> Hand {
   wes = hire("Wes", :welder)
   for shift in kept {
     wes.book(job("Welding", :a, 7, 9), shift)
-    the_foreman().client.send(Server.places.set_overhead(Seen.of(wes.entry(shift).place), true))
-    wes.client.send(Server.places.withdraw(Seen.of(wes.entry(shift).place)))
+    the_foreman().client.send(wes.marking(shift))
+    wes.withdraw(shift)
   }
 
   wes
@@ -36,10 +35,6 @@ fn claim_form(viewer: Hand, title: Str, shaft: Str, lowest: Str, highest: Str) -
 
 fn promises(tab: BrowserTab) -> List<Text> { tab.texts(css("form p.warning")) }
 
-fn marked(holder: Hand) -> List<Shift> {
-  holder.coming().filter(it => it.place.is_overhead).map(it => it.place.shift)
-}
-
 test "a mark is promised for its own half day alone, and not once that's unpicked" with test_tabs {
   play(() => {
     wes = wes_with_marks([march(1)])
@@ -50,7 +45,7 @@ test "a mark is promised for its own half day alone, and not once that's unpicke
     tab.click("Claim Monday morning, March 1")
     expect promises(tab).is_empty()
     tab.click("Claim 2 half days")
-    expect wes.coming().size == 2 and marked(wes).is_empty()
+    expect wes.coming().size == 2 and wes.marked().is_empty()
     expect tab.texts(css(".kept-marks small"))
       == ["Their next place in this half day will be marked too."]
   })
@@ -73,7 +68,7 @@ test "the form names marks that aren't on the screen, for whoever the claim is f
       "This takes the place of overhead work on Tue 2 Mar, AM; Wed 3 Mar, AM. It'll be marked too, for those half days alone, unless the foreman clears that.",
     ]
     tab.click("Claim 3 half days")
-    expect wes.coming().size == 3 and marked(wes) == mornings[1..3]
+    expect wes.coming().size == 3 and wes.marked() == mornings[1..3]
   })
 }
 
@@ -98,11 +93,8 @@ fn expect_marks_as_promised(tab: BrowserTab, holder: Hand, picked: [Shift]) {
   named = mornings.filter(it => words.contains(it.text()) or words.contains(it.short_text()))
   tab.press_in("Job", "enter")
   expect holder.coming().map(it => it.place.shift) == picked
-  expect words.is_empty() == marked(holder).is_empty() and named == marked(holder)
-  for entry in holder.coming() {
-    holder.client.send(Server.places.withdraw(Seen.of(entry.place)))
-  }
-
+  expect words.is_empty() == holder.marked().is_empty() and named == holder.marked()
+  for shift in picked { holder.withdraw(shift) }
   tab.close()
 }
 

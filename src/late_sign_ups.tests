@@ -1,19 +1,16 @@
 // A mechanic signs up while a dialog to withdraw or hand over is open.
-import calls { Edit, Seen }
+import calls { Edit }
 import random { Rng }
 import tasks
 import test_tabs { BrowserTab, css, role }
 import server/scenarios { wait }
 import ../share/shifts { Shift, march, mornings }
 import ./account { UserName }
-import ./escorts
-import ./handovers { handing, told }
 import ./main { play }
 import ./places
 import ./roster { Entry }
-import ./run_panel { look_at }
 import ./runs
-import ./site_crew { Hand, hire, job, the_foreman }
+import ./site_crew { Hand, hire, job, look_at, the_foreman }
 
 with scenarios
 
@@ -54,10 +51,10 @@ test "nothing is saved until the foreman has been warned of a late sign-up" with
     crew = [mia, wes, hire("Max", :mechanic), hire("Will", :welder)]
     tab = asking.open(the_foreman())
     mia.client.send(Server.runs.accompany(wes.places(mornings)))
-    (places, notices) = (mia.client.send(Server.roster.coming()), crew.map(told))
+    (places, notices) = (mia.all_coming(), crew.map(it => it.told()))
     if has_heard { wait(1m) }
     confirm(tab)
-    expect mia.client.send(Server.roster.coming()) == places and crew.map(told) == notices
+    expect mia.all_coming() == places and crew.map(it => it.told()) == notices
     expect tab.texts(css("dialog p.warning")) == [asking.warning]
 
     confirm(tab)
@@ -133,15 +130,15 @@ test "whenever sign-ups come and go, a press only saves what its dialog had warn
     }
 
     holder = if asking.title == "Rails" { mia } else { wes }
-    var known = left_behind(mia.client.send(Server.roster.coming()), holder, picked)
+    var known = left_behind(mia.all_coming(), holder, picked)
     while tab.count(css("dialog")) > 0 {
       change_her_mind(mia, [wes, eli], edit dice)
       if dice.below(2) == 0 { wait(1m) }
-      before = mia.client.send(Server.roster.coming())
+      before = mia.all_coming()
       due = left_behind(before, holder, picked)
       was_warned = warns_of(tab, due)
       confirm(tab)
-      if mia.client.send(Server.roster.coming()) != before {
+      if mia.all_coming() != before {
         expect was_warned and tab.count(css("dialog")) == 0
       } else {
         // It's only stopped for a warning that's new, and that's on the screen now.
@@ -175,7 +172,7 @@ test "a warning of one guest doesn't stand for another who has the same name" {
     namesake.book(job("Brackets", :a, 4, 5), march(2))
     mia.client.send(wes.escorting())
     mia.client.send(Server.runs.accompany(wes.places([march(3)])))
-    mia.client.send(Server.escorts.accompany(Seen.of(namesake.entry(march(2)).place)))
+    mia.client.send(namesake.escorting(march(2)))
     expect mia.refusals(Server.runs.withdraw(mia.places(mornings), [wes.id])) == [
       "Tue 2 Mar, AM: Not saved, since Mia is now accompanying Wes. Read the warning, and confirm again.",
     ]
@@ -185,7 +182,7 @@ test "a warning of one guest doesn't stand for another who has the same name" {
 test "a sign-up that races a withdrawal or a handover is never undone by it" {
   play(() => {
     ((mia, wes), max) = (rails_and_welding(), hire("Max", :mechanic))
-    unwarned = each(Server.places.withdraw(mia.place(), []), handing(mia, max))
+    unwarned = each(Server.places.withdraw(mia.place(), []), mia.handing_to(max))
     racers = [(the_foreman(), unwarned), (mia, wes.escorting())]
     simulate(only: [], () => {
       replies = tasks.map_index(2, i => racers[i].0.client.post_call(racers[i].1))

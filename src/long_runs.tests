@@ -3,8 +3,8 @@ import test_tabs { BrowserTab, css }
 import server/scenarios
 import ../share/shifts { Shift, march }
 import ./main { play }
-import ./runs { is_one_run }
-import ./site_crew { Hand, hire, job, the_foreman }
+import ./runs
+import ./site_crew { Hand, hire, is_one_run, job, the_foreman }
 
 with scenarios
 

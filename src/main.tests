@@ -1,7 +1,7 @@
 // Scenes run the real main on a simulated network, disk and clock.
 import test_tabs
 import server/scenarios
-import ./account { joined }  // so that stet eval has it
+import ./site_crew { joined }  // so that stet eval has it
 
 // Starts the server, on a disk that has these files, and runs a scene.
 pub fn play(files: [(Str, [u8])] = [], scene: fn()) {

@@ -1,12 +1,11 @@
 // Marking a run as overhead work, and the offer to move people up.
-import calls { ExportCall, Seen }
+import calls { ExportCall }
 import server/scenarios { wait }
 import ../share/shifts { Shift, march, mornings, the_week }
 import ./main { play }
 import ./moving_up { Offer }
-import ./places
-import ./runs { is_one_run, welder_for, welding }
-import ./site_crew { Hand, hire, job, the_foreman }
+import ./runs { welder_for, welding }
+import ./site_crew { Hand, hire, is_one_run, job, the_foreman }
 
 with scenarios
 
@@ -22,10 +21,6 @@ fn listed(shown: [Offer]) -> List<Text> {
   shown.flat_map(
     part => part.moves.map(it => "{it.from.place.shift.short_text()}: {it.name}, {it.new_floors}")
   )
-}
-
-fn marked_days(hand: Hand) -> List<Int> {
-  hand.coming().filter(entry => entry.place.is_overhead).map(entry => entry.place.shift.day.day)
 }
 
 // Wes's week is marked, and Mia has moved up to accompany him from floor 5.
@@ -57,7 +52,7 @@ test "only the foreman marks a run or clears its marks, in just the picked half 
     foreman.send(marking(wes, [march(3), march(5)], is_overhead: false))
     expect wes.client.send(marking(wes, mornings, is_overhead: each(false, true))) fails e
       and e.kind is :forbidden
-    expect marked_days(wes) == [2, 4] and offer_for(wes, mornings) is none
+    expect wes.marked() == [march(2), march(4)] and offer_for(wes, mornings) is none
   })
 }
 
@@ -83,7 +78,7 @@ test "a refused mark lists just what moving up wouldn't cure, and the rest get a
     expect listed(shown) == ["Tue 2 Mar, AM: Max, floors 9–11"]
     expect mia.client.send(Server.runs.accept(shown)) fails e and e.kind is :forbidden
     foreman.client.send(Server.runs.accept(shown))
-    expect marked_days(mia) == [1, 2, 3, 5] and max.entry(march(2)).place.job.lowest == 9
+    expect mia.marked() == all_but_thursday and max.entry(march(2)).place.job.lowest == 9
   })
 }
 
@@ -113,7 +108,7 @@ test "a changed place stays in its run, and one that's claimed again is in none"
   play(() => {
     (wes, _) = marked_week()
     wider = job("Welding", :a, 2, 5)
-    wes.client.send(Server.places.change(march(3), wes.id, Seen.of(some(welding)), wider))
+    wes.client.send(wes.moving(wider, march(3)))
     wednesday = wes.entry(march(3))
     expect wednesday.place.job == wider and wednesday.place.is_overhead and wednesday.is_confirmed
     expect is_one_run(wes, the_week)

@@ -4,7 +4,6 @@ import ../share/tower { Job }
 import ../share/trades { Trade }
 import ./escorts
 import ./main { play }
-import ./notices
 import ./site_crew { Hand, hire, job, the_foreman }
 
 with scenarios
@@ -31,8 +30,6 @@ fn sure_offer_for(holder: Hand) -> Offer { fetch_offer(holder) else panic("there
 
 fn listed(shown: Offer) -> List<Text> { shown.moves.map(it => "{it.name}, {it.new_floors}") }
 
-fn told(hand: Hand) -> List<Text> { hand.client.send(Server.notices.mine()).map(it => it.text) }
-
 test "one step moves up those who are confirmed and marks the job, and pencil stays put" {
   play(() => {
     (foreman, (mia, max)) = (the_foreman(), mia_and_max())
@@ -44,10 +41,10 @@ test "one step moves up those who are confirmed and marks the job, and pencil st
     foreman.client.send(Server.moving_up.accept(shown))
     expect mia.entry().place.is_overhead and mia.entry().place.job == job("Hoisting", :a, 7, 9)
     expect max.entry().place.job == job("Tag line", :a, 9, 11)
-    expect told(max)
+    expect max.news()
       == ["The foreman changed your place to “Tag line” (Shaft A, floors 9–11). Confirmed."]
     expect dot.entry().place.job == job("Boarding", :a, 7, 8) and not dot.entry().is_confirmed
-    expect told(dot)
+    expect dot.news()
       == ["Your place can't be confirmed beneath Mia's “Hoisting” (Shaft A, floors 7–9)."]
   })
 }

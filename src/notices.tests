@@ -8,11 +8,8 @@ import ./people
 import ./places
 import ./runs { welder_for }
 import ./site_crew { Hand, hire, job, the_foreman }
-import ./handovers
 
 with scenarios
-
-fn told(hand: Hand) -> List<Text> { hand.client.send(Server.notices.mine()).map(it => it.text) }
 
 test "someone whose mechanic withdraws is told on any screen, until they dismiss it"
     with test_tabs {
@@ -23,15 +20,14 @@ test "someone whose mechanic withdraws is told on any screen, until they dismiss
     tab = wes.client.open_tab("/account")
     expect tab.texts(css(".notice span"))
       == ["Confirmed, with Mia accompanying.", "Your place: Shaft A, floors 4–6."]
-    first = copy wes.client.send(Server.notices.mine())[0]
+    first = copy wes.notices()[0]
 
     mia.withdraw()
     expect becomes_true(15s, () => tab.is_visible("Back in pencil, because Mia withdrew."))
-    expect wes.client.send(Server.notices.dismiss(Seen.of(first))) fails e
-      and e.code == "changed_elsewhere"
+    expect wes.dismiss(first) fails e and e.code == "changed_elsewhere"
     tab.reload()
     tab.click("Got it, Monday morning, March 1")
-    expect told(wes).is_empty() and told(mia).is_empty()
+    expect wes.news().is_empty() and mia.news().is_empty()
   })
 }
 
@@ -39,15 +35,16 @@ test "people are told what the foreman does to their place, until the half day e
   play(() => {
     (foreman, mia) = (the_foreman().client, hire("Mia", :mechanic))
     foreman.send(mia.booking(job("Rails", :a, 4, 6)))
-    expect told(mia) == ["The foreman booked you for “Rails” (Shaft A, floors 4–6). Confirmed."]
+    expect mia.news() == ["The foreman booked you for “Rails” (Shaft A, floors 4–6). Confirmed."]
     foreman.send(mia.moving(job("Rails", :b, 4, 4)))
-    expect told(mia) == ["The foreman changed your place to “Rails” (Shaft B, floor 4). Confirmed."]
+    expect mia.news()
+      == ["The foreman changed your place to “Rails” (Shaft B, floor 4). Confirmed."]
     foreman.send(mia.marking())
-    expect told(mia) == ["The foreman has marked your “Rails” as overhead work."]
+    expect mia.news() == ["The foreman has marked your “Rails” as overhead work."]
     foreman.send(Server.places.withdraw(mia.place()))
-    expect told(mia) == ["The foreman withdrew your “Rails” (Shaft B, floor 4)."]
+    expect mia.news() == ["The foreman withdrew your “Rails” (Shaft B, floor 4)."]
     wait(3h)
-    expect told(mia).is_empty()
+    expect mia.news().is_empty()
   })
 }
 
@@ -57,10 +54,10 @@ test "someone in pencil is told when their floors close, and when they open" {
     wes.book(job("Brackets", :a, 4, 6))
     mia.book(job("Hoisting", :a, 9, 9))
     the_foreman().client.send(mia.marking())
-    expect told(wes)
+    expect wes.news()
       == ["Your place can't be confirmed beneath Mia's “Hoisting” (Shaft A, floor 9)."]
     mia.withdraw()
-    expect told(wes) == ["Your floors are open again. Pencilled in until a mechanic signs up."]
+    expect wes.news() == ["Your floors are open again. Pencilled in until a mechanic signs up."]
   })
 }
 
@@ -74,13 +71,13 @@ test "a withdrawal in another shaft leaves a notice as it was, and sends none" {
     max.book(job("Rigging", :a, 9, 9))
     for hand in [mia, max] { foreman.send(hand.marking()) }
     foreman.send(eli.moving(job("Sump pump feed", :a, 2, 3)))
-    unread = eli.client.send(Server.notices.mine())
+    unread = eli.notices()
     expect unread is [only]
       and only.text.starts_with("The foreman changed your place to “Sump pump feed”")
     is_dismissed = each(false, true)
-    if is_dismissed { eli.client.send(Server.notices.dismiss(Seen.of(unread[0]))) }
+    if is_dismissed { eli.dismiss(unread[0]) }
     meg.withdraw()
-    expect eli.client.send(Server.notices.mine()) == if is_dismissed { [] } else { unread }
+    expect eli.notices() == if is_dismissed { [] } else { unread }
   })
 }
 
@@ -90,12 +87,12 @@ test "a mechanic is told when the person they were accompanying withdraws" {
     wes.book(job("Brackets", :a, 4, 6))
     mia.client.send(wes.escorting())
     wes.withdraw()
-    expect told(mia) == ["You're no longer accompanying Wes, whose place was moved or withdrawn."]
-    expect told(wes).is_empty()
+    expect mia.news() == ["You're no longer accompanying Wes, whose place was moved or withdrawn."]
+    expect wes.news().is_empty()
 
     wes.book(job("Brackets", :a, 4, 6))
     mia.client.send(wes.escorting())
-    expect told(mia).is_empty()
+    expect mia.news().is_empty()
   })
 }
 
@@ -106,7 +103,7 @@ test "a mechanic is told when clearing a mark parts them from their guest" {
     foreman.send(wes.marking())
     mia.client.send(wes.escorting())
     foreman.send(Server.places.set_overhead(wes.place(), false))
-    expect told(mia) == [
+    expect mia.news() == [
       "You're no longer accompanying Wes, who needs a mechanic on all their floors now that their mark is cleared.",
     ]
   })
@@ -120,9 +117,9 @@ test "a foreman's own notice stays while they deal with other people's places" {
     mia.client.send(foreman.escorting())
     mia.withdraw()
     foreman.client.send(mia.booking(job("Doors", :b, 1, 1)))
-    expect told(foreman) == ["Back in pencil, because Mia withdrew."]
+    expect foreman.news() == ["Back in pencil, because Mia withdrew."]
     foreman.withdraw()
-    expect told(foreman).is_empty()
+    expect foreman.news().is_empty()
   })
 }
 
@@ -181,17 +178,16 @@ test "later news replaces only its own half days, and one press dismisses one no
     hire("Max", :mechanic).client.send(wes.escorting())
     mia.book(job("Rails", :a, 0, 9), march(5))
     mia.client.send(Server.runs.accompany(wes.places([march(2), march(4), march(5)])))
-    signed_up = copy wes.client.send(Server.notices.mine())[1]
+    signed_up = copy wes.notices()[1]
     mia.withdraw_all([march(2), march(4)])
-    expect wes.client.send(Server.notices.dismiss(Seen.of(signed_up))) fails e
-      and e.code == "changed_elsewhere"
+    expect wes.dismiss(signed_up) fails e and e.code == "changed_elsewhere"
     (monday, friday) = ("Confirmed, with Max accompanying.", "Confirmed, with Mia accompanying.")
-    expect told(wes) == [monday, "Back in pencil, because Mia withdrew.", friday]
+    expect wes.news() == [monday, "Back in pencil, because Mia withdrew.", friday]
 
     tab = wes.client.open_tab("/account")
     tab.click("Got it, Tue 2 Mar, AM; Thu 4 Mar, AM")
     expect tab.texts(css(".notice a")) == ["Monday morning, March 1", "Friday morning, March 5"]
-    expect told(wes) == [monday, friday]
+    expect wes.news() == [monday, friday]
   })
 }
 
@@ -219,12 +215,12 @@ test "a mechanic's leaving is one notice, which outlasts its first half day" {
     (wes, mia) = (welder_for(mornings), hire("Mia", :mechanic))
     mia.client.send(Server.runs.accompany(wes.places(mornings)))
     the_foreman().client.send(Server.people.set_left(mia.id, Seen.of(some(Trade.mechanic)), true))
-    shown = wes.client.send(Server.notices.mine())
+    shown = wes.notices()
     expect shown.map(it => it.shifts) == [mornings]
     wait(3h)
-    expect wes.client.send(Server.notices.mine()).map(it => it.shifts) == [mornings[1..]]
-    wes.client.send(Server.notices.dismiss(Seen.of(shown[0])))
-    expect told(wes).is_empty()
+    expect wes.notices().map(it => it.shifts) == [mornings[1..]]
+    wes.dismiss(shown[0])
+    expect wes.news().is_empty()
   })
 }
 
@@ -235,8 +231,8 @@ test "when the foreman withdraws a mechanic's place, her guest reads that she wi
     wes.book(job("Welding", :a, 2, 3))
     mia.client.send(wes.escorting())
     the_foreman().client.send(Server.places.withdraw(mia.place(), [wes.id]))
-    expect told(mia) == ["The foreman withdrew your “Rails” (Shaft A, floors 1–6)."]
-    expect told(wes) == ["Back in pencil, because Mia withdrew."]
+    expect mia.news() == ["The foreman withdrew your “Rails” (Shaft A, floors 1–6)."]
+    expect wes.news() == ["Back in pencil, because Mia withdrew."]
   })
 }
 
@@ -248,19 +244,19 @@ test "someone beneath two marked jobs is only told when the one that their notic
     mia.book(job("Hoisting", :a, 9, 9))
     max.book(job("Rigging", :a, 9, 9))
     for hand in [mia, max] { foreman.send(hand.marking()) }
-    eli.client.send(Server.notices.dismiss(Seen.of(eli.client.send(Server.notices.mine())[0])))
+    eli.dismiss(eli.notices()[0])
     match each(0..3) {
       0 => {
         mia.withdraw()
-        expect told(eli)
+        expect eli.news()
           == ["Your place can't be confirmed beneath Max's “Rigging” (Shaft A, floor 9)."]
         return
       }
       1 => max.withdraw()
-      else => foreman.send(Server.handovers.hand_over(mia.place(), meg.id))
+      else => foreman.send(mia.handing_to(meg))
     }
 
-    expect told(eli).is_empty()
+    expect eli.news().is_empty()
   })
 }
 
@@ -272,9 +268,9 @@ test "a mechanic's sign-up takes her own notice away, unless it's refused" {
     wes.book(job("Welding", :a, 2, 3))
     eli.book(job("Wiring", :b, 2, 3))
     expect mia.refusal(eli.escorting()).starts_with("Your own “Ropes”")
-    expect told(mia)
+    expect mia.news()
       == ["The foreman changed your place to “Ropes” (Shaft A, floors 1–6). Confirmed."]
     mia.client.send(wes.escorting())
-    expect told(mia).is_empty()
+    expect mia.news().is_empty()
   })
 }

@@ -2,16 +2,13 @@ import calls { Seen }
 import time { Date }
 import server/scenarios { anonymous, checkpoint, kill, start }
 import ../share/shifts { Shift, march }
-import ./account { mailed_code, signed_in }
+import ./escorts
 import ./main { play }
 import ./notices
 import ./reset
-import ./runs
-import ./sheet { Standing }
-import ./site_crew { Hand, job, the_foreman }
 import ./roster
-import ./site_setup { setting }
-import ./escorts
+import ./runs
+import ./site_crew { Hand, job, mailed_code, setting, signed_in, the_foreman }
 
 // The last build with SheetV1 saved these, after its foreman had loaded the sample on the afternoon
 // of January 8, 2027.

@@ -1,21 +1,9 @@
 import test_tabs { css }
-import server/scenarios { TestClient, anonymous, checkpoint }
-import ./account { joined, mailed_code, signed_in }
+import server/scenarios { anonymous, checkpoint }
+import ./account
 import ./main { play }
-import ./people
 import ./reset
-import ./site_crew { Hand, job, the_foreman }
-
-// Returns someone whom the foreman has invited, and their account's id.
-pub fn invited(name: Str, trade: Trade = :electrician) -> (TestClient, Text) {
-  (foreman, since) = (signed_in("foreman"), checkpoint())
-  foreman.send(Server.people.invite(name, "{name.lower_ascii()}@example.com", trade))
-  anonymous().send(Server.reset.set_password(mailed_code(name, since), "a-password"))
-  client = signed_in(name)
-  (copy client, id_of(client))
-}
-
-pub fn id_of(client: TestClient) -> Text { client.send(Server.account.me()).id }
+import ./site_crew { Hand, id_of, invited, job, joined, mailed_code, signed_in, the_foreman }
 
 test "the foreman invites someone, changes their trade, and takes them off the site"
     with scenarios, test_tabs {

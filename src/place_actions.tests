@@ -4,7 +4,7 @@ import server/scenarios { becomes_true, wait }
 import ../share/shifts { march }
 import ./main { play }
 import ./places
-import ./site_crew { Hand, hire, job, the_foreman }
+import ./site_crew { Hand, hire, job, look_at, the_foreman }
 
 with scenarios
 
@@ -14,13 +14,9 @@ fn pencilled_wes() -> Hand {
   wes
 }
 
-fn look_at_wes(viewer: Hand) -> BrowserTab {
-  tab = viewer.client.open_tab("/?day=2027-03-01&half=morning")
-  tab.click(css(".note .trade-welder"))
-  tab
+fn buttons(viewer: Hand) -> List<Text> {
+  look_at(viewer, "Brackets", march(1)).texts(css(".actions button"))
 }
-
-fn buttons(viewer: Hand) -> List<Text> { look_at_wes(viewer).texts(css(".actions button")) }
 
 test "each person is offered just what they may do, and nothing once it has ended" with test_tabs {
   set_time_limit(120s)
@@ -55,7 +51,7 @@ test "a welder watches a mechanic sign up, and then withdraw" with test_tabs {
 test "Escape leaves a withdrawal, and its panel stays open" with test_tabs {
   play(() => {
     wes = pencilled_wes()
-    tab = look_at_wes(wes)
+    tab = look_at(wes, "Brackets", march(1))
     tab.click("Withdraw")
     expect tab.is_visible("“Brackets” (Shaft A, floors 4–6), Monday morning, March 1.")
     tab.press("escape")
@@ -68,7 +64,7 @@ test "the foreman is told who is beneath, moves them, and marks the job" with te
   play(() => {
     (_, max) = (pencilled_wes(), hire("Max", :mechanic))
     max.book(job("Buffers", :a, 0, 0))
-    tab = look_at_wes(the_foreman())
+    tab = look_at(the_foreman(), "Brackets", march(1))
     tab.click("Mark overhead")
     expect tab.has_text(css("body"), "Max's “Buffers” (Shaft A, the pit) would be beneath")
     expect not tab.is_visible("Move up and mark")
@@ -91,7 +87,7 @@ fn offer_on_screen() -> (BrowserTab, Hand, Hand) {
   (wes, max) = (pencilled_wes(), hire("Max", :mechanic))
   max.book(job("Tag line", :a, 4, 8))
   hire("Meg", :mechanic).book(job("Doors", :a, 5, 6))
-  tab = look_at_wes(the_foreman())
+  tab = look_at(the_foreman(), "Brackets", march(1))
   tab.click("Mark overhead")
   (tab, wes, max)
 }
@@ -163,7 +159,7 @@ test "a mechanic stops accompanying someone, and keeps their own place" with tes
   play(() => {
     (wes, mia) = (pencilled_wes(), hire("Mia", :mechanic))
     mia.client.send(wes.escorting())
-    tab = look_at_wes(mia)
+    tab = look_at(mia, "Brackets", march(1))
     tab.click("Stop accompanying")
     expect tab.is_visible("Back in pencil, because Mia stopped accompanying.")
     expect mia.entries().size == 2
@@ -223,7 +219,7 @@ test "a withdrawal names a mechanic's guests, and a guest's own needs no warning
 test "a withdrawal is stopped once if the place changed after its panel opened" with test_tabs {
   play(() => {
     wes = pencilled_wes()
-    tab = look_at_wes(the_foreman())
+    tab = look_at(the_foreman(), "Brackets", march(1))
     wes.client.send(wes.moving(job("Brackets", :a, 4, 9)))
     wait(30s)
     tab.click("Withdraw")

@@ -1,11 +1,9 @@
 import tasks
 import server/scenarios { anonymous, kill, start, wait }
 import ../share/shifts { march }
-import ./account { joined }
 import ./main { play }
-import ./people { id_of }
 import ./roster
-import ./site_crew { hire, job, the_foreman }
+import ./site_crew { hire, id_of, job, joined, the_foreman }
 
 with scenarios
 

@@ -4,11 +4,10 @@ import test_tabs { BrowserTab, css }
 import server/scenarios { becomes_true, wait }
 import ../share/shifts { march }
 import ../share/trades { Trade }
-import ./account { joined }
 import ./main { play }
-import ./people { id_of }
+import ./people
 import ./sample
-import ./site_crew { hire, job, the_foreman }
+import ./site_crew { hire, id_of, job, joined, the_foreman }
 
 with scenarios
 

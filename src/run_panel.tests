@@ -1,19 +1,13 @@
 // What a place's panel shows of its run.
-import test_tabs { BrowserTab, css }
+import test_tabs { css }
 import server/scenarios { becomes_true, wait }
 import ../share/shifts { march, mornings }
 import ./main { play }
 import ./roster { sample_tab }
 import ./runs { welder_for }
-import ./site_crew { Hand, hire, job, the_foreman }
+import ./site_crew { hire, job, look_at, the_foreman }
 
 with scenarios
-
-pub fn look_at(viewer: Hand, name: Str, address: Str = "/") -> BrowserTab {
-  tab = viewer.client.open_tab(address)
-  tab.click(css(".note .person", showing: name))
-  tab
-}
 
 test "a panel lists its run's coming half days, even once its own has ended" with test_tabs {
   play(() => {
@@ -21,7 +15,7 @@ test "a panel lists its run's coming half days, even once its own has ended" wit
     wes.book(job("Brackets", :b, 1, 1), march(4))
     mia.client.send(Server.runs.accompany(wes.places([march(3)])))
     wait(3h)
-    tab = look_at(mia, "Wes", "/?day=2027-03-01&half=morning")
+    tab = look_at(mia, "Wes", march(1))
     expect tab.texts(css(".run-list a")) == ["Tue 2 Mar, AM", "Wed 3 Mar, AM"]
     expect tab.texts(css(".run-list small")) == [
       "Welding, Shaft A, floors 4–5",
@@ -29,7 +23,7 @@ test "a panel lists its run's coming half days, even once its own has ended" wit
       "Welding, Shaft A, floors 4–5",
       "Confirmed, with Mia accompanying.",
     ]
-    expect look_at(mia, "Wes", "/?day=2027-03-04&half=morning").count(css(".run")) == 0
+    expect look_at(mia, "Wes", march(4)).count(css(".run")) == 0
   })
 }
 
@@ -62,7 +56,6 @@ test "the sample's welder has a run, and nobody else does" with test_tabs {
     tab.click(css(".note .trade-welder"))
     expect tab.texts(css(".run-list a"))
       == ["Mon 1 Mar, AM", "Tue 2 Mar, PM", "Thu 4 Mar, AM", "Fri 5 Mar, PM"]
-    expect the_foreman().client.send(Server.roster.coming()).count(it => it.place.run is not none)
-      == 4
+    expect the_foreman().all_coming().count(it => it.place.run is not none) == 4
   })
 }

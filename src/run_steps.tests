@@ -1,14 +1,11 @@
 // Taking a step on a run through the page.
-import calls
 import test_tabs { BrowserTab, css }
-import server/scenarios { becomes_true, wait }
+import server/scenarios { wait }
 import ../share/shifts { march, mornings, the_week }
 import ./main { play }
 import ./marking_runs { hoisting_week }
-import ./run_panel { look_at }
-import ./runs { is_one_run, welder_for, welding }
-import ./site_crew { Hand, hire, job, the_foreman }
-import ./escorts
+import ./runs { welder_for, welding }
+import ./site_crew { Hand, hire, is_one_run, job, look_at, the_foreman }
 
 with scenarios
 
@@ -194,7 +191,7 @@ test "the warning follows the picks, and one that comes back doesn't stop the pr
     (mia, wes) = (hire("Mia", :mechanic), hire("Wes", :welder))
     mia.book_all(job("Rails", :a, 1, 6), mornings)
     wes.book(job("Welding", :a, 2, 3), march(2))
-    mia.client.send(Server.escorts.accompany(calls.Seen.of(wes.entry(march(2)).place)))
+    mia.client.send(wes.escorting(march(2)))
     tab = mia.client.open_tab("/")
     tab.click("Withdraw run…")
     (warnings, tuesday) = (css("dialog p.warning"), css(".choices b", text: "Tue 2 Mar, AM"))

@@ -4,8 +4,7 @@ import server/scenarios { kill, start, wait }
 import ../share/shifts { march, mornings, the_week }
 import ./main { play }
 import ./places
-import ./site_crew { Hand, hire, job, the_foreman }
-import ./notices
+import ./site_crew { Hand, hire, is_one_run, job, the_foreman }
 
 with scenarios
 
@@ -13,11 +12,6 @@ pub const welding = job("Welding", :a, 4, 5)
 
 // The run of each of their coming places.
 fn runs_of(hand: Hand) -> List<Int?> { hand.coming().map(entry => entry.place.run) }
-
-pub fn is_one_run(hand: Hand, half_days: [Shift]) -> Bool {
-  run = hand.entry(half_days[0]).place.run else return false
-  hand.coming().filter(it => it.place.run == run).map(it => it.place.shift) == half_days
-}
 
 test "places that are claimed together are a run, and no others" {
   play(() => {
@@ -36,14 +30,14 @@ test "a refused claim lists each half day with the job in the way, and saves not
   play(() => {
     (foreman, max, eli) = (the_foreman(), hire("Max", :mechanic), hire("Eli", :electrician))
     max.book(job("Hoisting", :a, 9, 9), march(2))
-    foreman.client.send(Server.places.set_overhead(Seen.of(max.entry(march(2)).place), true))
+    foreman.client.send(max.marking(march(2)))
     eli.book(job("Lights", :b, 1, 2), march(4, :afternoon))
     wiring = job("Wiring", :a, 2, 3)
     expect each(eli, foreman).refusals(Server.runs.book(the_week.reversed(), eli.id, wiring)) == [
       "Tue 2 Mar, AM: Those floors are closed by overhead work: Max's “Hoisting” (Shaft A, floor 9).",
       "Thu 4 Mar, PM: Eli already has “Lights” that half day, in Shaft B, floors 1–2.",
     ]
-    expect eli.client.send(Server.notices.mine()).is_empty()
+    expect eli.notices().is_empty()
 
     rest = the_week.filter(shift => shift != march(2) and shift != march(4, :afternoon))
     eli.book_all(wiring, rest)

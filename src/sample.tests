@@ -3,7 +3,7 @@ import test_tabs
 import server/scenarios
 import ../share/tower { Headcount, Shaft }
 import ./main { play }
-import ./site_crew { hire, job, the_foreman }
+import ./site_crew { hire, job, setting, the_foreman }
 import ./site_setup
 
 with scenarios
@@ -27,7 +27,7 @@ test "the foreman loads the sample, and clearing it leaves real people's places"
 test "a shaft that the foreman has shut stays shut after a look at the sample" {
   play(() => {
     (foreman, mia) = (the_foreman().client, hire("Mia", :mechanic))
-    _ = foreman.send(Server.site_setup.set_headcount(:d, Edit<Headcount>.of(3, 0)))
+    _ = foreman.send(setting(:d, 3, 0))
     _ = foreman.post_call(Server.sample.load())
     foreman.send(Server.sample.clear())
     expect mia.refusal(mia.booking(job("Rails", :d, 1, 2))) == "The foreman has shut Shaft D."

@@ -15,7 +15,6 @@ import ./notices { ShownNotice }
 import ./people
 import ./places { Place }
 import ./plain_model { Site, Step, Turn, crew_size, foreman, is_bystander, word_of_guests }
-import ./roster
 import ./site_crew { Hand, hire, job, the_foreman }
 import ./site_setup
 
@@ -149,7 +148,7 @@ pub fn refusal_of(crew: [Hand], site: Site, turn: Turn) -> Text? {
 }
 
 pub fn expect_same_roster(crew: [Hand], site: Site) {
-  var entries = crew[foreman].client.send(Server.roster.coming())
+  var entries = crew[foreman].all_coming()
   for ended in half_days[..site.first_open] { entries += crew[foreman].entries(ended) }
   expect entries.size == site.halves.sum(seats => seats.size)
   var run_numbers = Set<(Int?, Int?)>()  // the model's, and the server's
@@ -184,7 +183,7 @@ pub fn expect_notices(crew: [Hand], before: Site, after: Site, sender: Int) {
   for half, seats in after.halves {
     for who, seat in seats {
       if who == sender or before.halves[half].get(who)?.status == seat.status { continue }
-      told = crew[who].client.send(Server.notices.mine())
+      told = crew[who].notices()
       notice =
         told.first_where(it => it.shifts.has(half_days[half])) else panic("they have no notice")
       (words, guests) =
@@ -204,7 +203,7 @@ pub fn expect_notices(crew: [Hand], before: Site, after: Site, sender: Int) {
 // Someone who reads nothing but their latest notice still knows where they are, and how they stand.
 pub fn expect_notices_to_suffice(crew: [Hand], site: Site) {
   for who in 0..crew_size {
-    for notice in crew[who].client.send(Server.notices.mine()) {
+    for notice in crew[who].notices() {
       for shift in notice.shifts {
         half = half_days.find(shift) else panic("nothing happens in other half days")
         words = words_for(notice, shift)
@@ -216,7 +215,7 @@ pub fn expect_notices_to_suffice(crew: [Hand], site: Site) {
 }
 
 pub fn notices_of(crew: [Hand]) -> List<List<ShownNotice>> {
-  crew[..crew_size].map(hand => hand.client.send(Server.notices.mine()))
+  crew[..crew_size].map(hand => hand.notices())
 }
 
 // A step that changes nothing in someone's shaft leaves their notice for that half day word for
@@ -246,10 +245,10 @@ fn give_notices(told: Hand) -> List<ShownNotice> {
   told.client.send(Server.people.set_role(deputy.id, :foreman))
   for shift in half_days {
     deputy.client.send(told.booking(job("Work", :b, 0, 0), shift))
-    deputy.client.send(Server.places.withdraw(Seen.of(told.entry(shift).place)))
+    deputy.client.send(Server.places.withdraw(told.place(shift)))
   }
 
-  told.client.send(Server.notices.mine())
+  told.notices()
 }
 
 test "the server agrees with a plain model, step by step" with scenarios {
@@ -281,7 +280,7 @@ test "the server agrees with a plain model, step by step" with scenarios {
       expect_bystanders_left_alone(told, notices_of(crew), before, site)
 
       // The foreman has no place, so no turn is about them, whoever makes it.
-      expect crew[foreman].client.send(Server.notices.mine()) == unread[site.first_open..]
+      expect crew[foreman].notices() == unread[site.first_open..]
     }
   })
 }

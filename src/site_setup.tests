@@ -1,4 +1,4 @@
-import calls { ExportCall, Seen }
+import calls { Seen }
 import tasks
 import test_tabs { css }
 import server/scenarios { wait }
@@ -6,10 +6,9 @@ import ../share/shifts { march }
 import ../share/trades { Trade }
 import ./main { play }
 import ./people
-import ./places
 import ./roster
 import ./runs
-import ./site_crew { hire, job, the_foreman }
+import ./site_crew { hire, job, setting, the_foreman }
 
 with scenarios
 
@@ -30,10 +29,6 @@ test "a headcount can be lowered as far as what's booked, and no further" with t
     expect max.refusal(max.booking(job("Doors", :b, 1, 1), march(3)))
       == "Shaft B is full. It takes 1, and has Mia (“Rails”)."
   })
-}
-
-pub fn setting(shaft: Shaft, was: Headcount, now: Headcount) -> ExportCall<Headcount> {
-  Server.site_setup.set_headcount(shaft, Edit<Headcount>.of(was, now))
 }
 
 test "a lower headcount leaves the place that's kept for a mechanic" {
@@ -60,7 +55,7 @@ test "if a shaft is shut just as someone claims it, only one of the two is saved
     (foreman, mia) = (the_foreman(), hire("Mia", :mechanic))
     simulate(only: [], () => {
       replies = tasks.map_index(2, i => if i == 0 {
-        foreman.client.post_call(Server.site_setup.set_headcount(:d, Edit<Headcount>.of(3, 0)))
+        foreman.client.post_call(setting(:d, 3, 0))
       } else {
         mia.client.post_call(mia.booking(job("Rails", :d, 1, 2)))
       })
@@ -74,7 +69,7 @@ test "if a shaft is shut just as someone claims it, only one of the two is saved
 test "only the foreman can shut a shaft" {
   play(() => {
     mia = hire("Mia", :mechanic)
-    shutting = Server.site_setup.set_headcount(:d, Edit<Headcount>.of(3, 0))
+    shutting = setting(:d, 3, 0)
     expect mia.client.send(shutting) fails e and e.kind is :forbidden
     _ = the_foreman().client.send(shutting)
     expect mia.refusal(mia.booking(job("Rails", :d, 1, 2))) == "The foreman has shut Shaft D."
@@ -101,13 +96,13 @@ test "the clock can't reopen a half day that has more people than its headcount"
     (foreman, mia) = (the_foreman().client, hire("Mia", :mechanic))
     mia.book(job("Rails", :d, 2, 6))
     wait(3h)
-    _ = foreman.send(Server.site_setup.set_headcount(:d, Edit<Headcount>.of(3, 0)))
+    _ = foreman.send(setting(:d, 3, 0))
     going_back = Server.site_setup.set_time_zone(Edit<Text>.of("UTC", "America/Chicago"))
     expect foreman.send(going_back) fails e
       and e.message
         == "That clock would reopen Monday morning, March 1, when Shaft D had more people than it now takes. Raise its headcount first."
 
-    _ = foreman.send(Server.site_setup.set_headcount(:d, Edit<Headcount>.of(0, 1)))
+    _ = foreman.send(setting(:d, 0, 1))
     _ = foreman.send(going_back)
     expect foreman.send(Server.roster.half_day(march(1))).timing is :open
   })
@@ -157,7 +152,7 @@ test "a place can still be withdrawn when the clock puts it over four weeks ahea
     mia.book(job("Rails", :d, 2, 6), march(30))
     _ = foreman.send(Server.site_setup.set_time_zone(Edit<Text>.of("Asia/Tokyo", "UTC")))
     expect mia.entry(march(30)).may.change
-    mia.client.send(Server.places.withdraw(Seen.of(mia.entry(march(30)).place)))
+    mia.withdraw(march(30))
     expect mia.refusal(mia.booking(job("Rails", :d, 2, 6), march(30, :afternoon)))
       == "Places open four weeks ahead."
   })
