@@ -3,8 +3,9 @@ import test_tabs { css }
 import server/scenarios
 import ../share/shifts { march, mornings, the_week }
 import ./main { play }
-import ./runs { welder_for }
+import ./runs
 import ./site_crew { hire, job, the_foreman }
+import ./stock_rosters { welder_for }
 
 with scenarios
 

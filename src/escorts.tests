@@ -4,20 +4,14 @@ import ../share/trades { Trade }
 import ./main { play }
 import ./people
 import ./places
-import ./site_crew { Hand, hire, job, the_foreman }
+import ./site_crew { hire, job, the_foreman }
+import ./stock_rosters { booked_overhead, pencilled_wes, welding }
 
 with scenarios
 
-// Mia is a mechanic with no place yet, and Wes is pencilled in for Shaft A, floors 4 to 6.
-fn mia_and_wes() -> (Hand, Hand) {
-  wes = hire("Wes", :welder)
-  wes.book(job("Brackets", :a, 4, 6))
-  (hire("Mia", :mechanic), wes)
-}
-
 test "a mechanic who signs up gets a place beside the person, who is then confirmed" {
   play(() => {
-    (mia, wes) = mia_and_wes()
+    (wes, mia) = (pencilled_wes(), hire("Mia", :mechanic))
     mia.client.send(wes.escorting())
     expect wes.entry().is_confirmed
     expect mia.entry().place.job == job("Escort duty", :a, 4, 6)
@@ -26,7 +20,7 @@ test "a mechanic who signs up gets a place beside the person, who is then confir
 
 test "a mechanic on the same floors confirms nobody until they sign up" {
   play(() => {
-    (mia, wes) = mia_and_wes()
+    (wes, mia) = (pencilled_wes(), hire("Mia", :mechanic))
     mia.book(job("Rails", :a, 2, 8))
     expect not wes.entry().is_confirmed
     mia.client.send(wes.escorting())
@@ -36,7 +30,7 @@ test "a mechanic on the same floors confirms nobody until they sign up" {
 
 test "a mechanic's floors have to include all of the other person's" {
   play(() => {
-    (mia, wes) = mia_and_wes()
+    (wes, mia) = (pencilled_wes(), hire("Mia", :mechanic))
     mia.book(each(job("Rails", :a, 5, 8), job("Rails", :a, 2, 5), job("Rails", :b, 2, 8)))
     expect mia.refusal(wes.escorting()).starts_with("Your own “Rails” (Shaft")
   })
@@ -44,7 +38,7 @@ test "a mechanic's floors have to include all of the other person's" {
 
 test "only a mechanic can accompany someone, and only their own can stop" {
   play(() => {
-    (mia, wes) = mia_and_wes()
+    (wes, mia) = (pencilled_wes(), hire("Mia", :mechanic))
     for other in [copy wes, hire("Abe", :apprentice)] {
       expect other.refusal(wes.escorting()) == "Only an elevator mechanic can accompany someone."
     }
@@ -57,7 +51,8 @@ test "only a mechanic can accompany someone, and only their own can stop" {
 
 test "a mechanic accompanies two people at most" {
   play(() => {
-    ((mia, wes), abe, eli) = (mia_and_wes(), hire("Abe", :apprentice), hire("Eli", :electrician))
+    (wes, mia) = (pencilled_wes(), hire("Mia", :mechanic))
+    (abe, eli) = (hire("Abe", :apprentice), hire("Eli", :electrician))
     abe.book(job("Helping", :a, 4, 5))
     eli.book(job("Lights", :a, 6, 6))
     mia.client.send(wes.escorting())
@@ -69,7 +64,7 @@ test "a mechanic accompanies two people at most" {
 
 test "a mechanic needs a free place to sign up" {
   play(() => {
-    (mia, wes) = mia_and_wes()
+    (wes, mia) = (pencilled_wes(), hire("Mia", :mechanic))
     for name in ["Max", "Mo", "Meg"] { hire(name, :mechanic).book(job("Doors", :a, 9, 9)) }
     expect mia.refusal(wes.escorting()).starts_with("Shaft A is full.")
   })
@@ -77,7 +72,7 @@ test "a mechanic needs a free place to sign up" {
 
 test "of two mechanics who sign up at once, one is told about the other" {
   play(() => {
-    (mia, wes) = mia_and_wes()
+    (wes, mia) = (pencilled_wes(), hire("Mia", :mechanic))
     (mechanics, call) = ([mia, hire("Max", :mechanic)], wes.escorting())
     simulate(only: [], () => {
       replies = tasks.map_index(2, i => mechanics[i].client.post_call(call))
@@ -90,7 +85,7 @@ test "of two mechanics who sign up at once, one is told about the other" {
 
 test "when a mechanic withdraws or stops, the other person is back in pencil, and sees why" {
   play(() => {
-    (mia, wes) = mia_and_wes()
+    (wes, mia) = (pencilled_wes(), hire("Mia", :mechanic))
     mia.client.send(wes.escorting())
     mia.withdraw()
     expect not wes.entry().is_confirmed
@@ -105,26 +100,18 @@ test "when a mechanic withdraws or stops, the other person is back in pencil, an
 
 test "a pencilled place stays beneath new overhead work, but can't be confirmed there" {
   play(() => {
-    ((mia, wes), max) = (mia_and_wes(), hire("Max", :mechanic))
+    (wes, mia, max) = (pencilled_wes(), hire("Mia", :mechanic), hire("Max", :mechanic))
     max.book(job("Hoisting", :a, 0, 10))
     the_foreman().client.send(max.marking())
-    hoisting = "Max's “Hoisting” (Shaft A, pit to floor 10)"
-    expect wes.entry().work_above == hoisting
-    for mechanic in [mia, max] { expect mechanic.refusal(wes.escorting()).contains(hoisting) }
+    above = "Max's “Hoisting” (Shaft A, pit to floor 10)"
+    expect wes.entry().work_above == above
+    for mechanic in [mia, max] { expect mechanic.refusal(wes.escorting()).contains(above) }
   })
-}
-
-// Mia is a mechanic with no place yet, and Wes has overhead work in pencil on floors 4 and 5.
-fn mia_and_wes_overhead() -> (Hand, Hand) {
-  wes = hire("Wes", :welder)
-  wes.book(job("Welding", :a, 4, 5))
-  the_foreman().client.send(wes.marking())
-  (hire("Mia", :mechanic), wes)
 }
 
 test "a mechanic accompanies overhead work from its highest floor, and can stop and stay there" {
   play(() => {
-    (mia, wes) = mia_and_wes_overhead()
+    (wes, mia) = (booked_overhead("Wes", :welder, welding), hire("Mia", :mechanic))
     mia.client.send(wes.escorting())
     duty = job("Escort duty", :a, 5, 5)
     expect mia.entry().place.job == duty and wes.entry().is_confirmed
@@ -140,7 +127,7 @@ test "a mechanic accompanies overhead work from its highest floor, and can stop 
 
 test "a mechanic who has a place is told where it has to start to accompany overhead work" {
   play(() => {
-    (mia, wes) = mia_and_wes_overhead()
+    (wes, mia) = (booked_overhead("Wes", :welder, welding), hire("Mia", :mechanic))
     expect mia.refusal(mia.booking(job("Rails", :a, 4, 5))).contains("Wes's “Welding”")
     mia.book(job("Rails", :a, 6, 9))
     expect mia.refusal(wes.escorting())
@@ -153,7 +140,7 @@ test "a mechanic who has a place is told where it has to start to accompany over
 
 test "clearing a mark puts its holder in pencil unless their mechanic has all their floors" {
   play(() => {
-    (mia, wes) = mia_and_wes_overhead()
+    (wes, mia) = (booked_overhead("Wes", :welder, welding), hire("Mia", :mechanic))
     mia.client.send(wes.escorting())
     is_covered = each(false, true)
     if is_covered { wes.client.send(wes.moving(job("Welding", :a, 5, 5))) }
@@ -187,7 +174,7 @@ test "an apprentice helps with a mechanic's overhead job from its highest floor,
 
 test "moving keeps someone confirmed only while their mechanic's floors include theirs" {
   play(() => {
-    (mia, wes) = mia_and_wes()
+    (wes, mia) = (pencilled_wes(), hire("Mia", :mechanic))
     mia.client.send(wes.escorting())
     mia.client.send(mia.moving(job("Rails", :a, 3, 7)))
     wes.client.send(wes.moving(job("Brackets", :a, 3, 7)))
@@ -201,7 +188,7 @@ test "moving keeps someone confirmed only while their mechanic's floors include 
 
 test "nobody goes on relying on someone who has left, or is no longer a mechanic" {
   play(() => {
-    (mia, wes) = mia_and_wes()
+    (wes, mia) = (pencilled_wes(), hire("Mia", :mechanic))
     mia.client.send(wes.escorting())
     the_foreman().client.send(
       each(
@@ -215,7 +202,7 @@ test "nobody goes on relying on someone who has left, or is no longer a mechanic
 
 test "nobody is left relying on a mechanic who signs up just as they stop being one" {
   play(() => {
-    (foreman, (mia, wes)) = (the_foreman(), mia_and_wes())
+    (foreman, wes, mia) = (the_foreman(), pencilled_wes(), hire("Mia", :mechanic))
     demotion = Server.people.set_trade(mia.id, Seen.of(some(Trade.mechanic)), :apprentice)
     attempts = [(foreman, demotion), (mia, wes.escorting())]
     simulate(only: [], () => {
@@ -231,7 +218,7 @@ test "nobody is left relying on a mechanic who signs up just as they stop being 
 
 test "a new mechanic whose place is still in pencil is told what will let them accompany" {
   play(() => {
-    ((_, wes), abe) = (mia_and_wes(), hire("Abe", :apprentice))
+    (wes, abe) = (pencilled_wes(), hire("Abe", :apprentice))
     abe.book(job("Helping", :a, 4, 6))
     promotion = Server.people.set_trade(abe.id, Seen.of(some(Trade.apprentice)), :mechanic)
     the_foreman().client.send(promotion)

@@ -3,8 +3,9 @@ import test_tabs { css }
 import server/scenarios { kill, start, wait }
 import ../share/shifts { march, mornings }
 import ./main { play }
-import ./runs { welder_for, welding }
-import ./site_crew { Hand, hire, is_one_run, job, the_foreman }
+import ./runs
+import ./site_crew { hire, is_one_run, job, the_foreman }
+import ./stock_rosters { rails_and_doors, welder_for, welding }
 
 with scenarios
 
@@ -33,14 +34,6 @@ test "the half days leave the old holder's run, and are a run of the stand-in's"
     ]
     for hand in [wes, will] { expect hand.notices().last()?.shifts == mornings[2..] }
   })
-}
-
-// Mia has "Rails" for the five mornings, and Max has "Doors" on Tuesday.
-pub fn rails_and_doors() -> (Hand, Hand) {
-  (mia, max) = (hire("Mia", :mechanic), hire("Max", :mechanic))
-  mia.book_all(job("Rails", :a, 1, 6), mornings)
-  max.book(job("Doors", :b, 1, 1), march(2))
-  (mia, max)
 }
 
 test "a refusal lists the half day that the stand-in has taken, and the rest can go" {

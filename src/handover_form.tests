@@ -2,11 +2,10 @@
 import test_tabs { css }
 import server/scenarios { wait }
 import ../share/shifts { march, mornings }
-import ./handing_runs { rails_and_doors }
-import ./handovers { hoisting, marked_mia }
 import ./main { play }
-import ./runs { welder_for }
+import ./runs
 import ./site_crew { hire, is_one_run, job, joined, look_at, the_foreman }
+import ./stock_rosters { hoisting, marked_mia, rails_and_doors, welder_for }
 
 with scenarios
 

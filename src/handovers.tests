@@ -7,17 +7,9 @@ import ../share/trades { Trade }
 import ./main { play }
 import ./people
 import ./site_crew { Hand, hire, id_of, job, joined, setting, the_foreman }
+import ./stock_rosters { booked_overhead, hoisting, marked_mia, mia_accompanying_wes }
 
 with scenarios
-
-pub const hoisting = job("Hoisting", :a, 7, 9)
-
-pub fn marked_mia() -> Hand {
-  mia = hire("Mia", :mechanic)
-  mia.book(hoisting)
-  the_foreman().client.send(mia.marking())
-  mia
-}
 
 test "the job and its mark go to the stand-in, and the old holder keeps neither" {
   play(() => {
@@ -67,10 +59,8 @@ test "a pencilled place on closed floors can't be handed over" {
 }
 
 // He has withdrawn a marked job in Shaft B.
-pub fn max_with_kept_mark() -> Hand {
-  max = hire("Max", :mechanic)
-  max.book(job("Hoisting", :b, 9, 9))
-  the_foreman().client.send(max.marking())
+fn max_with_kept_mark() -> Hand {
+  max = booked_overhead("Max", :mechanic, job("Hoisting", :b, 9, 9))
   max.withdraw()
   max
 }
@@ -254,11 +244,8 @@ test "the guests are told who has their mechanic's place, and the stand-in is to
 
 test "only a mechanic is told of guests, and only of those that the old holder still had" {
   play(() => {
-    (foreman, mia) = (the_foreman().client, hire("Mia", :mechanic))
-    (wes, will) = (hire("Wes", :welder), hire("Will", :welder))
-    mia.book(job("Rails", :a, 1, 6))
-    wes.book(job("Welding", :a, 2, 3))
-    mia.client.send(wes.escorting())
+    (foreman, will) = (the_foreman().client, hire("Will", :welder))
+    (mia, wes) = mia_accompanying_wes()
     foreman.send(mia.handing_to(will))
     expect will.told() == [
       "The foreman handed Mia's “Rails” over to you. Pencilled in until a mechanic signs up. Your place: Shaft A, floors 1–6.",
@@ -276,10 +263,7 @@ test "only a mechanic is told of guests, and only of those that the old holder s
 
 test "a guest whose floors the stand-in's kept mark closes is told of both in one notice" {
   play(() => {
-    (max, mia, wes) = (max_with_kept_mark(), hire("Mia", :mechanic), hire("Wes", :welder))
-    mia.book(job("Rails", :a, 1, 6))
-    wes.book(job("Welding", :a, 2, 3))
-    mia.client.send(wes.escorting())
+    (max, (mia, wes)) = (max_with_kept_mark(), mia_accompanying_wes())
     the_foreman().client.send(mia.handing_to(max))
     expect max.entry().place.is_overhead
     expect wes.told() == [

@@ -3,21 +3,16 @@ import server/scenarios
 import ../share/shifts { march }
 import ./main { play }
 import ./places
-import ./site_crew { Hand, hire, job, the_foreman }
+import ./site_crew { hire, job, the_foreman }
+import ./stock_rosters { marked_mia }
 
 with scenarios
 
-// Returns Mia, who has overhead work in Shaft A on floors 8 to 10.
-fn mia_overhead() -> Hand {
-  mia = hire("Mia", :mechanic)
-  mia.book(job("Hoisting", :a, 8, 10))
-  the_foreman().client.send(mia.marking())
-  mia
-}
+const on_8_to_10 = job("Hoisting", :a, 8, 10)
 
 test "overhead work closes every floor below its highest, and the refusal names it" {
   play(() => {
-    (_, late) = (mia_overhead(), hire("Lee", each(:mechanic, :welder)))
+    (_, late) = (marked_mia(on_8_to_10), hire("Lee", each(:mechanic, :welder)))
     (lowest, highest) = each((0, 0), (9, 9), (9, 14))
     expect late.refusal(late.booking(job("Doors", :a, lowest, highest)))
       == "Those floors are closed by overhead work: Mia's “Hoisting” (Shaft A, floors 8–10)."
@@ -26,7 +21,7 @@ test "overhead work closes every floor below its highest, and the refusal names 
 
 test "it leaves open its highest floor and those above, other shafts, and other half days" {
   play(() => {
-    (_, max) = (mia_overhead(), hire("Max", :mechanic))
+    (_, max) = (marked_mia(on_8_to_10), hire("Max", :mechanic))
     max.book(job("Doors", :a, 0, 3), march(1, :afternoon))
     max.book(each(job("Doors", :a, 10, 14), job("Doors", :b, 0, 3)))
     expect max.entry().is_confirmed
@@ -37,7 +32,7 @@ test "a job can't be marked overhead above a confirmed place that came first" {
   play(() => {
     (max, mia) = (hire("Max", :mechanic), hire("Mia", :mechanic))
     max.book(job("Buffers", :a, 0, 0))
-    mia.book(job("Hoisting", :a, 8, 10))
+    mia.book(on_8_to_10)
     expect the_foreman().refusal(mia.marking())
       == "Max's “Buffers” (Shaft A, the pit) would be beneath overhead work: Mia's “Hoisting” (Shaft A, floors 8–10)."
   })
@@ -46,7 +41,7 @@ test "a job can't be marked overhead above a confirmed place that came first" {
 test "if a mark and a claim beneath it arrive together, just one is saved" {
   play(() => {
     (foreman, max, mia) = (the_foreman(), hire("Max", :mechanic), hire("Mia", :mechanic))
-    mia.book(job("Hoisting", :a, 8, 10))
+    mia.book(on_8_to_10)
     attempts = [(copy foreman, mia.marking()), (copy max, max.booking(job("Buffers", :a, 0, 0)))]
     simulate(only: [], () => {
       replies = tasks.map_index(2, i => attempts[i].0.client.post_call(attempts[i].1))
@@ -57,7 +52,7 @@ test "if a mark and a claim beneath it arrive together, just one is saved" {
 
 test "only the foreman sets or clears the mark, and clearing it opens the floors" {
   play(() => {
-    (mia, max) = (mia_overhead(), hire("Max", :mechanic))
+    (mia, max) = (marked_mia(on_8_to_10), hire("Max", :mechanic))
     clearing = Server.places.set_overhead(mia.place(), false)
     expect mia.client.send(clearing) fails e and e.kind is :forbidden
     the_foreman().client.send(clearing)
@@ -68,7 +63,7 @@ test "only the foreman sets or clears the mark, and clearing it opens the floors
 
 test "overhead work can't be moved above someone, nor someone beneath it" {
   play(() => {
-    (mia, max) = (mia_overhead(), hire("Max", :mechanic))
+    (mia, max) = (marked_mia(on_8_to_10), hire("Max", :mechanic))
     max.book(job("Doors", :a, 10, 11))
     expect mia.refusal(mia.moving(job("Hoisting", :a, 8, 11))).starts_with("Max's “Doors”")
     expect max.refusal(max.moving(job("Doors", :a, 9, 11))).contains("Mia's “Hoisting”")
@@ -77,7 +72,7 @@ test "overhead work can't be moved above someone, nor someone beneath it" {
 
 test "a mark follows its holder when they move, or withdraw and claim again" {
   play(() => {
-    (mia, max, lifting) = (mia_overhead(), hire("Max", :mechanic), job("Lifting", :b, 3, 4))
+    (mia, max, lifting) = (marked_mia(on_8_to_10), hire("Max", :mechanic), job("Lifting", :b, 3, 4))
     mia.client.send(mia.moving(lifting))
     expect mia.entry().place.is_overhead
     mia.withdraw()
@@ -89,10 +84,10 @@ test "a mark follows its holder when they move, or withdraw and claim again" {
 
 test "withdrawn overhead work can't come back above someone who has moved in meanwhile" {
   play(() => {
-    (mia, max) = (mia_overhead(), hire("Max", :mechanic))
+    (mia, max) = (marked_mia(on_8_to_10), hire("Max", :mechanic))
     mia.withdraw()
     max.book(job("Buffers", :a, 0, 0))
-    expect mia.refusal(mia.booking(job("Hoisting", :a, 8, 10)))
+    expect mia.refusal(mia.booking(on_8_to_10))
       == "Max's “Buffers” (Shaft A, the pit) would be beneath overhead work: Mia's “Hoisting” (Shaft A, floors 8–10)."
   })
 }

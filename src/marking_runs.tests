@@ -4,8 +4,9 @@ import server/scenarios { wait }
 import ../share/shifts { Shift, march, mornings, the_week }
 import ./main { play }
 import ./moving_up { Offer }
-import ./runs { welder_for, welding }
-import ./site_crew { Hand, hire, is_one_run, job, the_foreman }
+import ./runs
+import ./site_crew { Hand, is_one_run, job, moves_in, the_foreman }
+import ./stock_rosters { hoisting_week, marked_week, welder_for, welding }
 
 with scenarios
 
@@ -15,32 +16,6 @@ fn marking(holder: Hand, picked: [Shift], is_overhead: Bool = true) -> ExportCal
 
 fn offer_for(holder: Hand, picked: [Shift]) -> List<Offer>? {
   the_foreman().client.send(Server.runs.offer(holder.places(picked)))
-}
-
-fn listed(shown: [Offer]) -> List<Text> {
-  shown.flat_map(
-    part => part.moves.map(it => "{it.from.place.shift.short_text()}: {it.name}, {it.new_floors}")
-  )
-}
-
-// Wes's week is marked, and Mia has moved up to accompany him from floor 5.
-pub fn marked_week() -> (Hand, Hand) {
-  (foreman, wes, mia) = (the_foreman().client, welder_for(the_week), hire("Mia", :mechanic))
-  mia.client.send(Server.runs.accompany(wes.places(the_week)))
-  expect foreman.send(marking(wes, the_week)) fails e and e.code == "beneath"
-  shown = offer_for(wes, the_week) else panic("there's no offer")
-  expect listed(shown) == the_week.map(shift => "{shift.short_text()}: Mia, floor 5")
-  foreman.send(Server.runs.accept(shown))
-  (wes, mia)
-}
-
-// Mia is hoisting every morning, with Max beside her on Tuesday and Meg in the pit on Thursday.
-pub fn hoisting_week() -> (Hand, Hand, Hand) {
-  (mia, max, meg) = (hire("Mia", :mechanic), hire("Max", :mechanic), hire("Meg", :mechanic))
-  mia.book_all(job("Hoisting", :a, 7, 9), mornings)
-  max.book(job("Tag line", :a, 7, 11), march(2))
-  meg.book(job("Buffers", :a, 0, 1), march(4))
-  (mia, max, meg)
 }
 
 const all_but_thursday: List<Shift> = [march(1), march(2), march(3), march(5)]
@@ -75,7 +50,7 @@ test "a refused mark lists just what moving up wouldn't cure, and the rest get a
     expect offer_for(mia, mornings) is none
 
     shown = offer_for(mia, all_but_thursday) else panic("there's no offer")
-    expect listed(shown) == ["Tue 2 Mar, AM: Max, floors 9–11"]
+    expect moves_in(shown) == ["Tue 2 Mar, AM: Max, floors 9–11"]
     expect mia.client.send(Server.runs.accept(shown)) fails e and e.kind is :forbidden
     foreman.client.send(Server.runs.accept(shown))
     expect mia.marked() == all_but_thursday and max.entry(march(2)).place.job.lowest == 9

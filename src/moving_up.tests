@@ -1,18 +1,12 @@
 import tasks
 import server/scenarios { wait }
-import ../share/tower { Job }
 import ../share/trades { Trade }
 import ./escorts
 import ./main { play }
 import ./site_crew { Hand, hire, job, the_foreman }
+import ./stock_rosters { booked }
 
 with scenarios
-
-fn booked(name: Str, trade: Trade, work: Job) -> Hand {
-  hand = hire(name, trade)
-  hand.book(work)
-  hand
-}
 
 // Mia has "Hoisting" on floors 7 to 9, and Max has "Tag line" on 7 to 11.
 fn mia_and_max() -> (Hand, Hand) {

@@ -3,11 +3,11 @@ import server/scenarios { becomes_true, wait }
 import ../share/shifts { march, mornings, the_week }
 import ../share/trades { Trade }
 import ./main { play }
-import ./marking_runs { marked_week }
 import ./people
 import ./places
-import ./runs { welder_for }
+import ./runs
 import ./site_crew { Hand, hire, job, the_foreman }
+import ./stock_rosters { marked_week, mia_accompanying_wes, welder_for }
 
 with scenarios
 
@@ -226,10 +226,7 @@ test "a mechanic's leaving is one notice, which outlasts its first half day" {
 
 test "when the foreman withdraws a mechanic's place, her guest reads that she withdrew" {
   play(() => {
-    (mia, wes) = (hire("Mia", :mechanic), hire("Wes", :welder))
-    mia.book(job("Rails", :a, 1, 6))
-    wes.book(job("Welding", :a, 2, 3))
-    mia.client.send(wes.escorting())
+    (mia, wes) = mia_accompanying_wes()
     the_foreman().client.send(Server.places.withdraw(mia.place(), [wes.id]))
     expect mia.news() == ["The foreman withdrew your “Rails” (Shaft A, floors 1–6)."]
     expect wes.news() == ["Back in pencil, because Mia withdrew."]
@@ -245,18 +242,16 @@ test "someone beneath two marked jobs is only told when the one that their notic
     max.book(job("Rigging", :a, 9, 9))
     for hand in [mia, max] { foreman.send(hand.marking()) }
     eli.dismiss(eli.notices()[0])
-    match each(0..3) {
-      0 => {
-        mia.withdraw()
-        expect eli.news()
-          == ["Your place can't be confirmed beneath Max's “Rigging” (Shaft A, floor 9)."]
-        return
-      }
-      1 => max.withdraw()
-      else => foreman.send(mia.handing_to(meg))
-    }
-
-    expect eli.news().is_empty()
+    (sender, call, is_told) = each(
+      (mia.client, Server.places.withdraw(mia.place()), true),
+      (max.client, Server.places.withdraw(max.place()), false),
+      (foreman, mia.handing_to(meg), false),
+    )
+    sender.send(call)
+    closed: List<Text> = [
+      "Your place can't be confirmed beneath Max's “Rigging” (Shaft A, floor 9).",
+    ]
+    expect eli.news() == if is_told { closed } else { [] }
   })
 }
 

@@ -5,14 +5,9 @@ import ../share/shifts { march }
 import ./main { play }
 import ./places
 import ./site_crew { Hand, hire, job, look_at, the_foreman }
+import ./stock_rosters { booked, mia_accompanying_wes, pencilled_wes }
 
 with scenarios
-
-fn pencilled_wes() -> Hand {
-  wes = hire("Wes", :welder)
-  wes.book(job("Brackets", :a, 4, 6))
-  wes
-}
 
 fn buttons(viewer: Hand) -> List<Text> {
   look_at(viewer, "Brackets", march(1)).texts(css(".actions button"))
@@ -188,11 +183,8 @@ test "everyone sees a mark that outlasts its place, and only the foreman clears 
 
 test "a withdrawal names a mechanic's guests, and a guest's own needs no warning" with test_tabs {
   play(() => {
-    (mia, wes, eli) = (hire("Mia", :mechanic), hire("Wes", :welder), hire("Eli", :electrician))
-    mia.book(job("Rails", :a, 1, 6))
-    wes.book(job("Welding", :a, 2, 3))
-    eli.book(job("Wiring", :a, 4, 5))
-    for guest in [wes, eli] { mia.client.send(guest.escorting()) }
+    (mia, wes) = mia_accompanying_wes()
+    mia.client.send(booked("Eli", :electrician, job("Wiring", :a, 4, 5)).escorting())
     office = the_foreman().client.open_tab("/")
     office.click(css(".note .trade-mechanic"))
     office.click("Withdraw")

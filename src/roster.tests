@@ -1,21 +1,15 @@
 // These read back what the cutaway shows. The answers were worked out by hand from the sample.
 import calls
-import test_tabs { BrowserTab, css }
+import test_tabs { css }
 import server/scenarios { becomes_true, wait }
 import ../share/shifts { march }
 import ../share/trades { Trade }
 import ./main { play }
 import ./people
-import ./sample
 import ./site_crew { hire, id_of, job, joined, the_foreman }
+import ./stock_rosters { sample_tab }
 
 with scenarios
-
-pub fn sample_tab(address: Str = "/") -> BrowserTab {
-  foreman = the_foreman()
-  foreman.client.send(Server.sample.load())
-  foreman.client.open_tab(address)
-}
 
 test "the cutaway names everyone from the top down, with what's open and closed" with test_tabs {
   play(() => {

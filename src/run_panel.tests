@@ -3,9 +3,9 @@ import test_tabs { css }
 import server/scenarios { becomes_true, wait }
 import ../share/shifts { march, mornings }
 import ./main { play }
-import ./roster { sample_tab }
-import ./runs { welder_for }
+import ./runs
 import ./site_crew { hire, job, look_at, the_foreman }
+import ./stock_rosters { sample_tab, welder_for }
 
 with scenarios
 

@@ -3,9 +3,9 @@ import test_tabs { BrowserTab, css }
 import server/scenarios { wait }
 import ../share/shifts { march, mornings, the_week }
 import ./main { play }
-import ./marking_runs { hoisting_week }
-import ./runs { welder_for, welding }
+import ./runs
 import ./site_crew { Hand, hire, is_one_run, job, look_at, the_foreman }
+import ./stock_rosters { hoisting_week, welder_for, welding }
 
 with scenarios
 

@@ -5,10 +5,9 @@ import ../share/shifts { march, mornings, the_week }
 import ./main { play }
 import ./places
 import ./site_crew { Hand, hire, is_one_run, job, the_foreman }
+import ./stock_rosters { welder_for, welding }
 
 with scenarios
-
-pub const welding = job("Welding", :a, 4, 5)
 
 // The run of each of their coming places.
 fn runs_of(hand: Hand) -> List<Int?> { hand.coming().map(entry => entry.place.run) }
@@ -89,12 +88,6 @@ test "a run survives a crash, is claimed once, and isn't joined by the next" {
     wes.book_all(welding, [march(8), march(9)])
     expect is_one_run(wes, mornings) and is_one_run(wes, [march(8), march(9)])
   })
-}
-
-pub fn welder_for(picked: [Shift]) -> Hand {
-  wes = hire("Wes", :welder)
-  wes.book_all(welding, picked)
-  wes
 }
 
 fn confirmed_days(hand: Hand) -> List<Int> {

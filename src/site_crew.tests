@@ -12,6 +12,7 @@ import ../share/trades { Trade }
 import ./account
 import ./escorts
 import ./handovers
+import ./moving_up { Offer }
 import ./notices { ShownNotice }
 import ./people
 import ./places { Place }
@@ -197,6 +198,13 @@ pub fn Hand.marked(self) -> List<Shift> {
 pub fn is_one_run(hand: Hand, half_days: [Shift]) -> Bool {
   run = hand.entry(half_days[0]).place.run else return false
   hand.coming().filter(it => it.place.run == run).map(it => it.place.shift) == half_days
+}
+
+// Whom a run's offer would move up, when, and where to.
+pub fn moves_in(shown: [Offer]) -> List<Text> {
+  shown.flat_map(
+    part => part.moves.map(it => "{it.from.place.shift.short_text()}: {it.name}, {it.new_floors}")
+  )
 }
 
 pub fn Hand.notices(self) -> List<ShownNotice> { @client.send(Server.notices.mine()) }
