@@ -1,17 +1,18 @@
-// As in saving.tests, but most turns are over several half days. The server also has to agree with
-// the plain model on which half days a refusal lists, and on which places are in which run.
+// As in model_places.tests, but most turns are over several half days. The server also has to agree
+// with the plain model on which half days a refusal lists, and on which places are in which run.
 import random
 import server/scenarios { wait }
 import ../share/refusals
 import ./main { play }
-import ./notices { ShownNotice }
-import ./plain_model { Objection, RunTurn, Site, Turn, crew_size, foreman, is_disturbed }
-import ./runs
-import ./saving {
-  companions, expect_bystanders_left_alone, notices_of, expect_notices, expect_notices_to_suffice,
-  expect_same_roster, half_days, noon, refusal_of, spans, trade_for, words_for,
+import ./model_checks {
+  companions, expect_bystanders_left_alone, expect_notices, expect_notices_to_suffice,
+  expect_same_roster, half_days, hire_crew, is_one_of, noon, notices_of, refusal_of, spans,
+  words_for,
 }
-import ./site_crew { Hand, hire, job, the_foreman }
+import ./notices { ShownNotice }
+import ./plain_model { Objection, RunTurn, Site, Step, Turn, crew_size, foreman, is_disturbed }
+import ./runs
+import ./site_crew { Hand, job }
 
 const seed_count = 8
 const turn_count = 290
@@ -27,15 +28,14 @@ fn turns_for(seed: Int) -> List<RunTurn?> {
 
     (who, anyone, start) = (dice.below(crew_size), dice.below(crew_size), dice.below(3))
     (lowest, highest) = spans[dice.below(spans.size)]
-    going: plain_model.Step =
-      :go(job("Work", if dice.below(4) == 0 { :d } else { :a }, lowest, highest))
+    going: Step = :go(job("Work", if dice.below(4) == 0 { :d } else { :a }, lowest, highest))
     changer = [who, who, who, foreman, foreman, anyone][dice.below(6)]
     mechanic = [0, 0, 1, anyone][dice.below(4)]
     var halves =
       List.filled_by(3, i => (start + i) % 3).filter(half => half == start or dice.below(4) > 0)
     held = copy site.halves[start].get(who)
     turn = if held is some(seat) {
-      (sender, step): (Int, plain_model.Step) = match dice.below(13) {
+      (sender, step): (Int, Step) = match dice.below(13) {
         0..=2 => (changer, :leave)
         3 => (changer, going)
         4 | 5 => (foreman, :flip_mark)
@@ -96,10 +96,6 @@ fn send(crew: [Hand], site: Site, turn: RunTurn) {
   })
 }
 
-fn is_one_of(objections: [Objection], message: Str) -> Bool {
-  objections.any(phrases => phrases.all(it => message.contains(it)))
-}
-
 fn expect_outcome(crew: [Hand], site: Site, turn: RunTurn, refused: Map<Int, List<Objection>>) {
   RunTurn { sender, who, halves, step, is_claim } = turn
   if not is_claim and site.halves[halves[0]].get(who)?.run is none {
@@ -131,8 +127,8 @@ fn expect_outcome(crew: [Hand], site: Site, turn: RunTurn, refused: Map<Int, Lis
   expect refused.is_empty()
 }
 
-// All that's new to someone is in one notice, about picked half
-// days alone, and they still have every other half day's.
+// All that's new to someone is in one notice, about picked half days alone, and they still have
+// every other half day's.
 fn expect_one_notice_each(was: [List<ShownNotice>], now: [List<ShownNotice>], turn: RunTurn) {
   picked = turn.halves.map(half => half_days[half])
   for who in 0..crew_size {
@@ -181,8 +177,7 @@ test "steps over several half days agree with the plain model" with scenarios {
   turns = turns_for(each(0..seed_count))
   play(() => {
     var site = Site {}
-    var crew = List.filled_by(crew_size, who => hire("p{who}", trade_for(site.is_mechanic[who])))
-    crew.push(the_foreman())
+    crew = hire_crew(site)
     for next in turns {
       turn = next else {
         wait(3h)
