@@ -43,8 +43,10 @@ fn set_up_users(name: Str) -> Customer {
   use_the_roster(user, guest)
   use_a_run(user, guest)
 
-  // This sends them a notice.
-  foreman.send(user.booking(job("{name}'s doors", :a, 1, 1), march(2)))
+  // This sends them a notice. It has to be later than the guest's run, since the test copies a
+  // place from the top of the roster, which both users share. If that were one user's own,
+  // withdrawing it would work for them and not for the other, and the route would go untested.
+  foreman.send(user.booking(job("{name}'s doors", :a, 1, 1), march(9)))
   use_the_foremans_steps(foreman, guest, hire("stand-in-{name}", :welder))
   leaving = Server.people.set_left(leaver_id, Seen.of(some(Trade.electrician)), true)
   Customer {
