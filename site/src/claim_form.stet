@@ -3,7 +3,7 @@ import calls
 import router
 import widgets/toasts
 import ../../share/shifts { Shift }
-import ../../share/tower { JobTitle }
+import ../../share/tower { Job, JobTitle }
 import ../../src/places
 import ../../src/roster { Roster }
 import ../../src/runs
@@ -15,21 +15,36 @@ import ./layout { Field }
 import ./refusal_list { RefusalList, last_refusal }
 import ./week_strip
 
-// Once someone is picking half days, the form is a claim, whatever is in the one that's shown.
 data Entered { title: Text? = none, is_picking: Bool = false, picked: Set<Shift> = Set() }
+
+// What the form will do. That can change while it's open, so there's one form for all three, which
+// keeps its focus and its messages.
+type Purpose = claim_one | claim_several(picked: List<Shift>) | change(held: Job)
+
+// Once someone is picking half days, the form is a claim, whatever is in the one that's shown.
+fn Purpose.of(entered: Entered, shown: Roster, person_id: Str) -> Purpose {
+  if entered.is_picking { return :claim_several(entered.picked.keys()) }
+  if entries.find(shown, person_id) is some(entry) { :change(entry.place.job) } else { :claim_one }
+}
+
+table heading(purpose: Purpose) -> Str {
+  :claim_one or :claim_several(_) => "Claim a place"
+  :change(_) => "Change a place"
+}
+
+table button_text(purpose: Purpose) -> Text {
+  :claim_one => "Claim it"
+  :claim_several(picked) => "Claim {picked.size.with_noun("half day", "half days")}"
+  :change(_) => "Save the change"
+}
 
 pub view ClaimPanel(shown: Roster, span: Span, person_id: Text, edit focus: Focus) {
   // The form starts over for each person, so this keeps what's been entered.
   var entered = Entered {}
+  live purpose = Purpose.of(@entered, shown, person_id)
 
   <div class="stack">
-    <h2>
-      if @entered.is_picking or entries.find(shown, person_id) is none {
-        "Claim a place"
-      } else {
-        "Change a place"
-      }
-    </h2>
+    <h2>{heading(@purpose)}</h2>
     if shown.bookable.size > 1 {
       <label>
         "For"
@@ -40,6 +55,7 @@ pub view ClaimPanel(shown: Roster, span: Span, person_id: Text, edit focus: Focu
     }
     <ClaimForm
       key={person_id}
+      purpose={@purpose}
       shown={shown}
       span={span}
       person_id={person_id}
@@ -50,25 +66,20 @@ pub view ClaimPanel(shown: Roster, span: Span, person_id: Text, edit focus: Focu
 }
 
 view ClaimForm(
+  purpose: Purpose,
   shown: Roster,
   span: Span,
   person_id: Text,
   edit entered: Entered,
   edit focus: Focus,
 ) {
-  live held = if @entered.is_picking { none } else { entries.find(shown, person_id)?.place.job }
+  live held = if purpose is :change(job) { some(job) } else { none }
+  live half_days: List<Shift> = if purpose is :claim_several(picked) { picked } else { [shown.shift] }
   live decision = calls.deciding_on(@held)
-
-  // The decision only guards a change, so this keeps one from turning into a claim unnoticed.
-  var is_meant_as_change = @held is not none
   live refusal = last_refusal()
 
-  // Until the other half days' marks have come, the roster already has this one's.
-  live has_mark_here = shown.kept_marks.any(person => person.id == person_id)
-  live kept_marks = Server.roster.kept_marks(person_id)
-  live to_be_marked = (@kept_marks else if @has_mark_here { [shown.shift] } else { [] }).filter(
-    shift => if @entered.is_picking { @entered.picked.has(shift) } else { shift == shown.shift }
-  )
+  // The decision only guards a change, so this keeps one from turning into a claim unnoticed.
+  var began_as_change = purpose is :change(_)
 
   fn begin_picking() {
     @entered.is_picking = true
@@ -79,22 +90,23 @@ view ClaimForm(
   }
 
   fn submit(title: JobTitle) {
-    if @entered.is_picking {
-      picked = @entered.picked.keys()
-      @refusal.forget()
-      await Server.runs.book(picked, person_id, span.job(title)) catch error {
-        @refusal.show(error)
-        return
+    job = span.job(title)
+    match purpose {
+      :claim_one if @began_as_change => {
+        @began_as_change = false
+        fail calls.invalid("That place has been withdrawn. Press again to claim a new one.")
       }
+      :claim_one => await Server.places.book(shown.shift, person_id, job)
+      :claim_several(picked) => {
+        @refusal.forget()
+        await Server.runs.book(picked, person_id, job) catch error {
+          @refusal.show(error)
+          return
+        }
 
-      toasts.show("Claimed {picked.size.with_noun("half day", "half days")}.")
-    } else if @held is not none {
-      await Server.places.change(shown.shift, person_id, @decision.seen, span.job(title))
-    } else if @is_meant_as_change {
-      @is_meant_as_change = false
-      fail calls.invalid("That place has been withdrawn. Press again to claim a new one.")
-    } else {
-      await Server.places.book(shown.shift, person_id, span.job(title))
+        toasts.show("Claimed {picked.size.with_noun("half day", "half days")}.")
+      }
+      :change(_) => await Server.places.change(shown.shift, person_id, @decision.seen, job)
     }
 
     @focus = :place(person_id)
@@ -112,40 +124,46 @@ view ClaimForm(
       required
       autofocus
     />
-    if @entered.is_picking {
-      <HalfDayPicker first_day={shown.shift.day} picked={edit @entered.picked}/>
-      <RefusalList
-        refusal={@refusal}
-        picked={@entered.picked}
-        on.unpick={@entered.picked.swap_remove(value)}
-      />
-    } else if @held is none {
-      <button type="button" on.click={begin_picking()}>"Pick more half days"</button>
-    }
-    if @held is some(job) {
-      <p class="muted">"This replaces {job.place_text()}."</p>
-    } else if not shown.is_mechanic and person_id == shown.my_id {
-      <p class="muted">"You'll be pencilled in until a mechanic signs up to accompany you."</p>
-    }
-    <MarkPromise half_days={@to_be_marked}/>
-    <button class="primary" disabled={@entered.is_picking and @entered.picked.is_empty()}>
-      if @entered.is_picking {
-        "Claim {@entered.picked.size.with_noun("half day", "half days")}"
-      } else if @held is none {
-        "Claim it"
-      } else {
-        "Save the change"
+    match purpose {
+      :claim_one => {
+        <button type="button" on.click={begin_picking()}>"Pick more half days"</button>
+        <PencilNote shown={shown} person_id={person_id}/>
       }
-    </button>
+      :claim_several(_) => {
+        <HalfDayPicker first_day={shown.shift.day} picked={edit @entered.picked}/>
+        <RefusalList
+          refusal={@refusal}
+          picked={@entered.picked}
+          on.unpick={@entered.picked.swap_remove(value)}
+        />
+        <PencilNote shown={shown} person_id={person_id}/>
+      }
+      :change(job) => <p class="muted">"This replaces {job.place_text()}."</p>
+    }
+    <MarkPromise shown={shown} person_id={person_id} half_days={@half_days}/>
+    <button class="primary" disabled={@half_days.is_empty()}>{button_text(purpose)}</button>
   </form>
 }
 
-view MarkPromise(half_days: List<Shift>) {
-  live those = if half_days.size == 1 { "that half day" } else { "those half days" }
+view PencilNote(shown: Roster, person_id: Text) {
+  if not shown.is_mechanic and person_id == shown.my_id {
+    <p class="muted">"You'll be pencilled in until a mechanic signs up to accompany you."</p>
+  }
+}
 
-  if not half_days.is_empty() {
+// Names those of the half days in which this person has kept a mark.
+view MarkPromise(shown: Roster, person_id: Text, half_days: List<Shift>) {
+  // Until the other half days' marks have come, the roster already has this one's.
+  live has_mark_here = shown.kept_marks.any(person => person.id == person_id)
+  live kept_marks = Server.roster.kept_marks(person_id)
+  live marked = (@kept_marks else if @has_mark_here { [shown.shift] } else { [] }).filter(
+    shift => half_days.has(shift)
+  )
+  live those = if @marked.size == 1 { "that half day" } else { "those half days" }
+
+  if not @marked.is_empty() {
     <p class="warning">
-      "This takes the place of overhead work on {shifts.list_text(half_days)}. It'll be marked too, for {@those} alone, unless the foreman clears that."
+      "This takes the place of overhead work on {shifts.list_text(@marked)}. It'll be marked too, for {@those} alone, unless the foreman clears that."
     </p>
   }
 }
