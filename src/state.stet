@@ -103,60 +103,49 @@ pub State is saved_state.Stored {
   // saved. Each `proved require` also shows that no mutation can break its rule.
   fn rules(before: State, after: State, edit tx: Tx) {
     State { crew, sheets, notices: _, headcounts, time_zone, step_number: _ } = after
-    is_foreman = roles.is_foreman(tx.role)
+    (is_foreman, actor_id) = (roles.is_foreman(tx.role), tx.user_id)
+    same_clock = time_zone == before.time_zone
+    same_setup = same_clock and headcounts == before.headcounts
 
-    only_own_name = crew.all_changes(before.crew, (id, was, now) => {
-      id == tx.user_id and now?.trade == was?.trade and now?.has_left == (was?.has_left else false)
+    // ## Who may do what
+
+    own_name = crew.all_changes(before.crew, (id, was, now) => {
+      id == actor_id and now?.trade == was?.trade and now?.has_left == (was?.has_left else false)
     })
 
-    kept_trades = tx.keeps_rule("only the foreman gives out trades", is_foreman or only_own_name)
+    kept_trades = tx.keeps_rule("only the foreman gives out trades", is_foreman or own_name)
     proved require kept_trades
 
-    same_setup = headcounts == before.headcounts and time_zone == before.time_zone
     kept_setup =
       tx.keeps_rule("only the foreman sets headcounts and the clock", is_foreman or same_setup)
     proved require kept_setup
 
-    only_own_booking = sheets.all_changes(before.sheets, (_, was, now) => {
-      safety.leaves_others_alone(was else Sheet {}, now else Sheet {}, tx.user_id)
-    })
-
-    kept_bookings = tx.keeps_rule(
-      "only the foreman can change someone else's booking",
-      is_foreman or only_own_booking,
-    )
+    own_booking =
+      each_sheet(before, after, (_, was, now) => safety.leaves_others_alone(was, now, actor_id))
+    kept_bookings =
+      tx.keeps_rule("only the foreman can change someone else's booking", is_foreman or own_booking)
     proved require kept_bookings
 
     // The foreman is let off, since the sample comes with its escorts.
-    only_willing = sheets.all_changes(before.sheets, (_, was, now) => {
-      safety.has_willing_escorts(was else Sheet {}, now else Sheet {}, tx.user_id)
-    })
-
-    kept_sign_ups = tx.keeps_rule(
-      "a mechanic only accompanies those they signed up for",
-      is_foreman or only_willing,
-    )
+    willing =
+      each_sheet(before, after, (_, was, now) => safety.has_willing_escorts(was, now, actor_id))
+    kept_sign_ups =
+      tx.keeps_rule("a mechanic only accompanies those they signed up for", is_foreman or willing)
     proved require kept_sign_ups
 
-    same_marks = sheets.all_changes(before.sheets, (_, was, now) => {
-      safety.leaves_marks_alone(was else Sheet {}, now else Sheet {})
-    })
-
+    same_marks = each_sheet(before, after, (_, was, now) => safety.leaves_marks_alone(was, now))
     kept_marks = tx.keeps_rule("only the foreman marks overhead work", is_foreman or same_marks)
     proved require kept_marks
 
-    only_mechanics = sheets.all_changes(before.sheets, (_, was, now) => {
-      safety.confirms_only_mechanics(after, was else Sheet {}, now else Sheet {})
-    })
+    // ## Who may hold a place
 
-    kept_mechanics = tx.keeps_rule("only a mechanic is confirmed alone", only_mechanics)
+    mechanics =
+      each_sheet(before, after, (_, was, now) => safety.confirms_only_mechanics(after, was, now))
+    kept_mechanics = tx.keeps_rule("only a mechanic is confirmed alone", mechanics)
     proved require kept_mechanics
 
-    only_on_site = sheets.all_changes(before.sheets, (_, was, now) => {
-      safety.adds_only_crew(after, was else Sheet {}, now else Sheet {})
-    })
-
-    kept_gate = tx.keeps_rule("only someone on site is given a place", only_on_site)
+    on_site = each_sheet(before, after, (_, was, now) => safety.adds_only_crew(after, was, now))
+    kept_gate = tx.keeps_rule("only someone on site is given a place", on_site)
     proved require kept_gate
 
     // Most changes leave the crew and the clock alone, and so needn't read every coming sheet.
@@ -164,65 +153,48 @@ pub State is saved_state.Stored {
       was is none or (now?.trade == was?.trade and now?.has_left == was?.has_left)
     })
 
-    kept_holders = tx.keeps_rule(
-      "nobody keeps a coming place that they may no longer hold",
-      (same_trades and time_zone == before.time_zone)
-        or safety.leaves_holders_fit(before, after, tx.now),
-    )
+    fit = (same_trades and same_clock) or safety.leaves_holders_fit(before, after, tx.now)
+    kept_holders = tx.keeps_rule("nobody keeps a coming place that they may no longer hold", fit)
     proved require kept_holders
 
-    // `invariants` keeps every saved sheet's escorts present, but a proof starts from any rows.
-    back_in_pencil = sheets.all_changes(before.sheets, (_, was, now) => {
-      safety.pencils_in_guests(after, was else Sheet {}, now else Sheet {})
-        or not safety.has_escorts_present(was else Sheet {})
-    })
+    // ## Guests who lose their mechanic
+    // A mechanic's place goes when it's withdrawn, and when it's handed over.
 
+    in_pencil =
+      each_escorted_sheet(before, after, (_, was, now) => safety.pencils_in_guests(after, was, now))
     kept_guests =
-      tx.keeps_rule("when a mechanic withdraws, their guests go back to pencil", back_in_pencil)
+      tx.keeps_rule("when a mechanic's place goes, their guests go back to pencil", in_pencil)
     proved require kept_guests
 
-    true_reasons = sheets.all_changes(before.sheets, (_, was, now) => {
-      safety.gives_true_reasons(was else Sheet {}, now else Sheet {})
-        or not safety.has_escorts_present(was else Sheet {})
-    })
-
-    kept_reasons =
-      tx.keeps_rule("a place that goes back to pencil has the true reason", true_reasons)
+    is_true =
+      each_escorted_sheet(before, after, (_, was, now) => safety.gives_true_reasons(was, now))
+    kept_reasons = tx.keeps_rule("a place that goes back to pencil has the true reason", is_true)
     proved require kept_reasons
 
-    guests_told = sheets.all_changes(before.sheets, (number, was, now) => {
-      safety.tells_guests(
-        after,
-        number,
-        was else Sheet {},
-        now else Sheet {},
-        tx.user_id,
-        tx.now,
-        before.step_number,
-      ) or not safety.has_escorts_present(was else Sheet {})
+    told = each_escorted_sheet(before, after, (number, was, now) => {
+      safety.tells_guests(after, number, was, now, actor_id, tx.now, before.step_number)
     })
 
-    kept_notices = tx.keeps_rule("when a mechanic withdraws, their guests are told", guests_told)
+    kept_notices = tx.keeps_rule("when a mechanic's place goes, their guests are told", told)
     proved require kept_notices
 
-    within_headcount = sheets.all_changes(before.sheets, (_, was, now) => {
-      safety.overfills_no_shaft(after, was else Sheet {}, now else Sheet {})
-    })
+    // ## Room in a shaft
 
-    kept_headcounts = tx.keeps_rule("a shaft takes nobody beyond its headcount", within_headcount)
+    within = each_sheet(before, after, (_, was, now) => safety.overfills_no_shaft(after, was, now))
+    kept_headcounts = tx.keeps_rule("a shaft takes nobody beyond its headcount", within)
     proved require kept_headcounts
 
-    has_mechanics_place = sheets.all_changes(before.sheets, (_, was, now) => {
-      safety.strands_no_shaft(after, was else Sheet {}, now else Sheet {})
-    })
+    // This one is checked and tested, but not proved. `saving.save` tests the headcount of every
+    // sheet, but only a step that brings someone into a shaft tests for this place. That no other
+    // step can take it depends on how each changes a shaft's count, which their claims don't say.
+    has_place = each_sheet(before, after, (_, was, now) => safety.strands_no_shaft(after, was, now))
+    tx.guard_rule("a shaft's last place is kept for a mechanic", has_place)
 
-    tx.guard_rule("a shaft's last place is kept for a mechanic", has_mechanics_place)
-
-    kept_room = tx.keeps_rule(
-      "no headcount falls below what a coming half day needs",
-      same_setup or safety.leaves_room(before, after, tx.now),
-    )
+    has_room = same_setup or safety.leaves_room(before, after, tx.now)
+    kept_room = tx.keeps_rule("no headcount falls below what a coming half day needs", has_room)
     proved require kept_room
+
+    // ## The past
 
     none_ended = sheets.all_changes(before.sheets, (number, _, _) => {
       number >= before.current_shift(tx.now).number()
@@ -234,30 +206,37 @@ pub State is saved_state.Stored {
 
   // These are proved too, and a release tests them on the rows that it starts with.
   fn invariants(before: State, after: State, edit checks: saved_state.Checks) {
-    nobody_beneath = after.sheets.all_changes(before.sheets, (_, _, now) => {
-      safety.has_nobody_beneath(now else Sheet {})
-    })
-
+    nobody_beneath = each_sheet(before, after, (_, _, now) => safety.has_nobody_beneath(now))
     kept_clear = checks.keeps_rule("nobody is confirmed beneath overhead work", nobody_beneath)
     proved require kept_clear
 
-    // A proof starts from any stored rows at all, so these say that a sound sheet stays sound. A
-    // new sheet starts empty, as does every sheet when a release tests them.
-    escorts_present = after.sheets.all_changes(before.sheets, (_, was, now) => {
-      safety.has_escorts_present(now else Sheet {})
-        or not safety.has_escorts_present(was else Sheet {})
-    })
-
+    escorts_present =
+      each_escorted_sheet(before, after, (_, _, now) => safety.has_escorts_present(now))
     kept_escorts =
       checks.keeps_rule("whoever is accompanied has their mechanic with them", escorts_present)
     proved require kept_escorts
 
-    within_limit = after.sheets.all_changes(before.sheets, (_, was, now) => {
-      safety.has_escorts_within_limit(now else Sheet {})
-        or not safety.has_sound_escorts(was else Sheet {})
+    within_limit = each_escorted_sheet(before, after, (_, was, now) => {
+      safety.has_escorts_within_limit(now) or not safety.has_escorts_within_limit(was)
     })
 
     kept_limit = checks.keeps_rule("a mechanic accompanies two people at most", within_limit)
     proved require kept_limit
   }
+}
+
+// Whether the rule holds of each changed sheet. It's given the number, and the old and new sheets.
+fn each_sheet(before: State, after: State, rule: fn(Int, Sheet, Sheet) -> Bool) -> Bool {
+  after.sheets.all_changes(before.sheets, (number, was, now) => {
+    rule(number, was else Sheet {}, now else Sheet {})
+  })
+}
+
+// The same, but this lets off a sheet on which some guest was already without their mechanic. No
+// such sheet is ever saved, since each starts empty, as it also does when a release tests them. The
+// let-off is only for the proofs, which start from any stored rows at all.
+fn each_escorted_sheet(before: State, after: State, rule: fn(Int, Sheet, Sheet) -> Bool) -> Bool {
+  each_sheet(before, after, (number, was, now) => {
+    rule(number, was, now) or not safety.has_escorts_present(was)
+  })
 }

@@ -250,8 +250,8 @@ test "a mechanic is with overhead work if they have its highest floor, until the
   expect broken_from(before, "foreman", db => force(edit db, "eli", :accompanied("mia"))) == rule
 }
 
-test "when a mechanic withdraws, their guest keeps the same place, in pencil" {
-  rule = "when a mechanic withdraws, their guests go back to pencil"
+test "when a mechanic's place goes, their guest keeps the same place, in pencil" {
+  rule = "when a mechanic's place goes, their guests go back to pencil"
   before = escorted_state()
   expect broken_from(before, "foreman", db => force_out(edit db, "mia")) == rule
   expect broken_from(before, "foreman", db => db.sheets.remove(0)) == rule
@@ -304,7 +304,7 @@ test "the guest gets a new notice for that half day, which they can read and nam
     db.notices.put((key.0, key.1), wrong)
   })
 
-  expect broken == "when a mechanic withdraws, their guests are told"
+  expect broken == "when a mechanic's place goes, their guests are told"
 }
 
 test "after a handover, that notice names the stand-in too" {
@@ -316,7 +316,7 @@ test "after a handover, that notice names the stand-in too" {
     )
   })
 
-  expect broken == "when a mechanic withdraws, their guests are told"
+  expect broken == "when a mechanic's place goes, their guests are told"
 }
 
 fn reason_for(how: Parting, mechanic_id: Str) -> PencilReason {
@@ -342,7 +342,7 @@ test "only the true reason for the pencil is saved" {
   if reason == reason_for(how, "mia") {
     expect broken is none
   } else if how is :withdraws | :hands_over {
-    expect broken == "when a mechanic withdraws, their guests go back to pencil"
+    expect broken == "when a mechanic's place goes, their guests go back to pencil"
   } else {
     expect broken == "a place that goes back to pencil has the true reason"
   }
