@@ -115,9 +115,9 @@ fn check_floors_open(db: State, proposed: Sheet, person_id: Str) {
   }
 }
 
-// Otherwise a shaft could fill with people in pencil, and none of them could ever be confirmed.
+// A shaft that's overfull is left for `saving.save` to refuse.
 fn check_room_for_mechanic(db: State, proposed: Sheet, shaft: Shaft) {
-  if proposed.count_in(shaft) == db.headcount(shaft) and not proposed.has_mechanic_in(shaft) {
+  if proposed.room_in(shaft, db.headcount(shaft)) is :kept_place_taken {
     fail calls.invalid("The last place in {shaft.label} is kept for a mechanic, since it has none.")
   }
 }

@@ -61,7 +61,8 @@ export query half_day(user: User, db: State, now: Now, chosen: Shift?) -> Roster
       headcount: db.headcount(shaft),
       open_places,
       open_from: overhead.map(entry => entry.place.job.highest).max() else 0,
-      is_kept_for_mechanic: open_places == 1 and not saved.has_mechanic_in(shaft),
+      is_kept_for_mechanic: timing is :open
+        and saved.room_in(shaft, db.headcount(shaft)) is :only_kept_place_left,
       entries: inside,
     }
   })

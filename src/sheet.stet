@@ -1,6 +1,6 @@
 // One half day's bookings.
 import server/store
-import ../share/tower { Job, Shaft }
+import ../share/tower { Headcount, Job, Shaft }
 import ../share/trades { Trade, escort_limit }
 import ./old_sheets { SheetV1 }
 import ./safety
@@ -53,10 +53,21 @@ pub fn Sheet.has_mechanic_in(self, shaft: Shaft) -> Bool {
   @bookings.any((_, booking) => booking.job.shaft == shaft and booking.standing is :mechanic)
 }
 
-// Those who are there, and a mechanic if they have none.
-pub fn Sheet.places_needed(self, shaft: Shaft) -> Int {
+// A shaft with no mechanic keeps its last place for one. Otherwise it could fill with people in
+// pencil, and none of them could ever be confirmed.
+pub type Room = fits | only_kept_place_left | kept_place_taken | overfull
+
+pub fn Sheet.room_in(self, shaft: Shaft, headcount: Headcount) -> Room {
+  claim (result is :fits | :only_kept_place_left) == safety.has_room_in(self, shaft, headcount)
+
   count = @count_in(shaft)
-  if count == 0 or @has_mechanic_in(shaft) { count } else { count + 1 }
+  if count > headcount { return :overfull }
+  if @has_mechanic_in(shaft) { return :fits }
+  match headcount - count {
+    0 if count > 0 => :kept_place_taken  // A shaft that's shut keeps no place.
+    1 => :only_kept_place_left
+    else => :fits
+  }
 }
 
 pub fn Sheet.escort_count(self, mechanic_id: Str) -> Int {

@@ -51,7 +51,7 @@ fn check_room(db: State, now: Moment, shaft: Shaft, headcount: Headcount) {
     }
 
     booked = db.sheet(shift)
-    if booked.places_needed(shaft) > headcount {
+    if booked.room_in(shaft, headcount) is :kept_place_taken | :overfull {
       holders = wording.holders(db, booked, shaft)
       kept = if booked.has_mechanic_in(shaft) {
         ""
@@ -112,16 +112,14 @@ fn check_still_fits(db: State, shift: Shift) {
   }
 
   for shaft in Shaft.all {
-    if db.sheet(shift).count_in(shaft) > db.headcount(shaft) {
-      fail calls.invalid(
-        "That clock would reopen {shift.text()}, when {shaft.label} had more people than it now takes. Raise its headcount first."
-      )
+    fault = match db.sheet(shift).room_in(shaft, db.headcount(shaft)) {
+      :overfull => "had more people than it now takes"
+      :kept_place_taken => "would have no place for a mechanic"
+      :fits | :only_kept_place_left => continue
     }
 
-    if db.sheet(shift).places_needed(shaft) > db.headcount(shaft) {
-      fail calls.invalid(
-        "That clock would reopen {shift.text()}, when {shaft.label} would have no place for a mechanic. Raise its headcount first."
-      )
-    }
+    fail calls.invalid(
+      "That clock would reopen {shift.text()}, when {shaft.label} {fault}. Raise its headcount first."
+    )
   }
 }

@@ -157,3 +157,21 @@ test "a place can still be withdrawn when the clock puts it over four weeks ahea
       == "Places open four weeks ahead."
   })
 }
+
+test "an empty shaft's only place is kept for a mechanic, and a shut shaft keeps none" {
+  play(() => {
+    (foreman, wes) = (the_foreman().client, hire("Wes", :welder))
+    for change in [setting(:a, 4, 0), setting(:b, 4, 1), setting(:c, 5, 2)] {
+      _ = foreman.send(change)
+    }
+
+    kept = [march(1), march(30)].map(shift => {
+      foreman.send(Server.roster.half_day(shift)).shafts.map(it => it.is_kept_for_mechanic)
+    })
+
+    expect kept == [[false, true, false, false], [false, false, false, false]]
+    expect wes.refusal(wes.booking(job("Welding", :a, 2, 3))) == "The foreman has shut Shaft A."
+    expect wes.refusal(wes.booking(job("Welding", :b, 2, 3)))
+      == "The last place in Shaft B is kept for a mechanic, since it has none."
+  })
+}
