@@ -1,103 +1,77 @@
 # Who Is in the Shaft
 
-A site roster for the four elevator shafts of the half-built Corliss Tower. People claim a half day and a span of floors on a cutaway drawing, which shows who would be working above whom. The foreman sets headcounts and marks overhead work, moving the gang up to its highest floor if need be, and mechanics sign up to accompany everyone else. If someone's off sick, the foreman hands their place to a stand-in. Half days that are claimed together are a run, which can be changed, accompanied, marked, handed over or withdrawn in one step. [NOTES.md](NOTES.md) has the rules.
+This is a site roster for the four elevator shafts of the half-built Corliss Tower. Installers and other trades sign in, and each claims a *place*, which is a span of floors in one shaft for a morning or an afternoon. The roster is drawn as a cutaway that shows who would be working above whom. The foreman lets people onto the crew, and sets each shaft's headcount.
 
-## Starting it
+- **Pencil.** An elevator mechanic's place is confirmed at once. Anyone else's is only pencilled in, until a mechanic signs up to accompany them as a *guest*. If that mechanic withdraws, the guest goes back to pencil and is told why.
+- **A mark.** The foreman marks a job that could drop something as overhead work. That closes the floors below the job's highest, and nobody is ever confirmed beneath it.
+- **A run.** Half days that are claimed together are a run. Any choice of them can then be changed, accompanied, marked, handed over or withdrawn in one step.
+- **A handover.** If someone is off sick, the foreman hands their place to a stand-in. The job keeps its floors and its mark, and is never free for anyone else to take.
+
+[NOTES.md](NOTES.md) has the finer rules.
+
+## Trying it
+You need Stet, and Node 22.15 or later. Start the server from this folder:
 
     ADMIN_EMAIL=you@example.com ADMIN_PASSWORD=choose-a-long-one stet run --watch
 
-Open http://127.0.0.1:8081, and sign in with those as the foreman. Under **Site**, set the clock, and load the sample crew if you'd like to look around. Others create an account, and you let them in under **Crew**. `stet run` prints the mail with their codes, and needs Node 22.15 or later. The server also starts with no settings, but then has no foreman to let anyone in.
+1. Open http://127.0.0.1:8081, and sign in with that address and password. You are the foreman, who is also a mechanic.
+2. Open the same address in a private window, and press **Create an account**. Enter wes@example.com, the name Wes and a long password, and press **Join**. No mail is sent, so copy the code that the server prints in its terminal, and press **Join** again.
+3. As the foreman, open **Crew**, choose Welder as Wes's trade, and press **Let in**.
+4. As Wes, press **Claim a place**. Choose Shaft A, from floor 4 up to 5, enter the job "Welding", and press **Claim it**. His place says "Pencilled in until a mechanic signs up."
+5. As the foreman, open **Roster**, press Wes's name in the drawing, and press **Mark overhead**. Shaft A now says "Closed below 5".
+6. Press **Accompany**, which gives you a place beside him on floor 5. Wes's place now says "Confirmed, with Foreman accompanying."
+7. In the private window, press **Sign out**. Repeat steps 2 and 3 for Eli, at eli@example.com, and let him in as an Electrician.
+8. As Eli, claim Shaft A from floor 2 up to 3 for "Wiring". The claim is refused, with "Those floors are closed by overhead work: Wes's “Welding” (Shaft A, floors 4–5)." If he claims floor 5 instead, he's pencilled in.
+
+Before a real crew uses it, set the site's clock under **Site**, since it starts as UTC. While the roster is empty, that screen can also load a sample crew to look at.
+
+## Working on it
 
     stet prove            # proves the rules
     stet test --scripts   # runs the tests, a few of which need Chromium
 
-Start reading at src/state.stet and src/safety.stet, which have the rules, and src/saving.stet, which every booking goes through. src/runs.stet and src/steps.stet take a step in several half days at once. src/access.stet says who may do what. The drawing starts in site/src/cutaway.stet.
+Start reading at src/state.stet and src/safety.stet, which have the rules, and src/saving.stet, which every booking goes through. The drawing starts in site/src/cutaway.stet. [AGENTS.md](AGENTS.md) says what to keep to when you change something.
 
-## What's proved
-These hold for every change that the server can make, and are also checked before each is saved:
-- Nobody is confirmed beneath someone else's overhead work, with no exception.
-- No booking or move takes a shaft over its headcount. No headcount falls below what a coming half day has, or to where a shaft with people in it has neither a mechanic nor a place for one. The clock can't reopen a half day that's like either.
-- A coming place always belongs to someone who is on site, and one that needs no escort belongs to someone who is still a mechanic.
-- Whoever is accompanied has their mechanic in the same shaft, on floors that include theirs, or their highest if it's overhead work.
-- A mechanic accompanies two people at most.
-- Nobody but the foreman can make a mechanic someone's escort without that mechanic signing up. That the foreman only does so for the sample is only tested.
-- When a mechanic's place goes, those who relied on it keep theirs, in pencil, unless they're taken off the site in the same change. A notice that names the mechanic, and any stand-in, is saved for each, apart from whoever made the change. Showing it is only tested.
-- A place that goes back to pencil names the mechanic that it had, and records truly whether their place was withdrawn, it was handed over and to whom, they stopped, or they no longer have its floors. It reads as "withdrew" even if it was the foreman who removed the place.
-- Only the foreman can make, change or remove someone else's booking. All that anyone else can do to it is start or stop accompanying it.
-- Only the foreman sets or clears an overhead mark. Someone who withdraws a marked job keeps the mark for that half day, and their next place has it. That a mark also stays when it's the foreman who claims, changes or withdraws the place is only tested.
-- Only the foreman sets headcounts and the clock, and gives out trades.
-- The places in a half day that has ended by the site's clock can't be changed, though they're shown with today's names, trades and headcounts. The foreman can still reopen one by setting that clock back. Working out which have ended is only tested.
+## What's proved, and what's only tested
+What's proved holds for every request that the server can get. Most of the tests run the real server and page. Two of them take thousands of random steps, and compare what's accepted, the refusals, the roster and the notices with a plain model of the rules.
 
-Those proofs stop here:
-- Which half days are coming, and each shaft's usual headcount, are worked out by the same code for the rules as for the routes. That code is only tested, as is who counts as the foreman. The machine's clock is trusted not to run backward.
-- The reason on a brand new pencilled place is only tested, since the sample starts one with a made-up reason.
-- Most rules judge a change, and let off a fault that was there already. On data that another release saved, a start only checks overhead work, that each mechanic is with their guests, and the limit of two.
+**Overhead work.** It's proved that nobody is confirmed beneath someone else's overhead work. Only the foreman sets or clears a mark, and someone who withdraws a marked job keeps the mark for their next place in that half day. When the foreman accepts an offer to move people up, the job that he saw is marked, and only those whom the offer listed are moved.
 
-Of a single half day, it's also proved that:
-- Once it has had a booking, it's never refused as too early or too late until it has ended.
-- The final check before it's saved refuses only if someone would be confirmed beneath overhead work, or a shaft would go over its headcount. When it finds one job beneath another, that's true. That the earlier checks don't refuse too much is only tested.
-- Taking a person off it sends just those who relied on them back to pencil, with the reason, and puts nobody beneath overhead work.
+It's only tested that closed floors can't be claimed in pencil, and that a mark stays when it's the foreman who claims, changes or withdraws the place. So are which job a refusal names, when there's an offer and what it shows, and the marks that the claim form promises.
 
-When the foreman accepts an offer to move people up, it's proved that the job he saw is marked, and that no other place changes unless it was confirmed and the offer listed it as it stood. Such a place then starts at the job's highest floor, and keeps its top floor, title and escort.
+**Headcounts.** It's proved that no booking takes a shaft over its headcount, so two people can't both get the last place. Neither a lower headcount nor a change of clock can leave a coming half day with too many people, or with people in a shaft that has neither a mechanic nor a place for one.
 
-When a place or a run is withdrawn or handed over, it's proved that only guests whom the request listed as warned of go back to pencil. For a handover, it also listed any mechanic who was accompanying the job. That the page lists only those it has named in a warning is only tested, and so is the crew list's warning, which names nobody.
+That no *booking* takes the place that's kept for a mechanic isn't proved. It's tested, and checked before every change is saved.
 
-When a place is handed over, alone or with others of its run, it's proved that:
-- The foreman did it, and the stand-in had no place that half day.
-- The stand-in has the job that the foreman saw, with its title, shaft and floors. It's marked if it was before or the stand-in had kept a mark, and not otherwise. The old holder has neither a place nor a mark.
-- Every floor that was beneath overhead work still is. It's one change, so there's no moment between.
-- Nobody else's place or mark changes, except that the old holder's guests go back to pencil, with a reason that names the two. No mechanic is signed up for anyone.
-- Places that go together are all in one run, and one that goes alone is in none.
+**Mechanics and their guests.** It's proved that only a mechanic is confirmed alone. A guest's mechanic is in the same shaft, on floors that include theirs, or their highest if it's overhead work. A mechanic accompanies two people at most, and nobody but the foreman can sign up a mechanic other than themselves. When a mechanic's place goes, their guests who are still on site keep their places, in pencil. A place that goes back to pencil records the true reason. A request to withdraw or hand over a place or a run only sends back guests whom it lists as warned of.
 
-For a step over several half days, it's proved that:
-- It's saved in every picked half day or in none, and changes no other half day's places or notices. A refusal changes nothing.
-- Once it's saved, every picked half day has what was asked for: the place is claimed, changed, withdrawn, handed over, accompanied, no longer accompanied, marked or unmarked. An accepted offer moves only those who were listed, in each. All the rules above hold too.
-- Places that are claimed together are all in one run, and one that's claimed alone is in none. A changed place stays in its run.
-- The half days don't affect each other. Each is worked out by itself, and if none is refused, all are saved as they were worked out.
+It's only tested that the page lists just those whom its warning has named, and that the crew list warns too. So are that the foreman only signs others up for the sample, and the reason on a place that starts in pencil.
 
-For runs, these are only tested:
-- A step is accepted whenever it would be in each of its half days alone. The first checks, on who is asking and on whether the picks are of one run, aren't proved to let it through.
-- Beyond what's listed above, a step does in each half day just what it would do to that one place.
-- Two runs are never taken for one, and two or more escort duties from one sign-up are a run.
+**Handovers.** It's proved that only the foreman hands a place over, and that the stand-in had no place that half day. The stand-in gets the job that the foreman saw, which is marked just if it was before or they had kept a mark. The old holder keeps neither a place nor a mark, and every closed floor stays closed. Nobody else's place changes, except that the old holder's guests go back to pencil.
 
-It's proved that upgrading a half day that the earlier rules allowed leaves nobody confirmed beneath overhead work, and every guest with their mechanic. It changes nothing but the lowest floor of those who were confirmed beneath.
+Which handovers are refused is only tested.
 
-Someone who isn't on site gets the same reply from the roster, the week, a run, someone's kept marks and the list of coming places, whatever is booked. That proof, in src/privacy.stet, covers just those five queries, and not their timing.
+**Runs.** It's proved that a step is saved in every picked half day or in none, and changes no other half day's places or notices. Each picked half day then has what was asked for, and the rules above hold in each. Places that are claimed or handed over together are in one run, and a changed place stays in its run.
 
-## What's only tested
-- A request is accepted whenever the rules allow it, and does what was asked. That's compared with a plain model over random steps in three half days, in which the foreman also changes headcounts, trades and other people's places.
-- Which half days a refusal lists, their order, and when a run gets an offer. A second set of random steps compares those with the model, along with which places are in which run.
-- That a handover is refused just when the stand-in couldn't claim the place, or it's their own, has changed or has ended. Also that the two each get a notice naming the other, that a mechanic's also names the old holder's guests, and who else is told. The model checks the notices, and every refusal but those for a changed place or a stand-in who isn't on site.
-- That one step's notices show as one, and what it says once.
-- Which job a refusal names, and how the roster and notices word the reason for a pencil. The model checks those too.
-- When there's an offer to move people up, the names and floors that it shows, that only the foreman gets one, and that accepting is refused just when it's out of date.
-- That every notice shows its reader's place, and that it's confirmed or why it's in pencil. The model checks that after every step.
-- That a store which an earlier release wrote opens. test/first_version, test/before_runs and test/no_kept_place each have one.
-- That no booking takes the place that's kept for a mechanic, which is also checked before every change is saved.
-- That closed floors can't be claimed in pencil, and that places open four weeks ahead.
-- Notices other than those to a guest whose mechanic's place has gone, and that a notice lasts until there's other news for that person.
-- That the claim form names just the half days that are then saved marked. That's tried for every mix of kept marks and picks in three half days.
-- That a step which changes nothing in someone's shaft leaves their notice as it was. The model checks that after every step.
-- That the sample leaves the foreman's headcounts alone.
-- Races, stale screens, lost replies and a restart.
-- The rest of who can see what, including that no reply gives away an email address, or whether someone else still has a notice. Notices are private rows too.
-- Everything that the page shows, including which half days a choice offers, what's in view on a phone, and the warning on a run that's only partly marked. Dragging was tested with a mouse. Phones were tested by their width, and nothing was tried on a touch screen.
+It's only tested that a step is accepted whenever it would be in each half day alone, and that it does nothing more than it would there. So are which half days a refusal lists, that two runs are never taken for one, and that a sign-up's escort duties are a run.
 
-## Stet's parts
-The page uses the starter's look, data_table, dialog, toasts, tabs, menus, tooltips, combobox and relative_time. It leaves these:
-- zoomable, since a drag on the drawing picks floors. On a phone, the shafts scroll sideways at full size.
-- dialog's Sheet and panes, since the panel has one width, and the drawing has to stay usable beside it.
-- range_slider, since two lists name exact floors, and floors don't run from left to right.
-- data_table's groups, for runs, since most rows belong to none, and a run's row needs every column. Its selection and combobox's MultiSelect, for half days, since a claim's are a week's grid, and a step's are a short list that needs no search.
-- combobox, for a stand-in, since it's the same short list of the crew as the claim form's, and a phone has its own picker for that.
-- shortcuts, since there are few commands, and the crew are mostly on phones.
+**Notices.** It's proved that when a mechanic's place goes, a notice that names them, and any stand-in, is saved for each guest but whoever made the change.
 
-## Data from an earlier release
-Earlier releases let a mechanic and their guest share all the floors of an overhead job. That data still opens. In each such pair, in ended half days too, whoever is beneath is moved up to the job's highest floor, and keeps their title, escort and guests. **They get no notice,** so tell the crew to look at the roster. Pencilled places aren't moved. Going back to an earlier release takes a backup from before the upgrade.
+Every other notice is only tested, as are how long one lasts, and how it's grouped and shown.
 
-Places that were saved before there were runs are in none, and their notices show one by one. A release from before runs won't start once anything has changed the roster, so take a backup first.
+**Who may do and see what.** It's proved that only the foreman can make, change or remove someone else's booking, and that all anyone else can do to it is start or stop accompanying it. Only he sets headcounts and the clock, and gives out trades. A coming place always belongs to someone who is on site, and is still a mechanic if they hold it as one. Someone who isn't on site gets the same replies from the five queries that show bookings, whatever is booked, though that says nothing of how long a reply takes.
 
-A guest who was sent back to pencil by an earlier release's handover still reads that their mechanic withdrew. Going back to such a release takes a backup too.
+Who counts as the foreman is only tested. So is the rest of who can see what, including that only he sees email addresses, and that a notice is private.
+
+**Time.** It's proved that the places in a half day that has ended by the site's clock can't be changed, though the foreman can reopen one by setting that clock back. A half day that has had a booking is never refused as too early or too late until it has ended.
+
+Working out which half days have ended, and that places open four weeks ahead, is only tested. The machine's clock is trusted not to run backward.
+
+**Old data.** It's proved that upgrading a half day that the first release allowed leaves nobody confirmed beneath overhead work, and every guest with their mechanic. It only raises the lowest floor of those who were confirmed beneath. Most other rules judge a change, and let off a fault that was there already. So a start only checks another release's data for overhead work, for each mechanic being with their guests, and for the limit of two.
+
+That the stores of three earlier releases open is tested.
+
+**Everything else is only tested.** That includes that a request is accepted whenever the rules allow it, each shaft's usual headcount, races, stale screens, lost replies and restarts, and all that the page shows. Phones were tested by their width, and nothing was tried on a touch screen.
 
 ## Putting it online
 Stet's pages are experimental, and `stet doc KNOWN.pages` lists their known bugs.
@@ -108,3 +82,20 @@ For a hosting service, run `stet release --verify --target x86_64-linux-gnu` and
 - DATA is the folder that it saves in, which has to be on a disk that lasts. After the first start, set DATA_THERE=1, so that it won't start empty if that disk is missing. Back it up with `out/backup --from FOLDER --to NEW_FOLDER`, and never with cp.
 - ADMIN_EMAIL and ADMIN_PASSWORD add a foreman. Use an address that's yours, since its mail can reset the password. If no foreman can sign in, a new address adds another. A foreman can appoint others, and any of them can demote or remove the rest.
 - SMTP is the mail relay's HOST:PORT, and SMTP_LOGIN is user:password@HOST if it needs a login. MAIL_FROM is the sender's address, and SITE_URL is where a mail's links lead.
+
+## Opening data from an earlier release
+Data from any earlier release opens. Take a backup before you upgrade, since going back to an earlier release needs one.
+
+- The first releases let a mechanic and their guest share all the floors of an overhead job. In each such pair, even in a half day that has ended, whoever is beneath is moved up to the job's highest floor. They keep their title, escort and guests, and pencilled places aren't moved. **They get no notice,** so tell the crew to look at the roster.
+- Places that were saved before there were runs are in none, and their notices show one by one.
+- A guest who was sent back to pencil by an earlier release's handover still reads that their mechanic withdrew.
+
+## Stet's parts
+The page uses the starter's look, data_table, dialog, toasts, tabs, menus, tooltips, combobox and relative_time. It leaves out these others:
+- It has no zoomable, since a drag on the drawing picks floors. On a phone, the shafts scroll sideways at full size.
+- The panel isn't dialog's Sheet or panes, since it has one width, and the drawing has to stay usable beside it.
+- Floors are picked from two lists and not a range_slider, since they have to be exact, and don't run from left to right.
+- Runs aren't data_table's groups, since most rows belong to none, and a run's row needs every column.
+- Half days aren't picked by data_table's selection or combobox's MultiSelect, since a claim's are a week's grid, and a step's are a short list that needs no search.
+- A stand-in isn't picked by combobox, since the crew is a short list, and a phone has its own picker for that.
+- It has no shortcuts, since there are few commands, and the crew are mostly on phones.

@@ -68,8 +68,7 @@ test "so is each way in which the half days differ" with test_tabs {
   })
 }
 
-// The ticket's last case. A click would scroll to its target, so each is first checked to be in
-// view.
+// A click would scroll to its target, so each is first checked to be in view.
 test "one day of the 40 is withdrawn in four presses, with no scrolling" with test_tabs {
   set_time_limit(120s)
   play(() => {
