@@ -1,6 +1,6 @@
-// A plain model of the rules, which model_places.tests and model_runs.tests compare with the server.
-// People and half days are numbered, and jobs use three floors. All that it shares with the server
-// is how a place is worded.
+// A plain model of the rules, which model_places.tests and model_runs.tests compare with the
+// server. People and half days are numbered, and jobs use three floors. All that it shares with the
+// server is how a place is worded.
 import ../share/tower { Headcount, Job, Shaft }
 
 pub const crew_size = 6

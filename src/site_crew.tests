@@ -1,7 +1,9 @@
 // The helpers that scenes share: accounts, a crew, the calls that they make and what they see.
 import calls { Edit, ExportCall, Seen }
 import test_tabs { BrowserTab, css }
-import server/scenarios { Checkpoint, Reply, TestClient, anonymous, as_user, becomes_true, checkpoint, last_as_reply }
+import server/scenarios {
+  Checkpoint, Reply, TestClient, anonymous, as_user, becomes_true, checkpoint, last_as_reply,
+}
 import ../share/joining { anyone_may_join }
 import ../share/refusals
 import ../share/shifts { Shift, march }

@@ -29,13 +29,13 @@ fn Purpose.of(entered: Entered, shown: Roster, person_id: Str) -> Purpose {
 
 table heading(purpose: Purpose) -> Str {
   :claim_one or :claim_several(_) => "Claim a place"
-  :change(_) => "Change a place"
+  :change(_)                      => "Change a place"
 }
 
 table button_text(purpose: Purpose) -> Text {
-  :claim_one => "Claim it"
+  :claim_one             => "Claim it"
   :claim_several(picked) => "Claim {picked.size.with_noun("half day", "half days")}"
-  :change(_) => "Save the change"
+  :change(_)             => "Save the change"
 }
 
 pub view ClaimPanel(shown: Roster, span: Span, person_id: Text, edit focus: Focus) {
@@ -74,7 +74,12 @@ view ClaimForm(
   edit focus: Focus,
 ) {
   live held = if purpose is :change(job) { some(job) } else { none }
-  live half_days: List<Shift> = if purpose is :claim_several(picked) { picked } else { [shown.shift] }
+  live half_days: List<Shift> = if purpose is :claim_several(picked) {
+    picked
+  } else {
+    [shown.shift]
+  }
+
   live decision = calls.deciding_on(@held)
   live refusal = last_refusal()
 
